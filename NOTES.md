@@ -1,0 +1,36 @@
+# Notes
+
+## Open questions about the spec
+Each has an answer for now, which the app follows.
+
+1. **Is a guest asked about a thing that's known to be broken?** Its date can't move until it's repaired, so it would soon be the most overdue and use up a question of every guest's. So it goes last in line, and is only asked about if there aren't three other things to ask.
+2. **Who is "a later guest"?** One who both checks out and starts their form after the repair was recorded. A guest who had already left, or who already had their questions, may never have seen the repaired thing. One who has left isn't given it first either.
+3. **What's "most overdue"?** The earliest due date, whatever the thing's interval. A thing that nobody has confirmed is due from when it was listed. If fewer than three are overdue, those due soonest make up the three.
+4. **What about a thing that nobody uses,** such as a fireplace in July? "Didn't use it" leaves it overdue, so it keeps being asked. The host is told after three such answers in a row, and can pause it.
+5. **Do guests need accounts?** No. Hosts sign in, and each guest gets a private link, since few would sign up on their way out of the door. Hosts hand out those links, so one who signs out could answer in a guest's place.
+
+## Rules that must always hold
+**Who may see and do what**
+- A *host* has an account. They see and change only the houses that they own or co-host, and can't tell what other houses exist.
+- A house's *owner* is the host who added it. Only they invite and remove co-hosts, though a co-host may leave.
+- A *guest* has a link. They see the house's name and welcome, their own name and checkout, and their own questions and answers. They never see the rest of the list, a date, a fault, a repair or another guest.
+- A host who is signed in can't start or answer a form at their own house.
+
+**Questions**
+- A guest gets three questions, or one for each thing if fewer than three are in use.
+- Repaired things come first, and then the most overdue.
+- Once a guest has their questions, those never change, even if the host rewords or pauses a thing.
+- A guest answers only their own questions, each of them once, and only while their form is open.
+
+**Dates and faults**
+- Only an answer of "fine" refreshes a thing's date. "Didn't use it" changes nothing about the thing.
+- An answer of "faulty" always leaves the thing marked as faulty, even if it had just been repaired.
+- Only a host records a repair, and only of a faulty thing.
+- A fault clears only after a host records a repair and a later guest reports it fine. Editing, pausing or deleting the thing can't clear it.
+- Answers and repairs are never changed or erased.
+
+## Other rules that a user would notice
+- A form opens 24 hours before checkout, and closes 3 days after it. Checkout is in the house's time zone.
+- A thing counts as confirmed when the guest answered, or at their checkout if that was earlier. Its date never moves back, and doesn't move while it has a fault.
+- Of two things that are due at the same moment, the one that was listed first is asked first. Of two repairs, the earlier is.
+- Two guests whose forms are open at once may get the same questions.
