@@ -1,0 +1,27 @@
+// A house's details.
+import editing { Draft }
+import widgets/toasts
+import ../../src/houses
+import ./house_fields { HouseFields }
+import ./layout { HouseLayout }
+
+view SettingsScreen(house_id: Text) at "/houses/{house_id}/settings" in HouseLayout {
+  live details = await Server.houses.details(house_id)
+  var draft = Draft.of(@details)
+
+  <div class="columns">
+    <form
+      class="card"
+      edits={edit @draft}
+      key={house_id}
+      on.submit={
+        await Server.houses.update(house_id, form)
+        toasts.show("Saved", kind: :success)
+      }
+    >
+      <h2>"The house"</h2>
+      <HouseFields house={edit @draft}/>
+      <footer><button class="primary">"Save"</button></footer>
+    </form>
+  </div>
+}

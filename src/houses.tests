@@ -1,0 +1,58 @@
+import test_tabs { css, open_tab }
+import time
+import server/scenarios { TestClient, anonymous }
+import ./account { join_by_form, joined }
+import ./main { play }
+
+pub fn house_named(name: Str, time_zone: Str = "UTC") -> HouseDetails {
+  usual_checkout = time.TimeOfDay { hour: 11, minute: 0, second: 0, ms: 0 }
+  HouseDetails { name, time_zone, usual_checkout }
+}
+
+pub fn add_house(host: TestClient, name: Str = "Dune Cottage", time_zone: Str = "UTC") -> Text {
+  host.send(Server.houses.add(house_named(name, time_zone)))
+}
+
+test "a new host adds a house, finding its time zone by a city" with scenarios, test_tabs {
+  play(() => {
+    tab = open_tab("/")
+    join_by_form(tab, "ann")
+    expect tab.is_visible("Start with your first house")
+    tab.click("Add a house")
+    tab.type("Name of the house", "Dune Cottage")
+    tab.type("Time zone at the house", "los ang")
+    tab.click("America/Los Angeles")
+    tab.click("Add house")
+    tab.click("Settings")
+    expect tab.value("Time zone at the house") == "America/Los_Angeles"
+    tab.click("All houses")
+    expect tab.texts(css(".houses h2")) == ["Dune Cottage"]
+  })
+}
+
+test "a host renames a house, but can't make up a time zone" with scenarios, test_tabs {
+  play(() => {
+    ann = joined("ann")
+    tab = ann.open_tab("/houses/{add_house(ann)}/settings")
+    tab.type("Name of the house", "The Hut")
+    tab.click("Save")
+    expect tab.texts(css("h1")) == ["The Hut"]
+    tab.type("Time zone at the house", "Atlantis")
+    tab.press("escape")
+    tab.click("Save")
+    expect tab.is_visible("Choose a time zone from the list.")
+  })
+}
+
+test "a stranger can't tell someone's house from one that doesn't exist" with scenarios {
+  play(() => {
+    (house_id, bo) = (add_house(joined("ann")), joined("bo"))
+    expect bo.send(Server.houses.list()).is_empty()
+    for id in [copy house_id, "no-such-house"] {
+      expect bo.send(Server.houses.details(id)) fails e
+        and e.message == "That house isn't one of yours."
+    }
+
+    expect anonymous().send(Server.houses.details(house_id)) fails e and e.kind is :signed_out
+  })
+}

@@ -1,0 +1,40 @@
+// These tests break each rule on purpose. The mutations never do, so nothing else would notice if a
+// rule were weakened or removed.
+import server/saved_state
+import ./houses { house_named }
+import ./state { House }
+
+// Ann owns the house "dune".
+fn sample_state() -> State {
+  var sample = State {}
+  sample.houses.insert("dune", house_of("ann"))
+  sample
+}
+
+fn house_of(owner_id: Str, name: Str = "Dune Cottage") -> House {
+  House { details: house_named(name), owner_id }
+}
+
+// Returns the name of the first rule that this edit breaks, or "" if it's allowed.
+fn broken_by(user_id: Str, make_edit: fn(edit State)) -> Text {
+  before = sample_state()
+  var after = copy before, tx = saved_state.fake_tx(user_id, Moment.epoch())
+  make_edit(edit after)
+  saved_state.run_rules(before, after, edit tx)
+  if tx.broken_rule is some(rule) { "{rule.text()}" } else { "" }
+}
+
+test "people set only their own names" {
+  expect broken_by("ann", db => db.names.put("ann", "Ann")) == ""
+  expect broken_by("bo", db => db.names.put("ann", "Ann")) == "people set only their own names"
+}
+
+test "only its hosts change a house" {
+  rule = "only its hosts change a house"
+  expect broken_by("ann", db => db.houses.put("dune", house_of("ann", "The Hut"))) == ""
+  expect broken_by("bo", db => db.houses.put("hut", house_of("bo"))) == ""
+  expect broken_by("bo", db => db.houses.put("hut", house_of("ann"))) == rule
+  expect broken_by("bo", db => db.houses.put("dune", house_of("ann", "The Hut"))) == rule
+  expect broken_by(each("ann", "bo"), db => db.houses.put("dune", house_of("bo"))) == rule
+  expect broken_by("bo", db => db.houses.remove("dune")) == rule
+}
