@@ -1,0 +1,51 @@
+// Which things a guest is asked about.
+import ./thing { Thing }
+
+pub const questions_per_guest = 3
+
+pub data Entry { id: Text, thing: Thing }
+
+// Returns the things for a guest who checks out at `leaves_at`, the most pressing first.
+pub fn next_up(things: [Entry], leaves_at: Moment) -> List<Entry> {
+  claim result.size == min(3, things.count(entry => not entry.thing.is_paused))
+  claim every asked in result { things.has(asked) and not asked.thing.is_paused }
+
+  // Nothing that's left out is more pressing than something that's asked.
+  claim every other in things {
+    other.thing.is_paused
+      or result.has(other)
+      or every asked in result { not is_more_pressing(other.thing, asked.thing, leaves_at) }
+  }
+
+  // The sort is stable, so ties keep the order of `things`.
+  var line = things.filter(entry => not entry.thing.is_paused)
+  line.sort_by(entry => place_in_line(entry.thing, leaves_at))
+  line.truncate(questions_per_guest)
+  line
+}
+
+fn place_in_line(thing: Thing, leaves_at: Moment) -> (Int, Moment) {
+  match thing.condition {
+    :repaired(at) if at < leaves_at => (0, at)
+    :sound => (1, thing.due_at())
+
+    // Nothing that this guest says could clear these, so they only fill a spare question.
+    :faulty(_) | :repaired(_) => (2, thing.due_at())
+  }
+}
+
+// The order as NOTES.md gives it, which `place_in_line` is proved against.
+spec fn is_more_pressing(first: Thing, second: Thing, leaves_at: Moment) -> Bool {
+  if is_ready_to_check(first, leaves_at) {
+    not is_ready_to_check(second, leaves_at)
+  } else if first.condition is :sound {
+    not is_ready_to_check(second, leaves_at)
+      and (second.condition is not :sound or first.due_at() < second.due_at())
+  } else {
+    false
+  }
+}
+
+spec fn is_ready_to_check(thing: Thing, leaves_at: Moment) -> Bool {
+  thing.condition is :repaired(at) and at < leaves_at
+}

@@ -1,0 +1,52 @@
+import ./thing { Condition, on_day, thing_with }
+
+// Each thing's id is its position, so the result reads as positions in `things`.
+fn asked(things: [Thing], leaves: Int = 100) -> List<Text> {
+  entries = List.filled_by(things.size, i => Entry { id: "{i}", thing: things[i] })
+  next_up(entries, on_day(leaves)).map(entry => entry.id)
+}
+
+test "the earliest due dates are asked, and not the oldest looks or the shortest intervals" {
+  things = [
+    thing_with(every_days: 365, confirmed: 1),  // due on day 366
+    thing_with(every_days: 7, confirmed: 90),   // 97
+    thing_with(every_days: 60, confirmed: 20),  // 80
+    thing_with(every_days: 30, confirmed: 40),  // 70
+    thing_with(every_days: 90),                 // 0
+  ]
+
+  expect asked(things) == ["4", "3", "2"]
+}
+
+test "things that aren't due yet make up the three" {
+  things = [thing_with(confirmed: 99), thing_with(confirmed: 98), thing_with(confirmed: 1)]
+  expect asked(things) == ["2", "1", "0"]
+}
+
+test "ties go to the thing that was listed first" {
+  expect asked(List.filled(5, thing_with())) == ["0", "1", "2"]
+}
+
+test "repairs come before anything that's overdue, the earliest first" {
+  things = [
+    thing_with(),
+    thing_with(confirmed: 95, condition: :repaired(on_day(99))),
+    thing_with(confirmed: 96, condition: :repaired(on_day(98))),
+    thing_with(),
+  ]
+
+  expect asked(things) == ["2", "1", "0"]
+}
+
+test "a fault that this guest couldn't clear goes last" {
+  broken = thing_with(condition: each(Condition.faulty("stay"), Condition.repaired(on_day(101))))
+  fresh = thing_with(confirmed: 99)
+  expect asked([broken, fresh, fresh, fresh]) == ["1", "2", "3"]
+  expect asked([broken, fresh]) == ["1", "0"]
+}
+
+test "a paused thing isn't asked, even if that leaves nothing" {
+  paused = Thing { ..thing_with(), is_paused: true }
+  expect asked([paused, thing_with()]) == ["1"]
+  expect asked([paused]).is_empty() and asked([]).is_empty()
+}
