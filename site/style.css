@@ -30,12 +30,33 @@ h1, h2, h3 { overflow-wrap: anywhere }
 /* Forms */
 .short-form { max-width: 28rem }
 .field-pair { display: grid; grid-template-columns: repeat(auto-fit, minmax(10rem, 1fr)); gap: 1rem }
+.interval { display: grid; gap: 0.5rem }
 
 /* The list of houses */
 .houses { display: grid; grid-template-columns: repeat(auto-fill, minmax(min(19rem, 100%), 1fr)); gap: 1rem; padding: 0; list-style: none }
 .houses li { margin: 0 }
 .houses a { height: 100%; color: inherit; text-decoration: none }
 .houses a:hover { border-color: var(--primary) }
+
+/* How a thing is doing */
+.faulty { --ink: var(--destructive); --tint: var(--destructive-soft) }
+.repaired { --ink: var(--primary-text); --tint: var(--selected) }
+.overdue { --ink: var(--warning); --tint: var(--warning-soft) }
+.unconfirmed { --ink: var(--muted-foreground); --tint: var(--secondary) }
+.confirmed { --ink: var(--success); --tint: var(--success-soft) }
+.standing { background: var(--tint); color: var(--ink); font-family: var(--font-sans) }
+
+.next-look { display: inline-flex; align-items: center; gap: 0.6rem }
+.next-look.overdue { color: var(--ink) }
+.gauge { width: 5rem; height: 0.45rem; overflow: hidden; border-radius: 1rem; background: color-mix(in oklab, var(--ink) 20%, transparent) }
+.gauge span { display: block; height: 100%; border-radius: inherit; background: var(--ink) }
+
+.thing-table { background: var(--card) }
+.room { display: block; color: var(--muted-foreground); font-weight: 400 }
+.thing-heading h2 { display: flex; flex-wrap: wrap; align-items: center; gap: 0.75rem; font-size: 1.4rem }
+.facts { display: grid; grid-template-columns: repeat(auto-fit, minmax(11rem, 1fr)); gap: 1rem }
+.facts dt { color: var(--muted-foreground) }
+.facts dd { margin: 0.2rem 0 0; font-size: 1.05rem; font-weight: 500 }
 
 /* Signing in */
 .sign-in { width: 100%; max-width: 24rem; margin-inline: auto }

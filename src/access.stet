@@ -2,7 +2,9 @@
 // caller themselves.
 import calls
 import server/backend { User }
+import ./queue { Entry }
 import ./state { House, State }
+import ./thing { Thing }
 
 // A caller who hosts one house. Only this module can make one, so an export can't skip the check.
 pub check Host { pub readonly house_id: Text, pub readonly house: House }
@@ -23,4 +25,13 @@ pub fn host(db: State, user: User, house_id: Str) -> Host {
 
 pub fn hosted_houses(db: State, user: User) -> List<Host> {
   db.houses.all_with_key(it => it.host, user.id).keys().map(id => host(db, user, id))
+}
+
+// These are in the order that they were listed.
+pub fn Host.things(self, db: State) -> List<Entry> {
+  db.things.all().under(@house_id).map(row => Entry { id: row.key().1, thing: row.value() })
+}
+
+pub fn Host.thing(self, db: State, id: Str) -> Thing {
+  db.things.get((@house_id, id)) else fail calls.not_found("That's no longer on the list.")
 }

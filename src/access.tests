@@ -3,6 +3,7 @@ import server/scenarios
 import ./account { joined }
 import ./houses { add_house }
 import ./main { play }
+import ./things { add_thing }
 
 // This fails if one host can see or change what's another's. It finds each export by itself.
 test "each route keeps hosts apart" with scenarios {
@@ -18,6 +19,7 @@ test "each route keeps hosts apart" with scenarios {
 fn set_up_host(name: Str) -> Customer {
   (host, signed_out) = (joined(name), joined("old-{name}"))
   expect signed_out.post("/_calls/sign_out", "").status() == 204
-  _ = add_house(host, "{name}'s house")
+  house_id = add_house(host, "{name}'s house")
+  _ = add_thing(host, house_id, "{name}'s kettle")
   Customer { people: [host], refused: [(signed_out, "/_calls/account/my_name")] }
 }

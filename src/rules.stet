@@ -1,6 +1,8 @@
 // The rules that every change to the saved data has to follow. Each compares the State before a
 // change with the State after it, and `State.rules` names and enforces them.
+import ../share/thing_details { ThingDetails }
 import ./state { State }
+import ./thing { Thing }
 
 pub fn names_are_own(before: State, after: State, user_id: Str) -> Bool {
   after.names.all_changes(before.names, (id, _, _) => id == user_id)
@@ -12,4 +14,15 @@ pub fn hosts_change_houses(before: State, after: State, user_id: Str) -> Bool {
     previous = old_house else return house.owner_id == user_id
     previous.has_host(user_id) and house.owner_id == previous.owner_id
   })
+}
+
+// Anyone else can only affect a thing's date and condition, which have rules of their own.
+pub fn hosts_change_lists(before: State, after: State, user_id: Str) -> Bool {
+  after.things.all_changes(before.things, (key, old_thing, new_thing) => {
+    before.is_host(user_id, key.0) or old_thing.map(listing) == new_thing.map(listing)
+  })
+}
+
+fn listing(thing: Thing) -> (ThingDetails, Moment, Bool) {
+  (thing.details, thing.listed_at, thing.is_paused)
 }

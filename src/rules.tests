@@ -3,11 +3,13 @@
 import server/saved_state
 import ./houses { house_named }
 import ./state { House }
+import ./thing { thing_with }
 
-// Ann owns the house "dune".
+// Ann owns the house "dune", which has a drain.
 fn sample_state() -> State {
   var sample = State {}
   sample.houses.insert("dune", house_of("ann"))
+  sample.things.insert(("dune", "drain"), thing_with())
   sample
 }
 
@@ -37,4 +39,13 @@ test "only its hosts change a house" {
   expect broken_by("bo", db => db.houses.put("dune", house_of("ann", "The Hut"))) == rule
   expect broken_by(each("ann", "bo"), db => db.houses.put("dune", house_of("bo"))) == rule
   expect broken_by("bo", db => db.houses.remove("dune")) == rule
+}
+
+test "only its hosts change a house's list" {
+  rule = "only its hosts change a house's list"
+  edited = each(thing_with(every_days: 7), Thing { ..thing_with(), is_paused: true })
+  id = each("drain", "lamp")
+  expect broken_by("ann", db => db.things.put(("dune", id), edited)) == ""
+  expect broken_by(each("bo", ""), db => db.things.put(("dune", id), edited)) == rule
+  expect broken_by("bo", db => db.things.remove(("dune", "drain"))) == rule
 }

@@ -5,6 +5,7 @@ import server/saved_state
 import server/store
 import ../share/house_details { HouseDetails }
 import ./rules
+import ./thing { Thing }
 
 pub type UserName = Text
   where not it.is_blank() and it.char_count() <= 100, "Enter a name of up to 100 characters."
@@ -19,12 +20,18 @@ pub HouseIndexes is store.Indexes<Text, House> {
   fn add_keys(edit self, _id: Text, house: House) { @host.add(house.owner_id) }
 }
 
+// A row that belongs to a house has a key that begins with the house's id.
 pub type State {
   pub names: store.Table<Text, UserName> = store.Table(),  // by account id
   pub houses: store.Table<Text, House, store.InMemory, HouseIndexes> = store.Table(),
+  pub things: store.Table<(Text, Text), Thing> = store.Table(),
 }
 
 pub State is store.Tables
+
+pub fn State.is_host(self, user_id: Str, house_id: Str) -> Bool {
+  @houses.get(house_id) is some(house) and house.has_host(user_id)
+}
 
 pub const database = saved_state.Database<State>.new()
 
@@ -41,7 +48,7 @@ pub State is saved_state.Stored {
   // has the prover show that no mutation breaks one. rules.stet spells them out.
   fn rules(before: State, after: State, edit tx: saved_state.Tx) {
     // A new table won't compile until it's listed here, as a reminder to give it a rule.
-    State { names: _, houses: _ } = after
+    State { names: _, houses: _, things: _ } = after
 
     own_name = tx.keeps_rule(
       "people set only their own names",
@@ -54,5 +61,11 @@ pub State is saved_state.Stored {
       rules.hosts_change_houses(before, after, tx.user_id),
     )
     proved require own_house
+
+    own_list = tx.keeps_rule(
+      "only its hosts change a house's list",
+      rules.hosts_change_lists(before, after, tx.user_id),
+    )
+    proved require own_list
   }
 }

@@ -5,8 +5,10 @@ import ./layout { Layout }
 import ./account_screen
 import ./houses_screen
 import ./landing { Landing }
+import ./overview_screen
 import ./reset_screens
 import ./settings_screen
+import ./thing_screen
 
 const config = site.Config {}
 

@@ -37,7 +37,7 @@ view HousesScreen() at "/" in HostLayout {
 
 view HouseCard(house: ListedHouse) {
   <li>
-    <a class="card stack" href="/houses/{house.id}/settings">
+    <a class="card stack" href="/houses/{house.id}">
       <h2>{house.name}</h2>
     </a>
   </li>
@@ -55,7 +55,7 @@ view NewHouseDialog(on.close) {
       key={1}
       on.submit={
         id = await Server.houses.add(form)
-        router.push("/houses/{id}/settings")
+        router.push("/houses/{id}")
       }
     >
       <h2>"New house"</h2>

@@ -58,6 +58,9 @@ pub view HouseLayout(house_id: Text, children: view()) at "/houses/{house_id}" i
     <a class="back" href="/"><Icon name={icons.arrow_left}/>"All houses"</a>
     <h1>{@house.name}</h1>
     <nav aria-label="This house">
+      <a href="/houses/{house_id}" aria-current={if @section is "" | "things" { "page" }}>
+        "Overview"
+      </a>
       <a href="/houses/{house_id}/settings" aria-current={if @section == "settings" { "page" }}>
         "Settings"
       </a>

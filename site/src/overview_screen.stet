@@ -1,0 +1,51 @@
+// A house's first screen, which says how each thing in it is doing.
+import icons { Icon }
+import ../../src/things { ListedThing }
+import ./layout { HouseLayout }
+import ./thing_forms { NewThingDialog }
+import ./thing_parts { StandingBadge }
+import ./thing_table { ThingTable }
+
+view OverviewScreen(house_id: Text) at "/houses/{house_id}" in HouseLayout {
+  live all_things = await Server.things.list(house_id)
+  live in_use = @all_things.filter(thing => not thing.is_paused)
+  live paused = @all_things.filter(thing => thing.is_paused)
+  var is_adding = false
+
+  if @in_use.is_empty() {
+    <div class="empty">
+      <Icon name={icons.list_checks}/>
+      <h2>"What would you check if you were there?"</h2>
+      <p>"List those things, and how often each needs a look."</p>
+      <AddButton on.click={@is_adding = true}/>
+    </div>
+  } else {
+    <section class="stack">
+      <ThingTable house_id={house_id} things={@in_use}>
+        <AddButton on.click={@is_adding = true}/>
+      </ThingTable>
+    </section>
+  }
+  if not @paused.is_empty() { <PausedThings house_id={house_id} paused={@paused}/> }
+  if @is_adding {
+    <NewThingDialog house_id={house_id} on.close={@is_adding = false}/>
+  }
+}
+
+view AddButton(...button) {
+  <button class="primary" ...><Icon name={icons.plus}/>"Add a thing"</button>
+}
+
+view PausedThings(house_id: Text, paused: [ListedThing]) {
+  <section class="paused">
+    <hgroup><h2>"Paused"</h2><p>"Guests aren't asked about these."</p></hgroup>
+    <ul class="list">
+      for thing in paused {
+        <li>
+          <div><a href="/houses/{house_id}/things/{thing.id}">{thing.details.name}</a></div>
+          if thing.standing is :faulty | :repaired { <StandingBadge standing={thing.standing}/> }
+        </li>
+      }
+    </ul>
+  </section>
+}

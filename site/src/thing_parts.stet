@@ -1,0 +1,40 @@
+// The small pieces that show how a thing is doing.
+import widgets/relative_time { RelativeTime }
+import ../../src/things { ListedThing, Standing }
+import ./wording
+
+table label_of(standing: Standing) -> Str {
+  :faulty      => "Faulty"
+  :repaired    => "Repaired"
+  :overdue     => "Overdue"
+  :unconfirmed => "Unchecked"
+  :confirmed   => "Fine"
+}
+
+pub view StandingBadge(standing: Standing) {
+  <span class="badge standing {standing.name}">{label_of(standing)}</span>
+}
+
+pub view LastConfirmed(at: Moment?) {
+  if at is some(moment) {
+    <RelativeTime at={moment} is_past={true}/>
+  } else {
+    <span class="muted">"Never"</span>
+  }
+}
+
+// The bar is full when a thing has just been confirmed, and runs out as it falls due.
+pub view NextLook(thing: ListedThing) {
+  live percent_left = (thing.days_left * 100).ceil_div(thing.details.every_days).clamp(0, 100)
+
+  match thing.standing {
+    :faulty => <span class="danger">"After a repair"</span>
+    :repaired => <span class="primary">"With the next guest"</span>
+    :overdue | :unconfirmed | :confirmed => {
+      <span class="next-look {thing.standing.name}">
+        <span class="gauge" aria-hidden="true"><span style.width="{@percent_left}%"></span></span>
+        {wording.due(thing)}
+      </span>
+    }
+  }
+}

@@ -1,0 +1,63 @@
+// One thing, where a host edits, pauses or deletes it.
+import calls
+import icons { Icon }
+import router
+import widgets/dialog
+import ../../src/things { ListedThing }
+import ./layout { HouseLayout }
+import ./thing_forms { EditThingDialog }
+import ./thing_parts { LastConfirmed, NextLook, StandingBadge }
+import ./wording
+
+view ThingScreen(house_id: Text, id: Text) at "/houses/{house_id}/things/{id}" in HouseLayout {
+  live thing = await Server.things.one(house_id, id)
+
+  <title>{@thing.details.name}</title>
+  <header class="thing-heading">
+    <hgroup>
+      <h2>{@thing.details.name} <StandingBadge standing={@thing.standing}/></h2>
+      <p>
+        {[@thing.details.room, @thing.details.hint].filter(it => not it.is_blank()).join(" · ")}
+      </p>
+    </hgroup>
+    <ThingButtons house_id={house_id} thing={@thing}/>
+  </header>
+  <dl class="facts card">
+    <div><dt>"Last confirmed"</dt><dd><LastConfirmed at={@thing.confirmed_at}/></dd></div>
+    <div><dt>"How often"</dt><dd>{wording.interval(@thing.details.every_days)}</dd></div>
+    <div>
+      <dt>"Next look"</dt>
+      <dd>
+        if @thing.is_paused { "Paused" } else { <NextLook thing={@thing}/> }
+      </dd>
+    </div>
+  </dl>
+}
+
+view ThingButtons(house_id: Text, thing: ListedThing) {
+  live decision = calls.deciding_on(thing.details)
+  var is_editing = false
+
+  fn delete() {
+    question = "Delete {thing.details.name}?"
+    if await dialog.confirm(question, accept: "Delete it", is_destructive: true) {
+      await Server.things.delete(house_id, thing.id, @decision.seen)
+      router.replace("/houses/{house_id}")
+    }
+  }
+
+  <div class="row">
+    <button on.click={@is_editing = true}><Icon name={icons.pencil}/>"Edit"</button>
+    <button on.click={await Server.things.set_paused(house_id, thing.id, not thing.is_paused)}>
+      if thing.is_paused {
+        <Icon name={icons.play}/>"Resume"
+      } else {
+        <Icon name={icons.pause}/>"Pause"
+      }
+    </button>
+    <button class="ghost" on.click={await delete()}>"Delete"</button>
+  </div>
+  if @is_editing {
+    <EditThingDialog house_id={house_id} thing={thing} on.close={@is_editing = false}/>
+  }
+}

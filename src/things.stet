@@ -1,0 +1,112 @@
+// A house's list of things, as its hosts see and change it.
+import calls { Edit, Seen }
+import fields
+import server/backend { Now, Tx, User }
+import ../share/thing_details { ThingDetails }
+import ./access
+import ./state { State }
+import ./thing { Thing }
+
+// The whole list is sorted for each guest and sent to each host, so it has to stay small.
+pub const max_things = 300
+
+// These are in the order that they need a host's attention.
+pub type Standing = faulty | repaired | overdue | unconfirmed | confirmed
+
+pub data ListedThing {
+  key id: Text,
+  details: ThingDetails,
+  standing: Standing,
+  is_paused: Bool,
+  confirmed_at: Moment?,
+  // A day that has begun counts, so this is 1 until the thing is due, and 0 for the day after.
+  days_left: Int,
+}
+
+pub ListedThing is fields.Fields
+
+pub fn listed(id: Str, thing: Thing, now: Moment) -> ListedThing {
+  ListedThing {
+    id,
+    details: thing.details,
+    standing: standing_of(thing, now),
+    is_paused: thing.is_paused,
+    confirmed_at: thing.confirmed_at,
+    days_left: (thing.due_at() - now).micros().ceil_div(24h.micros()),
+  }
+}
+
+fn standing_of(thing: Thing, now: Moment) -> Standing {
+  // A host is never told that all is well with a thing that has a fault, or that's due a look.
+  claim (result is :confirmed)
+    == (thing.condition is :sound
+      and thing.confirmed_at is some(last)
+      and now < last + 24h * thing.details.every_days)
+
+  match thing.condition {
+    :faulty(_) => :faulty
+    :repaired(_) => :repaired
+    :sound if thing.confirmed_at is none => :unconfirmed
+    :sound => if now < thing.due_at() { :confirmed } else { :overdue }
+  }
+}
+
+export query list(user: User, db: State, now: Now, house_id: Text) -> List<ListedThing> {
+  access.host(db, user, house_id).things(db).map(entry => listed(entry.id, entry.thing, now))
+}
+
+export query one(user: User, db: State, now: Now, house_id: Text, id: Text) -> ListedThing {
+  listed(id, access.host(db, user, house_id).thing(db, id), now)
+}
+
+export mutation add(
+  user: User,
+  edit db: State,
+  edit tx: Tx,
+  house_id: Text,
+  details: ThingDetails,
+) -> Text {
+  _ = access.host(db, user, house_id)
+  if db.things.count_under(house_id) >= max_things {
+    fail calls.invalid("A house can have up to {max_things} things.")
+  }
+
+  id = tx.new_id()
+  db.things.insert((house_id, id), Thing { details, listed_at: tx.now })
+  id
+}
+
+export mutation update(
+  user: User,
+  edit db: State,
+  house_id: Text,
+  id: Text,
+  change: Edit<ThingDetails>,
+) -> ThingDetails {
+  var thing = access.host(db, user, house_id).thing(db, id)
+  thing.details = change.over(thing.details)
+  db.things.put((house_id, id), thing)
+  thing.details
+}
+
+export mutation set_paused(user: User, edit db: State, house_id: Text, id: Text, is_paused: Bool) {
+  var thing = access.host(db, user, house_id).thing(db, id)
+  thing.is_paused = is_paused
+  db.things.put((house_id, id), thing)
+}
+
+export mutation delete(
+  user: User,
+  edit db: State,
+  house_id: Text,
+  id: Text,
+  seen: Seen<ThingDetails>,
+) {
+  thing = access.host(db, user, house_id).thing(db, id)
+  seen.check_unchanged(thing.details)
+  if thing.condition is not :sound {
+    fail calls.invalid("This has a fault, so it can't be deleted. You can pause it instead.")
+  }
+
+  db.things.remove((house_id, id))
+}

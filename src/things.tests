@@ -1,0 +1,89 @@
+import test_tabs { css }
+import server/scenarios { TestClient }
+import ../share/thing_details { Days }
+import ./account { joined }
+import ./houses { add_house }
+import ./main { play }
+import ./thing { on_day, thing_with }
+
+pub fn add_thing(host: TestClient, house_id: Str, name: Str, every_days: Days = 30) -> Text {
+  host.send(Server.things.add(house_id, ThingDetails { name, every_days }))
+}
+
+test "a thing is overdue from the moment that it's due, and part of a day counts as one left" {
+  thing = thing_with(every_days: 30, confirmed: 10)
+  moments = [on_day(10), on_day(40) - 1ms, on_day(40), on_day(41) - 1ms, on_day(41)]
+  expect moments.map(now => listed("", thing, now)).map(it => (it.standing, it.days_left))
+    == [(:confirmed, 30), (:confirmed, 1), (:overdue, 0), (:overdue, 0), (:overdue, -1)]
+}
+
+test "a host lists a thing, after being told what's wrong with it" with scenarios, test_tabs {
+  play(() => {
+    ann = joined("ann")
+    tab = ann.open_tab("/houses/{add_house(ann)}")
+    tab.click("Add a thing")
+    tab.type("Thing", "Porch light")
+    tab.type("Days between looks", "0")
+    tab.click("Add to the list")
+    expect tab.is_visible("Choose from 1 to 3,650 days.")
+    tab.click("Weekly")
+    tab.click("Add to the list")
+    expect tab.texts(css("tbody td"))
+      == ["Porch light", "Unchecked", "Never", "Every week", "Due now"]
+  })
+}
+
+test "a host edits a thing, pauses it, resumes it and deletes it" with scenarios, test_tabs {
+  play(() => {
+    ann = joined("ann")
+    house_id = add_house(ann)
+    tab = ann.open_tab("/houses/{house_id}/things/{add_thing(ann, house_id, "Kettle")}")
+    tab.click("Edit")
+    tab.type("Thing", "Toaster")
+    tab.type("Days between looks", "45")
+    tab.click("Save")
+    tab.click("Pause")
+    expect tab.texts(css(".facts dd")) == ["Never", "Every 45 days", "Paused"]
+
+    tab.click("Overview")
+    expect tab.texts(css(".paused li")) == ["Toaster"] and tab.count(css("tbody tr")) == 0
+    tab.click("Toaster")
+    tab.click("Resume")
+    expect tab.texts(css(".facts dd")) == ["Never", "Every 45 days", "Due now"]
+
+    tab.click("Delete")
+    tab.click("Delete it")
+    expect tab.is_visible("What would you check if you were there?")
+  })
+}
+
+test "an edit or a deletion from an out-of-date screen is refused" with scenarios {
+  play(() => {
+    ann = joined("ann")
+    house_id = add_house(ann)
+    id = add_thing(ann, house_id, "Kettle")
+    seen = ann.send(Server.things.one(house_id, id)).details
+    _ = ann.send(Server.things.update(house_id, id, Edit.of(seen, ThingDetails {
+      ..seen,
+      name: "Oven",
+    })))
+
+    late_edit = Edit.of(seen, ThingDetails { ..seen, every_days: 7 })
+    expect ann.send(Server.things.update(house_id, id, late_edit)) fails e
+      and e.message.contains("changed")
+    expect ann.send(Server.things.delete(house_id, id, Seen.of(seen))) fails e
+      and e.message.contains("changed")
+    expect ann.send(Server.things.one(house_id, id)).details.name == "Oven"
+  })
+}
+
+test "a full list takes no more, and another house's doesn't count" with scenarios {
+  play(() => {
+    ann = joined("ann")
+    (full, other) = (add_house(ann), add_house(ann))
+    for number in 1..=300 { _ = add_thing(ann, full, "Lamp {number}") }
+    expect add_thing(ann, full, "One more") fails e
+      and e.message == "A house can have up to 300 things."
+    _ = add_thing(ann, other, "One more")
+  })
+}
