@@ -51,6 +51,7 @@ h1, h2, h3 { overflow-wrap: anywhere }
 .gauge { width: 5rem; height: 0.45rem; overflow: hidden; border-radius: 1rem; background: color-mix(in oklab, var(--ink) 20%, transparent) }
 .gauge span { display: block; height: 100%; border-radius: inherit; background: var(--ink) }
 
+.ideas button { border-radius: 2rem }
 .thing-table { background: var(--card) }
 .room { display: block; color: var(--muted-foreground); font-weight: 400 }
 .thing-heading h2 { display: flex; flex-wrap: wrap; align-items: center; gap: 0.75rem; font-size: 1.4rem }

@@ -87,3 +87,18 @@ test "a full list takes no more, and another house's doesn't count" with scenari
     _ = add_thing(ann, other, "One more")
   })
 }
+
+test "an idea is listed with one click, and isn't offered again" with scenarios, test_tabs {
+  play(() => {
+    ann = joined("ann")
+    house_id = add_house(ann)
+    _ = add_thing(ann, house_id, "porch light")
+    tab = ann.open_tab("/houses/{house_id}")
+    tab.click("Add Shower drain")
+    expect tab.texts(css("tbody a")) == ["porch light", "Shower drain"]
+    offered = tab.texts(css(".ideas button"))
+    expect offered.has("Fridge")
+      and not offered.has("Shower drain")
+      and not offered.has("Porch light")
+  })
+}

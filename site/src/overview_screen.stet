@@ -1,6 +1,7 @@
 // A house's first screen, which says how each thing in it is doing.
 import icons { Icon }
 import ../../src/things { ListedThing }
+import ./ideas { Ideas }
 import ./layout { HouseLayout }
 import ./thing_forms { NewThingDialog }
 import ./thing_parts { StandingBadge }
@@ -26,6 +27,7 @@ view OverviewScreen(house_id: Text) at "/houses/{house_id}" in HouseLayout {
       </ThingTable>
     </section>
   }
+  <Ideas house_id={house_id} listed={@all_things}/>
   if not @paused.is_empty() { <PausedThings house_id={house_id} paused={@paused}/> }
   if @is_adding {
     <NewThingDialog house_id={house_id} on.close={@is_adding = false}/>
