@@ -2,8 +2,11 @@
 // caller themselves.
 import calls
 import server/backend { User }
+import server/private_rows
+import server/store
 import ./queue { Entry }
 import ./state { House, State }
+import ./stay { Guest, Stay }
 import ./thing { Thing }
 
 // A caller who hosts one house. Only this module can make one, so an export can't skip the check.
@@ -34,4 +37,36 @@ pub fn Host.things(self, db: State) -> List<Entry> {
 
 pub fn Host.thing(self, db: State, id: Str) -> Thing {
   db.things.get((@house_id, id)) else fail calls.not_found("That's no longer on the list.")
+}
+
+pub fn Host.stay(self, db: State, id: Str) -> Stay {
+  db.stays.get((@house_id, id)) else fail calls.not_found("That guest has been removed.")
+}
+
+pub fn Host.guest(self, db: State, stay_id: Str) -> Guest {
+  claim if succeeds { db.guests.row((@house_id, stay_id))?.owner == @house_id }
+
+  stored =
+    db.guests.get((@house_id, stay_id)) else fail calls.not_found("That guest has been removed.")
+  stored.read(private_rows.read_as(@house_id))
+    else panic("a guest belongs to the house in their key")
+}
+
+// The stays whose forms haven't closed, the soonest first.
+pub fn Host.current_stay_ids(self, db: State, now: Moment) -> List<Text> {
+  by_checkout = db.stays.all_by(it => it.checkout).under(@house_id)
+  by_checkout.after((@house_id, now - stay.closes_after)).map(row => row.key().1)
+}
+
+// The others, the latest first.
+pub fn Host.past_stay_ids(
+  self,
+  db: State,
+  now: Moment,
+  cursor: Str,
+  limit: Int,
+) -> store.Page<Text> {
+  by_checkout = db.stays.all_by(it => it.checkout).under(@house_id)
+  closed = by_checkout.through((@house_id, now - stay.closes_after))
+  closed.reversed().page(cursor, limit, (key, _) => some(copy key.1))
 }

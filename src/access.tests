@@ -1,8 +1,10 @@
+import calls { Seen }
 import server/access_test { Customer }
-import server/scenarios
+import server/scenarios { TestClient, move_clock }
 import ./account { joined }
 import ./houses { add_house }
 import ./main { play }
+import ./stays { add_stay, leaving }
 import ./things { add_thing }
 
 // This fails if one host can see or change what's another's. It finds each export by itself.
@@ -21,5 +23,18 @@ fn set_up_host(name: Str) -> Customer {
   expect signed_out.post("/_calls/sign_out", "").status() == 204
   house_id = add_house(host, "{name}'s house")
   _ = add_thing(host, house_id, "{name}'s kettle")
+  add_stays(host, house_id, name)
   Customer { people: [host], refused: [(signed_out, "/_calls/account/my_name")] }
+}
+
+// Leaves one stay in the past and one that's current.
+fn add_stays(host: TestClient, house_id: Str, name: Str) {
+  today = host.send(Server.stays.current(house_id)).next_day
+  _ = add_stay(host, house_id, leaving("{name}'s past guest", "{today}"))
+  move_clock(24h * 5)
+
+  day = host.send(Server.stays.current(house_id)).next_day
+  _ = add_stay(host, house_id, leaving("{name}'s guest", "{day}"))
+  canceled = add_stay(host, house_id, leaving("{name}'s canceled guest", "{day}"))
+  host.send(Server.stays.remove(house_id, canceled.id, Seen.of(canceled.details)))
 }

@@ -6,6 +6,7 @@ import ./account_mail
 import ./houses
 import ./reset
 import ./state { database }
+import ./stays
 import ./things
 
 pub fn config() -> http.Config {
@@ -19,6 +20,7 @@ pub fn add(edit router: backend.Router) {
   account.add_routes(edit router)
   houses.add_routes(edit router)
   reset.add_routes(edit router)
+  stays.add_routes(edit router)
   things.add_routes(edit router)
   backend.add_sign_out(edit router, database)
   router.background(() => account_mail.send_codes(database))

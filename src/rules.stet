@@ -26,3 +26,10 @@ pub fn hosts_change_lists(before: State, after: State, user_id: Str) -> Bool {
 fn listing(thing: Thing) -> (ThingDetails, Moment, Bool) {
   (thing.details, thing.listed_at, thing.is_paused)
 }
+
+pub fn hosts_change_guests(before: State, after: State, user_id: Str) -> Bool {
+  after.guests.all_changes(before.guests, (key, _, _) => before.is_host(user_id, key.0))
+    and after.stays.all_changes(before.stays, (key, old_stay, new_stay) => {
+      before.is_host(user_id, key.0) or old_stay?.leaves_at == new_stay?.leaves_at
+    })
+}

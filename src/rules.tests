@@ -1,9 +1,11 @@
 // These tests break each rule on purpose. The mutations never do, so nothing else would notice if a
 // rule were weakened or removed.
+import server/private_rows { Private }
 import server/saved_state
 import ./houses { house_named }
 import ./state { House }
-import ./thing { thing_with }
+import ./stay { Guest, Stay }
+import ./thing { on_day, thing_with }
 
 // Ann owns the house "dune", which has a drain.
 fn sample_state() -> State {
@@ -48,4 +50,13 @@ test "only its hosts change a house's list" {
   expect broken_by("ann", db => db.things.put(("dune", id), edited)) == ""
   expect broken_by(each("bo", ""), db => db.things.put(("dune", id), edited)) == rule
   expect broken_by("bo", db => db.things.remove(("dune", "drain"))) == rule
+}
+
+test "only its hosts change a house's guests" {
+  rule = "only its hosts change a house's guests"
+  (stay, guest) = (Stay { leaves_at: on_day(5) }, Private("dune", Guest { name: "Eve", code: "c" }))
+  expect broken_by("ann", db => db.stays.put(("dune", "eve"), stay)) == ""
+  expect broken_by("ann", db => db.guests.put(("dune", "eve"), guest)) == ""
+  expect broken_by(each("bo", ""), db => db.stays.put(("dune", "eve"), stay)) == rule
+  expect broken_by(each("bo", ""), db => db.guests.put(("dune", "eve"), guest)) == rule
 }

@@ -1,10 +1,13 @@
 // What the server saves. Rows are held in memory, and each change is synced to a log on disk before
 // the reply is sent.
+import sha256
 import server/members
+import server/private_rows { Private }
 import server/saved_state
 import server/store
 import ../share/house_details { HouseDetails }
 import ./rules
+import ./stay { Guest, Stay }
 import ./thing { Thing }
 
 pub type UserName = Text
@@ -20,11 +23,31 @@ pub HouseIndexes is store.Indexes<Text, House> {
   fn add_keys(edit self, _id: Text, house: House) { @host.add(house.owner_id) }
 }
 
+pub data StayIndexes { checkout: store.Index<(Text, Moment)> }
+
+pub StayIndexes is store.Indexes<(Text, Text), Stay> {
+  fn add_keys(edit self, key: (Text, Text), saved: Stay) { @checkout.add((key.0, saved.leaves_at)) }
+}
+
+// An index's keys aren't private, so a link is found by the hash of its code.
+pub data GuestIndexes { link: store.Index<[u8; 32]> }
+
+pub GuestIndexes is store.Indexes<(Text, Text), Private<Guest>> {
+  fn add_keys(edit self, _key: (Text, Text), guest: Private<Guest>) {
+    @link.add_unique(sha256.sha256(guest.read_for_index(@link).code))
+  }
+}
+
 // A row that belongs to a house has a key that begins with the house's id.
 pub type State {
   pub names: store.Table<Text, UserName> = store.Table(),  // by account id
   pub houses: store.Table<Text, House, store.InMemory, HouseIndexes> = store.Table(),
   pub things: store.Table<(Text, Text), Thing> = store.Table(),
+  pub stays: store.Table<(Text, Text), Stay, store.InMemory, StayIndexes> = store.Table(),
+
+  // Each has its stay's key, and is private to its house.
+  pub guests: store.Table<(Text, Text), Private<Guest>, store.InMemory, GuestIndexes> =
+    store.Table(),
 }
 
 pub State is store.Tables
@@ -48,7 +71,7 @@ pub State is saved_state.Stored {
   // has the prover show that no mutation breaks one. rules.stet spells them out.
   fn rules(before: State, after: State, edit tx: saved_state.Tx) {
     // A new table won't compile until it's listed here, as a reminder to give it a rule.
-    State { names: _, houses: _, things: _ } = after
+    State { names: _, houses: _, things: _, stays: _, guests: _ } = after
 
     own_name = tx.keeps_rule(
       "people set only their own names",
@@ -67,5 +90,11 @@ pub State is saved_state.Stored {
       rules.hosts_change_lists(before, after, tx.user_id),
     )
     proved require own_list
+
+    own_guests = tx.keeps_rule(
+      "only its hosts change a house's guests",
+      rules.hosts_change_guests(before, after, tx.user_id),
+    )
+    proved require own_guests
   }
 }

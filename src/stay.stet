@@ -1,0 +1,24 @@
+// A guest's stay, and when its form is open.
+import codec
+import ../share/stay_details { GuestName }
+
+pub data Stay { leaves_at: Moment }
+
+// This is saved apart from the stay, as a private row. Whoever has the code in the guest's link can
+// answer as them.
+pub data Guest { name: GuestName, code: Text }
+
+pub fn new_code() -> Text { codec.hex(Random.bytes(16)) }
+
+// Many guests pack the night before, and some only remember once they're home.
+pub const opens_before = 24h
+pub const closes_after = 72h
+
+pub type Phase = upcoming | open | closed
+
+pub fn Stay.phase(self, now: Moment) -> Phase {
+  claim (result is :open) == (@leaves_at - 24h <= now < @leaves_at + 72h)
+
+  if now < @leaves_at - opens_before { return :upcoming }
+  if now < @leaves_at + closes_after { :open } else { :closed }
+}

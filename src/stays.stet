@@ -1,0 +1,129 @@
+// A house's guests, as its hosts see and change them.
+import calls { Edit, Seen }
+import time
+import zone { LocalTime }
+import server/backend { Now, Tx, User }
+import server/private_rows { Private }
+import ../share/stay_details { StayDetails }
+import ./access { Host }
+import ./house_time
+import ./state { State }
+import ./stay { Guest, Stay }
+
+pub type Phase = stay.Phase
+pub data ListedStay { key id: Text, details: StayDetails, phase: Phase, code: Text }
+
+// `stays` are those whose forms haven't closed, the soonest first. The rest is for a new one.
+pub data CurrentStays { stays: List<ListedStay>, next_day: time.Date, usual_time: time.TimeOfDay }
+
+// `next` is what to pass as `before` for the following page, if there is one.
+pub data PastStays { stays: List<ListedStay>, next: Text? }
+
+const page_size = 20
+
+fn listed(db: State, host: Host, id: Str, now: Moment) -> ListedStay {
+  (saved, guest) = (host.stay(db, id), host.guest(db, id))
+  ListedStay {
+    id,
+    details: details_of(host, saved, guest),
+    phase: saved.phase(now),
+    code: guest.code,
+  }
+}
+
+fn details_of(host: Host, saved: Stay, guest: Guest) -> StayDetails {
+  wall = house_time.zone_of(host.house.details).to_local(saved.leaves_at)
+  StayDetails { guest_name: guest.name, day: wall.date, time: wall.time }
+}
+
+export query current(user: User, db: State, now: Now, house_id: Text) -> CurrentStays {
+  host = access.host(db, user, house_id)
+  next = house_time.next_usual_checkout(host.house.details, now)
+  CurrentStays {
+    stays: host.current_stay_ids(db, now).map(id => listed(db, host, id, now)),
+    next_day: next.date,
+    usual_time: next.time,
+  }
+}
+
+export query past(user: User, db: State, now: Now, house_id: Text, before: Text?) -> PastStays {
+  host = access.host(db, user, house_id)
+  page = host.past_stay_ids(db, now, before else "", page_size)
+  PastStays { stays: page.items.map(id => listed(db, host, id, now)), next: page.next }
+}
+
+// Returns the new stay's id.
+export mutation add(
+  user: User,
+  edit db: State,
+  edit tx: Tx,
+  house_id: Text,
+  details: StayDetails,
+) -> Text {
+  leaves_at = checked_checkout(access.host(db, user, house_id), details, tx.now)
+  id = tx.new_id()
+  db.stays.insert((house_id, id), Stay { leaves_at })
+  guest = Guest { name: details.guest_name, code: stay.new_code() }
+  db.guests.insert((house_id, id), Private(house_id, guest))
+  id
+}
+
+export mutation update(
+  user: User,
+  edit db: State,
+  now: Now,
+  house_id: Text,
+  id: Text,
+  change: Edit<StayDetails>,
+) -> StayDetails {
+  host = access.host(db, user, house_id)
+  var saved = host.stay(db, id), guest = host.guest(db, id)
+  was = details_of(host, saved, guest)
+  details = change.over(was)
+  if (details.day, details.time) != (was.day, was.time) {
+    saved.leaves_at = checked_checkout(host, details, now)
+    db.stays.put((house_id, id), saved)
+  }
+
+  guest.name = details.guest_name
+  db.guests.put((house_id, id), Private(house_id, guest))
+  details_of(host, saved, guest)
+}
+
+// For a link that went to the wrong person. The old one stops working.
+export mutation replace_link(user: User, edit db: State, house_id: Text, id: Text) {
+  var guest = access.host(db, user, house_id).guest(db, id)
+  guest.code = stay.new_code()
+  db.guests.put((house_id, id), Private(house_id, guest))
+}
+
+export mutation remove(
+  user: User,
+  edit db: State,
+  house_id: Text,
+  id: Text,
+  seen: Seen<StayDetails>,
+) {
+  host = access.host(db, user, house_id)
+  saved = host.stay(db, id)
+  seen.check_unchanged(details_of(host, saved, host.guest(db, id)))
+  db.stays.remove((house_id, id))
+  db.guests.remove((house_id, id))
+}
+
+fn checked_checkout(host: Host, details: StayDetails, now: Moment) -> Moment {
+  wall = LocalTime { date: details.day, time: details.time }
+  leaves_at = house_time.moment_at(host.house.details, wall)
+  if leaves_at + stay.closes_after <= now {
+    fail calls.invalid(
+      "That's over 3 days ago, so their form would be closed already.",
+      field: "day",
+    )
+  }
+
+  if leaves_at > now + 24h * 365 * 3 {
+    fail calls.invalid("That's over 3 years away. Is the year right?", field: "day")
+  }
+
+  leaves_at
+}

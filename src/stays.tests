@@ -1,0 +1,82 @@
+import time
+import server/scenarios { TestClient, move_clock }
+import ./account { joined }
+import ./houses { add_house }
+import ./main { play }
+
+// Scenes begin on March 1, 2027, just after 09:00 UTC.
+pub fn leaving(guest_name: Str, day: Str = "2027-03-01", at: Str = "11:00") -> StayDetails {
+  StayDetails {
+    guest_name,
+    day: time.Date.parse(day) else panic("that isn't a date"),
+    time: time.TimeOfDay.parse(at) else panic("that isn't a time"),
+  }
+}
+
+pub fn add_stay(host: TestClient, house_id: Str, details: StayDetails) -> ListedStay {
+  id = host.send(Server.stays.add(house_id, details))
+  current_stays(host, house_id).first_where(it => it.id == id) else panic("it isn't listed")
+}
+
+fn current_stays(host: TestClient, house_id: Str) -> List<ListedStay> {
+  host.send(Server.stays.current(house_id)).stays
+}
+
+test "a form is open from a day before checkout until three days after" {
+  leaves_at = Moment.epoch()
+  offsets = [-24h - 1ms, -24h, 72h - 1ms, 72h]
+  expect offsets.map(offset => Stay { leaves_at }.phase(leaves_at + offset))
+    == [:upcoming, :open, :open, :closed]
+}
+
+test "checkout is by the clock at the house" with scenarios {
+  play(() => {
+    ann = joined("ann")
+    (tokyo, denver) =
+      (add_house(ann, time_zone: "Asia/Tokyo"), add_house(ann, time_zone: "America/Denver"))
+    tomorrow = leaving("Maya", "2027-03-02")
+    (east, west) = (add_stay(ann, tokyo, tomorrow), add_stay(ann, denver, tomorrow))
+    expect east.phase is :open and west.phase is :upcoming
+    expect east.details == tomorrow and west.details == tomorrow
+
+    // It's 18:00 in Tokyo and 02:00 in Denver.
+    expect "{ann.send(Server.stays.current(tokyo)).next_day}" == "2027-03-02"
+    expect "{ann.send(Server.stays.current(denver)).next_day}" == "2027-03-01"
+  })
+}
+
+test "a checkout that's long past or far away is refused" with scenarios {
+  play(() => {
+    ann = joined("ann")
+    house_id = add_house(ann)
+    expect add_stay(ann, house_id, leaving("Maya", "2027-02-26", "09:30")).phase is :open
+    expect add_stay(ann, house_id, leaving("Maya", "2027-02-26", "09:00")) fails e
+      and e.message.contains("over 3 days ago")
+    expect add_stay(ann, house_id, leaving("Maya", "9999-12-31")) fails e
+      and e.message.contains("over 3 years away")
+  })
+}
+
+test "stays go by checkout, and move to the past a page at a time" with scenarios {
+  play(() => {
+    ann = joined("ann")
+    (earlier_house, house_id, later_house) = (add_house(ann), add_house(ann), add_house(ann))
+    for other in [earlier_house, later_house] {
+      for day in ["2027-03-01", "2027-04-01"] {
+        _ = add_stay(ann, other, leaving("Elsewhere", day))
+      }
+    }
+
+    for day in reverse 1..=25 {
+      _ = add_stay(ann, house_id, leaving("{day}", "2027-03-{day.zero_pad(2)}"))
+    }
+
+    move_clock(24h * 25)  // It's March 26 at 09:00, so the form of March 23 is still open.
+    expect current_stays(ann, house_id).map(it => it.details.guest_name) == ["23", "24", "25"]
+
+    first = ann.send(Server.stays.past(house_id, none))
+    expect first.stays.size == 20 and first.stays[0].details.guest_name == "22"
+    second = ann.send(Server.stays.past(house_id, first.next))
+    expect second.stays.map(it => it.details.guest_name) == ["2", "1"] and second.next is none
+  })
+}
