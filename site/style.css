@@ -59,6 +59,14 @@ h1, h2, h3 { overflow-wrap: anywhere }
 .facts dt { color: var(--muted-foreground) }
 .facts dd { margin: 0.2rem 0 0; font-size: 1.05rem; font-weight: 500 }
 
+/* The list of guests */
+.cards { display: grid; gap: 0.75rem; padding: 0; list-style: none }
+.cards:empty { display: none }
+.cards > li { margin: 0 }
+.stay { display: grid; gap: 0.9rem; padding: 1rem 1.25rem }
+.stay-heading { display: flex; flex-wrap: wrap; align-items: center; gap: 0.5rem 0.9rem }
+.message { padding: 1rem; border-radius: var(--radius); background: var(--secondary); white-space: pre-line; overflow-wrap: anywhere }
+
 /* Signing in */
 .sign-in { width: 100%; max-width: 24rem; margin-inline: auto }
 .signed-out { visibility: hidden }

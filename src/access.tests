@@ -1,6 +1,8 @@
 import calls { Seen }
+import zone { Zone }
 import server/access_test { Customer }
-import server/scenarios { TestClient, move_clock }
+import server/scenarios { TestClient, checkpoint, move_clock }
+import ../share/stay_details { StayDetails }
 import ./account { joined }
 import ./houses { add_house }
 import ./main { play }
@@ -29,9 +31,14 @@ fn set_up_host(name: Str) -> Customer {
 
 // Leaves one stay in the past and one that's current.
 fn add_stays(host: TestClient, house_id: Str, name: Str) {
-  today = host.send(Server.stays.current(house_id)).next_day
-  _ = add_stay(host, house_id, leaving("{name}'s past guest", "{today}"))
-  move_clock(24h * 5)
+  nearly_closed = Zone.new_utc().to_local(Moment.from_ms(checkpoint().at) - 72h + 2s)
+  _ = add_stay(host, house_id, StayDetails {
+    guest_name: "{name}'s past guest",
+    day: nearly_closed.date,
+    time: nearly_closed.time,
+  })
+
+  move_clock(2s)
 
   day = host.send(Server.stays.current(house_id)).next_day
   _ = add_stay(host, house_id, leaving("{name}'s guest", "{day}"))

@@ -1,3 +1,4 @@
+import test_tabs { css }
 import time
 import server/scenarios { TestClient, move_clock }
 import ./account { joined }
@@ -78,5 +79,56 @@ test "stays go by checkout, and move to the past a page at a time" with scenario
     expect first.stays.size == 20 and first.stays[0].details.guest_name == "22"
     second = ann.send(Server.stays.past(house_id, first.next))
     expect second.stays.map(it => it.details.guest_name) == ["2", "1"] and second.next is none
+  })
+}
+
+// ## Through the page
+
+test "a host adds a guest, and copies a message with their link" with scenarios, test_tabs {
+  play(() => {
+    ann = joined("ann")
+    house_id = add_house(ann, time_zone: "Asia/Tokyo")
+    tab = ann.open_tab("/houses/{house_id}/guests")
+    tab.click("Add a guest")
+    tab.type("Guest's name", "Maya")
+    tab.click("Make their link")
+    tab.click("Copy message")
+
+    message = tab.copied() else ""
+    expect message.starts_with("Hi Maya")
+    expect message.ends_with("/checkout/{current_stays(ann, house_id)[0].code}")
+    tab.click("Done")
+    expect tab.texts(css(".stay small")) == ["Checkout Mar 2, 2027 at 11:00 AM"]
+    expect tab.texts(css(".stay-heading > .badge")) == ["Ready to start"]
+  })
+}
+
+test "a host moves a checkout, replaces the link and removes the guest" with scenarios, test_tabs {
+  play(() => {
+    ann = joined("ann")
+    house_id = add_house(ann)
+    old_code = add_stay(ann, house_id, leaving("Maya")).code
+    tab = ann.open_tab("/houses/{house_id}/guests")
+    tab.click("More for Maya")
+    tab.click("Edit")
+    tab.type("Checkout day", "2026-03-09")
+    tab.click("Save")
+    expect tab.is_visible("That's over 3 days ago, so their form would be closed already.")
+    tab.type("Checkout day", "2027-03-09")
+    tab.click("Save")
+    expect tab.texts(css(".stay small")) == ["Checkout Mar 9, 2027 at 11:00 AM"]
+    expect tab.texts(css(".stay-heading > .badge")) == ["Not open yet"]
+
+    tab.click("More for Maya")
+    tab.click("Replace link")
+    tab.click("Replace it")
+    new_code = copy current_stays(ann, house_id)[0].code
+    expect new_code != old_code and tab.has_text(css(".message"), new_code)
+    tab.click("Done")
+
+    tab.click("More for Maya")
+    tab.click("Remove")
+    tab.click("Remove them")
+    expect tab.count(css(".stay")) == 0
   })
 }

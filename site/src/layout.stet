@@ -61,6 +61,9 @@ pub view HouseLayout(house_id: Text, children: view()) at "/houses/{house_id}" i
       <a href="/houses/{house_id}" aria-current={if @section is "" | "things" { "page" }}>
         "Overview"
       </a>
+      <a href="/houses/{house_id}/guests" aria-current={if @section == "guests" { "page" }}>
+        "Guests"
+      </a>
       <a href="/houses/{house_id}/settings" aria-current={if @section == "settings" { "page" }}>
         "Settings"
       </a>

@@ -1,4 +1,4 @@
-// How the hosts' screens put intervals and due dates into words.
+// The phrases that the hosts' screens put together.
 import ../../src/things { ListedThing }
 
 pub table interval(days: Int) -> Text {
@@ -13,4 +13,10 @@ pub fn due(thing: ListedThing) -> Text {
   if thing.confirmed_at is none or thing.days_left == 0 { return "Due now" }
   days = thing.days_left.abs().with_noun("day", "days")
   if thing.days_left < 0 { "{days} overdue" } else { "Due in {days}" }
+}
+
+pub fn message_to_guest(name: Str, link: Str) -> Text {
+  request =
+    "Before you go, could you answer three quick questions about the house? It takes a minute."
+  "Hi {name}, thanks for staying! {request}\n\n{link}"
 }

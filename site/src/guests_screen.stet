@@ -1,0 +1,62 @@
+// A house's guests, where a host adds each checkout and gets its link.
+import icons { Icon }
+import ../../src/stays
+import ./layout { HouseLayout }
+import ./stay_card { StayCard }
+import ./stay_forms { NewStayDialog, ShareDialog }
+
+view GuestsScreen(
+  house_id: Text,
+  before: Text? = none,
+) at "/houses/{house_id}/guests" in HouseLayout {
+  live current = await Server.stays.current(house_id)
+  live past = await Server.stays.past(house_id, before)
+  var is_adding = false
+  var shared_id: Text? = none
+
+  <header>
+    <hgroup>
+      <h2>"Coming up and just left"</h2>
+      <p>"Each guest gets a link of their own, and needs no account."</p>
+    </hgroup>
+    <button class="primary" on.click={@is_adding = true}>
+      <Icon name={icons.plus}/>"Add a guest"
+    </button>
+  </header>
+  if @current.stays.is_empty() {
+    <div class="empty">
+      <Icon name={icons.luggage}/>
+      <p>"Nobody is due to check out. Add your next guest, and send them their link."</p>
+    </div>
+  }
+  <ul class="cards current">
+    for stay in @current.stays {
+      <StayCard house_id={house_id} stay={stay} on.share={@shared_id = stay.id}/>
+    }
+  </ul>
+
+  if not @past.stays.is_empty() {
+    <h2>"Earlier guests"</h2>
+    <ul class="cards past">
+      for stay in @past.stays { <StayCard house_id={house_id} stay={stay}/> }
+    </ul>
+  }
+  <nav class="row" aria-label="Pages">
+    if before is not none { <a href="/houses/{house_id}/guests">"Latest guests"</a> }
+    if @past.next is some(next) {
+      <a href="/houses/{house_id}/guests?before={next}" class="end">"Older guests"</a>
+    }
+  </nav>
+
+  if @is_adding {
+    <NewStayDialog
+      house_id={house_id}
+      current={@current}
+      on.add={(@is_adding, @shared_id) = (false, some(value))}
+      on.close={@is_adding = false}
+    />
+  }
+  if @current.stays.first_where(stay => stay.id == @shared_id) is some(shared) {
+    <ShareDialog stay={shared} on.close={@shared_id = none}/>
+  }
+}

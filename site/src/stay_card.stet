@@ -1,0 +1,85 @@
+// One guest on the hosts' list.
+import avatar { Avatar }
+import calls
+import icons { Icon }
+import locale
+import widgets/dialog
+import widgets/menus { Menu, MenuItem }
+import ../../src/stays { ListedStay }
+import ./stay_forms { EditStayDialog }
+
+pub view StayCard(house_id: Text, stay: ListedStay, on.share) {
+  live name = stay.details.guest_name
+
+  <li class="card stay">
+    <div class="stay-heading">
+      <Avatar name={@name}/>
+      <div>
+        <h3>{@name}</h3>
+        <small class="muted">
+          "Checkout {locale.date(stay.details.day)} at {locale.time(stay.details.time)}"
+        </small>
+      </div>
+      <Progress stay={stay}/>
+      <div class="row end">
+        if stay.phase is not :closed {
+          <button aria-label="Link for {@name}" on.click={on.share()}>
+            <Icon name={icons.link}/>
+            "Link"
+          </button>
+        }
+        <StayMenu house_id={house_id} stay={stay} on.share={await on.share()}/>
+      </div>
+    </div>
+  </li>
+}
+
+view Progress(stay: ListedStay) {
+  match stay.phase {
+    :upcoming => <span class="badge">"Not open yet"</span>
+    :open => <span class="badge primary">"Ready to start"</span>
+    :closed => <span class="badge">"Never started"</span>
+  }
+}
+
+view StayMenu(house_id: Text, stay: ListedStay, on.share) {
+  live name = stay.details.guest_name
+  live decision = calls.deciding_on(stay.details)
+  var is_editing = false
+
+  action replace_link() {
+    skip if running
+
+    detail = "The one that they have now will stop working. Their questions stay the same."
+    if await dialog.confirm("Give {@name} a new link?", detail, accept: "Replace it") {
+      await Server.stays.replace_link(house_id, stay.id)
+      await on.share()
+    }
+  }
+
+  action remove() {
+    skip if running
+
+    detail = "Their link will stop working."
+    if await dialog.confirm(
+      "Remove {@name}?",
+      detail,
+      accept: "Remove them",
+      is_destructive: true,
+    ) {
+      await Server.stays.remove(house_id, stay.id, @decision.seen)
+    }
+  }
+
+  <Menu class="ghost icon" aria-label="More for {@name}">
+    view label() { <Icon name={icons.ellipsis}/> }
+    <MenuItem on.click={@is_editing = true}>"Edit"</MenuItem>
+    if stay.phase is not :closed {
+      <MenuItem on.click={replace_link()}>"Replace link"</MenuItem>
+    }
+    <MenuItem on.click={remove()}>"Remove"</MenuItem>
+  </Menu>
+  if @is_editing {
+    <EditStayDialog house_id={house_id} stay={stay} on.close={@is_editing = false}/>
+  }
+}
