@@ -1,13 +1,17 @@
 // Who may see and do what. Queries and mutations get their rows from here, and don't test the
 // caller themselves.
 import calls
+import sha256
 import server/backend { User }
 import server/private_rows
 import server/store
+import ../share/stay_details { GuestName }
 import ./queue { Entry }
 import ./state { House, State }
 import ./stay { Guest, Stay }
 import ./thing { Thing }
+
+// ## Hosts
 
 // A caller who hosts one house. Only this module can make one, so an export can't skip the check.
 pub check Host { pub readonly house_id: Text, pub readonly house: House }
@@ -30,10 +34,7 @@ pub fn hosted_houses(db: State, user: User) -> List<Host> {
   db.houses.all_with_key(it => it.host, user.id).keys().map(id => host(db, user, id))
 }
 
-// These are in the order that they were listed.
-pub fn Host.things(self, db: State) -> List<Entry> {
-  db.things.all().under(@house_id).map(row => Entry { id: row.key().1, thing: row.value() })
-}
+pub fn Host.things(self, db: State) -> List<Entry> { db.things_at(@house_id) }
 
 pub fn Host.thing(self, db: State, id: Str) -> Thing {
   db.things.get((@house_id, id)) else fail calls.not_found("That's no longer on the list.")
@@ -69,4 +70,54 @@ pub fn Host.past_stay_ids(
   by_checkout = db.stays.all_by(it => it.checkout).under(@house_id)
   closed = by_checkout.through((@house_id, now - stay.closes_after))
   closed.reversed().page(cursor, limit, (key, _) => some(copy key.1))
+}
+
+// ## Guests
+
+// A caller who has one guest's link.
+pub check Visit {
+  pub readonly house_id: Text,
+  pub readonly stay_id: Text,
+  pub readonly house: House,
+  pub readonly stay: Stay,
+  pub readonly guest_name: GuestName,
+}
+
+pub fn visit(db: State, code: Str) -> Visit {
+  // A link opens only the stay that it was made for.
+  claim if succeeds {
+    db.guests.row((result.house_id, result.stay_id)) is some(row)
+      and row.read(private_rows.read_as(result.house_id))?.code == code
+      and db.stays.row((result.house_id, result.stay_id)) == result.stay
+  }
+
+  (key, stored) = db.guests.find(it => it.link, sha256.sha256(code)) else fail wrong_link()
+  guest = stored.read(private_rows.read_as(key.0)) else fail wrong_link()
+  if guest.code != code { fail wrong_link() }
+  Visit {
+    house_id: key.0,
+    stay_id: key.1,
+    house: db.houses.get(key.0) else panic("a house is never removed"),
+    stay: db.stays.get(key) else panic("a guest is saved and removed with their stay"),
+    guest_name: guest.name,
+  }
+}
+
+fn wrong_link() -> calls.CallError {
+  calls.not_found("This link doesn't work. Ask your host for a new one.")
+}
+
+// `user_id` is empty unless the caller happens to be signed in.
+pub fn Visit.check_may_answer(self, user_id: Str, now: Moment) {
+  claim succeeds == (not @house.has_host(user_id) and @stay.phase(now) is :open)
+
+  if @house.has_host(user_id) {
+    fail calls.forbidden("You host this house, so only your guest can answer.")
+  }
+
+  match @stay.phase(now) {
+    :upcoming => fail calls.invalid("Your form opens a day before you check out.")
+    :closed => fail calls.invalid("This form has closed. Please message your host.")
+    :open => {}
+  }
 }

@@ -1,9 +1,10 @@
-import calls { Seen }
+import calls { Edit, Seen }
 import zone { Zone }
 import server/access_test { Customer }
-import server/scenarios { TestClient, checkpoint, move_clock }
+import server/scenarios { TestClient, anonymous, as_user, checkpoint, move_clock }
 import ../share/stay_details { StayDetails }
 import ./account { joined }
+import ./checkout { start_form }
 import ./houses { add_house }
 import ./main { play }
 import ./stays { add_stay, leaving }
@@ -16,17 +17,24 @@ test "each route keeps hosts apart" with scenarios {
     :shared("/_calls/account/join"),
     :shared("/_calls/reset/*"),
     :shared("/_calls/houses/time_zones"),
+    :shared_input("/_calls/checkout/*", "code"),  // A guest's link works for whoever has it.
   ])
 }
 
 // This is called for each of two hosts, on one server.
 fn set_up_host(name: Str) -> Customer {
-  (host, signed_out) = (joined(name), joined("old-{name}"))
+  (host, signed_out) = (with_new_password(name), joined("old-{name}"))
   expect signed_out.post("/_calls/sign_out", "").status() == 204
   house_id = add_house(host, "{name}'s house")
   _ = add_thing(host, house_id, "{name}'s kettle")
   add_stays(host, house_id, name)
   Customer { people: [host], refused: [(signed_out, "/_calls/account/my_name")] }
+}
+
+fn with_new_password(name: Str) -> TestClient {
+  joined(name).send(Server.account.change_password("a-password", "another-password"))
+  signing_in = Server.account.sign_in("{name}@example.com", "another-password")
+  as_user(name).with_login(anonymous().post_call(signing_in))
 }
 
 // Leaves one stay in the past and one that's current.
@@ -41,7 +49,10 @@ fn add_stays(host: TestClient, house_id: Str, name: Str) {
   move_clock(2s)
 
   day = host.send(Server.stays.current(house_id)).next_day
-  _ = add_stay(host, house_id, leaving("{name}'s guest", "{day}"))
+  _ = start_form(add_stay(host, house_id, leaving("{name}'s guest", "{day}")).code)
   canceled = add_stay(host, house_id, leaving("{name}'s canceled guest", "{day}"))
+  _ = host.send(
+    Server.stays.update(house_id, canceled.id, Edit.of(canceled.details, canceled.details))
+  )
   host.send(Server.stays.remove(house_id, canceled.id, Seen.of(canceled.details)))
 }

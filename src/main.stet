@@ -16,8 +16,8 @@ import ./access
 import ./routes
 import ./state { database }
 
-// A guest's name and link can only be read for one of the house's hosts.
-claim never uses private_rows.read_as except [access.Host.guest]
+// A guest's name and link can only be read for the house's hosts, or for whoever has that link.
+claim never uses private_rows.read_as except [access.Host.guest, access.visit]
 
 fn main() {
   system.private_file_modes()  // so that this machine's other users can't read what it saves

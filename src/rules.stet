@@ -33,3 +33,20 @@ pub fn hosts_change_guests(before: State, after: State, user_id: Str) -> Bool {
       before.is_host(user_id, key.0) or old_stay?.leaves_at == new_stay?.leaves_at
     })
 }
+
+pub fn forms_start_fairly(before: State, after: State, user_id: Str, now: Moment) -> Bool {
+  after.stays.all_changes(before.stays, (key, old_stay, new_stay) => {
+    started = new_stay else return true
+    form = started.form else return true
+    if old_stay?.form is not none { return true }
+    started.phase(now) is :open
+      and not before.is_host(user_id, key.0)
+      and form.started_at == now
+      and form.questions == before.questions_for(key.0, started.leaves_at)
+  })
+}
+
+// The checkout is fixed too, since it decides whether this guest came after a repair.
+pub fn forms_are_kept(before: State, after: State) -> Bool {
+  after.stays.all_old_rows(before.stays, saved => saved.form is none)
+}

@@ -4,15 +4,25 @@ import server/private_rows { Private }
 import server/saved_state
 import ./houses { house_named }
 import ./state { House }
-import ./stay { Guest, Stay }
+import ./stay { Form, Guest, Stay }
 import ./thing { on_day, thing_with }
 
-// Ann owns the house "dune", which has a drain.
+const maya: (Text, Text) = ("dune", "maya")
+const noor: (Text, Text) = ("dune", "noor")
+
+// Ann owns the house "dune", which has a drain. It's day 10, when Maya and Noor both check out.
+// Maya started her form on day 9, and Noor hasn't started.
 fn sample_state() -> State {
   var sample = State {}
   sample.houses.insert("dune", house_of("ann"))
   sample.things.insert(("dune", "drain"), thing_with())
+  sample.stays.insert(maya, started_stay(sample, on_day(9)))
+  sample.stays.insert(noor, Stay { leaves_at: on_day(10) })
   sample
+}
+
+fn started_stay(db: State, started_at: Moment, leaves_at: Moment = on_day(10)) -> Stay {
+  Stay { leaves_at, form: Form { started_at, questions: db.questions_for("dune", leaves_at) } }
 }
 
 fn house_of(owner_id: Str, name: Str = "Dune Cottage") -> House {
@@ -20,9 +30,9 @@ fn house_of(owner_id: Str, name: Str = "Dune Cottage") -> House {
 }
 
 // Returns the name of the first rule that this edit breaks, or "" if it's allowed.
-fn broken_by(user_id: Str, make_edit: fn(edit State)) -> Text {
+fn broken_by(user_id: Str, now: Moment = on_day(10), make_edit: fn(edit State)) -> Text {
   before = sample_state()
-  var after = copy before, tx = saved_state.fake_tx(user_id, Moment.epoch())
+  var after = copy before, tx = saved_state.fake_tx(user_id, now)
   make_edit(edit after)
   saved_state.run_rules(before, after, edit tx)
   if tx.broken_rule is some(rule) { "{rule.text()}" } else { "" }
@@ -59,4 +69,26 @@ test "only its hosts change a house's guests" {
   expect broken_by("ann", db => db.guests.put(("dune", "eve"), guest)) == ""
   expect broken_by(each("bo", ""), db => db.stays.put(("dune", "eve"), stay)) == rule
   expect broken_by(each("bo", ""), db => db.guests.put(("dune", "eve"), guest)) == rule
+}
+
+test "a guest starts while their form is open, and gets what's next in line" {
+  rule = "a guest starts while their form is open, and gets what's next in line"
+  now = on_day(10)
+  expect broken_by("", db => db.stays.put(noor, started_stay(db, now))) == ""
+  expect broken_by("ann", db => db.stays.put(noor, started_stay(db, now))) == rule
+  expect broken_by("", db => db.stays.put(noor, started_stay(db, on_day(11)))) == rule
+
+  shut = on_day(each(8, 13))
+  expect broken_by("", now: shut, db => db.stays.put(noor, started_stay(db, shut))) == rule
+
+  unasked = Stay { leaves_at: now, form: Form { started_at: now, questions: [] } }
+  expect broken_by("", db => db.stays.put(noor, unasked)) == rule
+}
+
+test "a guest's questions never change" {
+  rule = "a guest's questions never change"
+  emptied = Stay { leaves_at: on_day(10), form: Form { started_at: on_day(9), questions: [] } }
+  expect broken_by(each("ann", ""), db => db.stays.put(maya, emptied)) == rule
+  expect broken_by("ann", db => db.stays.put(maya, started_stay(db, on_day(9), on_day(11)))) == rule
+  expect broken_by("ann", db => db.stays.remove(maya)) == rule
 }

@@ -6,8 +6,9 @@ import server/private_rows { Private }
 import server/saved_state
 import server/store
 import ../share/house_details { HouseDetails }
+import ./queue { Entry }
 import ./rules
-import ./stay { Guest, Stay }
+import ./stay { Guest, Question, Stay }
 import ./thing { Thing }
 
 pub type UserName = Text
@@ -23,10 +24,13 @@ pub HouseIndexes is store.Indexes<Text, House> {
   fn add_keys(edit self, _id: Text, house: House) { @host.add(house.owner_id) }
 }
 
-pub data StayIndexes { checkout: store.Index<(Text, Moment)> }
+pub data StayIndexes { checkout: store.Index<(Text, Moment)>, asked: store.Index<Text> }
 
 pub StayIndexes is store.Indexes<(Text, Text), Stay> {
-  fn add_keys(edit self, key: (Text, Text), saved: Stay) { @checkout.add((key.0, saved.leaves_at)) }
+  fn add_keys(edit self, key: (Text, Text), saved: Stay) {
+    @checkout.add((key.0, saved.leaves_at))
+    for question in saved.questions() { @asked.add(question.thing_id) }
+  }
 }
 
 // An index's keys aren't private, so a link is found by the hash of its code.
@@ -54,6 +58,24 @@ pub State is store.Tables
 
 pub fn State.is_host(self, user_id: Str, house_id: Str) -> Bool {
   @houses.get(house_id) is some(house) and house.has_host(user_id)
+}
+
+// These are in the order that they were listed.
+pub fn State.things_at(self, house_id: Str) -> List<Entry> {
+  @things.all().under(house_id).to_list().map(((key, thing)) => Entry { id: key.1, thing })
+}
+
+pub fn State.questions_for(self, house_id: Str, leaves_at: Moment) -> List<Question> {
+  queue.next_up(@things_at(house_id), leaves_at).map(entry => Question {
+    thing_id: entry.id,
+    name: entry.thing.details.name,
+    room: entry.thing.details.room,
+    hint: entry.thing.details.hint,
+  })
+}
+
+pub fn State.was_asked_about(self, thing_id: Str) -> Bool {
+  @stays.count_by(it => it.asked, thing_id) > 0
 }
 
 pub const database = saved_state.Database<State>.new()
@@ -96,5 +118,15 @@ pub State is saved_state.Stored {
       rules.hosts_change_guests(before, after, tx.user_id),
     )
     proved require own_guests
+
+    fair_start = tx.keeps_rule(
+      "a guest starts while their form is open, and gets what's next in line",
+      rules.forms_start_fairly(before, after, tx.user_id, tx.now),
+    )
+    proved require fair_start
+
+    same_questions =
+      tx.keeps_rule("a guest's questions never change", rules.forms_are_kept(before, after))
+    proved require same_questions
   }
 }

@@ -1,8 +1,15 @@
-// A guest's stay, and when its form is open.
+// A guest's stay, and the form that they fill in as it ends.
 import codec
 import ../share/stay_details { GuestName }
 
-pub data Stay { leaves_at: Moment }
+pub data Stay { leaves_at: Moment, form: Form? = none }
+
+pub data Form { started_at: Moment, questions: List<Question> }
+
+// This has its own copy of the wording, which stays the same if the host rewords the thing.
+pub data Question { thing_id: Text, name: Text, room: Text, hint: Text }
+
+pub fn Stay.questions(self) -> List<Question> { @form?.questions else [] }
 
 // This is saved apart from the stay, as a private row. Whoever has the code in the guest's link can
 // answer as them.

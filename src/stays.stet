@@ -11,7 +11,14 @@ import ./state { State }
 import ./stay { Guest, Stay }
 
 pub type Phase = stay.Phase
-pub data ListedStay { key id: Text, details: StayDetails, phase: Phase, code: Text }
+
+pub data ListedStay {
+  key id: Text,
+  details: StayDetails,
+  phase: Phase,
+  code: Text,
+  asked: List<Text>,
+}
 
 // `stays` are those whose forms haven't closed, the soonest first. The rest is for a new one.
 pub data CurrentStays { stays: List<ListedStay>, next_day: time.Date, usual_time: time.TimeOfDay }
@@ -28,6 +35,7 @@ fn listed(db: State, host: Host, id: Str, now: Moment) -> ListedStay {
     details: details_of(host, saved, guest),
     phase: saved.phase(now),
     code: guest.code,
+    asked: saved.questions().map(question => question.name),
   }
 }
 
@@ -81,6 +89,10 @@ export mutation update(
   was = details_of(host, saved, guest)
   details = change.over(was)
   if (details.day, details.time) != (was.day, was.time) {
+    if saved.form is not none {
+      fail calls.invalid("This guest has started their form, so their checkout can't move.")
+    }
+
     saved.leaves_at = checked_checkout(host, details, now)
     db.stays.put((house_id, id), saved)
   }
@@ -107,6 +119,10 @@ export mutation remove(
   host = access.host(db, user, house_id)
   saved = host.stay(db, id)
   seen.check_unchanged(details_of(host, saved, host.guest(db, id)))
+  if saved.form is not none {
+    fail calls.invalid("This guest has started their form, so they can't be removed.")
+  }
+
   db.stays.remove((house_id, id))
   db.guests.remove((house_id, id))
 }

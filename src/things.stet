@@ -104,8 +104,8 @@ export mutation delete(
 ) {
   thing = access.host(db, user, house_id).thing(db, id)
   seen.check_unchanged(thing.details)
-  if thing.condition is not :sound {
-    fail calls.invalid("This has a fault, so it can't be deleted. You can pause it instead.")
+  if db.was_asked_about(id) or thing.condition is not :sound {
+    fail calls.invalid("A guest has been asked about this, so it's kept. You can pause it instead.")
   }
 
   db.things.remove((house_id, id))

@@ -3,6 +3,7 @@ import calls { CallError }
 import site
 import ./layout { Layout }
 import ./account_screen
+import ./checkout_screen
 import ./guests_screen
 import ./houses_screen
 import ./landing { Landing }

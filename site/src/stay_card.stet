@@ -36,6 +36,7 @@ pub view StayCard(house_id: Text, stay: ListedStay, on.share) {
 
 view Progress(stay: ListedStay) {
   match stay.phase {
+    _ if not stay.asked.is_empty() => <span class="badge">"Started"</span>
     :upcoming => <span class="badge">"Not open yet"</span>
     :open => <span class="badge primary">"Ready to start"</span>
     :closed => <span class="badge">"Never started"</span>
@@ -77,7 +78,7 @@ view StayMenu(house_id: Text, stay: ListedStay, on.share) {
     if stay.phase is not :closed {
       <MenuItem on.click={replace_link()}>"Replace link"</MenuItem>
     }
-    <MenuItem on.click={remove()}>"Remove"</MenuItem>
+    if stay.asked.is_empty() { <MenuItem on.click={remove()}>"Remove"</MenuItem> }
   </Menu>
   if @is_editing {
     <EditStayDialog house_id={house_id} stay={stay} on.close={@is_editing = false}/>

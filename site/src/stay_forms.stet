@@ -1,12 +1,11 @@
 // The dialogs for adding a guest, editing their stay and sharing their link.
-import browser
 import editing { Draft }
 import icons { Icon }
 import widgets/dialog
-import widgets/toasts
 import ../../share/stay_details { StayDetails }
 import ../../src/stays { CurrentStays, ListedStay }
 import ./layout { Field }
+import ./links { copy_text }
 import ./wording
 
 pub view NewStayDialog(house_id: Text, current: CurrentStays, on.add: Text, on.close) {
@@ -66,8 +65,7 @@ view StayFields(edit stay: Draft<StayDetails>) {
 
 // Hosts already talk to their guests through a booking site, so they paste this there.
 pub view ShareDialog(stay: ListedStay, on.close) {
-  var origin = window.location.origin
-  live link = "{@origin}/checkout/{stay.code}"
+  live link = "{links.origin}/checkout/{stay.code}"
   live message = wording.message_to_guest(stay.details.guest_name, @link)
 
   <dialog.Dialog aria-label="Their link" class="stack" on.close={on.close()}>
@@ -85,12 +83,4 @@ pub view ShareDialog(stay: ListedStay, on.close) {
       </button>
     </footer>
   </dialog.Dialog>
-}
-
-pub fn copy_text(text: Str) {
-  if await Clipboard.write(text) {
-    toasts.show("Copied", kind: :success)
-  } else {
-    toasts.show("Your browser wouldn't copy that. Select it and copy it by hand.", kind: :warning)
-  }
 }

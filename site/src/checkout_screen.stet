@@ -1,0 +1,76 @@
+// What a guest sees when they open their link.
+import icons { Icon }
+import locale
+import ../../src/checkout { GuestPage }
+import ./layout { Layout }
+import ./question_card { QuestionCard }
+
+view CheckoutScreen(code: Text) at "/checkout/{code}" in Layout {
+  live page = await Server.checkout.page(code)
+
+  // A party may share one link, and each should see what the others have answered.
+  task live { await Server.follow_changes() }
+
+  <title>"Checking out of {@page.house_name}"</title>
+  <div class="checkout">
+    <header>
+      <Icon name={icons.house_heart}/>
+      <p>"Checking out of"</p>
+      <h1>{@page.house_name}</h1>
+    </header>
+    <main class="stack">
+      if @page.is_own_house {
+        <p class="alert warning">
+          "This is {@page.guest_name}'s link. You host this house, so you can look but not answer."
+        </p>
+      }
+      match @page.phase {
+        :upcoming => <TooEarly page={@page}/>
+        :closed => <TooLate/>
+        :open if @page.questions.is_empty() => <Welcome code={code} page={@page}/>
+        :open => {}
+      }
+      <ol class="cards">
+        for i, question in @page.questions {
+          <QuestionCard number={i + 1} question={question}/>
+        }
+      </ol>
+    </main>
+  </div>
+}
+
+view Welcome(code: Text, page: GuestPage) {
+  <div class="card stack notice">
+    <h2>"Thanks for staying, {page.guest_name}"</h2>
+    if not page.welcome.is_blank() { <blockquote>{page.welcome}</blockquote> }
+    <p>
+      "Each guest tells us about just three things in the house. There's nothing to test: go by what you noticed."
+    </p>
+    <button
+      class="primary"
+      disabled={page.is_own_house}
+      on.click={await Server.checkout.start(code)}
+    >
+      "Show my questions"
+      <Icon name={icons.arrow_right}/>
+    </button>
+  </div>
+}
+
+view TooEarly(page: GuestPage) {
+  <div class="card stack notice">
+    <h2>"Enjoy your stay, {page.guest_name}"</h2>
+    <p>
+      "Your three questions will be here from "
+      <strong>{locale.date_time(page.opens_at, zone: page.time_zone)}</strong>
+      ", a day before you leave."
+    </p>
+  </div>
+}
+
+view TooLate() {
+  <div class="card stack notice">
+    <h2>"This form has closed"</h2>
+    <p>"Thanks for staying. If something in the house needs a look, please message your host."</p>
+  </div>
+}

@@ -1,0 +1,57 @@
+// The form that a guest fills in. Guests have no accounts, so each call has the code in their link.
+import calls
+import server/backend { Now, Tx, User }
+import ../share/stay_details { GuestName }
+import ./access
+import ./state { State }
+import ./stay { Form }
+
+pub data GuestQuestion { key thing_id: Text, name: Text, room: Text, hint: Text }
+
+// This is all that a guest is ever sent.
+pub data GuestPage {
+  house_name: Text,
+  welcome: Text,
+  time_zone: Text,
+  guest_name: GuestName,
+  opens_at: Moment,
+  phase: stay.Phase,
+  is_own_house: Bool,
+  questions: List<GuestQuestion>,  // This is empty until they start.
+}
+
+// Opening a link changes nothing, since a chat app may open it days early to make a preview.
+export query page(user: User?, db: State, now: Now, code: Text) -> GuestPage by anyone {
+  visit = access.visit(db, code)
+  GuestPage {
+    house_name: visit.house.details.name,
+    welcome: visit.house.details.welcome,
+    time_zone: visit.house.details.time_zone,
+    guest_name: visit.guest_name,
+    opens_at: visit.stay.leaves_at - stay.opens_before,
+    phase: visit.stay.phase(now),
+    is_own_house: user is some(signed_in) and visit.house.has_host(signed_in.id),
+    questions: visit.stay.questions().map(question => GuestQuestion {
+      thing_id: question.thing_id,
+      name: question.name,
+      room: question.room,
+      hint: question.hint,
+    }),
+  }
+}
+
+// Starting again, as from a second phone, leaves the questions as they are.
+export mutation start(edit db: State, edit tx: Tx, code: Text) by anyone {
+  visit = access.visit(db, code)
+  visit.check_may_answer(tx.user_id, tx.now)
+  if visit.stay.form is not none { return }
+
+  questions = db.questions_for(visit.house_id, visit.stay.leaves_at)
+  if questions.is_empty() {
+    fail calls.invalid("Your host has nothing to ask just now. Thanks for looking in!")
+  }
+
+  var started = visit.stay
+  started.form = Form { started_at: tx.now, questions }
+  db.stays.put((visit.house_id, visit.stay_id), started)
+}
