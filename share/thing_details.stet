@@ -5,6 +5,7 @@ pub type ThingName = Text
 
 pub type Room = Text where it.char_count() <= 60, "Keep the place to 60 characters."
 pub type Hint = Text where it.char_count() <= 200, "Keep this to 200 characters."
+pub type Note = Text where it.char_count() <= 1_000, "Keep the note to 1,000 characters."
 pub type Days = Int where 1 <= it <= 3_650, "Choose from 1 to 3,650 days."
 
 pub data ThingDetails { name: ThingName, room: Room = "", hint: Hint = "", every_days: Days }

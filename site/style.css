@@ -39,12 +39,12 @@ h1, h2, h3 { overflow-wrap: anywhere }
 .houses a:hover { border-color: var(--primary) }
 
 /* How a thing is doing */
-.faulty { --ink: var(--destructive); --tint: var(--destructive-soft) }
+.faulty, .says-faulty { --ink: var(--destructive); --tint: var(--destructive-soft) }
 .repaired { --ink: var(--primary-text); --tint: var(--selected) }
 .overdue { --ink: var(--warning); --tint: var(--warning-soft) }
-.unconfirmed { --ink: var(--muted-foreground); --tint: var(--secondary) }
-.confirmed { --ink: var(--success); --tint: var(--success-soft) }
-.standing { background: var(--tint); color: var(--ink); font-family: var(--font-sans) }
+.unconfirmed, .says-unused { --ink: var(--muted-foreground); --tint: var(--secondary) }
+.confirmed, .says-fine { --ink: var(--success); --tint: var(--success-soft) }
+.standing, .verdict { background: var(--tint); color: var(--ink); font-family: var(--font-sans) }
 
 .next-look { display: inline-flex; align-items: center; gap: 0.6rem }
 .next-look.overdue { color: var(--ink) }
@@ -65,6 +65,10 @@ h1, h2, h3 { overflow-wrap: anywhere }
 .cards > li { margin: 0 }
 .stay { display: grid; gap: 0.9rem; padding: 1rem 1.25rem }
 .stay-heading { display: flex; flex-wrap: wrap; align-items: center; gap: 0.5rem 0.9rem }
+.asked { display: grid; grid-template-columns: repeat(auto-fill, minmax(min(15rem, 100%), 1fr)); gap: 0.75rem 1.5rem; padding: 0.9rem 0 0; border-top: 1px solid var(--border); list-style: none }
+.asked li { display: grid; align-content: start; justify-items: start; gap: 0.3rem; margin: 0; overflow-wrap: anywhere }
+.asked a { color: inherit; font-weight: 500; text-decoration: none }
+.asked a:hover { text-decoration: underline }
 .message { padding: 1rem; border-radius: var(--radius); background: var(--secondary); white-space: pre-line; overflow-wrap: anywhere }
 
 /* Signing in */

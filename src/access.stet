@@ -8,7 +8,7 @@ import server/store
 import ../share/stay_details { GuestName }
 import ./queue { Entry }
 import ./state { House, State }
-import ./stay { Guest, Stay }
+import ./stay { Answer, Guest, Stay }
 import ./thing { Thing }
 
 // ## Hosts
@@ -51,6 +51,10 @@ pub fn Host.guest(self, db: State, stay_id: Str) -> Guest {
     db.guests.get((@house_id, stay_id)) else fail calls.not_found("That guest has been removed.")
   stored.read(private_rows.read_as(@house_id))
     else panic("a guest belongs to the house in their key")
+}
+
+pub fn Host.answer(self, db: State, thing_id: Str, stay_id: Str) -> Answer? {
+  db.answers.get((@house_id, thing_id, stay_id))
 }
 
 // The stays whose forms haven't closed, the soonest first.
@@ -105,6 +109,10 @@ pub fn visit(db: State, code: Str) -> Visit {
 
 fn wrong_link() -> calls.CallError {
   calls.not_found("This link doesn't work. Ask your host for a new one.")
+}
+
+pub fn Visit.own_answer(self, db: State, thing_id: Str) -> Answer? {
+  db.answers.get((@house_id, thing_id, @stay_id))
 }
 
 // `user_id` is empty unless the caller happens to be signed in.

@@ -4,7 +4,7 @@ import server/access_test { Customer }
 import server/scenarios { TestClient, anonymous, as_user, checkpoint, move_clock }
 import ../share/stay_details { StayDetails }
 import ./account { joined }
-import ./checkout { start_form }
+import ./checkout { reply, start_form }
 import ./houses { add_house }
 import ./main { play }
 import ./stays { add_stay, leaving }
@@ -17,7 +17,10 @@ test "each route keeps hosts apart" with scenarios {
     :shared("/_calls/account/join"),
     :shared("/_calls/reset/*"),
     :shared("/_calls/houses/time_zones"),
-    :shared_input("/_calls/checkout/*", "code"),  // A guest's link works for whoever has it.
+    // Whoever has a guest's link may see and answer its questions. checkout.tests tries a link with
+    // a thing that it wasn't asked about.
+    :shared_input("/_calls/checkout/*", "code"),
+    :shared_input("/_calls/checkout/answer", "thing_id"),
   ])
 }
 
@@ -28,6 +31,7 @@ fn set_up_host(name: Str) -> Customer {
   house_id = add_house(host, "{name}'s house")
   _ = add_thing(host, house_id, "{name}'s kettle")
   add_stays(host, house_id, name)
+  _ = add_thing(host, house_id, "{name}'s lamp")
   Customer { people: [host], refused: [(signed_out, "/_calls/account/my_name")] }
 }
 
@@ -49,7 +53,8 @@ fn add_stays(host: TestClient, house_id: Str, name: Str) {
   move_clock(2s)
 
   day = host.send(Server.stays.current(house_id)).next_day
-  _ = start_form(add_stay(host, house_id, leaving("{name}'s guest", "{day}")).code)
+  code = add_stay(host, house_id, leaving("{name}'s guest", "{day}")).code
+  reply(code, start_form(code)[0], :faulty, "{name}'s guest's note")
   canceled = add_stay(host, house_id, leaving("{name}'s canceled guest", "{day}"))
   _ = host.send(
     Server.stays.update(house_id, canceled.id, Edit.of(canceled.details, canceled.details))

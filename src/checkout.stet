@@ -2,11 +2,20 @@
 import calls
 import server/backend { Now, Tx, User }
 import ../share/stay_details { GuestName }
-import ./access
+import ../share/thing_details { Note, Verdict }
+import ./access { Visit }
 import ./state { State }
-import ./stay { Form }
+import ./stay { Answer, Form, Question }
+import ./thing { Report }
 
-pub data GuestQuestion { key thing_id: Text, name: Text, room: Text, hint: Text }
+pub data GuestQuestion {
+  key thing_id: Text,
+  name: Text,
+  room: Text,
+  hint: Text,
+  verdict: Verdict?,
+  note: Text,
+}
 
 // This is all that a guest is ever sent.
 pub data GuestPage {
@@ -31,12 +40,19 @@ export query page(user: User?, db: State, now: Now, code: Text) -> GuestPage by 
     opens_at: visit.stay.leaves_at - stay.opens_before,
     phase: visit.stay.phase(now),
     is_own_house: user is some(signed_in) and visit.house.has_host(signed_in.id),
-    questions: visit.stay.questions().map(question => GuestQuestion {
-      thing_id: question.thing_id,
-      name: question.name,
-      room: question.room,
-      hint: question.hint,
-    }),
+    questions: visit.stay.questions().map(question => shown(db, visit, question)),
+  }
+}
+
+fn shown(db: State, visit: Visit, question: Question) -> GuestQuestion {
+  given = visit.own_answer(db, question.thing_id)
+  GuestQuestion {
+    thing_id: question.thing_id,
+    name: question.name,
+    room: question.room,
+    hint: question.hint,
+    verdict: given?.verdict,
+    note: given?.note else "",
   }
 }
 
@@ -54,4 +70,34 @@ export mutation start(edit db: State, edit tx: Tx, code: Text) by anyone {
   var started = visit.stay
   started.form = Form { started_at: tx.now, questions }
   db.stays.put((visit.house_id, visit.stay_id), started)
+}
+
+export mutation answer(
+  edit db: State,
+  edit tx: Tx,
+  code: Text,
+  thing_id: Text,
+  verdict: Verdict,
+  note: Note = "",
+) by anyone {
+  visit = access.visit(db, code)
+  visit.check_may_answer(tx.user_id, tx.now)
+  form = visit.stay.form else fail calls.invalid("Start your form first.")
+  if not form.asks_about(thing_id) { fail calls.not_found("That isn't one of your questions.") }
+  if visit.own_answer(db, thing_id) is not none {
+    fail calls.invalid("That has already been answered with your link.")
+  }
+
+  db.answers.insert((visit.house_id, thing_id, visit.stay_id), Answer { verdict, note, at: tx.now })
+  var thing =
+    db.things.get((visit.house_id, thing_id)) else panic("a thing that was asked about is kept")
+  thing.hear(Report {
+    stay_id: visit.stay_id,
+    verdict,
+    started_at: form.started_at,
+    leaves_at: visit.stay.leaves_at,
+    answered_at: tx.now,
+  })
+
+  db.things.put((visit.house_id, thing_id), thing)
 }

@@ -1,7 +1,8 @@
 import calls { Edit, Seen }
 import test_tabs { css, open_tab }
-import server/scenarios { TestClient, anonymous, kill, move_clock, start }
-import ../share/thing_details { ThingDetails }
+import time
+import server/scenarios { becomes_true, TestClient, anonymous, kill, move_clock, start }
+import ../share/thing_details { Note, ThingDetails, Verdict }
 import ./account { joined }
 import ./houses { add_house }
 import ./main { play }
@@ -34,6 +35,14 @@ pub fn start_form(code: Str) -> List<Text> {
   anonymous().send(Server.checkout.start(code))
   anonymous().send(Server.checkout.page(code)).questions.map(question => question.name)
 }
+
+pub fn reply(code: Str, name: Str, verdict: Verdict, note: Note = "") {
+  questions = anonymous().send(Server.checkout.page(code)).questions
+  question = questions.first_where(it => it.name == name) else panic("they weren't asked that")
+  anonymous().send(Server.checkout.answer(code, question.thing_id, verdict, note))
+}
+
+// ## Starting
 
 test "a guest sees nothing until they start, and then just three things" with scenarios, test_tabs {
   play(() => {
@@ -129,5 +138,82 @@ test "a wrong link says what to do" with scenarios, test_tabs {
   play(() => {
     expect open_tab("/checkout/wrong")
       .is_visible("This link doesn't work. Ask your host for a new one.")
+  })
+}
+
+// ## Answering
+
+test "a guest answers over two visits, and the host sees each answer" with scenarios, test_tabs {
+  play(() => {
+    cottage = cottage_with(["Drain", "Lamp", "Fridge", "Sauna"])
+    code = cottage.next_guest("Maya")
+    (phone, desk) =
+      (open_tab("/checkout/{code}"), cottage.host.open_tab("/houses/{cottage.id}/guests"))
+    phone.click("Show my questions")
+    phone.click("Lamp: Faulty")
+    phone.type("What's wrong with it? (optional)", "It flickers")
+    phone.click("Send answer for Lamp")
+    expect phone.is_visible("1 of 3 answered")
+    expect becomes_true(5s, () => desk.is_visible("1 of 3 answered"))
+
+    laptop = open_tab("/checkout/{code}", browser: "laptop")
+    expect laptop.texts(css(".question h2")) == ["Drain", "Lamp", "Fridge"]
+    laptop.click("Drain: Fine")
+    laptop.click("Send answer for Drain")
+    laptop.click("Fridge: Didn't use it")
+    laptop.click("Send answer for Fridge")
+    expect laptop.is_visible("That's everything. Thank you, Maya!")
+    expect laptop.texts(css(".verdict")) == ["Fine", "Faulty", "Didn't use it"]
+
+    expect becomes_true(5s, () => desk.is_visible("Finished"))
+    expect desk.texts(css(".asked li > *"))
+      == ["Drain", "Fine", "Lamp", "Faulty", "It flickers", "Fridge", "Didn't use it"]
+  })
+}
+
+test "what wasn't used is asked again, and what's fine or faulty makes way" with scenarios {
+  play(() => {
+    cottage = cottage_with(["Drain", "Lamp", "Fridge", "Sauna", "Oven"])
+    (maya, unused) = (cottage.next_guest("Maya"), cottage.thing("Fridge"))
+    _ = start_form(maya)
+    reply(maya, "Drain", :fine)
+    reply(maya, "Lamp", :faulty)
+    reply(maya, "Fridge", :unused)
+    expect cottage.thing("Fridge") == unused
+    expect start_form(cottage.next_guest("Noor")) == ["Fridge", "Sauna", "Oven"]
+  })
+}
+
+test "a guest can't answer before starting, twice, or about something else" with scenarios {
+  play(() => {
+    cottage = cottage_with(["Drain", "Lamp", "Fridge", "Sauna"])
+    code = cottage.next_guest("Maya")
+    drain_is_fine = Server.checkout.answer(code, cottage.thing("Drain").id, :fine, "")
+    expect anonymous().send(drain_is_fine) fails e and e.message == "Start your form first."
+
+    _ = start_form(code)
+    expect cottage.host.send(drain_is_fine) fails e and e.kind is :forbidden
+    bo = joined("bo")
+    for id in [cottage.thing("Sauna").id, add_thing(bo, add_house(bo), "Drain"), "no-such-thing"] {
+      expect anonymous().send(Server.checkout.answer(code, id, :fine, "")) fails e
+        and e.message == "That isn't one of your questions."
+    }
+
+    reply(code, "Drain", :faulty)
+    expect anonymous().send(drain_is_fine) fails e and e.message.contains("already been answered")
+    expect cottage.thing("Drain").standing is :faulty
+  })
+}
+
+test "a late answer is dated at checkout, and one after closing is refused" with scenarios {
+  play(() => {
+    cottage = cottage_with(["Drain", "Lamp"])
+    code = cottage.next_guest("Maya")
+    _ = start_form(code)
+    move_clock(73h)
+    reply(code, "Drain", :fine)
+    expect cottage.thing("Drain").confirmed_at == time.parse("2027-03-01T11:00:00Z")
+    move_clock(1h)
+    expect reply(code, "Lamp", :fine) fails e and e.message.contains("has closed")
   })
 }

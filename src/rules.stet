@@ -50,3 +50,42 @@ pub fn forms_start_fairly(before: State, after: State, user_id: Str, now: Moment
 pub fn forms_are_kept(before: State, after: State) -> Bool {
   after.stays.all_old_rows(before.stays, saved => saved.form is none)
 }
+
+pub fn answers_are_asked_for(before: State, after: State, user_id: Str, now: Moment) -> Bool {
+  after.answers.all_changes(before.answers, (key, old_answer, new_answer) => {
+    (house_id, thing_id, stay_id) = key
+    saved = before.stays.get((house_id, stay_id)) else return false
+    form = saved.form else return false
+    old_answer is none
+      and new_answer?.at == now
+      and form.asks_about(thing_id)
+      and saved.phase(now) is :open
+      and not before.is_host(user_id, house_id)
+  })
+}
+
+pub fn answers_are_heard(before: State, after: State) -> Bool {
+  after.answers.all_changes(before.answers, (key, _, new_answer) => {
+    (house_id, thing_id, stay_id) = key
+    thing = after.things.get((house_id, thing_id)) else return false
+    match new_answer?.verdict {
+      some(:faulty) => thing.condition == :faulty(stay_id)
+      some(:unused) => before.things.get((house_id, thing_id)) == thing
+      some(:fine) | none => true
+    }
+  })
+}
+
+pub fn only_fine_moves_dates(before: State, after: State) -> Bool {
+  after.things.all_changes(before.things, (key, old_thing, new_thing) => {
+    thing = new_thing else return true
+    thing.confirmed_at == old_thing?.confirmed_at or is_found_fine(before, after, key)
+  })
+}
+
+// Whether this change saves an answer of fine about a thing.
+fn is_found_fine(before: State, after: State, thing_key: (Text, Text)) -> Bool {
+  not after.answers.all_changes(before.answers, (key, _, new_answer) => {
+    not ((key.0, key.1) == thing_key and new_answer?.verdict == :fine)
+  })
+}

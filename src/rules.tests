@@ -2,11 +2,13 @@
 // rule were weakened or removed.
 import server/private_rows { Private }
 import server/saved_state
+import ../share/thing_details { Verdict }
 import ./houses { house_named }
 import ./state { House }
-import ./stay { Form, Guest, Stay }
+import ./stay { Answer, Form, Guest, Stay }
 import ./thing { on_day, thing_with }
 
+const drain: (Text, Text) = ("dune", "drain")
 const maya: (Text, Text) = ("dune", "maya")
 const noor: (Text, Text) = ("dune", "noor")
 
@@ -15,7 +17,7 @@ const noor: (Text, Text) = ("dune", "noor")
 fn sample_state() -> State {
   var sample = State {}
   sample.houses.insert("dune", house_of("ann"))
-  sample.things.insert(("dune", "drain"), thing_with())
+  sample.things.insert(drain, thing_with())
   sample.stays.insert(maya, started_stay(sample, on_day(9)))
   sample.stays.insert(noor, Stay { leaves_at: on_day(10) })
   sample
@@ -29,9 +31,26 @@ fn house_of(owner_id: Str, name: Str = "Dune Cottage") -> House {
   House { details: house_named(name), owner_id }
 }
 
+// Saves an answer about the drain, and leaves the drain as `outcome`, with none of the usual
+// checks.
+fn force_answer(
+  edit db: State,
+  verdict: Verdict,
+  outcome: Thing,
+  stay_id: Str = "maya",
+  at: Moment = on_day(10),
+) {
+  db.answers.put(("dune", "drain", stay_id), Answer { verdict, note: "", at })
+  db.things.put(drain, outcome)
+}
+
 // Returns the name of the first rule that this edit breaks, or "" if it's allowed.
-fn broken_by(user_id: Str, now: Moment = on_day(10), make_edit: fn(edit State)) -> Text {
-  before = sample_state()
+fn broken_by(
+  user_id: Str,
+  before: State = sample_state(),
+  now: Moment = on_day(10),
+  make_edit: fn(edit State),
+) -> Text {
   var after = copy before, tx = saved_state.fake_tx(user_id, now)
   make_edit(edit after)
   saved_state.run_rules(before, after, edit tx)
@@ -59,7 +78,7 @@ test "only its hosts change a house's list" {
   id = each("drain", "lamp")
   expect broken_by("ann", db => db.things.put(("dune", id), edited)) == ""
   expect broken_by(each("bo", ""), db => db.things.put(("dune", id), edited)) == rule
-  expect broken_by("bo", db => db.things.remove(("dune", "drain"))) == rule
+  expect broken_by("bo", db => db.things.remove(drain)) == rule
 }
 
 test "only its hosts change a house's guests" {
@@ -91,4 +110,54 @@ test "a guest's questions never change" {
   expect broken_by(each("ann", ""), db => db.stays.put(maya, emptied)) == rule
   expect broken_by("ann", db => db.stays.put(maya, started_stay(db, on_day(9), on_day(11)))) == rule
   expect broken_by("ann", db => db.stays.remove(maya)) == rule
+}
+
+test "a guest answers only their own questions, once, while their form is open" {
+  rule = "a guest answers only their own questions, once, while their form is open"
+  same = thing_with()
+  expect broken_by("", db => force_answer(edit db, :unused, same)) == ""
+  expect broken_by("ann", db => force_answer(edit db, :unused, same)) == rule
+  expect broken_by("", db => force_answer(edit db, :unused, same, stay_id: "noor")) == rule
+  expect broken_by("", now: on_day(13), db => force_answer(edit db, :unused, same, at: on_day(13)))
+    == rule
+
+  var before = sample_state()
+  before.things.put(("dune", "lamp"), same)
+  force_answer(edit before, :unused, same)
+  answer = Answer { verdict: :fine, note: "", at: on_day(10) }
+  expect broken_by(
+    "",
+    before,
+    db => db.answers.put(("dune", each("lamp", "drain"), "maya"), answer),
+  ) == rule
+  expect broken_by("ann", before, db => db.answers.remove(("dune", "drain", "maya"))) == rule
+}
+
+test "faulty marks a thing as faulty, and didn't use it changes nothing" {
+  rule = "faulty marks a thing as faulty, and didn't use it changes nothing"
+  marked = thing_with(condition: :faulty("maya"))
+  expect broken_by("", db => force_answer(edit db, :faulty, marked)) == ""
+  expect broken_by("", db => force_answer(edit db, :faulty, thing_with())) == rule
+  expect broken_by(
+    "",
+    db => force_answer(edit db, :unused, each(marked, thing_with(confirmed: 10))),
+  ) == rule
+}
+
+test "only an answer of fine refreshes a thing's date" {
+  rule = "only an answer of fine refreshes a thing's date"
+  fresh = thing_with(confirmed: 10)
+  expect broken_by("", db => force_answer(edit db, :fine, fresh)) == ""
+  expect broken_by("ann", db => db.things.put(("dune", each("drain", "lamp")), fresh)) == rule
+  expect broken_by("", db => force_answer(edit db, :faulty, Thing {
+    ..fresh,
+    condition: :faulty("maya"),
+  })) == rule
+
+  var before = sample_state()
+  before.things.put(("dune", "lamp"), thing_with())
+  expect broken_by("", before, db => {
+    force_answer(edit db, :fine, fresh)
+    db.things.put(("dune", "lamp"), fresh)
+  }) == rule
 }

@@ -8,7 +8,7 @@ import server/store
 import ../share/house_details { HouseDetails }
 import ./queue { Entry }
 import ./rules
-import ./stay { Guest, Question, Stay }
+import ./stay { Answer, Guest, Question, Stay }
 import ./thing { Thing }
 
 pub type UserName = Text
@@ -52,6 +52,9 @@ pub type State {
   // Each has its stay's key, and is private to its house.
   pub guests: store.Table<(Text, Text), Private<Guest>, store.InMemory, GuestIndexes> =
     store.Table(),
+
+  // By house, thing and stay.
+  pub answers: store.Table<(Text, Text, Text), Answer> = store.Table(),
 }
 
 pub State is store.Tables
@@ -93,7 +96,7 @@ pub State is saved_state.Stored {
   // has the prover show that no mutation breaks one. rules.stet spells them out.
   fn rules(before: State, after: State, edit tx: saved_state.Tx) {
     // A new table won't compile until it's listed here, as a reminder to give it a rule.
-    State { names: _, houses: _, things: _, stays: _, guests: _ } = after
+    State { names: _, houses: _, things: _, stays: _, guests: _, answers: _ } = after
 
     own_name = tx.keeps_rule(
       "people set only their own names",
@@ -128,5 +131,23 @@ pub State is saved_state.Stored {
     same_questions =
       tx.keeps_rule("a guest's questions never change", rules.forms_are_kept(before, after))
     proved require same_questions
+
+    own_answers = tx.keeps_rule(
+      "a guest answers only their own questions, once, while their form is open",
+      rules.answers_are_asked_for(before, after, tx.user_id, tx.now),
+    )
+    proved require own_answers
+
+    heard = tx.keeps_rule(
+      "faulty marks a thing as faulty, and didn't use it changes nothing",
+      rules.answers_are_heard(before, after),
+    )
+    proved require heard
+
+    true_dates = tx.keeps_rule(
+      "only an answer of fine refreshes a thing's date",
+      rules.only_fine_moves_dates(before, after),
+    )
+    proved require true_dates
   }
 }

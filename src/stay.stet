@@ -1,6 +1,7 @@
 // A guest's stay, and the form that they fill in as it ends.
 import codec
 import ../share/stay_details { GuestName }
+import ../share/thing_details { Note, Verdict }
 
 pub data Stay { leaves_at: Moment, form: Form? = none }
 
@@ -10,6 +11,14 @@ pub data Form { started_at: Moment, questions: List<Question> }
 pub data Question { thing_id: Text, name: Text, room: Text, hint: Text }
 
 pub fn Stay.questions(self) -> List<Question> { @form?.questions else [] }
+
+pub fn Form.asks_about(self, thing_id: Str) -> Bool {
+  claim result == any question in @questions { question.thing_id == thing_id }
+
+  @questions.any(question => question.thing_id == thing_id)
+}
+
+pub data Answer { verdict: Verdict, note: Note, at: Moment }
 
 // This is saved apart from the stay, as a private row. Whoever has the code in the guest's link can
 // answer as them.

@@ -5,6 +5,7 @@ import zone { LocalTime }
 import server/backend { Now, Tx, User }
 import server/private_rows { Private }
 import ../share/stay_details { StayDetails }
+import ../share/thing_details { Verdict }
 import ./access { Host }
 import ./house_time
 import ./state { State }
@@ -12,12 +13,15 @@ import ./stay { Guest, Stay }
 
 pub type Phase = stay.Phase
 
+pub data Asked { key thing_id: Text, name: Text, verdict: Verdict?, note: Text }
+
+// `asked` is empty until the guest starts their form.
 pub data ListedStay {
   key id: Text,
   details: StayDetails,
   phase: Phase,
   code: Text,
-  asked: List<Text>,
+  asked: List<Asked>,
 }
 
 // `stays` are those whose forms haven't closed, the soonest first. The rest is for a new one.
@@ -35,7 +39,15 @@ fn listed(db: State, host: Host, id: Str, now: Moment) -> ListedStay {
     details: details_of(host, saved, guest),
     phase: saved.phase(now),
     code: guest.code,
-    asked: saved.questions().map(question => question.name),
+    asked: saved.questions().map(question => {
+      answer = host.answer(db, question.thing_id, id)
+      Asked {
+        thing_id: question.thing_id,
+        name: question.name,
+        verdict: answer?.verdict,
+        note: answer?.note else "",
+      }
+    }),
   }
 }
 

@@ -7,3 +7,5 @@ main { max-width: 34rem; margin: -2.75rem auto 0; padding: 0 1rem 3rem }
 .notice h2 { font: 700 1.4rem var(--font-heading) }
 .notice button { min-height: 3.25rem; font-size: 1.05rem }
 blockquote { margin: 0; font-style: italic; white-space: pre-line; overflow-wrap: anywhere }
+.count { font-weight: 600 }
+progress { width: 100% }

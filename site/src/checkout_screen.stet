@@ -28,11 +28,16 @@ view CheckoutScreen(code: Text) at "/checkout/{code}" in Layout {
         :upcoming => <TooEarly page={@page}/>
         :closed => <TooLate/>
         :open if @page.questions.is_empty() => <Welcome code={code} page={@page}/>
-        :open => {}
+        :open => <Progress page={@page}/>
       }
       <ol class="cards">
         for i, question in @page.questions {
-          <QuestionCard number={i + 1} question={question}/>
+          <QuestionCard
+            code={code}
+            number={i + 1}
+            question={question}
+            may_answer={@page.phase is :open and not @page.is_own_house}
+          />
         }
       </ol>
     </main>
@@ -54,6 +59,25 @@ view Welcome(code: Text, page: GuestPage) {
       "Show my questions"
       <Icon name={icons.arrow_right}/>
     </button>
+  </div>
+}
+
+view Progress(page: GuestPage) {
+  live answered = page.questions.count(question => question.verdict is not none)
+
+  <div class="card stack notice" role="status">
+    if @answered < page.questions.size {
+      <p class="count">"{@answered} of {page.questions.size} answered"</p>
+      <progress aria-label="Answered" value={@answered} max={page.questions.size}></progress>
+    } else {
+      <h2>"That's everything. Thank you, {page.guest_name}!"</h2>
+      <p>
+        if page.questions.any(question => question.verdict is some(:faulty)) {
+          "Sorry that something wasn't right. "
+        }
+        "Your host has your answers. Have a good trip home."
+      </p>
+    }
   </div>
 }
 

@@ -1,17 +1,59 @@
 // One of a guest's questions.
+import icons { Icon }
+import ../../share/thing_details { Verdict }
 import ../../src/checkout { GuestQuestion }
+import ./verdict_parts { VerdictBadge, VerdictIcon }
 
-pub view QuestionCard(number: Int, question: GuestQuestion) {
-  <li class="card stack question">
+pub view QuestionCard(code: Text, number: Int, question: GuestQuestion, may_answer: Bool) {
+  <li class="card stack question" tabindex="-1">
     <div class="question-heading">
-      <span class="question-number" aria-hidden="true">"{number}"</span>
+      <span class="question-number" aria-hidden="true">
+        if question.verdict is none { "{number}" } else { <Icon name={icons.check}/> }
+      </span>
       <div>
         <h2>{question.name}</h2>
         if not question.room.is_blank() { <small class="muted">{question.room}</small> }
       </div>
+      if question.verdict is some(verdict) { <VerdictBadge verdict={verdict}/> }
     </div>
-    <p>
-      if question.hint.is_blank() { "How was it?" } else { {question.hint} }
-    </p>
+    if question.verdict is none {
+      <p>
+        if question.hint.is_blank() { "How was it?" } else { {question.hint} }
+      </p>
+      if may_answer { <AnswerForm code={code} question={question}/> }
+    } else if not question.note.is_blank() {
+      <p class="muted note">"“{question.note}”"</p>
+    }
   </li>
+}
+
+// An answer is final, so choosing one and sending it are separate taps.
+view AnswerForm(code: Text, question: GuestQuestion) {
+  var chosen: Verdict? = none
+
+  // allow(unchecked-edit): The form starts blank, and the server refuses a second answer.
+  <form on.submit={await Server.checkout.answer(code, question.thing_id, form)}>
+    <fieldset class="choices" name="verdict" aria-label="How was it?">
+      for verdict in Verdict.all key verdict {
+        <label class="choice says-{verdict.name}">
+          <input
+            type="radio"
+            name="verdict"
+            value={verdict.name}
+            aria-label="{question.name}: {verdict.label}"
+            required
+            on.change={@chosen = verdict}
+          />
+          <VerdictIcon verdict={verdict}/>
+          {verdict.label}
+        </label>
+      }
+    </fieldset>
+    if @chosen is some(:faulty) {
+      <div><label>"What's wrong with it? (optional)" <textarea name="note"></textarea></label></div>
+    }
+    if @chosen is not none {
+      <button class="primary" aria-label="Send answer for {question.name}">"Send answer"</button>
+    }
+  </form>
 }

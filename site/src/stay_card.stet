@@ -5,8 +5,9 @@ import icons { Icon }
 import locale
 import widgets/dialog
 import widgets/menus { Menu, MenuItem }
-import ../../src/stays { ListedStay }
+import ../../src/stays { Asked, ListedStay }
 import ./stay_forms { EditStayDialog }
+import ./verdict_parts { VerdictBadge }
 
 pub view StayCard(house_id: Text, stay: ListedStay, on.share) {
   live name = stay.details.guest_name
@@ -31,12 +32,34 @@ pub view StayCard(house_id: Text, stay: ListedStay, on.share) {
         <StayMenu house_id={house_id} stay={stay} on.share={await on.share()}/>
       </div>
     </div>
+    if not stay.asked.is_empty() {
+      <ul class="asked">
+        for asked in stay.asked { <AskedThing house_id={house_id} asked={asked}/> }
+      </ul>
+    }
+  </li>
+}
+
+view AskedThing(house_id: Text, asked: Asked) {
+  <li>
+    <a href="/houses/{house_id}/things/{asked.thing_id}">{asked.name}</a>
+    if asked.verdict is some(verdict) {
+      <VerdictBadge verdict={verdict}/>
+    } else {
+      <span class="muted">"No answer"</span>
+    }
+    if not asked.note.is_blank() { <q class="muted">{asked.note}</q> }
   </li>
 }
 
 view Progress(stay: ListedStay) {
+  live answered = stay.asked.count(asked => asked.verdict is not none)
+
   match stay.phase {
-    _ if not stay.asked.is_empty() => <span class="badge">"Started"</span>
+    _ if @answered < stay.asked.size => <span class="badge warning">
+      "{@answered} of {stay.asked.size} answered"
+    </span>
+    _ if @answered > 0 => <span class="badge success">"Finished"</span>
     :upcoming => <span class="badge">"Not open yet"</span>
     :open => <span class="badge primary">"Ready to start"</span>
     :closed => <span class="badge">"Never started"</span>
