@@ -51,6 +51,11 @@ h1, h2, h3 { overflow-wrap: anywhere }
 .gauge { width: 5rem; height: 0.45rem; overflow: hidden; border-radius: 1rem; background: color-mix(in oklab, var(--ink) 20%, transparent) }
 .gauge span { display: block; height: 100%; border-radius: inherit; background: var(--ink) }
 
+.fault { display: flex; flex-wrap: wrap; align-items: flex-start; gap: 0.75rem; padding: 1rem 1.25rem; border-color: color-mix(in oklab, var(--destructive) 35%, transparent) }
+.fault > svg { width: 1.25rem; height: 1.25rem; color: var(--destructive) }
+.fault > div { display: grid; flex: 1 1 14rem; gap: 0.25rem; min-width: 0; overflow-wrap: anywhere }
+.fault h3 a { color: inherit; text-decoration: none }
+
 .ideas button { border-radius: 2rem }
 .thing-table { background: var(--card) }
 .room { display: block; color: var(--muted-foreground); font-weight: 400 }

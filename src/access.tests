@@ -4,9 +4,10 @@ import server/access_test { Customer }
 import server/scenarios { TestClient, anonymous, as_user, checkpoint, move_clock }
 import ../share/stay_details { StayDetails }
 import ./account { joined }
-import ./checkout { reply, start_form }
+import ./checkout { Cottage, reply, start_form }
 import ./houses { add_house }
 import ./main { play }
+import ./repairs { repair }
 import ./stays { add_stay, leaving }
 import ./things { add_thing }
 
@@ -29,9 +30,11 @@ fn set_up_host(name: Str) -> Customer {
   (host, signed_out) = (with_new_password(name), joined("old-{name}"))
   expect signed_out.post("/_calls/sign_out", "").status() == 204
   house_id = add_house(host, "{name}'s house")
-  _ = add_thing(host, house_id, "{name}'s kettle")
+  for thing in ["kettle", "drain"] { _ = add_thing(host, house_id, "{name}'s {thing}") }
   add_stays(host, house_id, name)
-  _ = add_thing(host, house_id, "{name}'s lamp")
+  for thing in ["lamp", "mistake"] { _ = add_thing(host, house_id, "{name}'s {thing}") }
+  mistake = Cottage { host, id: house_id }.thing("{name}'s mistake")
+  host.send(Server.things.delete(house_id, mistake.id, Seen.of(mistake.details)))
   Customer { people: [host], refused: [(signed_out, "/_calls/account/my_name")] }
 }
 
@@ -54,7 +57,8 @@ fn add_stays(host: TestClient, house_id: Str, name: Str) {
 
   day = host.send(Server.stays.current(house_id)).next_day
   code = add_stay(host, house_id, leaving("{name}'s guest", "{day}")).code
-  reply(code, start_form(code)[0], :faulty, "{name}'s guest's note")
+  for asked in start_form(code) { reply(code, asked, :faulty, "{name}'s guest's note") }
+  repair(Cottage { host, id: house_id }, "{name}'s kettle", "{name}'s repair")
   canceled = add_stay(host, house_id, leaving("{name}'s canceled guest", "{day}"))
   _ = host.send(
     Server.stays.update(house_id, canceled.id, Edit.of(canceled.details, canceled.details))

@@ -2,6 +2,7 @@
 // change with the State after it, and `State.rules` names and enforces them.
 import ../share/thing_details { ThingDetails }
 import ./state { State }
+import ./stay { Stay }
 import ./thing { Thing }
 
 pub fn names_are_own(before: State, after: State, user_id: Str) -> Bool {
@@ -79,13 +80,53 @@ pub fn answers_are_heard(before: State, after: State) -> Bool {
 pub fn only_fine_moves_dates(before: State, after: State) -> Bool {
   after.things.all_changes(before.things, (key, old_thing, new_thing) => {
     thing = new_thing else return true
-    thing.confirmed_at == old_thing?.confirmed_at or is_found_fine(before, after, key)
+    thing.confirmed_at == old_thing?.confirmed_at or is_found_fine(before, after, key, _ => true)
   })
 }
 
-// Whether this change saves an answer of fine about a thing.
-fn is_found_fine(before: State, after: State, thing_key: (Text, Text)) -> Bool {
-  not after.answers.all_changes(before.answers, (key, _, new_answer) => {
-    not ((key.0, key.1) == thing_key and new_answer?.verdict == :fine)
+pub fn hosts_record_repairs(before: State, after: State, user_id: Str, now: Moment) -> Bool {
+  only_added = after.repairs.all_changes(before.repairs, (key, old_repair, new_repair) => {
+    old_repair is none and new_repair?.host_id == user_id and before.is_host(user_id, key.0)
   })
+
+  only_added and after.things.all_changes(before.things, (key, old_thing, new_thing) => {
+    some(:repaired(at)) = new_thing?.condition else return true
+    if old_thing?.condition == new_thing?.condition { return true }
+    old_thing?.condition is some(:faulty(_))
+      and at == now
+      and after.repairs.count_under(key) > before.repairs.count_under(key)
+  })
+}
+
+pub fn faults_clear_after_repairs(before: State, after: State) -> Bool {
+  after.things.all_changes(before.things, (key, old_thing, new_thing) => {
+    match (old_thing?.condition, new_thing?.condition) {
+      (none | some(:sound), _) | (_, some(:faulty(_) | :repaired(_))) => true
+      (some(:repaired(at)), some(:sound)) => {
+        is_found_fine(before, after, key, stay => came_after(stay, at))
+      }
+      (some(:faulty(_)), _) | (_, none) => false
+    }
+  })
+}
+
+fn came_after(stay: Stay, repaired_at: Moment) -> Bool {
+  stay.leaves_at > repaired_at and stay.form is some(form) and form.started_at > repaired_at
+}
+
+// Whether this change saves an answer of fine about a thing, from a stay that `counts`.
+fn is_found_fine(
+  before: State,
+  after: State,
+  thing_key: (Text, Text),
+  counts: fn(Stay) -> Bool,
+) -> Bool {
+  nobody_did = after.answers.all_changes(before.answers, (key, _, new_answer) => {
+    (house_id, thing_id, stay_id) = key
+    if (house_id, thing_id) != thing_key or new_answer?.verdict != :fine { return true }
+    stay = before.stays.get((house_id, stay_id)) else return true
+    not counts(stay)
+  })
+
+  not nobody_did
 }

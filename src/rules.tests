@@ -6,7 +6,7 @@ import ../share/thing_details { Verdict }
 import ./houses { house_named }
 import ./state { House }
 import ./stay { Answer, Form, Guest, Stay }
-import ./thing { on_day, thing_with }
+import ./thing { Condition, Repair, on_day, thing_with }
 
 const drain: (Text, Text) = ("dune", "drain")
 const maya: (Text, Text) = ("dune", "maya")
@@ -160,4 +160,49 @@ test "only an answer of fine refreshes a thing's date" {
     force_answer(edit db, :fine, fresh)
     db.things.put(("dune", "lamp"), fresh)
   }) == rule
+}
+
+fn with_drain(condition: Condition) -> State {
+  var sample = sample_state()
+  sample.things.put(drain, thing_with(condition: condition))
+  sample
+}
+
+fn force_repair(edit db: State, host_id: Str, at: Moment = on_day(10)) {
+  db.things.put(drain, thing_with(condition: :repaired(at)))
+  db.repairs.put(("dune", "drain", "1"), Repair { host_id, note: "", at })
+}
+
+test "only a host records a repair, of a faulty thing, and it's kept" {
+  rule = "only a host records a repair, of a faulty thing, and it's kept"
+  broken = with_drain(:faulty("maya"))
+  expect broken_by("ann", broken, db => force_repair(edit db, "ann")) == ""
+  expect broken_by("bo", broken, db => force_repair(edit db, each("ann", "bo"))) == rule
+  expect broken_by("ann", broken, db => force_repair(edit db, "ann", at: on_day(1))) == rule
+  expect broken_by("ann", db => force_repair(edit db, "ann")) == rule
+
+  unrecorded = thing_with(condition: :repaired(on_day(10)))
+  expect broken_by(each("ann", ""), broken, db => db.things.put(drain, unrecorded)) == rule
+
+  var mended = sample_state()
+  force_repair(edit mended, "ann")
+  expect broken_by("ann", mended, db => db.repairs.remove(("dune", "drain", "1"))) == rule
+}
+
+test "a fault clears only after a repair, when a later guest finds it fine" {
+  rule = "a fault clears only after a repair, when a later guest finds it fine"
+  (cleared, repaired) = (thing_with(confirmed: 10), with_drain(:repaired(on_day(8))))
+  expect broken_by("", repaired, db => force_answer(edit db, :fine, cleared)) == ""
+
+  too_soon = with_drain(each(Condition.faulty("eve"), Condition.repaired(on_day(9))))
+  expect broken_by("", too_soon, db => force_answer(edit db, :fine, cleared)) == rule
+
+  var had_left = copy repaired
+  had_left.stays.put(maya, started_stay(had_left, on_day(9), leaves_at: on_day(8)))
+  expect broken_by("", had_left, db => force_answer(edit db, :fine, cleared)) == rule
+
+  for before in [repaired, too_soon] {
+    expect broken_by("ann", before, db => db.things.put(drain, thing_with())) == rule
+    expect broken_by("ann", before, db => db.things.remove(drain)) == rule
+  }
 }

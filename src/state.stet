@@ -9,7 +9,7 @@ import ../share/house_details { HouseDetails }
 import ./queue { Entry }
 import ./rules
 import ./stay { Answer, Guest, Question, Stay }
-import ./thing { Thing }
+import ./thing { Repair, Thing }
 
 pub type UserName = Text
   where not it.is_blank() and it.char_count() <= 100, "Enter a name of up to 100 characters."
@@ -55,6 +55,9 @@ pub type State {
 
   // By house, thing and stay.
   pub answers: store.Table<(Text, Text, Text), Answer> = store.Table(),
+
+  // By house, thing and an id that sorts after earlier ones.
+  pub repairs: store.Table<(Text, Text, Text), Repair> = store.Table(),
 }
 
 pub State is store.Tables
@@ -96,7 +99,7 @@ pub State is saved_state.Stored {
   // has the prover show that no mutation breaks one. rules.stet spells them out.
   fn rules(before: State, after: State, edit tx: saved_state.Tx) {
     // A new table won't compile until it's listed here, as a reminder to give it a rule.
-    State { names: _, houses: _, things: _, stays: _, guests: _, answers: _ } = after
+    State { names: _, houses: _, things: _, stays: _, guests: _, answers: _, repairs: _ } = after
 
     own_name = tx.keeps_rule(
       "people set only their own names",
@@ -149,5 +152,17 @@ pub State is saved_state.Stored {
       rules.only_fine_moves_dates(before, after),
     )
     proved require true_dates
+
+    real_repairs = tx.keeps_rule(
+      "only a host records a repair, of a faulty thing, and it's kept",
+      rules.hosts_record_repairs(before, after, tx.user_id, tx.now),
+    )
+    proved require real_repairs
+
+    open_faults = tx.keeps_rule(
+      "a fault clears only after a repair, when a later guest finds it fine",
+      rules.faults_clear_after_repairs(before, after),
+    )
+    proved require open_faults
   }
 }

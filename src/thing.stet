@@ -1,5 +1,5 @@
 // One thing in a house: when it's due for a look, and what an answer does to it.
-import ../share/thing_details { ThingDetails, Verdict }
+import ../share/thing_details { Note, ThingDetails, Verdict }
 
 pub type Condition =
   | sound
@@ -13,6 +13,8 @@ pub data Thing {
   condition: Condition = :sound,
   is_paused: Bool = false,
 }
+
+pub data Repair { host_id: Text, note: Note, at: Moment }
 
 pub fn Thing.due_at(self) -> Moment {
   claim if @confirmed_at is some(last) {

@@ -1,6 +1,8 @@
 // A house's first screen, which says how each thing in it is doing.
 import icons { Icon }
+import ../../src/repairs
 import ../../src/things { ListedThing }
+import ./fault_card { FaultCard }
 import ./ideas { Ideas }
 import ./layout { HouseLayout }
 import ./thing_forms { NewThingDialog }
@@ -9,10 +11,20 @@ import ./thing_table { ThingTable }
 
 view OverviewScreen(house_id: Text) at "/houses/{house_id}" in HouseLayout {
   live all_things = await Server.things.list(house_id)
+  live all_faults = await Server.repairs.needed(house_id)
+  live faults = @all_faults.filter(fault => not fault.is_paused)
   live in_use = @all_things.filter(thing => not thing.is_paused)
   live paused = @all_things.filter(thing => thing.is_paused)
   var is_adding = false
 
+  if not @faults.is_empty() {
+    <section class="stack">
+      <h2>"Needs a repair"</h2>
+      <ul class="cards">
+        for fault in @faults { <FaultCard house_id={house_id} fault={fault}/> }
+      </ul>
+    </section>
+  }
   if @in_use.is_empty() {
     <div class="empty">
       <Icon name={icons.list_checks}/>

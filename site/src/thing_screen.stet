@@ -3,7 +3,9 @@ import calls
 import icons { Icon }
 import router
 import widgets/dialog
+import ../../src/repairs
 import ../../src/things { ListedThing }
+import ./fault_card { FaultCard }
 import ./layout { HouseLayout }
 import ./thing_forms { EditThingDialog }
 import ./thing_parts { LastConfirmed, NextLook, StandingBadge }
@@ -11,6 +13,7 @@ import ./wording
 
 view ThingScreen(house_id: Text, id: Text) at "/houses/{house_id}/things/{id}" in HouseLayout {
   live thing = await Server.things.one(house_id, id)
+  live faults = await Server.repairs.needed(house_id)
 
   <title>{@thing.details.name}</title>
   <header class="thing-heading">
@@ -22,6 +25,9 @@ view ThingScreen(house_id: Text, id: Text) at "/houses/{house_id}/things/{id}" i
     </hgroup>
     <ThingButtons house_id={house_id} thing={@thing}/>
   </header>
+  <ul class="cards">
+    for fault in @faults if fault.thing_id == id { <FaultCard house_id={house_id} fault={fault}/> }
+  </ul>
   <dl class="facts card">
     <div><dt>"Last confirmed"</dt><dd><LastConfirmed at={@thing.confirmed_at}/></dd></div>
     <div><dt>"How often"</dt><dd>{wording.interval(@thing.details.every_days)}</dd></div>

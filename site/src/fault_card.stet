@@ -1,0 +1,53 @@
+// A fault that a guest has reported, and the dialog for recording its repair.
+import calls
+import icons { Icon }
+import widgets/dialog
+import widgets/relative_time { RelativeTime }
+import widgets/toasts
+import ../../src/repairs { Fault }
+
+pub view FaultCard(house_id: Text, fault: Fault) {
+  live decision = calls.deciding_on(fault)
+  var is_recording = false
+
+  <li class="card fault">
+    <Icon name={icons.triangle_alert}/>
+    <div>
+      <h3><a href="/houses/{house_id}/things/{fault.thing_id}">{fault.thing_name}</a></h3>
+      <Report fault={fault}/>
+    </div>
+    <button aria-label="Record a repair of {fault.thing_name}" on.click={@is_recording = true}>
+      <Icon name={icons.wrench}/>
+      "Record a repair"
+    </button>
+    if @is_recording {
+      <dialog.Dialog aria-label="Record a repair" on.close={@is_recording = false}>
+        <form
+          on.submit={
+            await Server.repairs.record(house_id, @decision.seen, form)
+            toasts.show("The repair is recorded.", kind: :success)
+          }
+        >
+          <hgroup>
+            <h2>"{fault.thing_name} is repaired?"</h2>
+            <p>"The next guest is asked about it first. The fault clears if they find it fine."</p>
+          </hgroup>
+          <div class="message"><Report fault={fault}/></div>
+          <div><label>"What was done (optional)" <textarea name="note"></textarea></label></div>
+          <footer>
+            <button type="button" on.click={@is_recording = false}>"Cancel"</button>
+            <button class="primary">"Mark as repaired"</button>
+          </footer>
+        </form>
+      </dialog.Dialog>
+    }
+  </li>
+}
+
+view Report(fault: Fault) {
+  if not fault.note.is_blank() { <p><q>{fault.note}</q></p> }
+  <small class="muted">
+    "Reported by {fault.guest_name}, "
+    <RelativeTime at={fault.reported_at} is_past={true}/>
+  </small>
+}

@@ -1,0 +1,126 @@
+import test_tabs { css }
+import server/scenarios { move_clock }
+import ./account { joined }
+import ./checkout { Cottage, cottage_with, reply, start_form }
+import ./main { play }
+import ./things
+
+fn fault_in(cottage: Cottage, name: Str) -> Fault {
+  faults = cottage.host.send(Server.repairs.needed(cottage.id))
+  faults.first_where(it => it.thing_name == name) else panic("it isn't faulty")
+}
+
+pub fn repair(cottage: Cottage, name: Str, note: Note = "") {
+  cottage.host.send(Server.repairs.record(cottage.id, Seen.of(fault_in(cottage, name)), note))
+}
+
+// Maya has just reported the lamp, and checks out in two hours.
+fn cottage_with_broken_lamp() -> Cottage {
+  cottage = cottage_with(["Drain", "Fridge", "Lamp", "Sauna", "Oven"])
+  maya = cottage.next_guest("Maya")
+  _ = start_form(maya)
+  reply(maya, "Lamp", :faulty, "It flickers")
+  cottage
+}
+
+test "a host records a repair, and the next guest is asked first and clears it"
+    with scenarios, test_tabs {
+  play(() => {
+    cottage = cottage_with_broken_lamp()
+    move_clock(48h)
+    tab = cottage.host.open_tab("/houses/{cottage.id}")
+    expect tab.texts(css(".fault h3, .fault q")) == ["Lamp", "It flickers"]
+    tab.click("Record a repair of Lamp")
+    tab.type("What was done (optional)", "New bulb")
+    tab.click("Mark as repaired")
+    expect tab.count(css(".fault")) == 0 and cottage.thing("Lamp").standing is :repaired
+
+    noor = cottage.next_guest("Noor")
+    expect start_form(noor) == ["Lamp", "Drain", "Fridge"]
+    reply(noor, "Lamp", :fine)
+    expect cottage.thing("Lamp").standing is :confirmed
+    expect start_form(cottage.next_guest("Omar")) == ["Drain", "Fridge", "Sauna"]
+  })
+}
+
+test "a repair stays first until it's tried, and is undone if it's still faulty" with scenarios {
+  play(() => {
+    cottage = cottage_with_broken_lamp()
+    repair(cottage, "Lamp")
+    noor = cottage.next_guest("Noor")
+    _ = start_form(noor)
+    reply(noor, "Lamp", :unused)
+
+    omar = cottage.next_guest("Omar")
+    expect start_form(omar)[0] == "Lamp"
+    reply(omar, "Lamp", :faulty, "Still flickers")
+    expect fault_in(cottage, "Lamp").guest_name == "Omar"
+    expect fault_in(cottage, "Lamp").note == "Still flickers"
+  })
+}
+
+test "fine doesn't clear a fault with no repair, or from a guest who came before it"
+    with scenarios {
+  play(() => {
+    cottage = cottage_with(["Lamp"])
+    guests = ["Maya", "Noor", "Omar", "Pia"].map(name => cottage.next_guest(name))
+    for code in guests[..3] { _ = start_form(code) }
+    reply(guests[0], "Lamp", :faulty)
+    reply(guests[1], "Lamp", :fine)
+    expect cottage.thing("Lamp").standing is :faulty
+
+    // Omar already had his questions.
+    repair(cottage, "Lamp")
+    reply(guests[2], "Lamp", :fine)
+    expect cottage.thing("Lamp").standing is :repaired
+    expect cottage.thing("Lamp").confirmed_at is none
+
+    _ = start_form(guests[3])
+    reply(guests[3], "Lamp", :fine)
+    expect cottage.thing("Lamp").standing is :confirmed
+  })
+}
+
+test "a guest who left before a repair isn't given it first, and can't clear it" with scenarios {
+  play(() => {
+    cottage = cottage_with(["Lamp", "Drain"])
+    (maya, noor) = (cottage.next_guest("Maya"), cottage.next_guest("Noor"))
+    _ = start_form(maya)
+    reply(maya, "Lamp", :faulty)
+    move_clock(5h)
+    repair(cottage, "Lamp")
+    expect start_form(noor) == ["Drain", "Lamp"]
+    reply(noor, "Lamp", :fine)
+    expect cottage.thing("Lamp").standing is :repaired
+  })
+}
+
+test "a repair is refused for a stranger, for an old report and a second time" with scenarios {
+  play(() => {
+    cottage = cottage_with_broken_lamp()
+    recording = Server.repairs.record(cottage.id, Seen.of(fault_in(cottage, "Lamp")), "")
+    expect joined("bo").send(recording) fails e and e.kind is :not_found
+    cottage.host.send(recording)
+    expect cottage.host.send(recording) fails e and e.message.contains("isn't waiting for a repair")
+
+    noor = cottage.next_guest("Noor")
+    _ = start_form(noor)
+    reply(noor, "Lamp", :faulty, "It flickers")
+    expect cottage.host.send(recording) fails e and e.message.contains("read it again")
+    expect cottage.thing("Lamp").standing is :faulty
+  })
+}
+
+test "pausing, resuming or deleting a thing doesn't clear its fault" with scenarios {
+  play(() => {
+    cottage = cottage_with_broken_lamp()
+    (ann, lamp) = (copy cottage.host, cottage.thing("Lamp"))
+    for is_paused in [true, false] {
+      ann.send(Server.things.set_paused(cottage.id, lamp.id, is_paused))
+      expect cottage.thing("Lamp").standing is :faulty
+    }
+
+    expect ann.send(Server.things.delete(cottage.id, lamp.id, Seen.of(lamp.details))) fails e
+      and e.kind is :invalid
+  })
+}
