@@ -39,17 +39,19 @@ h1, h2, h3 { overflow-wrap: anywhere }
 .houses a:hover { border-color: var(--primary) }
 
 /* How a thing is doing */
-.faulty, .says-faulty { --ink: var(--destructive); --tint: var(--destructive-soft) }
-.repaired { --ink: var(--primary-text); --tint: var(--selected) }
-.overdue { --ink: var(--warning); --tint: var(--warning-soft) }
-.unconfirmed, .says-unused { --ink: var(--muted-foreground); --tint: var(--secondary) }
-.confirmed, .says-fine { --ink: var(--success); --tint: var(--success-soft) }
+.faulty, .says-faulty { --ink: var(--destructive); --tint: var(--destructive-soft); --fill: #d6503f }
+.repaired { --ink: var(--primary-text); --tint: var(--selected); --fill: #3b8fb3 }
+.overdue { --ink: var(--warning); --tint: var(--warning-soft); --fill: #e9ab3c }
+.unconfirmed, .says-unused { --ink: var(--muted-foreground); --tint: var(--secondary); --fill: #9a948a }
+.confirmed, .says-fine { --ink: var(--success); --tint: var(--success-soft); --fill: #4aa06c }
 .standing, .verdict { background: var(--tint); color: var(--ink); font-family: var(--font-sans) }
 
 .next-look { display: inline-flex; align-items: center; gap: 0.6rem }
 .next-look.overdue { color: var(--ink) }
-.gauge { width: 5rem; height: 0.45rem; overflow: hidden; border-radius: 1rem; background: color-mix(in oklab, var(--ink) 20%, transparent) }
-.gauge span { display: block; height: 100%; border-radius: inherit; background: var(--ink) }
+.gauge { width: 5rem; height: 0.45rem; overflow: hidden; border-radius: 1rem; background: color-mix(in oklab, var(--fill) 28%, transparent) }
+.gauge span { display: block; height: 100%; border-radius: inherit; background: var(--fill) }
+
+.summary { --column-width: 22rem; --gap: 1rem; align-items: stretch }
 
 .fault { display: flex; flex-wrap: wrap; align-items: flex-start; gap: 0.75rem; padding: 1rem 1.25rem; border-color: color-mix(in oklab, var(--destructive) 35%, transparent) }
 .fault > svg { width: 1.25rem; height: 1.25rem; color: var(--destructive) }

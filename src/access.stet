@@ -57,6 +57,12 @@ pub fn Host.answer(self, db: State, thing_id: Str, stay_id: Str) -> Answer? {
   db.answers.get((@house_id, thing_id, stay_id))
 }
 
+// Each comes with its stay's id, the newest first.
+pub fn Host.latest_answers(self, db: State, thing_id: Str, limit: Int) -> List<(Text, Answer)> {
+  by_time = db.answers.all_by(it => it.time).under((@house_id, thing_id))
+  by_time.reversed().limit(limit).map(row => (row.key().2, row.value()))
+}
+
 // The stays whose forms haven't closed, the soonest first.
 pub fn Host.current_stay_ids(self, db: State, now: Moment) -> List<Text> {
   by_checkout = db.stays.all_by(it => it.checkout).under(@house_id)

@@ -1,16 +1,20 @@
 // A host's houses, and their settings.
 import calls { Edit }
 import tzdata
-import server/backend { Tx, User }
+import server/backend { Now, Tx, User }
 import ../share/house_details { HouseDetails }
 import ./access
+import ./overview { Tally }
 import ./state { House, State }
 
-pub data ListedHouse { key id: Text, name: Text }
+pub data ListedHouse { key id: Text, name: Text, tally: Tally }
 
-export query list(user: User, db: State) -> List<ListedHouse> {
-  access.hosted_houses(db, user)
-    .map(host => ListedHouse { id: host.house_id, name: host.house.details.name })
+export query list(user: User, db: State, now: Now) -> List<ListedHouse> {
+  access.hosted_houses(db, user).map(host => ListedHouse {
+    id: host.house_id,
+    name: host.house.details.name,
+    tally: overview.tally(host.things(db), now),
+  })
 }
 
 export query details(user: User, db: State, house_id: Text) -> HouseDetails {

@@ -5,6 +5,7 @@ import ./account
 import ./account_mail
 import ./checkout
 import ./houses
+import ./overview
 import ./repairs
 import ./reset
 import ./state { database }
@@ -22,6 +23,7 @@ pub fn add(edit router: backend.Router) {
   account.add_routes(edit router)
   checkout.add_routes(edit router)
   houses.add_routes(edit router)
+  overview.add_routes(edit router)
   repairs.add_routes(edit router)
   reset.add_routes(edit router)
   stays.add_routes(edit router)

@@ -42,6 +42,14 @@ pub GuestIndexes is store.Indexes<(Text, Text), Private<Guest>> {
   }
 }
 
+pub data AnswerIndexes { time: store.Index<(Text, Text, Moment)> }
+
+pub AnswerIndexes is store.Indexes<(Text, Text, Text), Answer> {
+  fn add_keys(edit self, key: (Text, Text, Text), answer: Answer) {
+    @time.add((key.0, key.1, answer.at))
+  }
+}
+
 // A row that belongs to a house has a key that begins with the house's id.
 pub type State {
   pub names: store.Table<Text, UserName> = store.Table(),  // by account id
@@ -54,7 +62,8 @@ pub type State {
     store.Table(),
 
   // By house, thing and stay.
-  pub answers: store.Table<(Text, Text, Text), Answer> = store.Table(),
+  pub answers: store.Table<(Text, Text, Text), Answer, store.InMemory, AnswerIndexes> =
+    store.Table(),
 
   // By house, thing and an id that sorts after earlier ones.
   pub repairs: store.Table<(Text, Text, Text), Repair> = store.Table(),

@@ -36,7 +36,7 @@ pub fn listed(id: Str, thing: Thing, now: Moment) -> ListedThing {
   }
 }
 
-fn standing_of(thing: Thing, now: Moment) -> Standing {
+pub fn standing_of(thing: Thing, now: Moment) -> Standing {
   // A host is never told that all is well with a thing that has a fault, or that's due a look.
   claim (result is :confirmed)
     == (thing.condition is :sound

@@ -9,6 +9,8 @@ import ../../share/house_details { HouseDetails }
 import ../../src/houses { ListedHouse }
 import ./house_fields { HouseFields }
 import ./layout { HostLayout }
+import ./summary_parts { TallyBar }
+import ./wording
 
 view HousesScreen() at "/" in HostLayout {
   live my_houses = await Server.houses.list()
@@ -36,9 +38,24 @@ view HousesScreen() at "/" in HostLayout {
 }
 
 view HouseCard(house: ListedHouse) {
+  live tally = house.tally
+
   <li>
     <a class="card stack" href="/houses/{house.id}">
       <h2>{house.name}</h2>
+      <TallyBar tally={@tally}/>
+      <p class="muted">{wording.confirmed_share(@tally)}</p>
+      <div class="row">
+        if @tally.faulty > 0 {
+          <span class="badge standing faulty">"{@tally.faulty} faulty"</span>
+        }
+        if @tally.repaired > 0 {
+          <span class="badge standing repaired">"{@tally.repaired} to recheck"</span>
+        }
+        if @tally.due > 0 {
+          <span class="badge standing overdue">"{@tally.due} due a look"</span>
+        }
+      </div>
     </a>
   </li>
 }

@@ -1,15 +1,18 @@
 // A house's first screen, which says how each thing in it is doing.
 import icons { Icon }
+import ../../src/overview
 import ../../src/repairs
 import ../../src/things { ListedThing }
 import ./fault_card { FaultCard }
 import ./ideas { Ideas }
 import ./layout { HouseLayout }
+import ./summary_parts { Health, NextQuestions }
 import ./thing_forms { NewThingDialog }
 import ./thing_parts { StandingBadge }
 import ./thing_table { ThingTable }
 
 view OverviewScreen(house_id: Text) at "/houses/{house_id}" in HouseLayout {
+  live summary = await Server.overview.summary(house_id)
   live all_things = await Server.things.list(house_id)
   live all_faults = await Server.repairs.needed(house_id)
   live faults = @all_faults.filter(fault => not fault.is_paused)
@@ -17,6 +20,12 @@ view OverviewScreen(house_id: Text) at "/houses/{house_id}" in HouseLayout {
   live paused = @all_things.filter(thing => thing.is_paused)
   var is_adding = false
 
+  if not @in_use.is_empty() {
+    <div class="columns summary">
+      <Health summary={@summary}/>
+      <NextQuestions house_id={house_id} up_next={@summary.up_next}/>
+    </div>
+  }
   if not @faults.is_empty() {
     <section class="stack">
       <h2>"Needs a repair"</h2>

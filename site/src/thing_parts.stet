@@ -1,5 +1,5 @@
 // The small pieces that show how a thing is doing.
-import widgets/relative_time { RelativeTime }
+import locale
 import ../../src/things { ListedThing, Standing }
 import ./wording
 
@@ -15,9 +15,13 @@ pub view StandingBadge(standing: Standing) {
   <span class="badge standing {standing.name}">{label_of(standing)}</span>
 }
 
-pub view LastConfirmed(at: Moment?) {
-  if at is some(moment) {
-    <RelativeTime at={moment} is_past={true}/>
+// This counts days, since "1 week ago" would look wrong beside "Every 10 days" and "2 days
+// overdue".
+pub view LastConfirmed(thing: ListedThing) {
+  if thing.confirmed_at is some(moment) {
+    <time datetime="{moment}" title={locale.date_time(moment)}>
+      {wording.days_ago(thing.details.every_days - thing.days_left)}
+    </time>
   } else {
     <span class="muted">"Never"</span>
   }

@@ -29,7 +29,7 @@ view ThingScreen(house_id: Text, id: Text) at "/houses/{house_id}/things/{id}" i
     for fault in @faults if fault.thing_id == id { <FaultCard house_id={house_id} fault={fault}/> }
   </ul>
   <dl class="facts card">
-    <div><dt>"Last confirmed"</dt><dd><LastConfirmed at={@thing.confirmed_at}/></dd></div>
+    <div><dt>"Last confirmed"</dt><dd><LastConfirmed thing={@thing}/></dd></div>
     <div><dt>"How often"</dt><dd>{wording.interval(@thing.details.every_days)}</dd></div>
     <div>
       <dt>"Next look"</dt>

@@ -27,7 +27,7 @@ pub view ThingTable(house_id: Text, things: List<ListedThing>, children: view())
           <small class="room">{thing.details.room}</small>
         }
         "standing" => <StandingBadge standing={thing.standing}/>
-        "confirmed_at" => <LastConfirmed at={thing.confirmed_at}/>
+        "confirmed_at" => <LastConfirmed thing={thing}/>
         "details.every_days" => "{wording.interval(thing.details.every_days)}"
         else => <NextLook thing={thing}/>
       }

@@ -1,4 +1,5 @@
 // The phrases that the hosts' screens put together.
+import ../../src/overview { Tally }
 import ../../src/things { ListedThing }
 
 pub table interval(days: Int) -> Text {
@@ -9,10 +10,29 @@ pub table interval(days: Int) -> Text {
   else => "Every {days} days"
 }
 
+pub fn days_ago(days: Int) -> Text {
+  if days < 1 { "In the last day" } else { "{days.with_noun("day", "days")} ago" }
+}
+
 pub fn due(thing: ListedThing) -> Text {
   if thing.confirmed_at is none or thing.days_left == 0 { return "Due now" }
   days = thing.days_left.abs().with_noun("day", "days")
   if thing.days_left < 0 { "{days} overdue" } else { "Due in {days}" }
+}
+
+pub fn reason_to_ask(thing: ListedThing) -> Text {
+  match thing.standing {
+    :repaired => "To check the repair"
+    :faulty => "There's nothing else to ask"
+    :unconfirmed => "Never confirmed"
+    :overdue | :confirmed => due(thing)
+  }
+}
+
+pub fn confirmed_share(tally: Tally) -> Text {
+  total = tally.confirmed + tally.due + tally.repaired + tally.faulty
+  if total == 0 { return "Nothing to check yet" }
+  "{tally.confirmed} of {total.with_noun("thing", "things")} confirmed on time"
 }
 
 pub fn message_to_guest(name: Str, link: Str) -> Text {

@@ -1,0 +1,86 @@
+import test_tabs { css }
+import server/scenarios { move_clock }
+import ../share/thing_details { Verdict }
+import ./checkout { Cottage, cottage_with, reply, start_form }
+import ./main { play }
+import ./repairs { repair }
+import ./things { add_thing }
+
+expect checkouts_a_month([]) == 0
+expect checkouts_a_month([365]) == 1
+expect checkouts_a_month([30, 30, 30]) == 1
+expect checkouts_a_month([30, 30, 30, 30]) == 2
+expect checkouts_a_month([3, 365]) == 10
+
+// It's March 13. Two guests answered on March 1, and the lamp has been repaired since.
+fn lived_in_cottage() -> Cottage {
+  cottage = cottage_with([])
+  intervals: [(Str, Days)] = [
+    ("Drain", 7), ("Lamp", 30), ("Fridge", 20), ("Oven", 30), ("Sauna", 30), ("Wi-Fi", 10),
+    ("Bikes", 30), ("Piano", 365), ("Kettle", 60),
+  ]
+
+  for (name, days) in intervals { _ = add_thing(cottage.host, cottage.id, name, days) }
+  for guest in ["Maya", "Noor"] {
+    code = cottage.next_guest(guest)
+    for name in start_form(code) {
+      reply(code, name, if name is "Lamp" | "Oven" | "Sauna" { :faulty } else { :fine })
+    }
+  }
+
+  cottage.host.send(Server.things.set_paused(cottage.id, cottage.thing("Bikes").id, true))
+  move_clock(24h * 12 + 1h)
+  repair(cottage, "Lamp")
+  cottage
+}
+
+test "the overview says how each thing stands, and what's asked next" with scenarios, test_tabs {
+  play(() => {
+    cottage = lived_in_cottage()
+    tab = cottage.host.open_tab("/houses/{cottage.id}")
+    expect tab.texts(css(".health h2")) == ["1 of 8 things confirmed on time"]
+    expect tab.texts(css(".health dt, .health dd"))
+      == ["Fine", "1", "Due a look", "4", "Repaired, to recheck", "1", "Faulty", "2"]
+    bars = tab.bounding_boxes(css(".tally-bar span"))
+    expect bars.map(bar => (bar.width / bars[0].width).round()) == [1.0, 4.0, 1.0, 2.0]
+    expect tab.texts(css(".pace"))
+      == ["Keeping this list up to date takes about 5 checkouts a month."]
+    expect tab.texts(css(".fault h3")) == ["Oven", "Sauna"]
+    expect tab.texts(css(".up-next li a, .up-next li small"))
+      == ["Lamp", "To check the repair", "Piano", "Never confirmed", "Kettle", "Never confirmed"]
+
+    expect tab.texts(css("tbody td")).chunks(5).map(cells => cells.join(" | ")) == [
+      "Oven | Faulty | Never | Every 30 days | After a repair",
+      "Sauna | Faulty | Never | Every 30 days | After a repair",
+      "Lamp | Repaired | Never | Every 30 days | With the next guest",
+      "Drain | Overdue | 12 days ago | Every week | 5 days overdue",
+      "Wi-Fi | Overdue | 12 days ago | Every 10 days | 2 days overdue",
+      "Piano | Unchecked | Never | Every year | Due now",
+      "Kettle | Unchecked | Never | Every 60 days | Due now",
+      "Fridge | Fine | 12 days ago | Every 20 days | Due in 8 days",
+    ]
+
+    expect (tab.attribute(css(".confirmed .gauge span"), "style") else "").contains("40%")
+    expect start_form(cottage.next_guest("Omar")) == ["Lamp", "Piano", "Kettle"]
+    tab.click("All houses")
+    expect tab.texts(css(".houses p, .houses .badge"))
+      == ["1 of 8 things confirmed on time", "2 faulty", "1 to recheck", "4 due a look"]
+  })
+}
+
+test "a host is told when three guests in a row didn't use a thing" with scenarios, test_tabs {
+  play(() => {
+    cottage = cottage_with(["Fireplace", "Drain"])
+    tab = cottage.host.open_tab("/houses/{cottage.id}")
+    for verdict in [Verdict.unused, :fine, :unused, :unused, :unused] {
+      expect tab.count(css(".up-next .unused")) == 0
+      code = cottage.next_guest("Maya")
+      _ = start_form(code)
+      reply(code, "Fireplace", verdict)
+      tab.reload()
+    }
+
+    tab.click("Pause Fireplace")
+    expect tab.texts(css(".up-next li a")) == ["Drain"]
+  })
+}
