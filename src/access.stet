@@ -9,7 +9,7 @@ import ../share/stay_details { GuestName }
 import ./queue { Entry }
 import ./state { House, State }
 import ./stay { Answer, Guest, Stay }
-import ./thing { Thing }
+import ./thing { Repair, Thing }
 
 // ## Hosts
 
@@ -61,6 +61,10 @@ pub fn Host.answer(self, db: State, thing_id: Str, stay_id: Str) -> Answer? {
 pub fn Host.latest_answers(self, db: State, thing_id: Str, limit: Int) -> List<(Text, Answer)> {
   by_time = db.answers.all_by(it => it.time).under((@house_id, thing_id))
   by_time.reversed().limit(limit).map(row => (row.key().2, row.value()))
+}
+
+pub fn Host.latest_repairs(self, db: State, thing_id: Str, limit: Int) -> List<Repair> {
+  db.repairs.all().under((@house_id, thing_id)).reversed().limit(limit).values()
 }
 
 // The stays whose forms haven't closed, the soonest first.

@@ -4,6 +4,7 @@ import server/http
 import ./account
 import ./account_mail
 import ./checkout
+import ./history
 import ./houses
 import ./overview
 import ./repairs
@@ -22,6 +23,7 @@ pub fn config() -> http.Config {
 pub fn add(edit router: backend.Router) {
   account.add_routes(edit router)
   checkout.add_routes(edit router)
+  history.add_routes(edit router)
   houses.add_routes(edit router)
   overview.add_routes(edit router)
   repairs.add_routes(edit router)

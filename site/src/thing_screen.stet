@@ -1,19 +1,24 @@
-// One thing, where a host edits, pauses or deletes it.
+// One thing and its history, where a host edits, pauses or deletes it.
 import calls
 import icons { Icon }
 import router
 import widgets/dialog
+import ../../src/history
+import ../../src/houses
 import ../../src/repairs
 import ../../src/things { ListedThing }
 import ./fault_card { FaultCard }
 import ./layout { HouseLayout }
 import ./thing_forms { EditThingDialog }
 import ./thing_parts { LastConfirmed, NextLook, StandingBadge }
+import ./timeline { Timeline }
 import ./wording
 
 view ThingScreen(house_id: Text, id: Text) at "/houses/{house_id}/things/{id}" in HouseLayout {
   live thing = await Server.things.one(house_id, id)
   live faults = await Server.repairs.needed(house_id)
+  live past = await Server.history.of_thing(house_id, id)
+  live house = await Server.houses.details(house_id)
 
   <title>{@thing.details.name}</title>
   <header class="thing-heading">
@@ -23,7 +28,7 @@ view ThingScreen(house_id: Text, id: Text) at "/houses/{house_id}/things/{id}" i
         {[@thing.details.room, @thing.details.hint].filter(it => not it.is_blank()).join(" · ")}
       </p>
     </hgroup>
-    <ThingButtons house_id={house_id} thing={@thing}/>
+    <ThingButtons house_id={house_id} thing={@thing} may_delete={@past.may_delete}/>
   </header>
   <ul class="cards">
     for fault in @faults if fault.thing_id == id { <FaultCard house_id={house_id} fault={fault}/> }
@@ -38,9 +43,10 @@ view ThingScreen(house_id: Text, id: Text) at "/houses/{house_id}/things/{id}" i
       </dd>
     </div>
   </dl>
+  <Timeline history={@past} time_zone={@house.time_zone}/>
 }
 
-view ThingButtons(house_id: Text, thing: ListedThing) {
+view ThingButtons(house_id: Text, thing: ListedThing, may_delete: Bool) {
   live decision = calls.deciding_on(thing.details)
   var is_editing = false
 
@@ -61,7 +67,9 @@ view ThingButtons(house_id: Text, thing: ListedThing) {
         <Icon name={icons.pause}/>"Pause"
       }
     </button>
-    <button class="ghost" on.click={await delete()}>"Delete"</button>
+    if may_delete {
+      <button class="ghost" on.click={await delete()}>"Delete"</button>
+    }
   </div>
   if @is_editing {
     <EditThingDialog house_id={house_id} thing={thing} on.close={@is_editing = false}/>
