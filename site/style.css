@@ -10,7 +10,13 @@
 }
 
 body { background: var(--paper) }
-h1, h2, h3 { overflow-wrap: anywhere }
+h1, h2, h3 { margin: 0; overflow-wrap: anywhere }
+p { margin: 0 }
+
+/* Cards and headings set the parts of a screen apart, so sections need no line above them. */
+.flow > section:not(.card) { padding-top: 0; border-top: 0 }
+.flow > section { margin-top: 2rem }
+.stack > header { margin: 0 }
 
 /* The frame */
 .brand { display: inline-flex; align-items: center; gap: 0.5rem; color: var(--primary-text); font: 700 1.15rem var(--font-heading); text-decoration: none }
@@ -20,6 +26,7 @@ h1, h2, h3 { overflow-wrap: anywhere }
 .dead-end { padding-block: 20vh; text-align: center }
 
 .house-heading { display: grid; gap: 0.4rem }
+.flow > .house-heading + * { margin-top: 1.75rem }
 .house-heading .back { justify-self: start }
 .house-heading h1 { font-size: 2.1rem }
 .house-heading nav { display: flex; gap: 1.75rem; margin-top: 0.5rem; border-bottom: 1px solid var(--border) }
@@ -46,11 +53,12 @@ h1, h2, h3 { overflow-wrap: anywhere }
 .confirmed, .says-fine { --ink: var(--success); --tint: var(--success-soft); --fill: #4aa06c }
 .standing, .verdict { background: var(--tint); color: var(--ink); font-family: var(--font-sans) }
 
-.next-look { display: inline-flex; align-items: center; gap: 0.6rem }
+.next-look { display: inline-flex; flex-wrap: wrap-reverse; align-items: center; gap: 0.2rem 0.6rem }
 .next-look.overdue { color: var(--ink) }
 .gauge { width: 5rem; height: 0.45rem; overflow: hidden; border-radius: 1rem; background: color-mix(in oklab, var(--fill) 28%, transparent) }
 .gauge span { display: block; height: 100%; border-radius: inherit; background: var(--fill) }
 
+.flow > .summary, .flow > .summary + section { margin-top: 1rem }
 .summary { --column-width: 22rem; --gap: 1rem; align-items: stretch }
 
 .fault { display: flex; flex-wrap: wrap; align-items: flex-start; gap: 0.75rem; padding: 1rem 1.25rem; border-color: color-mix(in oklab, var(--destructive) 35%, transparent) }
@@ -59,7 +67,10 @@ h1, h2, h3 { overflow-wrap: anywhere }
 .fault h3 a { color: inherit; text-decoration: none }
 
 .ideas button { border-radius: 2rem }
-.thing-table { background: var(--card) }
+.thing-table { --background: var(--card); --row-background: var(--card) }
+.thing-table :is(th, td) { text-align: start }
+.thing-table th button { flex-direction: row }
+.thing-table .row-link { font-weight: 600 }
 .room { display: block; color: var(--muted-foreground); font-weight: 400 }
 .thing-heading h2 { display: flex; flex-wrap: wrap; align-items: center; gap: 0.75rem; font-size: 1.4rem }
 .facts { display: grid; grid-template-columns: repeat(auto-fit, minmax(11rem, 1fr)); gap: 1rem }
@@ -72,14 +83,19 @@ h1, h2, h3 { overflow-wrap: anywhere }
 .cards > li { margin: 0 }
 .stay { display: grid; gap: 0.9rem; padding: 1rem 1.25rem }
 .stay-heading { display: flex; flex-wrap: wrap; align-items: center; gap: 0.5rem 0.9rem }
-.asked { display: grid; grid-template-columns: repeat(auto-fill, minmax(min(15rem, 100%), 1fr)); gap: 0.75rem 1.5rem; padding: 0.9rem 0 0; border-top: 1px solid var(--border); list-style: none }
+.asked { display: grid; grid-template-columns: repeat(auto-fit, minmax(min(15rem, 100%), 1fr)); gap: 0.75rem 1.5rem; padding: 0.9rem 0 0; border-top: 1px solid var(--border); list-style: none }
 .asked li { display: grid; align-content: start; justify-items: start; gap: 0.3rem; margin: 0; overflow-wrap: anywhere }
 .asked a { color: inherit; font-weight: 500; text-decoration: none }
 .asked a:hover { text-decoration: underline }
+.stay-name { flex: 1 1 14rem; min-width: 0 }
+.stay-buttons { margin-inline-start: auto }
 .message { padding: 1rem; border-radius: var(--radius); background: var(--secondary); white-space: pre-line; overflow-wrap: anywhere }
 
 /* Signing in */
 .sign-in { width: 100%; max-width: 24rem; margin-inline: auto }
+.sign-in h2 { font: 700 1.4rem var(--font-heading) }
+.sign-in button { width: 100% }
+.sign-in a { justify-self: center }
 .signed-out { visibility: hidden }
 .sign-in-again { width: 26rem; border: 0; background: none; box-shadow: none }
 .sign-in-again[open] { display: grid; gap: 1rem }

@@ -40,7 +40,7 @@ test "the overview says how each thing stands, and what's asked next" with scena
     tab = cottage.host.open_tab("/houses/{cottage.id}")
     expect tab.texts(css(".health h2")) == ["1 of 8 things confirmed on time"]
     expect tab.texts(css(".health dt, .health dd"))
-      == ["Fine", "1", "Due a look", "4", "Repaired, to recheck", "1", "Faulty", "2"]
+      == ["Fine", "1", "Due a look", "4", "To recheck", "1", "Faulty", "2"]
     bars = tab.bounding_boxes(css(".tally-bar span"))
     expect bars.map(bar => (bar.width / bars[0].width).round()) == [1.0, 4.0, 1.0, 2.0]
     expect tab.texts(css(".pace"))

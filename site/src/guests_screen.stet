@@ -36,10 +36,12 @@ view GuestsScreen(
   </ul>
 
   if not @past.stays.is_empty() {
-    <h2>"Earlier guests"</h2>
-    <ul class="cards past">
-      for stay in @past.stays { <StayCard house_id={house_id} stay={stay}/> }
-    </ul>
+    <section class="stack">
+      <h2>"Earlier guests"</h2>
+      <ul class="cards past">
+        for stay in @past.stays { <StayCard house_id={house_id} stay={stay}/> }
+      </ul>
+    </section>
   }
   <nav class="row" aria-label="Pages">
     if before is not none { <a href="/houses/{house_id}/guests">"Latest guests"</a> }

@@ -20,12 +20,6 @@ view OverviewScreen(house_id: Text) at "/houses/{house_id}" in HouseLayout {
   live paused = @all_things.filter(thing => thing.is_paused)
   var is_adding = false
 
-  if not @in_use.is_empty() {
-    <div class="columns summary">
-      <Health summary={@summary}/>
-      <NextQuestions house_id={house_id} up_next={@summary.up_next}/>
-    </div>
-  }
   if not @faults.is_empty() {
     <section class="stack">
       <h2>"Needs a repair"</h2>
@@ -42,7 +36,11 @@ view OverviewScreen(house_id: Text) at "/houses/{house_id}" in HouseLayout {
       <AddButton on.click={@is_adding = true}/>
     </div>
   } else {
-    <section class="stack">
+    <div class="columns summary">
+      <Health summary={@summary}/>
+      <NextQuestions house_id={house_id} up_next={@summary.up_next}/>
+    </div>
+    <section class="card stack">
       <ThingTable house_id={house_id} things={@in_use}>
         <AddButton on.click={@is_adding = true}/>
       </ThingTable>

@@ -5,8 +5,8 @@ p { overflow-wrap: anywhere }
 .question-heading > div { flex: 1; min-width: 0 }
 .note { white-space: pre-line }
 
-.choices { display: grid; grid-template-columns: repeat(3, 1fr); gap: 0.5rem; margin: 0; padding: 0; border: 0 }
-.choice { position: relative; display: grid; place-items: center; align-content: center; gap: 0.35rem; min-height: 5.25rem; padding: 0.5rem 0.25rem; border: 2px solid var(--border); border-radius: var(--radius); font-size: 0.95rem; font-weight: 600; text-align: center; cursor: pointer }
+.choices { display: grid; grid-template-columns: 1fr 1fr 1.15fr; gap: 0.5rem; margin: 0; padding: 0; border: 0 }
+.choice { position: relative; display: flex; flex-direction: column; align-items: center; justify-content: center; gap: 0.35rem; min-height: 5rem; padding: 0.5rem 0.15rem; border: 2px solid var(--border); border-radius: var(--radius); font-size: 0.9rem; font-weight: 600; text-align: center; cursor: pointer }
 .choice input { position: absolute; inset: 0; width: 100%; height: 100%; margin: 0; opacity: 0; cursor: pointer }
 .choice :global(svg) { width: 1.6rem; height: 1.6rem; color: var(--ink) }
 .choice:hover { border-color: var(--ink) }

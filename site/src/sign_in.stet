@@ -8,7 +8,7 @@ pub view SignInForm() {
 
   <div class="card stack sign-in">
     <h2>
-      if @is_joining { "Become a host" } else { "Welcome back" }
+      if @is_joining { "Become a host" } else { "Sign in as a host" }
     </h2>
     if @is_joining {
       <JoinForm/>

@@ -15,14 +15,14 @@ pub view StayCard(house_id: Text, stay: ListedStay, on.share) {
   <li class="card stay">
     <div class="stay-heading">
       <Avatar name={@name}/>
-      <div>
+      <div class="stay-name">
         <h3>{@name}</h3>
         <small class="muted">
           "Checkout {locale.date(stay.details.day)} at {locale.time(stay.details.time)}"
         </small>
       </div>
       <Progress stay={stay}/>
-      <div class="row end">
+      <div class="row stay-buttons">
         if stay.phase is not :closed {
           <button aria-label="Link for {@name}" on.click={on.share()}>
             <Icon name={icons.link}/>

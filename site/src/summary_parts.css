@@ -1,5 +1,5 @@
 .health h2 { font: 700 1.35rem var(--font-heading) }
-.health dl { display: grid; grid-template-columns: repeat(auto-fit, minmax(6.5rem, 1fr)); gap: 1rem 0.5rem; margin: 0 }
+.health dl { display: grid; grid-template-columns: repeat(4, 1fr); gap: 1rem 0.5rem; margin: 0 }
 .health dl > div { display: flex; flex-direction: column-reverse; justify-content: flex-end }
 .health dt { color: var(--muted-foreground) }
 .health dd { margin: 0; color: var(--ink); font-size: 1.9rem; font-weight: 600; line-height: 1.2 }

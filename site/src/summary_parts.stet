@@ -13,7 +13,7 @@ pub view Health(summary: Summary) {
     <dl>
       <Figure label="Fine" count={@tally.confirmed} class="confirmed"/>
       <Figure label="Due a look" count={@tally.due} class="overdue"/>
-      <Figure label="Repaired, to recheck" count={@tally.repaired} class="repaired"/>
+      <Figure label="To recheck" count={@tally.repaired} class="repaired"/>
       <Figure label="Faulty" count={@tally.faulty} class="faulty"/>
     </dl>
     <p class="muted pace">
@@ -43,7 +43,7 @@ pub view TallyBar(tally: Tally) {
 pub view NextQuestions(house_id: Text, up_next: [UpNext]) {
   <section class="card stack up-next">
     <header>
-      <h2>"The next guest will be asked about"</h2>
+      <h2>"Next guest's questions"</h2>
       <a href="/houses/{house_id}/guests">"Send a link"</a>
     </header>
     <ol>

@@ -9,11 +9,15 @@ pub view ThingTable(house_id: Text, things: List<ListedThing>, children: view())
     data_table.column("details.name", "Thing", cell_class: "wrap", also_shows: ["details.room"]),
     data_table.column("standing", "Status", cell_class: "card-top"),
     data_table.column("confirmed_at", "Last confirmed"),
-    data_table.column("details.every_days", "How often", cell_class: "text-start"),
-    data_table.column("days_left", "Next look", cell_class: "text-start"),
+    data_table.column("details.every_days", "How often"),
+    data_table.column("days_left", "Next look"),
   ]
-  live table =
-    data_table.table(things, thing => thing.id, @columns, default_sort: "standing,days_left")
+  live table = data_table.table(
+    things.sorted_by(thing => thing.days_left),
+    thing => thing.id,
+    @columns,
+    default_sort: "standing",
+  )
 
   <header>
     <h2>"Everything on the list"</h2>
