@@ -35,6 +35,7 @@ p { margin: 0 }
 .house-heading nav a[aria-current] { border-color: var(--primary); color: var(--foreground) }
 
 /* Forms */
+.settings { --column-width: 22rem; --gap: 1rem; align-items: start }
 .short-form { max-width: 28rem }
 .field-pair { display: grid; grid-template-columns: repeat(auto-fit, minmax(10rem, 1fr)); gap: 1rem }
 .interval { display: grid; gap: 0.5rem }

@@ -1,37 +1,44 @@
 // Who may see and do what. Queries and mutations get their rows from here, and don't test the
 // caller themselves.
 import calls
+import codec
 import sha256
 import server/backend { User }
 import server/private_rows
 import server/store
+import ../share/house_details { HouseDetails }
 import ../share/stay_details { GuestName }
 import ./queue { Entry }
-import ./state { House, State }
+import ./state { House, Invitation, State }
 import ./stay { Answer, Guest, Stay }
 import ./thing { Repair, Thing }
+
+// The secret in a guest's link or an invitation.
+pub fn new_code() -> Text { codec.hex(Random.bytes(16)) }
 
 // ## Hosts
 
 // A caller who hosts one house. Only this module can make one, so an export can't skip the check.
-pub check Host { pub readonly house_id: Text, pub readonly house: House }
+pub check Host { pub readonly house_id: Text, pub readonly house: House, user_id: Text }
 
 // A stranger is told the same whether or not the house exists.
 pub fn host(db: State, user: User, house_id: Str) -> Host {
-  claim succeeds == (db.houses.row(house_id) is some(saved) and saved.owner_id == user.id)
+  claim succeeds == db.is_host(user.id, house_id)
   claim if succeeds {
     result.house_id == house_id and db.houses.row(house_id) == result.house
   }
 
-  if db.houses.get(house_id) is some(house) and house.has_host(user.id) {
-    return Host { house_id, house }
+  if db.houses.get(house_id) is some(house) and db.is_host(user.id, house_id) {
+    return Host { house_id, house, user_id: user.id }
   }
 
   fail calls.not_found("That house isn't one of yours.")
 }
 
 pub fn hosted_houses(db: State, user: User) -> List<Host> {
-  db.houses.all_with_key(it => it.host, user.id).keys().map(id => host(db, user, id))
+  owned = db.houses.all_with_key(it => it.owner, user.id).keys()
+  cohosted = db.cohosts.all_with_key(it => it.account, user.id).map(row => row.key().0)
+  (owned + cohosted).map(id => host(db, user, id))
 }
 
 pub fn Host.things(self, db: State) -> List<Entry> { db.things_at(@house_id) }
@@ -86,13 +93,45 @@ pub fn Host.past_stay_ids(
   closed.reversed().page(cursor, limit, (key, _) => some(copy key.1))
 }
 
+// ## Co-hosts
+
+pub fn Host.is_owner(self) -> Bool { @house.owner_id == @user_id }
+
+pub fn Host.check_may_invite(self) {
+  if not @is_owner() {
+    fail calls.forbidden("Only the house's owner can invite someone.")
+  }
+}
+
+pub fn Host.open_invitation(self, db: State, now: Moment) -> Invitation? {
+  invitation = try db.invitations.get(@house_id)
+  if @is_owner() and now < invitation.expires_at { invitation } else { none }
+}
+
+// Returns why this host may not remove that one, or none if they may.
+pub fn Host.removal_refusal(self, other_id: Str) -> Str? {
+  if other_id == @house.owner_id { return "A house always keeps its owner." }
+  if @is_owner() or other_id == @user_id { return none }
+  "Only the house's owner can remove someone else."
+}
+
+// Returns the house that an invitation's code is for, after its id.
+pub fn invited_house(db: State, code: Str, now: Moment) -> (Text, House) {
+  if db.invitations.find(it => it.link, sha256.sha256(code)) is some((house_id, invitation))
+      and now < invitation.expires_at {
+    return (house_id, db.houses.get(house_id) else panic("a house is never removed"))
+  }
+
+  fail calls.not_found("This invitation has been used or has ended. Ask for a new one.")
+}
+
 // ## Guests
 
 // A caller who has one guest's link.
 pub check Visit {
   pub readonly house_id: Text,
   pub readonly stay_id: Text,
-  pub readonly house: House,
+  pub readonly house: HouseDetails,
   pub readonly stay: Stay,
   pub readonly guest_name: GuestName,
 }
@@ -111,7 +150,7 @@ pub fn visit(db: State, code: Str) -> Visit {
   Visit {
     house_id: key.0,
     stay_id: key.1,
-    house: db.houses.get(key.0) else panic("a house is never removed"),
+    house: db.houses.get(key.0)?.details else panic("a house is never removed"),
     stay: db.stays.get(key) else panic("a guest is saved and removed with their stay"),
     guest_name: guest.name,
   }
@@ -126,10 +165,10 @@ pub fn Visit.own_answer(self, db: State, thing_id: Str) -> Answer? {
 }
 
 // `user_id` is empty unless the caller happens to be signed in.
-pub fn Visit.check_may_answer(self, user_id: Str, now: Moment) {
-  claim succeeds == (not @house.has_host(user_id) and @stay.phase(now) is :open)
+pub fn Visit.check_may_answer(self, db: State, user_id: Str, now: Moment) {
+  claim succeeds == (not db.is_host(user_id, @house_id) and @stay.phase(now) is :open)
 
-  if @house.has_host(user_id) {
+  if db.is_host(user_id, @house_id) {
     fail calls.forbidden("You host this house, so only your guest can answer.")
   }
 

@@ -5,6 +5,7 @@ import server/scenarios { TestClient, anonymous, as_user, checkpoint, move_clock
 import ../share/stay_details { StayDetails }
 import ./account { joined }
 import ./checkout { Cottage, reply, start_form }
+import ./cohosts { add_cohost }
 import ./houses { add_house }
 import ./main { play }
 import ./repairs { repair }
@@ -22,6 +23,10 @@ test "each route keeps hosts apart" with scenarios {
     // a thing that it wasn't asked about.
     :shared_input("/_calls/checkout/*", "code"),
     :shared_input("/_calls/checkout/answer", "thing_id"),
+    :outlives_removal("/_calls/checkout/*"),
+    // An invitation works for whoever has it, too.
+    :shared_input("/_calls/cohosts/offer", "code"),
+    :shared_input("/_calls/cohosts/accept", "code"),
   ])
 }
 
@@ -30,12 +35,18 @@ fn set_up_host(name: Str) -> Customer {
   (host, signed_out) = (with_new_password(name), joined("old-{name}"))
   expect signed_out.post("/_calls/sign_out", "").status() == 204
   house_id = add_house(host, "{name}'s house")
+  (leaver, leaver_id) = add_cohost(Cottage { host, id: house_id }, "left-{name}")
   for thing in ["kettle", "drain"] { _ = add_thing(host, house_id, "{name}'s {thing}") }
   add_stays(host, house_id, name)
   for thing in ["lamp", "mistake"] { _ = add_thing(host, house_id, "{name}'s {thing}") }
   mistake = Cottage { host, id: house_id }.thing("{name}'s mistake")
   host.send(Server.things.delete(house_id, mistake.id, Seen.of(mistake.details)))
-  Customer { people: [host], refused: [(signed_out, "/_calls/account/my_name")] }
+  _ = host.send(Server.cohosts.invite(house_id))
+  Customer {
+    people: [copy host],
+    refused: [(signed_out, "/_calls/account/my_name")],
+    leavers: [(leaver, host.new_call(Server.cohosts.remove(house_id, leaver_id)))],
+  }
 }
 
 fn with_new_password(name: Str) -> TestClient {

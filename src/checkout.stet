@@ -33,13 +33,13 @@ pub data GuestPage {
 export query page(user: User?, db: State, now: Now, code: Text) -> GuestPage by anyone {
   visit = access.visit(db, code)
   GuestPage {
-    house_name: visit.house.details.name,
-    welcome: visit.house.details.welcome,
-    time_zone: visit.house.details.time_zone,
+    house_name: visit.house.name,
+    welcome: visit.house.welcome,
+    time_zone: visit.house.time_zone,
     guest_name: visit.guest_name,
     opens_at: visit.stay.leaves_at - stay.opens_before,
     phase: visit.stay.phase(now),
-    is_own_house: user is some(signed_in) and visit.house.has_host(signed_in.id),
+    is_own_house: user is some(signed_in) and db.is_host(signed_in.id, visit.house_id),
     questions: visit.stay.questions().map(question => shown(db, visit, question)),
   }
 }
@@ -59,7 +59,7 @@ fn shown(db: State, visit: Visit, question: Question) -> GuestQuestion {
 // Starting again, as from a second phone, leaves the questions as they are.
 export mutation start(edit db: State, edit tx: Tx, code: Text) by anyone {
   visit = access.visit(db, code)
-  visit.check_may_answer(tx.user_id, tx.now)
+  visit.check_may_answer(db, tx.user_id, tx.now)
   if visit.stay.form is not none { return }
 
   questions = db.questions_for(visit.house_id, visit.stay.leaves_at)
@@ -81,7 +81,7 @@ export mutation answer(
   note: Note = "",
 ) by anyone {
   visit = access.visit(db, code)
-  visit.check_may_answer(tx.user_id, tx.now)
+  visit.check_may_answer(db, tx.user_id, tx.now)
   form = visit.stay.form else fail calls.invalid("Start your form first.")
   if not form.asks_about(thing_id) { fail calls.not_found("That isn't one of your questions.") }
   if visit.own_answer(db, thing_id) is not none {

@@ -4,6 +4,7 @@ import server/http
 import ./account
 import ./account_mail
 import ./checkout
+import ./cohosts
 import ./history
 import ./houses
 import ./overview
@@ -23,6 +24,7 @@ pub fn config() -> http.Config {
 pub fn add(edit router: backend.Router) {
   account.add_routes(edit router)
   checkout.add_routes(edit router)
+  cohosts.add_routes(edit router)
   history.add_routes(edit router)
   houses.add_routes(edit router)
   overview.add_routes(edit router)

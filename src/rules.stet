@@ -10,10 +10,29 @@ pub fn names_are_own(before: State, after: State, user_id: Str) -> Bool {
 }
 
 pub fn hosts_change_houses(before: State, after: State, user_id: Str) -> Bool {
-  after.houses.all_changes(before.houses, (_, old_house, new_house) => {
+  after.houses.all_changes(before.houses, (id, old_house, new_house) => {
     house = new_house else return false
     previous = old_house else return house.owner_id == user_id
-    previous.has_host(user_id) and house.owner_id == previous.owner_id
+    before.is_host(user_id, id) and house.owner_id == previous.owner_id
+  })
+}
+
+pub fn owners_choose_cohosts(before: State, after: State, user_id: Str, now: Moment) -> Bool {
+  only_owners_invite = after.invitations.all_changes(
+    before.invitations,
+    (house_id, _, invitation) => {
+      invitation is none or before.houses.get(house_id)?.owner_id == user_id
+    },
+  )
+
+  only_owners_invite and after.cohosts.all_changes(before.cohosts, (key, _, since) => {
+    (house_id, cohost_id) = key
+    if since is none {
+      return cohost_id == user_id or before.houses.get(house_id)?.owner_id == user_id
+    }
+
+    invitation = before.invitations.get(house_id) else return false
+    cohost_id == user_id and now < invitation.expires_at and not after.invitations.has(house_id)
   })
 }
 

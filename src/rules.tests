@@ -4,7 +4,7 @@ import server/private_rows { Private }
 import server/saved_state
 import ../share/thing_details { Verdict }
 import ./houses { house_named }
-import ./state { House }
+import ./state { House, Invitation }
 import ./stay { Answer, Form, Guest, Stay }
 import ./thing { Condition, Repair, on_day, thing_with }
 
@@ -70,6 +70,29 @@ test "only its hosts change a house" {
   expect broken_by("bo", db => db.houses.put("dune", house_of("ann", "The Hut"))) == rule
   expect broken_by(each("ann", "bo"), db => db.houses.put("dune", house_of("bo"))) == rule
   expect broken_by("bo", db => db.houses.remove("dune")) == rule
+}
+
+test "a co-host joins by the owner's invitation, and leaves or is removed by the owner" {
+  rule = "a co-host joins by the owner's invitation, and leaves or is removed by the owner"
+  invitation = Invitation { code_hash: [0; 32], expires_at: on_day(11) }
+  var before = sample_state()
+  before.cohosts.put(("dune", "rui"), on_day(1))
+  expect broken_by("ann", before, db => db.invitations.put("dune", invitation)) == ""
+  expect broken_by("rui", before, db => db.invitations.put("dune", invitation)) == rule
+  expect broken_by(each("ann", "rui"), before, db => db.cohosts.remove(("dune", "rui"))) == ""
+  expect broken_by("bo", before, db => db.cohosts.remove(("dune", "rui"))) == rule
+  expect broken_by("bo", before, admit_bo) == rule
+
+  before.invitations.put("dune", invitation)
+  expect broken_by("bo", before, admit_bo) == ""
+  expect broken_by("rui", before, admit_bo) == rule
+  expect broken_by("bo", before, on_day(11), admit_bo) == rule
+  expect broken_by("bo", before, db => db.cohosts.put(("dune", "bo"), on_day(10))) == rule
+}
+
+fn admit_bo(edit db: State) {
+  db.invitations.remove("dune")
+  db.cohosts.put(("dune", "bo"), on_day(10))
 }
 
 test "only its hosts change a house's list" {

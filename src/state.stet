@@ -16,12 +16,25 @@ pub type UserName = Text
 
 pub data House { details: HouseDetails, owner_id: Text }
 
-pub fn House.has_host(self, user_id: Str) -> Bool { @owner_id == user_id }
-
-pub data HouseIndexes { host: store.Index<Text> }
+pub data HouseIndexes { owner: store.Index<Text> }
 
 pub HouseIndexes is store.Indexes<Text, House> {
-  fn add_keys(edit self, _id: Text, house: House) { @host.add(house.owner_id) }
+  fn add_keys(edit self, _id: Text, house: House) { @owner.add(house.owner_id) }
+}
+
+pub data CohostIndexes { account: store.Index<Text> }
+
+pub CohostIndexes is store.Indexes<(Text, Text), Moment> {
+  fn add_keys(edit self, key: (Text, Text), _since: Moment) { @account.add(key.1) }
+}
+
+pub data Invitation { code_hash: [u8; 32], expires_at: Moment }
+pub data InvitationIndexes { link: store.Index<[u8; 32]> }
+
+pub InvitationIndexes is store.Indexes<Text, Invitation> {
+  fn add_keys(edit self, _house_id: Text, invitation: Invitation) {
+    @link.add_unique(invitation.code_hash)
+  }
 }
 
 pub data StayIndexes { checkout: store.Index<(Text, Moment)>, asked: store.Index<Text> }
@@ -54,6 +67,11 @@ pub AnswerIndexes is store.Indexes<(Text, Text, Text), Answer> {
 pub type State {
   pub names: store.Table<Text, UserName> = store.Table(),  // by account id
   pub houses: store.Table<Text, House, store.InMemory, HouseIndexes> = store.Table(),
+
+  // When each co-host joined, by house and account. A house has one invitation at a time.
+  pub cohosts: store.Table<(Text, Text), Moment, store.InMemory, CohostIndexes> = store.Table(),
+  pub invitations: store.Table<Text, Invitation, store.InMemory, InvitationIndexes> = store.Table(),
+
   pub things: store.Table<(Text, Text), Thing> = store.Table(),
   pub stays: store.Table<(Text, Text), Stay, store.InMemory, StayIndexes> = store.Table(),
 
@@ -72,7 +90,19 @@ pub type State {
 pub State is store.Tables
 
 pub fn State.is_host(self, user_id: Str, house_id: Str) -> Bool {
-  @houses.get(house_id) is some(house) and house.has_host(user_id)
+  // The rules and the exports both call this, so only this claim would notice a mistake in it.
+  claim result
+    == (@houses.row(house_id) is some(saved)
+      and (saved.owner_id == user_id or @cohosts.row((house_id, user_id)) is not none))
+
+  house = @houses.get(house_id) else return false
+  house.owner_id == user_id or @cohosts.has((house_id, user_id))
+}
+
+// The owner comes first.
+pub fn State.host_ids(self, house_id: Str) -> List<Text> {
+  house = @houses.get(house_id) else return []
+  [house.owner_id] + @cohosts.all().under(house_id).map(row => row.key().1)
 }
 
 // These are in the order that they were listed.
@@ -108,7 +138,17 @@ pub State is saved_state.Stored {
   // has the prover show that no mutation breaks one. rules.stet spells them out.
   fn rules(before: State, after: State, edit tx: saved_state.Tx) {
     // A new table won't compile until it's listed here, as a reminder to give it a rule.
-    State { names: _, houses: _, things: _, stays: _, guests: _, answers: _, repairs: _ } = after
+    State {
+      names: _,
+      houses: _,
+      cohosts: _,
+      invitations: _,
+      things: _,
+      stays: _,
+      guests: _,
+      answers: _,
+      repairs: _,
+    } = after
 
     own_name = tx.keeps_rule(
       "people set only their own names",
@@ -121,6 +161,12 @@ pub State is saved_state.Stored {
       rules.hosts_change_houses(before, after, tx.user_id),
     )
     proved require own_house
+
+    invited = tx.keeps_rule(
+      "a co-host joins by the owner's invitation, and leaves or is removed by the owner",
+      rules.owners_choose_cohosts(before, after, tx.user_id, tx.now),
+    )
+    proved require invited
 
     own_list = tx.keeps_rule(
       "only its hosts change a house's list",

@@ -1,5 +1,4 @@
 // A guest's stay, and the form that they fill in as it ends.
-import codec
 import ../share/stay_details { GuestName }
 import ../share/thing_details { Note, Verdict }
 
@@ -23,8 +22,6 @@ pub data Answer { verdict: Verdict, note: Note, at: Moment }
 // This is saved apart from the stay, as a private row. Whoever has the code in the guest's link can
 // answer as them.
 pub data Guest { name: GuestName, code: Text }
-
-pub fn new_code() -> Text { codec.hex(Random.bytes(16)) }
 
 // Many guests pack the night before, and some only remember once they're home.
 pub const opens_before = 24h

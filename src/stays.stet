@@ -83,7 +83,7 @@ export mutation add(
   leaves_at = checked_checkout(access.host(db, user, house_id), details, tx.now)
   id = tx.new_id()
   db.stays.insert((house_id, id), Stay { leaves_at })
-  guest = Guest { name: details.guest_name, code: stay.new_code() }
+  guest = Guest { name: details.guest_name, code: access.new_code() }
   db.guests.insert((house_id, id), Private(house_id, guest))
   id
 }
@@ -117,7 +117,7 @@ export mutation update(
 // For a link that went to the wrong person. The old one stops working.
 export mutation replace_link(user: User, edit db: State, house_id: Text, id: Text) {
   var guest = access.host(db, user, house_id).guest(db, id)
-  guest.code = stay.new_code()
+  guest.code = access.new_code()
   db.guests.put((house_id, id), Private(house_id, guest))
 }
 

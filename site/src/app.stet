@@ -6,6 +6,7 @@ import ./account_screen
 import ./checkout_screen
 import ./guests_screen
 import ./houses_screen
+import ./invitation_screen
 import ./landing { Landing }
 import ./overview_screen
 import ./reset_screens

@@ -1,15 +1,18 @@
-// A house's details.
+// A house's details, and its hosts.
 import editing { Draft }
 import widgets/toasts
+import ../../src/cohosts
 import ../../src/houses
 import ./house_fields { HouseFields }
 import ./layout { HouseLayout }
+import ./team_card { TeamCard }
 
 view SettingsScreen(house_id: Text) at "/houses/{house_id}/settings" in HouseLayout {
   live details = await Server.houses.details(house_id)
+  live team = await Server.cohosts.team(house_id)
   var draft = Draft.of(@details)
 
-  <div class="columns">
+  <div class="columns settings">
     <form
       class="card"
       edits={edit @draft}
@@ -23,5 +26,6 @@ view SettingsScreen(house_id: Text) at "/houses/{house_id}/settings" in HouseLay
       <HouseFields house={edit @draft}/>
       <footer><button class="primary">"Save"</button></footer>
     </form>
+    <TeamCard house_id={house_id} team={@team}/>
   </div>
 }
