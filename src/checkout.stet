@@ -4,6 +4,7 @@ import server/backend { Now, Tx, User }
 import ../share/stay_details { GuestName }
 import ../share/thing_details { Note, Verdict }
 import ./access { Visit }
+import ./fault_mail
 import ./state { State }
 import ./stay { Answer, Form, Question }
 import ./thing { Report }
@@ -100,4 +101,7 @@ export mutation answer(
   })
 
   db.things.put((visit.house_id, thing_id), thing)
+  if verdict is :faulty {
+    fault_mail.tell_hosts(db, edit tx, visit.house_id, thing_id, visit.stay_id)
+  }
 }

@@ -5,6 +5,7 @@ import ./account
 import ./account_mail
 import ./checkout
 import ./cohosts
+import ./fault_mail
 import ./history
 import ./houses
 import ./overview
@@ -35,6 +36,7 @@ pub fn add(edit router: backend.Router) {
   backend.add_sign_out(edit router, database)
   router.background(() => account_mail.send_codes(database))
   router.background(() => account_mail.send_links(database))
+  router.background(() => fault_mail.send_notices())
 }
 
 // Says who sent each request.
