@@ -1,0 +1,142 @@
+// What happens between people: calls at the same time, lost replies, crashes and prying guests.
+import calls { Seen }
+import tasks
+import test_tabs { css, open_tab }
+import server/scenarios { anonymous, becomes_true, power_loss, start, wait }
+import server/two_worlds
+import ../share/thing_details { ThingDetails, Verdict }
+import ./account { joined }
+import ./checkout { Cottage, cottage_with, reply, start_form }
+import ./cohosts { add_cohost }
+import ./main { play }
+import ./repairs { repair }
+import ./things
+import ./history
+
+fn deeds(cottage: Cottage, name: Str) -> List<history.Deed> {
+  reading = Server.history.of_thing(cottage.id, cottage.thing(name).id)
+  cottage.host.send(reading).events.map(event => event.deed)
+}
+
+test "a party that starts and answers on several phones at once counts once" with scenarios {
+  play(() => {
+    cottage = cottage_with(["Drain", "Lamp", "Fridge", "Sauna"])
+    (code, lamp_id) = (cottage.next_guest("Maya"), copy cottage.thing("Lamp").id)
+    simulate(only: [], () => {
+      were_saved = tasks.map_index(3, i => {
+        expect start_form(code) == ["Drain", "Lamp", "Fridge"]
+        answering = Server.checkout.answer(code, lamp_id, Verdict.all[i], "")
+        anonymous().post_call(answering).status() == 200
+      })
+
+      expect were_saved.count(it => it) == 1
+      winner = were_saved.find(true) else panic("one was saved")
+      expect deeds(cottage, "Lamp") == [:answered(Verdict.all[winner])]
+    })
+  })
+}
+
+test "two hosts' repairs and an earlier guest's fine, all at once, leave one repair"
+    with scenarios {
+  play(() => {
+    cottage = cottage_with(["Lamp"])
+    (rui, _) = add_cohost(cottage, "rui")
+    (maya, noor) = (cottage.next_guest("Maya"), cottage.next_guest("Noor"))
+    for code in [copy maya, copy noor] { _ = start_form(code) }
+    reply(maya, "Lamp", :faulty)
+    fault = copy cottage.host.send(Server.repairs.needed(cottage.id))[0]
+    recording = Server.repairs.record(cottage.id, Seen.of(fault), "")
+    simulate(only: [], () => {
+      (by_ann, by_rui, _) = tasks.all(
+        () => cottage.host.post_call(recording).status(),
+        () => rui.post_call(recording).status(),
+        () => reply(noor, "Lamp", :fine),
+      )
+
+      expect [by_ann, by_rui].sorted() == [200, 400]
+      expect deeds(cottage, "Lamp").count(it => it is :repaired) == 1
+      expect cottage.thing("Lamp").standing is :repaired
+    })
+  })
+}
+
+test "a guest whose replies are lost still starts and answers once" with scenarios, test_tabs {
+  play(() => {
+    cottage = cottage_with(["Drain", "Lamp"])
+    phone = open_tab("/checkout/{cottage.next_guest("Maya")}")
+    phone.set_network(:lost_reply(1), only: "/_calls/checkout/start")
+    phone.click("Show my questions")
+    wait(10s)
+    phone.click("Lamp: Faulty")
+    phone.set_network(:lost_reply(1), only: "/_calls/checkout/answer")
+    phone.click("Send answer for Lamp")
+    wait(10s)
+    expect phone.is_visible("1 of 2 answered") and not phone.screen().contains("already")
+    expect deeds(cottage, "Lamp") == [:answered(:faulty)]
+  })
+}
+
+test "a guest who reloads halfway through a note can still send it" with scenarios, test_tabs {
+  play(() => {
+    cottage = cottage_with(["Lamp"])
+    phone = open_tab("/checkout/{cottage.next_guest("Maya")}")
+    phone.click("Show my questions")
+    phone.click("Lamp: Faulty")
+    phone.type("What's wrong with it? (optional)", "It flickers")
+    phone.reload()
+    phone.click("Lamp: Faulty")
+    phone.type("What's wrong with it? (optional)", "It flickers")
+    phone.click("Send answer for Lamp")
+    expect cottage.host.send(Server.repairs.needed(cottage.id))[0].note == "It flickers"
+  })
+}
+
+test "a host's open screen shows a fault, which outlasts a power cut" with scenarios, test_tabs {
+  play(() => {
+    cottage = cottage_with(["Lamp"])
+    (desk, maya) = (cottage.host.open_tab("/houses/{cottage.id}"), cottage.next_guest("Maya"))
+    _ = start_form(maya)
+    reply(maya, "Lamp", :faulty, "It flickers")
+    expect becomes_true(5s, () => desk.texts(css(".fault q")) == ["It flickers"])
+    power_loss()
+    start([])
+    desk.reload()
+    expect desk.texts(css(".fault q")) == ["It flickers"]
+  })
+}
+
+// This is compared by hand, since two_worlds would give Bo every code, including Maya's.
+test "a guest's page gives no sign of another guest, a fault or a repair" with scenarios {
+  play(() => {
+    cottage = cottage_with(["Drain", "Lamp"])
+    bo = cottage.next_guest("Bo")
+    _ = start_form(bo)
+    reading = Server.checkout.page(bo)
+    before = anonymous().post_call(reading).body
+    expect before.contains("Lamp")
+
+    maya = cottage.next_guest("Maya")
+    _ = start_form(maya)
+    reply(maya, "Drain", :fine)
+    reply(maya, "Lamp", :faulty, "It flickers")
+    expect anonymous().post_call(reading).body == before
+    repair(cottage, "Lamp", "New bulb")
+    expect anonymous().post_call(reading).body == before
+  })
+}
+
+// This plays a scene twice, changing only a secret, and fails if any route then sends the outsiders
+// something different. Bo is signed in, and has a guest's link.
+test "a guest can't tell what else is on the list" with scenarios {
+  set_time_limit(5m)
+  two_worlds.run(play, worlds => {
+    (cottage, bo) = (cottage_with(["Drain", "Lamp", "Fridge"]), joined("bo"))
+    bo.send(Server.checkout.start(cottage.next_guest("Bo")))
+    safe = ThingDetails { name: "The hidden safe", every_days: 30 }
+    _ = worlds.secretly(
+      owner: cottage.host,
+      outsiders: [bo, anonymous()],
+      () => cottage.host.post_call(Server.things.add(cottage.id, safe)),
+    )
+  })
+}
