@@ -1,6 +1,7 @@
 import calls { Edit, Seen }
 import zone { Zone }
 import server/access_test { Customer }
+import server/request_search
 import server/scenarios { TestClient, anonymous, as_user, checkpoint, move_clock }
 import ../share/stay_details { StayDetails }
 import ./account { joined }
@@ -28,6 +29,14 @@ test "each route keeps hosts apart" with scenarios {
     :shared_input("/_calls/cohosts/offer", "code"),
     :shared_input("/_calls/cohosts/accept", "code"),
   ])
+}
+
+// This sends thousands of made-up requests, and fails if one breaks a rule, panics or gets a 500.
+// A search takes half a minute and the rules are proved too, so it has one seed. It doesn't get as
+// far as saving an answer or a repair, which season.tests does.
+test "no request breaks a rule" with scenarios {
+  set_time_limit(5m)
+  request_search.run(play, 1, set_up_host)
 }
 
 // This is called for each of two hosts, on one server.

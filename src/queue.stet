@@ -10,11 +10,22 @@ pub fn next_up(things: [Entry], leaves_at: Moment) -> List<Entry> {
   claim result.size == min(3, things.count(entry => not entry.thing.is_paused))
   claim every asked in result { things.has(asked) and not asked.thing.is_paused }
 
-  // Nothing that's left out is more pressing than something that's asked.
+  // Nothing is asked ahead of something more pressing, whether that's left out or comes later.
   claim every other in things {
     other.thing.is_paused
       or result.has(other)
       or every asked in result { not is_more_pressing(other.thing, asked.thing, leaves_at) }
+  }
+
+  claim every later in 0..result.size {
+    every earlier in 0..later {
+      not is_more_pressing(result[later].thing, result[earlier].thing, leaves_at)
+    }
+  }
+
+  // No guest is asked the same thing twice.
+  claim every asked in result {
+    result.count(it => it == asked) <= things.count(it => it == asked)
   }
 
   // The sort is stable, so ties keep the order of `things`.

@@ -103,6 +103,14 @@ pub fn only_fine_moves_dates(before: State, after: State) -> Bool {
   })
 }
 
+pub fn faults_are_reported(before: State, after: State) -> Bool {
+  after.things.all_changes(before.things, (key, old_thing, new_thing) => {
+    some(:faulty(stay_id)) = new_thing?.condition else return true
+    old_thing?.condition == new_thing?.condition
+      or after.answers.get((key.0, key.1, stay_id))?.verdict == :faulty
+  })
+}
+
 pub fn hosts_record_repairs(before: State, after: State, user_id: Str, now: Moment) -> Bool {
   only_added = after.repairs.all_changes(before.repairs, (key, old_repair, new_repair) => {
     old_repair is none and new_repair?.host_id == user_id and before.is_host(user_id, key.0)
@@ -131,6 +139,13 @@ pub fn faults_clear_after_repairs(before: State, after: State) -> Bool {
 
 fn came_after(stay: Stay, repaired_at: Moment) -> Bool {
   stay.leaves_at > repaired_at and stay.form is some(form) and form.started_at > repaired_at
+}
+
+pub fn asked_things_are_kept(before: State, after: State) -> Bool {
+  after.things.all_changes(
+    before.things,
+    (key, _, thing) => thing is not none or not after.was_asked_about(key.1),
+  )
 }
 
 // Whether this change saves an answer of fine about a thing, from a stay that `counts`.

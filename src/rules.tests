@@ -229,3 +229,17 @@ test "a fault clears only after a repair, when a later guest finds it fine" {
     expect broken_by("ann", before, db => db.things.remove(drain)) == rule
   }
 }
+
+test "only a guest's answer marks a thing as faulty" {
+  marked = thing_with(condition: :faulty("maya"))
+  expect broken_by(each("ann", ""), db => db.things.put(drain, marked))
+    == "only a guest's answer marks a thing as faulty"
+}
+
+test "a thing that a guest was asked about is kept" {
+  var before = sample_state()
+  before.things.put(("dune", "lamp"), thing_with())
+  expect broken_by("ann", before, db => db.things.remove(("dune", "lamp"))) == ""
+  expect broken_by("ann", before, db => db.things.remove(drain))
+    == "a thing that a guest was asked about is kept"
+}

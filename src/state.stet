@@ -208,6 +208,12 @@ pub State is saved_state.Stored {
     )
     proved require true_dates
 
+    reported = tx.keeps_rule(
+      "only a guest's answer marks a thing as faulty",
+      rules.faults_are_reported(before, after),
+    )
+    proved require reported
+
     real_repairs = tx.keeps_rule(
       "only a host records a repair, of a faulty thing, and it's kept",
       rules.hosts_record_repairs(before, after, tx.user_id, tx.now),
@@ -219,5 +225,11 @@ pub State is saved_state.Stored {
       rules.faults_clear_after_repairs(before, after),
     )
     proved require open_faults
+
+    still_listed = tx.keeps_rule(
+      "a thing that a guest was asked about is kept",
+      rules.asked_things_are_kept(before, after),
+    )
+    proved require still_listed
   }
 }
