@@ -1,11 +1,11 @@
 // What the server saves. Rows are held in memory, and each change is synced to a log on disk before
 // the reply is sent.
-import sha256
 import server/members
 import server/private_rows { Private }
 import server/saved_state
 import server/store
 import ../share/house_details { HouseDetails }
+import ./indexes { AnswerIndexes, CohostIndexes, GuestIndexes, HouseIndexes, InvitationIndexes, StayIndexes }
 import ./queue { Entry }
 import ./rules
 import ./stay { Answer, Guest, Question, Stay }
@@ -15,53 +15,7 @@ pub type UserName = Text
   where not it.is_blank() and it.char_count() <= 100, "Enter a name of up to 100 characters."
 
 pub data House { details: HouseDetails, owner_id: Text }
-
-pub data HouseIndexes { owner: store.Index<Text> }
-
-pub HouseIndexes is store.Indexes<Text, House> {
-  fn add_keys(edit self, _id: Text, house: House) { @owner.add(house.owner_id) }
-}
-
-pub data CohostIndexes { account: store.Index<Text> }
-
-pub CohostIndexes is store.Indexes<(Text, Text), Moment> {
-  fn add_keys(edit self, key: (Text, Text), _since: Moment) { @account.add(key.1) }
-}
-
 pub data Invitation { code_hash: [u8; 32], expires_at: Moment }
-pub data InvitationIndexes { link: store.Index<[u8; 32]> }
-
-pub InvitationIndexes is store.Indexes<Text, Invitation> {
-  fn add_keys(edit self, _house_id: Text, invitation: Invitation) {
-    @link.add_unique(invitation.code_hash)
-  }
-}
-
-pub data StayIndexes { checkout: store.Index<(Text, Moment)>, asked: store.Index<Text> }
-
-pub StayIndexes is store.Indexes<(Text, Text), Stay> {
-  fn add_keys(edit self, key: (Text, Text), saved: Stay) {
-    @checkout.add((key.0, saved.leaves_at))
-    for question in saved.questions() { @asked.add(question.thing_id) }
-  }
-}
-
-// An index's keys aren't private, so a link is found by the hash of its code.
-pub data GuestIndexes { link: store.Index<[u8; 32]> }
-
-pub GuestIndexes is store.Indexes<(Text, Text), Private<Guest>> {
-  fn add_keys(edit self, _key: (Text, Text), guest: Private<Guest>) {
-    @link.add_unique(sha256.sha256(guest.read_for_index(@link).code))
-  }
-}
-
-pub data AnswerIndexes { time: store.Index<(Text, Text, Moment)> }
-
-pub AnswerIndexes is store.Indexes<(Text, Text, Text), Answer> {
-  fn add_keys(edit self, key: (Text, Text, Text), answer: Answer) {
-    @time.add((key.0, key.1, answer.at))
-  }
-}
 
 // A row that belongs to a house has a key that begins with the house's id.
 pub type State {
