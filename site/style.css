@@ -10,8 +10,8 @@
 }
 
 body { background: var(--paper) }
-h1, h2, h3 { margin: 0; overflow-wrap: anywhere }
-p { margin: 0 }
+h1, h2, h3, p, small { overflow-wrap: anywhere }
+h1, h2, h3, p { margin: 0 }
 
 /* Cards and headings set the parts of a screen apart, so sections need no line above them. */
 .flow > section:not(.card) { padding-top: 0; border-top: 0 }

@@ -22,6 +22,7 @@ test "a newcomer joins by the owner's link, and is later removed" with scenarios
     code = Text((desk.copied() else "").cut_last('/').1 else "")
 
     phone = open_tab("/invitations/{code}")
+    expect phone.is_visible("To accept your invitation, sign in or create an account.")
     join_by_form(phone, "rui")
     phone.click("Become a co-host")
     expect phone.texts(css("h1")) == ["Dune Cottage"] and phone.texts(css("tbody a")) == ["Lamp"]

@@ -34,6 +34,8 @@ test "a host records a repair, and the next guest is asked first and clears it"
     tab.type("What was done (optional)", "New bulb")
     tab.click("Mark as repaired")
     expect tab.count(css(".fault")) == 0 and cottage.thing("Lamp").standing is :repaired
+    tab.visit("/houses/{cottage.id}/things/{cottage.thing("Lamp").id}")
+    expect tab.has_text(css(".alert"), "The fault clears when a later guest finds this fine.")
 
     noor = cottage.next_guest("Noor")
     expect start_form(noor) == ["Lamp", "Drain", "Fridge"]

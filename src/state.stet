@@ -5,7 +5,9 @@ import server/private_rows { Private }
 import server/saved_state
 import server/store
 import ../share/house_details { HouseDetails }
-import ./indexes { AnswerIndexes, CohostIndexes, GuestIndexes, HouseIndexes, InvitationIndexes, StayIndexes }
+import ./indexes {
+  AnswerIndexes, CohostIndexes, GuestIndexes, HouseIndexes, InvitationIndexes, StayIndexes,
+}
 import ./queue { Entry }
 import ./rules
 import ./stay { Answer, Guest, Question, Stay }

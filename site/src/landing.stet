@@ -1,5 +1,6 @@
 // What someone sees before they've signed in.
 import icons { Icon }
+import router
 import ./layout { Brand }
 import ./sign_in { SignInForm }
 
@@ -11,6 +12,9 @@ pub view Landing() {
       <p>"No guest wants a forty-point checklist. Any guest can answer three questions."</p>
     </div>
     <div class="entrance stack">
+      if router.segments().first() == "invitations" {
+        <p class="alert primary">"To accept your invitation, sign in or create an account."</p>
+      }
       <SignInForm/>
       <p class="muted">
         "Here as a guest? Open the link that your host sent. You need no account."

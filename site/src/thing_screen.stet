@@ -33,6 +33,11 @@ view ThingScreen(house_id: Text, id: Text) at "/houses/{house_id}/things/{id}" i
   <ul class="cards">
     for fault in @faults if fault.thing_id == id { <FaultCard house_id={house_id} fault={fault}/> }
   </ul>
+  if @thing.standing is :repaired {
+    <p class="alert primary">
+      "The fault clears when a later guest finds this fine. That's one who gets their questions, and checks out, after the repair."
+    </p>
+  }
   <dl class="facts card">
     <div><dt>"Last confirmed"</dt><dd><LastConfirmed thing={@thing}/></dd></div>
     <div><dt>"How often"</dt><dd>{wording.interval(@thing.details.every_days)}</dd></div>
