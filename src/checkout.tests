@@ -2,9 +2,10 @@ import calls { Edit, Seen }
 import test_tabs { css, open_tab }
 import time
 import server/scenarios { becomes_true, TestClient, anonymous, kill, move_clock, start }
+import ../share/house_details { HouseDetails }
 import ../share/thing_details { Note, ThingDetails, Verdict }
 import ./account { joined }
-import ./houses { add_house }
+import ./houses { add_house, house_named }
 import ./main { play }
 import ./stays { add_stay, leaving }
 import ./things { ListedThing, add_thing }
@@ -215,5 +216,26 @@ test "a late answer is dated at checkout, and one after closing is refused" with
     expect cottage.thing("Drain").confirmed_at == time.parse("2027-03-01T11:00:00Z")
     move_clock(1h)
     expect reply(code, "Lamp", :fine) fails e and e.message.contains("has closed")
+  })
+}
+
+test "a guest reads the host's own words, and has no choices once it's closed"
+    with scenarios, test_tabs {
+  play(() => {
+    ann = joined("ann")
+    house = HouseDetails { ..house_named("Dune Cottage"), welcome: "Mind the gulls!" }
+    cottage = Cottage { host: ann, id: ann.send(Server.houses.add(house)) }
+    drain = ThingDetails { name: "Drain", room: "Bathroom", hint: "Did it run?", every_days: 7 }
+    _ = ann.send(Server.things.add(cottage.id, drain))
+    tab = open_tab("/checkout/{cottage.next_guest("Maya")}")
+    expect tab.texts(css("h1, blockquote")) == ["Dune Cottage", "Mind the gulls!"]
+    tab.click("Show my questions")
+    expect tab.texts(css(".question h2, .question small, .question p"))
+      == ["Drain", "Bathroom", "Did it run?"]
+    expect tab.texts(css(".choice")) == ["Fine", "Faulty", "Didn't use it"]
+
+    move_clock(74h)
+    tab.reload()
+    expect tab.is_visible("This form has closed") and tab.count(css(".choice")) == 0
   })
 }

@@ -84,3 +84,16 @@ test "a host is told when three guests in a row didn't use a thing" with scenari
     expect tab.texts(css(".up-next li a")) == ["Drain"]
   })
 }
+
+test "a fault shows on its own thing's screen, and moves aside when that's paused"
+    with scenarios, test_tabs {
+  play(() => {
+    cottage = lived_in_cottage()
+    tab = cottage.host.open_tab("/houses/{cottage.id}/things/{cottage.thing("Oven").id}")
+    expect tab.texts(css(".fault h3")) == ["Oven"]
+    tab.click("Pause")
+    tab.click("Overview")
+    expect tab.texts(css(".fault h3")) == ["Sauna"]
+    expect tab.texts(css(".paused a, .paused .badge")) == ["Oven", "Faulty", "Bikes"]
+  })
+}

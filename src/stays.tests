@@ -132,3 +132,22 @@ test "a host moves a checkout, replaces the link and removes the guest" with sce
     expect tab.count(css(".stay")) == 0
   })
 }
+
+test "each guest's button shows their own link, and earlier guests have none"
+    with scenarios, test_tabs {
+  play(() => {
+    ann = joined("ann")
+    house_id = add_house(ann)
+    guests = [leaving("Maya"), leaving("Omar", "2027-03-20"), leaving("Noor", "2027-03-06")]
+    codes = guests.map(details => add_stay(ann, house_id, details).code)
+    move_clock(24h * 5)
+    tab = ann.open_tab("/houses/{house_id}/guests")
+    expect tab.texts(css(".current h3, .current .badge"))
+      == ["Noor", "Ready to start", "Omar", "Not open yet"]
+    expect tab.texts(css(".past h3, .past .badge")) == ["Maya", "Never started"]
+    expect not tab.is_visible("Link for Maya")
+    tab.click("Link for Omar")
+    tab.click("Copy link")
+    expect (tab.copied() else "").ends_with("/checkout/{codes[1]}")
+  })
+}
