@@ -13,7 +13,7 @@ Each has an answer for now, which the app follows.
 **Who may see and do what**
 - A *host* has an account. They see and change only the houses that they own or co-host, and can't tell what other houses exist.
 - A house's *owner* is the host who added it. Only they invite and remove co-hosts, though a co-host may leave.
-- A *guest* has a link. They see the house's name and welcome, their own name and checkout, and their own questions and answers. They never see the rest of the list, a date, a fault, a repair or another guest.
+- A *guest* has a link. They see the house's name and welcome, their own name and checkout, and their own questions and answers. They never see the rest of the list, when anything was confirmed, a repair, or another guest's name or answers.
 - A host who is signed in can't start or answer a form at their own house.
 
 **Questions**
