@@ -14,13 +14,11 @@ pub fn next_up(things: [Entry], leaves_at: Moment) -> List<Entry> {
   claim every other in things {
     other.thing.is_paused
       or result.has(other)
-      or every asked in result { not is_more_pressing(other.thing, asked.thing, leaves_at) }
+      or every asked in result { not is_ahead(other, asked, leaves_at) }
   }
 
   claim every later in 0..result.size {
-    every earlier in 0..later {
-      not is_more_pressing(result[later].thing, result[earlier].thing, leaves_at)
-    }
+    every earlier in 0..later { not is_ahead(result[later], result[earlier], leaves_at) }
   }
 
   // No guest is asked the same thing twice.
@@ -28,9 +26,8 @@ pub fn next_up(things: [Entry], leaves_at: Moment) -> List<Entry> {
     result.count(it => it == asked) <= things.count(it => it == asked)
   }
 
-  // The sort is stable, so ties keep the order of `things`.
   var line = things.filter(entry => not entry.thing.is_paused)
-  line.sort_by(entry => place_in_line(entry.thing, leaves_at))
+  line.sort_by(entry => (place_in_line(entry.thing, leaves_at), entry.id[..]))
   line.truncate(questions_per_guest)
   line
 }
@@ -45,15 +42,24 @@ fn place_in_line(thing: Thing, leaves_at: Moment) -> (Int, Moment) {
   }
 }
 
-// The order as NOTES.md gives it, which `place_in_line` is proved against.
+// The order as NOTES.md gives it, which `place_in_line` is proved against. A tie goes to the thing
+// that was listed first, whose id sorts first.
+pub spec fn is_ahead(first: Entry, second: Entry, leaves_at: Moment) -> Bool {
+  is_more_pressing(first.thing, second.thing, leaves_at)
+    or (not is_more_pressing(second.thing, first.thing, leaves_at) and first.id < second.id)
+}
+
 spec fn is_more_pressing(first: Thing, second: Thing, leaves_at: Moment) -> Bool {
-  if is_ready_to_check(first, leaves_at) {
-    not is_ready_to_check(second, leaves_at)
-  } else if first.condition is :sound {
-    not is_ready_to_check(second, leaves_at)
-      and (second.condition is not :sound or first.due_at() < second.due_at())
+  if is_ready_to_check(second, leaves_at) {
+    first.condition is :repaired(first_at)
+      and second.condition is :repaired(second_at)
+      and first_at < second_at
+  } else if is_ready_to_check(first, leaves_at) {
+    true
+  } else if (first.condition is :sound) == (second.condition is :sound) {
+    first.due_at() < second.due_at()
   } else {
-    false
+    first.condition is :sound
   }
 }
 

@@ -5,7 +5,7 @@ import server/saved_state
 import ../share/thing_details { Verdict }
 import ./houses { house_named }
 import ./state { House, Invitation }
-import ./stay { Answer, Form, Guest, Stay }
+import ./stay { Answer, Form, Guest, Question, Stay }
 import ./thing { Condition, Repair, on_day, thing_with }
 
 const drain: (Text, Text) = ("dune", "drain")
@@ -125,6 +125,36 @@ test "a guest starts while their form is open, and gets what's next in line" {
 
   unasked = Stay { leaves_at: now, form: Form { started_at: now, questions: [] } }
   expect broken_by("", db => db.stays.put(noor, unasked)) == rule
+}
+
+test "a form can't have things out of turn, in other words or from another house" {
+  rule = "a guest starts while their form is open, and gets what's next in line"
+  var before = sample_state()
+  before.things.put(("hut", "bell"), thing_with())
+  before.things.put(("dune", "lamp"), thing_with(condition: :repaired(on_day(10) - 1ms)))
+  for id in ["fridge", "oven"] { before.things.put(("dune", id), thing_with()) }
+
+  expect broken_by("", before, db => force_start(edit db, ["lamp", "drain", "fridge"])) == ""
+  wrong: List<List<Text>> = [
+    ["drain", "lamp", "fridge"],
+    ["lamp", "drain", "oven"],
+    ["lamp", "bell", "drain"],
+    ["lamp", "drain"],
+    ["lamp", "drain", "fridge", "oven"],
+  ]
+
+  for ids in wrong {
+    expect broken_by("", before, db => force_start(edit db, ids)) == rule
+  }
+
+  expect broken_by("", before, db => force_start(edit db, ["lamp", "drain", "fridge"], "Tap"))
+    == rule
+}
+
+fn force_start(edit db: State, thing_ids: [Text], name: Str = "Shower drain") {
+  questions = thing_ids.map(thing_id => Question { thing_id, name, room: "", hint: "" })
+  form = Form { started_at: on_day(10), questions }
+  db.stays.put(noor, Stay { leaves_at: on_day(10), form })
 }
 
 test "a guest's questions never change" {

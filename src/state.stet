@@ -63,16 +63,55 @@ pub fn State.host_ids(self, house_id: Str) -> List<Text> {
 
 // These are in the order that they were listed.
 pub fn State.things_at(self, house_id: Str) -> List<Entry> {
+  claim every entry in result { @things.row((house_id, entry.id)) == entry.thing }
+  claim every id: Text {
+    if @things.row((house_id, id)) is some(thing) { result.has(Entry { id, thing }) }
+  }
+
+  claim every later in 0..result.size {
+    every earlier in 0..later { result[earlier].id < result[later].id }
+  }
+
   @things.all().under(house_id).to_list().map(((key, thing)) => Entry { id: key.1, thing })
 }
 
 pub fn State.questions_for(self, house_id: Str, leaves_at: Moment) -> List<Question> {
+  // Each question is about a thing that's in use at this house, in the host's words.
+  claim every question in result {
+    @things.row((house_id, question.thing_id)) is some(thing)
+      and not thing.is_paused
+      and (question.name, question.room, question.hint)
+        == (thing.details.name, thing.details.room, thing.details.hint)
+  }
+
+  // They're in order, so no thing comes twice.
+  claim result.size <= 3
+  claim every later in 0..result.size {
+    every earlier in 0..later {
+      @is_ahead(house_id, result[earlier].thing_id, result[later].thing_id, leaves_at)
+    }
+  }
+
+  // A thing that's in use is only left out if three others are ahead of it.
+  claim every id: Text {
+    if @things.row((house_id, id))?.is_paused == false and not result.any(it => it.thing_id == id) {
+      result.size == 3
+        and every asked in result { @is_ahead(house_id, asked.thing_id, id, leaves_at) }
+    }
+  }
+
   queue.next_up(@things_at(house_id), leaves_at).map(entry => Question {
     thing_id: entry.id,
     name: entry.thing.details.name,
     room: entry.thing.details.room,
     hint: entry.thing.details.hint,
   })
+}
+
+spec fn State.is_ahead(self, house_id: Str, id: Str, other_id: Str, leaves_at: Moment) -> Bool {
+  thing = @things.row((house_id, id)) else return false
+  other = @things.row((house_id, other_id)) else return false
+  queue.is_ahead(Entry { id, thing }, Entry { id: other_id, thing: other }, leaves_at)
 }
 
 pub fn State.was_asked_about(self, thing_id: Str) -> Bool {
