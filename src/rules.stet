@@ -96,10 +96,47 @@ pub fn answers_are_heard(before: State, after: State) -> Bool {
   })
 }
 
+// This says all that fine does, without calling `Thing.hear`.
+pub fn fine_confirms_things(before: State, after: State) -> Bool {
+  after.answers.all_changes(before.answers, (key, _, new_answer) => {
+    answer = new_answer else return true
+    if answer.verdict is not :fine { return true }
+    (house_id, thing_id, stay_id) = key
+    was = before.things.get((house_id, thing_id)) else return false
+    stay = before.stays.get((house_id, stay_id)) else return false
+    counts = was.condition is :sound or (was.condition is :repaired(at) and came_after(stay, at))
+    seen_at = min(answer.at, stay.leaves_at)
+    confirmed_at = max(seen_at, was.confirmed_at else seen_at)
+    expected = if counts { Thing { ..was, condition: :sound, confirmed_at } } else { was }
+    after.things.get((house_id, thing_id)) == expected
+  })
+}
+
 pub fn only_fine_moves_dates(before: State, after: State) -> Bool {
   after.things.all_changes(before.things, (key, old_thing, new_thing) => {
     thing = new_thing else return true
     thing.confirmed_at == old_thing?.confirmed_at or is_found_fine(before, after, key, _ => true)
+  })
+}
+
+// What would mislead a host, whatever the rule above allows: a date when nobody was there to look,
+// a newer look that's lost, or a fresh date on something broken.
+pub fn dates_are_honest(before: State, after: State, now: Moment) -> Bool {
+  after.things.all_changes(before.things, (key, old_thing, new_thing) => {
+    thing = new_thing else return true
+    if thing.confirmed_at == old_thing?.confirmed_at { return true }
+    date = thing.confirmed_at else return false
+    date <= now
+      and date >= (old_thing?.confirmed_at else date)
+      and thing.condition is :sound
+      and is_found_fine(before, after, key, stay => date <= stay.leaves_at)
+  })
+}
+
+// A thing that nobody has confirmed is due from this date, so moving it would put off its turn.
+pub fn listing_dates_are_kept(before: State, after: State, now: Moment) -> Bool {
+  after.things.all_changes(before.things, (_, old_thing, new_thing) => {
+    new_thing is none or new_thing?.listed_at == (old_thing?.listed_at else now)
   })
 }
 

@@ -99,8 +99,9 @@ test "only its hosts change a house's list" {
   rule = "only its hosts change a house's list"
   edited = each(thing_with(every_days: 7), Thing { ..thing_with(), is_paused: true })
   id = each("drain", "lamp")
-  expect broken_by("ann", db => db.things.put(("dune", id), edited)) == ""
-  expect broken_by(each("bo", ""), db => db.things.put(("dune", id), edited)) == rule
+  now = edited.listed_at
+  expect broken_by("ann", now: now, db => db.things.put(("dune", id), edited)) == ""
+  expect broken_by(each("bo", ""), now: now, db => db.things.put(("dune", id), edited)) == rule
   expect broken_by("bo", db => db.things.remove(drain)) == rule
 }
 
@@ -215,10 +216,52 @@ test "only an answer of fine refreshes a thing's date" {
   }) == rule
 }
 
-fn with_drain(condition: Condition) -> State {
+fn with_drain(condition: Condition, confirmed: Int? = none) -> State {
   var sample = sample_state()
-  sample.things.put(drain, thing_with(condition: condition))
+  sample.things.put(drain, thing_with(confirmed: confirmed, condition: condition))
   sample
+}
+
+// Returns the rule that's broken if Maya answers fine on this day, leaving the drain as `outcome`.
+fn broken_by_fine(before: State, day: Int, outcome: Thing) -> Text {
+  broken_by("", before, on_day(day), db => force_answer(edit db, :fine, outcome, at: on_day(day)))
+}
+
+test "a date never moves back, past now or its guest's checkout, or while there's a fault" {
+  rule = "a date never moves back, past now or its guest's checkout, or while there's a fault"
+  expect broken_by_fine(sample_state(), 9, thing_with(confirmed: 10)) == rule
+  expect broken_by_fine(sample_state(), 12, thing_with(confirmed: each(11, 12))) == rule
+
+  newer = with_drain(:sound, confirmed: 11)
+  expect broken_by_fine(newer, 12, each(thing_with(confirmed: 10), thing_with())) == rule
+
+  condition = each(Condition.faulty("eve"), Condition.repaired(on_day(8)))
+  expect broken_by_fine(with_drain(condition), 10, thing_with(confirmed: 10, condition: condition))
+    == rule
+}
+
+test "fine confirms a sound thing, or a repair for a later guest, and does nothing else" {
+  rule = "fine confirms a sound thing, or a repair for a later guest, and does nothing else"
+  for before in [sample_state(), with_drain(:repaired(on_day(8)))] {
+    expect broken_by_fine(before, 9, thing_with(confirmed: 9)) == ""
+    expect broken_by_fine(before, 12, thing_with(confirmed: 10)) == ""
+    expect broken_by_fine(before, 10, thing_with(confirmed: 9)) == rule
+    expect broken_by_fine(before, 10, thing_with()) == rule
+    expect broken_by_fine(before, 10, before.things.get(drain) else panic("it's listed")) == rule
+  }
+
+  expect broken_by_fine(with_drain(:sound, confirmed: 11), 12, thing_with(confirmed: 11)) == ""
+  for condition in [Condition.faulty("eve"), Condition.repaired(on_day(9))] {
+    expect broken_by_fine(with_drain(condition), 10, thing_with(condition: condition)) == ""
+  }
+}
+
+test "a thing keeps the date when it was listed" {
+  rule = "a thing keeps the date when it was listed"
+  listed_today = Thing { ..thing_with(), listed_at: on_day(10) }
+  expect broken_by("ann", db => db.things.put(("dune", "lamp"), listed_today)) == ""
+  expect broken_by("ann", db => db.things.put(("dune", "lamp"), thing_with())) == rule
+  expect broken_by("ann", db => db.things.put(drain, listed_today)) == rule
 }
 
 fn force_repair(edit db: State, host_id: Str, at: Moment = on_day(10)) {

@@ -221,6 +221,24 @@ pub State is saved_state.Stored {
     )
     proved require open_faults
 
+    honest_dates = tx.keeps_rule(
+      "a date never moves back, past now or its guest's checkout, or while there's a fault",
+      rules.dates_are_honest(before, after, tx.now),
+    )
+    proved require honest_dates
+
+    confirmed = tx.keeps_rule(
+      "fine confirms a sound thing, or a repair for a later guest, and does nothing else",
+      rules.fine_confirms_things(before, after),
+    )
+    proved require confirmed
+
+    same_listing = tx.keeps_rule(
+      "a thing keeps the date when it was listed",
+      rules.listing_dates_are_kept(before, after, tx.now),
+    )
+    proved require same_listing
+
     still_listed = tx.keeps_rule(
       "a thing that a guest was asked about is kept",
       rules.asked_things_are_kept(before, after),
