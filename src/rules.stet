@@ -143,14 +143,23 @@ pub fn listing_dates_are_kept(before: State, after: State, now: Moment) -> Bool 
 pub fn faults_are_reported(before: State, after: State) -> Bool {
   after.things.all_changes(before.things, (key, old_thing, new_thing) => {
     some(:faulty(stay_id)) = new_thing?.condition else return true
-    old_thing?.condition == new_thing?.condition
-      or after.answers.get((key.0, key.1, stay_id))?.verdict == :faulty
+    if old_thing?.condition == new_thing?.condition { return true }
+
+    // An old report would do to undo a repair, so it has to be one that this change saves.
+    report = (key.0, key.1, stay_id)
+    after.answers.get(report)?.verdict == :faulty and not before.answers.has(report)
   })
 }
 
 pub fn hosts_record_repairs(before: State, after: State, user_id: Str, now: Moment) -> Bool {
   only_added = after.repairs.all_changes(before.repairs, (key, old_repair, new_repair) => {
-    old_repair is none and new_repair?.host_id == user_id and before.is_host(user_id, key.0)
+    (house_id, thing_id, _) = key
+    repair = new_repair else return false
+    old_repair is none
+      and (repair.host_id, repair.at) == (user_id, now)
+      and before.is_host(user_id, house_id)
+      and before.things.get((house_id, thing_id))?.condition is some(:faulty(_))
+      and after.things.get((house_id, thing_id))?.condition == :repaired(now)
   })
 
   only_added and after.things.all_changes(before.things, (key, old_thing, new_thing) => {
@@ -158,7 +167,7 @@ pub fn hosts_record_repairs(before: State, after: State, user_id: Str, now: Mome
     if old_thing?.condition == new_thing?.condition { return true }
     old_thing?.condition is some(:faulty(_))
       and at == now
-      and after.repairs.count_under(key) > before.repairs.count_under(key)
+      and after.repairs.count_under(key) == before.repairs.count_under(key) + 1
   })
 }
 

@@ -269,6 +269,10 @@ fn force_repair(edit db: State, host_id: Str, at: Moment = on_day(10)) {
   db.repairs.put(("dune", "drain", "1"), Repair { host_id, note: "", at })
 }
 
+fn force_repair_row(edit db: State, thing_id: Str = "drain", id: Str = "1", day: Int = 10) {
+  db.repairs.put(("dune", thing_id, id), Repair { host_id: "ann", note: "", at: on_day(day) })
+}
+
 test "only a host records a repair, of a faulty thing, and it's kept" {
   rule = "only a host records a repair, of a faulty thing, and it's kept"
   broken = with_drain(:faulty("maya"))
@@ -283,6 +287,20 @@ test "only a host records a repair, of a faulty thing, and it's kept" {
   var mended = sample_state()
   force_repair(edit mended, "ann")
   expect broken_by("ann", mended, db => db.repairs.remove(("dune", "drain", "1"))) == rule
+}
+
+test "a repair is saved once, with today's date, and only with the fault that it mends" {
+  rule = "only a host records a repair, of a faulty thing, and it's kept"
+  for condition in [Condition.sound, :faulty("maya"), :repaired(on_day(9)), :repaired(on_day(10))] {
+    expect broken_by("ann", with_drain(condition), db => force_repair_row(edit db)) == rule
+  }
+
+  for (thing_id, id, day) in [("no-such-thing", "1", 10), ("drain", "2", 10), ("drain", "1", 9)] {
+    expect broken_by("ann", with_drain(:faulty("maya")), db => {
+      force_repair(edit db, "ann")
+      force_repair_row(edit db, thing_id: thing_id, id: id, day: day)
+    }) == rule
+  }
 }
 
 test "a fault clears only after a repair, when a later guest finds it fine" {
@@ -306,6 +324,15 @@ test "a fault clears only after a repair, when a later guest finds it fine" {
 test "only a guest's answer marks a thing as faulty" {
   marked = thing_with(condition: :faulty("maya"))
   expect broken_by(each("ann", ""), db => db.things.put(drain, marked))
+    == "only a guest's answer marks a thing as faulty"
+}
+
+test "an old report can't undo a repair" {
+  (marked, repaired) =
+    (thing_with(condition: :faulty("maya")), thing_with(condition: :repaired(on_day(10))))
+  var before = sample_state()
+  force_answer(edit before, :faulty, repaired)
+  expect broken_by(each("ann", ""), before, db => db.things.put(drain, marked))
     == "only a guest's answer marks a thing as faulty"
 }
 
