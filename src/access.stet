@@ -10,7 +10,7 @@ import ../share/house_details { HouseDetails }
 import ../share/stay_details { GuestName }
 import ./queue { Entry }
 import ./state { House, Invitation, State }
-import ./stay { Answer, Guest, Stay }
+import ./stay { Answer, Guest, LinkHash, Stay }
 import ./thing { Repair, Thing }
 
 // The secret in a guest's link or an invitation.
@@ -134,6 +134,7 @@ pub check Visit {
   pub readonly house: HouseDetails,
   pub readonly stay: Stay,
   pub readonly guest_name: GuestName,
+  pub readonly link: LinkHash,
 }
 
 pub fn visit(db: State, code: Str) -> Visit {
@@ -144,7 +145,8 @@ pub fn visit(db: State, code: Str) -> Visit {
       and db.stays.row((result.house_id, result.stay_id)) == result.stay
   }
 
-  (key, stored) = db.guests.find(it => it.link, sha256.sha256(code)) else fail wrong_link()
+  link = sha256.sha256(code)
+  (key, stored) = db.guests.find(it => it.link, link) else fail wrong_link()
   guest = stored.read(private_rows.read_as(key.0)) else fail wrong_link()
   if guest.code != code { fail wrong_link() }
   Visit {
@@ -153,6 +155,7 @@ pub fn visit(db: State, code: Str) -> Visit {
     house: db.houses.get(key.0)?.details else panic("a house is never removed"),
     stay: db.stays.get(key) else panic("a guest is saved and removed with their stay"),
     guest_name: guest.name,
+    link,
   }
 }
 

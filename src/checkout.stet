@@ -69,7 +69,7 @@ export mutation start(edit db: State, edit tx: Tx, code: Text) by anyone {
   }
 
   var started = visit.stay
-  started.form = Form { started_at: tx.now, questions }
+  started.form = Form { started_at: tx.now, questions, link: visit.link }
   db.stays.put((visit.house_id, visit.stay_id), started)
 }
 
@@ -89,7 +89,8 @@ export mutation answer(
     fail calls.invalid("That has already been answered with your link.")
   }
 
-  db.answers.insert((visit.house_id, thing_id, visit.stay_id), Answer { verdict, note, at: tx.now })
+  given = Answer { verdict, note, at: tx.now, link: visit.link }
+  db.answers.insert((visit.house_id, thing_id, visit.stay_id), given)
   var thing =
     db.things.get((visit.house_id, thing_id)) else panic("a thing that was asked about is kept")
   thing.hear(Report {

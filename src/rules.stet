@@ -2,7 +2,7 @@
 // change with the State after it, and `State.rules` names and enforces them.
 import ../share/thing_details { ThingDetails }
 import ./state { State }
-import ./stay { Stay }
+import ./stay { LinkHash, Stay }
 import ./thing { Thing }
 
 pub fn names_are_own(before: State, after: State, user_id: Str) -> Bool {
@@ -82,6 +82,23 @@ pub fn answers_are_asked_for(before: State, after: State, user_id: Str, now: Mom
       and saved.phase(now) is :open
       and not before.is_host(user_id, house_id)
   })
+}
+
+pub fn guests_use_own_links(before: State, after: State) -> Bool {
+  own_forms = after.stays.all_changes(before.stays, (key, _, stay) => {
+    form = stay?.form else return true
+    is_link_of(before, form.link, key)
+  })
+
+  own_forms and after.answers.all_changes(before.answers, (key, _, answer) => {
+    (house_id, _, stay_id) = key
+    is_link_of(before, answer?.link, (house_id, stay_id))
+  })
+}
+
+fn is_link_of(db: State, link: LinkHash?, stay_key: (Text, Text)) -> Bool {
+  hash = link else return false
+  db.guests.find(it => it.link, hash) is some((key, _)) and key == stay_key
 }
 
 pub fn answers_are_heard(before: State, after: State) -> Bool {

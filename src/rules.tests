@@ -1,5 +1,6 @@
 // These tests break each rule on purpose. The mutations never do, so nothing else would notice if a
 // rule were weakened or removed.
+import sha256
 import server/private_rows { Private }
 import server/saved_state
 import ../share/thing_details { Verdict }
@@ -13,18 +14,27 @@ const maya: (Text, Text) = ("dune", "maya")
 const noor: (Text, Text) = ("dune", "noor")
 
 // Ann owns the house "dune", which has a drain. It's day 10, when Maya and Noor both check out.
-// Maya started her form on day 9, and Noor hasn't started.
+// Maya started her form on day 9, and Noor hasn't started. Each one's code is her stay's id.
 fn sample_state() -> State {
   var sample = State {}
   sample.houses.insert("dune", house_of("ann"))
   sample.things.insert(drain, thing_with())
-  sample.stays.insert(maya, started_stay(sample, on_day(9)))
+  sample.stays.insert(maya, started_stay(sample, on_day(9), code: "maya"))
   sample.stays.insert(noor, Stay { leaves_at: on_day(10) })
+  for key in [maya, noor] { sample.guests.insert(key, guest_with(code: key.1)) }
   sample
 }
 
-fn started_stay(db: State, started_at: Moment, leaves_at: Moment = on_day(10)) -> Stay {
-  Stay { leaves_at, form: Form { started_at, questions: db.questions_for("dune", leaves_at) } }
+fn guest_with(code: Str) -> Private<Guest> { Private("dune", Guest { name: "Guest", code }) }
+
+fn started_stay(
+  db: State,
+  started_at: Moment,
+  leaves_at: Moment = on_day(10),
+  code: Str? = "noor",
+) -> Stay {
+  questions = db.questions_for("dune", leaves_at)
+  Stay { leaves_at, form: Form { started_at, questions, link: code.map(it => sha256.sha256(it)) } }
 }
 
 fn house_of(owner_id: Str, name: Str = "Dune Cottage") -> House {
@@ -39,8 +49,10 @@ fn force_answer(
   outcome: Thing,
   stay_id: Str = "maya",
   at: Moment = on_day(10),
+  code: Str? = "maya",
 ) {
-  db.answers.put(("dune", "drain", stay_id), Answer { verdict, note: "", at })
+  link = code.map(it => sha256.sha256(it))
+  db.answers.put(("dune", "drain", stay_id), Answer { verdict, note: "", at, link })
   db.things.put(drain, outcome)
 }
 
@@ -154,7 +166,7 @@ test "a form can't have things out of turn, in other words or from another house
 
 fn force_start(edit db: State, thing_ids: [Text], name: Str = "Shower drain") {
   questions = thing_ids.map(thing_id => Question { thing_id, name, room: "", hint: "" })
-  form = Form { started_at: on_day(10), questions }
+  form = Form { started_at: on_day(10), questions, link: sha256.sha256("noor") }
   db.stays.put(noor, Stay { leaves_at: on_day(10), form })
 }
 
@@ -185,6 +197,24 @@ test "a guest answers only their own questions, once, while their form is open" 
     db => db.answers.put(("dune", each("lamp", "drain"), "maya"), answer),
   ) == rule
   expect broken_by("ann", before, db => db.answers.remove(("dune", "drain", "maya"))) == rule
+}
+
+test "a form is only started or answered by its guest's current link" {
+  rule = "a form is only started or answered by its guest's current link"
+  var before = sample_state()
+  before.guests.put(maya, guest_with(code: "maya's new"))
+  before.guests.put(noor, guest_with(code: "noor's new"))
+  before.guests.put(("hut", "maya"), guest_with(code: "maya at the hut"))
+
+  codes: List<Text?> = [
+    none, "made up", "maya", "noor", "maya at the hut", "maya's new", "noor's new",
+  ]
+  for code in codes {
+    expect broken_by("", before, db => db.stays.put(noor, started_stay(db, on_day(10), code: code)))
+      == if code == "noor's new" { "" } else { rule }
+    expect broken_by("", before, db => force_answer(edit db, :unused, thing_with(), code: code))
+      == if code == "maya's new" { "" } else { rule }
+  }
 }
 
 test "faulty marks a thing as faulty, and didn't use it changes nothing" {

@@ -191,6 +191,12 @@ pub State is saved_state.Stored {
     )
     proved require own_answers
 
+    own_links = tx.keeps_rule(
+      "a form is only started or answered by its guest's current link",
+      rules.guests_use_own_links(before, after),
+    )
+    proved require own_links
+
     heard = tx.keeps_rule(
       "faulty marks a thing as faulty, and didn't use it changes nothing",
       rules.answers_are_heard(before, after),

@@ -4,7 +4,11 @@ import ../share/thing_details { Note, Verdict }
 
 pub data Stay { leaves_at: Moment, form: Form? = none }
 
-pub data Form { started_at: Moment, questions: List<Question> }
+// The hash of the code that a guest called with. A rule can't see a call, so this is saved with each
+// form and answer, for the rule to check. It's none in those that were saved before that rule.
+pub type LinkHash = [u8; 32]
+
+pub data Form { started_at: Moment, questions: List<Question>, link: LinkHash? = none }
 
 // This has its own copy of the wording, which stays the same if the host rewords the thing.
 pub data Question { thing_id: Text, name: Text, room: Text, hint: Text }
@@ -17,7 +21,7 @@ pub fn Form.asks_about(self, thing_id: Str) -> Bool {
   @questions.any(question => question.thing_id == thing_id)
 }
 
-pub data Answer { verdict: Verdict, note: Note, at: Moment }
+pub data Answer { verdict: Verdict, note: Note, at: Moment, link: LinkHash? = none }
 
 // This is saved apart from the stay, as a private row. Whoever has the code in the guest's link can
 // answer as them.
