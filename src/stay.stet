@@ -4,8 +4,8 @@ import ../share/thing_details { Note, Verdict }
 
 pub data Stay { leaves_at: Moment, form: Form? = none }
 
-// The hash of the code that a guest called with. A rule can't see a call, so this is saved with each
-// form and answer, for the rule to check. It's none in those that were saved before that rule.
+// The hash of the code that a guest called with. A rule can't see a call, so this is saved with
+// each form and answer, for the rule to check. It's none in those that were saved before that rule.
 pub type LinkHash = [u8; 32]
 
 pub data Form { started_at: Moment, questions: List<Question>, link: LinkHash? = none }
