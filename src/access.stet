@@ -137,30 +137,22 @@ pub check Visit {
   pub readonly link: LinkHash,
 }
 
-// The key of the stay whose guest has this code in their link.
-pub spec fn stay_opened_by(db: State, code: Str) -> (Text, Text)? {
-  (key, stored) = try db.guests.find(it => it.link, sha256.sha256(code))
-  if stored.read(private_rows.read_as(key.0))?.code == code { key } else { none }
+// Whether this stay's guest has this code in their link.
+pub spec fn opens(db: State, code: Str, stay_key: (Text, Text)) -> Bool {
+  row = db.guests.row(stay_key) else return false
+  row.read(private_rows.read_as(stay_key.0))?.code == code
 }
 
 pub fn visit(db: State, code: Str) -> Visit {
-  claim succeeds == (stay_opened_by(db, code) is not none)
+  // A link opens only the stay that it was made for.
   claim if succeeds {
-    stay_opened_by(db, code) == (result.house_id, result.stay_id)
+    opens(db, code, (result.house_id, result.stay_id))
+      and db.stays.row((result.house_id, result.stay_id)) == result.stay
   }
 
   // The index misses no guest, so a link works until it's replaced.
   claim every key: (Text, Text) {
-    if db.guests.row(key) is some(row) and row.read(private_rows.read_as(key.0))?.code == code {
-      succeeds and (result.house_id, result.stay_id) == key
-    }
-  }
-
-  // A link opens only the stay that it was made for.
-  claim if succeeds {
-    db.guests.row((result.house_id, result.stay_id)) is some(row)
-      and row.read(private_rows.read_as(result.house_id))?.code == code
-      and db.stays.row((result.house_id, result.stay_id)) == result.stay
+    if opens(db, code, key) { succeeds and (result.house_id, result.stay_id) == key }
   }
 
   link = sha256.sha256(code)

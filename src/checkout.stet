@@ -6,7 +6,7 @@ import ../share/thing_details { Note, Verdict }
 import ./access { Visit }
 import ./fault_mail
 import ./state { State }
-import ./stay { Answer, Form, Question, Stay }
+import ./stay { Answer, Form, Question }
 import ./thing { Report }
 
 pub data GuestQuestion {
@@ -60,17 +60,20 @@ fn shown(db: State, visit: Visit, question: Question) -> GuestQuestion {
 // Starting again, as from a second phone, leaves the questions as they are.
 export mutation start(edit db: State, edit tx: Tx, code: Text) by anyone {
   // The rules would all hold if every guest were turned away, so this says when one gets a form.
-  claim succeeds
-    == (open_stay(old db, code, tx.user_id, tx.now) is some((key, saved))
-      and (saved.form is not none
-        or any id: Text { (old db).things.row((key.0, id))?.is_paused == false }))
+  claim succeeds == any key: (Text, Text) {
+    may_fill_in(old db, code, key, tx.user_id, tx.now)
+      and ((old db).stays.row(key)?.form is not none or (old db).has_things_in_use(key.0))
+  }
+
+  // They then have a form, and nothing but their own stay has changed.
   claim if succeeds {
-    access.stay_opened_by(old db, code) is some(key)
-      and db.stays.row(key)?.form is not none
-      and identical(db, State { ..old db, stays: db.stays })
-      and every other: (Text, Text) {
-        other == key or db.stays.row(other) == (old db).stays.row(other)
+    identical(db, State { ..old db, stays: db.stays }) and every key: (Text, Text) {
+      if access.opens(old db, code, key) {
+        db.stays.row(key)?.form is not none
+      } else {
+        db.stays.row(key) == (old db).stays.row(key)
       }
+    }
   }
 
   visit = access.visit(db, code)
@@ -95,20 +98,22 @@ export mutation answer(
   verdict: Verdict,
   note: Note = "",
 ) by anyone {
-  claim succeeds
-    == (open_stay(old db, code, tx.user_id, tx.now) is some((key, saved))
-      and saved.form is some(started)
+  claim succeeds == any key: (Text, Text) {
+    may_fill_in(old db, code, key, tx.user_id, tx.now)
+      and (old db).stays.row(key)?.form is some(started)
       and started.asks_about(thing_id)
-      and (old db).answers.row((key.0, thing_id, key.1)) is none)
+      and (old db).answers.row((key.0, thing_id, key.1)) is none
+  }
 
   // What's saved is what the guest said, and it touches no other answer or thing.
-  claim if succeeds {
-    access.stay_opened_by(old db, code) is some(key)
-      and db.answers.row((key.0, thing_id, key.1)) is some(saved)
-      and (saved.verdict, saved.note) == (verdict, note)
-      and db.answers.differs_only_at((old db).answers, (key.0, thing_id, key.1))
-      and db.things.differs_only_at((old db).things, (key.0, thing_id))
-      and identical(db, State { ..old db, answers: db.answers, things: db.things })
+  claim every key: (Text, Text) {
+    if succeeds and access.opens(old db, code, key) {
+      db.answers.row((key.0, thing_id, key.1)) is some(saved)
+        and (saved.verdict, saved.note) == (verdict, note)
+        and db.answers.differs_only_at((old db).answers, (key.0, thing_id, key.1))
+        and db.things.differs_only_at((old db).things, (key.0, thing_id))
+        and identical(db, State { ..old db, answers: db.answers, things: db.things })
+    }
   }
 
   visit = access.visit(db, code)
@@ -137,9 +142,15 @@ export mutation answer(
   }
 }
 
-// The stay that this caller may fill in a form for, after its key.
-spec fn open_stay(db: State, code: Str, user_id: Str, now: Moment) -> ((Text, Text), Stay)? {
-  key = try access.stay_opened_by(db, code)
-  saved = try db.stays.row(key)
-  if saved.phase(now) is :open and not db.is_host(user_id, key.0) { (key, saved) } else { none }
+spec fn may_fill_in(
+  db: State,
+  code: Str,
+  stay_key: (Text, Text),
+  user_id: Str,
+  now: Moment,
+) -> Bool {
+  saved = db.stays.row(stay_key) else return false
+  access.opens(db, code, stay_key)
+    and saved.phase(now) is :open
+    and not db.is_host(user_id, stay_key.0)
 }

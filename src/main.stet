@@ -13,11 +13,16 @@ import server/http
 import server/private_rows
 import server/saved_state
 import ./access
+import ./checkout
+import ./privacy  // so that its claims are proved
 import ./routes
 import ./state { database }
 
 // A guest's name and link can only be read for the house's hosts, or for whoever has that link.
 claim never uses private_rows.read_as except [access.Host.guest, access.visit]
+
+// These are all that a guest's link is good for. Give any other a proof in privacy.stet too.
+claim never uses access.visit except [checkout.page, checkout.start, checkout.answer]
 
 fn main() {
   system.private_file_modes()  // so that this machine's other users can't read what it saves

@@ -114,6 +114,10 @@ spec fn State.is_ahead(self, house_id: Str, id: Str, other_id: Str, leaves_at: M
   queue.is_ahead(Entry { id, thing }, Entry { id: other_id, thing: other }, leaves_at)
 }
 
+pub spec fn State.has_things_in_use(self, house_id: Str) -> Bool {
+  any id: Text { @things.row((house_id, id))?.is_paused == false }
+}
+
 pub fn State.was_asked_about(self, thing_id: Str) -> Bool {
   @stays.count_by(it => it.asked, thing_id) > 0
 }
