@@ -117,6 +117,13 @@ pub fn Host.removal_refusal(self, other_id: Str) -> Str? {
 
 // Returns the house that an invitation's code is for, after its id.
 pub fn invited_house(db: State, code: Str, now: Moment) -> (Text, House) {
+  claim if succeeds {
+    db.invitations.row(result.0) is some(open)
+      and open.code_hash == sha256.sha256(code)
+      and now < open.expires_at
+      and db.houses.row(result.0) == result.1
+  }
+
   if db.invitations.find(it => it.link, sha256.sha256(code)) is some((house_id, invitation))
       and now < invitation.expires_at {
     return (house_id, db.houses.get(house_id) else panic("a house is never removed"))

@@ -56,6 +56,13 @@ export query offer(_user: User, db: State, now: Now, code: Text) -> Offer {
 
 // Returns the house's id.
 export mutation accept(user: User, edit db: State, edit tx: Tx, code: Text) -> Text {
+  // The rules can't see the code, so this says that it's the invitation's.
+  claim if succeeds {
+    (old db).invitations.row(result)?.code_hash == sha256.sha256(code)
+      and db.is_host(user.id, result)
+      and db.cohosts.differs_only_at((old db).cohosts, (result, user.id))
+  }
+
   (house_id, _) = access.invited_house(db, code, tx.now)
   if db.is_host(user.id, house_id) {
     fail calls.invalid("You already host this house. Send this link to your co-host.")

@@ -20,8 +20,15 @@ pub fn hosts_change_houses(before: State, after: State, user_id: Str) -> Bool {
 pub fn owners_choose_cohosts(before: State, after: State, user_id: Str, now: Moment) -> Bool {
   only_owners_invite = after.invitations.all_changes(
     before.invitations,
-    (house_id, _, invitation) => {
-      invitation is none or before.houses.get(house_id)?.owner_id == user_id
+    (house_id, _, new_invitation) => {
+      is_owner = before.houses.get(house_id)?.owner_id == user_id
+      if new_invitation is some(invitation) {
+        return is_owner and invitation.expires_at == now + 24h * 7
+      }
+
+      // Anyone else can only end an invitation by using it.
+      is_owner
+        or (after.cohosts.has((house_id, user_id)) and not before.cohosts.has((house_id, user_id)))
     },
   )
 

@@ -86,7 +86,7 @@ test "only its hosts change a house" {
 
 test "a co-host joins by the owner's invitation, and leaves or is removed by the owner" {
   rule = "a co-host joins by the owner's invitation, and leaves or is removed by the owner"
-  invitation = Invitation { code_hash: [0; 32], expires_at: on_day(11) }
+  invitation = Invitation { code_hash: [0; 32], expires_at: on_day(17) }
   var before = sample_state()
   before.cohosts.put(("dune", "rui"), on_day(1))
   expect broken_by("ann", before, db => db.invitations.put("dune", invitation)) == ""
@@ -98,8 +98,20 @@ test "a co-host joins by the owner's invitation, and leaves or is removed by the
   before.invitations.put("dune", invitation)
   expect broken_by("bo", before, admit_bo) == ""
   expect broken_by("rui", before, admit_bo) == rule
-  expect broken_by("bo", before, on_day(11), admit_bo) == rule
+  expect broken_by("bo", before, on_day(17), admit_bo) == rule
   expect broken_by("bo", before, db => db.cohosts.put(("dune", "bo"), on_day(10))) == rule
+}
+
+test "an invitation lasts a week, and only the owner withdraws it" {
+  rule = "a co-host joins by the owner's invitation, and leaves or is removed by the owner"
+  invitation = Invitation { code_hash: [0; 32], expires_at: on_day(each(16, 18)) }
+  expect broken_by("ann", db => db.invitations.put("dune", invitation)) == rule
+
+  var before = sample_state()
+  before.cohosts.put(("dune", "rui"), on_day(1))
+  before.invitations.put("dune", invitation)
+  expect broken_by("ann", before, db => db.invitations.remove("dune")) == ""
+  expect broken_by(each("rui", "bo", ""), before, db => db.invitations.remove("dune")) == rule
 }
 
 fn admit_bo(edit db: State) {
