@@ -14,14 +14,15 @@ import server/private_rows
 import server/saved_state
 import ./access
 import ./checkout
-import ./privacy  // so that its claims are proved
+import ./guest_privacy  // These two are only imported so that their claims are proved.
+import ./house_privacy
 import ./routes
 import ./state { database }
 
 // A guest's name and link can only be read for the house's hosts, or for whoever has that link.
 claim never uses private_rows.read_as except [access.Host.guest, access.visit]
 
-// These are all that a guest's link is good for. Give any other a proof in privacy.stet too.
+// These are all that a guest's link is good for. Give any other a proof in guest_privacy.stet too.
 claim never uses access.visit except [checkout.page, checkout.start, checkout.answer]
 
 fn main() {

@@ -35,9 +35,9 @@ spec fn greeting(house: House) -> (Text, Text, Text) {
   (house.details.name, house.details.welcome, house.details.time_zone)
 }
 
-type Outcome<T, E> = replied(T) | refused(E)
+pub type Outcome<T, E> = replied(T) | refused(E)
 
-fn outcome<T, E>(call: fn() -> T fails E) -> Outcome<T, E> {
+pub fn outcome<T, E>(call: fn() -> T fails E) -> Outcome<T, E> {
   :replied(call() catch refusal { return :refused(refusal) })
 }
 
