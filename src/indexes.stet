@@ -29,6 +29,10 @@ pub data StayIndexes { checkout: store.Index<(Text, Moment)>, asked: store.Index
 
 pub StayIndexes is store.Indexes<(Text, Text), Stay> {
   fn add_keys(edit self, key: (Text, Text), saved: Stay) {
+    claim every id: Text {
+      @asked.has(id) == ((old @asked).has(id) or (saved.form is some(form) and form.asks_about(id)))
+    }
+
     @checkout.add((key.0, saved.leaves_at))
     for question in saved.questions() { @asked.add(question.thing_id) }
   }

@@ -61,6 +61,22 @@ pub fn hosts_change_guests(before: State, after: State, user_id: Str) -> Bool {
     })
 }
 
+// Without this, a removed guest's link would still be found, or a house's Guests screen would
+// panic.
+pub fn stays_have_guests(before: State, after: State) -> Bool {
+  after.stays.all_changes(before.stays, (key, _, _) => stays_paired(before, after, key))
+    and after.guests.all_changes(before.guests, (key, _, _) => stays_paired(before, after, key))
+}
+
+// A proof starts from any rows at all, including a pair that was already broken.
+fn stays_paired(before: State, after: State, key: (Text, Text)) -> Bool {
+  is_paired(after, key) or not is_paired(before, key)
+}
+
+fn is_paired(db: State, key: (Text, Text)) -> Bool {
+  if db.stays.has(key) { db.guests.get(key)?.owner == key.0 } else { not db.guests.has(key) }
+}
+
 pub fn forms_start_fairly(before: State, after: State, user_id: Str, now: Moment) -> Bool {
   after.stays.all_changes(before.stays, (key, old_stay, new_stay) => {
     started = new_stay else return true

@@ -132,10 +132,28 @@ test "only its hosts change a house's list" {
 test "only its hosts change a house's guests" {
   rule = "only its hosts change a house's guests"
   (stay, guest) = (Stay { leaves_at: on_day(5) }, Private("dune", Guest { name: "Eve", code: "c" }))
-  expect broken_by("ann", db => db.stays.put(("dune", "eve"), stay)) == ""
-  expect broken_by("ann", db => db.guests.put(("dune", "eve"), guest)) == ""
+  expect broken_by("ann", db => db.stays.put(noor, stay)) == ""
+  expect broken_by("ann", db => db.guests.put(noor, guest)) == ""
+  expect broken_by(each("bo", ""), db => db.stays.put(noor, stay)) == rule
+  expect broken_by(each("bo", ""), db => db.guests.put(noor, guest)) == rule
   expect broken_by(each("bo", ""), db => db.stays.put(("dune", "eve"), stay)) == rule
   expect broken_by(each("bo", ""), db => db.guests.put(("dune", "eve"), guest)) == rule
+}
+
+test "each stay has its guest, who is private to its house" {
+  rule = "each stay has its guest, who is private to its house"
+  (eve, stay): ((Text, Text), Stay) = (("dune", "eve"), Stay { leaves_at: on_day(5) })
+  expect broken_by("ann", db => {
+    db.stays.put(eve, stay)
+    db.guests.put(eve, guest_with(code: "eve"))
+  }) == ""
+
+  expect broken_by("ann", db => db.stays.put(eve, stay)) == rule
+  expect broken_by("ann", db => db.guests.put(eve, guest_with(code: "eve"))) == rule
+  expect broken_by("ann", db => db.stays.remove(noor)) == rule
+  expect broken_by("ann", db => db.guests.remove(noor)) == rule
+  misfiled = Private("hut", Guest { name: "Noor", code: "noor" })
+  expect broken_by("ann", db => db.guests.put(noor, misfiled)) == rule
 }
 
 test "a guest starts while their form is open, and gets what's next in line" {

@@ -119,6 +119,11 @@ pub spec fn State.has_things_in_use(self, house_id: Str) -> Bool {
 }
 
 pub fn State.was_asked_about(self, thing_id: Str) -> Bool {
+  // The rules and the exports both call this, so only this claim would notice a mistake in it.
+  claim result == any key: (Text, Text) {
+    @stays.row(key)?.form is some(form) and form.asks_about(thing_id)
+  }
+
   @stays.count_by(it => it.asked, thing_id) > 0
 }
 
@@ -254,5 +259,14 @@ pub State is saved_state.Stored {
       rules.asked_things_are_kept(before, after),
     )
     proved require still_listed
+  }
+
+  // This is proved too, and a new release tests it on the rows that it starts with.
+  fn invariants(before: State, after: State, edit checks: saved_state.Checks) {
+    paired = checks.keeps_rule(
+      "each stay has its guest, who is private to its house",
+      rules.stays_have_guests(before, after),
+    )
+    proved require paired
   }
 }
