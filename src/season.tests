@@ -1,14 +1,20 @@
 // Plays a random season at one house through the real server, and compares it at each step with a
 // plain reading of NOTES.md that shares no code with the app.
-import server/scenarios { move_clock }
-import ../share/thing_details { Verdict }
+import calls { Edit, Seen }
+import time
+import server/scenarios { anonymous, checkpoint, kill, move_clock, start }
+import ../share/thing_details { ThingDetails, Verdict }
 import ./checkout { Cottage, cottage_with, reply, start_form }
 import ./main { play }
 import ./repairs { repair }
 import ./stays { add_stay, leaving }
 import ./things { add_thing }
+import ./overview
+import ./history
 
-type Few = Int where 0 <= it <= 4
+// This picks one of a list, and wraps around.
+type Few = Int where 0 <= it <= 7
+type Interval = Int where 1 <= it <= 5
 
 type Step =
   | guest_checks_out(verdicts: [Verdict; 3])
@@ -16,46 +22,87 @@ type Step =
   | guest_answers(nth_latest: Few, verdicts: [Verdict; 3])
   | host_repairs
   | host_toggles_pause(Few)
+  | host_adds(Interval)
+  | host_edits(Few, Interval)
+  | host_deletes(Few)
+  | host_replaces_link(Few)
   | day_passes
+  | server_restarts
 
 type Steps = List<Step> where it.size <= 24
 
-// The model's clock ticks once for each event. Each day's events happen at about 09:00, between a
-// checkout at 08:00 and one at 11:00.
-const ticks_a_day = 10_000
+// The model counts minutes from the start of March 1, and each event has a minute to itself. They
+// begin at 09:05, so they all fall between a day's checkouts at 08:00 and at 18:00.
+const day = 24 * 60
 
 data ModelThing {
+  id: Text,
   name: Text,
   every_days: Int,
+  listed: Int,
   confirmed: Int? = none,
   has_fault: Bool = false,
   repaired: Int? = none,
   is_paused: Bool = false,
+  history: List<ModelEvent> = [],  // The newest comes first.
 }
 
-data ModelGuest { code: Text, started: Int, leaves: Int, unanswered: List<Text> }
+// A repair has no verdict.
+data ModelEvent { at: Int, who: Text, verdict: Verdict? }
+
+data ModelQuestion { thing_id: Text, name: Text, verdict: Verdict? = none }
+
+data ModelGuest {
+  stay_id: Text,
+  name: Text,
+  code: Text,
+  started: Int,
+  leaves: Int,
+  questions: List<ModelQuestion>,
+}
 
 type Season {
   cottage: Cottage,
-  things: List<ModelThing>,
+  things: List<ModelThing> = [],
   guests: List<ModelGuest> = [],
-  now: Int = 1,
+  now: Int = 9 * 60 + 4,
 }
 
 test "a season of guests and repairs goes as the notes say" (steps: Steps) with scenarios {
   set_time_limit(5m)
-  play(() => {
-    var season = Season { cottage: cottage_with([]), things: [] }
-    for i, every_days in [3, 1, 2, 1, 5] {
-      _ = add_thing(season.cottage.host, season.cottage.id, "Thing {i}", every_days)
-      season.things.push(ModelThing { name: "Thing {i}", every_days })
-    }
+  play_season(steps)
+}
 
+// Random seasons are mostly short, so this one makes sure of the longer stories.
+test "so does one with late answers, failed repairs and a changing list" with scenarios {
+  (fine, faulty, mixed) = ([Verdict.fine; 3], [Verdict.faulty; 3], [Verdict.unused, :faulty, :fine])
+  play_season([
+    // A guest who left this morning answers after a newer look.
+    :guest_starts(true), :guest_checks_out(fine), :host_deletes(0), :host_deletes(4),
+    :guest_answers(0, fine),
+    // A repair isn't cleared by those who came before it, is undone, and is then cleared.
+    :day_passes, :host_adds(1), :guest_starts(false), :guest_checks_out(faulty), :host_repairs,
+    :host_edits(3, 4), :host_replaces_link(1), :server_restarts, :guest_answers(0, fine),
+    :guest_starts(true), :guest_answers(0, fine), :host_repairs, :guest_checks_out(mixed),
+    :host_toggles_pause(3), :host_repairs, :host_repairs, :day_passes, :guest_starts(false),
+    :day_passes, :day_passes, :guest_answers(0, fine), :host_toggles_pause(3),
+    // A longer interval puts off what was overdue, and a form closes.
+    :host_edits(0, 5), :guest_starts(true), :day_passes, :day_passes, :day_passes,
+    :guest_answers(0, faulty), :guest_checks_out(fine),
+  ])
+}
+
+fn play_season(steps: [Step]) {
+  play(() => {
+    var season = Season { cottage: cottage_with([]) }
+    for every_days in [3, 1, 2, 1, 5] { season.add(every_days) }
     for step in steps {
       season.take_step(step)
-      season.now += 1
-      season.compare()
+      season.compare_list()
+      season.compare_forms()
     }
+
+    season.compare_histories()
   })
 }
 
@@ -68,24 +115,102 @@ fn Season.take_step(edit self, step: Step) {
     :guest_starts(has_left) => @start_guest(has_left)
     :guest_answers(nth_latest, verdicts) => @answer_all(nth_latest, verdicts)
     :host_repairs => @repair_first_fault()
-    :host_toggles_pause(i) => {
-      @things[i].is_paused = not @things[i].is_paused
-      id = @cottage.thing(@things[i].name).id
-      @cottage.host.send(Server.things.set_paused(@cottage.id, id, @things[i].is_paused))
-    }
-    :day_passes => {
-      move_clock(24h)
-      @now += ticks_a_day
+    :host_toggles_pause(nth) => if @pick_thing(nth) is some(i) { @toggle_pause(i) }
+    :host_adds(every_days) => @add(every_days)
+    :host_edits(nth, every_days) => if @pick_thing(nth) is some(i) { @reword(i, every_days) }
+    :host_deletes(nth) => if @pick_thing(nth) is some(i) { @delete(i) }
+    :host_replaces_link(nth) => if not @guests.is_empty() { @replace_link(nth % @guests.size) }
+    :day_passes => @advance(day)
+    :server_restarts => {
+      kill()
+      start([])
     }
   }
 }
 
+// ## The clock
+
+fn march_first() -> Moment {
+  time.parse("2027-03-01T00:00:00Z") else panic("that's a moment")
+}
+
+fn minute_of(moment: Moment) -> Int { (moment - march_first()).ms() / 60_000 }
+
+fn Season.advance(edit self, minutes: Int = 1) {
+  @now += minutes
+  move_clock(march_first() + 1m * @now + 1s - Moment.from_ms(checkpoint().at))
+}
+
+// ## The host
+
+fn Season.pick_thing(self, nth: Int) -> Int? {
+  if @things.is_empty() { none } else { nth % @things.size }
+}
+
+fn Season.add(edit self, every_days: Interval) {
+  @advance()
+  name = "Thing of minute {@now}"
+  id = add_thing(@cottage.host, @cottage.id, name, every_days)
+  @things.push(ModelThing { id, name, every_days, listed: @now })
+}
+
+fn Season.reword(edit self, i: Int, every_days: Interval) {
+  @advance()
+  details = ThingDetails { name: "Thing of minute {@now}", every_days }
+  change = Edit.of(@cottage.thing(@things[i].name).details, details)
+  _ = @cottage.host.send(Server.things.update(@cottage.id, @things[i].id, change))
+  (@things[i].name, @things[i].every_days) = (details.name, every_days)
+}
+
+fn Season.toggle_pause(edit self, i: Int) {
+  @things[i].is_paused = not @things[i].is_paused
+  @cottage.host.send(Server.things.set_paused(@cottage.id, @things[i].id, @things[i].is_paused))
+}
+
+fn Season.delete(edit self, i: Int) {
+  shown = @cottage.thing(@things[i].name)
+  deleting = Server.things.delete(@cottage.id, shown.id, Seen.of(shown.details))
+  if @was_asked(shown.id) {
+    expect @cottage.host.send(deleting) fails e and e.message.contains("so it's kept")
+    return
+  }
+
+  @cottage.host.send(deleting)
+  _ = @things.remove(i)
+}
+
+fn Season.was_asked(self, thing_id: Str) -> Bool {
+  @guests.any(guest => guest.questions.any(question => question.thing_id == thing_id))
+}
+
+fn Season.repair_first_fault(edit self) {
+  i = @things.find_where(is_waiting_for_repair) else return
+  @advance()
+  repair(@cottage, @things[i].name)
+  @things[i].repaired = @now
+  @things[i].history.insert(0, ModelEvent { at: @now, who: "ann", verdict: none })
+}
+
+fn is_waiting_for_repair(thing: ModelThing) -> Bool { thing.has_fault and thing.repaired is none }
+
+fn Season.replace_link(edit self, i: Int) {
+  guest = copy @guests[i]
+  @cottage.host.send(Server.stays.replace_link(@cottage.id, guest.stay_id))
+  expect anonymous().send(Server.checkout.page(guest.code)) fails e and e.kind is :not_found
+
+  stays = @cottage.host.send(Server.stays.current(@cottage.id)).stays
+    + @cottage.host.send(Server.stays.past(@cottage.id, none)).stays
+  @guests[i].code = stays.first_where(it => it.id == guest.stay_id)?.code else panic("it's listed")
+}
+
+// ## The guests
+
 fn Season.start_guest(edit self, has_left: Bool) {
-  day = @now / ticks_a_day
-  leaves = day * ticks_a_day + if has_left { -1_000 } else { 1_000 }
-  details =
-    leaving("Guest", "2027-03-{(day + 1).zero_pad(2)}", if has_left { "08:00" } else { "11:00" })
-  code = add_stay(@cottage.host, @cottage.id, details).code
+  @advance()
+  (today, hour) = (@now / day, if has_left { 8 } else { 18 })
+  (name, leaves) = ("Guest of minute {@now}", today * day + hour * 60)
+  details = leaving(name, "{time.date(march_first() + 24h * today)}", "{hour.zero_pad(2)}:00")
+  stay = add_stay(@cottage.host, @cottage.id, details)
 
   in_use = @things.filter(thing => not thing.is_paused)
   to_recheck = in_use.filter(thing => thing.repaired is some(at) and at < leaves)
@@ -96,37 +221,50 @@ fn Season.start_guest(edit self, has_left: Bool) {
     + rest.sorted_by(due)
   line.truncate(3)
   if line.is_empty() {
-    expect start_form(code) fails e and e.message.contains("nothing to ask")
+    expect start_form(stay.code) fails e and e.message.contains("nothing to ask")
     return
   }
 
-  unanswered = line.map(thing => thing.name)
-  expect start_form(code) == unanswered
-  @guests.push(ModelGuest { code, started: @now, leaves, unanswered })
+  expect start_form(stay.code) == line.map(thing => thing.name)
+  questions = line.map(thing => ModelQuestion { thing_id: thing.id, name: thing.name })
+  @guests.push(ModelGuest {
+    stay_id: stay.id,
+    name,
+    code: stay.code,
+    started: @now,
+    leaves,
+    questions,
+  })
 }
 
 fn due(thing: ModelThing) -> Int {
-  thing.confirmed.map(at => at + thing.every_days * ticks_a_day) else 0
+  thing.confirmed.map(at => at + thing.every_days * day) else thing.listed
 }
 
 fn Season.answer_all(edit self, nth_latest: Int, verdicts: [Verdict]) {
-  if @guests.is_empty() { return }
-  guest = @guests.remove(@guests.size - 1 - nth_latest % @guests.size)
-  for i, name in guest.unanswered {
-    if @now > guest.leaves + 3 * ticks_a_day {
-      expect reply(guest.code, name, verdicts[i]) fails e and e.message.contains("has closed")
+  positions = List.filled_by(@guests.size, i => i).reversed()
+  waiting = positions.filter(i => @guests[i].questions[0].verdict is none)
+  if waiting.is_empty() { return }
+  position = copy waiting[nth_latest % waiting.size]
+  guest = copy @guests[position]
+  for i, question in guest.questions {
+    @advance()
+    if @now > guest.leaves + 3 * day {
+      expect reply(guest.code, question.name, verdicts[i]) fails e
+        and e.message.contains("has closed")
       continue
     }
 
-    reply(guest.code, name, verdicts[i])
-    @now += 1
+    reply(guest.code, question.name, verdicts[i])
+    @guests[position].questions[i].verdict = verdicts[i]
     for edit thing in @things {
-      if thing.name == name { apply(edit thing, guest, verdicts[i], @now) }
+      if thing.id == question.thing_id { apply(edit thing, guest, verdicts[i], @now) }
     }
   }
 }
 
 fn apply(edit thing: ModelThing, guest: ModelGuest, verdict: Verdict, now: Int) {
+  thing.history.insert(0, ModelEvent { at: now, who: guest.name, verdict })
   if verdict is :faulty { (thing.has_fault, thing.repaired) = (true, none) }
   if verdict is not :fine { return }
   if thing.repaired is some(at) and at < guest.started and at < guest.leaves {
@@ -137,15 +275,27 @@ fn apply(edit thing: ModelThing, guest: ModelGuest, verdict: Verdict, now: Int) 
   if not thing.has_fault and (thing.confirmed else seen) <= seen { thing.confirmed = seen }
 }
 
-fn Season.repair_first_fault(edit self) {
-  i = @things.find_where(thing => thing.has_fault and thing.repaired is none) else return
-  repair(@cottage, @things[i].name)
-  @things[i].repaired = @now
-}
+// ## What each person sees
 
-fn Season.compare(self) {
+fn Season.compare_list(edit self) {
+  @advance()
   shown = @cottage.host.send(Server.things.list(@cottage.id))
-  expect shown.map(thing => thing.standing.name) == @things.map(thing => @standing(thing))
+  expect shown.map(it => (Text(it.details.name), Int(it.details.every_days), it.is_paused))
+    == @things.map(it => (it.name, it.every_days, it.is_paused))
+  expect shown.map(it => it.standing.name) == @things.map(it => @standing(it))
+  expect shown.map(it => it.confirmed_at.map(minute_of)) == @things.map(it => it.confirmed)
+  expect shown.map(it => it.days_left) == @things.map(it => (due(it) - @now).ceil_div(day))
+
+  tally = @cottage.host.send(Server.overview.summary(@cottage.id)).tally
+  standings = @things.filter(it => not it.is_paused).map(it => @standing(it))
+  expect tally.confirmed == standings.count(it => it == "confirmed")
+  expect tally.due == standings.count(it => it is "overdue" | "unconfirmed")
+  expect tally.repaired == standings.count(it => it == "repaired")
+  expect tally.faulty == standings.count(it => it == "faulty")
+
+  faults = @cottage.host.send(Server.repairs.needed(@cottage.id))
+  expect faults.map(it => (minute_of(it.reported_at), it.guest_name, it.thing_name))
+    == @things.filter(is_waiting_for_repair).map(latest_report).sorted()
 }
 
 fn Season.standing(self, thing: ModelThing) -> Str {
@@ -153,4 +303,33 @@ fn Season.standing(self, thing: ModelThing) -> Str {
   if thing.has_fault { return "faulty" }
   if thing.confirmed is none { return "unconfirmed" }
   if due(thing) <= @now { "overdue" } else { "confirmed" }
+}
+
+fn latest_report(thing: ModelThing) -> (Int, Text, Text) {
+  report = thing.history.first_where(it => it.verdict == :faulty) else panic("it was reported")
+  (report.at, report.who, thing.name)
+}
+
+fn Season.compare_forms(self) {
+  for guest in @guests {
+    shown = anonymous().send(Server.checkout.page(guest.code))
+    expect shown.guest_name == guest.name
+    expect shown.questions.map(it => ModelQuestion {
+      thing_id: it.thing_id,
+      name: it.name,
+      verdict: it.verdict,
+    }) == guest.questions
+  }
+}
+
+fn Season.compare_histories(self) {
+  for thing in @things {
+    shown = @cottage.host.send(Server.history.of_thing(@cottage.id, thing.id))
+    expect shown.may_delete == not @was_asked(thing.id)
+    expect thing.history == shown.events.map(event => ModelEvent {
+      at: minute_of(event.at),
+      who: event.who,
+      verdict: if event.deed is :answered(verdict) { verdict } else { none },
+    })
+  }
 }
