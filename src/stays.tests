@@ -1,9 +1,11 @@
 import test_tabs { css }
 import time
-import server/scenarios { TestClient, move_clock }
+import server/scenarios { TestClient, anonymous, move_clock }
+import ../share/house_details { HouseDetails }
 import ./account { joined }
-import ./houses { add_house }
+import ./houses { add_house, house_named }
 import ./main { play }
+import ./checkout
 
 // Scenes begin on March 1, 2027, just after 09:00 UTC.
 pub fn leaving(guest_name: Str, day: Str = "2027-03-01", at: Str = "11:00") -> StayDetails {
@@ -46,6 +48,43 @@ test "checkout is by the clock at the house" with scenarios {
   })
 }
 
+// Returns when the guest is told that their form opens, which is a day before they check out.
+fn opening_of(listed_stay: ListedStay) -> Moment {
+  anonymous().send(Server.checkout.page(listed_stay.code)).opens_at
+}
+
+test "a checkout at an hour that comes twice, or never, takes the later moment" with scenarios {
+  play(() => {
+    ann = joined("ann")
+    berlin = add_house(ann, time_zone: "Europe/Berlin")
+    (never_comes, comes_twice) =
+      (leaving("Maya", "2027-03-28", "02:30"), leaving("Noor", "2027-10-31", "02:30"))
+    expect opening_of(add_stay(ann, berlin, never_comes)) == time.parse("2027-03-27T01:30:00Z")
+    expect opening_of(add_stay(ann, berlin, comes_twice)) == time.parse("2027-10-30T01:30:00Z")
+  })
+}
+
+test "a new time zone moves no checkout, even if the guest is then renamed" with scenarios {
+  play(() => {
+    ann = joined("ann")
+    house_id = add_house(ann)
+    maya = add_stay(ann, house_id, leaving("Maya", "2027-03-05"))
+    house = ann.send(Server.houses.details(house_id))
+    _ = ann.send(
+      Server.houses.update(house_id, Edit.of(house, house_named(house.name, "Asia/Tokyo")))
+    )
+
+    shown = copy current_stays(ann, house_id)[0].details
+    expect shown == leaving("Maya", "2027-03-05", "20:00")
+    _ = ann.send(Server.stays.update(house_id, maya.id, Edit.of(shown, StayDetails {
+      ..shown,
+      guest_name: "Maia",
+    })))
+
+    expect opening_of(maya) == time.parse("2027-03-04T11:00:00Z")
+  })
+}
+
 test "a checkout that's long past or far away is refused" with scenarios {
   play(() => {
     ann = joined("ann")
@@ -53,8 +92,10 @@ test "a checkout that's long past or far away is refused" with scenarios {
     expect add_stay(ann, house_id, leaving("Maya", "2027-02-26", "09:30")).phase is :open
     expect add_stay(ann, house_id, leaving("Maya", "2027-02-26", "09:00")) fails e
       and e.message.contains("over 3 days ago")
-    expect add_stay(ann, house_id, leaving("Maya", "9999-12-31")) fails e
-      and e.message.contains("over 3 years away")
+    expect add_stay(ann, house_id, leaving("Maya", "2030-02-28", "09:00")).phase is :upcoming
+    for far in [leaving("Maya", "2030-02-28", "09:30"), leaving("Maya", "9999-12-31")] {
+      expect add_stay(ann, house_id, far) fails e and e.message.contains("over 3 years away")
+    }
   })
 }
 

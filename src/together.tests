@@ -10,6 +10,7 @@ import ./checkout { Cottage, cottage_with, reply, start_form }
 import ./cohosts { add_cohost }
 import ./main { play }
 import ./repairs { repair }
+import ./stays { add_stay, leaving }
 import ./things
 import ./history
 
@@ -56,6 +57,39 @@ test "two hosts' repairs and an earlier guest's fine, all at once, leave one rep
       expect [by_ann, by_rui].sorted() == [200, 400]
       expect deeds(cottage, "Lamp").count(it => it is :repaired) == 1
       expect cottage.thing("Lamp").standing is :repaired
+    })
+  })
+}
+
+test "a thing that's deleted as a guest starts is either gone or asked about" with scenarios {
+  play(() => {
+    cottage = cottage_with(["Drain", "Lamp"])
+    (code, lamp) = (cottage.next_guest("Maya"), cottage.thing("Lamp"))
+    deleting = Server.things.delete(cottage.id, lamp.id, Seen.of(lamp.details))
+    simulate(only: [], () => {
+      (asked, status) =
+        tasks.all(() => start_form(code), () => cottage.host.post_call(deleting).status())
+      expect (asked.join(" "), status) is ("Drain", 200) | ("Drain Lamp", 400)
+      for name in asked { reply(code, name, :fine) }
+      expect cottage.host.send(Server.things.list(cottage.id)).map(it => it.details.name) == asked
+    })
+  })
+}
+
+test "a link that's replaced as it's used either answers first or saves nothing" with scenarios {
+  play(() => {
+    cottage = cottage_with(["Lamp"])
+    maya = add_stay(cottage.host, cottage.id, leaving("Maya"))
+    _ = start_form(maya.code)
+    answering = Server.checkout.answer(maya.code, cottage.thing("Lamp").id, :fine, "")
+    simulate(only: [], () => {
+      (status, _) = tasks.all(
+        () => anonymous().post_call(answering).status(),
+        () => cottage.host.send(Server.stays.replace_link(cottage.id, maya.id)),
+      )
+
+      expect (status, deeds(cottage, "Lamp").size) is (200, 1) | (404, 0)
+      expect anonymous().send(Server.checkout.page(maya.code)) fails e and e.kind is :not_found
     })
   })
 }
