@@ -32,6 +32,17 @@ pub data GuestPage {
 
 // Opening a link changes nothing, since a chat app may open it days early to make a preview.
 export query page(user: User?, db: State, now: Now, code: Text) -> GuestPage by anyone {
+  // A guest is always shown their saved questions, which never change, with their own answers.
+  claim every key: (Text, Text) {
+    if access.opens(db, code, key) and db.stays.row(key) is some(saved) {
+      succeeds
+        and result.questions.size == saved.questions().size
+        and every i in 0..result.questions.size {
+          is_shown_as(saved.questions()[i], db, key, result.questions[i])
+        }
+    }
+  }
+
   visit = access.visit(db, code)
   GuestPage {
     house_name: visit.house.name,
@@ -55,6 +66,18 @@ fn shown(db: State, visit: Visit, question: Question) -> GuestQuestion {
     verdict: given?.verdict,
     note: given?.note else "",
   }
+}
+
+spec fn is_shown_as(
+  question: Question,
+  db: State,
+  stay_key: (Text, Text),
+  sent: GuestQuestion,
+) -> Bool {
+  given = db.answers.row((stay_key.0, question.thing_id, stay_key.1))
+  (sent.thing_id, sent.name, sent.room, sent.hint)
+      == (question.thing_id, question.name, question.room, question.hint)
+    and sent.verdict == given?.verdict
 }
 
 // Starting again, as from a second phone, leaves the questions as they are.

@@ -100,6 +100,19 @@ pub fn State.questions_for(self, house_id: Str, leaves_at: Moment) -> List<Quest
     }
   }
 
+  // Whatever `is_ahead` says, a repair that this guest could check only waits for other repairs.
+  claim every id: Text {
+    if @things.row((house_id, id)) is some(thing)
+        and not thing.is_paused
+        and thing.condition is :repaired(at)
+        and at < leaves_at {
+      result.size > 0
+        and (result.any(it => it.thing_id == id) or every asked in result {
+          @things.row((house_id, asked.thing_id))?.condition is some(:repaired(_))
+        })
+    }
+  }
+
   queue.next_up(@things_at(house_id), leaves_at).map(entry => Question {
     thing_id: entry.id,
     name: entry.thing.details.name,

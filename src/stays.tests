@@ -1,7 +1,6 @@
 import test_tabs { css }
 import time
 import server/scenarios { TestClient, anonymous, move_clock }
-import ../share/house_details { HouseDetails }
 import ./account { joined }
 import ./houses { add_house, house_named }
 import ./main { play }

@@ -52,6 +52,22 @@ pub fn standing_of(thing: Thing, now: Moment) -> Standing {
 }
 
 export query list(user: User, db: State, now: Now, house_id: Text) -> List<ListedThing> {
+  // A host is sent every thing at the house, with the date that's saved. No fault is left out.
+  claim succeeds == db.is_host(user.id, house_id)
+  claim if succeeds {
+    every id: Text {
+      (db.things.row((house_id, id)) is not none) == result.any(it => it.id == id)
+    }
+  }
+
+  claim if succeeds {
+    every sent in result {
+      db.things.row((house_id, sent.id)) is some(thing)
+        and (sent.details, sent.confirmed_at) == (thing.details, thing.confirmed_at)
+        and (sent.standing is :faulty | :repaired) == (thing.condition is not :sound)
+    }
+  }
+
   access.host(db, user, house_id).things(db).map(entry => listed(entry.id, entry.thing, now))
 }
 
