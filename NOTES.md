@@ -12,7 +12,7 @@ Each has an answer for now, which the app follows.
 ## Rules that must always hold
 **Who may see and do what**
 - A *host* has an account. They see and change only the houses that they own or co-host, and can't tell what other houses exist.
-- A house's *owner* is the host who added it. Only they invite and remove co-hosts, though a co-host may leave.
+- A house's *owner* is the host who added it. Only they invite and remove co-hosts or withdraw an invitation, though a co-host may leave.
 - A *guest* has a link. They see the house's name and welcome, their own name and checkout, and their own questions and answers. They never see the rest of the list, when anything was confirmed, a repair, or another guest's name or answers.
 - A host who is signed in can't start or answer a form at their own house.
 
@@ -20,12 +20,13 @@ Each has an answer for now, which the app follows.
 - A guest gets three questions, or one for each thing if fewer than three are in use.
 - Repaired things come first, and then the most overdue.
 - Once a guest has their questions, those never change, even if the host rewords or pauses a thing.
-- A guest answers only their own questions, each of them once, and only while their form is open.
+- A guest answers only their own questions, each of them once, and only while their form is open. Starting and answering take their current link.
 
 **Dates and faults**
 - Only an answer of "fine" refreshes a thing's date. "Didn't use it" changes nothing about the thing.
 - An answer of "faulty" always leaves the thing marked as faulty, even if it had just been repaired.
-- Only a host records a repair, and only of a faulty thing.
+- Only a guest's new answer marks a thing as faulty.
+- Only a host records a repair, and only of a faulty thing, which then counts as repaired.
 - A fault clears only after a host records a repair and a later guest reports it fine. Editing, pausing or deleting the thing can't clear it.
 - Answers and repairs are never changed or erased.
 
@@ -36,7 +37,7 @@ Each has an answer for now, which the app follows.
 - Two guests whose forms are open at once may get the same questions.
 - A guest's stay can't be moved or removed once they've started, and a thing can't be deleted once a guest has been asked about it. It can be paused.
 - A paused thing isn't asked about, and is left out of the house's figures. It keeps its date and any fault.
-- A checkout can be entered from 3 days ago to 3 years ahead. Changing a house's time zone doesn't move the checkouts that are already entered, so they show at another hour.
+- A checkout can be entered from 3 days ago to 3 years (1,095 days) ahead. At an hour that the clocks repeat or skip, it's the later moment. Changing a house's time zone doesn't move the checkouts that are already entered, so they show at another hour.
 - A house has up to 300 things, each with an interval of 1 to 3,650 days. A house can be renamed, but not deleted.
 - An invitation to co-host works once, for a week, and a house has one at a time. Removing a co-host doesn't end the guests' links that they've seen. A host can replace any link, and its questions stay the same.
 - Each answer of "faulty" is mailed to every host of the house, with the guest's note but not their name.
