@@ -126,3 +126,18 @@ test "pausing, resuming or deleting a thing doesn't clear its fault" with scenar
       and e.kind is :invalid
   })
 }
+
+test "a thing that was paused while it was broken goes to the next guest once it's repaired"
+    with scenarios, test_tabs {
+  play(() => {
+    cottage = cottage_with_broken_lamp()
+    tab = cottage.host.open_tab("/houses/{cottage.id}/things/{cottage.thing("Lamp").id}")
+    tab.click("Pause")
+    tab.click("Record a repair of Lamp")
+    promise = tab.texts(css("dialog hgroup p")).join(" ")
+    expect promise.contains("The next guest is asked about it first.")
+    tab.click("Mark as repaired")
+    expect start_form(cottage.next_guest("Noor")) == ["Lamp", "Drain", "Fridge"]
+    expect promise.contains("It will no longer be paused.")
+  })
+}
