@@ -211,6 +211,20 @@ pub fn hosts_record_repairs(before: State, after: State, user_id: Str, now: Mome
   })
 }
 
+// This asks what a guest would get if they started just after the repair.
+pub fn repairs_reach_guests(before: State, after: State) -> Bool {
+  after.repairs.all_changes(before.repairs, (key, _, new_repair) => {
+    (house_id, thing_id, _) = key
+    repair = new_repair else return true
+    questions = after.questions_for(house_id, repair.at + 1ms)
+    is_full_of_repairs = questions.size == 3 and questions.all(question => {
+      after.things.get((house_id, question.thing_id))?.condition is some(:repaired(_))
+    })
+
+    is_full_of_repairs or questions.any(question => question.thing_id == thing_id)
+  })
+}
+
 pub fn faults_clear_after_repairs(before: State, after: State) -> Bool {
   after.things.all_changes(before.things, (key, old_thing, new_thing) => {
     match (old_thing?.condition, new_thing?.condition) {

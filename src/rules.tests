@@ -363,6 +363,22 @@ test "a repair is saved once, with today's date, and only with the fault that it
   }
 }
 
+test "a repair goes to the next guest, or only waits for other repairs" {
+  rule = "a repair goes to the next guest, or only waits for other repairs"
+  var before = with_drain(:faulty("maya"))
+  others = each(Condition.sound, Condition.repaired(on_day(9)))
+  for id in ["fridge", "lamp", "oven"] {
+    before.things.put(("dune", id), thing_with(condition: others))
+  }
+
+  expect broken_by("ann", before, db => force_repair(edit db, "ann")) == ""
+  before.things.put(("dune", "oven"), thing_with())
+  expect broken_by("ann", before, db => {
+    force_repair(edit db, "ann")
+    _ = db.things.update(drain, thing => { thing.is_paused = true })
+  }) == rule
+}
+
 test "a fault clears only after a repair, when a later guest finds it fine" {
   rule = "a fault clears only after a repair, when a later guest finds it fine"
   (cleared, repaired) = (thing_with(confirmed: 10), with_drain(:repaired(on_day(8))))

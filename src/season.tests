@@ -187,7 +187,7 @@ fn Season.repair_first_fault(edit self) {
   i = @things.find_where(is_waiting_for_repair) else return
   @advance()
   repair(@cottage, @things[i].name)
-  @things[i].repaired = @now
+  (@things[i].repaired, @things[i].is_paused) = (@now, false)
   @things[i].history.insert(0, ModelEvent { at: @now, who: "ann", verdict: none })
 }
 

@@ -243,6 +243,12 @@ pub State is saved_state.Stored {
     )
     proved require real_repairs
 
+    rechecked = tx.keeps_rule(
+      "a repair goes to the next guest, or only waits for other repairs",
+      rules.repairs_reach_guests(before, after),
+    )
+    proved require rechecked
+
     open_faults = tx.keeps_rule(
       "a fault clears only after a repair, when a later guest finds it fine",
       rules.faults_clear_after_repairs(before, after),
