@@ -26,7 +26,7 @@ Each has an answer for now, which the app follows.
 - Only an answer of "fine" refreshes a thing's date. "Didn't use it" changes nothing about the thing.
 - An answer of "faulty" always leaves the thing marked as faulty, even if it had just been repaired.
 - Only a guest's new answer marks a thing as faulty.
-- Only a host records a repair, and only of a faulty thing, which then counts as repaired.
+- Only a host records a repair, and only of a faulty thing, which then counts as repaired. If it was paused, that resumes it, so that the next guest checks it.
 - A fault clears only after a host records a repair and a later guest reports it fine. Editing, pausing or deleting the thing can't clear it.
 - Answers and repairs are never changed or erased.
 

@@ -55,6 +55,7 @@ export mutation record(
   seen.check_unchanged(fault, "This report has changed since you saw it. Please read it again.")
 
   thing.condition = :repaired(tx.now)
+  thing.is_paused = false  // No guest could check the repair otherwise.
   db.things.put((house_id, thing_id), thing)
   db.repairs.insert((house_id, thing_id, tx.new_id()), Repair {
     host_id: user.id,

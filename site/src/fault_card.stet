@@ -30,7 +30,10 @@ pub view FaultCard(house_id: Text, fault: Fault) {
         >
           <hgroup>
             <h2>"{fault.thing_name} is repaired?"</h2>
-            <p>"The next guest is asked about it first. The fault clears if they find it fine."</p>
+            <p>
+              if fault.is_paused { "It will no longer be paused. " }
+              "The next guest is asked about it first. The fault clears if they find it fine."
+            </p>
           </hgroup>
           <div class="message"><Report fault={fault}/></div>
           <div><label>"What was done (optional)" <textarea name="note"></textarea></label></div>
