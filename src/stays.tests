@@ -191,3 +191,23 @@ test "each guest's button shows their own link, and earlier guests have none"
     expect (tab.copied() else "").ends_with("/checkout/{codes[1]}")
   })
 }
+
+test "a host can end a link after its form has closed, since it still shows the guest's notes"
+    with scenarios, test_tabs {
+  play(() => {
+    cottage = checkout.cottage_with(["Lamp"])
+    code = cottage.next_guest("Maya")
+    _ = checkout.start_form(code)
+    checkout.reply(code, "Lamp", :faulty, "Call me on 555-0100")
+    move_clock(24h * 5)
+    expect anonymous().send(Server.checkout.page(code)).questions[0].note == "Call me on 555-0100"
+
+    tab = cottage.host.open_tab("/houses/{cottage.id}/guests")
+    tab.click("More for Maya")
+    tab.click("End their link")
+    tab.click("End it")
+    expect tab.is_visible("Maya's link no longer works.")
+    expect anonymous().send(Server.checkout.page(code)) fails e and e.kind is :not_found
+    expect tab.texts(css(".asked q")) == ["Call me on 555-0100"]
+  })
+}
