@@ -211,3 +211,25 @@ test "a host can end a link after its form has closed, since it still shows the 
     expect tab.texts(css(".asked q")) == ["Call me on 555-0100"]
   })
 }
+
+test "whatever stage a stay is at, the page can shut out its link, and no other"
+    with scenarios, test_tabs {
+  (phase, has_started) = (each(Phase.all), each(false, true))
+  if phase is :upcoming and has_started { return }
+  play(() => {
+    cottage = checkout.cottage_with(["Lamp"])
+    day = if phase is :upcoming { "2027-03-09" } else { "2027-03-01" }
+    codes =
+      ["Maya", "Noor"].map(name => add_stay(cottage.host, cottage.id, leaving(name, day)).code)
+    if has_started { _ = checkout.start_form(codes[0]) }
+    if phase is :closed { move_clock(24h * 5) }
+    expect anonymous().send(Server.checkout.page(codes[0])).phase == phase
+
+    tab = cottage.host.open_tab("/houses/{cottage.id}/guests")
+    tab.click("More for Maya")
+    tab.click(if phase is :closed { "End their link" } else { "Replace link" })
+    tab.click(if phase is :closed { "End it" } else { "Replace it" })
+    expect codes.map(code => anonymous().post_call(Server.checkout.page(code)).status())
+      == [404, 200]
+  })
+}
