@@ -5,6 +5,7 @@ import icons { Icon }
 import locale
 import widgets/dialog
 import widgets/menus { Menu, MenuItem }
+import widgets/toasts
 import ../../src/stays { Asked, ListedStay }
 import ./stay_forms { EditStayDialog }
 import ./verdict_parts { VerdictBadge }
@@ -81,6 +82,17 @@ view StayMenu(house_id: Text, stay: ListedStay, on.share) {
     }
   }
 
+  // Once the form has closed, there's no call for a new link, so this doesn't show it.
+  action end_link() {
+    skip if running
+
+    detail = "It will stop showing their name and answers to whoever has it. You keep those."
+    if await dialog.confirm("End {@name}'s link?", detail, accept: "End it", is_destructive: true) {
+      await Server.stays.replace_link(house_id, stay.id)
+      toasts.show("{@name}'s link no longer works.", kind: :success)
+    }
+  }
+
   action remove() {
     skip if running
 
@@ -98,7 +110,9 @@ view StayMenu(house_id: Text, stay: ListedStay, on.share) {
   <Menu class="ghost icon" aria-label="More for {@name}">
     view label() { <Icon name={icons.ellipsis}/> }
     <MenuItem on.click={@is_editing = true}>"Edit"</MenuItem>
-    if stay.phase is not :closed {
+    if stay.phase is :closed {
+      <MenuItem on.click={end_link()}>"End their link"</MenuItem>
+    } else {
       <MenuItem on.click={replace_link()}>"Replace link"</MenuItem>
     }
     if stay.asked.is_empty() { <MenuItem on.click={remove()}>"Remove"</MenuItem> }

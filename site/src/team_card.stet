@@ -35,7 +35,7 @@ view TeammateRow(house_id: Text, teammate: Teammate) {
   }
 
   fn remove() {
-    detail = "They may have copied a current guest's link. You can replace those under Guests."
+    detail = "They may have copied guests' links. You can replace or end those under Guests."
     if await dialog.confirm(
       "Remove {teammate.name}?",
       detail,
