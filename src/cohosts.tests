@@ -1,5 +1,5 @@
 import test_tabs { css, open_tab }
-import server/scenarios { TestClient, move_clock }
+import server/scenarios { TestClient, move_clock, wait }
 import ./account { join_by_form, joined }
 import ./checkout { Cottage, cottage_with, reply, start_form }
 import ./main { play }
@@ -94,4 +94,17 @@ fn expect_ended(person: TestClient, code: Str) {
   expect person.send(Server.cohosts.offer(code)) fails e and e.kind is :not_found
   expect person.send(Server.cohosts.accept(code)) fails e
     and e.message.contains("Ask for a new one")
+}
+
+test "a withdrawn link isn't offered again when another invitation is made"
+    with scenarios, test_tabs {
+  play(() => {
+    cottage = cottage_with([])
+    desk = cottage.host.open_tab("/houses/{cottage.id}/settings")
+    desk.click("Invite a co-host")
+    desk.click("Withdraw it")
+    _ = cottage.host.send(Server.cohosts.invite(cottage.id))
+    wait(5s)
+    expect desk.is_visible("Withdraw it") and not desk.is_visible("Copy invitation")
+  })
 }
