@@ -108,3 +108,34 @@ test "a withdrawn link isn't offered again when another invitation is made"
     expect desk.is_visible("Withdraw it") and not desk.is_visible("Copy invitation")
   })
 }
+
+type Twist = made_here | made_elsewhere | reply_lost | withdrawn
+
+test "any invitation link that the page shows is one that works" with scenarios, test_tabs {
+  set_time_limit(2m)
+  twists = [Twist.made_here, each(Twist.all), each(Twist.all)]
+  play(() => {
+    (cottage, rui) = (cottage_with([]), joined("rui"))
+    desk = cottage.host.open_tab("/houses/{cottage.id}/settings")
+    for twist in twists {
+      if twist is :made_elsewhere {
+        _ = cottage.host.send(Server.cohosts.invite(cottage.id))
+      } else {
+        if desk.is_visible("Withdraw it") { desk.click("Withdraw it") }
+        if twist is :reply_lost {
+          desk.set_network(:lost_reply(1), only: "/_calls/cohosts/invite")
+        }
+
+        if twist is not :withdrawn { desk.click("Invite a co-host") }
+      }
+
+      wait(10s)
+      shown = desk.texts(css(".team .message"))
+      if twist is :made_here { expect shown.size == 1 }
+      for link in shown {
+        reading = Server.cohosts.offer(link.cut_last('/').1 else "")
+        expect rui.post_call(reading).status() == 200
+      }
+    }
+  })
+}
