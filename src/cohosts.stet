@@ -8,8 +8,11 @@ import ./state { Invitation, State }
 
 pub data Teammate { key id: Text, name: Text, is_owner: Bool, is_me: Bool, may_remove: Bool }
 
-// Only the owner is told `invited_until`, which is when the open invitation expires.
-pub data Team { hosts: List<Teammate>, may_invite: Bool, invited_until: Moment? }
+// The hash lets a page tell whether the link that it has is this invitation's.
+pub data OpenInvitation { code_hash: [u8; 32], expires_at: Moment }
+
+// Only the owner is told of the invitation.
+pub data Team { hosts: List<Teammate>, may_invite: Bool, invitation: OpenInvitation? }
 
 const invitation_lifetime = 24h * 7
 
@@ -24,7 +27,8 @@ export query team(user: User, db: State, now: Now, house_id: Text) -> Team {
       may_remove: host.removal_refusal(id) is none,
     }),
     may_invite: host.is_owner(),
-    invited_until: host.open_invitation(db, now)?.expires_at,
+    invitation: host.open_invitation(db, now)
+      .map(saved => OpenInvitation { code_hash: saved.code_hash, expires_at: saved.expires_at }),
   }
 }
 

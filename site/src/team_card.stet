@@ -3,8 +3,9 @@ import avatar { Avatar }
 import icons { Icon }
 import locale
 import router
+import sha256
 import widgets/dialog
-import ../../src/cohosts { Team, Teammate }
+import ../../src/cohosts { OpenInvitation, Team, Teammate }
 import ./links { copy_text }
 
 pub view TeamCard(house_id: Text, team: Team) {
@@ -17,7 +18,7 @@ pub view TeamCard(house_id: Text, team: Team) {
       for teammate in team.hosts { <TeammateRow house_id={house_id} teammate={teammate}/> }
     </ul>
     if team.may_invite {
-      <Inviting house_id={house_id} invited_until={team.invited_until}/>
+      <Inviting house_id={house_id} invitation={team.invitation}/>
     }
   </section>
 }
@@ -63,14 +64,20 @@ view TeammateRow(house_id: Text, teammate: Teammate) {
 }
 
 // The server can't show a link again, so it's only here until the screen is left.
-view Inviting(house_id: Text, invited_until: Moment?) {
-  var link = ""
+view Inviting(house_id: Text, invitation: OpenInvitation?) {
+  var code = ""
+  live link = "{links.origin}/invitations/{@code}"
 
-  if invited_until is some(expiry) {
-    if not @link.is_empty() { <p class="message">{@link}</p> }
-    <p class="muted">"Your invitation works for one person, until {locale.date_time(expiry)}."</p>
+  // Another invitation may have taken the place of the one that was made here.
+  live has_link = invitation?.code_hash == sha256.sha256(@code)
+
+  if invitation is some(open) {
+    if @has_link { <p class="message">{@link}</p> }
+    <p class="muted">
+      "Your invitation works for one person, until {locale.date_time(open.expires_at)}."
+    </p>
     <div class="row">
-      if not @link.is_empty() {
+      if @has_link {
         <button on.click={await copy_text(@link)}>"Copy invitation"</button>
       }
       <button class="ghost" on.click={await Server.cohosts.withdraw(house_id)}>
@@ -78,12 +85,7 @@ view Inviting(house_id: Text, invited_until: Moment?) {
       </button>
     </div>
   } else {
-    <button
-      on.click={
-        code = await Server.cohosts.invite(house_id)
-        @link = "{links.origin}/invitations/{code}"
-      }
-    >
+    <button on.click={@code = await Server.cohosts.invite(house_id)}>
       <Icon name={icons.user_plus}/>
       "Invite a co-host"
     </button>
