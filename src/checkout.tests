@@ -239,3 +239,17 @@ test "a guest reads the host's own words, and has no choices once it's closed"
     expect tab.is_visible("This form has closed") and tab.count(css(".choice")) == 0
   })
 }
+
+const note_label = "What's wrong with it? (optional)"
+
+test "a guest's note outlasts a stray tap on another answer" with scenarios, test_tabs {
+  play(() => {
+    phone = open_tab("/checkout/{cottage_with(["Lamp"]).next_guest("Maya")}")
+    phone.click("Show my questions")
+    phone.click("Lamp: Faulty")
+    phone.type(note_label, "It flickers")
+    phone.click("Lamp: Fine")
+    phone.click("Lamp: Faulty")
+    expect phone.value(note_label) == "It flickers"
+  })
+}
