@@ -253,3 +253,29 @@ test "a guest's note outlasts a stray tap on another answer" with scenarios, tes
     expect phone.value(note_label) == "It flickers"
   })
 }
+
+test "whatever a guest taps on the way, their note isn't lost, and is only sent with faulty"
+    with scenarios, test_tabs {
+  set_time_limit(2m)
+  (detour, reloads, verdict) = (each(Verdict.all), each(false, true), each(Verdict.all))
+  play(() => {
+    code = cottage_with(["Lamp"]).next_guest("Maya")
+    phone = open_tab("/checkout/{code}")
+    phone.click("Show my questions")
+    phone.click("Lamp: Faulty")
+    phone.type(note_label, "It flickers")
+    phone.click("Lamp: {detour.label}")
+    if reloads { phone.reload() }
+
+    // A reload can't fill in a hidden field, so the page quotes what was in it.
+    is_quoted = reloads and detour is not :faulty
+    expect phone.screen().contains("You had typed: “It flickers”") == is_quoted
+    phone.click("Lamp: {verdict.label}")
+    expect phone.is_visible(note_label) == (verdict is :faulty)
+    phone.click("Send answer for Lamp")
+
+    saved = copy anonymous().send(Server.checkout.page(code)).questions[0]
+    expect saved.verdict == verdict
+    expect saved.note == if verdict is :faulty and not is_quoted { "It flickers" } else { "" }
+  })
+}

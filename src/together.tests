@@ -118,8 +118,6 @@ test "a guest who reloads halfway through a note can still send it" with scenari
     phone.click("Lamp: Faulty")
     phone.type("What's wrong with it? (optional)", "It flickers")
     phone.reload()
-    phone.click("Lamp: Faulty")
-    phone.type("What's wrong with it? (optional)", "It flickers")
     phone.click("Send answer for Lamp")
     expect cottage.host.send(Server.repairs.needed(cottage.id))[0].note == "It flickers"
   })
