@@ -30,6 +30,7 @@ pub view QuestionCard(code: Text, number: Int, question: GuestQuestion, may_answ
 // An answer is final, so choosing one and sending it are separate taps.
 view AnswerForm(code: Text, question: GuestQuestion) {
   var chosen: Verdict? = none
+  live is_faulty = @chosen is some(:faulty)
 
   // allow(unchecked-edit): The form starts blank, and the server refuses a second answer.
   <form on.submit={await Server.checkout.answer(code, question.thing_id, form)}>
@@ -49,9 +50,13 @@ view AnswerForm(code: Text, question: GuestQuestion) {
         </label>
       }
     </fieldset>
-    if @chosen is some(:faulty) {
-      <div><label>"What's wrong with it? (optional)" <textarea name="note"></textarea></label></div>
-    }
+    // This stays on the page, so that a stray tap doesn't erase it. It isn't sent while disabled.
+    <div hidden={not @is_faulty}>
+      <label>
+        "What's wrong with it? (optional)"
+        <textarea name="note" disabled={not @is_faulty}></textarea>
+      </label>
+    </div>
     if @chosen is not none {
       <button class="primary" aria-label="Send answer for {question.name}">"Send answer"</button>
     }
