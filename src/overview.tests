@@ -1,5 +1,5 @@
-import test_tabs { css }
-import server/scenarios { move_clock }
+import test_tabs { BrowserTab, css }
+import server/scenarios { move_clock, wait }
 import ../share/thing_details { Verdict }
 import ./checkout { Cottage, cottage_with, reply, start_form }
 import ./main { play }
@@ -95,5 +95,21 @@ test "a fault shows on its own thing's screen, and moves aside when that's pause
     tab.click("Overview")
     expect tab.texts(css(".fault h3")) == ["Sauna"]
     expect tab.texts(css(".paused a, .paused .badge")) == ["Oven", "Faulty", "Bikes"]
+  })
+}
+
+fn search(tab: BrowserTab, word: Str) -> List<Text> {
+  tab.type(css("input[type=search]"), word)
+  wait(1s)
+  tab.texts(css("tbody a"))
+}
+
+test "a search for a status finds the things that show it" with scenarios, test_tabs {
+  play(() => {
+    cottage = lived_in_cottage()
+    tab = cottage.host.open_tab("/houses/{cottage.id}")
+    expect search(tab, "confirmed").is_empty()
+    expect search(tab, "fine") == ["Fridge"]
+    expect search(tab, "unchecked") == ["Piano", "Kettle"]
   })
 }
