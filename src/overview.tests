@@ -1,10 +1,10 @@
 import test_tabs { BrowserTab, css }
 import server/scenarios { move_clock, wait }
-import ../share/thing_details { Verdict }
+import ../share/thing_details { ThingDetails, Verdict }
 import ./checkout { Cottage, cottage_with, reply, start_form }
 import ./main { play }
 import ./repairs { repair }
-import ./things { add_thing }
+import ./things { Standing, add_thing }
 
 expect checkouts_a_month([]) == 0
 expect checkouts_a_month([365]) == 1
@@ -111,5 +111,25 @@ test "a search for a status finds the things that show it" with scenarios, test_
     expect search(tab, "confirmed").is_empty()
     expect search(tab, "fine") == ["Fridge"]
     expect search(tab, "unchecked") == ["Piano", "Kettle"]
+  })
+}
+
+test "a search finds just the rows whose name, place or status has the word"
+    with scenarios, test_tabs {
+  set_time_limit(2m)
+  play(() => {
+    cottage = lived_in_cottage()
+    details = ThingDetails { name: "Fireplace", room: "Lounge", hint: "Smoky?", every_days: 91 }
+    _ = cottage.host.send(Server.things.add(cottage.id, details))
+    tab = cottage.host.open_tab("/houses/{cottage.id}")
+    names = tab.texts(css("tbody a"))
+    rows = tab.texts(css("tbody td")).chunks(5).map(cells => "{cells[0]} {cells[1]}".lower_ascii())
+
+    shown = rows.flat_map(row => row.words().list().map(word => Text(word)))
+    unseen = Standing.all.map(it => Text(it.name)) + ["fir", "smoky", "2027", "91", "-5"]
+    for word in Set.of(shown + unseen) {
+      positions = List.filled_by(rows.size, i => i).filter(i => rows[i].contains(word))
+      expect (word, search(tab, word)) == (word, positions.map(i => names[i]))
+    }
   })
 }
