@@ -3,7 +3,7 @@ import locale
 import ../../src/things { ListedThing, Standing }
 import ./wording
 
-table label_of(standing: Standing) -> Str {
+pub table label_of(standing: Standing) -> Str {
   :faulty      => "Faulty"
   :repaired    => "Repaired"
   :overdue     => "Overdue"
