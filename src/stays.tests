@@ -91,8 +91,8 @@ test "a checkout that's long past or far away is refused" with scenarios {
     expect add_stay(ann, house_id, leaving("Maya", "2027-02-26", "09:30")).phase is :open
     expect add_stay(ann, house_id, leaving("Maya", "2027-02-26", "09:00")) fails e
       and e.message.contains("over 3 days ago")
-    expect add_stay(ann, house_id, leaving("Maya", "2030-02-28", "09:00")).phase is :upcoming
-    for far in [leaving("Maya", "2030-02-28", "09:30"), leaving("Maya", "9999-12-31")] {
+    expect add_stay(ann, house_id, leaving("Maya", "2030-03-01", "23:59")).phase is :upcoming
+    for far in [leaving("Maya", "2030-03-02", "00:00"), leaving("Maya", "9999-12-31")] {
       expect add_stay(ann, house_id, far) fails e and e.message.contains("over 3 years away")
     }
   })
