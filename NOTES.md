@@ -37,7 +37,7 @@ Each has an answer for now, which the app follows.
 - Two guests whose forms are open at once may get the same questions.
 - A guest's stay can't be moved or removed once they've started, and a thing can't be deleted once a guest has been asked about it. It can be paused.
 - A paused thing isn't asked about, and is left out of the house's figures. It keeps its date and any fault.
-- A checkout can be entered from 3 days ago to 3 years (1,095 days) ahead. At an hour that the clocks repeat or skip, it's the later moment. Changing a house's time zone doesn't move the checkouts that are already entered, so they show at another hour.
+- A checkout can be entered from 3 days ago to 3 years ahead. At an hour that the clocks repeat or skip, it's the later moment. Changing a house's time zone doesn't move the checkouts that are already entered, so they show at another hour.
 - A search of the list goes by each thing's name, place and status.
 - A house has up to 300 things, each with an interval of 1 to 3,650 days. A house can be renamed, but not deleted.
 - An invitation to co-host works once, for a week, and a house has one at a time. Removing a co-host doesn't end the guests' links that they've seen. A host can replace any link, and its questions stay the same.

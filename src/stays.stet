@@ -149,7 +149,9 @@ fn checked_checkout(host: Host, details: StayDetails, now: Moment) -> Moment {
     )
   }
 
-  if leaves_at > now + 24h * 365 * 3 {
+  today = house_time.zone_of(host.house.details).to_local(now).date
+  last_day = today.plus_months(3 * 12) else panic("the calendar doesn't end in 3 years")
+  if details.day > last_day {
     fail calls.invalid("That's over 3 years away. Is the year right?", field: "day")
   }
 
