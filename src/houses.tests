@@ -56,3 +56,17 @@ test "a stranger can't tell someone's house from one that doesn't exist" with sc
     expect anonymous().send(Server.houses.details(house_id)) fails e and e.kind is :signed_out
   })
 }
+
+test "a host is warned while they're changing the time zone" with scenarios, test_tabs {
+  play(() => {
+    ann = joined("ann")
+    tab = ann.open_tab("/houses/{add_house(ann)}/settings")
+    tab.type("Name of the house", "The Hut")
+    expect tab.count(css(".alert")) == 0
+    tab.type("Time zone at the house", "lisb")
+    tab.click("Europe/Lisbon")
+    expect tab.has_text(css(".alert"), "changes the hour of each checkout")
+    tab.click("Save")
+    expect tab.count(css(".alert")) == 0
+  })
+}

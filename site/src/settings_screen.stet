@@ -24,6 +24,11 @@ view SettingsScreen(house_id: Text) at "/houses/{house_id}/settings" in HouseLay
     >
       <h2>"The house"</h2>
       <HouseFields house={edit @draft}/>
+      if @draft.time_zone.text() != @details.time_zone {
+        <p class="alert warning">
+          "A new time zone changes the hour of each checkout that you've entered. Put those right under Guests."
+        </p>
+      }
       <footer><button class="primary">"Save"</button></footer>
     </form>
     <TeamCard house_id={house_id} team={@team}/>
