@@ -71,7 +71,9 @@ pub view ShareDialog(stay: ListedStay, on.close) {
   <dialog.Dialog aria-label="Their link" class="stack" on.close={on.close()}>
     <hgroup>
       <h2>"Send this to {stay.details.guest_name}"</h2>
-      <p>"The link is theirs alone. They can answer from a day before checkout until 3 days after."</p>
+      <p>
+        "The link is theirs alone. They can answer from a day before checkout until 3 days after."
+      </p>
     </hgroup>
     <p class="message">{@message}</p>
     <footer class="row">

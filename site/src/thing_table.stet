@@ -12,12 +12,9 @@ Row is fields.Fields
 
 pub view ThingTable(house_id: Text, things: List<ListedThing>, children: view()) {
   live columns = [
-    data_table.column(
-      "thing.details.name",
-      "Thing",
-      cell_class: "wrap",
-      also_shows: ["thing.details.room", "status"],
-    ),
+    data_table.column("thing.details.name", "Thing", cell_class: "wrap", also_shows: [
+      "thing.details.room", "status",
+    ]),
     data_table.column("thing.standing", "Status", cell_class: "card-top", searchable: false),
     data_table.column("thing.confirmed_at", "Last confirmed", searchable: false),
     data_table.column("thing.details.every_days", "How often", searchable: false),
