@@ -77,7 +77,7 @@ spec fn is_shown_as(
   given = db.answers.row((stay_key.0, question.thing_id, stay_key.1))
   (sent.thing_id, sent.name, sent.room, sent.hint)
       == (question.thing_id, question.name, question.room, question.hint)
-    and sent.verdict == given?.verdict
+    and (sent.verdict, sent.note) == (given?.verdict, given?.note else "")
 }
 
 // Starting again, as from a second phone, leaves the questions as they are.

@@ -13,7 +13,12 @@ pub data Form { started_at: Moment, questions: List<Question>, link: LinkHash? =
 // This has its own copy of the wording, which stays the same if the host rewords the thing.
 pub data Question { thing_id: Text, name: Text, room: Text, hint: Text }
 
-pub fn Stay.questions(self) -> List<Question> { @form?.questions else [] }
+pub fn Stay.questions(self) -> List<Question> {
+  // The guest's page and its claim both call this, so only this claim would notice a mistake in it.
+  claim if @form is some(form) { result == form.questions } else { result.is_empty() }
+
+  @form?.questions else []
+}
 
 pub fn Form.asks_about(self, thing_id: Str) -> Bool {
   claim result == any question in @questions { question.thing_id == thing_id }

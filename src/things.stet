@@ -36,12 +36,15 @@ pub fn listed(id: Str, thing: Thing, now: Moment) -> ListedThing {
   }
 }
 
+// A host is never told that all is well with a thing that has a fault, or that's due a look.
+spec fn is_fine(thing: Thing, now: Moment) -> Bool {
+  thing.condition is :sound
+    and thing.confirmed_at is some(last)
+    and now < last + 24h * thing.details.every_days
+}
+
 pub fn standing_of(thing: Thing, now: Moment) -> Standing {
-  // A host is never told that all is well with a thing that has a fault, or that's due a look.
-  claim (result is :confirmed)
-    == (thing.condition is :sound
-      and thing.confirmed_at is some(last)
-      and now < last + 24h * thing.details.every_days)
+  claim (result is :confirmed) == is_fine(thing, now)
 
   match thing.condition {
     :faulty(_) => :faulty
@@ -65,6 +68,9 @@ export query list(user: User, db: State, now: Now, house_id: Text) -> List<Liste
       db.things.row((house_id, sent.id)) is some(thing)
         and (sent.details, sent.confirmed_at) == (thing.details, thing.confirmed_at)
         and (sent.standing is :faulty | :repaired) == (thing.condition is not :sound)
+        and (sent.standing is :faulty) == (thing.condition is :faulty(_))
+        and (sent.standing is :confirmed) == is_fine(thing, now)
+        and sent.is_paused == thing.is_paused
     }
   }
 
