@@ -14,16 +14,33 @@ import server/private_rows
 import server/saved_state
 import ./access
 import ./checkout
-import ./guest_privacy  // These two are only imported so that their claims are proved.
+import ./cohosts
+import ./guest_privacy  // This and house_privacy are only imported so that their claims are proved.
+import ./history
 import ./house_privacy
+import ./houses
+import ./overview
+import ./repairs
 import ./routes
 import ./state { database }
+import ./stays
+import ./things
 
 // A guest's name and link can only be read for the house's hosts, or for whoever has that link.
 claim never uses private_rows.read_as except [access.Host.guest, access.visit]
 
 // These are all that a guest's link is good for. Give any other a proof in guest_privacy.stet too.
 claim never uses access.visit except [checkout.page, checkout.start, checkout.answer]
+
+// A new export that opens a house has to be listed here, as a reminder to give it a HouseCall in
+// house_privacy.stet. `houses.list` needs none, since it takes no id.
+claim never uses access.host except [
+  houses.list, houses.details, houses.update, overview.summary, history.of_thing,
+  things.list, things.one, things.add, things.update, things.set_paused, things.delete,
+  repairs.needed, repairs.record,
+  stays.current, stays.past, stays.add, stays.update, stays.replace_link, stays.remove,
+  cohosts.team, cohosts.invite, cohosts.withdraw, cohosts.remove,
+]
 
 fn main() {
   system.private_file_modes()  // so that this machine's other users can't read what it saves
