@@ -1,4 +1,5 @@
 import calls { Edit, Seen }
+import codec
 import zone { Zone }
 import server/access_test { Customer }
 import server/request_search
@@ -37,6 +38,26 @@ test "each route keeps hosts apart" with scenarios {
 test "no request breaks a rule" with scenarios {
   set_time_limit(5m)
   request_search.run(play, 1, set_up_host)
+}
+
+// The proofs say that a link opens only its own stay, which is no use if it can be guessed.
+test "each link and invitation has 32 random hex digits" with scenarios {
+  play(() => {
+    ann = joined("ann")
+    house_id = add_house(ann)
+    added = List.filled_by(20, _ => add_stay(ann, house_id, leaving("Maya")))
+    for stay in added { ann.send(Server.stays.replace_link(house_id, stay.id)) }
+    replaced = ann.send(Server.stays.current(house_id)).stays
+    invitations = List.filled_by(20, _ => ann.send(Server.cohosts.invite(house_id)))
+
+    for codes in [added.map(it => it.code), replaced.map(it => it.code), invitations] {
+      expect Set.of(codes).size == 20
+      expect codes.all(code => codec.from_hex(code)?.size == 16)
+
+      // A digit from a clock or a counter would hardly vary.
+      for i in 0..32 { expect Set.of(codes.map(code => code[i])).size >= 4 }
+    }
+  })
 }
 
 // This is called for each of two hosts, on one server.
