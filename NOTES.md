@@ -4,10 +4,15 @@
 Each has an answer for now, which the app follows.
 
 1. **Is a guest asked about a thing that's known to be broken?** Its date can't move until it's repaired, so it would soon be the most overdue and use up a question of every guest's. So it goes last in line, and is only asked about if there aren't three other things to ask.
-2. **Who is "a later guest"?** One who both checks out and starts their form after the repair was recorded. A guest who had already left, or who already had their questions, may never have seen the repaired thing. One who has left isn't given it first either.
+2. **Who is "a later guest"?** One who both checks out and starts their form after the repair was recorded. A guest who had already left, or who already had their questions, may never have seen the repaired thing. One who has left isn't given it first either. The app doesn't know when a guest arrives, though, so a one-night guest's form can open, and clear a fault, a few hours before they've come. The alternative is to open forms nearer to checkout, or to have hosts enter arrivals.
 3. **What's "most overdue"?** The earliest due date, whatever the thing's interval. A thing that nobody has confirmed is due from when it was listed. If fewer than three are overdue, those due soonest make up the three.
-4. **What about a thing that nobody uses,** such as a fireplace in July? "Didn't use it" leaves it overdue, so it keeps being asked. The host is told after three such answers in a row, and can pause it.
+4. **What about a thing that nobody uses,** such as a fireplace in July? "Didn't use it" leaves it overdue, so it keeps being asked. The host is told after three such answers in a row, and can pause it. Until they do, three such things take every guest's questions, and nothing else is checked. The alternative is to rest a thing after such answers, though it's still the most overdue.
 5. **Do guests need accounts?** No. Hosts sign in, and each guest gets a private link, since few would sign up on their way out of the door. Hosts hand out those links, so one who signs out could answer in a guest's place.
+6. **Should removing a co-host end the guests' links?** It doesn't, since guests already have those. So until a host replaces or ends a link that the co-host copied, they can read that guest's answers, and while its form is open they can answer, and so clear a fault. The alternative is to replace every link at removal, and have the host send them again.
+7. **Should a late "faulty" undo a repair that was made after its guest left?** It does, since they may mean a different fault. The thing then goes last in line, and not first, until a host records another repair. The alternative is to mail the report, and leave the repair for the next guest to check.
+8. **Should correcting a house's time zone move its checkouts?** They keep their moments, so they show at another hour, and Settings warns of that. Unless the host edits each one, a guest who left before a repair may count as a later one. The alternative is to keep the typed hour for each guest who hasn't started.
+9. **May anyone become a host?** Yes, with no limit on their houses or guests but the server's memory. The alternative is invitations or a quota.
+10. **May a guest tell when a thing was listed?** They can, from the id that's sent with each of their questions, though the page doesn't show it. The alternative is to send just the question's number.
 
 ## Rules that must always hold
 **Who may see and do what**
@@ -37,9 +42,9 @@ Each has an answer for now, which the app follows.
 - Two guests whose forms are open at once may get the same questions.
 - A guest's stay can't be moved or removed once they've started, and a thing can't be deleted once a guest has been asked about it. It can be paused.
 - A paused thing isn't asked about, and is left out of the house's figures. It keeps its date and any fault.
-- A checkout can be entered from 3 days ago to 3 years ahead. At an hour that the clocks repeat or skip, it's the later moment. Changing a house's time zone doesn't move the checkouts that are already entered, so they show at another hour.
+- A checkout can be entered from 3 days ago to 3 years ahead. At an hour that the clocks repeat or skip, it's the later moment.
 - A search of the list goes by each thing's name, place and status.
 - A house has up to 300 things, each with an interval of 1 to 3,650 days. A house can be renamed, but not deleted.
-- An invitation to co-host works once, for a week, and a house has one at a time. Removing a co-host doesn't end the guests' links that they've seen. A host can replace any link, and its questions stay the same.
+- An invitation to co-host works once, for a week, and a house has one at a time. A host can replace any link, and its questions stay the same.
 - A link still shows its guest's name, questions and answers after the form has closed, until a host ends it.
 - Each answer of "faulty" is mailed to every host of the house, with the guest's note but not their name.
