@@ -13,6 +13,11 @@ pub fn add_house(host: TestClient, name: Str = "Dune Cottage", time_zone: Str = 
   host.send(Server.houses.add(house_named(name, time_zone)))
 }
 
+pub fn set_time_zone(host: TestClient, house_id: Str, time_zone: Str) {
+  was = host.send(Server.houses.details(house_id))
+  _ = host.send(Server.houses.update(house_id, Edit.of(was, HouseDetails { ..was, time_zone })))
+}
+
 test "a new host adds a house, finding its time zone by a city" with scenarios, test_tabs {
   play(() => {
     tab = open_tab("/")

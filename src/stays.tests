@@ -2,8 +2,9 @@ import test_tabs { css }
 import time
 import server/scenarios { TestClient, anonymous, move_clock }
 import ./account { joined }
-import ./houses { add_house, house_named }
-import ./main { play }
+import ./houses { add_house, house_named, set_time_zone }
+import ./main { go_to, play }
+import ./things { add_thing }
 import ./checkout
 
 // Scenes begin on March 1, 2027, just after 09:00 UTC.
@@ -119,6 +120,37 @@ test "stays go by checkout, and move to the past a page at a time" with scenario
     expect first.stays.size == 20 and first.stays[0].details.guest_name == "22"
     second = ann.send(Server.stays.past(house_id, first.next))
     expect second.stays.map(it => it.details.guest_name) == ["2", "1"] and second.next is none
+  })
+}
+
+// ## Correcting the time zone
+
+test "a corrected time zone keeps the hour of a guest who is still to start, and of no other"
+    with scenarios {
+  play(() => {
+    ann = joined("ann")
+    house_id = add_house(ann, time_zone: "America/New_York")
+    _ = add_thing(ann, house_id, "Drain")
+    guests = [leaving("Maya", "2027-03-10"), leaving("Noor", "2027-03-10"), leaving("Olu")]
+    [maya, noor, _] = guests.map(it => add_stay(ann, house_id, it)) else panic("there are three")
+    go_to("03-09 17:00")
+    expect checkout.start_form(noor.code) == ["Drain"]
+    _ = add_thing(ann, house_id, "Light")
+
+    go_to("03-09 18:00")
+    set_time_zone(ann, house_id, "Europe/Lisbon")
+    expect current_stays(ann, house_id).map(it => (it.details, it.code)) == [
+      (leaving("Maya", "2027-03-10", "11:00"), maya.code),
+      (leaving("Noor", "2027-03-10", "16:00"), noor.code),
+    ]
+
+    expect ann.send(Server.stays.past(house_id, none)).stays.map(it => it.details)
+      == [leaving("Olu", "2027-03-01", "16:00")]
+    expect checkout.start_form(noor.code) == ["Drain"]
+    go_to("03-13 10:59")
+    expect anonymous().send(Server.checkout.page(maya.code)).phase is :open
+    go_to("03-13 11:00")
+    expect anonymous().send(Server.checkout.page(maya.code)).phase is :closed
   })
 }
 
