@@ -1,6 +1,7 @@
 // The rules that every change to the saved data has to follow. Each compares the State before a
 // change with the State after it, and `State.rules` names and enforces them.
 import ../share/thing_details { ThingDetails }
+import ./house_time
 import ./state { State }
 import ./stay { LinkHash, Stay }
 import ./thing { Thing }
@@ -59,6 +60,20 @@ pub fn hosts_change_guests(before: State, after: State, user_id: Str) -> Bool {
     and after.stays.all_changes(before.stays, (key, old_stay, new_stay) => {
       before.is_host(user_id, key.0) or old_stay?.leaves_at == new_stay?.leaves_at
     })
+}
+
+// A checkout is saved as a moment, so its hour would otherwise change with the house's zone.
+pub fn new_zones_keep_checkouts(before: State, after: State, now: Moment) -> Bool {
+  after.houses.all_changes(before.houses, (id, old_house, new_house) => {
+    (some(was), some(house)) = (old_house?.details, new_house?.details) else return true
+    if house.time_zone == was.time_zone { return true }
+    before.stays.keys_in(:under(id)).all(key => {
+      stay = before.stays.get(key) else return true
+      leaves_at = after.stays.get(key)?.leaves_at
+      if stay.form is not none or stay.phase(now) is :closed { return leaves_at == stay.leaves_at }
+      leaves_at == house_time.moment_at(house, house_time.zone_of(was).to_local(stay.leaves_at))
+    })
+  })
 }
 
 // Without this, a removed guest's link would still be found, or a house's Guests screen would

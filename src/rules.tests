@@ -140,6 +140,31 @@ test "only its hosts change a house's guests" {
   expect broken_by(each("bo", ""), db => db.guests.put(("dune", "eve"), guest)) == rule
 }
 
+test "a new time zone keeps the hour of each guest who is still to start, and moves no other" {
+  rule = "a new time zone keeps the hour of each guest who is still to start, and moves no other"
+  expect broken_by("ann", db => force_tokyo(edit db, noor_leaves_at: on_day(10) - 9h)) == ""
+  wrong = on_day(10) + each(0h, 9h)
+  expect broken_by("ann", db => force_tokyo(edit db, noor_leaves_at: wrong)) == rule
+
+  closed = on_day(13)
+  expect broken_by("ann", now: closed, db => force_tokyo(edit db, noor_leaves_at: on_day(10))) == ""
+  expect broken_by("ann", now: closed, db => force_tokyo(edit db, noor_leaves_at: on_day(10) - 9h))
+    == rule
+  expect broken_by("ann", db => {
+    force_tokyo(edit db, noor_leaves_at: on_day(10) - 9h)
+    _ = db.stays.update(maya, stay => { stay.leaves_at -= 9h })
+  }) == rule
+}
+
+fn force_tokyo(edit db: State, noor_leaves_at: Moment) {
+  db.houses.put("dune", House {
+    details: house_named("Dune Cottage", "Asia/Tokyo"),
+    owner_id: "ann",
+  })
+
+  db.stays.put(noor, Stay { leaves_at: noor_leaves_at })
+}
+
 test "each stay has its guest, who is private to its house" {
   rule = "each stay has its guest, who is private to its house"
   (eve, stay): ((Text, Text), Stay) = (("dune", "eve"), Stay { leaves_at: on_day(5) })

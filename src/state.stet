@@ -197,6 +197,12 @@ pub State is saved_state.Stored {
     )
     proved require own_guests
 
+    same_hours = tx.keeps_rule(
+      "a new time zone keeps the hour of each guest who is still to start, and moves no other",
+      rules.new_zones_keep_checkouts(before, after, tx.now),
+    )
+    proved require same_hours
+
     fair_start = tx.keeps_rule(
       "a guest starts while their form is open, and gets what's next in line",
       rules.forms_start_fairly(before, after, tx.user_id, tx.now),

@@ -1,9 +1,10 @@
 import test_tabs { css }
 import time
+import tzdata
 import server/scenarios { TestClient, anonymous, move_clock }
 import ./account { joined }
-import ./houses { add_house, house_named, set_time_zone }
-import ./main { go_to, play }
+import ./houses { add_house, set_time_zone }
+import ./main { go_to, in_2027, play }
 import ./things { add_thing }
 import ./checkout
 
@@ -61,27 +62,6 @@ test "a checkout at an hour that comes twice, or never, takes the later moment" 
       (leaving("Maya", "2027-03-28", "02:30"), leaving("Noor", "2027-10-31", "02:30"))
     expect opening_of(add_stay(ann, berlin, never_comes)) == time.parse("2027-03-27T01:30:00Z")
     expect opening_of(add_stay(ann, berlin, comes_twice)) == time.parse("2027-10-30T01:30:00Z")
-  })
-}
-
-test "a new time zone moves no checkout, even if the guest is then renamed" with scenarios {
-  play(() => {
-    ann = joined("ann")
-    house_id = add_house(ann)
-    maya = add_stay(ann, house_id, leaving("Maya", "2027-03-05"))
-    house = ann.send(Server.houses.details(house_id))
-    _ = ann.send(
-      Server.houses.update(house_id, Edit.of(house, house_named(house.name, "Asia/Tokyo")))
-    )
-
-    shown = copy current_stays(ann, house_id)[0].details
-    expect shown == leaving("Maya", "2027-03-05", "20:00")
-    _ = ann.send(Server.stays.update(house_id, maya.id, Edit.of(shown, StayDetails {
-      ..shown,
-      guest_name: "Maia",
-    })))
-
-    expect opening_of(maya) == time.parse("2027-03-04T11:00:00Z")
   })
 }
 
@@ -152,6 +132,102 @@ test "a corrected time zone keeps the hour of a guest who is still to start, and
     go_to("03-13 11:00")
     expect anonymous().send(Server.checkout.page(maya.code)).phase is :closed
   })
+}
+
+test "a new time zone moves no started guest's checkout, even if they're then renamed"
+    with scenarios {
+  play(() => {
+    cottage = checkout.cottage_with(["Drain"])
+    (ann, house_id) = (copy cottage.host, copy cottage.id)
+    maya = add_stay(ann, house_id, leaving("Maya"))
+    _ = checkout.start_form(maya.code)
+    set_time_zone(ann, house_id, "Asia/Tokyo")
+
+    shown = copy current_stays(ann, house_id)[0].details
+    expect shown == leaving("Maya", "2027-03-01", "20:00")
+    _ = ann.send(Server.stays.update(house_id, maya.id, Edit.of(shown, StayDetails {
+      ..shown,
+      guest_name: "Maia",
+    })))
+
+    expect opening_of(maya) == in_2027("02-28 11:00")
+  })
+}
+
+test "in a new time zone, an hour that comes twice, or never, takes the later moment"
+    with scenarios {
+  play(() => {
+    ann = joined("ann")
+    house_id = add_house(ann)
+    guests = [leaving("Maya", "2027-03-28", "02:30"), leaving("Noor", "2027-10-31", "02:30")]
+    added = guests.map(it => add_stay(ann, house_id, it))
+    set_time_zone(ann, house_id, "Europe/Berlin")
+    expect added.map(opening_of) == [in_2027("03-27 01:30"), in_2027("10-30 01:30")]
+  })
+}
+
+test "the limits on entering a checkout don't refuse a new time zone" with scenarios {
+  play(() => {
+    ann = joined("ann")
+    house_id = add_house(ann)
+    (oldest, furthest) = (leaving("Maya", "2027-02-26", "10:00"), leaving("Noor", "2030-03-01"))
+    for details in [oldest, furthest] { _ = add_stay(ann, house_id, details) }
+
+    // It's still February 28 in Honolulu, and Maya's form closed hours ago in Tokyo.
+    for name in ["Pacific/Honolulu", "Asia/Tokyo"] { set_time_zone(ann, house_id, name) }
+    expect current_stays(ann, house_id).map(it => it.details) == [furthest]
+    expect ann.send(Server.stays.past(house_id, none)).stays.map(it => it.details) == [oldest]
+  })
+}
+
+// This picks one of all the zones, and wraps around.
+type AnyZone = u16
+
+// A checkout, in hours from the first minute of the scene.
+data Booking { hours: Int, wants_to_start: Bool } where -70 <= hours <= 100
+type Bookings = List<Booking> where it.size <= 6
+type Wait = Int where 0 <= it <= 100
+
+test "between any two time zones, a stay keeps its hour if it's still to start, or else its moment" (
+  first: AnyZone,
+  second: AnyZone,
+  bookings: Bookings,
+  hours_later: Wait,
+) with scenarios {
+  set_time_limit(2m)
+  names = tzdata.names()
+  (from, to) = (names[Int(first) % names.size], names[Int(second) % names.size])
+  clock_at_house = tzdata.load(from) else panic("it's listed")
+  play(() => {
+    ann = joined("ann")
+    (house_id, neighbor) = (add_house(ann, time_zone: from), add_house(ann, time_zone: from))
+    _ = add_thing(ann, house_id, "Drain")
+    next_door = add_stay(ann, neighbor, leaving("Olu"))
+    for booking in bookings {
+      wall = clock_at_house.to_local(in_2027("03-01 09:00") + 1h * booking.hours)
+      added =
+        add_stay(ann, house_id, StayDetails { guest_name: "Maya", day: wall.date, time: wall.time })
+      if booking.wants_to_start and added.phase is :open { _ = checkout.start_form(added.code) }
+    }
+
+    move_clock(1h * hours_later)
+    before = (every_stay(ann, house_id) + [next_door]).map(it => (it, opening_of(it)))
+    set_time_zone(ann, house_id, to)
+    after = every_stay(ann, house_id) + every_stay(ann, neighbor)
+    for (was, opening) in before {
+      shown = after.first_where(it => it.id == was.id) else panic("it's still listed")
+      expect (shown.code, shown.asked) == (was.code, was.asked)
+      if was.id != next_door.id and was.asked.is_empty() and was.phase is not :closed {
+        expect shown.details == was.details
+      } else {
+        expect opening_of(shown) == opening
+      }
+    }
+  })
+}
+
+fn every_stay(host: TestClient, house_id: Str) -> List<ListedStay> {
+  current_stays(host, house_id) + host.send(Server.stays.past(house_id, none)).stays
 }
 
 // ## Through the page
