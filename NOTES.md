@@ -10,7 +10,6 @@ Each has an answer for now, which the app follows.
 5. **Do guests need accounts?** No. Hosts sign in, and each guest gets a private link, since few would sign up on their way out of the door. Hosts hand out those links, so one who signs out could answer in a guest's place.
 6. **Should removing a co-host end the guests' links?** It doesn't, since guests already have those. So until a host replaces or ends a link that the co-host copied, they can read that guest's answers, and while its form is open they can answer, and so clear a fault. The alternative is to replace every link at removal, and have the host send them again.
 7. **Should a late "faulty" undo a repair that was made after its guest left?** It does, since they may mean a different fault. The thing then goes last in line, and not first, until a host records another repair. The alternative is to mail the report, and leave the repair for the next guest to check.
-8. **Should correcting a house's time zone move its checkouts?** They keep their moments, so they show at another hour, and Settings warns of that. Unless the host edits each one, a guest who left before a repair may count as a later one. The alternative is to keep the typed hour for each guest who hasn't started.
 9. **May anyone become a host?** Yes, with no limit on their houses or guests but the server's memory. The alternative is invitations or a quota.
 10. **May a guest tell when a thing was listed?** They can, from the id that's sent with each of their questions, though the page doesn't show it. The alternative is to send just the question's number.
 
@@ -24,7 +23,7 @@ Each has an answer for now, which the app follows.
 **Questions**
 - A guest gets three questions, or one for each thing if fewer than three are in use.
 - Repaired things come first, and then the most overdue.
-- Once a guest has their questions, those never change, even if the host rewords or pauses a thing.
+- Once a guest has started, neither their questions nor the moment of their checkout changes, even if the host rewords or pauses a thing, or corrects the time zone.
 - A guest answers only their own questions, each of them once, and only while their form is open. Starting and answering take their current link.
 
 **Dates and faults**
@@ -43,6 +42,7 @@ Each has an answer for now, which the app follows.
 - A guest's stay can't be moved or removed once they've started, and a thing can't be deleted once a guest has been asked about it. It can be paused.
 - A paused thing isn't asked about, and is left out of the house's figures. It keeps its date and any fault.
 - A checkout can be entered from 3 days ago to 3 years ahead. At an hour that the clocks repeat or skip, it's the later moment.
+- When a house's time zone changes, each guest who hasn't started, and whose form hasn't closed, keeps their link and the date and time that were shown, now in the new zone. A repeated or skipped hour is the later moment, and the limits on entering a checkout don't apply, so this can open or close a form. Every other stay keeps its moment.
 - A search of the list goes by each thing's name, place and status.
 - A house has up to 300 things, each with an interval of 1 to 3,650 days. A house can be renamed, but not deleted.
 - An invitation to co-host works once, for a week, and a house has one at a time. A host can replace any link, and its questions stay the same.

@@ -42,7 +42,7 @@ pub type HouseCall =
 fn make_call(user: User, edit db: State, edit tx: Tx, now: Now, house_id: Text, call: HouseCall) {
   match call {
     :house_details => _ = houses.details(user, db, house_id)
-    :update_house(change) => _ = houses.update(user, edit db, house_id, change)
+    :update_house(change) => _ = houses.update(user, edit db, edit tx, house_id, change)
     :summary => _ = overview.summary(user, db, now, house_id)
     :list_things => _ = things.list(user, db, now, house_id)
     :one_thing(id) => _ = things.one(user, db, now, house_id, id)

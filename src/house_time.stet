@@ -8,8 +8,8 @@ pub fn zone_of(house: HouseDetails) -> Zone {
 }
 
 // On the night that the clocks change, a time may come twice or never. This takes the later moment.
-pub fn moment_at(house: HouseDetails, wall: LocalTime) -> Moment {
-  match zone_of(house).to_moment(wall) {
+pub fn moment_at(house_zone: Zone, wall: LocalTime) -> Moment {
+  match house_zone.to_moment(wall) {
     :unique(moment) | :ambiguous(_, moment) | :skipped(_, moment) => moment
   }
 }

@@ -70,7 +70,8 @@ test "a host is warned while they're changing the time zone" with scenarios, tes
     expect tab.count(css(".alert")) == 0
     tab.type("Time zone at the house", "lisb")
     tab.click("Europe/Lisbon")
-    expect tab.has_text(css(".alert"), "changes the hour of each checkout")
+    expect tab.has_text(css(".alert"), "keeps their checkout's date and time, now in the new zone")
+    expect tab.has_text(css(".alert"), "Other checkouts stay at the same moment")
     tab.click("Save")
     expect tab.count(css(".alert")) == 0
   })

@@ -67,11 +67,12 @@ pub fn new_zones_keep_checkouts(before: State, after: State, now: Moment) -> Boo
   after.houses.all_changes(before.houses, (id, old_house, new_house) => {
     (some(was), some(house)) = (old_house?.details, new_house?.details) else return true
     if house.time_zone == was.time_zone { return true }
+    (old_zone, new_zone) = (house_time.zone_of(was), house_time.zone_of(house))
     before.stays.keys_in(:under(id)).all(key => {
       stay = before.stays.get(key) else return true
       leaves_at = after.stays.get(key)?.leaves_at
       if stay.form is not none or stay.phase(now) is :closed { return leaves_at == stay.leaves_at }
-      leaves_at == house_time.moment_at(house, house_time.zone_of(was).to_local(stay.leaves_at))
+      leaves_at == house_time.moment_at(new_zone, old_zone.to_local(stay.leaves_at))
     })
   })
 }

@@ -141,7 +141,8 @@ export mutation remove(
 
 fn checked_checkout(host: Host, details: StayDetails, now: Moment) -> Moment {
   wall = LocalTime { date: details.day, time: details.time }
-  leaves_at = house_time.moment_at(host.house.details, wall)
+  house_zone = house_time.zone_of(host.house.details)
+  leaves_at = house_time.moment_at(house_zone, wall)
   if leaves_at + stay.closes_after <= now {
     fail calls.invalid(
       "That's over 3 days ago, so their form would be closed already.",
@@ -149,7 +150,7 @@ fn checked_checkout(host: Host, details: StayDetails, now: Moment) -> Moment {
     )
   }
 
-  today = house_time.zone_of(host.house.details).to_local(now).date
+  today = house_zone.to_local(now).date
   last_day = today.plus_months(3 * 12) else panic("the calendar doesn't end in 3 years")
   if details.day > last_day {
     fail calls.invalid("That's over 3 years away. Is the year right?", field: "day")

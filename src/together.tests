@@ -8,7 +8,8 @@ import ../share/thing_details { ThingDetails, Verdict }
 import ./account { joined }
 import ./checkout { Cottage, cottage_with, reply, start_form }
 import ./cohosts { add_cohost }
-import ./main { play }
+import ./houses { set_time_zone }
+import ./main { in_2027, play }
 import ./repairs { repair }
 import ./stays { add_stay, leaving }
 import ./things
@@ -90,6 +91,30 @@ test "a link that's replaced as it's used either answers first or saves nothing"
 
       expect (status, deeds(cottage, "Lamp").size) is (200, 1) | (404, 0)
       expect anonymous().send(Server.checkout.page(maya.code)) fails e and e.kind is :not_found
+    })
+  })
+}
+
+test "a guest who starts as the time zone is corrected keeps the checkout that they started with"
+    with scenarios {
+  play(() => {
+    cottage = cottage_with(["Lamp"])
+    code = cottage.next_guest("Maya")
+    reading = Server.checkout.page(code)
+    simulate(only: [], () => {
+      (opened_at, _) = tasks.all(
+        () => {
+          expect start_form(code) == ["Lamp"]
+          anonymous().send(reading).opens_at
+        },
+        () => set_time_zone(cottage.host, cottage.id, "Europe/Berlin"),
+      )
+
+      expect anonymous().send(reading).opens_at == opened_at
+      shown = cottage.host.send(Server.stays.current(cottage.id)).stays[0].details.time.hour
+      expect [(in_2027("02-28 11:00"), 12), (in_2027("02-28 10:00"), 11)].has(
+        (opened_at, Int(shown))
+      )
     })
   })
 }

@@ -26,7 +26,7 @@ view SettingsScreen(house_id: Text) at "/houses/{house_id}/settings" in HouseLay
       <HouseFields house={edit @draft}/>
       if @draft.time_zone.text() != @details.time_zone {
         <p class="alert warning">
-          "A new time zone changes the hour of each checkout that you've entered. Put those right under Guests."
+          "Each guest who hasn't started, and whose form hasn't closed, keeps their checkout's date and time, now in the new zone. Other checkouts stay at the same moment, so they may show another time."
         </p>
       }
       <footer><button class="primary">"Save"</button></footer>
