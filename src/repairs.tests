@@ -1,8 +1,9 @@
-import test_tabs { css }
-import server/scenarios { move_clock }
+import test_tabs { css, open_tab }
+import server/scenarios { becomes_true, checkpoint, last_as_reply, move_clock, wait }
 import ./account { joined }
 import ./checkout { Cottage, cottage_with, reply, start_form }
-import ./main { play }
+import ./main { go_to, in_2027, play }
+import ./stays { add_stay, leaving }
 import ./things
 
 fn fault_in(cottage: Cottage, name: Str) -> Fault {
@@ -139,5 +140,100 @@ test "a thing that was paused while it was broken goes to the next guest once it
     tab.click("Mark as repaired")
     expect start_form(cottage.next_guest("Noor")) == ["Lamp", "Drain", "Fridge"]
     expect promise.contains("It will no longer be paused.")
+  })
+}
+
+// ## Reports that are out of date
+
+// Ben has reported the drain, and it was repaired on March 2 at 12:00. This also returns the code
+// of Ada, who has the same questions and hasn't answered.
+fn cottage_with_mended_drain(
+  ada_day: Str = "2027-03-01",
+  ada_at: Str = "10:00",
+) -> (Cottage, Text) {
+  cottage = cottage_with(["Drain", "Light", "Grill", "Tap", "Door"])
+  ada = add_stay(cottage.host, cottage.id, leaving("Ada", ada_day, ada_at)).code
+  ben = add_stay(cottage.host, cottage.id, leaving("Ben", "2027-03-02", "08:00")).code
+  go_to("03-01 18:00")
+  for code in [copy ada, copy ben] { expect start_form(code) == ["Drain", "Light", "Grill"] }
+  go_to("03-02 07:00")
+  reply(ben, "Drain", :faulty)
+  wait(20s)  // for Ben's mail
+  go_to("03-02 12:00")
+  repair(cottage, "Drain")
+  (cottage, ada)
+}
+
+fn cleo_at(cottage: Cottage) -> Text {
+  add_stay(cottage.host, cottage.id, leaving("Cleo", "2027-03-03")).code
+}
+
+test "a report from a guest who had left doesn't undo a repair, and the hosts are told so"
+    with scenarios, test_tabs {
+  play(() => {
+    (cottage, ada) = cottage_with_mended_drain()
+    go_to("03-02 13:00")
+    since = checkpoint()
+    reply(ada, "Drain", :faulty, "It was slow")
+    drain = cottage.thing("Drain")
+    expect drain.standing is :repaired
+
+    expect becomes_true(20s, () => since.outgoing_calls("MAIL").size == 1)
+    mail = last_as_reply(since.outgoing_calls("MAIL ann@example.com"))
+    expect mail.contains("It was slow") and mail.contains("had left before the repair")
+    expect mail.contains("/things/{drain.id}") and not mail.contains("record")
+
+    tab = cottage.host.open_tab("/houses/{cottage.id}/things/{drain.id}")
+    expect tab.count(css(".fault")) == 0
+    expect tab.texts(css(".timeline p")) == [
+      "Ada found it faulty, but had left before the repair",
+      "ann recorded a repair",
+      "Ben found it faulty",
+    ]
+
+    go_to("03-02 14:00")
+    expect start_form(cleo_at(cottage)) == ["Drain", "Light", "Grill"]
+  })
+}
+
+test "nor does it bring back a fault that has cleared, and its guest isn't told of the repair"
+    with scenarios, test_tabs {
+  play(() => {
+    (cottage, ada) = cottage_with_mended_drain()
+    cleo = cleo_at(cottage)
+    go_to("03-02 14:00")
+    _ = start_form(cleo)
+    reply(cleo, "Drain", :fine)
+    confirmed = cottage.thing("Drain")
+    expect confirmed.standing is :confirmed
+    expect confirmed.confirmed_at is some(at)
+      and in_2027("03-02 14:00") <= at < in_2027("03-02 14:01")
+
+    go_to("03-02 15:00")
+    reply(ada, "Drain", :faulty, "It was slow")
+    expect cottage.thing("Drain") == confirmed
+    phone = open_tab("/checkout/{ada}")
+    expect phone.texts(css(".verdict, .question q")) == ["Faulty", "It was slow"]
+    expect not phone.screen().contains("repair")
+  })
+}
+
+test "a guest who checks out after a repair still undoes it, though they started before"
+    with scenarios, test_tabs {
+  play(() => {
+    (cottage, ada) = cottage_with_mended_drain(ada_day: "2027-03-02", ada_at: "12:30")
+    go_to("03-02 13:00")
+    since = checkpoint()
+    reply(ada, "Drain", :faulty)
+    expect fault_in(cottage, "Drain").guest_name == "Ada"
+
+    expect becomes_true(20s, () => since.outgoing_calls("MAIL").size == 1)
+    mail = last_as_reply(since.outgoing_calls("MAIL ann@example.com"))
+    expect mail.contains("record the repair") and not mail.contains("had left")
+    tab = cottage.host.open_tab("/houses/{cottage.id}/things/{cottage.thing("Drain").id}")
+    expect tab.texts(css(".timeline p"))[0] == "Ada found it faulty"
+
+    go_to("03-02 14:00")
+    expect start_form(cleo_at(cottage)) == ["Light", "Grill", "Tap"]
   })
 }
