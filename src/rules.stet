@@ -207,6 +207,17 @@ pub fn faults_are_reported(before: State, after: State) -> Bool {
   })
 }
 
+// Whatever an answer is said to do, no host is sent back to a fault that was seen before its
+// repair.
+pub fn repairs_outlast_earlier_guests(before: State, after: State) -> Bool {
+  after.things.all_changes(before.things, (key, old_thing, new_thing) => {
+    some(:faulty(stay_id)) = new_thing?.condition else return true
+    if old_thing?.condition == new_thing?.condition { return true }
+    stay = before.stays.get((key.0, stay_id)) else return false
+    not before.was_repaired_since(key.0, key.1, stay.leaves_at)
+  })
+}
+
 pub fn hosts_record_repairs(before: State, after: State, user_id: Str, now: Moment) -> Bool {
   only_added = after.repairs.all_changes(before.repairs, (key, old_repair, new_repair) => {
     (house_id, thing_id, _) = key

@@ -437,6 +437,20 @@ test "an old report can't undo a repair" {
     == "only a guest's answer marks a thing as faulty"
 }
 
+test "a guest who had left before a repair can't undo it" {
+  conditions = [Condition.repaired(on_day(10)), :sound, :faulty("eve")]
+  marked = thing_with(condition: :faulty("maya"))
+  for day in [9, 10, 11] {
+    var before = with_drain(each(conditions))
+    force_repair_row(edit before, day: day)
+    force_repair_row(edit before, id: "2", day: 1)
+    force_repair_row(edit before, thing_id: "lamp", day: 11)
+    var after = copy before
+    force_answer(edit after, :faulty, marked)
+    expect repairs_outlast_earlier_guests(before, after) == (day == 9)
+  }
+}
+
 test "a thing that a guest was asked about is kept" {
   var before = sample_state()
   before.things.put(("dune", "lamp"), thing_with())

@@ -48,7 +48,7 @@ data ModelThing {
 }
 
 // A repair has no verdict.
-data ModelEvent { at: Int, who: Text, verdict: Verdict? }
+data ModelEvent { at: Int, who: Text, verdict: Verdict?, is_out_of_date: Bool = false }
 
 data ModelQuestion { thing_id: Text, name: Text, verdict: Verdict? = none }
 
@@ -89,6 +89,29 @@ test "so does one with late answers, failed repairs and a changing list" with sc
     // A longer interval puts off what was overdue, and a form closes.
     :host_edits(0, 5), :guest_starts(true), :day_passes, :day_passes, :day_passes,
     :guest_answers(0, faulty), :guest_checks_out(fine),
+  ])
+}
+
+test "so does one where guests who have left report what has been repaired since" with scenarios {
+  (fine, faulty) = ([Verdict.fine; 3], [Verdict.faulty; 3])
+  play_season([
+    :guest_starts(true),
+    :guest_starts(true),
+    :guest_starts(true),
+    :guest_checks_out(faulty),
+    // Two things are repaired and one isn't.
+    :host_repairs,
+    :host_repairs,
+    :guest_answers(0, faulty),
+    // One of those has cleared, and the other is faulty again.
+    :guest_checks_out([:fine, :faulty, :fine]),
+    :server_restarts,
+    :guest_answers(0, faulty),
+    :host_repairs,
+    :host_repairs,
+    :day_passes,
+    :guest_answers(0, faulty),
+    :guest_checks_out(fine),
   ])
 }
 
@@ -264,8 +287,10 @@ fn Season.answer_all(edit self, nth_latest: Int, verdicts: [Verdict]) {
 }
 
 fn apply(edit thing: ModelThing, guest: ModelGuest, verdict: Verdict, now: Int) {
-  thing.history.insert(0, ModelEvent { at: now, who: guest.name, verdict })
-  if verdict is :faulty { (thing.has_fault, thing.repaired) = (true, none) }
+  is_out_of_date =
+    verdict is :faulty and thing.history.any(it => it.verdict is none and it.at >= guest.leaves)
+  thing.history.insert(0, ModelEvent { at: now, who: guest.name, verdict, is_out_of_date })
+  if verdict is :faulty and not is_out_of_date { (thing.has_fault, thing.repaired) = (true, none) }
   if verdict is not :fine { return }
   if thing.repaired is some(at) and at < guest.started and at < guest.leaves {
     (thing.has_fault, thing.repaired) = (false, none)
@@ -306,7 +331,8 @@ fn Season.standing(self, thing: ModelThing) -> Str {
 }
 
 fn latest_report(thing: ModelThing) -> (Int, Text, Text) {
-  report = thing.history.first_where(it => it.verdict == :faulty) else panic("it was reported")
+  report = thing.history.first_where(it => it.verdict == :faulty and not it.is_out_of_date)
+    else panic("it was reported")
   (report.at, report.who, thing.name)
 }
 
@@ -326,10 +352,11 @@ fn Season.compare_histories(self) {
   for thing in @things {
     shown = @cottage.host.send(Server.history.of_thing(@cottage.id, thing.id))
     expect shown.may_delete == not @was_asked(thing.id)
-    expect thing.history == shown.events.map(event => ModelEvent {
-      at: minute_of(event.at),
-      who: event.who,
-      verdict: if event.deed is :answered(verdict) { verdict } else { none },
-    })
+    expect thing.history.map(it => ModelEvent { ..it, is_out_of_date: false })
+      == shown.events.map(event => ModelEvent {
+        at: minute_of(event.at),
+        who: event.who,
+        verdict: if event.deed is :answered(verdict) { verdict } else { none },
+      })
   }
 }

@@ -140,6 +140,17 @@ pub fn State.was_asked_about(self, thing_id: Str) -> Bool {
   @stays.count_by(it => it.asked, thing_id) > 0
 }
 
+pub fn State.was_repaired_since(self, house_id: Str, thing_id: Str, moment: Moment) -> Bool {
+  // The rules and the exports both call this, so only this claim would notice a mistake in it.
+  claim result == any id: Text {
+    @repairs.row((house_id, thing_id, id)) is some(repair) and repair.at >= moment
+  }
+
+  rows = @repairs.all().under((house_id, thing_id)).to_list()
+  prove every row in rows { @repairs.row((house_id, thing_id, row.0.2)) == row.1 }
+  rows.any(((_, repair)) => repair.at >= moment)
+}
+
 pub const database = saved_state.Database<State>.new()
 
 // Hosts sign in with an email address that they've shown is theirs. Their session is in a cookie.
@@ -242,6 +253,12 @@ pub State is saved_state.Stored {
       rules.faults_are_reported(before, after),
     )
     proved require reported
+
+    lasting_repairs = tx.keeps_rule(
+      "a guest who had left before a repair can't undo it",
+      rules.repairs_outlast_earlier_guests(before, after),
+    )
+    proved require lasting_repairs
 
     real_repairs = tx.keeps_rule(
       "only a host records a repair, of a faulty thing, and it's kept",
