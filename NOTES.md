@@ -9,7 +9,6 @@ Each has an answer for now, which the app follows.
 4. **What about a thing that nobody uses,** such as a fireplace in July? "Didn't use it" leaves it overdue, so it keeps being asked. The host is told after three such answers in a row, and can pause it. Until they do, three such things take every guest's questions, and nothing else is checked. The alternative is to rest a thing after such answers, though it's still the most overdue.
 5. **Do guests need accounts?** No. Hosts sign in, and each guest gets a private link, since few would sign up on their way out of the door. Hosts hand out those links, so one who signs out could answer in a guest's place.
 6. **Should removing a co-host end the guests' links?** It doesn't, since guests already have those. So until a host replaces or ends a link that the co-host copied, they can read that guest's answers, and while its form is open they can answer, and so clear a fault. The alternative is to replace every link at removal, and have the host send them again.
-7. **Should a late "faulty" undo a repair that was made after its guest left?** It does, since they may mean a different fault. The thing then goes last in line, and not first, until a host records another repair. The alternative is to mail the report, and leave the repair for the next guest to check.
 9. **May anyone become a host?** Yes, with no limit on their houses or guests but the server's memory. The alternative is invitations or a quota.
 10. **May a guest tell when a thing was listed?** They can, from the id that's sent with each of their questions, though the page doesn't show it. The alternative is to send just the question's number.
 
@@ -28,7 +27,8 @@ Each has an answer for now, which the app follows.
 
 **Dates and faults**
 - Only an answer of "fine" refreshes a thing's date. "Didn't use it" changes nothing about the thing.
-- An answer of "faulty" always leaves the thing marked as faulty, even if it had just been repaired.
+- An answer of "faulty" is *out of date* if, when it's given, the thing has a repair that was recorded at or after that guest's checkout. It then leaves the thing as it was, whether that's repaired, cleared since or faulty by another's report. Every other answer of "faulty" marks the thing as faulty, even if it had just been repaired.
+- A guest who had left before a repair can neither clear it nor undo it.
 - Only a guest's new answer marks a thing as faulty.
 - Only a host records a repair, and only of a faulty thing, which then counts as repaired. If it was paused, that resumes it, so that the next guest checks it.
 - A fault clears only after a host records a repair and a later guest reports it fine. Editing, pausing or deleting the thing can't clear it.
@@ -48,3 +48,4 @@ Each has an answer for now, which the app follows.
 - An invitation to co-host works once, for a week, and a house has one at a time. A host can replace any link, and its questions stay the same.
 - A link still shows its guest's name, questions and answers after the form has closed, until a host ends it.
 - Each answer of "faulty" is mailed to every host of the house, with the guest's note but not their name.
+- An out-of-date answer looks like any other to its guest. Its mail, and its line in the thing's history, say that the guest had left before the repair, and the mail doesn't ask for another to be recorded. A late answer that was saved before this rule did mark its thing, so it has no such words.

@@ -147,7 +147,9 @@ export mutation answer(
     fail calls.invalid("That has already been answered with your link.")
   }
 
-  given = Answer { verdict, note, at: tx.now, link: visit.link }
+  is_out_of_date =
+    verdict is :faulty and db.was_repaired_since(visit.house_id, thing_id, visit.stay.leaves_at)
+  given = Answer { verdict, note, at: tx.now, link: visit.link, is_out_of_date }
   db.answers.insert((visit.house_id, thing_id, visit.stay_id), given)
   var thing =
     db.things.get((visit.house_id, thing_id)) else panic("a thing that was asked about is kept")
@@ -157,6 +159,7 @@ export mutation answer(
     started_at: form.started_at,
     leaves_at: visit.stay.leaves_at,
     answered_at: tx.now,
+    is_out_of_date,
   })
 
   db.things.put((visit.house_id, thing_id), thing)

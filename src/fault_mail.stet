@@ -66,11 +66,17 @@ fn compose(db: State, site_url: Href, notice: Notice) -> (Text, Text) {
     "They wrote:\n\n{answer.note}"
   }
 
+  advice = if answer.is_out_of_date {
+    "This guest had left before the repair, so their report has changed nothing. It may be about a different fault, though, so compare it with the history:"
+  } else {
+    "Once it's mended, record the repair, and the next guest will check it:"
+  }
+
   link: Href = "{site_url}/houses/{house_id}/things/{thing_id}"
   text = """
     A guest reported a fault with {thing.details.name}. {remark}
 
-    Once it's mended, record the repair, and the next guest will check it:
+    {advice}
     {link}
     """
 

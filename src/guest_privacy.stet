@@ -8,6 +8,7 @@ import ../share/thing_details { Note, Verdict }
 import ./access
 import ./checkout
 import ./state { House, State }
+import ./stay { Answer }
 
 // All that someone with this code may know, as NOTES.md lists it. If the code is nobody's, that's
 // all that they learn. `user_id` is empty unless they're signed in.
@@ -26,9 +27,14 @@ spec fn agree_on_stay(one: State, other: State, key: (Text, Text), user_id: Str)
     and one.guests.row(key) == other.guests.row(key)
     and one.stays.row(key) == other.stays.row(key)
     and every thing_id: Text {
-      one.answers.row((house_id, thing_id, stay_id))
-        == other.answers.row((house_id, thing_id, stay_id))
+      one.answers.row((house_id, thing_id, stay_id)).map(as_given)
+        == other.answers.row((house_id, thing_id, stay_id)).map(as_given)
     }
+}
+
+// Whether an answer was out of date would tell its guest of a repair.
+spec fn as_given(answer: Answer) -> (Verdict, Note, Moment) {
+  (answer.verdict, answer.note, answer.at)
 }
 
 spec fn greeting(house: House) -> (Text, Text, Text) {

@@ -6,7 +6,7 @@ import ./account
 import ./state { State }
 
 pub type Deed = answered(Verdict) | repaired
-pub data Event { at: Moment, who: Text, deed: Deed, note: Text }
+pub data Event { at: Moment, who: Text, deed: Deed, note: Text, is_out_of_date: Bool = false }
 
 // `events` has the newest first. Older answers are still on their guests' cards.
 pub data History { events: List<Event>, has_older: Bool, may_delete: Bool }
@@ -21,6 +21,7 @@ export query of_thing(user: User, db: State, house_id: Text, thing_id: Text) -> 
     who: host.guest(db, stay_id).name,
     deed: :answered(answer.verdict),
     note: answer.note,
+    is_out_of_date: answer.is_out_of_date,
   })
 
   repairs = host.latest_repairs(db, thing_id, max_events + 1).map(repair => Event {

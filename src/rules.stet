@@ -144,10 +144,14 @@ pub fn answers_are_heard(before: State, after: State) -> Bool {
   after.answers.all_changes(before.answers, (key, _, new_answer) => {
     (house_id, thing_id, stay_id) = key
     thing = after.things.get((house_id, thing_id)) else return false
-    match new_answer?.verdict {
-      some(:faulty) => thing.condition == :faulty(stay_id)
-      some(:unused) => before.things.get((house_id, thing_id)) == thing
-      some(:fine) | none => true
+    answer = new_answer else return true
+    stay = before.stays.get((house_id, stay_id)) else return false
+    is_out_of_date =
+      answer.verdict is :faulty and before.was_repaired_since(house_id, thing_id, stay.leaves_at)
+    answer.is_out_of_date == is_out_of_date and match answer.verdict {
+      :faulty if not is_out_of_date => thing.condition == :faulty(stay_id)
+      :faulty | :unused => before.things.get((house_id, thing_id)) == thing
+      :fine => true
     }
   })
 }

@@ -272,8 +272,8 @@ test "a form is only started or answered by its guest's current link" {
   }
 }
 
-test "faulty marks a thing as faulty, and didn't use it changes nothing" {
-  rule = "faulty marks a thing as faulty, and didn't use it changes nothing"
+test "faulty marks a thing unless it's out of date, and didn't use it changes nothing" {
+  rule = "faulty marks a thing unless it's out of date, and didn't use it changes nothing"
   marked = thing_with(condition: :faulty("maya"))
   expect broken_by("", db => force_answer(edit db, :faulty, marked)) == ""
   expect broken_by("", db => force_answer(edit db, :faulty, thing_with())) == rule
@@ -281,6 +281,20 @@ test "faulty marks a thing as faulty, and didn't use it changes nothing" {
     "",
     db => force_answer(edit db, :unused, each(marked, thing_with(confirmed: 10))),
   ) == rule
+}
+
+test "an answer is saved as out of date just when it is, and then leaves the thing as it was" {
+  rule = "faulty marks a thing unless it's out of date, and didn't use it changes nothing"
+  (repair_day, says_so, marks) = (each(9, 10), each(false, true), each(false, true))
+  var before = with_drain(:repaired(on_day(repair_day)))
+  force_repair_row(edit before, day: repair_day)
+  outcome =
+    thing_with(condition: if marks { :faulty("maya") } else { :repaired(on_day(repair_day)) })
+  is_right = says_so == (repair_day == 10) and marks != says_so
+  expect broken_by("", before, db => {
+    force_answer(edit db, :faulty, outcome)
+    _ = db.answers.update(("dune", "drain", "maya"), answer => { answer.is_out_of_date = says_so })
+  }) == if is_right { "" } else { rule }
 }
 
 test "only an answer of fine refreshes a thing's date" {

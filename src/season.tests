@@ -352,11 +352,11 @@ fn Season.compare_histories(self) {
   for thing in @things {
     shown = @cottage.host.send(Server.history.of_thing(@cottage.id, thing.id))
     expect shown.may_delete == not @was_asked(thing.id)
-    expect thing.history.map(it => ModelEvent { ..it, is_out_of_date: false })
-      == shown.events.map(event => ModelEvent {
-        at: minute_of(event.at),
-        who: event.who,
-        verdict: if event.deed is :answered(verdict) { verdict } else { none },
-      })
+    expect thing.history == shown.events.map(event => ModelEvent {
+      at: minute_of(event.at),
+      who: event.who,
+      verdict: if event.deed is :answered(verdict) { verdict } else { none },
+      is_out_of_date: event.is_out_of_date,
+    })
   }
 }

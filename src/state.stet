@@ -237,7 +237,7 @@ pub State is saved_state.Stored {
     proved require own_links
 
     heard = tx.keeps_rule(
-      "faulty marks a thing as faulty, and didn't use it changes nothing",
+      "faulty marks a thing unless it's out of date, and didn't use it changes nothing",
       rules.answers_are_heard(before, after),
     )
     proved require heard

@@ -26,7 +26,15 @@ pub fn Form.asks_about(self, thing_id: Str) -> Bool {
   @questions.any(question => question.thing_id == thing_id)
 }
 
-pub data Answer { verdict: Verdict, note: Note, at: Moment, link: LinkHash? = none }
+pub data Answer {
+  verdict: Verdict,
+  note: Note,
+  at: Moment,
+  link: LinkHash? = none,
+  // It says faulty, but its guest had left before a repair, so it didn't mark the thing. This is
+  // for hosts alone, since it tells of that repair.
+  is_out_of_date: Bool = false,
+}
 
 // This is saved apart from the stay, as a private row. Whoever has the code in the guest's link can
 // answer as them.

@@ -3,7 +3,7 @@ import ../share/thing_details { Note, ThingDetails, Verdict }
 
 pub type Condition =
   | sound
-  | faulty(stay_id: Text)  // This is the stay whose guest last reported it.
+  | faulty(stay_id: Text)  // This is the stay whose guest last marked it so.
   | repaired(at: Moment)   // The fault is still open, until a later guest finds it fine.
 
 pub data Thing {
@@ -34,6 +34,7 @@ pub data Report {
   started_at: Moment,
   leaves_at: Moment,
   answered_at: Moment,
+  is_out_of_date: Bool,
 }
 
 pub fn Thing.hear(edit self, report: Report) {
@@ -42,7 +43,7 @@ pub fn Thing.hear(edit self, report: Report) {
     and report.leaves_at > repaired_at
   spec confirms = report.verdict is :fine and (old @condition is :sound or is_later_guest)
 
-  claim if report.verdict is :faulty {
+  claim if report.verdict is :faulty and not report.is_out_of_date {
     self == Thing { ..old self, condition: :faulty(report.stay_id) }
   } else if confirms {
     self == Thing { ..old self, condition: :sound, confirmed_at: @confirmed_at }
@@ -58,7 +59,7 @@ pub fn Thing.hear(edit self, report: Report) {
   }
 
   match report.verdict {
-    :faulty => @condition = :faulty(report.stay_id)
+    :faulty => if not report.is_out_of_date { @condition = :faulty(report.stay_id) }
     :fine => if @can_be_confirmed_by(report) { @confirm(report) }
     :unused => {}
   }

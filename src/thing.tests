@@ -22,6 +22,7 @@ fn after_hearing(
   started: Int,
   leaves: Int,
   answered: Int,
+  is_out_of_date: Bool = false,
 ) -> Thing {
   thing.hear(Report {
     stay_id: "stay",
@@ -29,6 +30,7 @@ fn after_hearing(
     started_at: on_day(started),
     leaves_at: on_day(leaves),
     answered_at: on_day(answered),
+    is_out_of_date,
   })
 
   thing
@@ -66,4 +68,8 @@ test "faulty undoes a repair, and leaves the date alone" {
   thing = thing_with(confirmed: 1, condition: :repaired(on_day(7)))
   expect after_hearing(thing, :faulty, started: 8, leaves: 9, answered: 8)
     == thing_with(confirmed: 1, condition: :faulty("stay"))
+}
+
+test "a report that's out of date changes nothing" (thing: Thing) {
+  expect after_hearing(thing, :faulty, started: 5, leaves: 6, answered: 8, is_out_of_date: true) == thing
 }

@@ -9,7 +9,7 @@ import ./account { joined }
 import ./checkout { Cottage, cottage_with, reply, start_form }
 import ./cohosts { add_cohost }
 import ./houses { set_time_zone }
-import ./main { in_2027, play }
+import ./main { go_to, in_2027, play }
 import ./repairs { repair }
 import ./stays { add_stay, leaving }
 import ./things
@@ -58,6 +58,31 @@ test "two hosts' repairs and an earlier guest's fine, all at once, leave one rep
       expect [by_ann, by_rui].sorted() == [200, 400]
       expect deeds(cottage, "Lamp").count(it => it is :repaired) == 1
       expect cottage.thing("Lamp").standing is :repaired
+    })
+  })
+}
+
+test "an earlier guest's report, sent as a repair is recorded, is read first or is out of date"
+    with scenarios {
+  play(() => {
+    cottage = cottage_with(["Lamp"])
+    (maya, noor) = (cottage.next_guest("Maya"), cottage.next_guest("Noor"))
+    for code in [copy maya, copy noor] { _ = start_form(code) }
+    reply(maya, "Lamp", :faulty)
+    go_to("03-01 12:00")
+    lamp_id = copy cottage.thing("Lamp").id
+    fault = copy cottage.host.send(Server.repairs.needed(cottage.id))[0]
+    recording = Server.repairs.record(cottage.id, Seen.of(fault), "")
+    simulate(only: [], () => {
+      (status, _) = tasks.all(
+        () => cottage.host.post_call(recording).status(),
+        () => anonymous().send(Server.checkout.answer(noor, lamp_id, :faulty, "")),
+      )
+
+      events = cottage.host.send(Server.history.of_thing(cottage.id, lamp_id)).events
+      late = events.count(event => event.is_out_of_date)
+      expect (status, cottage.thing("Lamp").standing, late) is (200, :repaired, 1)
+        | (400, :faulty, 0)
     })
   })
 }

@@ -35,7 +35,10 @@ view EventRow(happened: Event, time_zone: Str) {
       :repaired => <span class="mark repaired"><Icon name={icons.wrench}/></span>
     }
     <div>
-      <p><strong>{happened.who}</strong>" {words_for(happened.deed)}"</p>
+      <p>
+        <strong>{happened.who}</strong>" {words_for(happened.deed)}"
+        if happened.is_out_of_date { ", but had left before the repair" }
+      </p>
       if not happened.note.is_blank() { <q>{happened.note}</q> }
       <small class="muted">{locale.date_time(happened.at, zone: time_zone)}</small>
     </div>
