@@ -1,16 +1,7 @@
 # Notes
 
 ## Open questions about the spec
-Each has an answer for now, which the app follows.
-
-1. **Is a guest asked about a thing that's known to be broken?** Its date can't move until it's repaired, so it would soon be the most overdue and use up a question of every guest's. So it goes last in line, and is only asked about if there aren't three other things to ask.
-2. **Who is "a later guest"?** One who both checks out and starts their form after the repair was recorded. A guest who had already left, or who already had their questions, may never have seen the repaired thing. One who has left isn't given it first either. The app doesn't know when a guest arrives, though, so a one-night guest's form can open, and clear a fault, a few hours before they've come. The alternative is to open forms nearer to checkout, or to have hosts enter arrivals.
-3. **What's "most overdue"?** The earliest due date, whatever the thing's interval. A thing that nobody has confirmed is due from when it was listed. If fewer than three are overdue, those due soonest make up the three.
-4. **What about a thing that nobody uses,** such as a fireplace in July? "Didn't use it" leaves it overdue, so it keeps being asked. The host is told after three such answers in a row, and can pause it. Until they do, three such things take every guest's questions, and nothing else is checked. The alternative is to rest a thing after such answers, though it's still the most overdue.
-5. **Do guests need accounts?** No. Hosts sign in, and each guest gets a private link, since few would sign up on their way out of the door. Hosts hand out those links, so one who signs out could answer in a guest's place.
-6. **Should removing a co-host end the guests' links?** It doesn't, since guests already have those. So until a host replaces or ends a link that the co-host copied, they can read that guest's answers, and while its form is open they can answer, and so clear a fault. The alternative is to replace every link at removal, and have the host send them again.
-9. **May anyone become a host?** Yes, with no limit on their houses or guests but the server's memory. The alternative is invitations or a quota.
-10. **May a guest tell when a thing was listed?** They can, from the id that's sent with each of their questions, though the page doesn't show it. The alternative is to send just the question's number.
+None. The owner's answers to the earlier ones are among the rules below.
 
 ## Rules that must always hold
 **Who may see and do what**
@@ -21,12 +12,13 @@ Each has an answer for now, which the app follows.
 
 **Questions**
 - A guest gets three questions, or one for each thing if fewer than three are in use.
-- Repaired things come first, and then the most overdue.
+- Repaired things come first, then the most overdue, then those that are resting when the guest starts, and known faults last.
+- A repaired thing never rests, so no rest keeps it from the next guest.
 - Once a guest has started, neither their questions nor the moment of their checkout changes, even if the host rewords or pauses a thing, or corrects the time zone.
 - A guest answers only their own questions, each of them once, and only while their form is open. Starting and answering take their current link.
 
 **Dates and faults**
-- Only an answer of "fine" refreshes a thing's date. "Didn't use it" changes nothing about the thing.
+- Only an answer of "fine" refreshes a thing's date. "Didn't use it" never refreshes a date or clears a fault. All that it can do is rest the thing.
 - An answer of "faulty" is *out of date* if, when it's given, the thing has a repair that was recorded at or after that guest's checkout. It then leaves the thing as it was, whether that's repaired, cleared since or faulty by another's report. Every other answer of "faulty" marks the thing as faulty, even if it had just been repaired.
 - A guest who had left before a repair can neither clear it nor undo it.
 - Only a guest's new answer marks a thing as faulty.
@@ -49,3 +41,18 @@ Each has an answer for now, which the app follows.
 - A link still shows its guest's name, questions and answers after the form has closed, until a host ends it.
 - Each answer of "faulty" is mailed to every host of the house, with the guest's note but not their name.
 - An out-of-date answer looks like any other to its guest. Its mail, and its line in the thing's history, say that the guest had left before the repair, and the mail doesn't ask for another to be recorded. A late answer that was saved before this rule did mark its thing, so it has no such words.
+
+**Resting**
+- A thing with no open fault *rests* when its three most recently given answers are all "didn't use it", including those that were saved before this rule. The rest ends 720 hours after the latest of them, so one more such answer begins another.
+- Any other answer ends the rest and the run, even one that's out of date. Editing, pausing and resuming affect neither.
+- Of two resting things, the one whose rest ends sooner is asked first, and then the one that was listed first. They still fill spare questions.
+- Resting changes no date, status or figure. The list and the thing's screen say on what day the rest ends, by the house's calendar, unless the thing is paused. The preview has the order for a guest who starts now.
+
+**Settled by the owner,** with the numbers that they had as questions
+- (1) A thing that's known to be broken goes last in line, and is only asked about if there aren't three other things to ask.
+- (2) A *later guest* both checks out and starts their form after the repair was recorded. One who has left isn't given it first. The app doesn't know when a guest arrives, so a one-night guest's form can open, and clear a fault, a few hours before they've come.
+- (3) The *most overdue* thing has the earliest due date, whatever its interval. One that nobody has confirmed is due from when it was listed. If fewer than three are overdue, those due soonest make up the three.
+- (5) Guests have no accounts, only private links. Hosts hand those out, so one who signs out could answer in a guest's place.
+- (6) Removing a co-host doesn't end the guests' links. Until a host replaces or ends one that the co-host copied, they can read that guest's answers, and answer while the form is open.
+- (9) Anyone may become a host, with no limit on their houses or guests but the server's memory.
+- (10) A guest can tell when a thing was listed, from the id that's sent with each of their questions.
