@@ -71,5 +71,6 @@ test "faulty undoes a repair, and leaves the date alone" {
 }
 
 test "a report that's out of date changes nothing" (thing: Thing) {
-  expect after_hearing(thing, :faulty, started: 5, leaves: 6, answered: 8, is_out_of_date: true) == thing
+  expect after_hearing(thing, :faulty, started: 5, leaves: 6, answered: 8, is_out_of_date: true)
+    == thing
 }
