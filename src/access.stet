@@ -8,7 +8,7 @@ import server/private_rows
 import server/store
 import ../share/house_details { HouseDetails }
 import ../share/stay_details { GuestName }
-import ./queue { Entry }
+import ./queue { Candidate, Entry }
 import ./state { House, Invitation, State }
 import ./stay { Answer, Guest, LinkHash, Stay }
 import ./thing { Repair, Thing }
@@ -43,6 +43,10 @@ pub fn hosted_houses(db: State, user: User) -> List<Host> {
 
 pub fn Host.things(self, db: State) -> List<Entry> { db.things_at(@house_id) }
 
+pub fn Host.candidates(self, db: State, now: Moment) -> List<Candidate> {
+  db.candidates_at(@house_id, now)
+}
+
 pub fn Host.thing(self, db: State, id: Str) -> Thing {
   db.things.get((@house_id, id)) else fail calls.not_found("That's no longer on the list.")
 }
@@ -66,8 +70,7 @@ pub fn Host.answer(self, db: State, thing_id: Str, stay_id: Str) -> Answer? {
 
 // Each comes with its stay's id, the newest first.
 pub fn Host.latest_answers(self, db: State, thing_id: Str, limit: Int) -> List<(Text, Answer)> {
-  by_time = db.answers.all_by(it => it.time).under((@house_id, thing_id))
-  by_time.reversed().limit(limit).map(row => (row.key().2, row.value()))
+  db.latest_answers(@house_id, thing_id, limit).map(((key, answer)) => (key.2, answer))
 }
 
 pub fn Host.latest_repairs(self, db: State, thing_id: Str, limit: Int) -> List<Repair> {

@@ -103,7 +103,7 @@ export mutation start(edit db: State, edit tx: Tx, code: Text) by anyone {
   visit.check_may_answer(db, tx.user_id, tx.now)
   if visit.stay.form is not none { return }
 
-  questions = db.questions_for(visit.house_id, visit.stay.leaves_at)
+  questions = db.questions_for(visit.house_id, visit.stay.leaves_at, tx.now)
   if questions.is_empty() {
     fail calls.invalid("Your host has nothing to ask just now. Thanks for looking in!")
   }

@@ -3,6 +3,7 @@ import server/backend { Now, User }
 import ../share/thing_details { Days }
 import ./access { Host }
 import ./queue { Entry, questions_per_guest }
+import ./rest
 import ./state { State }
 import ./things { ListedThing }
 import ./stay
@@ -13,15 +14,12 @@ pub data Tally { confirmed: Int, due: Int, repaired: Int, faulty: Int }
 pub data UpNext { thing: ListedThing, is_often_unused: Bool }
 pub data Summary { tally: Tally, up_next: List<UpNext>, checkouts_a_month: Int }
 
-// After this many answers of "didn't use it" in a row, a thing is probably wasting a question.
-const unused_streak = 3
-
 export query summary(user: User, db: State, now: Now, house_id: Text) -> Summary {
   host = access.host(db, user, house_id)
   entries = host.things(db)
   Summary {
     tally: tally(entries, now),
-    up_next: queue.next_up(entries, now + stay.opens_before).map(entry => UpNext {
+    up_next: queue.next_up(host.candidates(db, now), now + stay.opens_before).map(entry => UpNext {
       thing: things.listed(entry.id, entry.thing, now),
       is_often_unused: is_often_unused(db, host, entry.id),
     }),
@@ -42,8 +40,8 @@ pub fn tally(entries: [Entry], now: Moment) -> Tally {
 }
 
 fn is_often_unused(db: State, host: Host, thing_id: Str) -> Bool {
-  latest = host.latest_answers(db, thing_id, unused_streak)
-  latest.count(((_, answer)) => answer.verdict is :unused) == unused_streak
+  latest = host.latest_answers(db, thing_id, rest.unused_streak)
+  rest.is_often_unused(latest.map(((_, answer)) => answer))
 }
 
 // Roughly how many guests it takes in 30 days to keep things with these intervals from falling due.

@@ -5,8 +5,11 @@ pub const questions_per_guest = 3
 
 pub data Entry { id: Text, thing: Thing }
 
+// `rests_until` is none unless the thing is resting as the guest starts.
+pub data Candidate { id: Text, thing: Thing, rests_until: Moment? }
+
 // Returns the things for a guest who checks out at `leaves_at`, the most pressing first.
-pub fn next_up(things: [Entry], leaves_at: Moment) -> List<Entry> {
+pub fn next_up(things: [Candidate], leaves_at: Moment) -> List<Candidate> {
   claim result.size == min(3, things.count(entry => not entry.thing.is_paused))
   claim every asked in result { things.has(asked) and not asked.thing.is_paused }
 
@@ -27,39 +30,44 @@ pub fn next_up(things: [Entry], leaves_at: Moment) -> List<Entry> {
   }
 
   var line = things.filter(entry => not entry.thing.is_paused)
-  line.sort_by(entry => (place_in_line(entry.thing, leaves_at), entry.id[..]))
+  line.sort_by(entry => (place_in_line(entry, leaves_at), entry.id[..]))
   line.truncate(questions_per_guest)
   line
 }
 
-fn place_in_line(thing: Thing, leaves_at: Moment) -> (Int, Moment) {
+fn place_in_line(candidate: Candidate, leaves_at: Moment) -> (Int, Moment) {
+  thing = candidate.thing
   match thing.condition {
     :repaired(at) if at < leaves_at => (0, at)
-    :sound => (1, thing.due_at())
+    :sound => if candidate.rests_until is some(end) { (2, end) } else { (1, thing.due_at()) }
 
     // Nothing that this guest says could clear these, so they only fill a spare question.
-    :faulty(_) | :repaired(_) => (2, thing.due_at())
+    :faulty(_) | :repaired(_) => (3, thing.due_at())
   }
 }
 
 // The order as NOTES.md gives it, which `place_in_line` is proved against. A tie goes to the thing
 // that was listed first, whose id sorts first.
-pub spec fn is_ahead(first: Entry, second: Entry, leaves_at: Moment) -> Bool {
-  is_more_pressing(first.thing, second.thing, leaves_at)
-    or (not is_more_pressing(second.thing, first.thing, leaves_at) and first.id < second.id)
+pub spec fn is_ahead(first: Candidate, second: Candidate, leaves_at: Moment) -> Bool {
+  is_more_pressing(first, second, leaves_at)
+    or (not is_more_pressing(second, first, leaves_at) and first.id < second.id)
 }
 
-spec fn is_more_pressing(first: Thing, second: Thing, leaves_at: Moment) -> Bool {
-  if is_ready_to_check(second, leaves_at) {
-    first.condition is :repaired(first_at)
-      and second.condition is :repaired(second_at)
+spec fn is_more_pressing(first: Candidate, second: Candidate, leaves_at: Moment) -> Bool {
+  if is_ready_to_check(second.thing, leaves_at) {
+    first.thing.condition is :repaired(first_at)
+      and second.thing.condition is :repaired(second_at)
       and first_at < second_at
-  } else if is_ready_to_check(first, leaves_at) {
+  } else if is_ready_to_check(first.thing, leaves_at) {
     true
-  } else if (first.condition is :sound) == (second.condition is :sound) {
-    first.due_at() < second.due_at()
+  } else if (first.thing.condition is :sound) != (second.thing.condition is :sound) {
+    first.thing.condition is :sound
+  } else if first.thing.condition is :sound and first.rests_until is some(first_end) {
+    second.rests_until is some(second_end) and first_end < second_end
+  } else if second.thing.condition is :sound and second.rests_until is not none {
+    true
   } else {
-    first.condition is :sound
+    first.thing.due_at() < second.thing.due_at()
   }
 }
 

@@ -1,8 +1,14 @@
 import ./thing { Condition, on_day, thing_with }
 
 // Each thing's id is its position, so the result reads as positions in `things`.
-fn asked(things: [Thing], leaves: Int = 100) -> List<Text> {
-  entries = List.filled_by(things.size, i => Entry { id: "{i}", thing: things[i] })
+// `rests` has the day on which each one's rest ends.
+fn asked(things: [Thing], leaves: Int = 100, rests: [Int?] = []) -> List<Text> {
+  entries = List.filled_by(things.size, i => Candidate {
+    id: "{i}",
+    thing: things[i],
+    rests_until: if rests.is_empty() { none } else { rests[i].map(on_day) },
+  })
+
   next_up(entries, on_day(leaves)).map(entry => entry.id)
 }
 
@@ -49,4 +55,15 @@ test "a paused thing isn't asked, even if that leaves nothing" {
   paused = Thing { ..thing_with(), is_paused: true }
   expect asked([paused, thing_with()]) == ["1"]
   expect asked([paused]).is_empty() and asked([]).is_empty()
+}
+
+test "a resting thing comes after one that isn't due, and before a known fault" {
+  broken = thing_with(condition: each(Condition.faulty("stay"), Condition.repaired(on_day(101))))
+  things = [broken, thing_with(), thing_with(every_days: 365, confirmed: 99)]
+  expect asked(things, rests: [none, 110, none]) == ["2", "1", "0"]
+}
+
+test "resting things go by when their rests end, and not by when they're due" {
+  things = [thing_with(), thing_with(confirmed: 50), thing_with(confirmed: 40)]
+  expect asked(things, rests: [111, 110, 110]) == ["1", "2", "0"]
 }

@@ -33,7 +33,7 @@ fn started_stay(
   leaves_at: Moment = on_day(10),
   code: Str? = "noor",
 ) -> Stay {
-  questions = db.questions_for("dune", leaves_at)
+  questions = db.questions_for("dune", leaves_at, started_at)
   Stay { leaves_at, form: Form { started_at, questions, link: code.map(it => sha256.sha256(it)) } }
 }
 
@@ -217,6 +217,22 @@ test "a form can't have things out of turn, in other words or from another house
 
   expect broken_by("", before, db => force_start(edit db, ["lamp", "drain", "fridge"], "Tap"))
     == rule
+}
+
+test "a form can't have a resting thing out of turn, or pass over one whose rest has ended" {
+  rule = "a guest starts while their form is open, and gets what's next in line"
+  var before = sample_state()
+  before.things.put(("dune", "lamp"), thing_with())
+  has_ended = each(false, true)
+  at = on_day(10) - 720h + if has_ended { 0ms } else { 1ms }
+  for stay_id in ["a", "b", "c"] {
+    before.answers.put(("dune", "drain", stay_id), Answer { verdict: :unused, note: "", at })
+  }
+
+  expect broken_by("", before, db => force_start(edit db, ["drain", "lamp"]))
+    == if has_ended { "" } else { rule }
+  expect broken_by("", before, db => force_start(edit db, ["lamp", "drain"]))
+    == if has_ended { rule } else { "" }
 }
 
 fn force_start(edit db: State, thing_ids: [Text], name: Str = "Shower drain") {

@@ -4,6 +4,7 @@ import calls { Edit, Seen }
 import time
 import server/scenarios { anonymous, checkpoint, kill, move_clock, start }
 import ../share/thing_details { ThingDetails, Verdict }
+import ./account { signed_in }
 import ./checkout { Cottage, cottage_with, reply, start_form }
 import ./main { play }
 import ./repairs { repair }
@@ -27,6 +28,8 @@ type Step =
   | host_deletes(Few)
   | host_replaces_link(Few)
   | day_passes
+  | four_weeks_pass
+  | guests_use_nothing
   | server_restarts
 
 type Steps = List<Step> where it.size <= 24
@@ -115,6 +118,20 @@ test "so does one where guests who have left report what has been repaired since
   ])
 }
 
+test "so does one where things rest, and wake" with scenarios {
+  set_time_limit(2m)
+  (fine, unused, mixed) = ([Verdict.fine; 3], [Verdict.unused; 3], [Verdict.unused, :faulty, :fine])
+  play_season([
+    // The guest who was added first gives the last answers of a run, and another then ends it.
+    :guest_starts(false), :guest_starts(false), :guest_checks_out(fine), :guests_use_nothing,
+    :guest_answers(0, unused), :host_toggles_pause(3), :host_edits(4, 2), :server_restarts,
+    :host_toggles_pause(3), :guests_use_nothing, :guest_answers(0, mixed), :host_repairs,
+    // A repair doesn't rest, and a rest that has ended begins again with one answer.
+    :guests_use_nothing, :four_weeks_pass, :day_passes, :guest_starts(true), :day_passes,
+    :guest_checks_out(unused), :guest_checks_out(fine), :guest_checks_out(mixed),
+  ])
+}
+
 fn play_season(steps: [Step]) {
   play(() => {
     var season = Season { cottage: cottage_with([]) }
@@ -143,7 +160,9 @@ fn Season.take_step(edit self, step: Step) {
     :host_edits(nth, every_days) => if @pick_thing(nth) is some(i) { @reword(i, every_days) }
     :host_deletes(nth) => if @pick_thing(nth) is some(i) { @delete(i) }
     :host_replaces_link(nth) => if not @guests.is_empty() { @replace_link(nth % @guests.size) }
-    :day_passes => @advance(day)
+    :day_passes => @pass_days(1)
+    :four_weeks_pass => @pass_days(28)
+    :guests_use_nothing => for _ in 0..3 { @take_step(:guest_checks_out([:unused; 3])) }
     :server_restarts => {
       kill()
       start([])
@@ -162,6 +181,11 @@ fn minute_of(moment: Moment) -> Int { (moment - march_first()).ms() / 60_000 }
 fn Season.advance(edit self, minutes: Int = 1) {
   @now += minutes
   move_clock(march_first() + 1m * @now + 1s - Moment.from_ms(checkpoint().at))
+}
+
+fn Season.pass_days(edit self, days: Int) {
+  @advance(days * day)
+  @cottage.host = signed_in("ann")  // A session lasts 30 days.
 }
 
 // ## The host
@@ -237,11 +261,13 @@ fn Season.start_guest(edit self, has_left: Bool) {
 
   in_use = @things.filter(thing => not thing.is_paused)
   to_recheck = in_use.filter(thing => thing.repaired is some(at) and at < leaves)
-  sound = in_use.filter(thing => not thing.has_fault)
-  rest = in_use.filter(thing => not to_recheck.has(thing) and not sound.has(thing))
+  resting = in_use.filter(thing => @rest_end(thing) is not none)
+  sound = in_use.filter(thing => not thing.has_fault and not resting.has(thing))
+  broken = in_use.filter(thing => thing.has_fault and not to_recheck.has(thing))
   var line = to_recheck.sorted_by(thing => thing.repaired else 0)
     + sound.sorted_by(due)
-    + rest.sorted_by(due)
+    + resting.sorted_by(thing => @rest_end(thing) else 0)
+    + broken.sorted_by(due)
   line.truncate(3)
   if line.is_empty() {
     expect start_form(stay.code) fails e and e.message.contains("nothing to ask")
@@ -262,6 +288,12 @@ fn Season.start_guest(edit self, has_left: Bool) {
 
 fn due(thing: ModelThing) -> Int {
   thing.confirmed.map(at => at + thing.every_days * day) else thing.listed
+}
+
+fn Season.rest_end(self, thing: ModelThing) -> Int? {
+  [latest, second, third, ..] = thing.history.filter(it => it.verdict is not none) else return none
+  if thing.has_fault or [latest, second, third].any(it => it.verdict != :unused) { return none }
+  if @now < latest.at + 30 * day { latest.at + 30 * day } else { none }
 }
 
 fn Season.answer_all(edit self, nth_latest: Int, verdicts: [Verdict]) {

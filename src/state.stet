@@ -8,7 +8,8 @@ import ../share/house_details { HouseDetails }
 import ./indexes {
   AnswerIndexes, CohostIndexes, GuestIndexes, HouseIndexes, InvitationIndexes, StayIndexes,
 }
-import ./queue { Entry }
+import ./queue { Candidate, Entry }
+import ./rest
 import ./rules
 import ./stay { Answer, Guest, Question, Stay }
 import ./thing { Repair, Thing }
@@ -75,7 +76,32 @@ pub fn State.things_at(self, house_id: Str) -> List<Entry> {
   @things.all().under(house_id).to_list().map(((key, thing)) => Entry { id: key.1, thing })
 }
 
-pub fn State.questions_for(self, house_id: Str, leaves_at: Moment) -> List<Question> {
+// Each comes with its key, the newest first.
+pub fn State.latest_answers(
+  self,
+  house_id: Str,
+  thing_id: Str,
+  limit: Int,
+) -> List<((Text, Text, Text), Answer)> {
+  by_time = @answers.all_by(it => it.time).under((house_id, thing_id))
+  by_time.reversed().limit(limit).to_list()
+}
+
+pub fn State.rests_until(self, house_id: Str, id: Str, thing: Thing, now: Moment) -> Moment? {
+  latest = @latest_answers(house_id, id, rest.unused_streak).map(((_, answer)) => answer)
+  rest.end_of_rest(thing, latest, now)
+}
+
+pub fn State.candidates_at(self, house_id: Str, now: Moment) -> List<Candidate> {
+  @things_at(house_id).map(entry => Candidate {
+    id: entry.id,
+    thing: entry.thing,
+    rests_until: @rests_until(house_id, entry.id, entry.thing, now),
+  })
+}
+
+// These are for a guest who starts now.
+pub fn State.questions_for(self, house_id: Str, leaves_at: Moment, now: Moment) -> List<Question> {
   // Each question is about a thing that's in use at this house, in the host's words.
   claim every question in result {
     @things.row((house_id, question.thing_id)) is some(thing)
@@ -88,7 +114,7 @@ pub fn State.questions_for(self, house_id: Str, leaves_at: Moment) -> List<Quest
   claim result.size <= 3
   claim every later in 0..result.size {
     every earlier in 0..later {
-      @is_ahead(house_id, result[earlier].thing_id, result[later].thing_id, leaves_at)
+      @is_ahead(house_id, result[earlier].thing_id, result[later].thing_id, leaves_at, now)
     }
   }
 
@@ -96,7 +122,7 @@ pub fn State.questions_for(self, house_id: Str, leaves_at: Moment) -> List<Quest
   claim every id: Text {
     if @things.row((house_id, id))?.is_paused == false and not result.any(it => it.thing_id == id) {
       result.size == 3
-        and every asked in result { @is_ahead(house_id, asked.thing_id, id, leaves_at) }
+        and every asked in result { @is_ahead(house_id, asked.thing_id, id, leaves_at, now) }
     }
   }
 
@@ -113,7 +139,7 @@ pub fn State.questions_for(self, house_id: Str, leaves_at: Moment) -> List<Quest
     }
   }
 
-  queue.next_up(@things_at(house_id), leaves_at).map(entry => Question {
+  queue.next_up(@candidates_at(house_id, now), leaves_at).map(entry => Question {
     thing_id: entry.id,
     name: entry.thing.details.name,
     room: entry.thing.details.room,
@@ -121,10 +147,25 @@ pub fn State.questions_for(self, house_id: Str, leaves_at: Moment) -> List<Quest
   })
 }
 
-spec fn State.is_ahead(self, house_id: Str, id: Str, other_id: Str, leaves_at: Moment) -> Bool {
+spec fn State.is_ahead(
+  self,
+  house_id: Str,
+  id: Str,
+  other_id: Str,
+  leaves_at: Moment,
+  now: Moment,
+) -> Bool {
   thing = @things.row((house_id, id)) else return false
   other = @things.row((house_id, other_id)) else return false
-  queue.is_ahead(Entry { id, thing }, Entry { id: other_id, thing: other }, leaves_at)
+  queue.is_ahead(
+    Candidate { id, thing, rests_until: @rests_until(house_id, id, thing, now) },
+    Candidate {
+      id: other_id,
+      thing: other,
+      rests_until: @rests_until(house_id, other_id, other, now),
+    },
+    leaves_at,
+  )
 }
 
 pub spec fn State.has_things_in_use(self, house_id: Str) -> Bool {

@@ -1,0 +1,96 @@
+import server/scenarios
+import ../share/thing_details { Verdict }
+import ./account { signed_in }
+import ./checkout { Cottage, cottage_with, reply, start_form }
+import ./main { go_to, play }
+import ./repairs { repair }
+import ./stays { add_stay, leaving }
+import ./thing { Condition, on_day, thing_with }
+import ./overview
+
+// The newest was given on day 10, and each of the others a day before the last.
+fn given(verdicts: [Verdict]) -> List<Answer> {
+  List.filled_by(verdicts.size, i => Answer { verdict: verdicts[i], note: "", at: on_day(10 - i) })
+}
+
+test "a rest takes three answers in a row and no open fault, and ends 720 hours after the latest" {
+  (unused, other) = (given([:unused, :unused, :unused]), each(Verdict.fine, Verdict.faulty))
+  expect end_of_rest(thing_with(), unused, on_day(40) - 1ms) == on_day(40)
+  expect end_of_rest(thing_with(), unused, on_day(40)) is none
+  for latest in [
+    [],
+    given([:unused, :unused]),
+    given([other, :unused, :unused]),
+    given([:unused, :unused, other]),
+  ] {
+    expect end_of_rest(thing_with(), latest, on_day(10)) is none
+  }
+
+  for condition in [Condition.faulty("stay"), Condition.repaired(on_day(1))] {
+    expect end_of_rest(thing_with(condition: condition), unused, on_day(10)) is none
+  }
+}
+
+// A guest starts on this day of 2027, and gives these answers in the order asked. This returns
+// their questions, having checked that the host's preview showed the same.
+fn visit(cottage: Cottage, day: Str, verdicts: [Verdict], at: Str = "10:00") -> List<Text> {
+  go_to("{day} {at}")
+  preview = cottage.host.send(Server.overview.summary(cottage.id)).up_next
+  code = add_stay(cottage.host, cottage.id, leaving("Guest", "2027-{day}")).code
+  asked = start_form(code)
+  expect preview.map(it => Text(it.thing.details.name)) == asked
+  for i, verdict in verdicts { reply(code, asked[i], verdict) }
+  asked
+}
+
+fn cottage_with_three_resting() -> Cottage {
+  cottage = cottage_with(["Fireplace", "Sauna", "Kayak", "Drain", "Light"])
+  for day in ["03-02", "03-03", "03-04"] {
+    expect visit(cottage, day, [:unused; 3]) == ["Fireplace", "Sauna", "Kayak"]
+  }
+
+  cottage
+}
+
+test "things that three guests didn't use make way, until their rests end" with scenarios {
+  play(() => {
+    var cottage = cottage_with_three_resting()
+    expect visit(cottage, "03-05", [:fine, :fine, :unused]) == ["Drain", "Light", "Fireplace"]
+    go_to("04-03 09:00")
+    cottage.host = signed_in("ann")  // A session lasts 30 days.
+
+    // It's the start that counts, though this guest checks out after two rests have ended.
+    expect visit(cottage, "04-03", [], at: "09:59") == ["Drain", "Light", "Sauna"]
+    expect visit(cottage, "04-03", [:unused], at: "12:00") == ["Sauna", "Kayak", "Drain"]
+    expect visit(cottage, "04-03", [], at: "12:01") == ["Kayak", "Drain", "Light"]
+  })
+}
+
+test "a repaired thing goes first however many guests didn't use it" with scenarios {
+  play(() => {
+    cottage = cottage_with_three_resting()
+    expect visit(cottage, "03-05", [:fine, :fine, :faulty]) == ["Drain", "Light", "Fireplace"]
+    go_to("03-06 09:00")
+    repair(cottage, "Fireplace")
+    for day in ["03-07", "03-08", "03-09", "03-10"] {
+      expect visit(cottage, day, [:unused])[0] == "Fireplace"
+    }
+  })
+}
+
+test "answers count in the order that they were given, and one that's out of date ends a rest"
+    with scenarios {
+  play(() => {
+    cottage = cottage_with(["Sauna", "Drain"])
+    ada = cottage.next_guest("Ada")
+    _ = start_form(ada)
+    _ = visit(cottage, "03-01", [:faulty])
+    go_to("03-01 12:00")
+    repair(cottage, "Sauna")
+    expect visit(cottage, "03-02", [:fine, :fine]) == ["Sauna", "Drain"]
+    for at in ["10:01", "10:02", "10:03"] { _ = visit(cottage, "03-02", [:unused], at: at) }
+    expect visit(cottage, "03-03", []) == ["Drain", "Sauna"]
+    reply(ada, "Sauna", :faulty)
+    expect visit(cottage, "03-03", [], at: "10:01") == ["Sauna", "Drain"]
+  })
+}
