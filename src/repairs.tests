@@ -213,7 +213,7 @@ test "nor does it bring back a fault that has cleared, and its guest isn't told 
     reply(ada, "Drain", :faulty, "It was slow")
     expect cottage.thing("Drain") == confirmed
     phone = open_tab("/checkout/{ada}")
-    expect phone.texts(css(".verdict, .question q")) == ["Faulty", "It was slow"]
+    expect phone.texts(css(".verdict, .question .note")) == ["Faulty", "“It was slow”"]
     expect not phone.screen().contains("repair")
   })
 }
