@@ -72,7 +72,7 @@ h1, h2, h3, p { margin: 0 }
 .thing-table :is(th, td) { text-align: start }
 .thing-table th button { flex-direction: row }
 .thing-table .row-link { font-weight: 600 }
-.room { display: block; color: var(--muted-foreground); font-weight: 400 }
+.room, .resting { display: block; color: var(--muted-foreground); font-weight: 400 }
 .thing-heading h2 { display: flex; flex-wrap: wrap; align-items: center; gap: 0.75rem; font-size: 1.4rem }
 .facts { display: grid; grid-template-columns: repeat(auto-fit, minmax(11rem, 1fr)); gap: 1rem }
 .facts dt { color: var(--muted-foreground) }

@@ -51,6 +51,10 @@ pub fn Host.thing(self, db: State, id: Str) -> Thing {
   db.things.get((@house_id, id)) else fail calls.not_found("That's no longer on the list.")
 }
 
+pub fn Host.candidate(self, db: State, id: Str, now: Moment) -> Candidate {
+  db.candidate(@house_id, id, @thing(db, id), now)
+}
+
 pub fn Host.stay(self, db: State, id: Str) -> Stay {
   db.stays.get((@house_id, id)) else fail calls.not_found("That guest has been removed.")
 }

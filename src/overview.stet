@@ -2,6 +2,7 @@
 import server/backend { Now, User }
 import ../share/thing_details { Days }
 import ./access { Host }
+import ./house_time
 import ./queue { Entry, questions_per_guest }
 import ./rest
 import ./state { State }
@@ -17,10 +18,11 @@ pub data Summary { tally: Tally, up_next: List<UpNext>, checkouts_a_month: Int }
 export query summary(user: User, db: State, now: Now, house_id: Text) -> Summary {
   host = access.host(db, user, house_id)
   entries = host.things(db)
+  house_zone = house_time.zone_of(host.house.details)
   Summary {
     tally: tally(entries, now),
     up_next: queue.next_up(host.candidates(db, now), now + stay.opens_before).map(entry => UpNext {
-      thing: things.listed(entry.id, entry.thing, now),
+      thing: things.listed(entry, house_zone, now),
       is_often_unused: is_often_unused(db, host, entry.id),
     }),
     checkouts_a_month: checkouts_a_month(in_use(entries).map(it => it.thing.details.every_days)),

@@ -1,12 +1,16 @@
+import calls { Edit }
+import test_tabs { css }
 import server/scenarios
-import ../share/thing_details { Verdict }
+import ../share/thing_details { ThingDetails, Verdict }
 import ./account { signed_in }
 import ./checkout { Cottage, cottage_with, reply, start_form }
+import ./houses { set_time_zone }
 import ./main { go_to, play }
 import ./repairs { repair }
 import ./stays { add_stay, leaving }
 import ./thing { Condition, on_day, thing_with }
 import ./overview
+import ./things
 
 // The newest was given on day 10, and each of the others a day before the last.
 fn given(verdicts: [Verdict]) -> List<Answer> {
@@ -43,6 +47,10 @@ fn visit(cottage: Cottage, day: Str, verdicts: [Verdict], at: Str = "10:00") -> 
   asked
 }
 
+fn rests_until(cottage: Cottage, name: Str) -> Text? {
+  cottage.thing(name).rests_until.map(day => "{day}")
+}
+
 fn cottage_with_three_resting() -> Cottage {
   cottage = cottage_with(["Fireplace", "Sauna", "Kayak", "Drain", "Light"])
   for day in ["03-02", "03-03", "03-04"] {
@@ -56,12 +64,14 @@ test "things that three guests didn't use make way, until their rests end" with 
   play(() => {
     var cottage = cottage_with_three_resting()
     expect visit(cottage, "03-05", [:fine, :fine, :unused]) == ["Drain", "Light", "Fireplace"]
+    expect rests_until(cottage, "Fireplace") == "2027-04-04"
     go_to("04-03 09:00")
     cottage.host = signed_in("ann")  // A session lasts 30 days.
 
     // It's the start that counts, though this guest checks out after two rests have ended.
     expect visit(cottage, "04-03", [], at: "09:59") == ["Drain", "Light", "Sauna"]
     expect visit(cottage, "04-03", [:unused], at: "12:00") == ["Sauna", "Kayak", "Drain"]
+    expect rests_until(cottage, "Sauna") == "2027-05-03" and rests_until(cottage, "Kayak") is none
     expect visit(cottage, "04-03", [], at: "12:01") == ["Kayak", "Drain", "Light"]
   })
 }
@@ -74,6 +84,7 @@ test "a repaired thing goes first however many guests didn't use it" with scenar
     repair(cottage, "Fireplace")
     for day in ["03-07", "03-08", "03-09", "03-10"] {
       expect visit(cottage, day, [:unused])[0] == "Fireplace"
+      expect rests_until(cottage, "Fireplace") is none
     }
   })
 }
@@ -92,5 +103,46 @@ test "answers count in the order that they were given, and one that's out of dat
     expect visit(cottage, "03-03", []) == ["Drain", "Sauna"]
     reply(ada, "Sauna", :faulty)
     expect visit(cottage, "03-03", [], at: "10:01") == ["Sauna", "Drain"]
+  })
+}
+
+// ## What a host sees
+
+test "the list says until when a thing rests, and its status and figures are as they were"
+    with scenarios, test_tabs {
+  play(() => {
+    cottage = cottage_with_three_resting()
+    tab = cottage.host.open_tab("/houses/{cottage.id}")
+    expect tab.texts(css("tbody a, tbody .badge, tbody .muted, tbody .next-look, .resting")) == [
+      "Fireplace", "Unchecked", "Never", "Due now", "Resting until Apr 3, 2027",
+      "Sauna", "Unchecked", "Never", "Due now", "Resting until Apr 3, 2027",
+      "Kayak", "Unchecked", "Never", "Due now", "Resting until Apr 3, 2027",
+      "Drain", "Unchecked", "Never", "Due now",
+      "Light", "Unchecked", "Never", "Due now",
+    ]
+
+    expect tab.texts(css(".health dd")) == ["0", "5", "0", "0"]
+    expect tab.texts(css(".up-next li a")) == ["Drain", "Light", "Fireplace"]
+  })
+}
+
+test "a thing's screen has its rest by the house's calendar, through an edit and a pause"
+    with scenarios, test_tabs {
+  play(() => {
+    cottage = cottage_with(["Sauna"])
+    _ = visit(cottage, "03-01", [:fine])
+    for day in ["03-02", "03-03", "03-04"] { _ = visit(cottage, day, [:unused], at: "09:00") }
+    sauna = cottage.thing("Sauna")
+    daily = Edit.of(sauna.details, ThingDetails { ..sauna.details, every_days: 1 })
+    _ = cottage.host.send(Server.things.update(cottage.id, sauna.id, daily))
+    set_time_zone(cottage.host, cottage.id, "Pacific/Honolulu")
+
+    tab = cottage.host.open_tab("/houses/{cottage.id}/things/{sauna.id}")
+    shown = css(".thing-heading .badge, .next-look, .resting")
+    expect tab.texts(shown) == ["Overdue", "1 day overdue", "Resting until Apr 2, 2027"]
+    tab.click("Pause")
+    expect not tab.screen().contains("Resting")
+    tab.click("Resume")
+    expect tab.texts(shown) == ["Overdue", "1 day overdue", "Resting until Apr 2, 2027"]
   })
 }

@@ -342,6 +342,13 @@ fn Season.compare_list(edit self) {
   expect shown.map(it => it.standing.name) == @things.map(it => @standing(it))
   expect shown.map(it => it.confirmed_at.map(minute_of)) == @things.map(it => it.confirmed)
   expect shown.map(it => it.days_left) == @things.map(it => (due(it) - @now).ceil_div(day))
+  expect shown.map(it => it.rests_until) == @things.map(it => {
+    if it.is_paused {
+      none
+    } else {
+      @rest_end(it).map(end => time.date(march_first() + 1m * end))
+    }
+  })
 
   tally = @cottage.host.send(Server.overview.summary(@cottage.id)).tally
   standings = @things.filter(it => not it.is_paused).map(it => @standing(it))

@@ -87,17 +87,13 @@ pub fn State.latest_answers(
   by_time.reversed().limit(limit).to_list()
 }
 
-pub fn State.rests_until(self, house_id: Str, id: Str, thing: Thing, now: Moment) -> Moment? {
+pub fn State.candidate(self, house_id: Str, id: Str, thing: Thing, now: Moment) -> Candidate {
   latest = @latest_answers(house_id, id, rest.unused_streak).map(((_, answer)) => answer)
-  rest.end_of_rest(thing, latest, now)
+  Candidate { id, thing, rests_until: rest.end_of_rest(thing, latest, now) }
 }
 
 pub fn State.candidates_at(self, house_id: Str, now: Moment) -> List<Candidate> {
-  @things_at(house_id).map(entry => Candidate {
-    id: entry.id,
-    thing: entry.thing,
-    rests_until: @rests_until(house_id, entry.id, entry.thing, now),
-  })
+  @things_at(house_id).map(entry => @candidate(house_id, entry.id, entry.thing, now))
 }
 
 // These are for a guest who starts now.
@@ -157,15 +153,7 @@ spec fn State.is_ahead(
 ) -> Bool {
   thing = @things.row((house_id, id)) else return false
   other = @things.row((house_id, other_id)) else return false
-  queue.is_ahead(
-    Candidate { id, thing, rests_until: @rests_until(house_id, id, thing, now) },
-    Candidate {
-      id: other_id,
-      thing: other,
-      rests_until: @rests_until(house_id, other_id, other, now),
-    },
-    leaves_at,
-  )
+  queue.is_ahead(@candidate(house_id, id, thing, now), @candidate(house_id, other_id, other, now), leaves_at)
 }
 
 pub spec fn State.has_things_in_use(self, house_id: Str) -> Bool {

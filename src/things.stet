@@ -1,9 +1,13 @@
 // A house's list of things, as its hosts see and change it.
 import calls { Edit, Seen }
 import fields
+import time
+import zone { Zone }
 import server/backend { Now, Tx, User }
 import ../share/thing_details { ThingDetails }
 import ./access
+import ./house_time { zone_of }
+import ./queue { Candidate }
 import ./state { State }
 import ./thing { Thing }
 
@@ -21,11 +25,14 @@ pub data ListedThing {
   confirmed_at: Moment?,
   // A day that has begun counts, so this is 1 until the thing is due, and 0 for the day after.
   days_left: Int,
+  // The day at the house when its rest ends. This is none if it isn't resting, or is paused.
+  rests_until: time.Date?,
 }
 
 pub ListedThing is fields.Fields
 
-pub fn listed(id: Str, thing: Thing, now: Moment) -> ListedThing {
+pub fn listed(candidate: Candidate, house_zone: Zone, now: Moment) -> ListedThing {
+  Candidate { id, thing, rests_until } = candidate
   ListedThing {
     id,
     details: thing.details,
@@ -33,6 +40,11 @@ pub fn listed(id: Str, thing: Thing, now: Moment) -> ListedThing {
     is_paused: thing.is_paused,
     confirmed_at: thing.confirmed_at,
     days_left: (thing.due_at() - now).micros().ceil_div(24h.micros()),
+    rests_until: if thing.is_paused {
+      none
+    } else {
+      rests_until.map(it => house_zone.to_local(it).date)
+    },
   }
 }
 
@@ -71,14 +83,20 @@ export query list(user: User, db: State, now: Now, house_id: Text) -> List<Liste
         and (sent.standing is :faulty) == (thing.condition is :faulty(_))
         and (sent.standing is :confirmed) == is_fine(thing, now)
         and sent.is_paused == thing.is_paused
+        and (sent.rests_until is not none)
+          == (not thing.is_paused
+            and db.candidate(house_id, sent.id, thing, now).rests_until is not none)
     }
   }
 
-  access.host(db, user, house_id).things(db).map(entry => listed(entry.id, entry.thing, now))
+  host = access.host(db, user, house_id)
+  house_zone = zone_of(host.house.details)
+  host.candidates(db, now).map(candidate => listed(candidate, house_zone, now))
 }
 
 export query one(user: User, db: State, now: Now, house_id: Text, id: Text) -> ListedThing {
-  listed(id, access.host(db, user, house_id).thing(db, id), now)
+  host = access.host(db, user, house_id)
+  listed(host.candidate(db, id, now), zone_of(host.house.details), now)
 }
 
 export mutation add(

@@ -39,6 +39,9 @@ pub view NextLook(thing: ListedThing) {
         <span class="gauge" aria-hidden="true"><span style.width="{@percent_left}%"></span></span>
         {wording.due(thing)}
       </span>
+      if thing.rests_until is some(day) {
+        <small class="resting">"Resting until {locale.date(day)}"</small>
+      }
     }
   }
 }
