@@ -83,16 +83,64 @@ pub fn State.latest_answers(
   thing_id: Str,
   limit: Int,
 ) -> List<((Text, Text, Text), Answer)> {
+  claim every (key, answer) in result {
+    key.0 == house_id and key.1 == thing_id and @answers.row(key) == answer
+  }
+
+  claim every later in 0..result.size {
+    every earlier in 0..later { result[earlier].1.at >= result[later].1.at }
+  }
+
+  // An answer is only left out if the list is full of those that are as recent.
+  claim every stay_id: Text {
+    if @answers.row((house_id, thing_id, stay_id)) is some(other)
+        and not result.any(it => it.0 == (house_id, thing_id, stay_id)) {
+      result.size >= limit and every (_, answer) in result { answer.at >= other.at }
+    }
+  }
+
   by_time = @answers.all_by(it => it.time).under((house_id, thing_id))
   by_time.reversed().limit(limit).to_list()
 }
 
 pub fn State.candidate(self, house_id: Str, id: Str, thing: Thing, now: Moment) -> Candidate {
+  // Whatever makes a rest, none hides a fault or a repair, or lasts more than 30 days after the
+  // thing's last answer, which said that it wasn't used.
+  claim if result.rests_until is some(end) {
+    thing.condition is :sound
+      and now < end
+      and (every stay_id: Text {
+        if @answers.row((house_id, id, stay_id)) is some(answer) { answer.at + 720h <= end }
+      })
+      and any key: (Text, Text, Text) {
+        key.0 == house_id
+          and key.1 == id
+          and @answers.row(key) is some(last)
+          and last.verdict is :unused
+          and last.at + 720h == end
+      }
+  }
+
   latest = @latest_answers(house_id, id, rest.unused_streak).map(((_, answer)) => answer)
   Candidate { id, thing, rests_until: rest.end_of_rest(thing, latest, now) }
 }
 
 pub fn State.candidates_at(self, house_id: Str, now: Moment) -> List<Candidate> {
+  claim every entry in result {
+    @things.row((house_id, entry.id)) is some(thing)
+      and entry == @candidate(house_id, entry.id, thing, now)
+  }
+
+  claim every id: Text {
+    if @things.row((house_id, id)) is some(thing) {
+      result.has(@candidate(house_id, id, thing, now))
+    }
+  }
+
+  claim every later in 0..result.size {
+    every earlier in 0..later { result[earlier].id < result[later].id }
+  }
+
   @things_at(house_id).map(entry => @candidate(house_id, entry.id, entry.thing, now))
 }
 
@@ -153,7 +201,11 @@ spec fn State.is_ahead(
 ) -> Bool {
   thing = @things.row((house_id, id)) else return false
   other = @things.row((house_id, other_id)) else return false
-  queue.is_ahead(@candidate(house_id, id, thing, now), @candidate(house_id, other_id, other, now), leaves_at)
+  queue.is_ahead(
+    @candidate(house_id, id, thing, now),
+    @candidate(house_id, other_id, other, now),
+    leaves_at,
+  )
 }
 
 pub spec fn State.has_things_in_use(self, house_id: Str) -> Bool {
