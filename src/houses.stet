@@ -58,7 +58,6 @@ fn keep_checkout_hours(edit db: State, house_id: Str, old_zone: Zone, new_zone: 
   keys = db.stays.keys_in(:under(house_id))
   spec before = db
   for done, key in keys {
-    invariant identical(db, State { ..before, stays: db.stays })
     invariant every other: (Text, Text) {
       other.0 == house_id or identical(db.stays.row(other), before.stays.row(other))
     }

@@ -17,7 +17,7 @@ pub fn next_up(things: [Candidate], leaves_at: Moment) -> List<Candidate> {
   claim every other in things {
     other.thing.is_paused
       or result.has(other)
-      or every asked in result { not is_ahead(other, asked, leaves_at) }
+      or (result.size == 3 and every asked in result { not is_ahead(other, asked, leaves_at) })
   }
 
   claim every later in 0..result.size {
