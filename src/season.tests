@@ -132,6 +132,11 @@ test "so does one where things rest, and wake" with scenarios {
   ])
 }
 
+test "so does one where more guests don't use a thing than its history shows" with scenarios {
+  set_time_limit(5m)
+  play_season([Step.host_deletes(0), :host_deletes(0)] + List.filled(17, Step.guests_use_nothing))
+}
+
 fn play_season(steps: [Step]) {
   play(() => {
     var season = Season { cottage: cottage_with([]) }
@@ -391,7 +396,8 @@ fn Season.compare_histories(self) {
   for thing in @things {
     shown = @cottage.host.send(Server.history.of_thing(@cottage.id, thing.id))
     expect shown.may_delete == not @was_asked(thing.id)
-    expect thing.history == shown.events.map(event => ModelEvent {
+    expect shown.has_older == (thing.history.size > 50)
+    expect thing.history[..min(50, thing.history.size)] == shown.events.map(event => ModelEvent {
       at: minute_of(event.at),
       who: event.who,
       verdict: if event.deed is :answered(verdict) { verdict } else { none },
