@@ -104,6 +104,8 @@ pub fn State.latest_answers(
 }
 
 pub fn State.candidate(self, house_id: Str, id: Str, thing: Thing, now: Moment) -> Candidate {
+  claim result.id == id and result.thing == thing
+
   // Whatever makes a rest, none hides a fault or a repair, or lasts more than 30 days after the
   // thing's last answer, which said that it wasn't used.
   claim if result.rests_until is some(end) {
