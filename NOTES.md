@@ -7,7 +7,8 @@ None. The owner's answers to the earlier ones are among the rules below.
 **Who may see and do what**
 - A *host* has an account. They see and change only the houses that they own or co-host, and can't tell what other houses exist.
 - A house's *owner* is the host who added it. Only they invite and remove co-hosts or withdraw an invitation, though a co-host may leave.
-- A *guest* has a link. They see the house's name and welcome, their own name and checkout, and their own questions and answers. They never see the rest of the list, when anything was confirmed, a repair, or another guest's name or answers.
+- A *guest* has a link. They see the house's name and welcome, their own name and checkout, their own questions and answers, and whether they have an address and have stopped it. They never see the rest of the list, when anything was confirmed, a repair, or another guest's name or answers.
+- Only a house's hosts see a guest's email address.
 - A host who is signed in can't start or answer a form at their own house.
 
 **Questions**
@@ -26,10 +27,23 @@ None. The owner's answers to the earlier ones are among the rules below.
 - A fault clears only after a host records a repair and a later guest reports it fine. Editing, pausing or deleting the thing can't clear it.
 - Answers and repairs are never changed or erased.
 
+**Mail to guests**
+- A guest is *waiting* while their form is open, they have an address that isn't stopped, and either they have an unanswered question, or they haven't started and some thing is in use.
+- A guest is mailed only while waiting, only at their current address, and only with their own current link.
+- Mailing never starts a form, and a guest's mail tells them nothing that they may not see.
+- Changing or clearing an address replaces the guest's link. Adding one keeps it.
+- "Stop emailing me" stops that address for that stay, whatever a host edits later. The guest can still answer.
+- A stay gets at most one reminder. Only an interrupted send may repeat a mail.
+- One owner's houses together send at most 100 guest mails per UTC day.
+
+**Pasting bookings**
+- A paste adds all of its new bookings or none, and never changes an existing stay.
+
 ## Other rules that a user would notice
 - A form opens 24 hours before checkout, and closes 3 days after it. Checkout is in the house's time zone.
 - A thing counts as confirmed when the guest answered, or at their checkout if that was earlier. Its date never moves back, and doesn't move while it has a fault.
 - Of two things that are due at the same moment, the one that was listed first is asked first. Of two repairs, the earlier is.
+- An answer that's picked but not sent is marked "Not sent yet", and those are counted beside the guest's progress.
 - Two guests whose forms are open at once may get the same questions.
 - A guest's stay can't be moved or removed once they've started, and a thing can't be deleted once a guest has been asked about it. It can be paused.
 - A paused thing isn't asked about, and is left out of the house's figures. It keeps its date and any fault.
@@ -47,6 +61,23 @@ None. The owner's answers to the earlier ones are among the rules below.
 - Any other answer ends the rest and the run, even one that's out of date. Editing, pausing and resuming affect neither.
 - Of two resting things, the one whose rest ends sooner is asked first, and then the one that was listed first. They still fill spare questions.
 - Resting changes no date, status or figure. The list and the thing's screen say on what day the rest ends, by the house's calendar, unless the thing is paused. The preview has the order for a guest who starts now.
+
+**Addresses and mail**
+- A malformed address is refused. Addresses are kept in lower case, so retyping one in capitals changes nothing.
+- A waiting guest whose current link hasn't been mailed is sent it within 15 minutes. They're reminded once 24 hours have passed since both that mail and their checkout, if they're still waiting.
+- Both mails give the guest's name, the house's name, the link, and when the form closes by the house's clock.
+- Mail goes by the stay as it is at sending. After an outage or a restart, what's still owed is sent.
+- If the relay refuses a mail for good, nothing more is tried with that link. A new link is tried afresh, and a refused reminder doesn't use up the stay's one.
+- Mail over the daily limit waits, and what has been due longest goes first. A mail that the relay refuses or puts off doesn't count toward the limit. An interrupted one does, since it may have gone. Mail to hosts neither counts nor waits.
+- Whoever has a guest's current link can stop their mail, before, while or after the form is open. That can't be undone. A guest who is removed and added again has a new stay, which isn't stopped.
+- The Guests screen says of each guest: no address, when their mail is due, when it or the reminder went, stopped, refused, or closed without mail. Its times are by the house's clock. It also says if the mail is waiting for a thing to be in use, or if the guest finished before any was sent.
+- Once a guest has finished or their form has closed, that screen tells of the last mail to their current address, even if the link has been replaced or ended since.
+
+**Pasted lines**
+- A paste has up to 200 lines that aren't blank, including those that are skipped. Each has a name, a checkout day (2027-03-10), and then optionally a time (09:30) and an address. A missing or blank time is the house's usual checkout.
+- Tabs separate the fields, or commas in a line with no tab, and there's no quoting. Spaces around fields are ignored, as are blank lines and empty fields at the end of a line. Blank lines still count in the numbering.
+- A line is skipped if its name, ignoring case, and its day match an earlier line or any stay at the house, even a closed one. That holds whatever the rest of the line says. A stay's day is by the house's clock.
+- If any other line is malformed or breaks a rule for adding a guest, nothing is added. Each such line is shown with its number and its first fault, and the text stays. Otherwise the page says how many were added and skipped.
 
 **Settled by the owner,** with the numbers that they had as questions
 - (1) A thing that's known to be broken goes last in line, and is only asked about if there aren't three other things to ask.
