@@ -16,6 +16,7 @@ h1, h2, h3, p { margin: 0 }
 /* Cards and headings set the parts of a screen apart, so sections need no line above them. */
 .flow > section:not(.card) { padding-top: 0; border-top: 0 }
 .flow > section { margin-top: 2rem }
+.flow > .alert { margin-block: 1rem }
 .stack > header { margin: 0 }
 
 /* The frame */

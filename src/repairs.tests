@@ -237,3 +237,13 @@ test "a guest who checks out after a repair still undoes it, though they started
     expect start_form(cleo_at(cottage)) == ["Light", "Grill", "Tap"]
   })
 }
+
+test "a repaired thing's notice has room above the card below it" with scenarios, test_tabs {
+  play(() => {
+    cottage = cottage_with_broken_lamp()
+    repair(cottage, "Lamp")
+    tab = cottage.host.open_tab("/houses/{cottage.id}/things/{cottage.thing("Lamp").id}")
+    (notice, card) = (tab.bounding_box(css(".alert")), tab.bounding_box(css(".facts")))
+    expect card.y - (notice.y + notice.height) >= 15.0
+  })
+}
