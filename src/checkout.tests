@@ -279,3 +279,31 @@ test "whatever a guest taps on the way, their note isn't lost, and is only sent 
     expect saved.note == if verdict is :faulty and not is_quoted { "It flickers" } else { "" }
   })
 }
+
+test "each answer that's picked is marked and counted until it's sent" with scenarios, test_tabs {
+  play(() => {
+    code = cottage_with(["Drain", "Lamp", "Fridge"]).next_guest("Maya")
+    phone = open_tab("/checkout/{code}")
+    phone.click("Show my questions")
+    marks = css(".count, .question h2, .badge")
+    expect phone.texts(marks) == ["0 of 3 answered", "Drain", "Lamp", "Fridge"]
+    for choice in ["Drain: Fine", "Fridge: Faulty"] { phone.click(choice) }
+    for _ in 0..2 {
+      expect phone.texts(marks).join(", ")
+        == "0 of 3 answered, 2 not sent yet, Drain, Not sent yet, Lamp, Fridge, Not sent yet"
+      phone.reload()
+    }
+
+    phone.click("Fridge: Didn't use it")
+    phone.click("Send answer for Drain")
+    expect phone.texts(marks).join(", ")
+      == "1 of 3 answered, 1 not sent yet, Drain, Fine, Lamp, Fridge, Not sent yet"
+
+    // Someone else in the party answers it first.
+    reply(code, "Fridge", :fine)
+    expect becomes_true(
+      5s,
+      () => phone.texts(marks).join(", ") == "2 of 3 answered, Drain, Fine, Lamp, Fridge, Fine",
+    )
+  })
+}

@@ -7,6 +7,7 @@ import ./question_card { QuestionCard }
 
 view CheckoutScreen(code: Text) at "/checkout/{code}" in Layout {
   live page = await Server.checkout.page(code)
+  var picked_ids = Set<Text>()
 
   // A party may share one link, and each should see what the others have answered.
   task live { await Server.follow_changes() }
@@ -28,15 +29,17 @@ view CheckoutScreen(code: Text) at "/checkout/{code}" in Layout {
         :upcoming => <TooEarly page={@page}/>
         :closed => <TooLate/>
         :open if @page.questions.is_empty() => <Welcome code={code} page={@page}/>
-        :open => <Progress page={@page}/>
+        :open => <Progress page={@page} picked_ids={@picked_ids}/>
       }
       <ol class="cards">
         for i, question in @page.questions {
+          // allow(old-index): A guest's questions never move.
           <QuestionCard
             code={code}
             number={i + 1}
             question={question}
             may_answer={@page.phase is :open and not @page.is_own_house}
+            picked_ids={edit @picked_ids}
           />
         }
       </ol>
@@ -62,12 +65,18 @@ view Welcome(code: Text, page: GuestPage) {
   </div>
 }
 
-view Progress(page: GuestPage) {
+view Progress(page: GuestPage, picked_ids: Set<Text>) {
   live answered = page.questions.count(question => question.verdict is not none)
+  live unsent = page.questions.count(it => it.verdict is none and picked_ids.has(it.thing_id))
 
   <div class="card stack notice" role="status">
     if @answered < page.questions.size {
-      <p class="count">"{@answered} of {page.questions.size} answered"</p>
+      <div class="row">
+        <p class="count">"{@answered} of {page.questions.size} answered"</p>
+        if @unsent > 0 {
+          <span class="badge warning end">"{@unsent} not sent yet"</span>
+        }
+      </div>
       <progress aria-label="Answered" value={@answered} max={page.questions.size}></progress>
     } else {
       <h2>"That's everything. Thank you, {page.guest_name}!"</h2>

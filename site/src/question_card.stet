@@ -4,7 +4,13 @@ import ../../share/thing_details { Verdict }
 import ../../src/checkout { GuestQuestion }
 import ./verdict_parts { VerdictBadge, VerdictIcon }
 
-pub view QuestionCard(code: Text, number: Int, question: GuestQuestion, may_answer: Bool) {
+pub view QuestionCard(
+  code: Text,
+  number: Int,
+  question: GuestQuestion,
+  may_answer: Bool,
+  edit picked_ids: Set<Text>,
+) {
   <li class="card stack question" tabindex="-1">
     <div class="question-heading">
       <span class="question-number" aria-hidden="true">
@@ -14,13 +20,19 @@ pub view QuestionCard(code: Text, number: Int, question: GuestQuestion, may_answ
         <h2>{question.name}</h2>
         if not question.room.is_blank() { <small class="muted">{question.room}</small> }
       </div>
-      if question.verdict is some(verdict) { <VerdictBadge verdict={verdict}/> }
+      if question.verdict is some(verdict) {
+        <VerdictBadge verdict={verdict}/>
+      } else if @picked_ids.has(question.thing_id) {
+        <span class="badge warning">"Not sent yet"</span>
+      }
     </div>
     if question.verdict is none {
       <p>
         if question.hint.is_blank() { "How was it?" } else { {question.hint} }
       </p>
-      if may_answer { <AnswerForm code={code} question={question}/> }
+      if may_answer {
+        <AnswerForm code={code} question={question} on.pick={@picked_ids.add(question.thing_id)}/>
+      }
     } else if not question.note.is_blank() {
       <p class="muted note">"“{question.note}”"</p>
     }
@@ -28,9 +40,16 @@ pub view QuestionCard(code: Text, number: Int, question: GuestQuestion, may_answ
 }
 
 // An answer is final, so choosing one and sending it are separate taps.
-view AnswerForm(code: Text, question: GuestQuestion) {
+view AnswerForm(code: Text, question: GuestQuestion, on.pick) {
   var chosen: Verdict? = none
   live is_faulty = @chosen is some(:faulty)
+
+  // If a choice's own handler did this, a reload wouldn't put that choice back.
+  task report_pick {
+    run while @chosen is not none
+
+    on.pick()
+  }
 
   // allow(unchecked-edit): The form starts blank, and the server refuses a second answer.
   <form on.submit={await Server.checkout.answer(code, question.thing_id, form)}>
