@@ -1,4 +1,5 @@
 // A guest's stay, and the form that they fill in as it ends.
+import email { Email }
 import ../share/stay_details { GuestName }
 import ../share/thing_details { Note, Verdict }
 
@@ -38,7 +39,7 @@ pub data Answer {
 
 // This is saved apart from the stay, as a private row. Whoever has the code in the guest's link can
 // answer as them.
-pub data Guest { name: GuestName, code: Text }
+pub data Guest { name: GuestName, code: Text, address: Email? = none }
 
 // Many guests pack the night before, and some only remember once they're home.
 pub const opens_before = 24h

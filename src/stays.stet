@@ -53,7 +53,7 @@ fn listed(db: State, host: Host, id: Str, now: Moment) -> ListedStay {
 
 fn details_of(host: Host, saved: Stay, guest: Guest) -> StayDetails {
   wall = house_time.zone_of(host.house.details).to_local(saved.leaves_at)
-  StayDetails { guest_name: guest.name, day: wall.date, time: wall.time }
+  StayDetails { guest_name: guest.name, day: wall.date, time: wall.time, address: guest.address }
 }
 
 export query current(user: User, db: State, now: Now, house_id: Text) -> CurrentStays {
@@ -83,7 +83,7 @@ export mutation add(
   leaves_at = checked_checkout(access.host(db, user, house_id), details, tx.now)
   id = tx.new_id()
   db.stays.insert((house_id, id), Stay { leaves_at })
-  guest = Guest { name: details.guest_name, code: access.new_code() }
+  guest = Guest { name: details.guest_name, code: access.new_code(), address: details.address }
   db.guests.insert((house_id, id), Private(house_id, guest))
   id
 }
@@ -109,7 +109,12 @@ export mutation update(
     db.stays.put((house_id, id), saved)
   }
 
-  guest.name = details.guest_name
+  // A stranger at the old address may have been mailed the link.
+  if guest.address is not none and details.address != guest.address {
+    guest.code = access.new_code()
+  }
+
+  (guest.name, guest.address) = (details.guest_name, details.address)
   db.guests.put((house_id, id), Private(house_id, guest))
   details_of(host, saved, guest)
 }

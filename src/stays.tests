@@ -1,3 +1,4 @@
+import email { Email }
 import test_tabs { css }
 import time
 import tzdata
@@ -6,24 +7,45 @@ import ./account { joined }
 import ./houses { add_house, set_time_zone }
 import ./main { go_to, in_2027, play }
 import ./things { add_thing }
-import ./checkout
+import ./checkout { Cottage }
 
 // Scenes begin on March 1, 2027, just after 09:00 UTC.
-pub fn leaving(guest_name: Str, day: Str = "2027-03-01", at: Str = "11:00") -> StayDetails {
+pub fn leaving(
+  guest_name: Str,
+  day: Str = "2027-03-01",
+  at: Str = "11:00",
+  address: Str? = none,
+) -> StayDetails {
   StayDetails {
     guest_name,
     day: time.Date.parse(day) else panic("that isn't a date"),
     time: time.TimeOfDay.parse(at) else panic("that isn't a time"),
+    address: address.map(as_email),
   }
 }
+
+pub fn as_email(text: Str) -> Email { Email.read(text) else panic("that isn't an address") }
 
 pub fn add_stay(host: TestClient, house_id: Str, details: StayDetails) -> ListedStay {
   id = host.send(Server.stays.add(house_id, details))
   current_stays(host, house_id).first_where(it => it.id == id) else panic("it isn't listed")
 }
 
-fn current_stays(host: TestClient, house_id: Str) -> List<ListedStay> {
+pub fn current_stays(host: TestClient, house_id: Str) -> List<ListedStay> {
   host.send(Server.stays.current(house_id)).stays
+}
+
+pub fn find_stay(cottage: Cottage, name: Str) -> ListedStay {
+  every_stay(cottage.host, cottage.id).first_where(it => it.details.guest_name == name)
+    else panic("they aren't listed")
+}
+
+// Returns the guest's code afterward.
+pub fn set_address(cottage: Cottage, name: Str, address: Str?) -> Text {
+  was = find_stay(cottage, name)
+  change = Edit.of(was.details, StayDetails { ..was.details, address: address.map(as_email) })
+  _ = cottage.host.send(Server.stays.update(cottage.id, was.id, change))
+  find_stay(cottage, name).code
 }
 
 test "a form is open from a day before checkout until three days after" {
@@ -339,5 +361,77 @@ test "whatever stage a stay is at, the page can shut out its link, and no other"
     tab.click(if phase is :closed { "End it" } else { "Replace it" })
     expect codes.map(code => anonymous().post_call(Server.checkout.page(code)).status())
       == [404, 200]
+  })
+}
+
+// ## Addresses
+
+test "only changing or clearing an address replaces the link" with scenarios {
+  play(() => {
+    cottage = checkout.cottage_with(["Lamp"])
+    var code = cottage.next_guest("Maya")
+    edits: List<(Str?, Bool)> = [
+      (none, true),
+      ("mya@example.com", true),
+      ("MYA@Example.com", true),
+      ("maya@example.com", false),
+      (none, false),
+    ]
+
+    for (address, keeps_link) in edits {
+      new_code = set_address(cottage, "Maya", address)
+      expect (new_code == code) == keeps_link
+      expect anonymous().post_call(Server.checkout.page(code)).status()
+        == if keeps_link { 200 } else { 404 }
+      page = anonymous().post_call(Server.checkout.page(new_code))
+      expect page.contains("Maya") and not page.contains("@")
+      code = new_code
+    }
+  })
+}
+
+test "the server refuses a malformed address, whatever the page does" with scenarios {
+  play(() => {
+    cottage = checkout.cottage_with([])
+    adding = Server.stays.add(cottage.id, leaving("Maya", address: "maya@example.com"))
+    for typed in [
+      "maya-at-example",
+      "maya@",
+      "a@example.com, b@example.com",
+      `a@example.com\r\nBcc: b`,
+    ] {
+      var call = cottage.host.new_call(adding)
+      call.body = call.body.replace("maya@example.com", typed)
+      expect call.send().status() == 400
+    }
+
+    expect current_stays(cottage.host, cottage.id).is_empty()
+  })
+}
+
+test "a host types an address, and is warned before changing it" with scenarios, test_tabs {
+  play(() => {
+    (cottage, field) = (checkout.cottage_with([]), "Email address (optional)")
+    tab = cottage.host.open_tab("/houses/{cottage.id}/guests")
+    tab.click("Add a guest")
+    tab.type("Guest's name", "Maya")
+    tab.type(field, "maya@example")
+    tab.click("Make their link")
+    expect tab.attribute(field, "aria-invalid") == "true" and tab.count(css(".stay")) == 0
+    tab.type(field, "Maya@example.com")
+    tab.click("Make their link")
+    tab.click("Done")
+
+    tab.click("More for Maya")
+    tab.click("Edit")
+    expect tab.value(field) == "maya@example.com"
+    expect tab.has_text(css(".alert"), "Changing or clearing this address replaces their link")
+    tab.type(field, "")
+    tab.click("Save")
+    expect find_stay(cottage, "Maya").details.address is none
+
+    tab.click("More for Maya")
+    tab.click("Edit")
+    expect tab.count(css(".alert")) == 0
   })
 }

@@ -47,6 +47,11 @@ pub view EditStayDialog(house_id: Text, stay: ListedStay, on.close) {
     >
       <h2>"Edit this stay"</h2>
       <StayFields stay={edit @draft}/>
+      if stay.details.address is not none {
+        <p class="alert warning">
+          "Changing or clearing this address replaces their link, since a stranger may have it. The old link will stop working."
+        </p>
+      }
       <footer>
         <button type="button" on.click={on.close()}>"Cancel"</button>
         <button class="primary">"Save"</button>
@@ -61,6 +66,12 @@ view StayFields(edit stay: Draft<StayDetails>) {
     <Field label="Checkout day" type="date" value={edit @stay.day} required/>
     <Field label="Time at the house" type="time" value={edit @stay.time} required/>
   </div>
+  <Field
+    label="Email address (optional)"
+    type="email"
+    value={edit @stay.address}
+    autocomplete="off"
+  />
 }
 
 // Hosts already talk to their guests through a booking site, so they paste this there.
