@@ -12,3 +12,6 @@ pub data StayDetails {
   time: time.TimeOfDay,
   address: Email? = none,
 }
+
+// How many bookings a host can paste at once.
+pub const max_pasted = 200

@@ -100,6 +100,11 @@ pub fn Host.past_stay_ids(
   closed.reversed().page(cursor, limit, (key, _) => some(copy key.1))
 }
 
+pub fn Host.stay_ids_leaving(self, db: State, since: Moment, until: Moment) -> List<Text> {
+  by_checkout = db.stays.all_by(it => it.checkout).under(@house_id)
+  by_checkout.from((@house_id, since)).before((@house_id, until)).map(row => row.key().1)
+}
+
 // ## Co-hosts
 
 pub fn Host.is_owner(self) -> Bool { @house.owner_id == @user_id }

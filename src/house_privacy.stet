@@ -31,6 +31,7 @@ pub type HouseCall =
   | current_stays
   | past_stays(before: Text?)
   | add_stay(StayDetails)
+  | paste_stays(text: Text)
   | update_stay(id: Text, change: Edit<StayDetails>)
   | replace_link(id: Text)
   | remove_stay(id: Text, seen: Seen<StayDetails>)
@@ -56,6 +57,7 @@ fn make_call(user: User, edit db: State, edit tx: Tx, now: Now, house_id: Text, 
     :current_stays => _ = stays.current(user, db, now, house_id)
     :past_stays(before) => _ = stays.past(user, db, now, house_id, before)
     :add_stay(details) => _ = stays.add(user, edit db, edit tx, house_id, details)
+    :paste_stays(text) => _ = stays.paste(user, edit db, edit tx, house_id, text)
     :update_stay(id, change) => _ = stays.update(user, edit db, now, house_id, id, change)
     :replace_link(id) => stays.replace_link(user, edit db, house_id, id)
     :remove_stay(id, seen) => stays.remove(user, edit db, house_id, id, seen)
