@@ -1,4 +1,5 @@
 import tasks
+import test_tabs { css }
 import server/scenarios
 import ./checkout { Cottage, cottage_with }
 import ./cohosts { add_cohost }
@@ -117,5 +118,47 @@ test "two hosts who paste the same bookings at once add each of them once" with 
       expect replies.has(:done(added: 3, skipped: 0)) and replies.has(:done(added: 0, skipped: 3))
       expect booked(cottage).size == 3
     })
+  })
+}
+
+// ## Through the page
+
+const paste_field = "Up to 200 bookings, one per line"
+
+test "the page shows each bad line, and keeps the text for correcting" with scenarios, test_tabs {
+  play(() => {
+    cottage = cottage_with(["Drain"])
+    tab = cottage.host.open_tab("/houses/{cottage.id}/guests")
+    tab.click("Paste bookings")
+    text = "Ada, 2027-03-01, 11:00, ada@example.com\nBen, 2027-02-30\n\nCleo, 2027-02-20\nDev, 2027-03-12, 11:00, dev-at-example"
+    tab.type(paste_field, text)
+    tab.click("Add bookings")
+    expect tab.texts(css(".bad-lines p")) == [
+      "Line 2: There's no such day. After the name, give one such as 2027-03-10.",
+      "Line 4: That's over 3 days ago, so their form would be closed already.",
+      "Line 5: That email address is malformed.",
+    ]
+
+    expect tab.value(paste_field) == text and booked(cottage).is_empty()
+    tab.type(paste_field, many_bookings(201))
+    tab.click("Add bookings")
+    expect tab.is_visible("Paste up to 200 bookings at a time.")
+      and tab.count(css(".bad-lines")) == 0
+
+    tab.type(paste_field, with_repeats)
+    tab.click("Add bookings")
+    expect tab.is_visible("3 bookings added, 1 skipped.")
+    expect tab.texts(css(".stay h3")) == ["MAYA", "Noor", "Lee, Jr."]
+  })
+}
+
+test "the example that's shown can be pasted" with scenarios, test_tabs {
+  play(() => {
+    cottage = cottage_with([])
+    tab = cottage.host.open_tab("/houses/{cottage.id}/guests")
+    tab.click("Paste bookings")
+    tab.type(paste_field, tab.texts(css(".message div")).join("\n"))
+    tab.click("Add bookings")
+    expect tab.is_visible("3 bookings added, 0 skipped.")
   })
 }

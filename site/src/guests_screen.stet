@@ -2,6 +2,7 @@
 import icons { Icon }
 import ../../src/stays
 import ./layout { HouseLayout }
+import ./paste_dialog { PasteDialog }
 import ./stay_card { StayCard }
 import ./stay_forms { NewStayDialog, ShareDialog }
 
@@ -12,6 +13,8 @@ view GuestsScreen(
   live current = await Server.stays.current(house_id)
   live past = await Server.stays.past(house_id, before)
   var is_adding = false
+  var is_pasting = false
+  var paste_report: Text? = none
   var shared_id: Text? = none
 
   <header>
@@ -19,10 +22,16 @@ view GuestsScreen(
       <h2>"Coming up and just left"</h2>
       <p>"Each guest gets a link of their own, and needs no account."</p>
     </hgroup>
-    <button class="primary" on.click={@is_adding = true}>
-      <Icon name={icons.plus}/>"Add a guest"
-    </button>
+    <div class="row">
+      <button on.click={(@is_pasting, @paste_report) = (true, none)}>
+        <Icon name={icons.clipboard_paste}/>"Paste bookings"
+      </button>
+      <button class="primary" on.click={@is_adding = true}>
+        <Icon name={icons.plus}/>"Add a guest"
+      </button>
+    </div>
   </header>
+  if @paste_report is some(report) { <p class="alert success" role="status">{report}</p> }
   if @current.stays.is_empty() {
     <div class="empty">
       <Icon name={icons.luggage}/>
@@ -56,6 +65,13 @@ view GuestsScreen(
       current={@current}
       on.add={(@is_adding, @shared_id) = (false, some(value))}
       on.close={@is_adding = false}
+    />
+  }
+  if @is_pasting {
+    <PasteDialog
+      house_id={house_id}
+      on.add={(@is_pasting, @paste_report) = (false, some(value))}
+      on.close={@is_pasting = false}
     />
   }
   if @current.stays.first_where(stay => stay.id == @shared_id) is some(shared) {
