@@ -10,7 +10,7 @@ import ../share/house_details { HouseDetails }
 import ../share/stay_details { GuestName }
 import ./queue { Candidate, Entry }
 import ./state { House, Invitation, State }
-import ./stay { Answer, Guest, LinkHash, Stay }
+import ./stay { AddressHash, Answer, Guest, LinkHash, Stay }
 import ./thing { Repair, Thing }
 
 // The secret in a guest's link or an invitation.
@@ -154,6 +154,7 @@ pub check Visit {
   pub readonly stay: Stay,
   pub readonly guest_name: GuestName,
   pub readonly link: LinkHash,
+  pub readonly address: AddressHash?,
 }
 
 // Whether this stay's guest has this code in their link.
@@ -185,6 +186,7 @@ pub fn visit(db: State, code: Str) -> Visit {
     stay: db.stays.get(key) else panic("a guest is saved and removed with their stay"),
     guest_name: guest.name,
     link,
+    address: guest.address.map(stay.address_hash),
   }
 }
 
@@ -194,6 +196,10 @@ fn wrong_link() -> calls.CallError {
 
 pub fn Visit.own_answer(self, db: State, thing_id: Str) -> Answer? {
   db.answers.get((@house_id, thing_id, @stay_id))
+}
+
+pub fn Visit.is_stopped(self, db: State) -> Bool {
+  @address is some(address) and db.stops.has((@house_id, @stay_id, address))
 }
 
 // `user_id` is empty unless the caller happens to be signed in.

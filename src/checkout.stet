@@ -27,6 +27,8 @@ pub data GuestPage {
   opens_at: Moment,
   phase: stay.Phase,
   is_own_house: Bool,
+  has_address: Bool,
+  is_mail_stopped: Bool,
   questions: List<GuestQuestion>,  // This is empty until they start.
 }
 
@@ -52,6 +54,8 @@ export query page(user: User?, db: State, now: Now, code: Text) -> GuestPage by 
     opens_at: visit.stay.leaves_at - stay.opens_before,
     phase: visit.stay.phase(now),
     is_own_house: user is some(signed_in) and db.is_host(signed_in.id, visit.house_id),
+    has_address: visit.address is not none,
+    is_mail_stopped: visit.is_stopped(db),
     questions: visit.stay.questions().map(question => shown(db, visit, question)),
   }
 }
@@ -166,6 +170,12 @@ export mutation answer(
   if verdict is :faulty {
     fault_mail.tell_hosts(db, edit tx, visit.house_id, thing_id, visit.stay_id)
   }
+}
+
+export mutation stop_mail(edit db: State, code: Text) by anyone {
+  visit = access.visit(db, code)
+  address = visit.address else fail calls.invalid("Your host has no email address for you.")
+  db.stops.put((visit.house_id, visit.stay_id, address), visit.link)
 }
 
 spec fn may_fill_in(

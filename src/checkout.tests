@@ -1,13 +1,15 @@
 import calls { Edit, Seen }
 import test_tabs { css, open_tab }
 import time
-import server/scenarios { becomes_true, TestClient, anonymous, kill, move_clock, start }
+import server/scenarios {
+  becomes_true, TestClient, anonymous, kill, move_clock, start, stored_rows,
+}
 import ../share/house_details { HouseDetails }
 import ../share/thing_details { Note, ThingDetails, Verdict }
 import ./account { joined }
 import ./houses { add_house, house_named }
 import ./main { play }
-import ./stays { add_stay, leaving }
+import ./stays { add_stay, leaving, set_address }
 import ./things { ListedThing, add_thing }
 
 // Ann's house, for a scene to act on.
@@ -307,3 +309,43 @@ test "each answer that's picked is marked and counted until it's sent" with scen
     )
   })
 }
+
+// ## Stopping mail
+
+test "a guest with an address can stop it, and still answer" with scenarios, test_tabs {
+  play(() => {
+    cottage = cottage_with(["Lamp"])
+    code = cottage.next_guest("Maya")
+    phone = open_tab("/checkout/{code}")
+    expect not phone.is_visible("Stop emailing me")
+    expect anonymous().send(Server.checkout.stop_mail(code)) fails e and e.kind is :invalid
+
+    _ = set_address(cottage, "Maya", "maya@example.com")
+    phone.reload()
+    phone.click("Stop emailing me")
+    expect phone.texts(css(".mail-choice")) == ["We won't email you again about this stay."]
+    expect not phone.received_text().contains("maya@")
+    expect start_form(code) == ["Lamp"]
+    reply(code, "Lamp", :fine)
+  })
+}
+
+test "a stop is for one address and one stay, and goes with that stay" with scenarios {
+  play(() => {
+    cottage = cottage_with(["Lamp"])
+    [maya, noor] = ["Maya", "Noor"].map(
+      name => add_stay(cottage.host, cottage.id, leaving(name, address: "mya@example.com"))
+    ) else panic("there are two")
+    anonymous().send(Server.checkout.stop_mail(maya.code))
+    expect not is_stopped(noor.code)
+    expect not is_stopped(set_address(cottage, "Maya", each(none, some("maya@example.com"))))
+    expect anonymous().send(Server.checkout.stop_mail(maya.code)) fails e and e.kind is :not_found
+    expect is_stopped(set_address(cottage, "Maya", "MYA@example.com"))
+
+    anonymous().send(Server.checkout.stop_mail(noor.code))
+    cottage.host.send(Server.stays.remove(cottage.id, maya.id, Seen.of(maya.details)))
+    expect stored_rows("stops").size == 1 and is_stopped(noor.code)
+  })
+}
+
+fn is_stopped(code: Str) -> Bool { anonymous().send(Server.checkout.page(code)).is_mail_stopped }

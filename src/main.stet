@@ -30,7 +30,12 @@ import ./things
 claim never uses private_rows.read_as except [access.Host.guest, access.visit]
 
 // These are all that a guest's link is good for. Give any other a proof in guest_privacy.stet too.
-claim never uses access.visit except [checkout.page, checkout.start, checkout.answer]
+claim never uses access.visit except [
+  checkout.page,
+  checkout.start,
+  checkout.answer,
+  checkout.stop_mail,
+]
 
 // A new export that opens a house has to be listed here, as a reminder to give it a HouseCall in
 // house_privacy.stet. `houses.list` needs none, since it takes no id.

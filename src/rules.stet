@@ -140,6 +140,13 @@ fn is_link_of(db: State, link: LinkHash?, stay_key: (Text, Text)) -> Bool {
   db.guests.find(it => it.link, hash) is some((key, _)) and key == stay_key
 }
 
+pub fn stops_are_kept(before: State, after: State) -> Bool {
+  after.stops.all_changes(before.stops, (key, _, link) => {
+    if link is none { return not after.stays.has((key.0, key.1)) }
+    is_link_of(before, link, (key.0, key.1))
+  })
+}
+
 pub fn answers_are_heard(before: State, after: State) -> Bool {
   after.answers.all_changes(before.answers, (key, _, new_answer) => {
     (house_id, thing_id, stay_id) = key

@@ -488,3 +488,19 @@ test "a thing that a guest was asked about is kept" {
   expect broken_by("ann", before, db => db.things.remove(drain))
     == "a thing that a guest was asked about is kept"
 }
+
+test "only a guest's current link stops their mail, and that lasts as long as their stay" {
+  rule = "only a guest's current link stops their mail, and that lasts as long as their stay"
+  stop: (Text, Text, [u8; 32]) = ("dune", "noor", [7; 32])
+  expect broken_by("", db => db.stops.put(stop, sha256.sha256("noor"))) == ""
+  expect broken_by(each("", "ann"), db => db.stops.put(stop, sha256.sha256("maya"))) == rule
+
+  var before = sample_state()
+  before.stops.put(stop, sha256.sha256("noor"))
+  expect broken_by("ann", before, db => db.stops.remove(stop)) == rule
+  expect "" == broken_by("ann", before, db => {
+    db.stops.remove(stop)
+    db.stays.remove(noor)
+    db.guests.remove(noor)
+  })
+}

@@ -11,7 +11,7 @@ import ./indexes {
 import ./queue { Candidate, Entry }
 import ./rest
 import ./rules
-import ./stay { Answer, Guest, Question, Stay }
+import ./stay { AddressHash, Answer, Guest, LinkHash, Question, Stay }
 import ./thing { Repair, Thing }
 
 pub type UserName = Text
@@ -35,6 +35,9 @@ pub type State {
   // Each has its stay's key, and is private to its house.
   pub guests: store.Table<(Text, Text), Private<Guest>, store.InMemory, GuestIndexes> =
     store.Table(),
+
+  // The addresses that guests have stopped, by house and stay. Each has the link that stopped it.
+  pub stops: store.Table<(Text, Text, AddressHash), LinkHash> = store.Table(),
 
   // By house, thing and stay.
   pub answers: store.Table<(Text, Text, Text), Answer, store.InMemory, AnswerIndexes> =
@@ -257,6 +260,7 @@ pub State is saved_state.Stored {
       things: _,
       stays: _,
       guests: _,
+      stops: _,
       answers: _,
       repairs: _,
     } = after
@@ -384,6 +388,12 @@ pub State is saved_state.Stored {
       rules.asked_things_are_kept(before, after),
     )
     proved require still_listed
+
+    still_stopped = tx.keeps_rule(
+      "only a guest's current link stops their mail, and that lasts as long as their stay",
+      rules.stops_are_kept(before, after),
+    )
+    proved require still_stopped
   }
 
   // This is proved too, and a new release tests it on the rows that it starts with.

@@ -1,5 +1,6 @@
 // A guest's stay, and the form that they fill in as it ends.
 import email { Email }
+import sha256
 import ../share/stay_details { GuestName }
 import ../share/thing_details { Note, Verdict }
 
@@ -40,6 +41,13 @@ pub data Answer {
 // This is saved apart from the stay, as a private row. Whoever has the code in the guest's link can
 // answer as them.
 pub data Guest { name: GuestName, code: Text, address: Email? = none }
+
+// What's saved about an address outside the guest's private row.
+pub type AddressHash = [u8; 32]
+
+pub fn address_hash(address: Email) -> AddressHash {
+  sha256.sha256("{address.local_part}@{address.domain}")
+}
 
 // Many guests pack the night before, and some only remember once they're home.
 pub const opens_before = 24h

@@ -9,3 +9,4 @@ main { max-width: 34rem; margin: -2.75rem auto 0; padding: 0 1rem 3rem }
 blockquote { margin: 0; font-style: italic; white-space: pre-line; overflow-wrap: anywhere }
 .count { font-weight: 600 }
 progress { width: 100% }
+.mail-choice { text-align: center }

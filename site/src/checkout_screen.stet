@@ -43,6 +43,16 @@ view CheckoutScreen(code: Text) at "/checkout/{code}" in Layout {
           />
         }
       </ol>
+      if @page.is_mail_stopped {
+        <p class="muted mail-choice" role="status">"We won't email you again about this stay."</p>
+      } else if @page.has_address {
+        <p class="mail-choice">
+          <button class="ghost" on.click={await Server.checkout.stop_mail(code)}>
+            <Icon name={icons.mail_x}/>
+            "Stop emailing me"
+          </button>
+        </p>
+      }
     </main>
   </div>
 }
