@@ -140,7 +140,8 @@ test "the page shows each bad line, and keeps the text for correcting" with scen
     ]
 
     expect tab.value(paste_field) == text and booked(cottage).is_empty()
-    tab.type(paste_field, many_bookings(201))
+    tab.type(paste_field, "")
+    tab.paste(paste_field, many_bookings(201))
     tab.click("Add bookings")
     expect tab.is_visible("Paste up to 200 bookings at a time.")
       and tab.count(css(".bad-lines")) == 0
