@@ -216,3 +216,11 @@ pub fn Visit.check_may_answer(self, db: State, user_id: Str, now: Moment) {
     :open => {}
   }
 }
+
+// ## Mail
+
+// This has no caller to check, so main.stet only lets the code that makes a guest's mail use it.
+pub fn addressee(db: State, stay_key: (Text, Text)) -> Guest? {
+  stored = try db.guests.get(stay_key)
+  copy stored.read(private_rows.read_as(stay_key.0))
+}

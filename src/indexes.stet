@@ -4,6 +4,7 @@ import server/private_rows { Private }
 import server/store
 import ./state { House, Invitation }
 import ./stay { Answer, Guest, Stay }
+import ./thing { Thing }
 
 pub data HouseIndexes { owner: store.Index<Text> }
 
@@ -25,7 +26,20 @@ pub InvitationIndexes is store.Indexes<Text, Invitation> {
   }
 }
 
-pub data StayIndexes { checkout: store.Index<(Text, Moment)>, asked: store.Index<Text> }
+pub data ThingIndexes { in_use_at: store.Index<Text> }
+
+pub ThingIndexes is store.Indexes<(Text, Text), Thing> {
+  fn add_keys(edit self, key: (Text, Text), thing: Thing) {
+    if not thing.is_paused { @in_use_at.add(key.0) }
+  }
+}
+
+// `checkout` keeps each house's stays together, and `leaving` has them all in one order.
+pub data StayIndexes {
+  checkout: store.Index<(Text, Moment)>,
+  leaving: store.Index<Moment>,
+  asked: store.Index<Text>,
+}
 
 pub StayIndexes is store.Indexes<(Text, Text), Stay> {
   fn add_keys(edit self, key: (Text, Text), saved: Stay) {
@@ -34,6 +48,7 @@ pub StayIndexes is store.Indexes<(Text, Text), Stay> {
     }
 
     @checkout.add((key.0, saved.leaves_at))
+    @leaving.add(saved.leaves_at)
     for question in saved.questions() { @asked.add(question.thing_id) }
   }
 }

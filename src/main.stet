@@ -15,10 +15,12 @@ import server/saved_state
 import ./access
 import ./checkout
 import ./cohosts
+import ./guest_mail
 import ./guest_privacy  // This and house_privacy are only imported so that their claims are proved.
 import ./history
 import ./house_privacy
 import ./houses
+import ./outbox
 import ./overview
 import ./repairs
 import ./routes
@@ -26,8 +28,11 @@ import ./state { database }
 import ./stays
 import ./things
 
-// A guest's name and link can only be read for the house's hosts, or for whoever has that link.
-claim never uses private_rows.read_as except [access.Host.guest, access.visit]
+// A guest's name, address and link can only be read for the house's hosts, for whoever has that
+// link, or to mail that guest.
+claim never uses private_rows.read_as except [access.Host.guest, access.visit, access.addressee]
+claim never uses access.addressee except [outbox.owed]
+claim never uses outbox.owed except [guest_mail.queue_owed, guest_mail.send]
 
 // These are all that a guest's link is good for. Give any other a proof in guest_privacy.stet too.
 claim never uses access.visit except [

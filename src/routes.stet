@@ -6,6 +6,7 @@ import ./account_mail
 import ./checkout
 import ./cohosts
 import ./fault_mail
+import ./guest_mail
 import ./history
 import ./houses
 import ./overview
@@ -37,6 +38,8 @@ pub fn add(edit router: backend.Router) {
   router.background(() => account_mail.send_codes(database))
   router.background(() => account_mail.send_links(database))
   router.background(() => fault_mail.send_notices())
+  router.background(() => guest_mail.watch_stays())
+  router.background(() => guest_mail.send_queued())
 }
 
 // Says who sent each request.

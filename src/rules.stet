@@ -147,6 +147,15 @@ pub fn stops_are_kept(before: State, after: State) -> Bool {
   })
 }
 
+// Otherwise the stay could get a second one.
+pub fn reminders_are_remembered(before: State, after: State) -> Bool {
+  after.mailings.all_changes(before.mailings, (key, old_mailing, new_mailing) => {
+    old_mailing?.was_reminded != true
+      or new_mailing?.was_reminded == true
+      or not after.stays.has(key)
+  })
+}
+
 pub fn answers_are_heard(before: State, after: State) -> Bool {
   after.answers.all_changes(before.answers, (key, _, new_answer) => {
     (house_id, thing_id, stay_id) = key

@@ -5,6 +5,7 @@ import server/private_rows { Private }
 import server/saved_state
 import ../share/thing_details { Verdict }
 import ./houses { house_named }
+import ./mailing { Mailing }
 import ./state { House, Invitation }
 import ./stay { Answer, Form, Guest, Question, Stay }
 import ./thing { Condition, Repair, on_day, thing_with }
@@ -503,4 +504,13 @@ test "only a guest's current link stops their mail, and that lasts as long as th
     db.stays.remove(noor)
     db.guests.remove(noor)
   })
+}
+
+test "a stay's reminder is never forgotten" {
+  (rule, reminded) = ("a stay's reminder is never forgotten", Mailing { was_reminded: true })
+  expect broken_by("", db => db.mailings.put(noor, reminded)) == ""
+  var before = sample_state()
+  before.mailings.put(noor, reminded)
+  expect broken_by(each("", "ann"), before, db => db.mailings.put(noor, Mailing {})) == rule
+  expect broken_by(each("", "ann"), before, db => db.mailings.remove(noor)) == rule
 }

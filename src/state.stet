@@ -7,7 +7,9 @@ import server/store
 import ../share/house_details { HouseDetails }
 import ./indexes {
   AnswerIndexes, CohostIndexes, GuestIndexes, HouseIndexes, InvitationIndexes, StayIndexes,
+  ThingIndexes,
 }
+import ./mailing { Mailing }
 import ./queue { Candidate, Entry }
 import ./rest
 import ./rules
@@ -29,7 +31,7 @@ pub type State {
   pub cohosts: store.Table<(Text, Text), Moment, store.InMemory, CohostIndexes> = store.Table(),
   pub invitations: store.Table<Text, Invitation, store.InMemory, InvitationIndexes> = store.Table(),
 
-  pub things: store.Table<(Text, Text), Thing> = store.Table(),
+  pub things: store.Table<(Text, Text), Thing, store.InMemory, ThingIndexes> = store.Table(),
   pub stays: store.Table<(Text, Text), Stay, store.InMemory, StayIndexes> = store.Table(),
 
   // Each has its stay's key, and is private to its house.
@@ -38,6 +40,9 @@ pub type State {
 
   // The addresses that guests have stopped, by house and stay. Each has the link that stopped it.
   pub stops: store.Table<(Text, Text, AddressHash), LinkHash> = store.Table(),
+
+  // Each has its stay's key. A stay has none until the relay takes or refuses a mail.
+  pub mailings: store.Table<(Text, Text), Mailing> = store.Table(),
 
   // By house, thing and stay.
   pub answers: store.Table<(Text, Text, Text), Answer, store.InMemory, AnswerIndexes> =
@@ -213,8 +218,14 @@ spec fn State.is_ahead(
   )
 }
 
-pub spec fn State.has_things_in_use(self, house_id: Str) -> Bool {
-  any id: Text { @things.row((house_id, id))?.is_paused == false }
+pub fn State.has_things_in_use(self, house_id: Str) -> Bool {
+  claim result == any id: Text { @things.row((house_id, id))?.is_paused == false }
+
+  @things.count_by(it => it.in_use_at, house_id) > 0
+}
+
+pub fn State.mailing(self, stay_key: (Text, Text)) -> Mailing {
+  @mailings.get(stay_key) else Mailing {}
 }
 
 pub fn State.was_asked_about(self, thing_id: Str) -> Bool {
@@ -261,6 +272,7 @@ pub State is saved_state.Stored {
       stays: _,
       guests: _,
       stops: _,
+      mailings: _,
       answers: _,
       repairs: _,
     } = after
@@ -394,6 +406,12 @@ pub State is saved_state.Stored {
       rules.stops_are_kept(before, after),
     )
     proved require still_stopped
+
+    still_reminded = tx.keeps_rule(
+      "a stay's reminder is never forgotten",
+      rules.reminders_are_remembered(before, after),
+    )
+    proved require still_reminded
   }
 
   // This is proved too, and a new release tests it on the rows that it starts with.

@@ -220,6 +220,7 @@ export mutation remove(
 
   db.stays.remove((house_id, id))
   db.guests.remove((house_id, id))
+  db.mailings.remove((house_id, id))
   _ = db.stops.remove_range(:under((house_id, id)))
 }
 

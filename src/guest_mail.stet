@@ -1,0 +1,99 @@
+// Sends guests the mail that outbox.stet says they're owed. This has a queue to itself, so that it
+// holds up no other mail.
+import json { Json }
+import smtp
+import tzdata
+import server/jobs
+import server/mail
+import server/saved_state { Tx }
+import ./mail_settings { Mailer }
+import ./outbox { Letter }
+import ./state { database, State }
+
+// A job has only ids, so that each try goes by the stay as it is by then.
+data Delivery { house_id: Text, stay_id: Text }
+
+Delivery is Json { is_saved = true }
+
+data Deliveries {}
+
+Deliveries is jobs.Queue {
+  name = "guest mail"
+  Value = Delivery
+}
+
+// Runs until the server stops.
+pub fn watch_stays() { jobs.every(database, "queue guest mail", 1m, queue_owed) }
+
+// A stay has one job at a time, or two could send the same mail.
+fn queue_owed(edit db: State, edit tx: Tx) {
+  for (house_id, stay_id) in outbox.owed_stays(db, tx.now) {
+    if Deliveries {}.count_for(tx, stay_id) > 0 { continue }
+    Deliveries {}.add(edit tx, stay_id, Delivery { house_id, stay_id })
+  }
+}
+
+// Runs until the server stops. `account_mail.send_links` logs what's wrong with the settings.
+pub fn send_queued() {
+  mailer = mail_settings.mailer() catch _ { return }
+  site_url = mail_settings.site_url() catch _ { return }
+  Deliveries {}.run(database, :one_peer, job => send(mailer, site_url, job.value), save)
+}
+
+data Outcome { letter: Letter, was_refused: Bool }
+
+// Returns none if nothing is owed any more. If this fails, it's called again later.
+fn send(mailer: Mailer, site_url: Href, delivery: Delivery) -> Outcome? {
+  key = (delivery.house_id, delivery.stay_id)
+  letter = try outbox.owed(database.state(), key, Clock.now())
+  message = compose(mailer.sender, site_url, letter)
+
+  // A relay can be slow, so this looks at the stay again just before the mail's last line.
+  verdict = mail.try_send_smtp_if(
+    mailer.relay,
+    "",
+    message,
+    () => outbox.owed(database.state(), key, Clock.now()) == letter,
+  )
+  was_refused = verdict is :give_up(_, _)
+  if not was_refused { jobs.require_sent(verdict) }
+  Outcome { letter, was_refused }
+}
+
+fn save(edit db: State, edit tx: Tx, delivery: Delivery, outcome: Outcome?) {
+  Outcome { letter, was_refused } = outcome else return
+  outbox.record(edit db, (delivery.house_id, delivery.stay_id), letter, was_refused, tx.now)
+}
+
+fn compose(sender: smtp.Address, site_url: Href, letter: Letter) -> smtp.Mail {
+  address = smtp.Address.parse("{letter.address}") else panic("every Email can be sent to")
+  house_zone =
+    tzdata.load(letter.time_zone) else panic("a house is only saved with a known time zone")
+  link: Href = "{site_url}/checkout/{letter.code}"
+  (subject, request) = match letter.kind {
+    :link => ("Three quick questions", "Could you answer three quick questions about the house?")
+    :reminder => (
+      "Reminder: three quick questions",
+      "There's still time to answer your questions about the house.",
+    )
+  }
+
+  text = """
+    Hi {letter.guest_name},
+
+    Thanks for staying at {letter.house_name}. {request} It takes a minute.
+
+    {link}
+
+    Your form closes on {house_zone.format("%-d %B at %H:%M", letter.closes_at)}, by the clock at the house.
+
+    If this isn't for you, or you'd like no more mail about this stay, open the link and press "Stop emailing me".
+    """
+
+  smtp.Mail {
+    sender: smtp.Mailbox { name: "Three Questions", address: sender },
+    to: [smtp.Mailbox { name: "", address }],
+    subject: "{subject} about {letter.house_name}",
+    text,
+  }
+}

@@ -1,0 +1,180 @@
+import calls { Edit, Seen }
+import server/scenarios { Checkpoint, OutgoingCall, anonymous, checkpoint, kill, start, wait }
+import ./checkout { Cottage, cottage_with, reply, start_form }
+import ./houses { set_time_zone }
+import ./mailing
+import ./main { go_to, in_2027, play }
+import ./stays { add_stay, find_stay, leaving, set_address }
+import ./things
+
+// A house, and the mail that has gone out since it was set up.
+pub type Post { pub cottage: Cottage, pub since: Checkpoint, seen: Int = 0 }
+
+pub fn new_post() -> Post {
+  cottage = cottage_with(["Drain", "Light", "Grill", "Tap"])
+  Post { cottage, since: checkpoint() }
+}
+
+// Returns the code of a guest who checks out at 11:00.
+pub fn Post.book(self, name: Str = "Maya", day: Str = "2027-03-10") -> Text {
+  add_stay(@cottage.host, @cottage.id, leaving(name, day, address: "{name}@example.com")).code
+}
+
+// Moves the clock, and returns the mail that has arrived since the last look.
+pub fn Post.mail_by(edit self, day_and_time: Str) -> List<OutgoingCall> {
+  go_to(day_and_time)
+  @mail_within(5s)
+}
+
+pub fn Post.mail_within(edit self, time: Duration) -> List<OutgoingCall> {
+  wait(time)
+  arrived = @since.outgoing_calls("MAIL")
+  arrived[replace(edit @seen, arrived.size)..]
+}
+
+// Nothing goes before that minute, and one mail has gone just after it.
+fn Post.expect_at(edit self, day_and_time: Str, kind: mailing.Kind, code: Str, to: Str = "maya") {
+  scenarios.move_clock(in_2027(day_and_time) - 1m - Moment.from_ms(checkpoint().at))
+  expect @mail_within(5s).is_empty()
+  on_the_dot = @mail_by(day_and_time)
+  scenarios.move_clock(55s)
+  expect (on_the_dot + @mail_within(5s)) is [sent] and is_mail(sent, kind, code, to)
+}
+
+pub fn is_mail(sent: OutgoingCall, kind: mailing.Kind, code: Str, to: Str = "maya") -> Bool {
+  sent.text.starts_with("MAIL {to}@example.com")
+    and sent.body.contains("https://app.example/checkout/{code}")
+    and sent.header("subject").starts_with("Reminder") == (kind is :reminder)
+}
+
+pub fn Post.replace_link(self, name: Str = "Maya") -> Text {
+  @cottage.host.send(Server.stays.replace_link(@cottage.id, find_stay(@cottage, name).id))
+  find_stay(@cottage, name).code
+}
+
+pub fn Post.remove(self, name: Str = "Maya") {
+  guest = find_stay(@cottage, name)
+  @cottage.host.send(Server.stays.remove(@cottage.id, guest.id, Seen.of(guest.details)))
+}
+
+pub fn Post.set_paused(self, names: [Str], is_paused: Bool) {
+  for name in names {
+    @cottage.host.send(Server.things.set_paused(@cottage.id, @cottage.thing(name).id, is_paused))
+  }
+}
+
+pub fn restart() {
+  kill()
+  start([])
+}
+
+// ## When mail goes
+
+test "a guest is mailed as their form opens, and reminded once unless they've finished"
+    with scenarios {
+  answered = each(0, 2, 3)
+  play(() => {
+    var post = new_post()
+    code = post.book()
+    _ = add_stay(post.cottage.host, post.cottage.id, leaving("Noor", "2027-03-10"))
+    post.expect_at("03-09 11:00", :link, code)
+    expect find_stay(post.cottage, "Maya").asked.is_empty()
+
+    expect post.mail_by("03-10 12:00").is_empty()
+    if answered > 0 {
+      for name in start_form(code)[..answered] { reply(code, name, :fine) }
+    }
+
+    if answered < 3 { post.expect_at("03-11 11:00", :reminder, code) }
+    restart()
+    for later in ["03-11 11:15", "03-12 11:15", "03-13 10:59", "03-14 11:00"] {
+      expect post.mail_by(later).is_empty()
+    }
+
+    for sent in post.since.outgoing_calls("MAIL") {
+      expect ["Hi Maya", "Dune Cottage", "closes on 13 March at 11:00"].all(
+        it => sent.body.contains(it)
+      )
+    }
+
+    expect post.since.places_reached(code) == [:mail("maya@example.com")]
+    for secret in ["Noor", "Drain", "Tap"] { expect post.since.places_reached(secret).is_empty() }
+  })
+}
+
+test "a guest who has left is mailed at once, and reminded a day later if their form is open"
+    with scenarios {
+  play(() => {
+    var post = new_post()
+    (noor, olu) = (post.book("Noor", "2027-02-27"), post.book("Olu", "2027-02-26"))
+    sent = post.mail_by("03-01 09:01")
+    expect sent.size == 2
+      and sent.any(it => is_mail(it, :link, noor, "noor"))
+      and sent.any(it => is_mail(it, :link, olu, "olu"))
+    post.expect_at("03-02 09:01", :reminder, noor, "noor")
+    expect post.mail_by("03-03 09:05").is_empty()
+  })
+}
+
+test "a corrected address gets a new link, and one that a stranger stopped stays stopped"
+    with scenarios {
+  play(() => {
+    var post = new_post()
+    mistyped = leaving("Maya", "2027-03-10", address: "mya@example.com")
+    first = add_stay(post.cottage.host, post.cottage.id, mistyped).code
+    post.expect_at("03-09 11:00", :link, first, "mya")
+    go_to("03-09 12:00")
+    _ = start_form(first)
+    anonymous().send(Server.checkout.stop_mail(first))
+
+    go_to("03-09 13:00")
+    second = set_address(post.cottage, "Maya", "maya@example.com")
+    expect start_form(first) fails e and e.kind is :not_found
+    expect post.mail_by("03-09 13:01") is [sent] and is_mail(sent, :link, second)
+    expect start_form(second) == ["Drain", "Light", "Grill"]
+
+    go_to("03-09 14:00")
+    expect set_address(post.cottage, "Maya", "MYA@example.com") != second
+    for later in ["03-09 14:15", "03-11 11:15"] { expect post.mail_by(later).is_empty() }
+  })
+}
+
+test "mail follows a moved checkout and a corrected time zone" with scenarios {
+  play(() => {
+    var post = new_post()
+    (code, maya) = (post.book(), find_stay(post.cottage, "Maya"))
+    go_to("03-05 09:00")
+    moved = Edit.of(maya.details, leaving("Maya", "2027-03-12", address: "maya@example.com"))
+    _ = post.cottage.host.send(Server.stays.update(post.cottage.id, maya.id, moved))
+    set_time_zone(post.cottage.host, post.cottage.id, "America/New_York")
+    post.expect_at("03-11 16:00", :link, code)
+    expect post.since.outgoing_calls("MAIL")[0].body.contains("closes on 15 March at 12:00")
+    post.expect_at("03-13 16:00", :reminder, code)
+  })
+}
+
+test "mail waits until a thing is in use, and the reminder counts from that mail" with scenarios {
+  play(() => {
+    var post = new_post()
+    code = post.book()
+    post.set_paused(["Drain", "Light", "Grill", "Tap"], true)
+    for early in ["03-09 11:15", "03-10 15:00"] { expect post.mail_by(early).is_empty() }
+    post.set_paused(["Drain"], false)
+    expect post.mail_by("03-10 15:01") is [sent] and is_mail(sent, :link, code)
+    post.expect_at("03-11 15:01", :reminder, code)
+  })
+}
+
+test "each new link is mailed, and puts off the reminder but brings no second one" with scenarios {
+  play(() => {
+    var post = new_post()
+    post.expect_at("03-09 11:00", :link, post.book())
+    expect post.mail_by("03-10 20:00").is_empty()
+    second = post.replace_link()
+    expect post.mail_by("03-10 20:01") is [sent] and is_mail(sent, :link, second)
+    post.expect_at("03-11 20:01", :reminder, second)
+    third = post.replace_link()
+    expect post.mail_by("03-11 20:03") is [again] and is_mail(again, :link, third)
+    expect post.mail_by("03-12 21:00").is_empty()
+  })
+}

@@ -1,0 +1,71 @@
+// Which mail each guest is owed. That's worked out afresh from their stay each time, so no edit has
+// to remember to move or cancel a mail.
+import email { Email }
+import sha256
+import ./access
+import ./mailing { Attempt, Kind }
+import ./state { State }
+import ./stay { Stay, address_hash }
+
+// This is all that a guest's mail is made from.
+pub data Letter {
+  kind: Kind,
+  address: Email,
+  guest_name: Text,
+  code: Text,
+  house_name: Text,
+  time_zone: Text,
+  closes_at: Moment,
+  due_at: Moment,
+}
+
+pub fn owed(db: State, key: (Text, Text), now: Moment) -> Letter? {
+  saved = try db.stays.get(key)
+  guest = try access.addressee(db, key)
+  address = try guest.address
+  if saved.phase(now) is not :open or db.stops.has((key.0, key.1, address_hash(address))) {
+    return none
+  }
+
+  (kind, due_at) = try db.mailing(key).next(sha256.sha256(guest.code), saved.leaves_at)
+  if now < due_at or not has_questions_left(db, key, saved) { return none }
+  house = db.houses.get(key.0)?.details else panic("a house is never removed")
+  Letter {
+    kind,
+    address,
+    guest_name: guest.name,
+    code: guest.code,
+    house_name: house.name,
+    time_zone: house.time_zone,
+    closes_at: saved.leaves_at + stay.closes_after,
+    due_at,
+  }
+}
+
+fn has_questions_left(db: State, key: (Text, Text), saved: Stay) -> Bool {
+  form = saved.form else return db.has_things_in_use(key.0)
+  form.questions.any(question => not db.answers.has((key.0, question.thing_id, key.1)))
+}
+
+// The stays that are owed a mail, the longest due first.
+pub fn owed_stays(db: State, now: Moment) -> List<(Text, Text)> {
+  by_checkout = db.stays.all_by(it => it.leaving)
+  open = by_checkout.after(now - stay.closes_after).through(now + stay.opens_before).keys()
+  due = open.filter_map(key => owed(db, key, now).map(letter => (letter.due_at, key)))
+  due.sorted().map(((_, key)) => key)
+}
+
+// This goes by the letter, since the guest may have been given another link while it was sent.
+pub fn record(edit db: State, key: (Text, Text), letter: Letter, was_refused: Bool, now: Moment) {
+  if not db.stays.has(key) { return }
+  var mailed = db.mailing(key)
+  mailed.record(Attempt {
+    kind: letter.kind,
+    link: sha256.sha256(letter.code),
+    address: address_hash(letter.address),
+    at: now,
+    was_refused,
+  })
+
+  db.mailings.put(key, mailed)
+}
