@@ -1,5 +1,7 @@
 import calls { Edit, Seen }
-import server/scenarios { Checkpoint, OutgoingCall, anonymous, checkpoint, kill, start, wait }
+import server/scenarios {
+  Checkpoint, OutgoingCall, anonymous, checkpoint, kill, set_peer, start, wait,
+}
 import ./checkout { Cottage, cottage_with, reply, start_form }
 import ./houses { set_time_zone }
 import ./mailing
@@ -176,5 +178,95 @@ test "each new link is mailed, and puts off the reminder but brings no second on
     third = post.replace_link()
     expect post.mail_by("03-11 20:03") is [again] and is_mail(again, :link, third)
     expect post.mail_by("03-12 21:00").is_empty()
+  })
+}
+
+// ## When the relay or the server fails
+
+test "after an outage and a restart, a guest is sent what they're owed by then" with scenarios {
+  set_time_limit(2m)
+  (is_removed, back_at) =
+    each((false, "03-09 15:00"), (true, "03-09 15:00"), (false, "03-13 12:00"))
+  play(() => {
+    var post = new_post()
+    _ = post.book()
+    set_peer("smtp", :down)
+    go_to("03-09 11:00")
+    wait(30m)
+    go_to("03-09 12:00")
+    code = post.replace_link()
+    go_to("03-09 13:00")
+    restart()
+    wait(1h)
+    if is_removed { post.remove() }
+    go_to(back_at)
+    set_peer("smtp", :ok, optional: true)
+
+    sent = post.mail_within(15m)
+    if is_removed or back_at != "03-09 15:00" {
+      expect sent.is_empty()
+    } else {
+      expect sent is [only] and is_mail(only, :link, code)
+    }
+
+    expect post.mail_within(8h).is_empty()
+  })
+}
+
+test "nothing more is tried with a link whose mail was refused for good" with scenarios {
+  kind = each(mailing.Kind.all)
+  play(() => {
+    var post = new_post()
+    code = post.book()
+    if kind is :reminder { post.expect_at("03-09 11:00", :link, code) }
+    set_peer("smtp", :status(550))
+    _ = post.mail_by("03-11 11:00")
+    set_peer("smtp", :ok)
+    restart()
+    expect post.mail_within(1h).is_empty() and post.mail_by("03-12 09:00").is_empty()
+
+    new_code = post.replace_link()
+    expect post.mail_by("03-12 09:01") is [sent] and is_mail(sent, :link, new_code)
+    post.expect_at("03-13 09:01", :reminder, new_code)
+  })
+}
+
+test "a mail that's put off or interrupted is tried again, and its address isn't logged"
+    with scenarios {
+  trouble = each(scenarios.PeerResponse.status(450), :drop, :stall)
+  play(() => {
+    var post = new_post()
+    code = post.book()
+    set_peer("smtp", trouble)
+    go_to("03-09 11:00")
+    _ = post.mail_within(30m)
+    set_peer("smtp", :ok)
+    expect post.mail_within(15m) is [sent] and is_mail(sent, :link, code)
+    for secret in [code, "maya@"] { expect not post.since.places_reached(secret).has(:log) }
+  })
+}
+
+test "a link that's replaced while the relay is confirming its mail is mailed too" with scenarios {
+  play(() => {
+    var post = new_post()
+    _ = post.book()
+    set_peer("smtp", :slow(3m))
+    _ = post.mail_by("03-09 11:00")
+    code = post.replace_link()
+    wait(15m)
+    expect post.since.outgoing_calls("MAIL") is [_, second] and is_mail(second, :link, code)
+  })
+}
+
+test "a mail that a crash interrupts is sent once more" with scenarios {
+  play(() => {
+    var post = new_post()
+    code = post.book()
+    set_peer("smtp", :stall)
+    _ = post.mail_by("03-09 11:00")
+    scenarios.power_loss()
+    set_peer("smtp", :ok)
+    start([])
+    expect post.mail_within(15m) is [sent] and is_mail(sent, :link, code)
   })
 }
