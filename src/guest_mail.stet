@@ -5,6 +5,7 @@ import smtp
 import tzdata
 import server/jobs
 import server/mail
+import server/rules { no_caller }
 import server/saved_state { Tx }
 import ./mail_settings { Mailer }
 import ./outbox { Letter }
@@ -42,19 +43,30 @@ pub fn send_queued() {
 
 data Outcome { letter: Letter, was_refused: Bool }
 
-// Returns none if nothing is owed any more. If this fails, it's called again later.
+// Returns none if there's nothing to send just now. If this fails, it's called again later.
 fn send(mailer: Mailer, site_url: Href, delivery: Delivery) -> Outcome? {
   key = (delivery.house_id, delivery.stay_id)
   letter = try outbox.owed(database.state(), key, Clock.now())
+  if not outbox.has_room(database.state(), key.0, Clock.now()) { return none }
   message = compose(mailer.sender, site_url, letter)
 
   // A relay can be slow, so this looks at the stay again just before the mail's last line.
-  verdict = mail.try_send_smtp_if(
-    mailer.relay,
-    "",
-    message,
-    () => outbox.owed(database.state(), key, Clock.now()) == letter,
-  )
+  var cleared_at: Moment? = none, was_withdrawn = false
+  verdict = mail.try_send_smtp_if(mailer.relay, "", message, () => {
+    cleared_at = database.change(no_caller(), (db, tx) => {
+      now: Moment = tx.now
+      if outbox.clear_to_send(edit db, key, letter, now) { some(now) } else { none }
+    })
+
+    was_withdrawn = cleared_at is none
+    not was_withdrawn
+  })
+
+  if was_withdrawn { return none }
+  if cleared_at is some(at) and verdict is :give_up(_, _) | :retry(_) | :busy(_) {
+    database.change(no_caller(), (db, _) => outbox.give_back(edit db, key.0, at))
+  }
+
   was_refused = verdict is :give_up(_, _)
   if not was_refused { jobs.require_sent(verdict) }
   Outcome { letter, was_refused }

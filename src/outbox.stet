@@ -2,7 +2,9 @@
 // to remember to move or cancel a mail.
 import email { Email }
 import sha256
+import time
 import ./access
+import ./allowance { Allowance, daily_limit, used_on }
 import ./mailing { Attempt, Kind }
 import ./state { State }
 import ./stay { Stay, address_hash }
@@ -47,12 +49,55 @@ fn has_questions_left(db: State, key: (Text, Text), saved: Stay) -> Bool {
   form.questions.any(question => not db.answers.has((key.0, question.thing_id, key.1)))
 }
 
-// The stays that are owed a mail, the longest due first.
+fn owner_of(db: State, house_id: Str) -> Text {
+  db.houses.get(house_id)?.owner_id else panic("a house is never removed")
+}
+
+fn room_today(db: State, owner_id: Str, now: Moment) -> Int {
+  daily_limit - used_on(db.allowances.get(owner_id), time.date(now))
+}
+
+pub fn has_room(db: State, house_id: Str, now: Moment) -> Bool {
+  room_today(db, owner_of(db, house_id), now) > 0
+}
+
+// The stays that are owed a mail, the longest due first, and as many as each owner has room for.
 pub fn owed_stays(db: State, now: Moment) -> List<(Text, Text)> {
   by_checkout = db.stays.all_by(it => it.leaving)
-  open = by_checkout.after(now - stay.closes_after).through(now + stay.opens_before).keys()
-  due = open.filter_map(key => owed(db, key, now).map(letter => (letter.due_at, key)))
-  due.sorted().map(((_, key)) => key)
+  var due = List<(Moment, (Text, Text))>()
+  for key in by_checkout.after(now - stay.closes_after).through(now + stay.opens_before).keys() {
+    if has_room(db, key.0, now) and owed(db, key, now) is some(letter) {
+      due.push((letter.due_at, key))
+    }
+  }
+
+  var room = Map<Text, Int>(), chosen = List<(Text, Text)>()
+  for (_, key) in due.sorted() {
+    owner_id = owner_of(db, key.0)
+    edit left = room.get_or_insert(owner_id, room_today(db, owner_id, now))
+    if left > 0 { chosen.push(key) }
+    left -= 1
+  }
+
+  chosen
+}
+
+// Counts a letter toward the day's limit. Returns false if it's no longer owed, or there's no room.
+pub fn clear_to_send(edit db: State, key: (Text, Text), letter: Letter, now: Moment) -> Bool {
+  (owner_id, day) = (owner_of(db, key.0), time.date(now))
+  used = used_on(db.allowances.get(owner_id), day)
+  if used >= daily_limit or owed(db, key, now) != letter { return false }
+  db.allowances.put(owner_id, Allowance { day, used: used + 1 })
+  true
+}
+
+// Stops counting a letter that the relay then didn't take.
+pub fn give_back(edit db: State, house_id: Str, cleared_at: Moment) {
+  (owner_id, day) = (owner_of(db, house_id), time.date(cleared_at))
+  used = used_on(db.allowances.get(owner_id), day)
+  if used > 0 {
+    db.allowances.put(owner_id, Allowance { day, used: used - 1 })
+  }
 }
 
 // This goes by the letter, since the guest may have been given another link while it was sent.

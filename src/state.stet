@@ -5,6 +5,7 @@ import server/private_rows { Private }
 import server/saved_state
 import server/store
 import ../share/house_details { HouseDetails }
+import ./allowance { Allowance }
 import ./indexes {
   AnswerIndexes, CohostIndexes, GuestIndexes, HouseIndexes, InvitationIndexes, StayIndexes,
   ThingIndexes,
@@ -43,6 +44,8 @@ pub type State {
 
   // Each has its stay's key. A stay has none until the relay takes or refuses a mail.
   pub mailings: store.Table<(Text, Text), Mailing> = store.Table(),
+
+  pub allowances: store.Table<Text, Allowance> = store.Table(),  // by the owner's account id
 
   // By house, thing and stay.
   pub answers: store.Table<(Text, Text, Text), Answer, store.InMemory, AnswerIndexes> =
@@ -273,6 +276,7 @@ pub State is saved_state.Stored {
       guests: _,
       stops: _,
       mailings: _,
+      allowances: _,  // Its rows' type has its rule.
       answers: _,
       repairs: _,
     } = after

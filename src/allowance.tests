@@ -1,0 +1,51 @@
+import server/scenarios { set_peer }
+import ./account { joined }
+import ./bookings { many_bookings, paste }
+import ./checkout { Cottage, reply, start_form }
+import ./cohosts { add_cohost }
+import ./guest_mail { new_post, restart }
+import ./houses { add_house }
+import ./main { play }
+import ./things { add_thing }
+
+test "the 101st mail waits until midnight, and holds up nobody else's" with scenarios {
+  set_time_limit(2m)
+  play(() => {
+    bo = joined("bo")
+    hut = Cottage { host: bo, id: add_house(bo) }
+    _ = add_thing(bo, hut.id, "Stove")
+    var post = new_post()
+    expect paste(post.cottage, many_bookings(101)) == :done(added: 101, skipped: 0)
+    expect post.mail_within(2m).size == 100
+    restart()
+
+    _ = paste(hut, many_bookings(1, "other"))
+    code = post.cottage.next_guest("Maya")
+    reply(code, start_form(code)[0], :faulty)
+    expect post.mail_within(2m).map(it => it.header("to"))
+      == ["ann@example.com", "other1@example.com"]
+    expect post.mail_by("03-01 23:59").is_empty()
+    expect post.mail_by("03-02 00:00").map(it => it.header("to")) == ["guest101@example.com"]
+  })
+}
+
+test "an owner's houses share the limit, which mail that didn't go doesn't use up" with scenarios {
+  set_time_limit(2m)
+  trouble = each(scenarios.PeerResponse.down, :status(450))
+  play(() => {
+    var post = new_post()
+    ann = copy post.cottage.host
+    hut = Cottage { host: ann, id: add_house(ann) }
+    _ = add_thing(ann, hut.id, "Stove")
+    (rui, _) = add_cohost(hut, "rui")
+    set_peer("smtp", trouble)
+    _ = paste(post.cottage, many_bookings(60))
+    _ = paste(Cottage { host: rui, id: hut.id }, many_bookings(60, "other"))
+    _ = post.mail_within(30m)
+    set_peer("smtp", :ok)
+    sent = post.mail_within(7m) + post.mail_within(8m)
+    expect sent.size == 100 and Set.of(sent.map(it => it.header("to"))).size == 100
+    expect post.mail_by("03-01 23:59").is_empty()
+    expect post.mail_within(2m).size == 20
+  })
+}
