@@ -90,6 +90,7 @@ h1, h2, h3, p { margin: 0 }
 .asked a { color: inherit; font-weight: 500; text-decoration: none }
 .asked a:hover { text-decoration: underline }
 .stay-name { flex: 1 1 14rem; min-width: 0 }
+.stay-mail { font-size: smaller }
 .stay-buttons { margin-inline-start: auto }
 .message { padding: 1rem; border-radius: var(--radius); background: var(--secondary); white-space: pre-line; overflow-wrap: anywhere }
 

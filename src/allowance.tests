@@ -5,7 +5,8 @@ import ./checkout { Cottage, reply, start_form }
 import ./cohosts { add_cohost }
 import ./guest_mail { new_post, restart }
 import ./houses { add_house }
-import ./main { play }
+import ./main { in_2027, play }
+import ./stays { find_stay }
 import ./things { add_thing }
 
 test "the 101st mail waits until midnight, and holds up nobody else's" with scenarios {
@@ -17,6 +18,7 @@ test "the 101st mail waits until midnight, and holds up nobody else's" with scen
     var post = new_post()
     expect paste(post.cottage, many_bookings(101)) == :done(added: 101, skipped: 0)
     expect post.mail_within(2m).size == 100
+    expect find_stay(post.cottage, "guest101").mail == :due(in_2027("03-02 00:00"))
     restart()
 
     _ = paste(hut, many_bookings(1, "other"))

@@ -44,7 +44,7 @@ pub fn owed(db: State, key: (Text, Text), now: Moment) -> Letter? {
   }
 }
 
-fn has_questions_left(db: State, key: (Text, Text), saved: Stay) -> Bool {
+pub fn has_questions_left(db: State, key: (Text, Text), saved: Stay) -> Bool {
   form = saved.form else return db.has_things_in_use(key.0)
   form.questions.any(question => not db.answers.has((key.0, question.thing_id, key.1)))
 }

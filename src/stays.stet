@@ -9,10 +9,12 @@ import ../share/thing_details { Verdict }
 import ./access { Host }
 import ./bookings { Line }
 import ./house_time
+import ./mail_status
 import ./state { State }
 import ./stay { Guest, Stay }
 
 pub type Phase = stay.Phase
+pub type MailStatus = mail_status.MailStatus
 
 pub data Asked { key thing_id: Text, name: Text, verdict: Verdict?, note: Text }
 
@@ -22,6 +24,7 @@ pub data ListedStay {
   details: StayDetails,
   phase: Phase,
   code: Text,
+  mail: MailStatus,
   asked: List<Asked>,
 }
 
@@ -40,6 +43,7 @@ fn listed(db: State, host: Host, id: Str, now: Moment) -> ListedStay {
     details: details_of(host, saved, guest),
     phase: saved.phase(now),
     code: guest.code,
+    mail: mail_status.status_of(db, (host.house_id, id), saved, guest, now),
     asked: saved.questions().map(question => {
       answer = host.answer(db, question.thing_id, id)
       Asked {

@@ -1,5 +1,6 @@
 // A house's guests, where a host adds each checkout and gets its link.
 import icons { Icon }
+import ../../src/houses
 import ../../src/stays
 import ./layout { HouseLayout }
 import ./paste_dialog { PasteDialog }
@@ -12,6 +13,7 @@ view GuestsScreen(
 ) at "/houses/{house_id}/guests" in HouseLayout {
   live current = await Server.stays.current(house_id)
   live past = await Server.stays.past(house_id, before)
+  live house = await Server.houses.details(house_id)
   var is_adding = false
   var is_pasting = false
   var paste_report: Text? = none
@@ -40,7 +42,12 @@ view GuestsScreen(
   }
   <ul class="cards current">
     for stay in @current.stays {
-      <StayCard house_id={house_id} stay={stay} on.share={@shared_id = stay.id}/>
+      <StayCard
+        house_id={house_id}
+        stay={stay}
+        time_zone={@house.time_zone}
+        on.share={@shared_id = stay.id}
+      />
     }
   </ul>
 
@@ -48,7 +55,9 @@ view GuestsScreen(
     <section class="stack">
       <h2>"Earlier guests"</h2>
       <ul class="cards past">
-        for stay in @past.stays { <StayCard house_id={house_id} stay={stay}/> }
+        for stay in @past.stays {
+          <StayCard house_id={house_id} stay={stay} time_zone={@house.time_zone}/>
+        }
       </ul>
     </section>
   }

@@ -9,8 +9,9 @@ import widgets/toasts
 import ../../src/stays { Asked, ListedStay }
 import ./stay_forms { EditStayDialog }
 import ./verdict_parts { VerdictBadge }
+import ./wording
 
-pub view StayCard(house_id: Text, stay: ListedStay, on.share) {
+pub view StayCard(house_id: Text, stay: ListedStay, time_zone: Text, on.share) {
   live name = stay.details.guest_name
 
   <li class="card stay">
@@ -21,6 +22,12 @@ pub view StayCard(house_id: Text, stay: ListedStay, on.share) {
         <small class="muted">
           "Checkout {locale.date(stay.details.day)} at {locale.time(stay.details.time)}"
         </small>
+        <p class="muted stay-mail">
+          if stay.details.address is some(address) { <span>"{address}"</span> " · " }
+          <span class="mail-status" class.danger={stay.mail is :refused}>
+            {wording.mail(stay.mail, time_zone)}
+          </span>
+        </p>
       </div>
       <Progress stay={stay}/>
       <div class="row stay-buttons">

@@ -1,5 +1,7 @@
 // The phrases that the hosts' screens put together.
+import locale
 import ../../src/overview { Tally }
+import ../../src/stays { MailStatus }
 import ../../src/things { ListedThing }
 
 pub table interval(days: Int) -> Text {
@@ -33,6 +35,21 @@ pub fn confirmed_share(tally: Tally) -> Text {
   total = tally.confirmed + tally.due + tally.repaired + tally.faulty
   if total == 0 { return "Nothing to check yet" }
   "{tally.confirmed} of {total.with_noun("thing", "things")} confirmed on time"
+}
+
+pub fn mail(status: MailStatus, time_zone: Str) -> Text {
+  match status {
+    :no_address => "No address"
+    :stopped => "Mail stopped by the guest"
+    :due(at) => "Mail due {locale.date_time(at, zone: time_zone)}"
+    :due_now => "Mail due now"
+    :nothing_to_ask => "Mail due once a thing is in use"
+    :mailed(at) => "Link mailed {locale.date_time(at, zone: time_zone)}"
+    :reminded(at) => "Reminder mailed {locale.date_time(at, zone: time_zone)}"
+    :refused => "Mail refused. Check the address."
+    :finished_unmailed => "Finished without mail"
+    :closed_unmailed => "Closed without mail"
+  }
 }
 
 pub fn message_to_guest(name: Str, link: Str) -> Text {

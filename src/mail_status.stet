@@ -1,0 +1,52 @@
+// What a house's hosts are told about each guest's mail.
+import sha256
+import time
+import ./mailing { Attempt }
+import ./outbox
+import ./state { State }
+import ./stay { Guest, Stay, address_hash }
+
+pub type MailStatus =
+  | no_address
+  | stopped
+  | due(at: Moment)
+  | due_now
+  | nothing_to_ask
+  | mailed(at: Moment)
+  | reminded(at: Moment)
+  | refused
+  | finished_unmailed
+  | closed_unmailed
+
+pub fn status_of(
+  db: State,
+  key: (Text, Text),
+  saved: Stay,
+  guest: Guest,
+  now: Moment,
+) -> MailStatus {
+  address = address_hash(guest.address else return :no_address)
+  if db.stops.has((key.0, key.1, address)) { return :stopped }
+  is_closed = saved.phase(now) is :closed
+  has_questions = outbox.has_questions_left(db, key, saved)
+  has_finished = saved.form is not none and not has_questions
+
+  // An earlier link's mail only matters once the current one is sure not to be sent.
+  if db.mailing(key).last is some(last)
+      and last.address == address
+      and (is_closed or has_finished or last.link == sha256.sha256(guest.code)) {
+    return outcome_of(last)
+  }
+
+  if is_closed { return :closed_unmailed }
+  if has_finished { return :finished_unmailed }
+  if saved.phase(now) is :open and not has_questions { return :nothing_to_ask }
+  room_at = if outbox.has_room(db, key.0, now) { now } else { time.date(now).start_of_day() + 24h }
+  due_at = max(saved.leaves_at - stay.opens_before, room_at)
+  if now < due_at { :due(due_at) } else { :due_now }
+}
+
+fn outcome_of(attempt: Attempt) -> MailStatus {
+  if attempt.was_refused { return :refused }
+  if attempt.kind is :link { :mailed(attempt.at) } else { :reminded(attempt.at) }
+}
