@@ -163,6 +163,11 @@ pub spec fn opens(db: State, code: Str, stay_key: (Text, Text)) -> Bool {
   row.read(private_rows.read_as(stay_key.0))?.code == code
 }
 
+pub spec fn saved_guest(db: State, stay_key: (Text, Text)) -> Guest? {
+  row = try db.guests.row(stay_key)
+  copy row.read(private_rows.read_as(stay_key.0))
+}
+
 pub fn visit(db: State, code: Str) -> Visit {
   // A link opens only the stay that it was made for.
   claim if succeeds {

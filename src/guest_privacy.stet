@@ -24,12 +24,21 @@ spec fn agree_on_stay(one: State, other: State, key: (Text, Text), user_id: Str)
   (house_id, stay_id) = key
   one.houses.row(house_id).map(greeting) == other.houses.row(house_id).map(greeting)
     and one.is_host(user_id, house_id) == other.is_host(user_id, house_id)
-    and one.guests.row(key) == other.guests.row(key)
+    and own_details(one, key) == own_details(other, key)
     and one.stays.row(key) == other.stays.row(key)
     and every thing_id: Text {
       one.answers.row((house_id, thing_id, stay_id)).map(as_given)
         == other.answers.row((house_id, thing_id, stay_id)).map(as_given)
     }
+}
+
+// Their name and code, whether they have an address, and whether it's stopped. The address itself
+// is for hosts alone, as are any that were stopped before it.
+spec fn own_details(db: State, key: (Text, Text)) -> (Text, Text, Bool, Bool)? {
+  guest = try access.saved_guest(db, key)
+  is_stopped = guest.address is some(address)
+    and db.stops.row((key.0, key.1, stay.address_hash(address))) is not none
+  (guest.name, guest.code, guest.address is not none, is_stopped)
 }
 
 // Whether an answer was out of date would tell its guest of a repair.
@@ -102,4 +111,17 @@ pub fn answering_tells_nothing_else(
   first = outcome(() => checkout.answer(edit one, edit tx, code, thing_id, verdict, note))
   second = outcome(() => checkout.answer(edit other, edit other_tx, code, thing_id, verdict, note))
   proof_only(not were_alike or (identical(first, second) and look_alike(one, other, code, user_id)))
+}
+
+pub fn stopping_tells_nothing_else(
+  edit one: State,
+  edit other: State,
+  code: Text,
+) -> ProofOnly<Bool> fails nothing {
+  claim result
+
+  spec were_alike = look_alike(one, other, code, "")
+  first = outcome(() => checkout.stop_mail(edit one, code))
+  second = outcome(() => checkout.stop_mail(edit other, code))
+  proof_only(not were_alike or identical(first, second))
 }

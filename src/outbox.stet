@@ -45,7 +45,7 @@ pub fn owed(db: State, key: (Text, Text), now: Moment) -> Letter? {
 }
 
 pub fn has_questions_left(db: State, key: (Text, Text), saved: Stay) -> Bool {
-  form = saved.form else return db.has_things_in_use(key.0)
+  form = saved.form else return db.has_something_to_ask(key.0)
   form.questions.any(question => not db.answers.has((key.0, question.thing_id, key.1)))
 }
 

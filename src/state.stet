@@ -221,8 +221,12 @@ spec fn State.is_ahead(
   )
 }
 
-pub fn State.has_things_in_use(self, house_id: Str) -> Bool {
-  claim result == any id: Text { @things.row((house_id, id))?.is_paused == false }
+pub spec fn State.has_things_in_use(self, house_id: Str) -> Bool {
+  any id: Text { @things.row((house_id, id))?.is_paused == false }
+}
+
+pub fn State.has_something_to_ask(self, house_id: Str) -> Bool {
+  claim result == @has_things_in_use(house_id)
 
   @things.count_by(it => it.in_use_at, house_id) > 0
 }

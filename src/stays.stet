@@ -113,12 +113,40 @@ export mutation paste(
   house_id: Text,
   text: Text,
 ) -> Pasted {
+  claim only_adds_stays(old db, db, house_id)
+  claim if succeeds and result is :done(added, _) {
+    db.stays.size() == (old db).stays.size() + added
+  } else {
+    identical(db, old db)
+  }
+
   host = access.host(db, user, house_id)
   lines = bookings.lines_of(text)
   (good, bad) = check_lines(host, new_lines(db, host, lines), tx.now)
   if not bad.is_empty() { return :refused(bad) }
-  for (details, leaves_at) in good { _ = save_new(edit db, edit tx, house_id, details, leaves_at) }
+  for done, (details, leaves_at) in good {
+    invariant only_adds_stays(old db, db, house_id)
+    invariant db.stays.size() == (old db).stays.size() + done
+
+    _ = save_new(edit db, edit tx, house_id, details, leaves_at)
+  }
+
   :done(added: good.size, skipped: lines.size - good.size)
+}
+
+// Every stay that there was is as it was. Each new one is at this house, and hasn't started.
+spec fn only_adds_stays(before: State, after: State, house_id: Str) -> Bool {
+  identical(after, State { ..before, stays: after.stays, guests: after.guests })
+    and every key: (Text, Text) {
+      (identical(after.stays.row(key), before.stays.row(key))
+          and identical(after.guests.row(key), before.guests.row(key)))
+        or (key.0 == house_id
+          and before.stays.row(key) is none
+          and before.guests.row(key) is none
+          and after.stays.row(key) is some(added)
+          and added.form is none
+          and after.guests.row(key)?.owner == house_id)
+    }
 }
 
 // Leaves out each line that repeats an earlier one, or a stay at the house.
