@@ -173,6 +173,13 @@ export mutation answer(
 }
 
 export mutation stop_mail(edit db: State, code: Text) by anyone {
+  claim identical(db, State { ..old db, stops: db.stops })
+  claim every key: (Text, Text) {
+    if access.opens(old db, code, key) and access.saved_guest(old db, key)?.address is some(own) {
+      succeeds and db.stops.row((key.0, key.1, stay.address_hash(own))) is not none
+    }
+  }
+
   visit = access.visit(db, code)
   address = visit.address else fail calls.invalid("Your host has no email address for you.")
   db.stops.put((visit.house_id, visit.stay_id, address), visit.link)

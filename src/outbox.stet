@@ -22,6 +22,22 @@ pub data Letter {
 }
 
 pub fn owed(db: State, key: (Text, Text), now: Moment) -> Letter? {
+  claim (result is not none) == (is_waiting(db, key, now) and kind_due(db, key, now) is not none)
+
+  // It has that guest's current address and link, and nothing that their page doesn't.
+  claim if result is some(letter) {
+    letter.kind == kind_due(db, key, now)
+      and access.opens(db, letter.code, key)
+      and access.saved_guest(db, key) is some(own)
+      and own.address == letter.address
+      and own.name == letter.guest_name
+      and db.houses.row(key.0)?.details is some(details)
+      and details.name == letter.house_name
+      and details.time_zone == letter.time_zone
+      and db.stays.row(key) is some(booked)
+      and letter.closes_at == booked.leaves_at + 72h
+  }
+
   saved = try db.stays.get(key)
   guest = try access.addressee(db, key)
   address = try guest.address
@@ -42,6 +58,27 @@ pub fn owed(db: State, key: (Text, Text), now: Moment) -> Letter? {
     closes_at: saved.leaves_at + stay.closes_after,
     due_at,
   }
+}
+
+spec fn is_waiting(db: State, key: (Text, Text), now: Moment) -> Bool {
+  saved = db.stays.row(key) else return false
+  address = access.saved_guest(db, key)?.address else return false
+  saved.leaves_at - 24h <= now < saved.leaves_at + 72h
+    and db.stops.row((key.0, key.1, address_hash(address))) is none
+    and if saved.form is some(form) {
+      any question in form.questions { db.answers.row((key.0, question.thing_id, key.1)) is none }
+    } else {
+      db.has_things_in_use(key.0)
+    }
+}
+
+spec fn kind_due(db: State, key: (Text, Text), now: Moment) -> Kind? {
+  (saved, guest) = (try db.stays.row(key), try access.saved_guest(db, key))
+  mailed = db.mailings.row(key) else return :link
+  last = mailed.last else return :link
+  if last.link != sha256.sha256(guest.code) { return :link }
+  is_time = now >= last.at + 24h and now >= saved.leaves_at + 24h
+  if is_time and not last.was_refused and not mailed.was_reminded { :reminder } else { none }
 }
 
 pub fn has_questions_left(db: State, key: (Text, Text), saved: Stay) -> Bool {
@@ -84,6 +121,18 @@ pub fn owed_stays(db: State, now: Moment) -> List<(Text, Text)> {
 
 // Counts a letter toward the day's limit. Returns false if it's no longer owed, or there's no room.
 pub fn clear_to_send(edit db: State, key: (Text, Text), letter: Letter, now: Moment) -> Bool {
+  claim identical(db, State { ..old db, allowances: db.allowances })
+  claim if result {
+    is_waiting(old db, key, now)
+      and access.opens(old db, letter.code, key)
+      and access.saved_guest(old db, key)?.address == letter.address
+      and db.houses.row(key.0) is some(house)
+      and db.allowances.row(house.owner_id) is some(today)
+      and today.day == time.date(now)
+      and today.used == used_on((old db).allowances.row(house.owner_id), today.day) + 1
+      and today.used <= 100
+  }
+
   (owner_id, day) = (owner_of(db, key.0), time.date(now))
   used = used_on(db.allowances.get(owner_id), day)
   if used >= daily_limit or owed(db, key, now) != letter { return false }
@@ -93,6 +142,8 @@ pub fn clear_to_send(edit db: State, key: (Text, Text), letter: Letter, now: Mom
 
 // Stops counting a letter that the relay then didn't take.
 pub fn give_back(edit db: State, house_id: Str, cleared_at: Moment) {
+  claim identical(db, State { ..old db, allowances: db.allowances })
+
   (owner_id, day) = (owner_of(db, house_id), time.date(cleared_at))
   used = used_on(db.allowances.get(owner_id), day)
   if used > 0 {
@@ -102,6 +153,16 @@ pub fn give_back(edit db: State, house_id: Str, cleared_at: Moment) {
 
 // This goes by the letter, since the guest may have been given another link while it was sent.
 pub fn record(edit db: State, key: (Text, Text), letter: Letter, was_refused: Bool, now: Moment) {
+  claim identical(db, State { ..old db, mailings: db.mailings })
+
+  // However long the guest keeps this link, they're never owed the same mail again.
+  claim if access.opens(db, letter.code, key) {
+    every later: Moment {
+      kind_due(db, key, later) != letter.kind
+        and if was_refused { kind_due(db, key, later) is none }
+    }
+  }
+
   if not db.stays.has(key) { return }
   var mailed = db.mailing(key)
   mailed.record(Attempt {

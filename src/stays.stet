@@ -219,14 +219,25 @@ export mutation update(
     db.stays.put((house_id, id), saved)
   }
 
+  revise(edit guest, details)
+  db.guests.put((house_id, id), Private(house_id, guest))
+  details_of(host, saved, guest)
+}
+
+fn revise(edit guest: Guest, details: StayDetails) {
+  claim guest.address == details.address
+  claim if (old guest).address is none or guest.address == (old guest).address {
+    guest.code == (old guest).code
+  } else {
+    any access.new_code() returned fresh { guest.code == fresh }
+  }
+
   // A stranger at the old address may have been mailed the link.
   if guest.address is not none and details.address != guest.address {
     guest.code = access.new_code()
   }
 
   (guest.name, guest.address) = (details.guest_name, details.address)
-  db.guests.put((house_id, id), Private(house_id, guest))
-  details_of(host, saved, guest)
 }
 
 // For a link that went to the wrong person. The old one stops working.
