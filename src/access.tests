@@ -97,7 +97,18 @@ fn add_stays(host: TestClient, house_id: Str, name: Str) {
   move_clock(2s)
 
   day = host.send(Server.stays.current(house_id)).next_day
-  code = add_stay(host, house_id, leaving("{name}'s guest", "{day}")).code
+  code = add_stay(
+    host,
+    house_id,
+    leaving("{name}'s guest", "{day}", address: "guest-of-{name}@example.com"),
+  ).code
+  anonymous().send(Server.checkout.stop_mail(code))
+  _ = host.send(
+    Server.stays.paste(
+      house_id,
+      "{name}'s pasted guest, 2027-06-01, , pasted-by-{name}@example.com",
+    )
+  )
   for asked in start_form(code) { reply(code, asked, :faulty, "{name}'s guest's note") }
   repair(Cottage { host, id: house_id }, "{name}'s kettle", "{name}'s repair")
   canceled = add_stay(host, house_id, leaving("{name}'s canceled guest", "{day}"))

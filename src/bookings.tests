@@ -127,7 +127,7 @@ const paste_field = "Up to 200 bookings, one per line"
 
 test "the page shows each bad line, and keeps the text for correcting" with scenarios, test_tabs {
   play(() => {
-    cottage = cottage_with(["Drain"])
+    (cottage, since) = (cottage_with(["Drain"]), scenarios.checkpoint())
     tab = cottage.host.open_tab("/houses/{cottage.id}/guests")
     tab.click("Paste bookings")
     text = "Ada, 2027-03-01, 11:00, ada@example.com\nBen, 2027-02-30\n\nCleo, 2027-02-20\nDev, 2027-03-12, 11:00, dev-at-example"
@@ -140,6 +140,8 @@ test "the page shows each bad line, and keeps the text for correcting" with scen
     ]
 
     expect tab.value(paste_field) == text and booked(cottage).is_empty()
+    scenarios.wait(2m)
+    expect since.outgoing_calls("MAIL").is_empty()
     tab.type(paste_field, "")
     tab.paste(paste_field, many_bookings(201))
     tab.click("Add bookings")

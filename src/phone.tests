@@ -5,6 +5,7 @@ import ./account { joined }
 import ./checkout { Cottage, reply, start_form }
 import ./houses { add_house }
 import ./main { play }
+import ./stays { set_address }
 import ./things
 
 test "the longest words that can be saved fit on a small phone" with scenarios, test_tabs {
@@ -17,6 +18,8 @@ test "the longest words that can be saved fit on a small phone" with scenarios, 
     (answered, unanswered) = (cottage.next_guest(name), cottage.next_guest(name))
     for code in [copy answered, copy unanswered] { _ = start_form(code) }
     reply(answered, name, :faulty, "W".repeat(1_000))
+
+    _ = set_address(cottage, name, "{"w".repeat(64)}@{"w".repeat(63)}.com")
 
     tab = ann.open_tab("/")
     tab.resize(360, 740)
