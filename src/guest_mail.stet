@@ -42,6 +42,7 @@ pub fn send_queued() {
 }
 
 data Outcome { letter: Letter, was_refused: Bool }
+data Withdrawn {}
 
 // Returns none if there's nothing to send just now. If this fails, it's called again later.
 fn send(mailer: Mailer, site_url: Href, delivery: Delivery) -> Outcome? {
@@ -51,23 +52,25 @@ fn send(mailer: Mailer, site_url: Href, delivery: Delivery) -> Outcome? {
   message = compose(mailer.sender, site_url, letter)
 
   // A relay can be slow, so this looks at the stay again just before the mail's last line.
-  var cleared_at: Moment? = none, was_withdrawn = false
-  verdict = mail.try_send_smtp_if(mailer.relay, "", message, () => {
+  var cleared_at: Moment? = none
+  sent = mail.send_with(mailer.relay, message, mail.Options {}, _ => {
     cleared_at = database.change(no_caller(), (db, tx) => {
       now: Moment = tx.now
       if outbox.clear_to_send(edit db, key, letter, now) { some(now) } else { none }
     })
 
-    was_withdrawn = cleared_at is none
-    not was_withdrawn
-  })
+    if cleared_at is none { fail Withdrawn {} }
+  }) catch Withdrawn(_) {
+    return none
+  }
 
-  if was_withdrawn { return none }
+  // A relay that refuses this server's login or its sender is no different from one that's down.
+  was_refused = sent is :rejected(receipt) and receipt.stage is not :sender
+  verdict = mail.verdict(sent)
   if cleared_at is some(at) and verdict is :give_up(_, _) | :retry(_) | :busy(_) {
     database.change(no_caller(), (db, _) => outbox.give_back(edit db, key.0, at))
   }
 
-  was_refused = verdict is :give_up(_, _)
   if not was_refused { jobs.require_sent(verdict) }
   Outcome { letter, was_refused }
 }

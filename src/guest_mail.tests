@@ -214,12 +214,12 @@ test "after an outage and a restart, a guest is sent what they're owed by then" 
 }
 
 test "nothing more is tried with a link whose mail was refused for good" with scenarios {
-  kind = each(mailing.Kind.all)
+  (kind, status) = (each(mailing.Kind.all), each(550, 554))
   play(() => {
     var post = new_post()
     code = post.book()
     if kind is :reminder { post.expect_at("03-09 11:00", :link, code) }
-    set_peer("smtp", :status(550))
+    set_peer("smtp", :status(status))
     _ = post.mail_by("03-11 11:00")
     set_peer("smtp", :ok)
     restart()
