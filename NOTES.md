@@ -1,7 +1,9 @@
 # Notes
 
 ## Open questions about the spec
-None. The owner's answers to the earlier ones are among the rules below.
+- **Should a flagged thing go ahead of a repair?** The ticket for flags makes it each guest's first question, and doesn't mention repairs. SPEC.md says that repaired items go to the next guest first, and that rule must always hold. So a flagged thing comes just after any repairs that the guest could check. If there are three or more, that guest doesn't get it, and it stays flagged for the next.
+
+The owner's answers to the earlier questions are among the rules below.
 
 ## Rules that must always hold
 **Who may see and do what**
@@ -9,11 +11,12 @@ None. The owner's answers to the earlier ones are among the rules below.
 - A house's *owner* is the host who added it. Only they invite and remove co-hosts or withdraw an invitation, though a co-host may leave.
 - A *guest* has a link. They see the house's name and welcome, their own name and checkout, their own questions and answers, and whether they have an address and have stopped it. They never see the rest of the list, when anything was confirmed, a repair, or another guest's name or answers.
 - Only a house's hosts see a guest's email address.
+- Only a house's hosts set its flag, and no guest is told that a thing is flagged.
 - A host who is signed in can't start or answer a form at their own house.
 
 **Questions**
 - A guest gets three questions, or one for each thing if fewer than three are in use.
-- Repaired things come first, then the most overdue, then those that are resting when the guest starts, and known faults last.
+- Repaired things come first, then the flagged thing, then the most overdue, then those that are resting when the guest starts, and known faults last.
 - A repaired thing never rests, so no rest keeps it from the next guest.
 - Once a guest has started, neither their questions nor the moment of their checkout changes, even if the host rewords or pauses a thing, or corrects the time zone.
 - A guest answers only their own questions, each of them once, and only while their form is open. Starting and answering take their current link.
@@ -26,6 +29,7 @@ None. The owner's answers to the earlier ones are among the rules below.
 - Only a host records a repair, and only of a faulty thing, which then counts as repaired. If it was paused, that resumes it, so that the next guest checks it.
 - A fault clears only after a host records a repair and a later guest reports it fine. Editing, pausing or deleting the thing can't clear it.
 - Answers and repairs are never changed or erased.
+- Flagging a thing, or taking the flag off, changes no date, status, rest or figure.
 
 **Mail to guests**
 - A guest is *waiting* while their form is open, they have an address that isn't stopped, and either they have an unanswered question, or they haven't started and some thing is in use.
@@ -61,6 +65,14 @@ None. The owner's answers to the earlier ones are among the rules below.
 - Any other answer ends the rest and the run, even one that's out of date. Editing, pausing and resuming affect neither.
 - Of two resting things, the one whose rest ends sooner is asked first, and then the one that was listed first. They still fill spare questions.
 - Resting changes no date, status or figure. The list and the thing's screen say on what day the rest ends, by the house's calendar, unless the thing is paused. The preview has the order for a guest who starts now.
+
+**The flag**
+- "Ask next" *flags* a thing. Any host of the house can do that, or take the flag off. A house has one flag, so flagging another thing moves it. Flagging the same thing again changes nothing, not even when it was flagged.
+- Each guest who starts while a thing is flagged gets it ahead of everything but repairs, however recently it was confirmed, and even if it's resting. Their other questions are chosen as usual, without repeating it.
+- The flag comes off by itself when an answer of "fine" gives the thing a date later than when it was flagged, even from a guest who had started before that. It also comes off if the thing becomes faulty, or is paused or deleted. Otherwise it stays, as it does after an out-of-date answer of "faulty".
+- Flagging is refused, with the reason, for a thing that's paused or has an open fault, repaired or not. Any flag stays where it was.
+- The flag is taken off from the flagged thing's screen. If another host has just moved it, it stays where they put it.
+- The list, the thing's screen and the preview show the flag beside the thing's own status, due date and rest.
 
 **Addresses and mail**
 - A malformed address is refused. Addresses are kept in lower case, so retyping one in capitals changes nothing. One that has letters outside ASCII, or no dot in its domain, counts as malformed.
