@@ -8,6 +8,7 @@ import ../share/stay_details { StayDetails }
 import ./account { joined }
 import ./checkout { Cottage, reply, start_form }
 import ./cohosts { add_cohost }
+import ./flag { set_flagged }
 import ./houses { add_house }
 import ./main { play }
 import ./repairs { repair }
@@ -71,6 +72,7 @@ fn set_up_host(name: Str) -> Customer {
   for thing in ["lamp", "mistake"] { _ = add_thing(host, house_id, "{name}'s {thing}") }
   mistake = Cottage { host, id: house_id }.thing("{name}'s mistake")
   host.send(Server.things.delete(house_id, mistake.id, Seen.of(mistake.details)))
+  set_flagged(Cottage { host, id: house_id }, "{name}'s lamp")
   _ = host.send(Server.cohosts.invite(house_id))
   Customer {
     people: [copy host],

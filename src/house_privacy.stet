@@ -25,6 +25,7 @@ pub type HouseCall =
   | add_thing(ThingDetails)
   | update_thing(id: Text, change: Edit<ThingDetails>)
   | set_paused(id: Text, is_paused: Bool)
+  | set_flagged(id: Text, is_flagged: Bool)
   | delete_thing(id: Text, seen: Seen<ThingDetails>)
   | repairs_needed
   | record_repair(seen: Seen<Fault>, note: Note)
@@ -51,6 +52,7 @@ fn make_call(user: User, edit db: State, edit tx: Tx, now: Now, house_id: Text, 
     :add_thing(details) => _ = things.add(user, edit db, edit tx, house_id, details)
     :update_thing(id, change) => _ = things.update(user, edit db, house_id, id, change)
     :set_paused(id, is_paused) => things.set_paused(user, edit db, house_id, id, is_paused)
+    :set_flagged(id, is_flagged) => things.set_flagged(user, edit db, edit tx, house_id, id, is_flagged)
     :delete_thing(id, seen) => things.delete(user, edit db, house_id, id, seen)
     :repairs_needed => _ = repairs.needed(user, db, house_id)
     :record_repair(seen, note) => repairs.record(user, edit db, edit tx, house_id, seen, note)

@@ -46,8 +46,8 @@ claim never uses access.visit except [
 // house_privacy.stet. `houses.list` needs none, since it takes no id.
 claim never uses access.host except [
   houses.list, houses.details, houses.update, overview.summary, history.of_thing,
-  things.list, things.one, things.add, things.update, things.set_paused, things.delete,
-  repairs.needed, repairs.record,
+  things.list, things.one, things.add, things.update, things.set_paused, things.set_flagged,
+  things.delete, repairs.needed, repairs.record,
   stays.current, stays.past, stays.add, stays.paste, stays.update, stays.replace_link, stays.remove,
   cohosts.team, cohosts.invite, cohosts.withdraw, cohosts.remove,
 ]

@@ -6,7 +6,7 @@ pub const questions_per_guest = 3
 pub data Entry { id: Text, thing: Thing }
 
 // `rests_until` is none unless the thing is resting as the guest starts.
-pub data Candidate { id: Text, thing: Thing, rests_until: Moment? }
+pub data Candidate { id: Text, thing: Thing, rests_until: Moment?, is_flagged: Bool }
 
 // Returns the things for a guest who checks out at `leaves_at`, the most pressing first.
 pub fn next_up(things: [Candidate], leaves_at: Moment) -> List<Candidate> {

@@ -7,6 +7,7 @@ fn asked(things: [Thing], leaves: Int = 100, rests: [Int?] = []) -> List<Text> {
     id: "{i}",
     thing: things[i],
     rests_until: if rests.is_empty() { none } else { rests[i].map(on_day) },
+    is_flagged: false,
   })
 
   next_up(entries, on_day(leaves)).map(entry => entry.id)

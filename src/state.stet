@@ -6,6 +6,7 @@ import server/saved_state
 import server/store
 import ../share/house_details { HouseDetails }
 import ./allowance { Allowance }
+import ./flag { Flag }
 import ./indexes {
   AnswerIndexes, CohostIndexes, GuestIndexes, HouseIndexes, InvitationIndexes, StayIndexes,
   ThingIndexes,
@@ -33,6 +34,7 @@ pub type State {
   pub invitations: store.Table<Text, Invitation, store.InMemory, InvitationIndexes> = store.Table(),
 
   pub things: store.Table<(Text, Text), Thing, store.InMemory, ThingIndexes> = store.Table(),
+  pub flags: store.Table<Text, Flag> = store.Table(),  // by house, so each has at most one
   pub stays: store.Table<(Text, Text), Stay, store.InMemory, StayIndexes> = store.Table(),
 
   // Each has its stay's key, and is private to its house.
@@ -87,6 +89,15 @@ pub fn State.things_at(self, house_id: Str) -> List<Entry> {
   @things.all().under(house_id).to_list().map(((key, thing)) => Entry { id: key.1, thing })
 }
 
+pub fn State.is_flagged(self, house_id: Str, thing_id: Str) -> Bool {
+  @flags.get(house_id)?.thing_id == thing_id
+}
+
+// A flag that's on another thing stays there.
+pub fn State.unflag(edit self, house_id: Str, thing_id: Str) {
+  if @is_flagged(house_id, thing_id) { @flags.remove(house_id) }
+}
+
 // Each comes with its key, the newest first.
 pub fn State.latest_answers(
   self,
@@ -135,7 +146,8 @@ pub fn State.candidate(self, house_id: Str, id: Str, thing: Thing, now: Moment) 
   }
 
   latest = @latest_answers(house_id, id, rest.unused_streak).map(((_, answer)) => answer)
-  Candidate { id, thing, rests_until: rest.end_of_rest(thing, latest, now) }
+  rests_until = rest.end_of_rest(thing, latest, now)
+  Candidate { id, thing, rests_until, is_flagged: @is_flagged(house_id, id) }
 }
 
 pub fn State.candidates_at(self, house_id: Str, now: Moment) -> List<Candidate> {
@@ -276,6 +288,7 @@ pub State is saved_state.Stored {
       cohosts: _,
       invitations: _,
       things: _,
+      flags: _,
       stays: _,
       guests: _,
       stops: _,

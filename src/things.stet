@@ -6,6 +6,7 @@ import zone { Zone }
 import server/backend { Now, Tx, User }
 import ../share/thing_details { ThingDetails }
 import ./access
+import ./flag { Flag }
 import ./house_time { zone_of }
 import ./queue { Candidate }
 import ./state { State }
@@ -22,6 +23,7 @@ pub data ListedThing {
   details: ThingDetails,
   standing: Standing,
   is_paused: Bool,
+  is_flagged: Bool,
   confirmed_at: Moment?,
   // A day that has begun counts, so this is 1 until the thing is due, and 0 for the day after.
   days_left: Int,
@@ -32,12 +34,13 @@ pub data ListedThing {
 pub ListedThing is fields.Fields
 
 pub fn listed(candidate: Candidate, house_zone: Zone, now: Moment) -> ListedThing {
-  Candidate { id, thing, rests_until } = candidate
+  Candidate { id, thing, rests_until, is_flagged } = candidate
   ListedThing {
     id,
     details: thing.details,
     standing: standing_of(thing, now),
     is_paused: thing.is_paused,
+    is_flagged,
     confirmed_at: thing.confirmed_at,
     days_left: (thing.due_at() - now).micros().ceil_div(24h.micros()),
     rests_until: if thing.is_paused {
@@ -133,6 +136,33 @@ export mutation set_paused(user: User, edit db: State, house_id: Text, id: Text,
   var thing = access.host(db, user, house_id).thing(db, id)
   thing.is_paused = is_paused
   db.things.put((house_id, id), thing)
+  if is_paused { db.unflag(house_id, id) }
+}
+
+export mutation set_flagged(
+  user: User,
+  edit db: State,
+  edit tx: Tx,
+  house_id: Text,
+  id: Text,
+  is_flagged: Bool,
+) {
+  thing = access.host(db, user, house_id).thing(db, id)
+  if not is_flagged {
+    db.unflag(house_id, id)
+    return
+  }
+
+  check_can_be_flagged(thing)
+  if not db.is_flagged(house_id, id) { db.flags.put(house_id, Flag { thing_id: id, at: tx.now }) }
+}
+
+fn check_can_be_flagged(thing: Thing) {
+  match thing.condition {
+    :faulty(_) => fail calls.invalid("This can't be flagged while it needs a repair.")
+    :repaired(_) => fail calls.invalid("This can't be flagged while its fault is still open.")
+    :sound => if thing.is_paused { fail calls.invalid("This is paused. Resume it to flag it.") }
+  }
 }
 
 export mutation delete(
@@ -149,4 +179,5 @@ export mutation delete(
   }
 
   db.things.remove((house_id, id))
+  db.unflag(house_id, id)
 }

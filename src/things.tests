@@ -11,7 +11,13 @@ pub fn add_thing(host: TestClient, house_id: Str, name: Str, every_days: Days = 
 }
 
 test "a thing is overdue from the moment that it's due, and part of a day counts as one left" {
-  thing = Candidate { id: "", thing: thing_with(every_days: 30, confirmed: 10), rests_until: none }
+  thing = Candidate {
+    id: "",
+    thing: thing_with(every_days: 30, confirmed: 10),
+    rests_until: none,
+    is_flagged: false,
+  }
+
   moments = [on_day(10), on_day(40) - 1ms, on_day(40), on_day(41) - 1ms, on_day(41)]
   expect moments
       .map(now => listed(thing, Zone.new_utc(), now))

@@ -1,0 +1,124 @@
+import calls { Seen }
+import server/scenarios { anonymous }
+import ./account { joined }
+import ./checkout { Cottage, cottage_with, reply, start_form }
+import ./cohosts { add_cohost }
+import ./houses { add_house }
+import ./main { play }
+import ./repairs { repair }
+import ./stays { add_stay, leaving }
+import ./things { add_thing }
+
+pub fn set_flagged(cottage: Cottage, name: Str, is_flagged: Bool = true) {
+  cottage.host.send(Server.things.set_flagged(cottage.id, cottage.thing(name).id, is_flagged))
+}
+
+pub fn flagged(cottage: Cottage) -> List<Text> {
+  all_things = cottage.host.send(Server.things.list(cottage.id))
+  all_things.filter(it => it.is_flagged).map(it => Text(it.details.name))
+}
+
+fn five_things() -> Cottage { cottage_with(["Drain", "Light", "Grill", "Tap", "Sauna"]) }
+
+// Returns the code of a guest who checks out on this day of 2027.
+fn guest(cottage: Cottage, name: Str, day: Str = "03-01", at: Str = "18:00") -> Text {
+  add_stay(cottage.host, cottage.id, leaving(name, "2027-{day}", at)).code
+}
+
+fn set_paused(cottage: Cottage, name: Str, is_paused: Bool) {
+  cottage.host.send(Server.things.set_paused(cottage.id, cottage.thing(name).id, is_paused))
+}
+
+fn delete(cottage: Cottage, name: Str) {
+  shown = cottage.thing(name)
+  cottage.host.send(Server.things.delete(cottage.id, shown.id, Seen.of(shown.details)))
+}
+
+// ## Setting it
+
+test "a flag moves, and is only taken off the thing that has it" with scenarios {
+  play(() => {
+    cottage = five_things()
+    expect flagged(cottage).is_empty()
+    for name in ["Tap", "Sauna", "Sauna"] {
+      set_flagged(cottage, name)
+      expect flagged(cottage) == [name]
+    }
+
+    set_flagged(cottage, "Tap", is_flagged: false)
+    expect flagged(cottage) == ["Sauna"]
+    set_flagged(cottage, "Sauna", is_flagged: false)
+    expect flagged(cottage).is_empty()
+  })
+}
+
+test "pausing a thing takes its flag off, and it can't be flagged until it's resumed"
+    with scenarios {
+  play(() => {
+    cottage = five_things()
+    set_flagged(cottage, "Tap")
+    set_paused(cottage, "Tap", true)
+    expect flagged(cottage).is_empty()
+    expect set_flagged(cottage, "Tap") fails e and e.message.contains("is paused")
+    set_paused(cottage, "Tap", false)
+    expect flagged(cottage).is_empty()
+    set_flagged(cottage, "Tap")
+    expect flagged(cottage) == ["Tap"]
+  })
+}
+
+test "a flag stays while other things are paused, refused or deleted" with scenarios {
+  play(() => {
+    cottage = five_things()
+    set_flagged(cottage, "Tap")
+    set_paused(cottage, "Tap", false)
+    set_paused(cottage, "Grill", true)
+    expect set_flagged(cottage, "Grill") fails e and e.message.contains("is paused")
+    delete(cottage, "Sauna")
+    expect flagged(cottage) == ["Tap"]
+    delete(cottage, "Tap")
+    expect flagged(cottage).is_empty()
+  })
+}
+
+test "a thing with an open fault can't be flagged, even after its repair" with scenarios {
+  play(() => {
+    cottage = five_things()
+    maya = guest(cottage, "Maya")
+    _ = start_form(maya)
+    reply(maya, "Drain", :faulty)
+    set_flagged(cottage, "Tap")
+    expect set_flagged(cottage, "Drain") fails e and e.message.contains("needs a repair")
+    repair(cottage, "Drain")
+    expect set_flagged(cottage, "Drain") fails e and e.message.contains("fault is still open")
+    expect flagged(cottage) == ["Tap"]
+  })
+}
+
+test "any host sets a house's flag, and a stranger can't tell that the house exists"
+    with scenarios {
+  play(() => {
+    cottage = five_things()
+    (rui, _) = add_cohost(cottage, "rui")
+    set_flagged(Cottage { host: rui, id: cottage.id }, "Sauna")
+
+    bo = joined("bo")
+    hut = Cottage { host: bo, id: add_house(bo, "The Hut") }
+    _ = add_thing(bo, hut.id, "Bell")
+    set_flagged(hut, "Bell")
+    for (name, is_flagged) in [("Tap", true), ("Sauna", false)] {
+      id = copy cottage.thing(name).id
+      real = bo.post_call(Server.things.set_flagged(cottage.id, id, is_flagged))
+      made_up = bo.post_call(Server.things.set_flagged("no-such-house", id, is_flagged))
+      expect real.status() == 404 and made_up.status() == 404 and real.body == made_up.body
+      expect bo.send(Server.things.set_flagged(hut.id, id, is_flagged)) fails e
+        and e.kind is :not_found
+      expect anonymous().post_call(Server.things.set_flagged(cottage.id, id, is_flagged)).status()
+        == 401
+    }
+
+    expect flagged(cottage) == ["Sauna"]
+    set_flagged(cottage, "Sauna", is_flagged: false)
+    expect flagged(cottage).is_empty() and flagged(hut) == ["Bell"]
+  })
+}
