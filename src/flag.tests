@@ -1,13 +1,14 @@
 import calls { Seen }
-import server/scenarios { anonymous }
+import server/scenarios { anonymous, kill, start }
 import ./account { joined }
 import ./checkout { Cottage, cottage_with, reply, start_form }
 import ./cohosts { add_cohost }
 import ./houses { add_house }
-import ./main { play }
+import ./main { go_to, play }
+import ./overview
 import ./repairs { repair }
 import ./stays { add_stay, leaving }
-import ./things { add_thing }
+import ./things { ListedThing, add_thing }
 
 pub fn set_flagged(cottage: Cottage, name: Str, is_flagged: Bool = true) {
   cottage.host.send(Server.things.set_flagged(cottage.id, cottage.thing(name).id, is_flagged))
@@ -32,6 +33,11 @@ fn set_paused(cottage: Cottage, name: Str, is_paused: Bool) {
 fn delete(cottage: Cottage, name: Str) {
   shown = cottage.thing(name)
   cottage.host.send(Server.things.delete(cottage.id, shown.id, Seen.of(shown.details)))
+}
+
+fn preview(cottage: Cottage) -> List<Text> {
+  up_next = cottage.host.send(Server.overview.summary(cottage.id)).up_next
+  up_next.map(it => Text(it.thing.details.name))
 }
 
 // ## Setting it
@@ -120,5 +126,78 @@ test "any host sets a house's flag, and a stranger can't tell that the house exi
     expect flagged(cottage) == ["Sauna"]
     set_flagged(cottage, "Sauna", is_flagged: false)
     expect flagged(cottage).is_empty() and flagged(hut) == ["Bell"]
+  })
+}
+
+// ## What guests are asked
+
+test "a thing that was just confirmed is asked first once it's flagged, and keeps its date"
+    with scenarios {
+  play(() => {
+    cottage = five_things()
+    maya = guest(cottage, "Maya")
+    expect start_form(maya) == ["Drain", "Light", "Grill"]
+    for name in ["Drain", "Light", "Grill"] { reply(maya, name, :fine) }
+    go_to("03-01 10:00")
+    (light, before) =
+      (cottage.thing("Light"), cottage.host.send(Server.overview.summary(cottage.id)))
+    set_flagged(cottage, "Light")
+    expect light.standing is :confirmed
+    expect cottage.thing("Light") == ListedThing { ..light, is_flagged: true }
+    after = cottage.host.send(Server.overview.summary(cottage.id))
+    expect (after.tally, after.checkouts_a_month) == (before.tally, before.checkouts_a_month)
+    expect start_form(guest(cottage, "Noor")) == ["Light", "Tap", "Sauna"]
+  })
+}
+
+test "guests and the preview follow the flag as it moves, and through a restart" with scenarios {
+  play(() => {
+    cottage = five_things()
+    for name in ["Tap", "Sauna"] { set_flagged(cottage, name) }
+    kill()
+    start([])
+    expect flagged(cottage) == ["Sauna"]
+    maya = guest(cottage, "Maya")
+    expect start_form(maya) == ["Sauna", "Drain", "Light"]
+    set_flagged(cottage, "Light")
+    expect start_form(guest(cottage, "Noor")) == ["Light", "Drain", "Grill"]
+    set_flagged(cottage, "Light", is_flagged: false)
+    expect preview(cottage) == ["Drain", "Light", "Grill"]
+    expect start_form(maya) == ["Sauna", "Drain", "Light"]
+  })
+}
+
+test "a flagged thing rests as any other does, and is still asked first" with scenarios {
+  play(() => {
+    cottage = five_things()
+    set_flagged(cottage, "Sauna")
+    for name in ["Ada", "Bea", "Cy"] {
+      code = guest(cottage, name)
+      expect start_form(code) == ["Sauna", "Drain", "Light"]
+      reply(code, "Sauna", :unused)
+    }
+
+    expect cottage.thing("Sauna").rests_until.map(day => "{day}") == "2027-03-31"
+    expect flagged(cottage) == ["Sauna"]
+    expect start_form(guest(cottage, "Dee")) == ["Sauna", "Drain", "Light"]
+  })
+}
+
+test "repairs go ahead of a flagged thing, which keeps its flag if they fill the form"
+    with scenarios {
+  play(() => {
+    cottage = five_things()
+    maya = guest(cottage, "Maya")
+    for name in start_form(maya) { reply(maya, name, :faulty) }
+    set_flagged(cottage, "Sauna")
+    repair(cottage, "Grill")
+    expect preview(cottage) == ["Grill", "Sauna", "Tap"]
+    expect start_form(guest(cottage, "Noor")) == ["Grill", "Sauna", "Tap"]
+
+    for name in ["Drain", "Light"] { repair(cottage, name) }
+    olu = guest(cottage, "Olu")
+    expect start_form(olu) == ["Grill", "Drain", "Light"]
+    reply(olu, "Drain", :fine)
+    expect start_form(guest(cottage, "Pia")) == ["Grill", "Light", "Sauna"]
   })
 }

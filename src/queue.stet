@@ -39,10 +39,11 @@ fn place_in_line(candidate: Candidate, leaves_at: Moment) -> (Int, Moment) {
   thing = candidate.thing
   match thing.condition {
     :repaired(at) if at < leaves_at => (0, at)
-    :sound => if candidate.rests_until is some(end) { (2, end) } else { (1, thing.due_at()) }
+    :sound if candidate.is_flagged => (1, Moment.epoch())  // A house has only one.
+    :sound => if candidate.rests_until is some(end) { (3, end) } else { (2, thing.due_at()) }
 
     // Nothing that this guest says could clear these, so they only fill a spare question.
-    :faulty(_) | :repaired(_) => (3, thing.due_at())
+    :faulty(_) | :repaired(_) => (4, thing.due_at())
   }
 }
 
@@ -62,6 +63,8 @@ spec fn is_more_pressing(first: Candidate, second: Candidate, leaves_at: Moment)
     true
   } else if (first.thing.condition is :sound) != (second.thing.condition is :sound) {
     first.thing.condition is :sound
+  } else if first.thing.condition is :sound and (first.is_flagged or second.is_flagged) {
+    not second.is_flagged
   } else if first.thing.condition is :sound and first.rests_until is some(first_end) {
     second.rests_until is some(second_end) and first_end < second_end
   } else if second.thing.condition is :sound and second.rests_until is not none {

@@ -2,12 +2,17 @@ import ./thing { Condition, on_day, thing_with }
 
 // Each thing's id is its position, so the result reads as positions in `things`.
 // `rests` has the day on which each one's rest ends.
-fn asked(things: [Thing], leaves: Int = 100, rests: [Int?] = []) -> List<Text> {
+fn asked(
+  things: [Thing],
+  leaves: Int = 100,
+  rests: [Int?] = [],
+  flagged: Int? = none,
+) -> List<Text> {
   entries = List.filled_by(things.size, i => Candidate {
     id: "{i}",
     thing: things[i],
     rests_until: if rests.is_empty() { none } else { rests[i].map(on_day) },
-    is_flagged: false,
+    is_flagged: flagged == i,
   })
 
   next_up(entries, on_day(leaves)).map(entry => entry.id)
@@ -67,4 +72,19 @@ test "a resting thing comes after one that isn't due, and before a known fault" 
 test "resting things go by when their rests end, and not by when they're due" {
   things = [thing_with(), thing_with(confirmed: 50), thing_with(confirmed: 40)]
   expect asked(things, rests: [111, 110, 110]) == ["1", "2", "0"]
+}
+
+test "a flagged thing comes first and only once, even if it's fresh or resting" {
+  things = [thing_with(), thing_with(), thing_with(), thing_with(confirmed: 99)]
+  expect asked(things, flagged: 3) == ["3", "0", "1"]
+  expect asked(things, flagged: 1) == ["1", "0", "2"]
+  expect asked(things, rests: [none, none, none, 110], flagged: 3) == ["3", "0", "1"]
+}
+
+test "a flagged thing only waits for the repairs that this guest could check" {
+  repaired = thing_with(condition: :repaired(on_day(99)))
+  things = [thing_with(), thing_with(confirmed: 99), repaired]
+  expect asked(things, flagged: 1) == ["2", "1", "0"]
+  expect asked(things, leaves: 99, flagged: 1) == ["1", "0", "2"]
+  expect asked(things + [repaired, repaired], flagged: 1) == ["2", "3", "4"]
 }
