@@ -132,14 +132,23 @@ export mutation answer(
       and (old db).answers.row((key.0, thing_id, key.1)) is none
   }
 
-  // What's saved is what the guest said, and it touches no other answer or thing.
+  // What's saved is what the guest said, and it touches no other answer or thing, nor their flags.
   claim every key: (Text, Text) {
     if succeeds and access.opens(old db, code, key) {
       db.answers.row((key.0, thing_id, key.1)) is some(saved)
         and (saved.verdict, saved.note) == (verdict, note)
         and db.answers.differs_only_at((old db).answers, (key.0, thing_id, key.1))
         and db.things.differs_only_at((old db).things, (key.0, thing_id))
-        and identical(db, State { ..old db, answers: db.answers, things: db.things })
+        and (identical(db.flags, (old db).flags)
+          or ((old db).is_flagged(key.0, thing_id)
+            and db.flags.row(key.0) is none
+            and db.flags.differs_only_at((old db).flags, key.0)))
+        and identical(db, State {
+          ..old db,
+          answers: db.answers,
+          things: db.things,
+          flags: db.flags,
+        })
     }
   }
 
@@ -155,8 +164,8 @@ export mutation answer(
     verdict is :faulty and db.was_repaired_since(visit.house_id, thing_id, visit.stay.leaves_at)
   given = Answer { verdict, note, at: tx.now, link: visit.link, is_out_of_date }
   db.answers.insert((visit.house_id, thing_id, visit.stay_id), given)
-  var thing =
-    db.things.get((visit.house_id, thing_id)) else panic("a thing that was asked about is kept")
+  was = db.things.get((visit.house_id, thing_id)) else panic("a thing that was asked about is kept")
+  var thing = copy was
   thing.hear(Report {
     stay_id: visit.stay_id,
     verdict,
@@ -165,6 +174,12 @@ export mutation answer(
     answered_at: tx.now,
     is_out_of_date,
   })
+
+  if db.flags.get(visit.house_id) is some(flag)
+      and flag.thing_id == thing_id
+      and flag.comes_off(was, thing) {
+    db.flags.remove(visit.house_id)
+  }
 
   db.things.put((visit.house_id, thing_id), thing)
   if verdict is :faulty {

@@ -4,10 +4,11 @@ import ./account { joined }
 import ./checkout { Cottage, cottage_with, reply, start_form }
 import ./cohosts { add_cohost }
 import ./houses { add_house }
-import ./main { go_to, play }
+import ./main { go_to, in_2027, play }
 import ./overview
 import ./repairs { repair }
 import ./stays { add_stay, leaving }
+import ./thing { on_day, thing_with }
 import ./things { ListedThing, add_thing }
 
 pub fn set_flagged(cottage: Cottage, name: Str, is_flagged: Bool = true) {
@@ -199,5 +200,102 @@ test "repairs go ahead of a flagged thing, which keeps its flag if they fill the
     expect start_form(olu) == ["Grill", "Drain", "Light"]
     reply(olu, "Drain", :fine)
     expect start_form(guest(cottage, "Pia")) == ["Grill", "Light", "Sauna"]
+  })
+}
+
+// ## How an answer takes it off
+
+test "a flag comes off for a fault, or a new date that's later than it" {
+  flag = Flag { thing_id: "drain", at: on_day(10) }
+  expect flag.comes_off(thing_with(), thing_with(condition: :faulty("stay")))
+  expect flag.comes_off(thing_with(), Thing { ..thing_with(), confirmed_at: on_day(10) + 1ms })
+  expect not flag.comes_off(thing_with(), each(thing_with(), thing_with(confirmed: 10)))
+
+  // The server's clock may have been put back since the thing was confirmed.
+  expect not flag.comes_off(thing_with(confirmed: 11), thing_with(confirmed: 11))
+}
+
+test "a flag stays when a guest starts, and comes off when they find the thing fine"
+    with scenarios {
+  play(() => {
+    cottage = five_things()
+    set_flagged(cottage, "Sauna")
+    expect preview(cottage) == ["Sauna", "Drain", "Light"]
+    maya = guest(cottage, "Maya")
+    expect start_form(maya) == ["Sauna", "Drain", "Light"]
+    expect flagged(cottage) == ["Sauna"]
+    go_to("03-01 10:00")
+    reply(maya, "Sauna", :fine)
+    expect flagged(cottage).is_empty()
+    expect start_form(guest(cottage, "Noor")) == ["Drain", "Light", "Grill"]
+  })
+}
+
+test "a guest who left before the flag confirms the thing, and leaves it flagged" with scenarios {
+  play(() => {
+    cottage = five_things()
+    set_flagged(cottage, "Sauna")
+    olu = guest(cottage, "Olu", day: "02-28", at: "11:00")
+    go_to("03-01 10:00")
+    expect start_form(olu) == ["Sauna", "Drain", "Light"]
+    reply(olu, "Sauna", :fine)
+    expect cottage.thing("Sauna").confirmed_at == in_2027("02-28 11:00")
+    expect flagged(cottage) == ["Sauna"]
+    expect start_form(guest(cottage, "Maya")) == ["Sauna", "Drain", "Light"]
+  })
+}
+
+test "a flag comes off a thing that becomes faulty, and can't be put back" with scenarios {
+  play(() => {
+    cottage = five_things()
+    set_flagged(cottage, "Sauna")
+    maya = guest(cottage, "Maya")
+    expect start_form(maya) == ["Sauna", "Drain", "Light"]
+    reply(maya, "Sauna", :faulty)
+    expect flagged(cottage).is_empty()
+    expect start_form(guest(cottage, "Noor")) == ["Drain", "Light", "Grill"]
+    set_flagged(cottage, "Tap")
+    expect set_flagged(cottage, "Sauna") fails e and e.message.contains("needs a repair")
+    expect flagged(cottage) == ["Tap"]
+  })
+}
+
+test "flagging a thing again keeps the flag's time, and moving the flag back doesn't"
+    with scenarios {
+  play(() => {
+    cottage = five_things()
+    (maya, noor) = (guest(cottage, "Maya", at: "10:00"), guest(cottage, "Noor", at: "12:00"))
+    for code in [copy maya, copy noor] { _ = start_form(code) }
+    set_flagged(cottage, "Drain")
+    go_to("03-01 11:00")
+    set_flagged(cottage, "Drain")
+    reply(maya, "Drain", :fine)
+    expect flagged(cottage).is_empty()
+
+    set_flagged(cottage, "Drain")
+    go_to("03-01 13:00")
+    for name in ["Tap", "Drain"] { set_flagged(cottage, name) }
+    reply(noor, "Drain", :fine)
+    expect flagged(cottage) == ["Drain"]
+  })
+}
+
+test "a flag outlasts answers about other things, and a report that's out of date" with scenarios {
+  play(() => {
+    cottage = five_things()
+    (olu, maya) = (guest(cottage, "Olu", day: "02-28"), guest(cottage, "Maya"))
+    for code in [copy olu, copy maya] { _ = start_form(code) }
+    reply(maya, "Drain", :faulty)
+    repair(cottage, "Drain")
+    noor = guest(cottage, "Noor")
+    _ = start_form(noor)
+    reply(noor, "Drain", :fine)
+
+    set_flagged(cottage, "Drain")
+    go_to("03-01 10:00")
+    reply(maya, "Light", :fine)
+    reply(maya, "Grill", :faulty)
+    reply(olu, "Drain", :faulty)
+    expect flagged(cottage) == ["Drain"] and cottage.thing("Drain").standing is :confirmed
   })
 }
