@@ -72,7 +72,7 @@ The owner's answers to the earlier questions are among the rules below.
 - The flag comes off by itself when an answer of "fine" gives the thing a date later than when it was flagged, even from a guest who had started before that. It also comes off if the thing becomes faulty, or is paused or deleted. Otherwise it stays, as it does after an out-of-date answer of "faulty".
 - Flagging is refused, with the reason, for a thing that's paused or has an open fault, repaired or not. Any flag stays where it was.
 - The flag is taken off from the flagged thing's screen. If another host has just moved it, it stays where they put it.
-- The list, the thing's screen and the preview show the flag beside the thing's own status, due date and rest.
+- The list and the thing's screen show the flag, as well as the thing's status, due date and any rest. The preview gives it as the reason for asking.
 
 **Addresses and mail**
 - A malformed address is refused. Addresses are kept in lower case, so retyping one in capitals changes nothing. One that has letters outside ASCII, or no dot in its domain, counts as malformed.

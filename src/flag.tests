@@ -1,5 +1,6 @@
 import calls { Seen }
-import server/scenarios { anonymous, kill, start }
+import test_tabs { css, open_tab }
+import server/scenarios { anonymous, becomes_true, kill, start }
 import ./account { joined }
 import ./checkout { Cottage, cottage_with, reply, start_form }
 import ./cohosts { add_cohost }
@@ -297,5 +298,70 @@ test "a flag outlasts answers about other things, and a report that's out of dat
     reply(maya, "Grill", :faulty)
     reply(olu, "Drain", :faulty)
     expect flagged(cottage) == ["Drain"] and cottage.thing("Drain").standing is :confirmed
+  })
+}
+
+// ## What each person sees
+
+test "a co-host flags a thing, and the owner sees the flag and takes it off"
+    with scenarios, test_tabs {
+  play(() => {
+    cottage = five_things()
+    (rui, _) = add_cohost(cottage, "rui")
+    desk = cottage.host.open_tab("/houses/{cottage.id}")
+    phone = rui.open_tab("/houses/{cottage.id}/things/{cottage.thing("Sauna").id}")
+    phone.click("Ask next")
+    expect phone.texts(css(".thing-heading .badge")) == ["Unchecked", "Flagged"]
+    expect phone.has_text(css(".alert"), "asked about this first, after any repairs")
+
+    expect becomes_true(5s, () => desk.count(css("tbody .flagged")) == 1)
+    expect desk.texts(css("tbody a, tbody .flagged"))
+      == ["Drain", "Light", "Grill", "Tap", "Sauna", "Flagged"]
+    expect desk.texts(css(".up-next li a, .up-next li small"))
+      == ["Sauna", "Flagged to ask next", "Drain", "Never confirmed", "Light", "Never confirmed"]
+    expect desk.texts(css(".health dd")) == ["0", "5", "0", "0"]
+
+    desk.click(css("tbody a", text: "Sauna"))
+    desk.click("Take the flag off")
+    expect desk.count(css(".flagged, .alert")) == 0
+    expect becomes_true(5s, () => phone.is_visible("Ask next"))
+    desk.click("Overview")
+    expect desk.count(css(".flagged")) == 0
+    expect desk.texts(css(".up-next li a")) == ["Drain", "Light", "Grill"]
+  })
+}
+
+test "a thing's screen says why it can't be flagged" with scenarios, test_tabs {
+  play(() => {
+    cottage = five_things()
+    maya = guest(cottage, "Maya")
+    _ = start_form(maya)
+    reply(maya, "Drain", :faulty)
+    set_paused(cottage, "Tap", true)
+    for (name, reason) in [
+      ("Drain", "This can't be flagged while it needs a repair."),
+      ("Tap", "This is paused. Resume it to flag it."),
+    ] {
+      tab = cottage.host.open_tab("/houses/{cottage.id}/things/{cottage.thing(name).id}")
+      tab.click("Ask next")
+      expect tab.is_visible(reason) and tab.count(css(".flagged")) == 0
+    }
+  })
+}
+
+test "a guest's page is the same whether or not their question is flagged"
+    with scenarios, test_tabs {
+  play(() => {
+    cottage = five_things()
+    set_flagged(cottage, "Sauna")
+    maya = guest(cottage, "Maya")
+    phone = open_tab("/checkout/{maya}")
+    phone.click("Show my questions")
+    expect phone.texts(css(".question h2")) == ["Sauna", "Drain", "Light"]
+    expect not phone.screen().lower_ascii().contains("flag")
+
+    while_flagged = anonymous().post_call(Server.checkout.page(maya)).body
+    set_flagged(cottage, "Sauna", is_flagged: false)
+    expect anonymous().post_call(Server.checkout.page(maya)).body == while_flagged
   })
 }

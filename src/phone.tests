@@ -3,10 +3,11 @@ import server/scenarios
 import ../share/thing_details { ThingDetails }
 import ./account { joined }
 import ./checkout { Cottage, reply, start_form }
+import ./flag { set_flagged }
 import ./houses { add_house }
 import ./main { play }
 import ./stays { set_address }
-import ./things
+import ./things { add_thing }
 
 test "the longest words that can be saved fit on a small phone" with scenarios, test_tabs {
   set_time_limit(2m)
@@ -19,6 +20,9 @@ test "the longest words that can be saved fit on a small phone" with scenarios, 
     for code in [copy answered, copy unanswered] { _ = start_form(code) }
     reply(answered, name, :faulty, "W".repeat(1_000))
 
+    flagged_name = "M".repeat(80)
+    flagged_id = add_thing(ann, cottage.id, flagged_name)
+    set_flagged(cottage, flagged_name)
     _ = set_address(cottage, name, "{"w".repeat(64)}@{"w".repeat(63)}.com")
 
     tab = ann.open_tab("/")
@@ -30,6 +34,7 @@ test "the longest words that can be saved fit on a small phone" with scenarios, 
       "{house}/guests",
       "{house}/settings",
       "{house}/things/{thing_id}",
+      "{house}/things/{flagged_id}",
     ] {
       tab.visit(path)
       expect not tab.overflows_horizontally(css("html"))

@@ -1,4 +1,5 @@
 // The small pieces that show how a thing is doing.
+import icons { Icon }
 import locale
 import ../../src/things { ListedThing, Standing }
 import ./wording
@@ -13,6 +14,10 @@ pub table label_of(standing: Standing) -> Str {
 
 pub view StandingBadge(standing: Standing) {
   <span class="badge standing {standing.name}">{label_of(standing)}</span>
+}
+
+pub view FlagBadge() {
+  <span class="badge primary flagged"><Icon name={icons.flag}/>"Flagged"</span>
 }
 
 // This counts days, since "1 week ago" would look wrong beside "Every 10 days" and "2 days

@@ -1,4 +1,4 @@
-// One thing and its history, where a host edits, pauses or deletes it.
+// One thing and its history, where a host edits, flags, pauses or deletes it.
 import calls
 import icons { Icon }
 import router
@@ -10,7 +10,7 @@ import ../../src/things { ListedThing }
 import ./fault_card { FaultCard }
 import ./layout { HouseLayout }
 import ./thing_forms { EditThingDialog }
-import ./thing_parts { LastConfirmed, NextLook, StandingBadge }
+import ./thing_parts { FlagBadge, LastConfirmed, NextLook, StandingBadge }
 import ./timeline { Timeline }
 import ./wording
 
@@ -23,7 +23,11 @@ view ThingScreen(house_id: Text, id: Text) at "/houses/{house_id}/things/{id}" i
   <title>{@thing.details.name}</title>
   <header class="thing-heading">
     <hgroup>
-      <h2>{@thing.details.name} <StandingBadge standing={@thing.standing}/></h2>
+      <h2>
+        {@thing.details.name}
+        <StandingBadge standing={@thing.standing}/>
+        if @thing.is_flagged { <FlagBadge/> }
+      </h2>
       <p>
         {[@thing.details.room, @thing.details.hint].filter(it => not it.is_blank()).join(" · ")}
       </p>
@@ -36,6 +40,11 @@ view ThingScreen(house_id: Text, id: Text) at "/houses/{house_id}/things/{id}" i
   if @thing.standing is :repaired {
     <p class="alert primary">
       "The fault clears when a later guest finds this fine. That's one who gets their questions, and checks out, after the repair."
+    </p>
+  }
+  if @thing.is_flagged {
+    <p class="alert primary">
+      "Each guest who starts is asked about this first, after any repairs. The flag comes off if this becomes faulty, or is found fine by a guest who hadn't already left when it was flagged."
     </p>
   }
   <dl class="facts card">
@@ -64,6 +73,13 @@ view ThingButtons(house_id: Text, thing: ListedThing, may_delete: Bool) {
   }
 
   <div class="row">
+    <button on.click={await Server.things.set_flagged(house_id, thing.id, not thing.is_flagged)}>
+      if thing.is_flagged {
+        <Icon name={icons.flag_off}/>"Take the flag off"
+      } else {
+        <Icon name={icons.flag}/>"Ask next"
+      }
+    </button>
     <button on.click={@is_editing = true}><Icon name={icons.pencil}/>"Edit"</button>
     <button on.click={await Server.things.set_paused(house_id, thing.id, not thing.is_paused)}>
       if thing.is_paused {

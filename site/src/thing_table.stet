@@ -2,7 +2,7 @@
 import fields
 import extra/data_table
 import ../../src/things { ListedThing }
-import ./thing_parts { LastConfirmed, NextLook, StandingBadge, label_of }
+import ./thing_parts { FlagBadge, LastConfirmed, NextLook, StandingBadge, label_of }
 import ./wording
 
 // The search goes by a row's fields, so this has the status in the words that the host sees.
@@ -38,6 +38,7 @@ pub view ThingTable(house_id: Text, things: List<ListedThing>, children: view())
       match field {
         "thing.details.name" => {
           <a class="row-link" href="/houses/{house_id}/things/{thing.id}">{thing.details.name}</a>
+          if thing.is_flagged { " " <FlagBadge/> }
           <small class="room">{thing.details.room}</small>
         }
         "thing.standing" => <StandingBadge standing={thing.standing}/>

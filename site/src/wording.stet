@@ -23,6 +23,7 @@ pub fn due(thing: ListedThing) -> Text {
 }
 
 pub fn reason_to_ask(thing: ListedThing) -> Text {
+  if thing.is_flagged { return "Flagged to ask next" }
   match thing.standing {
     :repaired => "To check the repair"
     :faulty => "There's nothing else to ask"
