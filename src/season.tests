@@ -23,6 +23,8 @@ type Step =
   | guest_answers(nth_latest: Few, verdicts: [Verdict; 3])
   | host_repairs
   | host_toggles_pause(Few)
+  | host_flags(Few)
+  | host_unflags(Few)
   | host_adds(Interval)
   | host_edits(Few, Interval)
   | host_deletes(Few)
@@ -47,6 +49,7 @@ data ModelThing {
   has_fault: Bool = false,
   repaired: Int? = none,
   is_paused: Bool = false,
+  flagged: Int? = none,
   history: List<ModelEvent> = [],  // The newest comes first.
 }
 
@@ -132,6 +135,24 @@ test "so does one where things rest, and wake" with scenarios {
   ])
 }
 
+test "so does one where the flag moves, waits and comes off" with scenarios {
+  set_time_limit(2m)
+  (fine, faulty) = ([Verdict.fine; 3], [Verdict.faulty; 3])
+  play_season([
+    // It outlasts a guest who had left, a rest and an edit, and then a guest finds the thing fine.
+    :host_flags(4), :guest_starts(true), :guest_answers(0, fine), :guests_use_nothing,
+    :host_edits(4, 2), :host_unflags(0), :server_restarts, :guest_checks_out(fine),
+    // One who had already started can take it off, as can a pause or a deletion.
+    :guest_starts(false), :host_flags(2), :guest_answers(0, fine), :host_flags(1),
+    :host_toggles_pause(1), :host_flags(1), :host_toggles_pause(1), :host_adds(1), :host_flags(5),
+    :host_deletes(5), :host_flags(0), :host_unflags(0),
+    // A fault takes it off, and it then waits behind repairs, but not for a guest who had left.
+    :host_flags(3), :guest_checks_out(faulty), :host_flags(3), :host_adds(2), :host_flags(5),
+    :host_repairs, :guest_starts(false), :host_repairs, :host_repairs, :guest_starts(true),
+    :guest_checks_out(fine), :guest_checks_out(fine),
+  ])
+}
+
 test "so does one where more guests don't use a thing than its history shows" with scenarios {
   set_time_limit(5m)
   play_season([Step.host_deletes(0), :host_deletes(0)] + List.filled(17, Step.guests_use_nothing))
@@ -161,6 +182,8 @@ fn Season.take_step(edit self, step: Step) {
     :guest_answers(nth_latest, verdicts) => @answer_all(nth_latest, verdicts)
     :host_repairs => @repair_first_fault()
     :host_toggles_pause(nth) => if @pick_thing(nth) is some(i) { @toggle_pause(i) }
+    :host_flags(nth) => if @pick_thing(nth) is some(i) { @flag(i) }
+    :host_unflags(nth) => if @pick_thing(nth) is some(i) { @unflag(i) }
     :host_adds(every_days) => @add(every_days)
     :host_edits(nth, every_days) => if @pick_thing(nth) is some(i) { @reword(i, every_days) }
     :host_deletes(nth) => if @pick_thing(nth) is some(i) { @delete(i) }
@@ -217,6 +240,26 @@ fn Season.reword(edit self, i: Int, every_days: Interval) {
 fn Season.toggle_pause(edit self, i: Int) {
   @things[i].is_paused = not @things[i].is_paused
   @cottage.host.send(Server.things.set_paused(@cottage.id, @things[i].id, @things[i].is_paused))
+  if @things[i].is_paused { @things[i].flagged = none }
+}
+
+fn Season.flag(edit self, i: Int) {
+  @advance()
+  flagging = Server.things.set_flagged(@cottage.id, @things[i].id, true)
+  if @things[i].is_paused or @things[i].has_fault {
+    expect @cottage.host.send(flagging) fails e and e.kind is :invalid
+    return
+  }
+
+  @cottage.host.send(flagging)
+  since = @things[i].flagged else @now
+  for edit thing in @things { thing.flagged = none }
+  @things[i].flagged = since
+}
+
+fn Season.unflag(edit self, i: Int) {
+  @cottage.host.send(Server.things.set_flagged(@cottage.id, @things[i].id, false))
+  @things[i].flagged = none
 }
 
 fn Season.delete(edit self, i: Int) {
@@ -266,10 +309,13 @@ fn Season.start_guest(edit self, has_left: Bool) {
 
   in_use = @things.filter(thing => not thing.is_paused)
   to_recheck = in_use.filter(thing => thing.repaired is some(at) and at < leaves)
-  resting = in_use.filter(thing => @rest_end(thing) is not none)
-  sound = in_use.filter(thing => not thing.has_fault and not resting.has(thing))
-  broken = in_use.filter(thing => thing.has_fault and not to_recheck.has(thing))
+  flagged = @things.filter(thing => thing.flagged is not none)
+  others = in_use.filter(thing => not flagged.has(thing))
+  resting = others.filter(thing => @rest_end(thing) is not none)
+  sound = others.filter(thing => not thing.has_fault and not resting.has(thing))
+  broken = others.filter(thing => thing.has_fault and not to_recheck.has(thing))
   var line = to_recheck.sorted_by(thing => thing.repaired else 0)
+    + flagged
     + sound.sorted_by(due)
     + resting.sorted_by(thing => @rest_end(thing) else 0)
     + broken.sorted_by(due)
@@ -327,7 +373,10 @@ fn apply(edit thing: ModelThing, guest: ModelGuest, verdict: Verdict, now: Int) 
   is_out_of_date =
     verdict is :faulty and thing.history.any(it => it.verdict is none and it.at >= guest.leaves)
   thing.history.insert(0, ModelEvent { at: now, who: guest.name, verdict, is_out_of_date })
-  if verdict is :faulty and not is_out_of_date { (thing.has_fault, thing.repaired) = (true, none) }
+  if verdict is :faulty and not is_out_of_date {
+    (thing.has_fault, thing.repaired, thing.flagged) = (true, none, none)
+  }
+
   if verdict is not :fine { return }
   if thing.repaired is some(at) and at < guest.started and at < guest.leaves {
     (thing.has_fault, thing.repaired) = (false, none)
@@ -335,6 +384,7 @@ fn apply(edit thing: ModelThing, guest: ModelGuest, verdict: Verdict, now: Int) 
 
   seen = min(now, guest.leaves)
   if not thing.has_fault and (thing.confirmed else seen) <= seen { thing.confirmed = seen }
+  if thing.flagged is some(since) and seen > since { thing.flagged = none }
 }
 
 // ## What each person sees
@@ -344,6 +394,7 @@ fn Season.compare_list(edit self) {
   shown = @cottage.host.send(Server.things.list(@cottage.id))
   expect shown.map(it => (Text(it.details.name), Int(it.details.every_days), it.is_paused))
     == @things.map(it => (it.name, it.every_days, it.is_paused))
+  expect shown.map(it => it.is_flagged) == @things.map(it => it.flagged is not none)
   expect shown.map(it => it.standing.name) == @things.map(it => @standing(it))
   expect shown.map(it => it.confirmed_at.map(minute_of)) == @things.map(it => it.confirmed)
   expect shown.map(it => it.days_left) == @things.map(it => (due(it) - @now).ceil_div(day))

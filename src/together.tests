@@ -8,6 +8,7 @@ import ../share/thing_details { ThingDetails, Verdict }
 import ./account { joined }
 import ./checkout { Cottage, cottage_with, reply, start_form }
 import ./cohosts { add_cohost }
+import ./flag { flagged, set_flagged }
 import ./houses { set_time_zone }
 import ./main { go_to, in_2027, play }
 import ./repairs { repair }
@@ -98,6 +99,41 @@ test "a thing that's deleted as a guest starts is either gone or asked about" wi
       expect (asked.join(" "), status) is ("Drain", 200) | ("Drain Lamp", 400)
       for name in asked { reply(code, name, :fine) }
       expect cottage.host.send(Server.things.list(cottage.id)).map(it => it.details.name) == asked
+    })
+  })
+}
+
+test "two hosts who flag as a guest starts leave one flag, and the guest gets a whole form"
+    with scenarios {
+  play(() => {
+    cottage = cottage_with(["Drain", "Lamp", "Fridge", "Tap", "Sauna"])
+    ((rui, _), code) = (add_cohost(cottage, "rui"), cottage.next_guest("Maya"))
+    simulate(only: [], () => {
+      (asked, _, _) = tasks.all(
+        () => start_form(code),
+        () => set_flagged(cottage, "Tap"),
+        () => set_flagged(Cottage { host: rui, id: cottage.id }, "Sauna"),
+      )
+
+      expect asked.join(" ") is "Drain Lamp Fridge" | "Tap Drain Lamp" | "Sauna Drain Lamp"
+      expect flagged(cottage).join(" ") is "Tap" | "Sauna"
+    })
+  })
+}
+
+test "a thing that's flagged as it's reported faulty is left without the flag" with scenarios {
+  play(() => {
+    cottage = cottage_with(["Lamp", "Tap"])
+    (code, lamp_id) = (cottage.next_guest("Maya"), copy cottage.thing("Lamp").id)
+    _ = start_form(code)
+    set_flagged(cottage, "Tap")
+    simulate(only: [], () => {
+      (status, _) = tasks.all(
+        () => cottage.host.post_call(Server.things.set_flagged(cottage.id, lamp_id, true)).status(),
+        () => anonymous().send(Server.checkout.answer(code, lamp_id, :faulty, "")),
+      )
+
+      expect (status, flagged(cottage).join(" ")) is (200, "") | (400, "Tap")
     })
   })
 }
