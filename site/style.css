@@ -53,7 +53,7 @@ h1, h2, h3, p { margin: 0 }
 .overdue { --ink: var(--warning); --tint: var(--warning-soft); --fill: #e9ab3c }
 .unconfirmed, .says-unused { --ink: var(--muted-foreground); --tint: var(--secondary); --fill: #9a948a }
 .confirmed, .says-fine { --ink: var(--success); --tint: var(--success-soft); --fill: #4aa06c }
-.flagged { font-family: var(--font-sans); vertical-align: middle }
+.flagged { font-family: var(--font-sans); vertical-align: -0.15em }
 .standing, .verdict { background: var(--tint); color: var(--ink); font-family: var(--font-sans) }
 
 .next-look { display: inline-flex; flex-wrap: wrap-reverse; align-items: center; gap: 0.2rem 0.6rem }
