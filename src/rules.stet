@@ -295,6 +295,49 @@ pub fn asked_things_are_kept(before: State, after: State) -> Bool {
   )
 }
 
+// Flagging a thing again can't renew its flag, which decides whose look takes that off.
+pub fn hosts_set_flags(before: State, after: State, user_id: Str, now: Moment) -> Bool {
+  after.flags.all_changes(before.flags, (house_id, old_flag, new_flag) => {
+    flag = new_flag else return true
+    before.is_host(user_id, house_id) and flag.at == now and old_flag?.thing_id != flag.thing_id
+  })
+}
+
+// This says when a flag comes off, without calling `Flag.comes_off`.
+pub fn flags_last_until_a_look(before: State, after: State, user_id: Str) -> Bool {
+  none_lost = after.flags.all_changes(before.flags, (house_id, old_flag, new_flag) => {
+    (some(flag), none) = (old_flag, new_flag) else return true
+    before.is_host(user_id, house_id)
+      or after.things.get((house_id, flag.thing_id))?.condition is some(:faulty(_))
+      or is_confirmed_after(before, after, (house_id, flag.thing_id), flag.at)
+  })
+
+  none_lost and after.things.all_changes(before.things, (key, _, _) => {
+    flag = after.flags.get(key.0) else return true
+    flag.thing_id != key.1 or not is_confirmed_after(before, after, key, flag.at)
+  })
+}
+
+// Whether this change gives a thing a date that's later than `moment`.
+fn is_confirmed_after(before: State, after: State, key: (Text, Text), moment: Moment) -> Bool {
+  date = after.things.get(key)?.confirmed_at else return false
+  date > moment and before.things.get(key)?.confirmed_at != date
+}
+
+pub fn flagged_things_are_sound(before: State, after: State) -> Bool {
+  after.flags.all_changes(before.flags, (house_id, _, _) => is_flag_sound(after, house_id))
+    and after.things.all_changes(before.things, (key, _, _) => {
+      // A proof starts from any rows at all, including a flag that was already misplaced.
+      is_flag_sound(after, key.0) or not is_flag_sound(before, key.0)
+    })
+}
+
+fn is_flag_sound(db: State, house_id: Str) -> Bool {
+  flag = db.flags.get(house_id) else return true
+  thing = db.things.get((house_id, flag.thing_id)) else return false
+  thing.condition is :sound and not thing.is_paused
+}
+
 // Whether this change saves an answer of fine about a thing, from a stay that `counts`.
 fn is_found_fine(
   before: State,

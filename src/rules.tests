@@ -4,6 +4,7 @@ import sha256
 import server/private_rows { Private }
 import server/saved_state
 import ../share/thing_details { Verdict }
+import ./flag { Flag }
 import ./houses { house_named }
 import ./mailing { Mailing }
 import ./state { House, Invitation }
@@ -234,6 +235,19 @@ test "a form can't have a resting thing out of turn, or pass over one whose rest
     == if has_ended { "" } else { rule }
   expect broken_by("", before, db => force_start(edit db, ["lamp", "drain"]))
     == if has_ended { rule } else { "" }
+}
+
+test "a form has the flagged thing after a repair, and before the rest" {
+  rule = "a guest starts while their form is open, and gets what's next in line"
+  var before = sample_state()
+  before.things.put(("dune", "lamp"), thing_with(condition: :repaired(on_day(9))))
+  for id in ["fridge", "oven"] { before.things.put(("dune", id), thing_with()) }
+  before.flags.put("dune", flag_on("oven"))
+
+  expect broken_by("", before, db => force_start(edit db, ["lamp", "oven", "drain"])) == ""
+  for ids in [["oven", "lamp", "drain"], ["lamp", "drain", "oven"], ["lamp", "drain", "fridge"]] {
+    expect broken_by("", before, db => force_start(edit db, ids.map(id => Text(id)))) == rule
+  }
 }
 
 fn force_start(edit db: State, thing_ids: [Text], name: Str = "Shower drain") {
@@ -513,4 +527,66 @@ test "a stay's reminder is never forgotten" {
   before.mailings.put(noor, reminded)
   expect broken_by(each("", "ann"), before, db => db.mailings.put(noor, Mailing {})) == rule
   expect broken_by(each("", "ann"), before, db => db.mailings.remove(noor)) == rule
+}
+
+fn flag_on(thing_id: Str, day: Int = 10) -> Flag { Flag { thing_id, at: on_day(day) } }
+
+fn with_flagged_drain(day: Int) -> State {
+  var sample = sample_state()
+  sample.flags.put("dune", flag_on("drain", day: day))
+  sample
+}
+
+test "only its hosts flag a house's things, and a flag keeps its time" {
+  rule = "only its hosts flag a house's things, and a flag keeps its time"
+  expect broken_by("ann", db => db.flags.put("dune", flag_on("drain"))) == ""
+  expect broken_by(each("bo", ""), db => db.flags.put("dune", flag_on("drain"))) == rule
+  expect broken_by("ann", db => db.flags.put("dune", flag_on("drain", day: each(9, 11)))) == rule
+
+  var before = with_flagged_drain(9)
+  before.things.put(("dune", "lamp"), thing_with())
+  expect broken_by("ann", before, db => db.flags.put("dune", flag_on("lamp"))) == ""
+  expect broken_by("bo", before, db => db.flags.put("dune", flag_on("lamp"))) == rule
+  expect broken_by("ann", before, db => db.flags.put("dune", flag_on("drain"))) == rule
+}
+
+test "a later date takes a flag off, and otherwise only a fault or a host does" {
+  rule = "a later date takes a flag off, and otherwise only a fault or a host does"
+  expect broken_by("ann", with_flagged_drain(9), db => db.flags.remove("dune")) == ""
+  expect broken_by(each("bo", ""), with_flagged_drain(9), db => db.flags.remove("dune")) == rule
+
+  for (day, verdict, outcome, comes_off) in [
+    (9, Verdict.fine, thing_with(confirmed: 10), true),
+    (10, Verdict.fine, thing_with(confirmed: 10), false),
+    (9, Verdict.unused, thing_with(), false),
+    (9, Verdict.faulty, thing_with(condition: :faulty("maya")), true),
+  ] {
+    expect broken_by("", with_flagged_drain(day), db => {
+      force_answer(edit db, verdict, outcome)
+      db.flags.remove("dune")
+    }) == if comes_off { "" } else { rule }
+  }
+
+  expect broken_by_fine(with_flagged_drain(9), 10, thing_with(confirmed: 10)) == rule
+  expect broken_by_fine(with_flagged_drain(10), 10, thing_with(confirmed: 10)) == ""
+}
+
+test "a flagged thing is on the list, in use and has no open fault" {
+  rule = "a flagged thing is on the list, in use and has no open fault"
+  paused = Thing { ..thing_with(), is_paused: true }
+  var before = sample_state()
+  before.things.put(("dune", "paused"), paused)
+  before.things.put(("dune", "faulty"), thing_with(condition: :faulty("maya")))
+  before.things.put(("dune", "repaired"), thing_with(condition: :repaired(on_day(9))))
+  before.things.put(("hut", "bell"), thing_with())
+  for id in ["paused", "faulty", "repaired", "bell"] {
+    expect broken_by("ann", before, db => db.flags.put("dune", flag_on(id))) == rule
+  }
+
+  before.things.put(("dune", "lamp"), thing_with())
+  before.flags.put("dune", flag_on("lamp"))
+  expect broken_by("ann", before, db => db.things.put(("dune", "lamp"), paused)) == rule
+  expect broken_by("ann", before, db => db.things.remove(("dune", "lamp"))) == rule
+  marked = thing_with(condition: :faulty("maya"))
+  expect broken_by("", with_flagged_drain(9), db => force_answer(edit db, :faulty, marked)) == rule
 }

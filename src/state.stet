@@ -433,6 +433,18 @@ pub State is saved_state.Stored {
       rules.reminders_are_remembered(before, after),
     )
     proved require still_reminded
+
+    own_flag = tx.keeps_rule(
+      "only its hosts flag a house's things, and a flag keeps its time",
+      rules.hosts_set_flags(before, after, tx.user_id, tx.now),
+    )
+    proved require own_flag
+
+    lasting_flag = tx.keeps_rule(
+      "a later date takes a flag off, and otherwise only a fault or a host does",
+      rules.flags_last_until_a_look(before, after, tx.user_id),
+    )
+    proved require lasting_flag
   }
 
   // This is proved too, and a new release tests it on the rows that it starts with.
@@ -442,5 +454,11 @@ pub State is saved_state.Stored {
       rules.stays_have_guests(before, after),
     )
     proved require paired
+
+    sound_flag = checks.keeps_rule(
+      "a flagged thing is on the list, in use and has no open fault",
+      rules.flagged_things_are_sound(before, after),
+    )
+    proved require sound_flag
   }
 }
