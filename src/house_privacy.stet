@@ -52,7 +52,8 @@ fn make_call(user: User, edit db: State, edit tx: Tx, now: Now, house_id: Text, 
     :add_thing(details) => _ = things.add(user, edit db, edit tx, house_id, details)
     :update_thing(id, change) => _ = things.update(user, edit db, house_id, id, change)
     :set_paused(id, is_paused) => things.set_paused(user, edit db, house_id, id, is_paused)
-    :set_flagged(id, is_flagged) => things.set_flagged(user, edit db, edit tx, house_id, id, is_flagged)
+    :set_flagged(id, is_flagged) =>
+      things.set_flagged(user, edit db, edit tx, house_id, id, is_flagged)
     :delete_thing(id, seen) => things.delete(user, edit db, house_id, id, seen)
     :repairs_needed => _ = repairs.needed(user, db, house_id)
     :record_repair(seen, note) => repairs.record(user, edit db, edit tx, house_id, seen, note)

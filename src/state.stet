@@ -90,6 +90,9 @@ pub fn State.things_at(self, house_id: Str) -> List<Entry> {
 }
 
 pub fn State.is_flagged(self, house_id: Str, thing_id: Str) -> Bool {
+  // The exports and their claims both call this, so only this claim would notice a mistake in it.
+  claim result == (@flags.row(house_id) is some(flag) and flag.thing_id == thing_id)
+
   @flags.get(house_id)?.thing_id == thing_id
 }
 
@@ -127,6 +130,7 @@ pub fn State.latest_answers(
 
 pub fn State.candidate(self, house_id: Str, id: Str, thing: Thing, now: Moment) -> Candidate {
   claim result.id == id and result.thing == thing
+  claim result.is_flagged == @is_flagged(house_id, id)
 
   // Whatever makes a rest, none hides a fault or a repair, or lasts more than 30 days after the
   // thing's last answer, which said that it wasn't used.
@@ -205,6 +209,30 @@ pub fn State.questions_for(self, house_id: Str, leaves_at: Moment, now: Moment) 
         and (result.any(it => it.thing_id == id) or every asked in result {
           @things.row((house_id, asked.thing_id))?.condition is some(:repaired(_))
         })
+    }
+  }
+
+  // Nor does anything but a repair come before one, even if it's flagged.
+  claim every later in 0..result.size {
+    every earlier in 0..later {
+      if @things.row((house_id, result[later].thing_id))?.condition is some(:repaired(at))
+          and at < leaves_at {
+        @things.row((house_id, result[earlier].thing_id))?.condition is some(:repaired(_))
+      }
+    }
+  }
+
+  // A flagged thing only waits for the repairs that this guest could check.
+  claim every id: Text {
+    if @is_flagged(house_id, id)
+        and @things.row((house_id, id)) is some(thing)
+        and thing.condition is :sound
+        and not thing.is_paused {
+      (result.size == 3 or result.any(it => it.thing_id == id)) and every i in 0..result.size {
+        (any earlier in 0..=i { result[earlier].thing_id == id })
+          or (@things.row((house_id, result[i].thing_id))?.condition is some(:repaired(at))
+            and at < leaves_at)
+      }
     }
   }
 

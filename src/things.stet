@@ -86,6 +86,7 @@ export query list(user: User, db: State, now: Now, house_id: Text) -> List<Liste
         and (sent.standing is :faulty) == (thing.condition is :faulty(_))
         and (sent.standing is :confirmed) == is_fine(thing, now)
         and sent.is_paused == thing.is_paused
+        and sent.is_flagged == db.is_flagged(house_id, sent.id)
         and (sent.rests_until is not none)
           == (not thing.is_paused
             and db.candidate(house_id, sent.id, thing, now).rests_until is not none)
@@ -147,6 +148,17 @@ export mutation set_flagged(
   id: Text,
   is_flagged: Bool,
 ) {
+  claim succeeds
+    == ((old db).is_host(user.id, house_id)
+      and (old db).things.row((house_id, id)) is some(saved)
+      and (not is_flagged or (saved.condition is :sound and not saved.is_paused)))
+  claim if succeeds { db.is_flagged(house_id, id) == is_flagged }
+
+  // Dates, statuses, rests and figures all come from the other tables.
+  claim identical(db, State { ..old db, flags: db.flags })
+  claim db.flags.differs_only_at((old db).flags, house_id)
+  claim if fails or (old db).is_flagged(house_id, id) == is_flagged { identical(db, old db) }
+
   thing = access.host(db, user, house_id).thing(db, id)
   if not is_flagged {
     db.unflag(house_id, id)
