@@ -17,9 +17,9 @@ pub fn new_post() -> Post {
   Post { cottage, since: checkpoint() }
 }
 
-// Returns the code of a guest who checks out at 11:00.
-pub fn Post.book(self, name: Str = "Maya", day: Str = "2027-03-10") -> Text {
-  add_stay(@cottage.host, @cottage.id, leaving(name, day, address: "{name}@example.com")).code
+// Returns the new guest's code.
+pub fn Post.book(self, name: Str = "Maya", day: Str = "2027-03-10", at: Str = "11:00") -> Text {
+  add_stay(@cottage.host, @cottage.id, leaving(name, day, at, address: "{name}@example.com")).code
 }
 
 // Moves the clock, and returns the mail that has arrived since the last look.
