@@ -1,7 +1,7 @@
 // What becomes of a guest's mail when the relay refuses it.
 import server/scenarios
 import ./guest_mail { is_mail, new_post, restart }
-import ./picky_relay { Relay, new_relay, play_with_relay }
+import ./picky_relay { Relay, RelayStep, new_relay, play_with_relay }
 import ./stays { find_stay }
 
 with Relay = new_relay()
@@ -43,5 +43,83 @@ test "one that refuses a guest's address ends that guest's mail, and no other's"
     restart()
     expect post.mail_within(1h).is_empty() and Relay.tries("maya@example.com") == 1
     expect find_stay(post.cottage, "Maya").mail == :refused
+  })
+}
+
+// ## Any refusal, at any step
+
+type Permanent = Int where 500 <= it <= 559
+type Detail = Int where 0 <= it <= 999
+
+type Complaint =
+  | sender_malformed
+  | sender_unknown
+  | policy(Detail)
+  | no_such_user
+  | no_such_domain
+  | mailbox_full
+  | some_address
+  | mail_system(Detail)
+  | no_status
+
+fn Complaint.status(self) -> Text {
+  match self {
+    :sender_malformed => "5.1.7"
+    :sender_unknown => "5.1.8"
+    :policy(detail) => "5.7.{detail}"
+    :no_such_user => "5.1.1"
+    :no_such_domain => "5.1.2"
+    :mailbox_full => "5.2.2"
+    :some_address => "5.1.0"
+    :mail_system(detail) => "5.3.{detail}"
+    :no_status => "Rejected"
+  }
+}
+
+test "a refusal costs a guest their mail just when it blames their address" (
+  step: RelayStep,
+  code: Permanent,
+  complaint: Complaint,
+) with scenarios {
+  set_time_limit(5m)
+  play_refusal(step, code, complaint)
+}
+
+// Few refusals are drawn, so this makes sure of each step.
+test "so do the usual ones, at every step" with scenarios {
+  set_time_limit(5m)
+  (code, complaint) = each(
+    (550, Complaint.sender_unknown),
+    (501, Complaint.sender_malformed),
+    (530, Complaint.policy(0)),
+    (554, Complaint.no_status),
+    (550, Complaint.no_such_user),
+  )
+  play_refusal(each(RelayStep.all), code, complaint)
+}
+
+fn play_refusal(step: RelayStep, code: Int, complaint: Complaint) {
+  play_with_relay(() => {
+    var post = new_post()
+    link = post.book("Maya", "2027-03-01")
+
+    // A relay may quote anything that it was sent.
+    Relay.refuse("", step, "{code} {complaint.status()} <maya@example.com>: no /checkout/{link}")
+    expect post.mail_within(2m).is_empty()
+    status = find_stay(post.cottage, "Maya").mail
+    Relay.accept_all()
+    sent = post.mail_within(15m)
+
+    // Until it's given the recipient, a relay can have nothing against them.
+    if complaint is :no_such_user | :no_such_domain | :mailbox_full and step is not :sender {
+      expect status == :refused and sent.is_empty()
+    } else {
+      expect status == :due_now and sent is [only] and is_mail(only, :link, link)
+      expect post.since.was_logged(
+        if complaint is :no_status { " {code}" } else { "{code} {complaint.status()}" }
+      )
+    }
+
+    for secret in [link, "maya@"] { expect not post.since.places_reached(secret).has(:log) }
   })
 }
