@@ -38,6 +38,7 @@ The owner's answers to the earlier questions are among the rules below.
 - Changing or clearing an address replaces the guest's link. Adding one keeps it.
 - "Stop emailing me" stops that address for that stay, whatever a host edits later. The guest can still answer.
 - A stay gets at most one reminder. Only an interrupted send may repeat a mail.
+- Trouble with the sender, or with another guest's address, never costs a waiting guest their mail.
 - One owner's houses together send at most 100 guest mails per UTC day.
 
 **Pasting bookings**
@@ -79,7 +80,7 @@ The owner's answers to the earlier questions are among the rules below.
 - A waiting guest whose current link hasn't been mailed is sent it within 15 minutes. They're reminded once 24 hours have passed since both that mail and their checkout, if they're still waiting.
 - Both mails give the guest's name, the house's name, the link, and when the form closes by the house's clock.
 - Mail goes by the stay as it is at sending. After an outage or a restart, what's still owed is sent.
-- If the relay refuses a mail for good, nothing more is tried with that link. That means any permanent (5xx) refusal of the recipient or the message. A refusal of the server's login or sender counts as an outage. A new link is tried afresh, and a refused reminder doesn't use up the stay's one.
+- If the relay refuses a guest's address for good, nothing more is tried with that link. README.md says which replies do that. Mail that an earlier release marked as refused stays so. A new link is tried afresh, and a refused reminder doesn't use up the stay's one.
 - Mail over the daily limit waits, and what has been due longest goes first. A mail that the relay refuses or puts off doesn't count toward the limit. An interrupted one does, since it may have gone. Mail to hosts neither counts nor waits.
 - Whoever has a guest's current link can stop their mail, before, while or after the form is open. That can't be undone. A guest who is removed and added again has a new stay, which isn't stopped.
 - The Guests screen says of each guest: no address, when their mail is due, when it or the reminder went, stopped, refused, or closed without mail. Its times are by the house's clock. It also says if the mail is waiting for a thing to be in use, or if the guest finished before any was sent.

@@ -7,6 +7,7 @@ import server/jobs
 import server/mail
 import server/rules { no_caller }
 import server/saved_state { Tx }
+import ./mail_fate
 import ./mail_settings { Mailer }
 import ./outbox { Letter }
 import ./state { database, State }
@@ -64,15 +65,13 @@ fn send(mailer: Mailer, site_url: Href, delivery: Delivery) -> Outcome? {
     return none
   }
 
-  // A relay that refuses this server's login or its sender is no different from one that's down.
-  was_refused = sent is :rejected(receipt) and receipt.stage is not :sender
-  verdict = mail.verdict(sent)
-  if cleared_at is some(at) and verdict is :give_up(_, _) | :retry(_) | :busy(_) {
+  if cleared_at is some(at) and sent is :rejected(_) | :retry(_) {
     database.change(no_caller(), (db, _) => outbox.give_back(edit db, key.0, at))
   }
 
-  if not was_refused { jobs.require_sent(verdict) }
-  Outcome { letter, was_refused }
+  fate = mail_fate.fate_of(sent)
+  if fate is :put_off { fail jobs.again_in(mail_fate.retry_after) }
+  Outcome { letter, was_refused: fate is not :sent }
 }
 
 fn save(edit db: State, edit tx: Tx, delivery: Delivery, outcome: Outcome?) {

@@ -6,6 +6,7 @@ import ./checkout { Cottage, cottage_with, reply, start_form }
 import ./houses { set_time_zone }
 import ./mailing
 import ./main { go_to, in_2027, play }
+import ./picky_relay { Relay, new_relay, play_with_relay }
 import ./stays { add_stay, find_stay, leaving, set_address }
 import ./things
 
@@ -213,15 +214,16 @@ test "after an outage and a restart, a guest is sent what they're owed by then" 
   })
 }
 
-test "nothing more is tried with a link whose mail was refused for good" with scenarios {
+test "nothing more is tried with a link whose mail was refused for good"
+    with scenarios, Relay = new_relay() {
   (kind, status) = (each(mailing.Kind.all), each(550, 554))
-  play(() => {
+  play_with_relay(() => {
     var post = new_post()
     code = post.book()
     if kind is :reminder { post.expect_at("03-09 11:00", :link, code) }
-    set_peer("smtp", :status(status))
+    Relay.refuse("", :recipient, "{status} 5.1.1 No such user")
     _ = post.mail_by("03-11 11:00")
-    set_peer("smtp", :ok)
+    Relay.accept_all()
     restart()
     expect post.mail_within(1h).is_empty() and post.mail_by("03-12 09:00").is_empty()
 

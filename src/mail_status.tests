@@ -1,9 +1,10 @@
 import test_tabs { css }
-import server/scenarios { anonymous, set_peer }
+import server/scenarios { anonymous }
 import ./checkout { reply, start_form }
 import ./guest_mail { Post, new_post }
 import ./houses { set_time_zone }
 import ./main { play }
+import ./picky_relay { Relay, new_relay, play_with_relay }
 import ./stays { add_stay, leaving, set_address }
 
 fn shown(post: Post) -> Text {
@@ -37,8 +38,9 @@ test "the Guests screen follows a guest's mail, by the clock at the house"
   })
 }
 
-test "the Guests screen says why a guest isn't mailed" with scenarios, test_tabs {
-  play(() => {
+test "the Guests screen says why a guest isn't mailed"
+    with scenarios, test_tabs, Relay = new_relay() {
+  play_with_relay(() => {
     var post = new_post()
     post.set_paused(["Drain", "Light", "Grill", "Tap"], true)
     codes = ["Maya", "Noor", "Olu"].map(name => post.book(name, "2027-03-01"))
@@ -50,7 +52,7 @@ test "the Guests screen says why a guest isn't mailed" with scenarios, test_tabs
     held = "Mail due once a thing is in use"
     expect shown(post) == "Mail stopped by the guest | {held} | {held}"
 
-    set_peer("smtp", :status(550))
+    Relay.refuse("", :recipient, "550 5.1.1 No such user")
     post.set_paused(["Drain"], false)
     reply(codes[1], start_form(codes[1])[0], :fine)
     _ = post.mail_by("03-01 09:01")
