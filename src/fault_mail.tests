@@ -1,9 +1,12 @@
 import server/scenarios {
-  becomes_true, checkpoint, consistently, kill, last_as_reply, set_peer, start,
+  OutgoingCall, becomes_true, checkpoint, consistently, kill, last_as_reply, set_peer, start, wait,
 }
 import ./checkout { cottage_with, reply, start_form }
 import ./cohosts { add_cohost }
+import ./guest_mail { Post, new_post, restart }
 import ./main { play }
+import ./picky_relay { Relay, new_relay, play_with_relay }
+import ./repairs
 
 test "each host is mailed about a fault, and about no other answer" with scenarios {
   play(() => {
@@ -42,5 +45,54 @@ test "a notice outlasts an outage and a restart, but not its host's removal" wit
     start([])
     expect becomes_true(15m, () => since.outgoing_calls("MAIL ann@example.com").size == 1)
     expect consistently(2m, () => since.outgoing_calls("MAIL").size == 1)
+  })
+}
+
+// ## Trouble that lasts
+
+fn report_drain(post: Post) {
+  code = post.cottage.next_guest("Maya")
+  _ = start_form(code)
+  reply(code, "Drain", :faulty)
+}
+
+fn recipients(sent: [OutgoingCall]) -> List<Text> {
+  expect sent.all(it => it.header("subject").starts_with("Fault at Dune Cottage"))
+  sent.map(it => it.header("to")).sorted()
+}
+
+test "a notice outlasts an outage of 74 hours, but not one of 15 days" with scenarios {
+  set_time_limit(2m)
+  outage = each(74h, 360h)
+  play(() => {
+    var post = new_post()
+    set_peer("smtp", :down)
+    report_drain(post)
+    wait(24h)
+    restart()
+    wait(outage - 24h)
+    set_peer("smtp", :ok, optional: true)
+    expect recipients(post.mail_within(1h)).join(" ")
+      == if outage == 74h { "ann@example.com" } else { "" }
+    expect post.mail_within(24h).is_empty()
+    expect post.cottage.host.send(Server.repairs.needed(post.cottage.id)) is [fault]
+      and fault.thing_name == "Drain"
+  })
+}
+
+test "a full mailbox delays that host's notice, and no other's"
+    with scenarios, Relay = new_relay() {
+  set_time_limit(2m)
+  play_with_relay(() => {
+    var post = new_post()
+    _ = add_cohost(post.cottage, "rui")
+    _ = post.mail_within(5s)  // Rui's code to join
+    Relay.refuse("ann@example.com", :recipient, "552 5.2.2 Mailbox full")
+    report_drain(post)
+    expect recipients(post.mail_within(15m)) == ["rui@example.com"]
+    expect post.mail_within(48h).is_empty()
+    Relay.accept_all()
+    expect recipients(post.mail_within(1h)) == ["ann@example.com"]
+    expect post.mail_within(24h).is_empty()
   })
 }
