@@ -1,11 +1,12 @@
 import server/scenarios {
-  OutgoingCall, becomes_true, checkpoint, consistently, kill, last_as_reply, set_peer, start, wait,
+  OutgoingCall, becomes_true, checkpoint, consistently, kill, last_as_reply, move_clock, set_peer,
+  start, wait,
 }
 import ./checkout { cottage_with, reply, start_form }
 import ./cohosts { add_cohost }
 import ./guest_mail { Post, new_post, restart }
 import ./main { play }
-import ./picky_relay { Relay, new_relay, play_with_relay }
+import ./picky_relay { Relay, RelayStep, new_relay, play_with_relay }
 import ./repairs
 
 test "each host is mailed about a fault, and about no other answer" with scenarios {
@@ -50,10 +51,10 @@ test "a notice outlasts an outage and a restart, but not its host's removal" wit
 
 // ## Trouble that lasts
 
-fn report_drain(post: Post) {
-  code = post.cottage.next_guest("Maya")
-  _ = start_form(code)
-  reply(code, "Drain", :faulty)
+fn report_drain(post: Post, guests: Int = 1) {
+  codes = List.filled_by(guests, _ => post.cottage.next_guest("Maya"))
+  for code in codes { _ = start_form(code) }
+  for code in codes { reply(code, "Drain", :faulty) }
 }
 
 fn recipients(sent: [OutgoingCall]) -> List<Text> {
@@ -94,5 +95,73 @@ test "a full mailbox delays that host's notice, and no other's"
     Relay.accept_all()
     expect recipients(post.mail_within(1h)) == ["ann@example.com"]
     expect post.mail_within(24h).is_empty()
+  })
+}
+
+table Refusal      | reply: Str {
+  mailbox_full     | "552 5.2.2 <ann@example.com>: Mailbox full"
+  mailbox_disabled | "550 5.2.1 Mailbox disabled"
+  bad_sender       | "550 5.1.8 Sender address rejected"
+  policy           | "554 5.7.1 Relay access denied"
+  signed_out       | "530 5.7.0 Authentication required"
+  too_large        | "552 5.3.4 Message too big"
+  unexplained      | "550 Rejected"
+  later            | "450 4.1.1 Try later"
+  closing          | "421 4.3.2 Shutting down"
+}
+
+type Trouble = outage | silence | refusal(RelayStep, Refusal)
+type Days = Int where 0 <= it <= 15
+type Reports = Int where 1 <= it <= 12
+
+test "whatever the trouble, each host has each notice once if it ends within 14 days" (
+  trouble: Trouble,
+  days: Days,
+  reports: Reports,
+  restarts: Bool,
+) with scenarios, Relay = new_relay() {
+  set_time_limit(5m)
+  play_trouble(trouble, 24h * days, reports, restarts)
+}
+
+test "that holds for a backlog, in the last hour of those days"
+    with scenarios, Relay = new_relay() {
+  set_time_limit(5m)
+  trouble = each(
+    Trouble.outage,
+    :silence,
+    :refusal(:last_line, :mailbox_full),
+    :refusal(:recipient, :signed_out),
+  )
+  play_trouble(trouble, 335h, reports: 12, restarts: false)
+}
+
+// The trouble lasts for half an hour plus `longer`. Once the relay has an address, it's only Ann's.
+fn play_trouble(trouble: Trouble, longer: Duration, reports: Int, restarts: Bool) {
+  play_with_relay(() => {
+    var post = new_post()
+    _ = add_cohost(post.cottage, "rui")
+    _ = post.mail_within(5s)  // Rui's code to join
+    match trouble {
+      :outage => set_peer("smtp", :down)
+      :silence => Relay.refuse("ann@example.com", :recipient, "")
+      :refusal(:sender, refusal) => Relay.refuse("", :sender, refusal.reply)
+      :refusal(step, refusal) => Relay.refuse("ann@example.com", step, refusal.reply)
+    }
+
+    report_drain(post, reports)
+    (for_ann, for_rui) =
+      (List.filled(reports, Text("ann@example.com")), List.filled(reports, Text("rui@example.com")))
+    stops_all = trouble is :outage | :refusal(:sender, _)
+    expect recipients(post.mail_within(15m)) == if stops_all { [] } else { for_rui }
+
+    move_clock(longer)
+    if restarts { restart() }
+    expect post.mail_within(15m).is_empty()
+    set_peer("smtp", :ok, optional: true)
+    Relay.accept_all()
+    held_up = if stops_all { for_ann + for_rui } else { for_ann }
+    expect recipients(post.mail_within(1h)) == if longer < 24h * 14 { held_up } else { [] }
+    expect not post.since.places_reached("ann@").has(:log)
   })
 }
