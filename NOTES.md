@@ -58,7 +58,7 @@ The owner's answers to the earlier questions are among the rules below.
 - A house has up to 300 things, each with an interval of 1 to 3,650 days. A house can be renamed, but not deleted.
 - An invitation to co-host works once, for a week, and a house has one at a time. A host can replace any link, and its questions stay the same.
 - A link still shows its guest's name, questions and answers after the form has closed, until a host ends it.
-- Each answer of "faulty" is mailed to every host of the house, with the guest's note but not their name.
+- Each answer of "faulty" is mailed to every host of the house, with the guest's note but not their name. README.md says how long that's tried for.
 - An out-of-date answer looks like any other to its guest. Its mail, and its line in the thing's history, say that the guest had left before the repair, and the mail doesn't ask for another to be recorded. A late answer that was saved before this rule did mark its thing, so it has no such words.
 
 **Resting**

@@ -5,8 +5,11 @@ import smtp
 import server/jobs
 import server/mail
 import server/saved_state { Tx }
+import ./mail_fate
 import ./mail_settings { Mailer }
 import ./state { database, State }
+
+const keep_trying_for = 24h * 14
 
 // A job has only ids, so that each try goes by who hosts the house by then.
 data Notice { host_id: Text, house_id: Text, thing_id: Text, stay_id: Text }
@@ -23,7 +26,7 @@ Notices is jobs.Queue {
 // Call this in the change that saves the answer, so that a crash can't lose the mail.
 pub fn tell_hosts(db: State, edit tx: Tx, house_id: Str, thing_id: Str, stay_id: Str) {
   for host_id in db.host_ids(house_id) {
-    Notices {}.add(edit tx, house_id, Notice { host_id, house_id, thing_id, stay_id })
+    Notices {}.add(edit tx, host_id, Notice { host_id, house_id, thing_id, stay_id })
   }
 }
 
@@ -31,11 +34,17 @@ pub fn tell_hosts(db: State, edit tx: Tx, house_id: Str, thing_id: Str, stay_id:
 pub fn send_notices() {
   mailer = mail_settings.mailer() catch _ { return }
   site_url = mail_settings.site_url() catch _ { return }
-  Notices {}.run_calls(database, :one_peer, job => send(mailer, site_url, job.value))
+  options = jobs.Options { give_up: :not_ever, try_timeout: mail_fate.try_timeout }
+  Notices {}.run_calls(database, :one_peer, job => send(mailer, site_url, job), options: options)
 }
 
-// If this fails, it's called again later.
-fn send(mailer: Mailer, site_url: Href, notice: Notice) {
+// If this fails, it's called again later, until it gives up itself.
+fn send(mailer: Mailer, site_url: Href, job: jobs.Job<Notice>) {
+  if Clock.now() >= job.added_at + keep_trying_for {
+    fail jobs.give_up(error.other("a fault's mail has waited too long"))
+  }
+
+  notice = job.value
   if not database.state().is_host(notice.host_id, notice.house_id) { return }
   member = database.members().get(notice.host_id) else return
   address = smtp.Address.parse_international(member.name)
@@ -49,7 +58,11 @@ fn send(mailer: Mailer, site_url: Href, notice: Notice) {
     text,
   }
 
-  jobs.require_sent(mail.try_send_smtp(mailer.relay, "", message))
+  match mail_fate.fate_of(mail.send(mailer.relay, message, mail_fate.send_options)) {
+    :sent => {}
+    :no_such_address => fail jobs.give_up(error.other("a host's address doesn't exist"))
+    :mailbox_unusable | :put_off => fail jobs.again_in(mail_fate.retry_after)
+  }
 }
 
 // Returns the subject and the text. Neither has the guest's name, which stays on the site.

@@ -98,6 +98,17 @@ test "a full mailbox delays that host's notice, and no other's"
   })
 }
 
+test "a notice ends if its host's address doesn't exist" with scenarios, Relay = new_relay() {
+  play_with_relay(() => {
+    var post = new_post()
+    Relay.refuse("ann@example.com", :recipient, "550 5.1.1 No such user")
+    report_drain(post)
+    expect post.mail_within(1m).is_empty() and post.since.was_logged("550 5.1.1")
+    Relay.accept_all()
+    expect post.mail_within(1h).is_empty()
+  })
+}
+
 table Refusal      | reply: Str {
   mailbox_full     | "552 5.2.2 <ann@example.com>: Mailbox full"
   mailbox_disabled | "550 5.2.1 Mailbox disabled"

@@ -8,6 +8,11 @@ pub type Fate = sent | no_such_address | mailbox_unusable | put_off
 // How long a mail that was put off waits for its next try.
 pub const retry_after = 5m
 
+// A relay that goes silent over one address is given up on before the job's time runs out. That
+// mail is then just put off, where a job that timed out would slow its whole queue.
+pub const send_options = mail.Options { command_timeout: 1m }
+pub const try_timeout = 2m
+
 // Fails, for a job to try again, if the relay is down or the send was interrupted.
 pub fn fate_of(take sent: mail.SendResult) -> Fate {
   if sent is :rejected(receipt) | :retry(receipt) {
