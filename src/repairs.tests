@@ -143,6 +143,44 @@ test "a thing that was paused while it was broken goes to the next guest once it
   })
 }
 
+test "a fault shows every report since its last repair, the newest first"
+    with scenarios, test_tabs {
+  play(() => {
+    cottage = cottage_with(["Drain", "Light", "Grill", "Tap"])
+    guests = [leaving("Ola"), leaving("Pia"), leaving("Rui"), leaving("Sam", at: "18:00")]
+    codes = guests.map(guest => add_stay(cottage.host, cottage.id, guest).code)
+    for code in codes { expect start_form(code) == ["Drain", "Light", "Grill"] }
+    go_to("03-01 09:10")
+    reply(codes[0], "Grill", :faulty, "Smells of gas")
+    go_to("03-01 09:20")
+    reply(codes[1], "Grill", :faulty)
+
+    go_to("03-01 09:30")
+    wait(5s)
+    tab = cottage.host.open_tab("/houses/{cottage.id}")
+    if each(false, true) { tab.click(css(".fault h3 a")) }
+    both: List<Text> = [
+      "Reported by Pia, 10 minutes ago",
+      "Smells of gas",
+      "Reported by Ola, 20 minutes ago",
+    ]
+    expect tab.texts(css(".fault h3")) == ["Grill"]
+    expect tab.texts(css(".fault q, .fault small")) == both
+    tab.click("Record a repair of Grill")
+    expect tab.texts(css("dialog q, dialog small")) == both
+    go_to("03-01 12:00")
+    tab.click("Mark as repaired")
+
+    go_to("03-01 13:00")
+    reply(codes[2], "Grill", :faulty)
+    go_to("03-01 14:00")
+    reply(codes[3], "Grill", :faulty, "Won't light")
+    tab.reload()
+    expect tab.texts(css(".fault q, .fault small")) is ["Won't light", by_whom]
+      and by_whom.starts_with("Reported by Sam")
+  })
+}
+
 // ## Reports that are out of date
 
 // Ben has reported the drain, and it was repaired on March 2 at 12:00. This also returns the code
