@@ -4,17 +4,22 @@ import server/backend { Tx, User }
 import ../share/thing_details { Note }
 import ./access { Host }
 import ./state { State }
+import ./stay { Answer }
 import ./thing { Repair, Thing }
 
-// The latest report of a fault that hasn't been repaired.
+pub data Report { key stay_id: Text, guest_name: Text, note: Text, at: Moment }
+
+// A fault that hasn't been repaired.
 pub data Fault {
   key thing_id: Text,
   thing_name: Text,
   is_paused: Bool,
-  stay_id: Text,
-  guest_name: Text,
-  note: Text,
-  reported_at: Moment,
+  latest: Report,
+  earlier: List<Report> = [],  // the others since the last repair, the newest first
+}
+
+fn report_of(db: State, host: Host, stay_id: Str, answer: Answer) -> Report {
+  Report { stay_id, guest_name: host.guest(db, stay_id).name, note: answer.note, at: answer.at }
 }
 
 fn fault_of(db: State, host: Host, thing_id: Str, thing: Thing) -> Fault? {
@@ -24,18 +29,42 @@ fn fault_of(db: State, host: Host, thing_id: Str, thing: Thing) -> Fault? {
     thing_id,
     thing_name: thing.details.name,
     is_paused: thing.is_paused,
-    stay_id,
-    guest_name: host.guest(db, stay_id).name,
-    note: answer.note,
-    reported_at: answer.at,
+    latest: report_of(db, host, stay_id, answer),
   }
 }
 
-// The oldest report comes first.
+// The fault whose latest report is the oldest comes first.
 export query needed(user: User, db: State, house_id: Text) -> List<Fault> {
+  // No report that still needs a repair is hidden, and each has its own note and time.
+  claim every thing_id: Text {
+    every stay_id: Text {
+      if succeeds and unrepaired(db, house_id, thing_id, stay_id) is some(answer) {
+        any fault in result { fault.thing_id == thing_id and fault.shows(stay_id, answer) }
+      }
+    }
+  }
+
   host = access.host(db, user, house_id)
   faults = host.things(db).filter_map(entry => fault_of(db, host, entry.id, entry.thing))
-  faults.sorted_by(fault => fault.reported_at)
+  faults.sorted_by(fault => fault.latest.at)
+}
+
+spec fn unrepaired(db: State, house_id: Str, thing_id: Str, stay_id: Str) -> Answer? {
+  answer = try db.answers.row((house_id, thing_id, stay_id))
+  is_open = db.things.row((house_id, thing_id))?.condition is some(:faulty(_))
+    and every id: Text {
+      if db.repairs.row((house_id, thing_id, id)) is some(repair) { repair.at <= answer.at }
+    }
+
+  if is_open and answer.verdict is :faulty and not answer.is_out_of_date { answer } else { none }
+}
+
+spec fn Fault.shows(self, stay_id: Str, answer: Answer) -> Bool {
+  @latest.is_of(stay_id, answer) or any report in @earlier { report.is_of(stay_id, answer) }
+}
+
+spec fn Report.is_of(self, stay_id: Str, answer: Answer) -> Bool {
+  @stay_id == stay_id and @note == answer.note and @at == answer.at
 }
 
 // A repair answers the report that the host saw, so a newer one has to be read first.

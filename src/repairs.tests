@@ -57,8 +57,8 @@ test "a repair stays first until it's tried, and is undone if it's still faulty"
     omar = cottage.next_guest("Omar")
     expect start_form(omar)[0] == "Lamp"
     reply(omar, "Lamp", :faulty, "Still flickers")
-    expect fault_in(cottage, "Lamp").guest_name == "Omar"
-    expect fault_in(cottage, "Lamp").note == "Still flickers"
+    expect fault_in(cottage, "Lamp").latest.guest_name == "Omar"
+    expect fault_in(cottage, "Lamp").latest.note == "Still flickers"
   })
 }
 
@@ -263,7 +263,7 @@ test "a guest who checks out after a repair still undoes it, though they started
     go_to("03-02 13:00")
     since = checkpoint()
     reply(ada, "Drain", :faulty)
-    expect fault_in(cottage, "Drain").guest_name == "Ada"
+    expect fault_in(cottage, "Drain").latest.guest_name == "Ada"
 
     expect becomes_true(20s, () => since.outgoing_calls("MAIL").size == 1)
     mail = last_as_reply(since.outgoing_calls("MAIL ann@example.com"))

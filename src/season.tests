@@ -3,7 +3,7 @@
 import calls { Edit, Seen }
 import time
 import server/scenarios { anonymous, checkpoint, kill, move_clock, start }
-import ../share/thing_details { ThingDetails, Verdict }
+import ../share/thing_details { Note, ThingDetails, Verdict }
 import ./account { signed_in }
 import ./checkout { Cottage, cottage_with, reply, start_form }
 import ./main { play }
@@ -119,6 +119,25 @@ test "so does one where guests who have left report what has been repaired since
     :guest_answers(0, faulty),
     :guest_checks_out(fine),
   ])
+}
+
+test "so does one where several guests report each fault, before and after its repair"
+    with scenarios {
+  faulty = [Verdict.faulty; 3]
+  play_season(
+    List.filled(6, Step.guest_starts(false)) + [
+      :guest_starts(true),
+      :guest_answers(2, faulty),
+      :guest_answers(1, faulty),
+      :guest_answers(1, faulty),
+      :host_repairs,
+      :guest_answers(1, faulty),
+      :guest_answers(0, faulty),
+      :guest_answers(0, [:fine, :unused, :fine]),
+      :server_restarts,
+      :guest_answers(0, faulty),
+    ]
+  )
 }
 
 test "so does one where things rest, and wake" with scenarios {
@@ -361,13 +380,15 @@ fn Season.answer_all(edit self, nth_latest: Int, verdicts: [Verdict]) {
       continue
     }
 
-    reply(guest.code, question.name, verdicts[i])
+    reply(guest.code, question.name, verdicts[i], note_by(guest.name))
     @guests[position].questions[i].verdict = verdicts[i]
     for edit thing in @things {
       if thing.id == question.thing_id { apply(edit thing, guest, verdicts[i], @now) }
     }
   }
 }
+
+fn note_by(guest_name: Str) -> Note { "A note by {guest_name}" }
 
 fn apply(edit thing: ModelThing, guest: ModelGuest, verdict: Verdict, now: Int) {
   is_out_of_date =
@@ -414,8 +435,12 @@ fn Season.compare_list(edit self) {
   expect tally.faulty == standings.count(it => it == "faulty")
 
   faults = @cottage.host.send(Server.repairs.needed(@cottage.id))
-  expect faults.map(it => (minute_of(it.reported_at), it.guest_name, it.thing_name))
-    == @things.filter(is_waiting_for_repair).map(latest_report).sorted()
+  broken = @things.filter(is_waiting_for_repair).sorted_by(it => open_reports(it)[0].at)
+  expect faults.map(it => it.thing_name) == broken.map(it => it.name)
+  for i, fault in faults {
+    expect ([fault.latest] + fault.earlier).map(it => (minute_of(it.at), it.guest_name, it.note))
+      == open_reports(broken[i]).map(it => (it.at, it.who, Text(note_by(it.who))))
+  }
 }
 
 fn Season.standing(self, thing: ModelThing) -> Str {
@@ -425,10 +450,9 @@ fn Season.standing(self, thing: ModelThing) -> Str {
   if due(thing) <= @now { "overdue" } else { "confirmed" }
 }
 
-fn latest_report(thing: ModelThing) -> (Int, Text, Text) {
-  report = thing.history.first_where(it => it.verdict == :faulty and not it.is_out_of_date)
-    else panic("it was reported")
-  (report.at, report.who, thing.name)
+fn open_reports(thing: ModelThing) -> List<ModelEvent> {
+  last_repair = thing.history.find_where(it => it.verdict is none) else thing.history.size
+  thing.history[..last_repair].filter(it => it.verdict == :faulty and not it.is_out_of_date)
 }
 
 fn Season.compare_forms(self) {

@@ -205,7 +205,7 @@ test "a guest who reloads halfway through a note can still send it" with scenari
     phone.type("What's wrong with it? (optional)", "It flickers")
     phone.reload()
     phone.click("Send answer for Lamp")
-    expect cottage.host.send(Server.repairs.needed(cottage.id))[0].note == "It flickers"
+    expect cottage.host.send(Server.repairs.needed(cottage.id))[0].latest.note == "It flickers"
   })
 }
 

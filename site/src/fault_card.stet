@@ -48,9 +48,9 @@ pub view FaultCard(house_id: Text, fault: Fault) {
 }
 
 view Report(fault: Fault) {
-  if not fault.note.is_blank() { <p><q>{fault.note}</q></p> }
+  if not fault.latest.note.is_blank() { <p><q>{fault.latest.note}</q></p> }
   <small class="muted">
-    "Reported by {fault.guest_name}, "
-    <RelativeTime at={fault.reported_at} is_past={true}/>
+    "Reported by {fault.latest.guest_name}, "
+    <RelativeTime at={fault.latest.at} is_past={true}/>
   </small>
 }
