@@ -35,8 +35,9 @@ pub fn Script.reply_to(self, to: Str, step: RelayStep) -> Text? {
 // Like `play`. The test needs `with Relay = new_relay()`.
 pub fn play_with_relay(scene: fn()) {
   _ = scenarios.mail_relay_address("smtp")
-  settings: [Str] =
-    ["SMTP=127.0.0.1:2525", "MAIL_FROM=app@example.com", "SITE_URL=https://app.example"]
+  settings: [Str] = [
+    "SMTP=127.0.0.1:2525", "MAIL_FROM=app@example.com", "SITE_URL=https://app.example",
+  ]
   scenarios.run(main.main, settings: settings, beside: serve, scene)
 }
 
@@ -64,7 +65,11 @@ fn talk(app: net.Conn) {
       app.add("503 5.5.1 Bad sequence of commands\r\n")
     } else if step is some(at) and Relay.reply_to(to, at) is some(reply) {
       has_refused = true
-      if reply.is_blank() { while app.next() is not none {} } else { app.add("{reply}\r\n") }
+      if reply.is_blank() {
+        while app.next() is not none {}
+      } else {
+        app.add("{reply}\r\n")
+      }
     } else {
       fake.add(commands.line_with_ending())
       if is_in_mail and step != :last_line { continue }
