@@ -28,6 +28,7 @@ The owner's answers to the earlier questions are among the rules below.
 - Only a guest's new answer marks a thing as faulty.
 - Only a host records a repair, and only of a faulty thing, which then counts as repaired. If it was paused, that resumes it, so that the next guest checks it.
 - A fault clears only after a host records a repair and a later guest reports it fine. Editing, pausing or deleting the thing can't clear it.
+- Every report that still needs a repair is shown with its fault, and only to that house's hosts.
 - Answers and repairs are never changed or erased.
 - Flagging a thing, or taking the flag off, changes no date, status, rest or figure.
 
@@ -59,6 +60,7 @@ The owner's answers to the earlier questions are among the rules below.
 - An invitation to co-host works once, for a week, and a house has one at a time. A host can replace any link, and its questions stay the same.
 - A link still shows its guest's name, questions and answers after the form has closed, until a host ends it.
 - Each answer of "faulty" is mailed to every host of the house, with the guest's note but not their name. README.md says how long that's tried for.
+- A fault's card, and the dialog for its repair, have every report since the thing's last repair, newest first, each with its guest, time and note. They leave out those that were out of date.
 - An out-of-date answer looks like any other to its guest. Its mail, and its line in the thing's history, say that the guest had left before the repair, and the mail doesn't ask for another to be recorded. A late answer that was saved before this rule did mark its thing, so it has no such words.
 
 **Resting**

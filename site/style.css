@@ -68,6 +68,9 @@ h1, h2, h3, p { margin: 0 }
 .fault > svg { width: 1.25rem; height: 1.25rem; color: var(--destructive) }
 .fault > div { display: grid; flex: 1 1 14rem; gap: 0.25rem; min-width: 0; overflow-wrap: anywhere }
 .fault h3 a { color: inherit; text-decoration: none }
+.reports { margin: 0; padding: 0; list-style: none }
+.reports li { display: grid; gap: 0.25rem; margin: 0 }
+.reports li + li { margin-top: 0.5rem; padding-top: 0.5rem; border-top: 1px solid var(--border) }
 
 .ideas button { border-radius: 2rem }
 .thing-table { --background: var(--card); --row-background: var(--card) }

@@ -15,7 +15,7 @@ pub data Fault {
   thing_name: Text,
   is_paused: Bool,
   latest: Report,
-  earlier: List<Report> = [],  // the others since the last repair, the newest first
+  earlier: List<Report>,  // the others since the last repair, the newest first
 }
 
 fn report_of(db: State, host: Host, stay_id: Str, answer: Answer) -> Report {
@@ -23,13 +23,23 @@ fn report_of(db: State, host: Host, stay_id: Str, answer: Answer) -> Report {
 }
 
 fn fault_of(db: State, host: Host, thing_id: Str, thing: Thing) -> Fault? {
+  claim every other_id: Text {
+    if succeeds
+        and thing.condition is :faulty(_)
+        and access.unrepaired(db, host.house_id, thing_id, other_id) is some(other) {
+      result is some(fault) and fault.thing_id == thing_id and fault.shows(other_id, other)
+    }
+  }
+
   :faulty(stay_id) = thing.condition else return none
   answer = host.answer(db, thing_id, stay_id) else panic("a fault is saved with its answer")
+  earlier = host.reports_since_repair(db, thing_id).filter(((id, _)) => id != stay_id)
   Fault {
     thing_id,
     thing_name: thing.details.name,
     is_paused: thing.is_paused,
     latest: report_of(db, host, stay_id, answer),
+    earlier: earlier.map(((id, other)) => report_of(db, host, id, other)),
   }
 }
 
@@ -38,25 +48,28 @@ export query needed(user: User, db: State, house_id: Text) -> List<Fault> {
   // No report that still needs a repair is hidden, and each has its own note and time.
   claim every thing_id: Text {
     every stay_id: Text {
-      if succeeds and unrepaired(db, house_id, thing_id, stay_id) is some(answer) {
+      if succeeds and access.unrepaired(db, house_id, thing_id, stay_id) is some(answer) {
         any fault in result { fault.thing_id == thing_id and fault.shows(stay_id, answer) }
       }
     }
   }
 
   host = access.host(db, user, house_id)
-  faults = host.things(db).filter_map(entry => fault_of(db, host, entry.id, entry.thing))
-  faults.sorted_by(fault => fault.latest.at)
-}
-
-spec fn unrepaired(db: State, house_id: Str, thing_id: Str, stay_id: Str) -> Answer? {
-  answer = try db.answers.row((house_id, thing_id, stay_id))
-  is_open = db.things.row((house_id, thing_id))?.condition is some(:faulty(_))
-    and every id: Text {
-      if db.repairs.row((house_id, thing_id, id)) is some(repair) { repair.at <= answer.at }
+  entries = host.things(db)
+  var faults = List<Fault>()
+  for done, entry in entries {
+    invariant every listed in entries[..done] {
+      every stay_id: Text {
+        if access.unrepaired(db, house_id, listed.id, stay_id) is some(answer) {
+          any fault in faults { fault.thing_id == listed.id and fault.shows(stay_id, answer) }
+        }
+      }
     }
 
-  if is_open and answer.verdict is :faulty and not answer.is_out_of_date { answer } else { none }
+    if fault_of(db, host, entry.id, entry.thing) is some(fault) { faults.push(fault) }
+  }
+
+  faults.sorted_by(fault => fault.latest.at)
 }
 
 spec fn Fault.shows(self, stay_id: Str, answer: Answer) -> Bool {
@@ -67,7 +80,8 @@ spec fn Report.is_of(self, stay_id: Str, answer: Answer) -> Bool {
   @stay_id == stay_id and @note == answer.note and @at == answer.at
 }
 
-// A repair answers the report that the host saw, so a newer one has to be read first.
+// A repair answers the report that the host saw, so a newer one has to be read first. Earlier
+// reports only change with the latest, so the page needn't send them back, however many there are.
 export mutation record(
   user: User,
   edit db: State,
@@ -81,7 +95,10 @@ export mutation record(
   var thing = host.thing(db, thing_id)
   fault = fault_of(db, host, thing_id, thing)
     else fail calls.invalid("This isn't waiting for a repair. Someone may have just recorded one.")
-  seen.check_unchanged(fault, "This report has changed since you saw it. Please read it again.")
+  seen.check_unchanged(
+    Fault { ..fault, earlier: seen.value.earlier },
+    "This report has changed since you saw it. Please read it again.",
+  )
 
   thing.condition = :repaired(tx.now)
   thing.is_paused = false  // No guest could check the repair otherwise.

@@ -1,4 +1,4 @@
-// A fault that a guest has reported, and the dialog for recording its repair.
+// A fault that guests have reported, and the dialog for recording its repair.
 import calls
 import icons { Icon }
 import widgets/dialog
@@ -7,14 +7,14 @@ import widgets/toasts
 import ../../src/repairs { Fault }
 
 pub view FaultCard(house_id: Text, fault: Fault) {
-  live decision = calls.deciding_on(fault)
+  live decision = calls.deciding_on(Fault { ..fault, earlier: [] })
   var is_recording = false
 
   <li class="card fault">
     <Icon name={icons.triangle_alert}/>
     <div>
       <h3><a href="/houses/{house_id}/things/{fault.thing_id}">{fault.thing_name}</a></h3>
-      <Report fault={fault}/>
+      <Reports fault={fault}/>
     </div>
     <button aria-label="Record a repair of {fault.thing_name}" on.click={@is_recording = true}>
       <Icon name={icons.wrench}/>
@@ -35,7 +35,7 @@ pub view FaultCard(house_id: Text, fault: Fault) {
               "The next guest is asked about it first. The fault clears if they find it fine."
             </p>
           </hgroup>
-          <div class="message"><Report fault={fault}/></div>
+          <div class="message"><Reports fault={fault}/></div>
           <div><label>"What was done (optional)" <textarea name="note"></textarea></label></div>
           <footer>
             <button type="button" on.click={@is_recording = false}>"Cancel"</button>
@@ -47,10 +47,16 @@ pub view FaultCard(house_id: Text, fault: Fault) {
   </li>
 }
 
-view Report(fault: Fault) {
-  if not fault.latest.note.is_blank() { <p><q>{fault.latest.note}</q></p> }
-  <small class="muted">
-    "Reported by {fault.latest.guest_name}, "
-    <RelativeTime at={fault.latest.at} is_past={true}/>
-  </small>
+view Reports(fault: Fault) {
+  <ol class="reports">
+    for report in [fault.latest] + fault.earlier {
+      <li>
+        if not report.note.is_blank() { <p><q>{report.note}</q></p> }
+        <small class="muted">
+          "Reported by {report.guest_name}, "
+          <RelativeTime at={report.at} is_past={true}/>
+        </small>
+      </li>
+    }
+  </ol>
 }
