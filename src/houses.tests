@@ -49,6 +49,42 @@ test "a host renames a house, but can't make up a time zone" with scenarios, tes
   })
 }
 
+test "the time zone box suggests places, and nothing for an offset or an abbreviation"
+    with scenarios, test_tabs {
+  play(() => {
+    ann = joined("ann")
+    tab = ann.open_tab("/houses/{add_house(ann)}/settings")
+    for typed in ["GMT+2", "GMT-5", "EST"] {
+      tab.type("Time zone at the house", typed)
+      expect tab.texts(css("[role=option]")) == []
+      expect tab.is_visible("Try the nearest large city.")
+    }
+
+    for (typed, only) in [
+      ("athens", "Europe/Athens"), ("york", "America/New York"), ("New York", "America/New York"),
+      ("utc", "UTC"),
+    ] {
+      tab.type("Time zone at the house", typed)
+      expect tab.texts(css("[role=option]")) == [only]
+    }
+  })
+}
+
+test "any zone's full name is accepted, and is kept when the house is renamed"
+    with scenarios, test_tabs {
+  play(() => {
+    ann = joined("ann")
+    house_id = add_house(ann)
+    tab = ann.open_tab("/houses/{house_id}/settings")
+    tab.type("Time zone at the house", "Etc/GMT+2")
+    tab.click("Save")
+    tab.reload()
+    tab.type("Name of the house", "The Hut")
+    tab.click("Save")
+    expect ann.send(Server.houses.details(house_id)) == house_named("The Hut", "Etc/GMT+2")
+  })
+}
+
 test "a stranger can't tell someone's house from one that doesn't exist" with scenarios {
   play(() => {
     (house_id, bo) = (add_house(joined("ann")), joined("bo"))
