@@ -54,6 +54,7 @@ The owner's answers to the earlier questions are among the rules below.
 - A guest's stay can't be moved or removed once they've started, and a thing can't be deleted once a guest has been asked about it. It can be paused.
 - A paused thing isn't asked about, and is left out of the house's figures. It keeps its date and any fault.
 - A checkout can be entered from 3 days ago to 3 years ahead. At an hour that the clocks repeat or skip, it's the later moment.
+- The time zone box suggests only UTC and the zones under Africa, America, Antarctica, Arctic, Asia, Atlantic, Australia, Europe, Indian and Pacific, and only where what's typed, ignoring case, begins at the start of a word in the name. A hyphen separates words too, as in Port-au-Prince. Any zone's full name is accepted.
 - When a house's time zone changes, each guest who hasn't started, and whose form hasn't closed, keeps their link and the date and time that were shown, now in the new zone. A repeated or skipped hour is the later moment, and the limits on entering a checkout don't apply, so this can open or close a form. Every other stay keeps its moment.
 - A search of the list goes by each thing's name, place and status.
 - A house has up to 300 things, each with an interval of 1 to 3,650 days. A house can be renamed, but not deleted.

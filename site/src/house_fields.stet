@@ -49,8 +49,20 @@ view TimeZoneField(edit zone: Draft<Text>) {
 }
 
 fn zones_matching(names: [Text], typed: Str) -> List<Text> {
-  wanted = typed.trim().replace(" ", "_")
-  var matches = names.filter(name => text_search.contains(name, wanted))
+  wanted = text_search.fold(typed.trim().replace(" ", "_"))
+  var matches = names.filter(name => may_suggest(name) and begins_a_word(name, wanted))
   matches.truncate(max_matches)
   matches
+}
+
+// Other names mislead: Etc/GMT+2 is two hours behind UTC, and EST has no summer time.
+fn may_suggest(name: Str) -> Bool {
+  (area, some(_)) = name.cut('/') else return name == "UTC"
+  area is "Africa" | "America" | "Antarctica" | "Arctic" | "Asia" | "Atlantic" | "Australia"
+    | "Europe" | "Indian" | "Pacific"
+}
+
+fn begins_a_word(name: Str, wanted: Str) -> Bool {
+  folded = name.lower_ascii()
+  folded.starts_with(wanted) or ["/", "_", "-"].any(gap => folded.contains("{gap}{wanted}"))
 }
