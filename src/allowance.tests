@@ -3,9 +3,10 @@ import ./account { joined }
 import ./bookings { many_bookings, paste }
 import ./checkout { Cottage, reply, start_form }
 import ./cohosts { add_cohost }
-import ./guest_mail { new_post, restart }
+import ./guest_mail { is_mail, new_post, restart }
 import ./houses { add_house }
 import ./main { in_2027, play }
+import ./picky_relay { Relay, new_relay, play_with_relay }
 import ./stays { find_stay }
 import ./things { add_thing }
 
@@ -49,5 +50,41 @@ test "an owner's houses share the limit, which mail that didn't go doesn't use u
     expect sent.size == 100 and Set.of(sent.map(it => it.header("to"))).size == 100
     expect post.mail_by("03-01 23:59").is_empty()
     expect post.mail_within(2m).size == 20
+  })
+}
+
+// ## Mail that's put off
+
+const unknown_domain = "450 4.1.2 Recipient address rejected: Domain not found"
+
+// These check out before those of `many_bookings`, so their mail has been due longer.
+fn stuck_bookings(count: Int) -> Text {
+  List.filled_by(count, i => "stuck{i}, 2027-03-01, 09:00, stuck{i}@lost.example").join("\n")
+}
+
+test "100 guests whose mail is put off don't keep another's waiting"
+    with scenarios, Relay = new_relay() {
+  set_time_limit(2m)
+  play_with_relay(() => {
+    var post = new_post()
+    Relay.refuse("@lost.example", :recipient, unknown_domain)
+    _ = paste(post.cottage, stuck_bookings(100))
+    code = post.book("Maya", "2027-03-01")
+    expect post.mail_within(14m) is [sent] and is_mail(sent, :link, code)
+  })
+}
+
+test "one who is put off leaves room for 100 others, and then waits for the next day"
+    with scenarios, Relay = new_relay() {
+  set_time_limit(2m)
+  play_with_relay(() => {
+    var post = new_post()
+    Relay.refuse("@lost.example", :recipient, unknown_domain)
+    _ = paste(post.cottage, "{stuck_bookings(1)}\n{many_bookings(100)}")
+    expect Set.of(post.mail_within(14m).map(it => it.header("to"))).size == 100
+    expect post.mail_within(45m).is_empty()
+    Relay.accept_all()
+    expect post.mail_within(1h).is_empty() and post.mail_by("03-01 23:59").is_empty()
+    expect post.mail_within(2m).map(it => it.header("to")) == ["stuck0@lost.example"]
   })
 }
