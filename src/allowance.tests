@@ -6,7 +6,7 @@ import ./cohosts { add_cohost }
 import ./guest_mail { is_mail, new_post, restart }
 import ./houses { add_house }
 import ./main { in_2027, play }
-import ./picky_relay { Relay, new_relay, play_with_relay }
+import ./picky_relay { Relay, RelayStep, new_relay, play_with_relay }
 import ./stays { find_stay }
 import ./things { add_thing }
 
@@ -87,4 +87,69 @@ test "one who is put off leaves room for 100 others, and then waits for the next
     expect post.mail_within(1h).is_empty() and post.mail_by("03-01 23:59").is_empty()
     expect post.mail_within(2m).map(it => it.header("to")) == ["stuck0@lost.example"]
   })
+}
+
+table Delay      | reply: Str {
+  unknown_domain | unknown_domain
+  closing        | "421 4.7.0 Too many errors"
+  policy         | "554 5.7.1 Relay access denied"
+  signed_out     | "530 5.7.0 Authentication required"
+  silence        | ""
+}
+
+type Room = Int where 1 <= it <= 100
+type Crowd = Int where 0 <= it <= 120
+
+test "whatever is put off, the day's room goes to the others who have waited longest" (
+  room: Room,
+  stuck: Crowd,
+  good: Crowd,
+  is_late: Bool,
+  delay: Delay,
+) with scenarios, Relay = new_relay() {
+  set_time_limit(5m)
+
+  // Each silence takes a minute to find, so only a few fit in the time that a mail may take.
+  count = if delay is :silence { stuck % 8 } else { stuck }
+  play_crowd(
+    room,
+    count,
+    good,
+    if is_late and delay is not :silence { :last_line } else { :recipient },
+    delay,
+  )
+}
+
+test "so does the last of it, behind a long line" with scenarios, Relay = new_relay() {
+  set_time_limit(5m)
+  (stuck, step, delay) = each(
+    (120, RelayStep.recipient, Delay.unknown_domain),
+    (120, RelayStep.last_line, Delay.policy),
+    (5, RelayStep.recipient, Delay.silence),
+  )
+  play_crowd(1, stuck, 3, step, delay)
+}
+
+fn play_crowd(room: Int, stuck: Int, good: Int, step: RelayStep, delay: Delay) {
+  play_with_relay(() => {
+    var post = new_post()
+    _ = paste(post.cottage, many_bookings(100 - room, "early"))
+    expect post.mail_within(2m).size == 100 - room
+
+    Relay.refuse("@lost.example", step, delay.reply)
+    _ = paste(post.cottage, stuck_bookings(stuck))
+    _ = paste(post.cottage, many_bookings(good))
+    to_good = min(room, good)
+    expect addresses(post.mail_within(7m) + post.mail_within(8m))
+      == List.filled_by(to_good, i => "guest{i + 1}@example.com").sorted()
+
+    Relay.accept_all()
+    later = addresses(post.mail_within(7m) + post.mail_within(8m))
+    expect later.size == min(room - to_good, stuck) and Set.of(later).size == later.size
+    expect later.all(it => it.ends_with("@lost.example"))
+  })
+}
+
+fn addresses(sent: [scenarios.OutgoingCall]) -> List<Text> {
+  sent.map(it => it.header("to")).sorted()
 }
