@@ -85,6 +85,7 @@ The owner's answers to the earlier questions are among the rules below.
 - Mail goes by the stay as it is at sending. After an outage or a restart, what's still owed is sent.
 - If the relay refuses a guest's address for good, nothing more is tried with that link. README.md says which replies do that. Mail that an earlier release marked as refused stays so. A new link is tried afresh, and a refused reminder doesn't use up the stay's one.
 - Mail over the daily limit waits, and what has been due longest goes first. A mail that the relay refuses or puts off doesn't count toward the limit. An interrupted one does, since it may have gone. Mail to hosts neither counts nor waits.
+- Mail that's put off, or refused in a way that's tried again, keeps no other guest's waiting. For the rest of that day it goes after mail that hasn't been put off. If it's accepted later, it counts as usual, or waits for a day with room. Meanwhile its card says that it's due.
 - Whoever has a guest's current link can stop their mail, before, while or after the form is open. That can't be undone. A guest who is removed and added again has a new stay, which isn't stopped.
 - The Guests screen says of each guest: no address, when their mail is due, when it or the reminder went, stopped, refused, or closed without mail. Its times are by the house's clock. It also says if the mail is waiting for a thing to be in use, or if the guest finished before any was sent.
 - Once a guest has finished or their form has closed, that screen tells of the last mail to their current address, even if the link has been replaced or ended since.

@@ -89,6 +89,26 @@ test "one who is put off leaves room for 100 others, and then waits for the next
   })
 }
 
+test "after trouble with the sender, what has been due longest still goes first"
+    with scenarios, Relay = new_relay() {
+  set_time_limit(2m)
+  play_with_relay(() => {
+    var post = new_post()
+    Relay.refuse("", :recipient, "550 5.1.8 Sender address rejected")
+    _ = paste(post.cottage, "{many_bookings(20)}\n{stuck_bookings(100)}")
+    expect post.mail_within(7m).is_empty()
+    restart()
+    Relay.accept_all()
+    sent = addresses(post.mail_within(8m))
+    expect sent.size == 100 and sent.all(it => it.ends_with("@lost.example"))
+
+    // Nor do those who are left over lose their place to the next day's guests.
+    _ = paste(post.cottage, many_bookings(100, "next", "2027-03-02"))
+    next_day = addresses(post.mail_by("03-02 00:00") + post.mail_within(2m))
+    expect next_day.size == 100 and next_day.count(it => it.starts_with("guest")) == 20
+  })
+}
+
 table Delay      | reply: Str {
   unknown_domain | unknown_domain
   closing        | "421 4.7.0 Too many errors"

@@ -2,12 +2,13 @@
 // holds up no other mail.
 import json { Json }
 import smtp
+import tasks
 import tzdata
 import server/jobs
 import server/mail
 import server/rules { no_caller }
 import server/saved_state { Tx }
-import ./mail_fate
+import ./mail_fate { Fate }
 import ./mail_settings { Mailer }
 import ./outbox { Letter }
 import ./state { database, State }
@@ -27,6 +28,22 @@ Deliveries is jobs.Queue {
 // Runs until the server stops.
 pub fn watch_stays() { jobs.every(database, "queue guest mail", 1m, queue_owed) }
 
+// A mail that doesn't go passes its room on to the next in line. If that waited for `watch_stays`,
+// the day's last place would take a minute to get past each bad address.
+data Refills {}
+
+Refills is jobs.Queue { name = "guest mail refills" }
+
+// Runs until the server stops. The pause lets one look at the stays serve many such mails.
+pub fn refill_queue() {
+  Refills {}.run(
+    database,
+    :exact,
+    _ => tasks.sleep(200ms) is :woke,
+    (db, tx, _, _) => queue_owed(edit db, edit tx),
+  )
+}
+
 // A stay has one job at a time, or two could send the same mail.
 fn queue_owed(edit db: State, edit tx: Tx) {
   for (house_id, stay_id) in outbox.owed_stays(db, tx.now) {
@@ -39,10 +56,17 @@ fn queue_owed(edit db: State, edit tx: Tx) {
 pub fn send_queued() {
   mailer = mail_settings.mailer() catch _ { return }
   site_url = mail_settings.site_url() catch _ { return }
-  Deliveries {}.run(database, :one_peer, job => send(mailer, site_url, job.value), save)
+  options = jobs.Options { try_timeout: mail_fate.try_timeout }
+  Deliveries {}.run(
+    database,
+    :one_peer,
+    job => send(mailer, site_url, job.value),
+    save,
+    options: options,
+  )
 }
 
-data Outcome { letter: Letter, was_refused: Bool }
+data Outcome { letter: Letter, fate: Fate }
 data Withdrawn {}
 
 // Returns none if there's nothing to send just now. If this fails, it's called again later.
@@ -54,7 +78,7 @@ fn send(mailer: Mailer, site_url: Href, delivery: Delivery) -> Outcome? {
 
   // A relay can be slow, so this looks at the stay again just before the mail's last line.
   var cleared_at: Moment? = none
-  sent = mail.send_with(mailer.relay, message, mail.Options {}, _ => {
+  sent = mail.send_with(mailer.relay, message, mail_fate.send_options, _ => {
     cleared_at = database.change(no_caller(), (db, tx) => {
       now: Moment = tx.now
       if outbox.clear_to_send(edit db, key, letter, now) { some(now) } else { none }
@@ -69,14 +93,27 @@ fn send(mailer: Mailer, site_url: Href, delivery: Delivery) -> Outcome? {
     database.change(no_caller(), (db, _) => outbox.give_back(edit db, key.0, at))
   }
 
-  fate = mail_fate.fate_of(sent)
-  if fate is :put_off { fail jobs.again_in(mail_fate.retry_after) }
-  Outcome { letter, was_refused: fate is not :sent }
+  Outcome { letter, fate: mail_fate.fate_of(sent) }
 }
 
 fn save(edit db: State, edit tx: Tx, delivery: Delivery, outcome: Outcome?) {
-  Outcome { letter, was_refused } = outcome else return
-  outbox.record(edit db, (delivery.house_id, delivery.stay_id), letter, was_refused, tx.now)
+  Outcome { letter, fate } = outcome else return
+  key = (delivery.house_id, delivery.stay_id)
+  if fate is :put_off {
+    outbox.put_off(edit db, key, letter, next_round(tx.now))
+  } else {
+    outbox.record(edit db, key, letter, was_refused: fate is not :sent, tx.now)
+  }
+
+  if fate is not :sent and Refills {}.count_for(tx, "all") == 0 {
+    Refills {}.add(edit tx, "all", "")
+  }
+}
+
+// Mail is tried again in rounds, so that what was put off together keeps its order.
+fn next_round(now: Moment) -> Moment {
+  period = mail_fate.retry_after
+  now + period - Duration.from_ms(now.ms().floor_mod(period.ms()))
 }
 
 fn compose(sender: smtp.Address, site_url: Href, letter: Letter) -> smtp.Mail {

@@ -5,7 +5,7 @@ import server/mail
 
 pub type Fate = sent | no_such_address | mailbox_unusable | put_off
 
-// How long a mail that was put off waits for its next try.
+// How long a mail that was put off may wait for its next try.
 pub const retry_after = 5m
 
 // A relay that goes silent over one address is given up on before the job's time runs out. That

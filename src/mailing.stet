@@ -6,7 +6,10 @@ pub type Kind = link | reminder
 // A mail that the relay took, or refused for good.
 pub data Attempt { kind: Kind, link: LinkHash, address: AddressHash, at: Moment, was_refused: Bool }
 
-pub data Mailing { last: Attempt? = none, was_reminded: Bool = false }
+// A mail that the relay didn't take, but may later.
+pub data Retry { link: LinkHash, at: Moment }
+
+pub data Mailing { last: Attempt? = none, was_reminded: Bool = false, retry: Retry? = none }
 
 const reminder_after = 24h
 
@@ -23,4 +26,5 @@ pub fn Mailing.next(self, link: LinkHash, leaves_at: Moment) -> (Kind, Moment)? 
 pub fn Mailing.record(edit self, attempt: Attempt) {
   if attempt.kind is :reminder and not attempt.was_refused { @was_reminded = true }
   @last = attempt
+  @retry = none
 }

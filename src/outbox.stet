@@ -5,7 +5,7 @@ import sha256
 import time
 import ./access
 import ./allowance { Allowance, daily_limit, used_on }
-import ./mailing { Attempt, Kind }
+import ./mailing { Attempt, Kind, Retry }
 import ./state { State }
 import ./stay { Stay, address_hash }
 
@@ -99,17 +99,19 @@ pub fn has_room(db: State, house_id: Str, now: Moment) -> Bool {
 }
 
 // The stays that are owed a mail, the longest due first, and as many as each owner has room for.
+// Mail that was put off today is left out until its next try, and then only gets what room is left.
 pub fn owed_stays(db: State, now: Moment) -> List<(Text, Text)> {
   by_checkout = db.stays.all_by(it => it.leaving)
-  var due = List<(Moment, (Text, Text))>()
+  var due = List<(Moment, Moment, (Text, Text))>()
   for key in by_checkout.after(now - stay.closes_after).through(now + stay.opens_before).keys() {
     if has_room(db, key.0, now) and owed(db, key, now) is some(letter) {
-      due.push((letter.due_at, key))
+      turn = turn_at(db, key, letter, now)
+      if turn <= now { due.push((turn, letter.due_at, key)) }
     }
   }
 
   var room = Map<Text, Int>(), chosen = List<(Text, Text)>()
-  for (_, key) in due.sorted() {
+  for (_, _, key) in due.sorted() {
     owner_id = owner_of(db, key.0)
     edit left = room.get_or_insert(owner_id, room_today(db, owner_id, now))
     if left > 0 { chosen.push(key) }
@@ -117,6 +119,12 @@ pub fn owed_stays(db: State, now: Moment) -> List<(Text, Text)> {
   }
 
   chosen
+}
+
+fn turn_at(db: State, key: (Text, Text), letter: Letter, now: Moment) -> Moment {
+  today = time.date(now).start_of_day()
+  retry = db.mailing(key).retry else return today
+  if retry.link == sha256.sha256(letter.code) { max(retry.at, today) } else { today }
 }
 
 // Counts a letter toward the day's limit. Returns false if it's no longer owed, or there's no room.
@@ -173,5 +181,19 @@ pub fn record(edit db: State, key: (Text, Text), letter: Letter, was_refused: Bo
     was_refused,
   })
 
+  db.mailings.put(key, mailed)
+}
+
+pub fn put_off(edit db: State, key: (Text, Text), letter: Letter, until: Moment) {
+  claim identical(db, State { ..old db, mailings: db.mailings })
+
+  // This costs no guest any mail that they're owed, now or later.
+  claim every other: (Text, Text) {
+    every later: Moment { kind_due(db, other, later) == kind_due(old db, other, later) }
+  }
+
+  if not db.stays.has(key) { return }
+  var mailed = db.mailing(key)
+  mailed.retry = Retry { link: sha256.sha256(letter.code), at: until }
   db.mailings.put(key, mailed)
 }

@@ -39,6 +39,7 @@ pub fn add(edit router: backend.Router) {
   router.background(() => account_mail.send_links(database))
   router.background(() => fault_mail.send_notices())
   router.background(() => guest_mail.watch_stays())
+  router.background(() => guest_mail.refill_queue())
   router.background(() => guest_mail.send_queued())
 }
 

@@ -44,7 +44,7 @@ pub type State {
   // The addresses that guests have stopped, by house and stay. Each has the link that stopped it.
   pub stops: store.Table<(Text, Text, AddressHash), LinkHash> = store.Table(),
 
-  // Each has its stay's key. A stay has none until the relay takes or refuses a mail.
+  // Each has its stay's key. A stay has none until the relay takes, refuses or puts off a mail.
   pub mailings: store.Table<(Text, Text), Mailing> = store.Table(),
 
   pub allowances: store.Table<Text, Allowance> = store.Table(),  // by the owner's account id
