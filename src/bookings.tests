@@ -52,6 +52,14 @@ test "spaces, blank lines and a spreadsheet's empty columns are ignored" with sc
   })
 }
 
+test "an hour may have one digit" with scenarios {
+  play(() => {
+    cottage = cottage_with([])
+    expect paste(cottage, "Ada, 2027-03-04, 9:30") == :done(added: 1, skipped: 0)
+    expect booked(cottage) == [leaving("Ada", "2027-03-04", "09:30")]
+  })
+}
+
 test "a repeat is skipped whatever else it says, by the day at this house alone" with scenarios {
   play(() => {
     cottage = cottage_with([])
@@ -77,6 +85,8 @@ test "one bad line of any kind stops the whole paste" with scenarios {
       ("Ben", "no such day"),
       ("Lee, Jr., 2027-03-10", "no such day"),
       ("Ben, 2027-03-10, 24:00", "no such time"),
+      ("Ben, 2027-03-10, 9:3", "no such time"),
+      ("Ben, 2027-03-10, 9:60", "no such time"),
       ("Ben, 2027-03-10, ben@example.com", "no such time"),
       ("Ben, 2027-03-10, , ben@", "malformed"),
       ("Ben, 2027-03-10, , ben@example.com, bo@example.com", "too many fields"),
