@@ -60,6 +60,23 @@ test "an hour may have one digit" with scenarios {
   })
 }
 
+fn pasted_time(text: Str) -> time.TimeOfDay? {
+  usual = time.TimeOfDay { hour: 11, minute: 0, second: 0, ms: 0 }
+  details = lines_of("Ada, 2027-03-04, {text}")[0].details(usual) catch _ { return none }
+  details.time
+}
+
+type Digit = Int where 0 <= it <= 9
+type Part = Int where 0 <= it <= 70
+
+test "one digit reads as two would, whatever follows it" (hour: Digit, minute: Part, second: Part) {
+  (mm, ss) = (minute.zero_pad(2), second.zero_pad(2))
+  expect (pasted_time("{hour}:{mm}") is not none) == (minute < 60)
+  for rest in ["", mm, ":{minute}", ":{mm}", ":{mm}:{ss}", ":{mm}:{ss}.5", ":{mm} PM"] {
+    expect pasted_time("{hour}{rest}") == pasted_time("0{hour}{rest}")
+  }
+}
+
 test "a repeat is skipped whatever else it says, by the day at this house alone" with scenarios {
   play(() => {
     cottage = cottage_with([])
