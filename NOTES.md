@@ -91,7 +91,7 @@ The owner's answers to the earlier questions are among the rules below.
 - Once a guest has finished or their form has closed, that screen tells of the last mail to their current address, even if the link has been replaced or ended since.
 
 **Pasted lines**
-- A paste has up to 200 lines that aren't blank, including those that are skipped. Each has a name, a checkout day (2027-03-10), and then optionally a time (09:30) and an address. A missing or blank time is the house's usual checkout.
+- A paste has up to 200 lines that aren't blank, including those that are skipped. Each has a name, a checkout day (2027-03-10), and then optionally a time (09:30 or 9:30) and an address. A missing or blank time is the house's usual checkout.
 - Tabs separate the fields, or commas in a line with no tab, and there's no quoting. Spaces around fields are ignored, as are blank lines and empty fields at the end of a line. Blank lines still count in the numbering.
 - A line is skipped if its name, ignoring case, and its day match an earlier line or any stay at the house, even a closed one. That holds whatever the rest of the line says. A stay's day is by the house's clock.
 - If any other line is malformed or breaks a rule for adding a guest, nothing is added. Each such line is shown with its number and its first fault, and the text stays. Otherwise the page says how many were added and skipped.

@@ -46,7 +46,7 @@ pub fn Line.details(self, usual_time: time.TimeOfDay) -> StayDetails {
 
   var details = StayDetails { guest_name, day, time: usual_time }
   if not @field(2).is_empty() {
-    details.time = time.TimeOfDay.parse(@field(2)) else fail calls.invalid(
+    details.time = parse_time(@field(2)) else fail calls.invalid(
       "There's no such time. After the day, give one such as 09:30, or leave it blank."
     )
   }
@@ -61,4 +61,10 @@ pub fn Line.details(self, usual_time: time.TimeOfDay) -> StayDetails {
   }
 
   details
+}
+
+// A spreadsheet writes 09:30 as 9:30.
+fn parse_time(text: Str) -> time.TimeOfDay? {
+  padding = if text.find(':') == 1 { "0" } else { "" }
+  time.TimeOfDay.parse("{padding}{text}")
 }
