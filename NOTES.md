@@ -1,9 +1,7 @@
 # Notes
 
 ## Open questions about the spec
-- **Should a flagged thing go ahead of a repair?** The ticket for flags makes it each guest's first question, and doesn't mention repairs. SPEC.md says that repaired items go to the next guest first, and that rule must always hold. So a flagged thing comes just after any repairs that the guest could check. If there are three or more, that guest doesn't get it, and it stays flagged for the next.
-
-The owner's answers to the earlier questions are among the rules below.
+There are none. The owner's answers to the earlier questions are among the rules below.
 
 ## Rules that must always hold
 **Who may see and do what**
@@ -12,7 +10,7 @@ The owner's answers to the earlier questions are among the rules below.
 - A *guest* has a link. They see the house's name and welcome, their own name and checkout, their own questions and answers, and whether they have an address and have stopped it. They never see the rest of the list, when anything was confirmed, a repair, or another guest's name or answers.
 - Only a house's hosts see a guest's email address.
 - Only a house's hosts set its flag, and no guest is told that a thing is flagged.
-- A host who is signed in can't start or answer a form at their own house.
+- A host who is signed in can't start or answer a form at their own house. A guest's page that was opened while signed out counts as signed out until it's reloaded.
 
 **Questions**
 - A guest gets three questions, or one for each thing if fewer than three are in use.
@@ -88,7 +86,7 @@ The owner's answers to the earlier questions are among the rules below.
 - Mail that's put off, or refused in a way that's tried again, keeps no other guest's waiting. For the rest of that day it goes after mail that hasn't been put off. If it's accepted later, it counts as usual, or waits for a day with room. Meanwhile its card says that it's due.
 - Whoever has a guest's current link can stop their mail, before, while or after the form is open. That can't be undone. A guest who is removed and added again has a new stay, which isn't stopped.
 - The Guests screen says of each guest: no address, when their mail is due, when it or the reminder went, stopped, refused, or closed without mail. Its times are by the house's clock. It also says if the mail is waiting for a thing to be in use, or if the guest finished before any was sent.
-- Once a guest has finished or their form has closed, that screen tells of the last mail to their current address, even if the link has been replaced or ended since.
+- Once a guest has finished or their form has closed, that screen tells of the stay's last mail if it was to their current address, even if the link has been replaced or ended since. It remembers only that mail, so an address that's changed back can show as unmailed.
 
 **Pasted lines**
 - A paste has up to 200 lines that aren't blank, including those that are skipped. Each has a name, a checkout day (2027-03-10), and then optionally a time (09:30 or 9:30) and an address. A missing or blank time is the house's usual checkout.
