@@ -3,17 +3,19 @@ import codec
 import zone { Zone }
 import server/access_test { Customer }
 import server/request_search
-import server/scenarios { TestClient, anonymous, as_user, checkpoint, move_clock }
+import server/scenarios { TestClient, anonymous, move_clock }
 import ../share/stay_details { StayDetails }
-import ./account { joined }
+import ./account
 import ./checkout { Cottage, reply, start_form }
 import ./cohosts { add_cohost }
 import ./flag { set_flagged }
 import ./houses { add_house }
-import ./main { play }
+import ./main { play, scene_time }
 import ./repairs { repair }
-import ./stays { add_stay, leaving }
+import ./stays { add_stay }
 import ./things { add_thing }
+import ./scenes/accounts { joined, signed_in }
+import ./scenes/samples { leaving }
 
 // This fails if one host can see or change what's another's. It finds each export by itself.
 test "each route keeps hosts apart" with scenarios {
@@ -83,13 +85,12 @@ fn set_up_host(name: Str) -> Customer {
 
 fn with_new_password(name: Str) -> TestClient {
   joined(name).send(Server.account.change_password("a-password", "another-password"))
-  signing_in = Server.account.sign_in("{name}@example.com", "another-password")
-  as_user(name).with_login(anonymous().post_call(signing_in))
+  signed_in(name, "another-password")
 }
 
 // Leaves one stay in the past and one that's current.
 fn add_stays(host: TestClient, house_id: Str, name: Str) {
-  nearly_closed = Zone.new_utc().to_local(Moment.from_ms(checkpoint().at) - 72h + 2s)
+  nearly_closed = Zone.new_utc().to_local(scene_time() - 72h + 2s)
   _ = add_stay(host, house_id, StayDetails {
     guest_name: "{name}'s past guest",
     day: nearly_closed.date,

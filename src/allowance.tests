@@ -1,14 +1,15 @@
 import server/scenarios { set_peer }
-import ./account { joined }
-import ./bookings { many_bookings, paste }
+import ./bookings { paste }
 import ./checkout { Cottage, reply, start_form }
 import ./cohosts { add_cohost }
-import ./guest_mail { is_mail, new_post, restart }
+import ./guest_mail { is_mail, new_post }
 import ./houses { add_house }
-import ./main { in_2027, play }
-import ./picky_relay { Relay, RelayStep, new_relay, play_with_relay }
+import ./main { in_2027, play, restart }
 import ./stays { find_stay }
 import ./things { add_thing }
+import ./scenes/accounts { joined }
+import ./scenes/picky_relay { Relay, RelayStep, new_relay, play_with_relay }
+import ./scenes/samples { many_bookings }
 
 test "the 101st mail waits until midnight, and holds up nobody else's" with scenarios {
   set_time_limit(2m)

@@ -5,15 +5,11 @@ import ./checkout { Cottage, cottage_with }
 import ./cohosts { add_cohost }
 import ./houses { add_house, set_time_zone }
 import ./main { go_to, play }
-import ./stays { Pasted, add_stay, current_stays, find_stay, leaving }
+import ./stays { Pasted, add_stay, current_stays, find_stay }
+import ./scenes/samples { leaving, many_bookings }
 
 pub fn paste(cottage: Cottage, text: Str) -> Pasted {
   cottage.host.send(Server.stays.paste(cottage.id, text))
-}
-
-// They all check out on one day. The first is "guest1", at guest1@example.com.
-pub fn many_bookings(count: Int, name: Str = "guest", day: Str = "2027-03-01") -> Text {
-  List.filled_by(count, i => "{name}{i + 1}, {day}, 11:00, {name}{i + 1}@example.com").join("\n")
 }
 
 fn booked(cottage: Cottage) -> List<StayDetails> {

@@ -1,16 +1,15 @@
 import calls { Edit, Seen }
 import test_tabs { css, open_tab }
 import time
-import server/scenarios {
-  becomes_true, TestClient, anonymous, kill, move_clock, start, stored_rows,
-}
+import server/scenarios { becomes_true, TestClient, anonymous, move_clock, stored_rows }
 import ../share/house_details { HouseDetails }
 import ../share/thing_details { Note, ThingDetails, Verdict }
-import ./account { joined }
-import ./houses { add_house, house_named }
-import ./main { play }
-import ./stays { add_stay, leaving, set_address }
+import ./houses { add_house }
+import ./main { play, restart }
+import ./stays { add_stay, set_address }
 import ./things { ListedThing, add_thing }
+import ./scenes/accounts { joined }
+import ./scenes/samples { house_named, leaving }
 
 // Ann's house, for a scene to act on.
 pub data Cottage { host: TestClient, id: Text }
@@ -70,8 +69,7 @@ test "questions stay the same through edits, a new link and a restart" with scen
     _ = ann.send(Server.things.update(house_id, drain.id, renamed))
     ann.send(Server.things.set_paused(house_id, cottage.thing("Lamp").id, true))
     ann.send(Server.stays.replace_link(house_id, maya.id))
-    kill()
-    start([])
+    restart()
 
     expect start_form(maya.code) fails e and e.kind is :not_found
     new_code = copy ann.send(Server.stays.current(house_id)).stays[0].code

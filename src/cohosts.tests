@@ -1,9 +1,9 @@
 import test_tabs { css, open_tab }
 import server/scenarios { TestClient, move_clock, wait }
-import ./account { join_by_form, joined }
 import ./checkout { Cottage, cottage_with, reply, start_form }
 import ./main { play }
 import ./repairs { repair }
+import ./scenes/accounts { join_by_form, joined }
 
 // Returns a new co-host, and their account's id.
 pub fn add_cohost(cottage: Cottage, name: Str) -> (TestClient, Text) {

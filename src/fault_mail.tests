@@ -4,10 +4,10 @@ import server/scenarios {
 }
 import ./checkout { cottage_with, reply, start_form }
 import ./cohosts { add_cohost }
-import ./guest_mail { Post, new_post, restart }
-import ./main { play }
-import ./picky_relay { Relay, RelayStep, new_relay, play_with_relay }
+import ./guest_mail { Post, new_post }
+import ./main { play, restart }
 import ./repairs
+import ./scenes/picky_relay { Relay, RelayStep, new_relay, play_with_relay }
 
 test "each host is mailed about a fault, and about no other answer" with scenarios {
   play(() => {

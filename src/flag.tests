@@ -1,16 +1,16 @@
 import calls { Seen }
 import test_tabs { css, open_tab }
-import server/scenarios { anonymous, becomes_true, kill, start }
-import ./account { joined }
+import server/scenarios { anonymous, becomes_true }
 import ./checkout { Cottage, cottage_with, reply, start_form }
 import ./cohosts { add_cohost }
 import ./houses { add_house }
-import ./main { go_to, in_2027, play }
+import ./main { go_to, in_2027, play, restart }
 import ./overview
 import ./repairs { repair }
-import ./stays { add_stay, leaving }
-import ./thing { on_day, thing_with }
+import ./stays { add_stay }
 import ./things { ListedThing, add_thing }
+import ./scenes/accounts { joined }
+import ./scenes/samples { leaving, on_day, thing_with }
 
 pub fn set_flagged(cottage: Cottage, name: Str, is_flagged: Bool = true) {
   cottage.host.send(Server.things.set_flagged(cottage.id, cottage.thing(name).id, is_flagged))
@@ -156,8 +156,7 @@ test "guests and the preview follow the flag as it moves, and through a restart"
   play(() => {
     cottage = five_things()
     for name in ["Tap", "Sauna"] { set_flagged(cottage, name) }
-    kill()
-    start([])
+    restart()
     expect flagged(cottage) == ["Sauna"]
     maya = guest(cottage, "Maya")
     expect start_form(maya) == ["Sauna", "Drain", "Light"]

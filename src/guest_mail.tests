@@ -1,14 +1,13 @@
 import calls { Edit, Seen }
-import server/scenarios {
-  Checkpoint, OutgoingCall, anonymous, checkpoint, kill, set_peer, start, wait,
-}
+import server/scenarios { Checkpoint, OutgoingCall, anonymous, checkpoint, set_peer, start, wait }
 import ./checkout { Cottage, cottage_with, reply, start_form }
 import ./houses { set_time_zone }
 import ./mailing
-import ./main { go_to, in_2027, play }
-import ./picky_relay { Relay, new_relay, play_with_relay }
-import ./stays { add_stay, find_stay, leaving, set_address }
+import ./main { go_to, in_2027, move_clock_to, play, restart }
+import ./stays { add_stay, find_stay, set_address }
 import ./things
+import ./scenes/picky_relay { Relay, new_relay, play_with_relay }
+import ./scenes/samples { leaving }
 
 // A house, and the mail that has gone out since it was set up.
 pub type Post { pub cottage: Cottage, pub since: Checkpoint, seen: Int = 0 }
@@ -37,7 +36,7 @@ pub fn Post.mail_within(edit self, time: Duration) -> List<OutgoingCall> {
 
 // Nothing goes before that minute, and one mail has gone just after it.
 fn Post.expect_at(edit self, day_and_time: Str, kind: mailing.Kind, code: Str, to: Str = "maya") {
-  scenarios.move_clock(in_2027(day_and_time) - 1m - Moment.from_ms(checkpoint().at))
+  move_clock_to(in_2027(day_and_time) - 1m)
   expect @mail_within(5s).is_empty()
   on_the_dot = @mail_by(day_and_time)
   scenarios.move_clock(55s)
@@ -64,11 +63,6 @@ pub fn Post.set_paused(self, names: [Str], is_paused: Bool) {
   for name in names {
     @cottage.host.send(Server.things.set_paused(@cottage.id, @cottage.thing(name).id, is_paused))
   }
-}
-
-pub fn restart() {
-  kill()
-  start([])
 }
 
 // ## When mail goes

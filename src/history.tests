@@ -1,12 +1,12 @@
 import test_tabs { css }
 import server/scenarios { move_clock }
 import ../share/thing_details { Note }
-import ./account { joined }
 import ./checkout { Cottage, cottage_with, reply, start_form }
 import ./houses { add_house }
 import ./main { play }
 import ./repairs { repair }
 import ./things { add_thing }
+import ./scenes/accounts { joined }
 
 fn visit(cottage: Cottage, guest: Str, verdict: Verdict, note: Note = "") {
   code = cottage.next_guest(guest)

@@ -1,13 +1,8 @@
 import test_tabs { css, open_tab }
-import time
 import server/scenarios { TestClient, anonymous }
-import ./account { join_by_form, joined }
 import ./main { play }
-
-pub fn house_named(name: Str, time_zone: Str = "UTC") -> HouseDetails {
-  usual_checkout = time.TimeOfDay { hour: 11, minute: 0, second: 0, ms: 0 }
-  HouseDetails { name, time_zone, usual_checkout }
-}
+import ./scenes/accounts { join_by_form, joined }
+import ./scenes/samples { house_named }
 
 pub fn add_house(host: TestClient, name: Str = "Dune Cottage", time_zone: Str = "UTC") -> Text {
   host.send(Server.houses.add(house_named(name, time_zone)))

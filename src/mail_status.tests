@@ -4,8 +4,9 @@ import ./checkout { reply, start_form }
 import ./guest_mail { Post, new_post }
 import ./houses { set_time_zone }
 import ./main { play }
-import ./picky_relay { Relay, new_relay, play_with_relay }
-import ./stays { add_stay, leaving, set_address }
+import ./stays { add_stay, set_address }
+import ./scenes/picky_relay { Relay, new_relay, play_with_relay }
+import ./scenes/samples { leaving }
 
 fn shown(post: Post) -> Text {
   tab = post.cottage.host.open_tab("/houses/{post.cottage.id}/guests")

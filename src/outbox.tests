@@ -1,9 +1,9 @@
 // Plays one guest's stay at random through the real server, and compares their mail at each step
 // with a plain reading of NOTES.md that shares no code with the app.
-import server/scenarios { anonymous, checkpoint, move_clock }
+import server/scenarios { anonymous }
 import ./checkout { reply, start_form }
-import ./guest_mail { Post, is_mail, new_post, restart }
-import ./main { in_2027, play }
+import ./guest_mail { Post, is_mail, new_post }
+import ./main { in_2027, move_clock_to, play, restart }
 import ./stays { set_address }
 
 type Mailbox = maya | mya
@@ -100,7 +100,7 @@ fn Story.can_answer(self) -> Bool {
 
 fn Story.compare_mail(edit self) {
   @now += 1
-  move_clock(in_2027("03-01 00:00") + 1m * @now - Moment.from_ms(checkpoint().at))
+  move_clock_to(in_2027("03-01 00:00") + 1m * @now)
   sent = @post.mail_within(5s)
   if @address is some(mailbox) and not @stopped.has(mailbox) and @can_answer() {
     if @link_mailed is none {

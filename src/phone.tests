@@ -1,13 +1,13 @@
 import test_tabs { css, open_tab }
 import server/scenarios
 import ../share/thing_details { ThingDetails }
-import ./account { joined }
 import ./checkout { Cottage, reply, start_form }
 import ./flag { set_flagged }
 import ./houses { add_house }
 import ./main { play }
 import ./stays { set_address }
 import ./things { add_thing }
+import ./scenes/accounts { joined }
 
 test "the longest words that can be saved fit on a small phone" with scenarios, test_tabs {
   set_time_limit(2m)

@@ -1,4 +1,5 @@
-import ./thing { Condition, on_day, thing_with }
+import ./thing { Condition }
+import ./scenes/samples { on_day, thing_with }
 
 // Each thing's id is its position, so the result reads as positions in `things`.
 // `rests` has the day on which each one's rest ends.

@@ -1,8 +1,9 @@
 // What becomes of a guest's mail when the relay refuses it.
 import server/scenarios
-import ./guest_mail { is_mail, new_post, restart }
-import ./picky_relay { Relay, RelayStep, new_relay, play_with_relay }
+import ./guest_mail { is_mail, new_post }
+import ./main { restart }
 import ./stays { find_stay }
+import ./scenes/picky_relay { Relay, RelayStep, new_relay, play_with_relay }
 
 with Relay = new_relay()
 

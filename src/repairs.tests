@@ -1,10 +1,11 @@
 import test_tabs { css, open_tab }
 import server/scenarios { becomes_true, checkpoint, last_as_reply, move_clock, wait }
-import ./account { joined }
 import ./checkout { Cottage, cottage_with, reply, start_form }
 import ./main { go_to, in_2027, play }
-import ./stays { add_stay, leaving }
+import ./stays { add_stay }
 import ./things
+import ./scenes/accounts { joined }
+import ./scenes/samples { leaving }
 
 fn fault_in(cottage: Cottage, name: Str) -> Fault {
   faults = cottage.host.send(Server.repairs.needed(cottage.id))

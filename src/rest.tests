@@ -2,15 +2,16 @@ import calls { Edit }
 import test_tabs { css }
 import server/scenarios
 import ../share/thing_details { ThingDetails, Verdict }
-import ./account { signed_in }
 import ./checkout { Cottage, cottage_with, reply, start_form }
 import ./houses { set_time_zone }
 import ./main { go_to, play }
-import ./repairs { repair }
-import ./stays { add_stay, leaving }
-import ./thing { Condition, on_day, thing_with }
 import ./overview
+import ./repairs { repair }
+import ./stays { add_stay }
+import ./thing { Condition }
 import ./things
+import ./scenes/accounts { signed_in }
+import ./scenes/samples { leaving, on_day, thing_with }
 
 // The newest was given on day 10, and each of the others a day before the last.
 fn given(verdicts: [Verdict]) -> List<Answer> {

@@ -5,11 +5,11 @@ import server/private_rows { Private }
 import server/saved_state
 import ../share/thing_details { Verdict }
 import ./flag { Flag }
-import ./houses { house_named }
 import ./mailing { Mailing }
 import ./state { House, Invitation }
 import ./stay { Answer, Form, Guest, Question, Stay }
-import ./thing { Condition, Repair, on_day, thing_with }
+import ./thing { Condition, Repair }
+import ./scenes/samples { house_named, on_day, thing_with }
 
 const drain: (Text, Text) = ("dune", "drain")
 const maya: (Text, Text) = ("dune", "maya")

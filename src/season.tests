@@ -2,16 +2,17 @@
 // plain reading of NOTES.md that shares no code with the app.
 import calls { Edit, Seen }
 import time
-import server/scenarios { anonymous, checkpoint, kill, move_clock, start }
+import server/scenarios { anonymous }
 import ../share/thing_details { Note, ThingDetails, Verdict }
-import ./account { signed_in }
 import ./checkout { Cottage, cottage_with, reply, start_form }
-import ./main { play }
-import ./repairs { repair }
-import ./stays { add_stay, leaving }
-import ./things { add_thing }
-import ./overview
 import ./history
+import ./main { move_clock_to, play, restart }
+import ./overview
+import ./repairs { repair }
+import ./stays { add_stay }
+import ./things { add_thing }
+import ./scenes/accounts { signed_in }
+import ./scenes/samples { leaving }
 
 // This picks one of a list, and wraps around.
 type Few = Int where 0 <= it <= 7
@@ -210,10 +211,7 @@ fn Season.take_step(edit self, step: Step) {
     :day_passes => @pass_days(1)
     :four_weeks_pass => @pass_days(28)
     :guests_use_nothing => for _ in 0..3 { @take_step(:guest_checks_out([:unused; 3])) }
-    :server_restarts => {
-      kill()
-      start([])
-    }
+    :server_restarts => restart()
   }
 }
 
@@ -227,7 +225,7 @@ fn minute_of(moment: Moment) -> Int { (moment - march_first()).ms() / 60_000 }
 
 fn Season.advance(edit self, minutes: Int = 1) {
   @now += minutes
-  move_clock(march_first() + 1m * @now + 1s - Moment.from_ms(checkpoint().at))
+  move_clock_to(march_first() + 1m * @now + 1s)
 }
 
 fn Season.pass_days(edit self, days: Int) {

@@ -1,30 +1,13 @@
-import email { Email }
 import test_tabs { css }
 import time
 import tzdata
 import server/scenarios { TestClient, anonymous, move_clock }
-import ./account { joined }
+import ./checkout { Cottage }
 import ./houses { add_house, set_time_zone }
 import ./main { go_to, in_2027, play }
 import ./things { add_thing }
-import ./checkout { Cottage }
-
-// Scenes begin on March 1, 2027, just after 09:00 UTC.
-pub fn leaving(
-  guest_name: Str,
-  day: Str = "2027-03-01",
-  at: Str = "11:00",
-  address: Str? = none,
-) -> StayDetails {
-  StayDetails {
-    guest_name,
-    day: time.Date.parse(day) else panic("that isn't a date"),
-    time: time.TimeOfDay.parse(at) else panic("that isn't a time"),
-    address: address.map(as_email),
-  }
-}
-
-pub fn as_email(text: Str) -> Email { Email.read(text) else panic("that isn't an address") }
+import ./scenes/accounts { joined }
+import ./scenes/samples { as_email, leaving }
 
 pub fn add_stay(host: TestClient, house_id: Str, details: StayDetails) -> ListedStay {
   id = host.send(Server.stays.add(house_id, details))

@@ -1,20 +1,4 @@
-import ../share/thing_details { Days }
-
-pub fn on_day(number: Int) -> Moment { Moment.epoch() + 24h * number }
-
-// A thing that was listed on day 0.
-pub fn thing_with(
-  every_days: Days = 30,
-  confirmed: Int? = none,
-  condition: Condition = :sound,
-) -> Thing {
-  Thing {
-    details: ThingDetails { name: "Shower drain", every_days },
-    listed_at: on_day(0),
-    confirmed_at: confirmed.map(on_day),
-    condition,
-  }
-}
+import ./scenes/samples { on_day, thing_with }
 
 fn after_hearing(
   take thing: Thing,

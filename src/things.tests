@@ -1,10 +1,10 @@
 import test_tabs { css }
 import server/scenarios { TestClient }
 import ../share/thing_details { Days }
-import ./account { joined }
 import ./houses { add_house }
 import ./main { play }
-import ./thing { on_day, thing_with }
+import ./scenes/accounts { joined }
+import ./scenes/samples { on_day, thing_with }
 
 pub fn add_thing(host: TestClient, house_id: Str, name: Str, every_days: Days = 30) -> Text {
   host.send(Server.things.add(house_id, ThingDetails { name, every_days }))

@@ -5,16 +5,17 @@ import test_tabs { css, open_tab }
 import server/scenarios { anonymous, becomes_true, power_loss, start, wait }
 import server/two_worlds
 import ../share/thing_details { ThingDetails, Verdict }
-import ./account { joined }
 import ./checkout { Cottage, cottage_with, reply, start_form }
 import ./cohosts { add_cohost }
 import ./flag { flagged, set_flagged }
+import ./history
 import ./houses { set_time_zone }
 import ./main { go_to, in_2027, play }
 import ./repairs { repair }
-import ./stays { add_stay, leaving }
+import ./stays { add_stay }
 import ./things
-import ./history
+import ./scenes/accounts { joined }
+import ./scenes/samples { leaving }
 
 fn deeds(cottage: Cottage, name: Str) -> List<history.Deed> {
   reading = Server.history.of_thing(cottage.id, cottage.thing(name).id)

@@ -4,7 +4,7 @@ import net
 import streams { LineReader }
 import tasks
 import server/scenarios
-import ./main
+import ../main { mail_settings_for }
 
 // The commands that a relay answers: MAIL FROM, RCPT TO, DATA and the mail's last line.
 pub type RelayStep = sender | recipient | data | last_line
@@ -35,10 +35,8 @@ pub fn Script.reply_to(self, to: Str, step: RelayStep) -> Text? {
 // Like `play`. The test needs `with Relay = new_relay()`.
 pub fn play_with_relay(scene: fn()) {
   _ = scenarios.mail_relay_address("smtp")
-  settings: [Str] = [
-    "SMTP=127.0.0.1:2525", "MAIL_FROM=app@example.com", "SITE_URL=https://app.example",
-  ]
-  scenarios.run(main.main, settings: settings, beside: serve, scene)
+  settings = mail_settings_for("127.0.0.1:2525")
+  scenarios.run(main.main, settings: settings.map(it => it[..]), beside: serve, scene)
 }
 
 fn serve() {
