@@ -1,4 +1,4 @@
-import calls { Edit, Seen }
+import calls { Edit }
 import codec
 import zone { Zone }
 import server/access_test { Customer }
@@ -6,15 +6,13 @@ import server/request_search
 import server/scenarios { TestClient, anonymous, move_clock }
 import ../share/stay_details { StayDetails }
 import ./account
-import ./checkout { Cottage, reply, start_form }
-import ./cohosts { add_cohost }
-import ./flag { set_flagged }
-import ./houses { add_house }
+import ./checkout
+import ./cohosts
 import ./main { play, scene_time }
-import ./repairs { repair }
-import ./stays { add_stay }
-import ./things { add_thing }
+import ./stays
 import ./scenes/accounts { joined, signed_in }
+import ./scenes/cottage { Cottage, add_house, cottage_with }
+import ./scenes/guest { reply, start_form }
 import ./scenes/samples { leaving }
 
 // This fails if one host can see or change what's another's. It finds each export by itself.
@@ -46,12 +44,14 @@ test "no request breaks a rule" with scenarios {
 // The proofs say that a link opens only its own stay, which is no use if it can be guessed.
 test "each link and invitation has 32 random hex digits" with scenarios {
   play(() => {
-    ann = joined("ann")
-    house_id = add_house(ann)
-    added = List.filled_by(20, _ => add_stay(ann, house_id, leaving("Maya")))
-    for stay in added { ann.send(Server.stays.replace_link(house_id, stay.id)) }
-    replaced = ann.send(Server.stays.current(house_id)).stays
-    invitations = List.filled_by(20, _ => ann.send(Server.cohosts.invite(house_id)))
+    cottage = cottage_with([])
+    added = List.filled_by(20, _ => cottage.add_stay(leaving("Maya")))
+    for stay in added {
+      cottage.host.send(Server.stays.replace_link(cottage.id, stay.id))
+    }
+
+    replaced = cottage.current_stays()
+    invitations = List.filled_by(20, _ => cottage.host.send(Server.cohosts.invite(cottage.id)))
 
     for codes in [added.map(it => it.code), replaced.map(it => it.code), invitations] {
       expect Set.of(codes).size == 20
@@ -67,19 +67,18 @@ test "each link and invitation has 32 random hex digits" with scenarios {
 fn set_up_host(name: Str) -> Customer {
   (host, signed_out) = (with_new_password(name), joined("old-{name}"))
   expect signed_out.post("/_calls/sign_out", "").status() == 204
-  house_id = add_house(host, "{name}'s house")
-  (leaver, leaver_id) = add_cohost(Cottage { host, id: house_id }, "left-{name}")
-  for thing in ["kettle", "drain"] { _ = add_thing(host, house_id, "{name}'s {thing}") }
-  add_stays(host, house_id, name)
-  for thing in ["lamp", "mistake"] { _ = add_thing(host, house_id, "{name}'s {thing}") }
-  mistake = Cottage { host, id: house_id }.thing("{name}'s mistake")
-  host.send(Server.things.delete(house_id, mistake.id, Seen.of(mistake.details)))
-  set_flagged(Cottage { host, id: house_id }, "{name}'s lamp")
-  _ = host.send(Server.cohosts.invite(house_id))
+  cottage = add_house(host, "{name}'s house")
+  (leaver, leaver_id) = cottage.add_cohost("left-{name}")
+  for thing in ["kettle", "drain"] { _ = cottage.add_thing("{name}'s {thing}") }
+  add_stays(cottage, name)
+  for thing in ["lamp", "mistake"] { _ = cottage.add_thing("{name}'s {thing}") }
+  cottage.delete_thing("{name}'s mistake")
+  cottage.set_flagged("{name}'s lamp")
+  _ = host.send(Server.cohosts.invite(cottage.id))
   Customer {
     people: [copy host],
     refused: [(signed_out, "/_calls/account/my_name")],
-    leavers: [(leaver, host.new_call(Server.cohosts.remove(house_id, leaver_id)))],
+    leavers: [(leaver, host.new_call(Server.cohosts.remove(cottage.id, leaver_id)))],
   }
 }
 
@@ -89,9 +88,9 @@ fn with_new_password(name: Str) -> TestClient {
 }
 
 // Leaves one stay in the past and one that's current.
-fn add_stays(host: TestClient, house_id: Str, name: Str) {
+fn add_stays(cottage: Cottage, name: Str) {
   nearly_closed = Zone.new_utc().to_local(scene_time() - 72h + 2s)
-  _ = add_stay(host, house_id, StayDetails {
+  _ = cottage.add_stay(StayDetails {
     guest_name: "{name}'s past guest",
     day: nearly_closed.date,
     time: nearly_closed.time,
@@ -99,24 +98,17 @@ fn add_stays(host: TestClient, house_id: Str, name: Str) {
 
   move_clock(2s)
 
-  day = host.send(Server.stays.current(house_id)).next_day
-  code = add_stay(
-    host,
-    house_id,
-    leaving("{name}'s guest", "{day}", address: "guest-of-{name}@example.com"),
+  day = cottage.host.send(Server.stays.current(cottage.id)).next_day
+  code = cottage.add_stay(
+    leaving("{name}'s guest", "{day}", address: "guest-of-{name}@example.com")
   ).code
   anonymous().send(Server.checkout.stop_mail(code))
-  _ = host.send(
-    Server.stays.paste(
-      house_id,
-      "{name}'s pasted guest, 2027-06-01, , pasted-by-{name}@example.com",
-    )
-  )
+  _ = cottage.paste("{name}'s pasted guest, 2027-06-01, , pasted-by-{name}@example.com")
   for asked in start_form(code) { reply(code, asked, :faulty, "{name}'s guest's note") }
-  repair(Cottage { host, id: house_id }, "{name}'s kettle", "{name}'s repair")
-  canceled = add_stay(host, house_id, leaving("{name}'s canceled guest", "{day}"))
-  _ = host.send(
-    Server.stays.update(house_id, canceled.id, Edit.of(canceled.details, canceled.details))
+  cottage.repair("{name}'s kettle", "{name}'s repair")
+  canceled = cottage.add_stay(leaving("{name}'s canceled guest", "{day}"))
+  _ = cottage.host.send(
+    Server.stays.update(cottage.id, canceled.id, Edit.of(canceled.details, canceled.details))
   )
-  host.send(Server.stays.remove(house_id, canceled.id, Seen.of(canceled.details)))
+  cottage.remove_stay("{name}'s canceled guest")
 }

@@ -1,13 +1,9 @@
 import server/scenarios { set_peer }
-import ./bookings { paste }
-import ./checkout { Cottage, reply, start_form }
-import ./cohosts { add_cohost }
 import ./guest_mail { is_mail, new_post }
-import ./houses { add_house }
 import ./main { in_2027, play, restart }
-import ./stays { find_stay }
-import ./things { add_thing }
 import ./scenes/accounts { joined }
+import ./scenes/cottage { add_house }
+import ./scenes/guest { reply, start_form }
 import ./scenes/picky_relay { Relay, RelayStep, new_relay, play_with_relay }
 import ./scenes/samples { many_bookings }
 
@@ -15,15 +11,15 @@ test "the 101st mail waits until midnight, and holds up nobody else's" with scen
   set_time_limit(2m)
   play(() => {
     bo = joined("bo")
-    hut = Cottage { host: bo, id: add_house(bo) }
-    _ = add_thing(bo, hut.id, "Stove")
+    hut = add_house(bo)
+    _ = hut.add_thing("Stove")
     var post = new_post()
-    expect paste(post.cottage, many_bookings(101)) == :done(added: 101, skipped: 0)
+    expect post.cottage.paste(many_bookings(101)) == :done(added: 101, skipped: 0)
     expect post.mail_within(2m).size == 100
-    expect find_stay(post.cottage, "guest101").mail == :due(in_2027("03-02 00:00"))
+    expect post.cottage.stay("guest101").mail == :due(in_2027("03-02 00:00"))
     restart()
 
-    _ = paste(hut, many_bookings(1, "other"))
+    _ = hut.paste(many_bookings(1, "other"))
     code = post.cottage.next_guest("Maya")
     reply(code, start_form(code)[0], :faulty)
     expect post.mail_within(2m).map(it => it.header("to"))
@@ -39,12 +35,12 @@ test "an owner's houses share the limit, which mail that didn't go doesn't use u
   play(() => {
     var post = new_post()
     ann = copy post.cottage.host
-    hut = Cottage { host: ann, id: add_house(ann) }
-    _ = add_thing(ann, hut.id, "Stove")
-    (rui, _) = add_cohost(hut, "rui")
+    hut = add_house(ann)
+    _ = hut.add_thing("Stove")
+    (rui, _) = hut.add_cohost("rui")
     set_peer("smtp", trouble)
-    _ = paste(post.cottage, many_bookings(60))
-    _ = paste(Cottage { host: rui, id: hut.id }, many_bookings(60, "other"))
+    _ = post.cottage.paste(many_bookings(60))
+    _ = hut.as_host(rui).paste(many_bookings(60, "other"))
     _ = post.mail_within(30m)
     set_peer("smtp", :ok)
     sent = post.mail_within(7m) + post.mail_within(8m)
@@ -69,8 +65,8 @@ test "100 guests whose mail is put off don't keep another's waiting"
   play_with_relay(() => {
     var post = new_post()
     Relay.refuse("@lost.example", :recipient, unknown_domain)
-    _ = paste(post.cottage, stuck_bookings(100))
-    code = post.book("Maya", "2027-03-01")
+    _ = post.cottage.paste(stuck_bookings(100))
+    code = post.cottage.book("Maya", has_address: true)
     expect post.mail_within(14m) is [sent] and is_mail(sent, :link, code)
   })
 }
@@ -81,7 +77,7 @@ test "one who is put off leaves room for 100 others, and then waits for the next
   play_with_relay(() => {
     var post = new_post()
     Relay.refuse("@lost.example", :recipient, unknown_domain)
-    _ = paste(post.cottage, "{stuck_bookings(1)}\n{many_bookings(100)}")
+    _ = post.cottage.paste("{stuck_bookings(1)}\n{many_bookings(100)}")
     expect Set.of(post.mail_within(14m).map(it => it.header("to"))).size == 100
     expect post.mail_within(45m).is_empty()
     Relay.accept_all()
@@ -96,7 +92,7 @@ test "after trouble with the sender, what has been due longest still goes first"
   play_with_relay(() => {
     var post = new_post()
     Relay.refuse("", :recipient, "550 5.1.8 Sender address rejected")
-    _ = paste(post.cottage, "{many_bookings(20)}\n{stuck_bookings(100)}")
+    _ = post.cottage.paste("{many_bookings(20)}\n{stuck_bookings(100)}")
     expect post.mail_within(7m).is_empty()
     restart()
     Relay.accept_all()
@@ -104,7 +100,7 @@ test "after trouble with the sender, what has been due longest still goes first"
     expect sent.size == 100 and sent.all(it => it.ends_with("@lost.example"))
 
     // Nor do those who are left over lose their place to the next day's guests.
-    _ = paste(post.cottage, many_bookings(100, "next", "2027-03-02"))
+    _ = post.cottage.paste(many_bookings(100, "next", "2027-03-02"))
     next_day = addresses(post.mail_by("03-02 00:00") + post.mail_within(2m))
     expect next_day.size == 100 and next_day.count(it => it.starts_with("guest")) == 20
   })
@@ -154,12 +150,12 @@ test "so does the last of it, behind a long line" with scenarios, Relay = new_re
 fn play_crowd(room: Int, stuck: Int, good: Int, step: RelayStep, delay: Delay) {
   play_with_relay(() => {
     var post = new_post()
-    _ = paste(post.cottage, many_bookings(100 - room, "early"))
+    _ = post.cottage.paste(many_bookings(100 - room, "early"))
     expect post.mail_within(2m).size == 100 - room
 
     Relay.refuse("@lost.example", step, delay.reply)
-    _ = paste(post.cottage, stuck_bookings(stuck))
-    _ = paste(post.cottage, many_bookings(good))
+    _ = post.cottage.paste(stuck_bookings(stuck))
+    _ = post.cottage.paste(many_bookings(good))
     to_good = min(room, good)
     expect addresses(post.mail_within(7m) + post.mail_within(8m))
       == List.filled_by(to_good, i => "guest{i + 1}@example.com").sorted()

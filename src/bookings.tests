@@ -1,19 +1,12 @@
 import tasks
 import test_tabs { css }
 import server/scenarios
-import ./checkout { Cottage, cottage_with }
-import ./cohosts { add_cohost }
-import ./houses { add_house, set_time_zone }
 import ./main { go_to, play }
-import ./stays { Pasted, add_stay, current_stays, find_stay }
+import ./scenes/cottage { Cottage, add_house, cottage_with }
 import ./scenes/samples { leaving, many_bookings }
 
-pub fn paste(cottage: Cottage, text: Str) -> Pasted {
-  cottage.host.send(Server.stays.paste(cottage.id, text))
-}
-
 fn booked(cottage: Cottage) -> List<StayDetails> {
-  current_stays(cottage.host, cottage.id).map(stay => stay.details)
+  cottage.current_stays().map(stay => stay.details)
 }
 
 const with_repeats = "MAYA, 2027-03-10, 09:00, other@example.com\nNoor, 2027-03-14, , noor@example.com\n\nLee, Jr.\t2027-03-20\t10:00\nnoor, 2027-03-14"
@@ -21,11 +14,10 @@ const with_repeats = "MAYA, 2027-03-10, 09:00, other@example.com\nNoor, 2027-03-
 test "a paste adds what's new, and leaves what's saved as it was" with scenarios {
   play(() => {
     cottage = cottage_with([])
-    maya =
-      add_stay(cottage.host, cottage.id, leaving("Maya", "2027-03-10", address: "maya@example.com"))
-    expect paste(cottage, with_repeats) == :done(added: 2, skipped: 2)
-    expect paste(cottage, with_repeats) == :done(added: 0, skipped: 4)
-    expect find_stay(cottage, "Maya") == maya
+    maya = cottage.add_stay(leaving("Maya", "2027-03-10", address: "maya@example.com"))
+    expect cottage.paste(with_repeats) == :done(added: 2, skipped: 2)
+    expect cottage.paste(with_repeats) == :done(added: 0, skipped: 4)
+    expect cottage.stay("Maya") == maya
     expect booked(cottage) == [
       maya.details,
       leaving("Noor", "2027-03-14", "11:00", "noor@example.com"),
@@ -37,9 +29,9 @@ test "a paste adds what's new, and leaves what's saved as it was" with scenarios
 test "spaces, blank lines and a spreadsheet's empty columns are ignored" with scenarios {
   play(() => {
     cottage = cottage_with([])
-    expect paste(cottage, " \n\t\t\r\n") == :done(added: 0, skipped: 0)
+    expect cottage.paste(" \n\t\t\r\n") == :done(added: 0, skipped: 0)
     text = " Ada\u{a0}\t 2027-03-02 \t\t\t\r\n\t\r\n\"Ben\",2027-03-03,08:15, BEN@example.com \r\nAda,2027-03-04"
-    expect paste(cottage, text) == :done(added: 3, skipped: 0)
+    expect cottage.paste(text) == :done(added: 3, skipped: 0)
     expect booked(cottage) == [
       leaving("Ada", "2027-03-02"),
       leaving("\"Ben\"", "2027-03-03", "08:15", "ben@example.com"),
@@ -51,7 +43,7 @@ test "spaces, blank lines and a spreadsheet's empty columns are ignored" with sc
 test "an hour may have one digit" with scenarios {
   play(() => {
     cottage = cottage_with([])
-    expect paste(cottage, "Ada, 2027-03-04, 9:30") == :done(added: 1, skipped: 0)
+    expect cottage.paste("Ada, 2027-03-04, 9:30") == :done(added: 1, skipped: 0)
     expect booked(cottage) == [leaving("Ada", "2027-03-04", "09:30")]
   })
 }
@@ -76,15 +68,15 @@ test "one digit reads as two would, whatever follows it" (hour: Digit, minute: P
 test "a repeat is skipped whatever else it says, by the day at this house alone" with scenarios {
   play(() => {
     cottage = cottage_with([])
-    set_time_zone(cottage.host, cottage.id, each("Pacific/Kiritimati", "Pacific/Pago_Pago"))
+    cottage.set_time_zone(each("Pacific/Kiritimati", "Pacific/Pago_Pago"))
     for guest in [leaving(" Émile ", at: "00:00"), leaving("Noor", at: "23:59")] {
-      _ = add_stay(cottage.host, cottage.id, guest)
+      _ = cottage.add_stay(guest)
     }
 
-    _ = add_stay(cottage.host, add_house(cottage.host), leaving("Olu", "2027-03-20"))
+    _ = add_house(cottage.host).book("Olu", "2027-03-20")
     go_to("03-15 09:00")
     text = "éMILE, 2027-03-01\nNoor, 2027-03-01, noon\nOlu, 2027-03-20\nolu, 2027-03-20, , no, more"
-    expect paste(cottage, text) == :done(added: 1, skipped: 3)
+    expect cottage.paste(text) == :done(added: 1, skipped: 3)
     expect booked(cottage) == [leaving("Olu", "2027-03-20")]
   })
 }
@@ -110,7 +102,7 @@ test "one bad line of any kind stops the whole paste" with scenarios {
     ]
 
     for (line, reason) in mistakes {
-      expect paste(cottage, "Ada, 2027-03-10\n\n{line}\nCleo, 2027-03-10") is :refused([bad])
+      expect cottage.paste("Ada, 2027-03-10\n\n{line}\nCleo, 2027-03-10") is :refused([bad])
         and bad.number == 3
         and bad.reason.contains(reason)
     }
@@ -122,22 +114,22 @@ test "one bad line of any kind stops the whole paste" with scenarios {
 test "200 of the longest bookings are added, and 201 of any are refused" with scenarios {
   play(() => {
     cottage = cottage_with([])
-    expect paste(cottage, many_bookings(201)) fails e and e.message.contains("up to 200")
+    expect cottage.paste(many_bookings(201)) fails e and e.message.contains("up to 200")
     expect booked(cottage).is_empty()
     address = "{"a".repeat(64)}@{"{"b".repeat(61)}.".repeat(3)}com"
     lines =
       List.filled_by(200, i => "{"🏠".repeat(77)}{i.zero_pad(3)}, 2030-03-01, 11:00, {address}")
-    expect paste(cottage, lines.join("\n\n")) == :done(added: 200, skipped: 0)
-    expect Set.of(current_stays(cottage.host, cottage.id).map(it => it.code)).size == 200
+    expect cottage.paste(lines.join("\n\n")) == :done(added: 200, skipped: 0)
+    expect Set.of(cottage.current_stays().map(it => it.code)).size == 200
   })
 }
 
 test "two hosts who paste the same bookings at once add each of them once" with scenarios {
   play(() => {
     cottage = cottage_with([])
-    hosts = [copy cottage.host, add_cohost(cottage, "rui").0]
+    hosts = [copy cottage.host, cottage.add_cohost("rui").0]
     simulate(only: [], () => {
-      replies = tasks.map(hosts, host => paste(Cottage { host, id: cottage.id }, many_bookings(3)))
+      replies = tasks.map(hosts, host => cottage.as_host(host).paste(many_bookings(3)))
       expect replies.has(:done(added: 3, skipped: 0)) and replies.has(:done(added: 0, skipped: 3))
       expect booked(cottage).size == 3
     })

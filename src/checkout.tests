@@ -1,48 +1,17 @@
-import calls { Edit, Seen }
+import calls { Edit }
 import test_tabs { css, open_tab }
 import time
-import server/scenarios { becomes_true, TestClient, anonymous, move_clock, stored_rows }
+import server/scenarios { becomes_true, anonymous, move_clock, stored_rows }
 import ../share/house_details { HouseDetails }
-import ../share/thing_details { Note, ThingDetails, Verdict }
-import ./houses { add_house }
+import ../share/thing_details { ThingDetails, Verdict }
+import ./houses
 import ./main { play, restart }
-import ./stays { add_stay, set_address }
-import ./things { ListedThing, add_thing }
+import ./stays
+import ./things
 import ./scenes/accounts { joined }
+import ./scenes/cottage { Cottage, add_house, cottage_with }
+import ./scenes/guest { reply, start_form }
 import ./scenes/samples { house_named, leaving }
-
-// Ann's house, for a scene to act on.
-pub data Cottage { host: TestClient, id: Text }
-
-pub fn cottage_with(names: [Str]) -> Cottage {
-  host = joined("ann")
-  id = add_house(host)
-  for name in names { _ = add_thing(host, id, name) }
-  Cottage { host, id }
-}
-
-pub fn Cottage.thing(self, name: Str) -> ListedThing {
-  all_things = @host.send(Server.things.list(@id))
-  all_things.first_where(it => it.details.name == name) else panic("it isn't listed")
-}
-
-// Returns the code of a guest who checks out at the house's next usual time.
-pub fn Cottage.next_guest(self, name: Str) -> Text {
-  day = @host.send(Server.stays.current(@id)).next_day
-  add_stay(@host, @id, leaving(name, "{day}")).code
-}
-
-// Starts a guest's form, and returns what it asks about.
-pub fn start_form(code: Str) -> List<Text> {
-  anonymous().send(Server.checkout.start(code))
-  anonymous().send(Server.checkout.page(code)).questions.map(question => question.name)
-}
-
-pub fn reply(code: Str, name: Str, verdict: Verdict, note: Note = "") {
-  questions = anonymous().send(Server.checkout.page(code)).questions
-  question = questions.first_where(it => it.name == name) else panic("they weren't asked that")
-  anonymous().send(Server.checkout.answer(code, question.thing_id, verdict, note))
-}
 
 // ## Starting
 
@@ -60,19 +29,17 @@ test "a guest sees nothing until they start, and then just three things" with sc
 test "questions stay the same through edits, a new link and a restart" with scenarios {
   play(() => {
     cottage = cottage_with(["Drain", "Lamp", "Fridge", "Sauna"])
-    (ann, house_id) = (copy cottage.host, copy cottage.id)
-    maya = add_stay(ann, house_id, leaving("Maya"))
-    expect start_form(maya.code) == ["Drain", "Lamp", "Fridge"]
+    old_code = cottage.book("Maya")
+    expect start_form(old_code) == ["Drain", "Lamp", "Fridge"]
 
     drain = cottage.thing("Drain")
     renamed = Edit.of(drain.details, ThingDetails { ..drain.details, name: "Sink" })
-    _ = ann.send(Server.things.update(house_id, drain.id, renamed))
-    ann.send(Server.things.set_paused(house_id, cottage.thing("Lamp").id, true))
-    ann.send(Server.stays.replace_link(house_id, maya.id))
+    _ = cottage.host.send(Server.things.update(cottage.id, drain.id, renamed))
+    cottage.set_paused(["Lamp"], true)
+    new_code = cottage.replace_link("Maya")
     restart()
 
-    expect start_form(maya.code) fails e and e.kind is :not_found
-    new_code = copy ann.send(Server.stays.current(house_id)).stays[0].code
+    expect start_form(old_code) fails e and e.kind is :not_found
     expect start_form(new_code) == ["Drain", "Lamp", "Fridge"]
     expect start_form(cottage.next_guest("Noor")) == ["Sink", "Fridge", "Sauna"]
   })
@@ -81,27 +48,24 @@ test "questions stay the same through edits, a new link and a restart" with scen
 test "once a guest has started, their stay and their things can't be removed" with scenarios {
   play(() => {
     cottage = cottage_with(["Drain"])
-    (ann, house_id, drain) = (copy cottage.host, copy cottage.id, cottage.thing("Drain"))
-    maya = add_stay(ann, house_id, leaving("Maya"))
+    maya = cottage.add_stay(leaving("Maya"))
     expect start_form(maya.code) == ["Drain"]
 
-    expect ann.send(Server.stays.remove(house_id, maya.id, Seen.of(maya.details))) fails e
-      and e.message.contains("has started")
+    expect cottage.remove_stay("Maya") fails e and e.message.contains("has started")
     moved = Edit.of(maya.details, leaving("Maya", "2027-03-02"))
-    expect ann.send(Server.stays.update(house_id, maya.id, moved)) fails e
+    expect cottage.host.send(Server.stays.update(cottage.id, maya.id, moved)) fails e
       and e.message.contains("has started")
-    expect ann.send(Server.things.delete(house_id, drain.id, Seen.of(drain.details))) fails e
-      and e.message.contains("pause it instead")
+    expect cottage.delete_thing("Drain") fails e and e.message.contains("pause it instead")
 
     renamed = Edit.of(maya.details, leaving("Maia"))
-    expect ann.send(Server.stays.update(house_id, maya.id, renamed)).guest_name == "Maia"
+    expect cottage.host.send(Server.stays.update(cottage.id, maya.id, renamed)).guest_name == "Maia"
   })
 }
 
 test "a form can't be started too early or too late" with scenarios, test_tabs {
   play(() => {
     cottage = cottage_with(["Drain"])
-    code = add_stay(cottage.host, cottage.id, leaving("Maya", "2027-03-05")).code
+    code = cottage.book("Maya", "2027-03-05")
     tab = open_tab("/checkout/{code}")
     expect tab.texts(css("strong")) == ["Mar 4, 2027, 11:00 AM"]
     expect start_form(code) fails e and e.message == "Your form opens a day before you check out."
@@ -119,7 +83,7 @@ test "a guest at a house with nothing listed is told so, and can come back" with
     cottage = cottage_with([])
     code = cottage.next_guest("Maya")
     expect start_form(code) fails e and e.message.contains("nothing to ask")
-    _ = add_thing(cottage.host, cottage.id, "Drain")
+    _ = cottage.add_thing("Drain")
     expect start_form(code) == ["Drain"]
   })
 }
@@ -195,7 +159,7 @@ test "a guest can't answer before starting, twice, or about something else" with
     _ = start_form(code)
     expect cottage.host.send(drain_is_fine) fails e and e.kind is :forbidden
     bo = joined("bo")
-    for id in [cottage.thing("Sauna").id, add_thing(bo, add_house(bo), "Drain"), "no-such-thing"] {
+    for id in [cottage.thing("Sauna").id, add_house(bo).add_thing("Drain"), "no-such-thing"] {
       expect anonymous().send(Server.checkout.answer(code, id, :fine, "")) fails e
         and e.message == "That isn't one of your questions."
     }
@@ -318,7 +282,7 @@ test "a guest with an address can stop it, and still answer" with scenarios, tes
     expect not phone.is_visible("Stop emailing me")
     expect anonymous().send(Server.checkout.stop_mail(code)) fails e and e.kind is :invalid
 
-    _ = set_address(cottage, "Maya", "maya@example.com")
+    _ = cottage.set_address("Maya", "maya@example.com")
     phone.reload()
     phone.click("Stop emailing me")
     expect phone.texts(css(".mail-choice")) == ["We won't email you again about this stay."]
@@ -332,16 +296,16 @@ test "a stop is for one address and one stay, and goes with that stay" with scen
   play(() => {
     cottage = cottage_with(["Lamp"])
     [maya, noor] = ["Maya", "Noor"].map(
-      name => add_stay(cottage.host, cottage.id, leaving(name, address: "mya@example.com"))
+      name => cottage.add_stay(leaving(name, address: "mya@example.com"))
     ) else panic("there are two")
     anonymous().send(Server.checkout.stop_mail(maya.code))
     expect not is_stopped(noor.code)
-    expect not is_stopped(set_address(cottage, "Maya", each(none, some("maya@example.com"))))
+    expect not is_stopped(cottage.set_address("Maya", each(none, some("maya@example.com"))))
     expect anonymous().send(Server.checkout.stop_mail(maya.code)) fails e and e.kind is :not_found
-    expect is_stopped(set_address(cottage, "Maya", "MYA@example.com"))
+    expect is_stopped(cottage.set_address("Maya", "MYA@example.com"))
 
     anonymous().send(Server.checkout.stop_mail(noor.code))
-    cottage.host.send(Server.stays.remove(cottage.id, maya.id, Seen.of(maya.details)))
+    cottage.remove_stay("Maya")
     expect stored_rows("stops").size == 1 and is_stopped(noor.code)
   })
 }

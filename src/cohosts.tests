@@ -1,17 +1,10 @@
 import test_tabs { css, open_tab }
 import server/scenarios { TestClient, move_clock, wait }
-import ./checkout { Cottage, cottage_with, reply, start_form }
+import ./checkout
 import ./main { play }
-import ./repairs { repair }
 import ./scenes/accounts { join_by_form, joined }
-
-// Returns a new co-host, and their account's id.
-pub fn add_cohost(cottage: Cottage, name: Str) -> (TestClient, Text) {
-  cohost = joined(name)
-  _ = cohost.send(Server.cohosts.accept(cottage.host.send(Server.cohosts.invite(cottage.id))))
-  me = cohost.send(Server.cohosts.team(cottage.id)).hosts.first_where(it => it.is_me)
-  (cohost, me?.id else panic("they aren't listed"))
-}
+import ./scenes/cottage { cottage_with }
+import ./scenes/guest { reply, start_form }
 
 test "a newcomer joins by the owner's link, and is later removed" with scenarios, test_tabs {
   play(() => {
@@ -39,11 +32,11 @@ test "a newcomer joins by the owner's link, and is later removed" with scenarios
 test "a co-host records a repair, can't answer for a guest, and leaves" with scenarios, test_tabs {
   play(() => {
     cottage = cottage_with(["Lamp"])
-    ((rui, _), maya) = (add_cohost(cottage, "rui"), cottage.next_guest("Maya"))
+    ((rui, _), maya) = (cottage.add_cohost("rui"), cottage.next_guest("Maya"))
     expect rui.send(Server.checkout.start(maya)) fails e and e.kind is :forbidden
     _ = start_form(maya)
     reply(maya, "Lamp", :faulty)
-    repair(Cottage { host: rui, id: cottage.id }, "Lamp")
+    cottage.as_host(rui).repair("Lamp")
 
     tab = rui.open_tab("/")
     expect tab.texts(css(".houses h2, .houses .badge")) == ["Dune Cottage", "1 to recheck"]
@@ -58,7 +51,7 @@ test "a co-host records a repair, can't answer for a guest, and leaves" with sce
 test "only the owner invites or removes others, and nobody removes the owner" with scenarios {
   play(() => {
     cottage = cottage_with([])
-    ((rui, _), (_, eve_id)) = (add_cohost(cottage, "rui"), add_cohost(cottage, "eve"))
+    ((rui, _), (_, eve_id)) = (cottage.add_cohost("rui"), cottage.add_cohost("eve"))
     owner_id = copy rui.send(Server.cohosts.team(cottage.id)).hosts[0].id
     expect rui.send(Server.cohosts.invite(cottage.id)) fails e and e.kind is :forbidden
     expect rui.send(Server.cohosts.withdraw(cottage.id)) fails e and e.kind is :forbidden

@@ -2,17 +2,17 @@ import server/scenarios {
   OutgoingCall, becomes_true, checkpoint, consistently, kill, last_as_reply, move_clock, set_peer,
   start, wait,
 }
-import ./checkout { cottage_with, reply, start_form }
-import ./cohosts { add_cohost }
+import ./cohosts
 import ./guest_mail { Post, new_post }
 import ./main { play, restart }
-import ./repairs
+import ./scenes/cottage { cottage_with }
+import ./scenes/guest { reply, start_form }
 import ./scenes/picky_relay { Relay, RelayStep, new_relay, play_with_relay }
 
 test "each host is mailed about a fault, and about no other answer" with scenarios {
   play(() => {
     cottage = cottage_with(["Drain", "Porch\r\nlight", "Oven"])
-    (_, maya, since) = (add_cohost(cottage, "rui"), cottage.next_guest("Maya"), checkpoint())
+    (_, maya, since) = (cottage.add_cohost("rui"), cottage.next_guest("Maya"), checkpoint())
     _ = start_form(maya)
     reply(maya, "Drain", :fine)
     reply(maya, "Oven", :unused)
@@ -34,7 +34,7 @@ test "each host is mailed about a fault, and about no other answer" with scenari
 test "a notice outlasts an outage and a restart, but not its host's removal" with scenarios {
   play(() => {
     cottage = cottage_with(["Lamp"])
-    ((_, rui_id), maya) = (add_cohost(cottage, "rui"), cottage.next_guest("Maya"))
+    ((_, rui_id), maya) = (cottage.add_cohost("rui"), cottage.next_guest("Maya"))
     _ = start_form(maya)
     set_peer("smtp", :down)
     reply(maya, "Lamp", :faulty)
@@ -76,8 +76,7 @@ test "a notice outlasts an outage of 74 hours, but not one of 15 days" with scen
     expect recipients(post.mail_within(1h)).join(" ")
       == if outage == 74h { "ann@example.com" } else { "" }
     expect post.mail_within(24h).is_empty()
-    expect post.cottage.host.send(Server.repairs.needed(post.cottage.id)) is [fault]
-      and fault.thing_name == "Drain"
+    expect post.cottage.faults() is [fault] and fault.thing_name == "Drain"
   })
 }
 
@@ -86,7 +85,7 @@ test "a full mailbox delays that host's notice, and no other's"
   set_time_limit(2m)
   play_with_relay(() => {
     var post = new_post()
-    _ = add_cohost(post.cottage, "rui")
+    _ = post.cottage.add_cohost("rui")
     _ = post.mail_within(5s)  // Rui's code to join
     Relay.refuse("ann@example.com", :recipient, "552 5.2.2 Mailbox full")
     report_drain(post)
@@ -151,7 +150,7 @@ test "that holds for a backlog, in the last hour of those days"
 fn play_trouble(trouble: Trouble, longer: Duration, reports: Int, restarts: Bool) {
   play_with_relay(() => {
     var post = new_post()
-    _ = add_cohost(post.cottage, "rui")
+    _ = post.cottage.add_cohost("rui")
     _ = post.mail_within(5s)  // Rui's code to join
     match trouble {
       :outage => set_peer("smtp", :down)

@@ -1,62 +1,31 @@
-import calls { Seen }
 import test_tabs { css, open_tab }
 import server/scenarios { anonymous, becomes_true }
-import ./checkout { Cottage, cottage_with, reply, start_form }
-import ./cohosts { add_cohost }
-import ./houses { add_house }
+import ./checkout
 import ./main { go_to, in_2027, play, restart }
 import ./overview
-import ./repairs { repair }
-import ./stays { add_stay }
-import ./things { ListedThing, add_thing }
+import ./things { ListedThing }
 import ./scenes/accounts { joined }
-import ./scenes/samples { leaving, on_day, thing_with }
-
-pub fn set_flagged(cottage: Cottage, name: Str, is_flagged: Bool = true) {
-  cottage.host.send(Server.things.set_flagged(cottage.id, cottage.thing(name).id, is_flagged))
-}
-
-pub fn flagged(cottage: Cottage) -> List<Text> {
-  all_things = cottage.host.send(Server.things.list(cottage.id))
-  all_things.filter(it => it.is_flagged).map(it => Text(it.details.name))
-}
+import ./scenes/cottage { Cottage, add_house, cottage_with }
+import ./scenes/guest { reply, start_form }
+import ./scenes/samples { on_day, thing_with }
 
 fn five_things() -> Cottage { cottage_with(["Drain", "Light", "Grill", "Tap", "Sauna"]) }
-
-// Returns the code of a guest who checks out on this day of 2027.
-fn guest(cottage: Cottage, name: Str, day: Str = "03-01", at: Str = "18:00") -> Text {
-  add_stay(cottage.host, cottage.id, leaving(name, "2027-{day}", at)).code
-}
-
-fn set_paused(cottage: Cottage, name: Str, is_paused: Bool) {
-  cottage.host.send(Server.things.set_paused(cottage.id, cottage.thing(name).id, is_paused))
-}
-
-fn delete(cottage: Cottage, name: Str) {
-  shown = cottage.thing(name)
-  cottage.host.send(Server.things.delete(cottage.id, shown.id, Seen.of(shown.details)))
-}
-
-fn preview(cottage: Cottage) -> List<Text> {
-  up_next = cottage.host.send(Server.overview.summary(cottage.id)).up_next
-  up_next.map(it => Text(it.thing.details.name))
-}
 
 // ## Setting it
 
 test "a flag moves, and is only taken off the thing that has it" with scenarios {
   play(() => {
     cottage = five_things()
-    expect flagged(cottage).is_empty()
+    expect cottage.flagged().is_empty()
     for name in ["Tap", "Sauna", "Sauna"] {
-      set_flagged(cottage, name)
-      expect flagged(cottage) == [name]
+      cottage.set_flagged(name)
+      expect cottage.flagged() == [name]
     }
 
-    set_flagged(cottage, "Tap", is_flagged: false)
-    expect flagged(cottage) == ["Sauna"]
-    set_flagged(cottage, "Sauna", is_flagged: false)
-    expect flagged(cottage).is_empty()
+    cottage.set_flagged("Tap", is_flagged: false)
+    expect cottage.flagged() == ["Sauna"]
+    cottage.set_flagged("Sauna", is_flagged: false)
+    expect cottage.flagged().is_empty()
   })
 }
 
@@ -64,42 +33,42 @@ test "pausing a thing takes its flag off, and it can't be flagged until it's res
     with scenarios {
   play(() => {
     cottage = five_things()
-    set_flagged(cottage, "Tap")
-    set_paused(cottage, "Tap", true)
-    expect flagged(cottage).is_empty()
-    expect set_flagged(cottage, "Tap") fails e and e.message.contains("is paused")
-    set_paused(cottage, "Tap", false)
-    expect flagged(cottage).is_empty()
-    set_flagged(cottage, "Tap")
-    expect flagged(cottage) == ["Tap"]
+    cottage.set_flagged("Tap")
+    cottage.set_paused(["Tap"], true)
+    expect cottage.flagged().is_empty()
+    expect cottage.set_flagged("Tap") fails e and e.message.contains("is paused")
+    cottage.set_paused(["Tap"], false)
+    expect cottage.flagged().is_empty()
+    cottage.set_flagged("Tap")
+    expect cottage.flagged() == ["Tap"]
   })
 }
 
 test "a flag stays while other things are paused, refused or deleted" with scenarios {
   play(() => {
     cottage = five_things()
-    set_flagged(cottage, "Tap")
-    set_paused(cottage, "Tap", false)
-    set_paused(cottage, "Grill", true)
-    expect set_flagged(cottage, "Grill") fails e and e.message.contains("is paused")
-    delete(cottage, "Sauna")
-    expect flagged(cottage) == ["Tap"]
-    delete(cottage, "Tap")
-    expect flagged(cottage).is_empty()
+    cottage.set_flagged("Tap")
+    cottage.set_paused(["Tap"], false)
+    cottage.set_paused(["Grill"], true)
+    expect cottage.set_flagged("Grill") fails e and e.message.contains("is paused")
+    cottage.delete_thing("Sauna")
+    expect cottage.flagged() == ["Tap"]
+    cottage.delete_thing("Tap")
+    expect cottage.flagged().is_empty()
   })
 }
 
 test "a thing with an open fault can't be flagged, even after its repair" with scenarios {
   play(() => {
     cottage = five_things()
-    maya = guest(cottage, "Maya")
+    maya = cottage.book("Maya", at: "18:00")
     _ = start_form(maya)
     reply(maya, "Drain", :faulty)
-    set_flagged(cottage, "Tap")
-    expect set_flagged(cottage, "Drain") fails e and e.message.contains("needs a repair")
-    repair(cottage, "Drain")
-    expect set_flagged(cottage, "Drain") fails e and e.message.contains("fault is still open")
-    expect flagged(cottage) == ["Tap"]
+    cottage.set_flagged("Tap")
+    expect cottage.set_flagged("Drain") fails e and e.message.contains("needs a repair")
+    cottage.repair("Drain")
+    expect cottage.set_flagged("Drain") fails e and e.message.contains("fault is still open")
+    expect cottage.flagged() == ["Tap"]
   })
 }
 
@@ -107,13 +76,13 @@ test "any host sets a house's flag, and a stranger can't tell that the house exi
     with scenarios {
   play(() => {
     cottage = five_things()
-    (rui, _) = add_cohost(cottage, "rui")
-    set_flagged(Cottage { host: rui, id: cottage.id }, "Sauna")
+    (rui, _) = cottage.add_cohost("rui")
+    cottage.as_host(rui).set_flagged("Sauna")
 
     bo = joined("bo")
-    hut = Cottage { host: bo, id: add_house(bo, "The Hut") }
-    _ = add_thing(bo, hut.id, "Bell")
-    set_flagged(hut, "Bell")
+    hut = add_house(bo, "The Hut")
+    _ = hut.add_thing("Bell")
+    hut.set_flagged("Bell")
     for (name, is_flagged) in [("Tap", true), ("Sauna", false)] {
       id = copy cottage.thing(name).id
       real = bo.post_call(Server.things.set_flagged(cottage.id, id, is_flagged))
@@ -125,9 +94,9 @@ test "any host sets a house's flag, and a stranger can't tell that the house exi
         == 401
     }
 
-    expect flagged(cottage) == ["Sauna"]
-    set_flagged(cottage, "Sauna", is_flagged: false)
-    expect flagged(cottage).is_empty() and flagged(hut) == ["Bell"]
+    expect cottage.flagged() == ["Sauna"]
+    cottage.set_flagged("Sauna", is_flagged: false)
+    expect cottage.flagged().is_empty() and hut.flagged() == ["Bell"]
   })
 }
 
@@ -137,33 +106,33 @@ test "a thing that was just confirmed is asked first once it's flagged, and keep
     with scenarios {
   play(() => {
     cottage = five_things()
-    maya = guest(cottage, "Maya")
+    maya = cottage.book("Maya", at: "18:00")
     expect start_form(maya) == ["Drain", "Light", "Grill"]
     for name in ["Drain", "Light", "Grill"] { reply(maya, name, :fine) }
     go_to("03-01 10:00")
     (light, before) =
       (cottage.thing("Light"), cottage.host.send(Server.overview.summary(cottage.id)))
-    set_flagged(cottage, "Light")
+    cottage.set_flagged("Light")
     expect light.standing is :confirmed
     expect cottage.thing("Light") == ListedThing { ..light, is_flagged: true }
     after = cottage.host.send(Server.overview.summary(cottage.id))
     expect (after.tally, after.checkouts_a_month) == (before.tally, before.checkouts_a_month)
-    expect start_form(guest(cottage, "Noor")) == ["Light", "Tap", "Sauna"]
+    expect start_form(cottage.book("Noor", at: "18:00")) == ["Light", "Tap", "Sauna"]
   })
 }
 
 test "guests and the preview follow the flag as it moves, and through a restart" with scenarios {
   play(() => {
     cottage = five_things()
-    for name in ["Tap", "Sauna"] { set_flagged(cottage, name) }
+    for name in ["Tap", "Sauna"] { cottage.set_flagged(name) }
     restart()
-    expect flagged(cottage) == ["Sauna"]
-    maya = guest(cottage, "Maya")
+    expect cottage.flagged() == ["Sauna"]
+    maya = cottage.book("Maya", at: "18:00")
     expect start_form(maya) == ["Sauna", "Drain", "Light"]
-    set_flagged(cottage, "Light")
-    expect start_form(guest(cottage, "Noor")) == ["Light", "Drain", "Grill"]
-    set_flagged(cottage, "Light", is_flagged: false)
-    expect preview(cottage) == ["Drain", "Light", "Grill"]
+    cottage.set_flagged("Light")
+    expect start_form(cottage.book("Noor", at: "18:00")) == ["Light", "Drain", "Grill"]
+    cottage.set_flagged("Light", is_flagged: false)
+    expect cottage.preview() == ["Drain", "Light", "Grill"]
     expect start_form(maya) == ["Sauna", "Drain", "Light"]
   })
 }
@@ -171,16 +140,16 @@ test "guests and the preview follow the flag as it moves, and through a restart"
 test "a flagged thing rests as any other does, and is still asked first" with scenarios {
   play(() => {
     cottage = five_things()
-    set_flagged(cottage, "Sauna")
+    cottage.set_flagged("Sauna")
     for name in ["Ada", "Bea", "Cy"] {
-      code = guest(cottage, name)
+      code = cottage.book(name, at: "18:00")
       expect start_form(code) == ["Sauna", "Drain", "Light"]
       reply(code, "Sauna", :unused)
     }
 
     expect cottage.thing("Sauna").rests_until.map(day => "{day}") == "2027-03-31"
-    expect flagged(cottage) == ["Sauna"]
-    expect start_form(guest(cottage, "Dee")) == ["Sauna", "Drain", "Light"]
+    expect cottage.flagged() == ["Sauna"]
+    expect start_form(cottage.book("Dee", at: "18:00")) == ["Sauna", "Drain", "Light"]
   })
 }
 
@@ -188,18 +157,18 @@ test "repairs go ahead of a flagged thing, which keeps its flag if they fill the
     with scenarios {
   play(() => {
     cottage = five_things()
-    maya = guest(cottage, "Maya")
+    maya = cottage.book("Maya", at: "18:00")
     for name in start_form(maya) { reply(maya, name, :faulty) }
-    set_flagged(cottage, "Sauna")
-    repair(cottage, "Grill")
-    expect preview(cottage) == ["Grill", "Sauna", "Tap"]
-    expect start_form(guest(cottage, "Noor")) == ["Grill", "Sauna", "Tap"]
+    cottage.set_flagged("Sauna")
+    cottage.repair("Grill")
+    expect cottage.preview() == ["Grill", "Sauna", "Tap"]
+    expect start_form(cottage.book("Noor", at: "18:00")) == ["Grill", "Sauna", "Tap"]
 
-    for name in ["Drain", "Light"] { repair(cottage, name) }
-    olu = guest(cottage, "Olu")
+    for name in ["Drain", "Light"] { cottage.repair(name) }
+    olu = cottage.book("Olu", at: "18:00")
     expect start_form(olu) == ["Grill", "Drain", "Light"]
     reply(olu, "Drain", :fine)
-    expect start_form(guest(cottage, "Pia")) == ["Grill", "Light", "Sauna"]
+    expect start_form(cottage.book("Pia", at: "18:00")) == ["Grill", "Light", "Sauna"]
   })
 }
 
@@ -219,44 +188,44 @@ test "a flag stays when a guest starts, and comes off when they find the thing f
     with scenarios {
   play(() => {
     cottage = five_things()
-    set_flagged(cottage, "Sauna")
-    expect preview(cottage) == ["Sauna", "Drain", "Light"]
-    maya = guest(cottage, "Maya")
+    cottage.set_flagged("Sauna")
+    expect cottage.preview() == ["Sauna", "Drain", "Light"]
+    maya = cottage.book("Maya", at: "18:00")
     expect start_form(maya) == ["Sauna", "Drain", "Light"]
-    expect flagged(cottage) == ["Sauna"]
+    expect cottage.flagged() == ["Sauna"]
     go_to("03-01 10:00")
     reply(maya, "Sauna", :fine)
-    expect flagged(cottage).is_empty()
-    expect start_form(guest(cottage, "Noor")) == ["Drain", "Light", "Grill"]
+    expect cottage.flagged().is_empty()
+    expect start_form(cottage.book("Noor", at: "18:00")) == ["Drain", "Light", "Grill"]
   })
 }
 
 test "a guest who left before the flag confirms the thing, and leaves it flagged" with scenarios {
   play(() => {
     cottage = five_things()
-    set_flagged(cottage, "Sauna")
-    olu = guest(cottage, "Olu", day: "02-28", at: "11:00")
+    cottage.set_flagged("Sauna")
+    olu = cottage.book("Olu", "2027-02-28")
     go_to("03-01 10:00")
     expect start_form(olu) == ["Sauna", "Drain", "Light"]
     reply(olu, "Sauna", :fine)
     expect cottage.thing("Sauna").confirmed_at == in_2027("02-28 11:00")
-    expect flagged(cottage) == ["Sauna"]
-    expect start_form(guest(cottage, "Maya")) == ["Sauna", "Drain", "Light"]
+    expect cottage.flagged() == ["Sauna"]
+    expect start_form(cottage.book("Maya", at: "18:00")) == ["Sauna", "Drain", "Light"]
   })
 }
 
 test "a flag comes off a thing that becomes faulty, and can't be put back" with scenarios {
   play(() => {
     cottage = five_things()
-    set_flagged(cottage, "Sauna")
-    maya = guest(cottage, "Maya")
+    cottage.set_flagged("Sauna")
+    maya = cottage.book("Maya", at: "18:00")
     expect start_form(maya) == ["Sauna", "Drain", "Light"]
     reply(maya, "Sauna", :faulty)
-    expect flagged(cottage).is_empty()
-    expect start_form(guest(cottage, "Noor")) == ["Drain", "Light", "Grill"]
-    set_flagged(cottage, "Tap")
-    expect set_flagged(cottage, "Sauna") fails e and e.message.contains("needs a repair")
-    expect flagged(cottage) == ["Tap"]
+    expect cottage.flagged().is_empty()
+    expect start_form(cottage.book("Noor", at: "18:00")) == ["Drain", "Light", "Grill"]
+    cottage.set_flagged("Tap")
+    expect cottage.set_flagged("Sauna") fails e and e.message.contains("needs a repair")
+    expect cottage.flagged() == ["Tap"]
   })
 }
 
@@ -264,39 +233,39 @@ test "flagging a thing again keeps the flag's time, and moving the flag back doe
     with scenarios {
   play(() => {
     cottage = five_things()
-    (maya, noor) = (guest(cottage, "Maya", at: "10:00"), guest(cottage, "Noor", at: "12:00"))
+    (maya, noor) = (cottage.book("Maya", at: "10:00"), cottage.book("Noor", at: "12:00"))
     for code in [copy maya, copy noor] { _ = start_form(code) }
-    set_flagged(cottage, "Drain")
+    cottage.set_flagged("Drain")
     go_to("03-01 11:00")
-    set_flagged(cottage, "Drain")
+    cottage.set_flagged("Drain")
     reply(maya, "Drain", :fine)
-    expect flagged(cottage).is_empty()
+    expect cottage.flagged().is_empty()
 
-    set_flagged(cottage, "Drain")
+    cottage.set_flagged("Drain")
     go_to("03-01 13:00")
-    for name in ["Tap", "Drain"] { set_flagged(cottage, name) }
+    for name in ["Tap", "Drain"] { cottage.set_flagged(name) }
     reply(noor, "Drain", :fine)
-    expect flagged(cottage) == ["Drain"]
+    expect cottage.flagged() == ["Drain"]
   })
 }
 
 test "a flag outlasts answers about other things, and a report that's out of date" with scenarios {
   play(() => {
     cottage = five_things()
-    (olu, maya) = (guest(cottage, "Olu", day: "02-28"), guest(cottage, "Maya"))
+    (olu, maya) = (cottage.book("Olu", "2027-02-28", "18:00"), cottage.book("Maya", at: "18:00"))
     for code in [copy olu, copy maya] { _ = start_form(code) }
     reply(maya, "Drain", :faulty)
-    repair(cottage, "Drain")
-    noor = guest(cottage, "Noor")
+    cottage.repair("Drain")
+    noor = cottage.book("Noor", at: "18:00")
     _ = start_form(noor)
     reply(noor, "Drain", :fine)
 
-    set_flagged(cottage, "Drain")
+    cottage.set_flagged("Drain")
     go_to("03-01 10:00")
     reply(maya, "Light", :fine)
     reply(maya, "Grill", :faulty)
     reply(olu, "Drain", :faulty)
-    expect flagged(cottage) == ["Drain"] and cottage.thing("Drain").standing is :confirmed
+    expect cottage.flagged() == ["Drain"] and cottage.thing("Drain").standing is :confirmed
   })
 }
 
@@ -306,7 +275,7 @@ test "a co-host flags a thing, and the owner sees the flag and takes it off"
     with scenarios, test_tabs {
   play(() => {
     cottage = five_things()
-    (rui, _) = add_cohost(cottage, "rui")
+    (rui, _) = cottage.add_cohost("rui")
     desk = cottage.host.open_tab("/houses/{cottage.id}")
     phone = rui.open_tab("/houses/{cottage.id}/things/{cottage.thing("Sauna").id}")
     phone.click("Ask next")
@@ -333,10 +302,10 @@ test "a co-host flags a thing, and the owner sees the flag and takes it off"
 test "a thing's screen says why it can't be flagged" with scenarios, test_tabs {
   play(() => {
     cottage = five_things()
-    maya = guest(cottage, "Maya")
+    maya = cottage.book("Maya", at: "18:00")
     _ = start_form(maya)
     reply(maya, "Drain", :faulty)
-    set_paused(cottage, "Tap", true)
+    cottage.set_paused(["Tap"], true)
     for (name, reason) in [
       ("Drain", "This can't be flagged while it needs a repair."),
       ("Tap", "This is paused. Resume it to flag it."),
@@ -352,15 +321,15 @@ test "a guest's page is the same whether or not their question is flagged"
     with scenarios, test_tabs {
   play(() => {
     cottage = five_things()
-    set_flagged(cottage, "Sauna")
-    maya = guest(cottage, "Maya")
+    cottage.set_flagged("Sauna")
+    maya = cottage.book("Maya", at: "18:00")
     phone = open_tab("/checkout/{maya}")
     phone.click("Show my questions")
     expect phone.texts(css(".question h2")) == ["Sauna", "Drain", "Light"]
     expect not phone.screen().lower_ascii().contains("flag")
 
     while_flagged = anonymous().post_call(Server.checkout.page(maya)).body
-    set_flagged(cottage, "Sauna", is_flagged: false)
+    cottage.set_flagged("Sauna", is_flagged: false)
     expect anonymous().post_call(Server.checkout.page(maya)).body == while_flagged
   })
 }

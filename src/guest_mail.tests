@@ -1,11 +1,11 @@
-import calls { Edit, Seen }
+import calls { Edit }
 import server/scenarios { Checkpoint, OutgoingCall, anonymous, checkpoint, set_peer, start, wait }
-import ./checkout { Cottage, cottage_with, reply, start_form }
-import ./houses { set_time_zone }
+import ./checkout
 import ./mailing
 import ./main { go_to, in_2027, move_clock_to, play, restart }
-import ./stays { add_stay, find_stay, set_address }
-import ./things
+import ./stays
+import ./scenes/cottage { Cottage, cottage_with }
+import ./scenes/guest { reply, start_form }
 import ./scenes/picky_relay { Relay, new_relay, play_with_relay }
 import ./scenes/samples { leaving }
 
@@ -15,11 +15,6 @@ pub type Post { pub cottage: Cottage, pub since: Checkpoint, seen: Int = 0 }
 pub fn new_post() -> Post {
   cottage = cottage_with(["Drain", "Light", "Grill", "Tap"])
   Post { cottage, since: checkpoint() }
-}
-
-// Returns the new guest's code.
-pub fn Post.book(self, name: Str = "Maya", day: Str = "2027-03-10", at: Str = "11:00") -> Text {
-  add_stay(@cottage.host, @cottage.id, leaving(name, day, at, address: "{name}@example.com")).code
 }
 
 // Moves the clock, and returns the mail that has arrived since the last look.
@@ -49,22 +44,6 @@ pub fn is_mail(sent: OutgoingCall, kind: mailing.Kind, code: Str, to: Str = "may
     and sent.header("subject").starts_with("Reminder") == (kind is :reminder)
 }
 
-pub fn Post.replace_link(self, name: Str = "Maya") -> Text {
-  @cottage.host.send(Server.stays.replace_link(@cottage.id, find_stay(@cottage, name).id))
-  find_stay(@cottage, name).code
-}
-
-pub fn Post.remove(self, name: Str = "Maya") {
-  guest = find_stay(@cottage, name)
-  @cottage.host.send(Server.stays.remove(@cottage.id, guest.id, Seen.of(guest.details)))
-}
-
-pub fn Post.set_paused(self, names: [Str], is_paused: Bool) {
-  for name in names {
-    @cottage.host.send(Server.things.set_paused(@cottage.id, @cottage.thing(name).id, is_paused))
-  }
-}
-
 // ## When mail goes
 
 test "a guest is mailed as their form opens, and reminded once unless they've finished"
@@ -72,10 +51,10 @@ test "a guest is mailed as their form opens, and reminded once unless they've fi
   answered = each(0, 2, 3)
   play(() => {
     var post = new_post()
-    code = post.book()
-    _ = add_stay(post.cottage.host, post.cottage.id, leaving("Noor", "2027-03-10"))
+    code = post.cottage.book("Maya", "2027-03-10", has_address: true)
+    _ = post.cottage.add_stay(leaving("Noor", "2027-03-10"))
     post.expect_at("03-09 11:00", :link, code)
-    expect find_stay(post.cottage, "Maya").asked.is_empty()
+    expect post.cottage.stay("Maya").asked.is_empty()
 
     expect post.mail_by("03-10 12:00").is_empty()
     if answered > 0 {
@@ -103,7 +82,10 @@ test "a guest who has left is mailed at once, and reminded a day later if their 
     with scenarios {
   play(() => {
     var post = new_post()
-    (noor, olu) = (post.book("Noor", "2027-02-27"), post.book("Olu", "2027-02-26"))
+    (noor, olu) = (
+      post.cottage.book("Noor", "2027-02-27", has_address: true),
+      post.cottage.book("Olu", "2027-02-26", has_address: true),
+    )
     sent = post.mail_by("03-01 09:01")
     expect sent.size == 2
       and sent.any(it => is_mail(it, :link, noor, "noor"))
@@ -118,20 +100,20 @@ test "a corrected address gets a new link, and one that a stranger stopped stays
   play(() => {
     var post = new_post()
     mistyped = leaving("Maya", "2027-03-10", address: "mya@example.com")
-    first = add_stay(post.cottage.host, post.cottage.id, mistyped).code
+    first = post.cottage.add_stay(mistyped).code
     post.expect_at("03-09 11:00", :link, first, "mya")
     go_to("03-09 12:00")
     _ = start_form(first)
     anonymous().send(Server.checkout.stop_mail(first))
 
     go_to("03-09 13:00")
-    second = set_address(post.cottage, "Maya", "maya@example.com")
+    second = post.cottage.set_address("Maya", "maya@example.com")
     expect start_form(first) fails e and e.kind is :not_found
     expect post.mail_by("03-09 13:01") is [sent] and is_mail(sent, :link, second)
     expect start_form(second) == ["Drain", "Light", "Grill"]
 
     go_to("03-09 14:00")
-    expect set_address(post.cottage, "Maya", "MYA@example.com") != second
+    expect post.cottage.set_address("Maya", "MYA@example.com") != second
     for later in ["03-09 14:15", "03-11 11:15"] { expect post.mail_by(later).is_empty() }
   })
 }
@@ -139,11 +121,12 @@ test "a corrected address gets a new link, and one that a stranger stopped stays
 test "mail follows a moved checkout and a corrected time zone" with scenarios {
   play(() => {
     var post = new_post()
-    (code, maya) = (post.book(), find_stay(post.cottage, "Maya"))
+    (code, maya) =
+      (post.cottage.book("Maya", "2027-03-10", has_address: true), post.cottage.stay("Maya"))
     go_to("03-05 09:00")
     moved = Edit.of(maya.details, leaving("Maya", "2027-03-12", address: "maya@example.com"))
     _ = post.cottage.host.send(Server.stays.update(post.cottage.id, maya.id, moved))
-    set_time_zone(post.cottage.host, post.cottage.id, "America/New_York")
+    post.cottage.set_time_zone("America/New_York")
     post.expect_at("03-11 16:00", :link, code)
     expect post.since.outgoing_calls("MAIL")[0].body.contains("closes on 15 March at 12:00")
     post.expect_at("03-13 16:00", :reminder, code)
@@ -153,10 +136,10 @@ test "mail follows a moved checkout and a corrected time zone" with scenarios {
 test "mail waits until a thing is in use, and the reminder counts from that mail" with scenarios {
   play(() => {
     var post = new_post()
-    code = post.book()
-    post.set_paused(["Drain", "Light", "Grill", "Tap"], true)
+    code = post.cottage.book("Maya", "2027-03-10", has_address: true)
+    post.cottage.set_paused(["Drain", "Light", "Grill", "Tap"], true)
     for early in ["03-09 11:15", "03-10 15:00"] { expect post.mail_by(early).is_empty() }
-    post.set_paused(["Drain"], false)
+    post.cottage.set_paused(["Drain"], false)
     expect post.mail_by("03-10 15:01") is [sent] and is_mail(sent, :link, code)
     post.expect_at("03-11 15:01", :reminder, code)
   })
@@ -165,12 +148,12 @@ test "mail waits until a thing is in use, and the reminder counts from that mail
 test "each new link is mailed, and puts off the reminder but brings no second one" with scenarios {
   play(() => {
     var post = new_post()
-    post.expect_at("03-09 11:00", :link, post.book())
+    post.expect_at("03-09 11:00", :link, post.cottage.book("Maya", "2027-03-10", has_address: true))
     expect post.mail_by("03-10 20:00").is_empty()
-    second = post.replace_link()
+    second = post.cottage.replace_link("Maya")
     expect post.mail_by("03-10 20:01") is [sent] and is_mail(sent, :link, second)
     post.expect_at("03-11 20:01", :reminder, second)
-    third = post.replace_link()
+    third = post.cottage.replace_link("Maya")
     expect post.mail_by("03-11 20:03") is [again] and is_mail(again, :link, third)
     expect post.mail_by("03-12 21:00").is_empty()
   })
@@ -184,16 +167,16 @@ test "after an outage and a restart, a guest is sent what they're owed by then" 
     each((false, "03-09 15:00"), (true, "03-09 15:00"), (false, "03-13 12:00"))
   play(() => {
     var post = new_post()
-    _ = post.book()
+    _ = post.cottage.book("Maya", "2027-03-10", has_address: true)
     set_peer("smtp", :down)
     go_to("03-09 11:00")
     wait(30m)
     go_to("03-09 12:00")
-    code = post.replace_link()
+    code = post.cottage.replace_link("Maya")
     go_to("03-09 13:00")
     restart()
     wait(1h)
-    if is_removed { post.remove() }
+    if is_removed { post.cottage.remove_stay("Maya") }
     go_to(back_at)
     set_peer("smtp", :ok, optional: true)
 
@@ -213,7 +196,7 @@ test "nothing more is tried with a link whose mail was refused for good"
   (kind, status) = (each(mailing.Kind.all), each(550, 554))
   play_with_relay(() => {
     var post = new_post()
-    code = post.book()
+    code = post.cottage.book("Maya", "2027-03-10", has_address: true)
     if kind is :reminder { post.expect_at("03-09 11:00", :link, code) }
     Relay.refuse("", :recipient, "{status} 5.1.1 No such user")
     _ = post.mail_by("03-11 11:00")
@@ -221,7 +204,7 @@ test "nothing more is tried with a link whose mail was refused for good"
     restart()
     expect post.mail_within(1h).is_empty() and post.mail_by("03-12 09:00").is_empty()
 
-    new_code = post.replace_link()
+    new_code = post.cottage.replace_link("Maya")
     expect post.mail_by("03-12 09:01") is [sent] and is_mail(sent, :link, new_code)
     post.expect_at("03-13 09:01", :reminder, new_code)
   })
@@ -232,7 +215,7 @@ test "a mail that's put off or interrupted is tried again, and its address isn't
   trouble = each(scenarios.PeerResponse.status(450), :drop, :stall)
   play(() => {
     var post = new_post()
-    code = post.book()
+    code = post.cottage.book("Maya", "2027-03-10", has_address: true)
     set_peer("smtp", trouble)
     go_to("03-09 11:00")
     _ = post.mail_within(30m)
@@ -245,10 +228,10 @@ test "a mail that's put off or interrupted is tried again, and its address isn't
 test "a link that's replaced while the relay is confirming its mail is mailed too" with scenarios {
   play(() => {
     var post = new_post()
-    _ = post.book()
+    _ = post.cottage.book("Maya", "2027-03-10", has_address: true)
     set_peer("smtp", :slow(3m))
     _ = post.mail_by("03-09 11:00")
-    code = post.replace_link()
+    code = post.cottage.replace_link("Maya")
     wait(15m)
     expect post.since.outgoing_calls("MAIL") is [_, second] and is_mail(second, :link, code)
   })
@@ -257,7 +240,7 @@ test "a link that's replaced while the relay is confirming its mail is mailed to
 test "a mail that a crash interrupts is sent once more" with scenarios {
   play(() => {
     var post = new_post()
-    code = post.book()
+    code = post.cottage.book("Maya", "2027-03-10", has_address: true)
     set_peer("smtp", :stall)
     _ = post.mail_by("03-09 11:00")
     scenarios.power_loss()

@@ -1,14 +1,12 @@
 import test_tabs { css }
 import server/scenarios { move_clock }
 import ../share/thing_details { Note }
-import ./checkout { Cottage, cottage_with, reply, start_form }
-import ./houses { add_house }
 import ./main { play }
-import ./repairs { repair }
-import ./things { add_thing }
-import ./scenes/accounts { joined }
+import ./scenes/cottage { Cottage, cottage_with }
+import ./scenes/guest { reply, start_form }
 
-fn visit(cottage: Cottage, guest: Str, verdict: Verdict, note: Note = "") {
+// A new guest gives this verdict on the lamp, and finds the rest fine.
+fn check_out(cottage: Cottage, guest: Str, verdict: Verdict, note: Note = "") {
   code = cottage.next_guest(guest)
   for name in start_form(code) {
     reply(code, name, if name == "Lamp" { verdict } else { :fine }, note)
@@ -18,19 +16,17 @@ fn visit(cottage: Cottage, guest: Str, verdict: Verdict, note: Note = "") {
 test "a thing's history has its own answers and repairs, by the house's clock"
     with scenarios, test_tabs {
   play(() => {
-    ann = joined("ann")
-    cottage = Cottage { host: ann, id: add_house(ann, time_zone: "Europe/Berlin") }
-    for name in ["Drain", "Lamp", "Oven"] { _ = add_thing(ann, cottage.id, name) }
-    tab = ann.open_tab("/houses/{cottage.id}/things/{cottage.thing("Lamp").id}")
+    cottage = cottage_with(["Drain", "Lamp", "Oven"], time_zone: "Europe/Berlin")
+    tab = cottage.host.open_tab("/houses/{cottage.id}/things/{cottage.thing("Lamp").id}")
     expect tab.is_visible("No guest has answered about this yet.")
 
-    visit(cottage, "Maya", :faulty, "It flickers")
+    check_out(cottage, "Maya", :faulty, "It flickers")
     move_clock(24h)
-    repair(cottage, "Lamp", "New bulb")
+    cottage.repair("Lamp", "New bulb")
     move_clock(24h)
-    visit(cottage, "Noor", :unused)
+    check_out(cottage, "Noor", :unused)
     move_clock(24h)
-    visit(cottage, "Omar", :fine)
+    check_out(cottage, "Omar", :fine)
     tab.reload()
     expect tab.texts(css(".timeline p, .timeline q, .timeline small")) == [
       "Omar found it fine", "Mar 4, 2027, 10:00 AM",
@@ -48,9 +44,9 @@ test "a long history keeps its newest events, and says that there are more" with
   play(() => {
     cottage = cottage_with(["Lamp"])
     reading = Server.history.of_thing(cottage.id, cottage.thing("Lamp").id)
-    for number in 1..=50 { visit(cottage, "{number}", :fine) }
+    for number in 1..=50 { check_out(cottage, "{number}", :fine) }
     expect not cottage.host.send(reading).has_older
-    visit(cottage, "51", :fine)
+    check_out(cottage, "51", :fine)
     shown = cottage.host.send(reading)
     expect shown.has_older and shown.events.map(it => it.who) == List.filled_by(50, i => "{51 - i}")
   })

@@ -1,17 +1,9 @@
 import test_tabs { css, open_tab }
-import server/scenarios { TestClient, anonymous }
+import server/scenarios { anonymous }
 import ./main { play }
 import ./scenes/accounts { join_by_form, joined }
+import ./scenes/cottage { cottage_with }
 import ./scenes/samples { house_named }
-
-pub fn add_house(host: TestClient, name: Str = "Dune Cottage", time_zone: Str = "UTC") -> Text {
-  host.send(Server.houses.add(house_named(name, time_zone)))
-}
-
-pub fn set_time_zone(host: TestClient, house_id: Str, time_zone: Str) {
-  was = host.send(Server.houses.details(house_id))
-  _ = host.send(Server.houses.update(house_id, Edit.of(was, HouseDetails { ..was, time_zone })))
-}
 
 test "a new host adds a house, finding its time zone by a city" with scenarios, test_tabs {
   play(() => {
@@ -32,8 +24,8 @@ test "a new host adds a house, finding its time zone by a city" with scenarios, 
 
 test "a host renames a house, but can't make up a time zone" with scenarios, test_tabs {
   play(() => {
-    ann = joined("ann")
-    tab = ann.open_tab("/houses/{add_house(ann)}/settings")
+    cottage = cottage_with([])
+    tab = cottage.host.open_tab("/houses/{cottage.id}/settings")
     tab.type("Name of the house", "The Hut")
     tab.click("Save")
     expect tab.texts(css("h1")) == ["The Hut"]
@@ -47,8 +39,8 @@ test "a host renames a house, but can't make up a time zone" with scenarios, tes
 test "the time zone box suggests places, and nothing for an offset or an abbreviation"
     with scenarios, test_tabs {
   play(() => {
-    ann = joined("ann")
-    tab = ann.open_tab("/houses/{add_house(ann)}/settings")
+    cottage = cottage_with([])
+    tab = cottage.host.open_tab("/houses/{cottage.id}/settings")
     for typed in ["GMT+2", "GMT-5", "EST"] {
       tab.type("Time zone at the house", typed)
       expect tab.texts(css("[role=option]")) == []
@@ -68,21 +60,21 @@ test "the time zone box suggests places, and nothing for an offset or an abbrevi
 test "any zone's full name is accepted, and is kept when the house is renamed"
     with scenarios, test_tabs {
   play(() => {
-    ann = joined("ann")
-    house_id = add_house(ann)
-    tab = ann.open_tab("/houses/{house_id}/settings")
+    cottage = cottage_with([])
+    tab = cottage.host.open_tab("/houses/{cottage.id}/settings")
     tab.type("Time zone at the house", "Etc/GMT+2")
     tab.click("Save")
     tab.reload()
     tab.type("Name of the house", "The Hut")
     tab.click("Save")
-    expect ann.send(Server.houses.details(house_id)) == house_named("The Hut", "Etc/GMT+2")
+    expect cottage.host.send(Server.houses.details(cottage.id))
+      == house_named("The Hut", "Etc/GMT+2")
   })
 }
 
 test "a stranger can't tell someone's house from one that doesn't exist" with scenarios {
   play(() => {
-    (house_id, bo) = (add_house(joined("ann")), joined("bo"))
+    (house_id, bo) = (cottage_with([]).id, joined("bo"))
     expect bo.send(Server.houses.list()).is_empty()
     for id in [copy house_id, "no-such-house"] {
       expect bo.send(Server.houses.details(id)) fails e
@@ -95,8 +87,8 @@ test "a stranger can't tell someone's house from one that doesn't exist" with sc
 
 test "a host is warned while they're changing the time zone" with scenarios, test_tabs {
   play(() => {
-    ann = joined("ann")
-    tab = ann.open_tab("/houses/{add_house(ann)}/settings")
+    cottage = cottage_with([])
+    tab = cottage.host.open_tab("/houses/{cottage.id}/settings")
     tab.type("Name of the house", "The Hut")
     expect tab.count(css(".alert")) == 0
     tab.type("Time zone at the house", "lisb")

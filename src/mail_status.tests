@@ -1,10 +1,9 @@
 import test_tabs { css }
 import server/scenarios { anonymous }
-import ./checkout { reply, start_form }
+import ./checkout
 import ./guest_mail { Post, new_post }
-import ./houses { set_time_zone }
 import ./main { play }
-import ./stays { add_stay, set_address }
+import ./scenes/guest { reply, start_form }
 import ./scenes/picky_relay { Relay, new_relay, play_with_relay }
 import ./scenes/samples { leaving }
 
@@ -19,22 +18,22 @@ test "the Guests screen follows a guest's mail, by the clock at the house"
     with scenarios, test_tabs {
   play(() => {
     var post = new_post()
-    set_time_zone(post.cottage.host, post.cottage.id, "Asia/Tokyo")
-    _ = add_stay(post.cottage.host, post.cottage.id, leaving("Maya", "2027-03-10"))
+    post.cottage.set_time_zone("Asia/Tokyo")
+    _ = post.cottage.add_stay(leaving("Maya", "2027-03-10"))
     expect shown(post) == "No address"
-    _ = set_address(post.cottage, "Maya", "maya@example.com")
+    _ = post.cottage.set_address("Maya", "maya@example.com")
     expect shown(post) == "Mail due Mar 9, 2027, 11:00 AM"
     _ = post.mail_by("03-09 02:05")
     expect shown(post) == "Link mailed Mar 9, 2027, 11:05 AM"
-    _ = post.replace_link()
+    _ = post.cottage.replace_link("Maya")
     expect shown(post) == "Mail due now"
     for later in ["03-09 03:00", "03-11 02:00"] { _ = post.mail_by(later) }
     expect shown(post) == "Reminder mailed Mar 11, 2027, 11:00 AM"
 
     _ = post.mail_by("03-14 00:00")
-    _ = post.replace_link()
+    _ = post.cottage.replace_link("Maya")
     expect shown(post) == "Reminder mailed Mar 11, 2027, 11:00 AM"
-    _ = set_address(post.cottage, "Maya", "other@example.com")
+    _ = post.cottage.set_address("Maya", "other@example.com")
     expect shown(post) == "Closed without mail"
   })
 }
@@ -43,18 +42,18 @@ test "the Guests screen says why a guest isn't mailed"
     with scenarios, test_tabs, Relay = new_relay() {
   play_with_relay(() => {
     var post = new_post()
-    post.set_paused(["Drain", "Light", "Grill", "Tap"], true)
-    codes = ["Maya", "Noor", "Olu"].map(name => post.book(name, "2027-03-01"))
+    post.cottage.set_paused(["Drain", "Light", "Grill", "Tap"], true)
+    codes = ["Maya", "Noor", "Olu"].map(name => post.cottage.book(name, has_address: true))
     anonymous().send(Server.checkout.stop_mail(codes[0]))
     for address in ["other@example.com", "MAYA@example.com"] {
-      _ = set_address(post.cottage, "Maya", address)
+      _ = post.cottage.set_address("Maya", address)
     }
 
     held = "Mail due once a thing is in use"
     expect shown(post) == "Mail stopped by the guest | {held} | {held}"
 
     Relay.refuse("", :recipient, "550 5.1.1 No such user")
-    post.set_paused(["Drain"], false)
+    post.cottage.set_paused(["Drain"], false)
     reply(codes[1], start_form(codes[1])[0], :fine)
     _ = post.mail_by("03-01 09:01")
     expect shown(post)

@@ -1,10 +1,10 @@
 // Plays one guest's stay at random through the real server, and compares their mail at each step
 // with a plain reading of NOTES.md that shares no code with the app.
 import server/scenarios { anonymous }
-import ./checkout { reply, start_form }
+import ./checkout
 import ./guest_mail { Post, is_mail, new_post }
 import ./main { in_2027, move_clock_to, play, restart }
-import ./stays { set_address }
+import ./scenes/guest { reply, start_form }
 
 type Mailbox = maya | mya
 
@@ -56,7 +56,12 @@ test "so is one whose address and link keep changing" with scenarios {
 fn play_story(steps: [Step]) {
   play(() => {
     post = new_post()
-    var story = Story { code: post.book("Maya", "2027-03-02"), post, now: 9 * 60 }
+    var story = Story {
+      code: post.cottage.book("Maya", "2027-03-02", has_address: true),
+      post,
+      now: 9 * 60,
+    }
+
     for step in steps {
       story.take_step(step)
       story.compare_mail()
@@ -70,10 +75,10 @@ fn Story.take_step(edit self, step: Step) {
     :day_passes => @now += day
     :host_sets_address(mailbox) => @readdress(mailbox)
     :host_clears_address => @readdress(none)
-    :host_replaces_link => (@code, @link_mailed) = (@post.replace_link(), none)
+    :host_replaces_link => (@code, @link_mailed) = (@post.cottage.replace_link("Maya"), none)
     :host_toggles_pause => {
       @is_paused = not @is_paused
-      @post.set_paused(["Drain", "Light", "Grill", "Tap"], @is_paused)
+      @post.cottage.set_paused(["Drain", "Light", "Grill", "Tap"], @is_paused)
     }
     :guest_answers_one => if @can_answer() {
       reply(@code, start_form(@code)[@answered], :fine)
@@ -91,7 +96,7 @@ fn Story.readdress(edit self, address: Mailbox?) {
   if @address is not none and address != @address { @link_mailed = none }
   @address = address
   typed: Text = "{address?.name else ""}@example.com"
-  @code = set_address(@post.cottage, "Maya", if address is none { none } else { typed })
+  @code = @post.cottage.set_address("Maya", if address is none { none } else { typed })
 }
 
 fn Story.can_answer(self) -> Bool {

@@ -1,10 +1,10 @@
 import test_tabs { BrowserTab, css }
 import server/scenarios { move_clock, wait }
 import ../share/thing_details { ThingDetails, Verdict }
-import ./checkout { Cottage, cottage_with, reply, start_form }
 import ./main { play }
-import ./repairs { repair }
-import ./things { Standing, add_thing }
+import ./things { Standing }
+import ./scenes/cottage { Cottage, cottage_with }
+import ./scenes/guest { reply, start_form }
 
 expect checkouts_a_month([]) == 0
 expect checkouts_a_month([365]) == 1
@@ -20,7 +20,7 @@ fn lived_in_cottage() -> Cottage {
     ("Bikes", 30), ("Piano", 365), ("Kettle", 60),
   ]
 
-  for (name, days) in intervals { _ = add_thing(cottage.host, cottage.id, name, days) }
+  for (name, days) in intervals { _ = cottage.add_thing(name, days) }
   for guest in ["Maya", "Noor"] {
     code = cottage.next_guest(guest)
     for name in start_form(code) {
@@ -28,9 +28,9 @@ fn lived_in_cottage() -> Cottage {
     }
   }
 
-  cottage.host.send(Server.things.set_paused(cottage.id, cottage.thing("Bikes").id, true))
+  cottage.set_paused(["Bikes"], true)
   move_clock(24h * 12 + 1h)
-  repair(cottage, "Lamp")
+  cottage.repair("Lamp")
   cottage
 }
 

@@ -1,19 +1,17 @@
 import test_tabs { css, open_tab }
 import server/scenarios
 import ../share/thing_details { ThingDetails }
-import ./checkout { Cottage, reply, start_form }
-import ./flag { set_flagged }
-import ./houses { add_house }
 import ./main { play }
-import ./stays { set_address }
-import ./things { add_thing }
+import ./things
 import ./scenes/accounts { joined }
+import ./scenes/cottage { add_house }
+import ./scenes/guest { reply, start_form }
 
 test "the longest words that can be saved fit on a small phone" with scenarios, test_tabs {
   set_time_limit(2m)
   play(() => {
     (ann, name) = (joined("ann"), "W".repeat(80))
-    cottage = Cottage { host: ann, id: add_house(ann, name) }
+    cottage = add_house(ann, name)
     details = ThingDetails { name, room: "W".repeat(60), hint: "W".repeat(200), every_days: 3_650 }
     thing_id = ann.send(Server.things.add(cottage.id, details))
     (answered, unanswered) = (cottage.next_guest(name), cottage.next_guest(name))
@@ -21,9 +19,9 @@ test "the longest words that can be saved fit on a small phone" with scenarios, 
     reply(answered, name, :faulty, "W".repeat(1_000))
 
     flagged_name = "M".repeat(80)
-    flagged_id = add_thing(ann, cottage.id, flagged_name)
-    set_flagged(cottage, flagged_name)
-    _ = set_address(cottage, name, "{"w".repeat(64)}@{"w".repeat(63)}.com")
+    flagged_id = cottage.add_thing(flagged_name)
+    cottage.set_flagged(flagged_name)
+    _ = cottage.set_address(name, "{"w".repeat(64)}@{"w".repeat(63)}.com")
 
     tab = ann.open_tab("/")
     tab.resize(360, 740)

@@ -2,7 +2,6 @@
 import server/scenarios
 import ./guest_mail { is_mail, new_post }
 import ./main { restart }
-import ./stays { find_stay }
 import ./scenes/picky_relay { Relay, RelayStep, new_relay, play_with_relay }
 
 with Relay = new_relay()
@@ -17,11 +16,13 @@ test "a relay that refuses the sender for half an hour only delays guests' mail"
   play_with_relay(() => {
     var post = new_post()
     Relay.refuse("", :recipient, refusal)
-    (maya, noor) =
-      (post.book("Maya", "2027-03-01", "14:00"), post.book("Noor", "2027-03-01", "14:00"))
+    (maya, noor) = (
+      post.cottage.book("Maya", at: "14:00", has_address: true),
+      post.cottage.book("Noor", at: "14:00", has_address: true),
+    )
     for _ in 0..6 {
       expect post.mail_within(5m).is_empty()
-      for name in ["Maya", "Noor"] { expect find_stay(post.cottage, name).mail == :due_now }
+      for name in ["Maya", "Noor"] { expect post.cottage.stay(name).mail == :due_now }
     }
 
     expect post.since.was_logged(refusal.first_bytes(9))
@@ -37,13 +38,16 @@ test "one that refuses a guest's address ends that guest's mail, and no other's"
   play_with_relay(() => {
     var post = new_post()
     Relay.refuse("maya@example.com", :recipient, "550 5.1.1 No such user")
-    (_, noor) = (post.book("Maya", "2027-03-01", "14:00"), post.book("Noor", "2027-03-01", "14:00"))
+    (_, noor) = (
+      post.cottage.book("Maya", at: "14:00", has_address: true),
+      post.cottage.book("Noor", at: "14:00", has_address: true),
+    )
     expect post.mail_within(15m) is [sent] and is_mail(sent, :link, noor, "noor")
     expect post.mail_by("03-01 09:30").is_empty()
     Relay.accept_all()
     restart()
     expect post.mail_within(1h).is_empty() and Relay.tries("maya@example.com") == 1
-    expect find_stay(post.cottage, "Maya").mail == :refused
+    expect post.cottage.stay("Maya").mail == :refused
   })
 }
 
@@ -102,12 +106,12 @@ test "so do the usual ones, at every step" with scenarios {
 fn play_refusal(step: RelayStep, code: Int, complaint: Complaint) {
   play_with_relay(() => {
     var post = new_post()
-    link = post.book("Maya", "2027-03-01")
+    link = post.cottage.book("Maya", has_address: true)
 
     // A relay may quote anything that it was sent.
     Relay.refuse("", step, "{code} {complaint.status()} <maya@example.com>: no /checkout/{link}")
     expect post.mail_within(2m).is_empty()
-    status = find_stay(post.cottage, "Maya").mail
+    status = post.cottage.stay("Maya").mail
     Relay.accept_all()
     sent = post.mail_within(15m)
 

@@ -1,20 +1,10 @@
 import test_tabs { css, open_tab }
 import server/scenarios { becomes_true, checkpoint, last_as_reply, move_clock, wait }
-import ./checkout { Cottage, cottage_with, reply, start_form }
 import ./main { go_to, in_2027, play }
-import ./stays { add_stay }
-import ./things
 import ./scenes/accounts { joined }
+import ./scenes/cottage { Cottage, cottage_with }
+import ./scenes/guest { reply, start_form }
 import ./scenes/samples { leaving }
-
-fn fault_in(cottage: Cottage, name: Str) -> Fault {
-  faults = cottage.host.send(Server.repairs.needed(cottage.id))
-  faults.first_where(it => it.thing_name == name) else panic("it isn't faulty")
-}
-
-pub fn repair(cottage: Cottage, name: Str, note: Note = "") {
-  cottage.host.send(Server.repairs.record(cottage.id, Seen.of(fault_in(cottage, name)), note))
-}
 
 // Maya has just reported the lamp, and checks out in two hours.
 fn cottage_with_broken_lamp() -> Cottage {
@@ -50,7 +40,7 @@ test "a host records a repair, and the next guest is asked first and clears it"
 test "a repair stays first until it's tried, and is undone if it's still faulty" with scenarios {
   play(() => {
     cottage = cottage_with_broken_lamp()
-    repair(cottage, "Lamp")
+    cottage.repair("Lamp")
     noor = cottage.next_guest("Noor")
     _ = start_form(noor)
     reply(noor, "Lamp", :unused)
@@ -58,8 +48,8 @@ test "a repair stays first until it's tried, and is undone if it's still faulty"
     omar = cottage.next_guest("Omar")
     expect start_form(omar)[0] == "Lamp"
     reply(omar, "Lamp", :faulty, "Still flickers")
-    expect fault_in(cottage, "Lamp").latest.guest_name == "Omar"
-    expect fault_in(cottage, "Lamp").latest.note == "Still flickers"
+    expect cottage.fault("Lamp").latest.guest_name == "Omar"
+    expect cottage.fault("Lamp").latest.note == "Still flickers"
   })
 }
 
@@ -74,7 +64,7 @@ test "fine doesn't clear a fault with no repair, or from a guest who came before
     expect cottage.thing("Lamp").standing is :faulty
 
     // Omar already had his questions.
-    repair(cottage, "Lamp")
+    cottage.repair("Lamp")
     reply(guests[2], "Lamp", :fine)
     expect cottage.thing("Lamp").standing is :repaired
     expect cottage.thing("Lamp").confirmed_at is none
@@ -92,7 +82,7 @@ test "a guest who left before a repair isn't given it first, and can't clear it"
     _ = start_form(maya)
     reply(maya, "Lamp", :faulty)
     move_clock(5h)
-    repair(cottage, "Lamp")
+    cottage.repair("Lamp")
     expect start_form(noor) == ["Drain", "Lamp"]
     reply(noor, "Lamp", :fine)
     expect cottage.thing("Lamp").standing is :repaired
@@ -102,7 +92,7 @@ test "a guest who left before a repair isn't given it first, and can't clear it"
 test "a repair is refused for a stranger, for an old report and a second time" with scenarios {
   play(() => {
     cottage = cottage_with_broken_lamp()
-    recording = Server.repairs.record(cottage.id, Seen.of(fault_in(cottage, "Lamp")), "")
+    recording = Server.repairs.record(cottage.id, Seen.of(cottage.fault("Lamp")), "")
     expect joined("bo").send(recording) fails e and e.kind is :not_found
     cottage.host.send(recording)
     expect cottage.host.send(recording) fails e and e.message.contains("isn't waiting for a repair")
@@ -118,14 +108,12 @@ test "a repair is refused for a stranger, for an old report and a second time" w
 test "pausing, resuming or deleting a thing doesn't clear its fault" with scenarios {
   play(() => {
     cottage = cottage_with_broken_lamp()
-    (ann, lamp) = (copy cottage.host, cottage.thing("Lamp"))
     for is_paused in [true, false] {
-      ann.send(Server.things.set_paused(cottage.id, lamp.id, is_paused))
+      cottage.set_paused(["Lamp"], is_paused)
       expect cottage.thing("Lamp").standing is :faulty
     }
 
-    expect ann.send(Server.things.delete(cottage.id, lamp.id, Seen.of(lamp.details))) fails e
-      and e.kind is :invalid
+    expect cottage.delete_thing("Lamp") fails e and e.kind is :invalid
   })
 }
 
@@ -149,7 +137,7 @@ test "a fault shows every report since its last repair, the newest first"
   play(() => {
     cottage = cottage_with(["Drain", "Light", "Grill", "Tap"])
     guests = [leaving("Ola"), leaving("Pia"), leaving("Rui"), leaving("Sam", at: "18:00")]
-    codes = guests.map(guest => add_stay(cottage.host, cottage.id, guest).code)
+    codes = guests.map(guest => cottage.add_stay(guest).code)
     for code in codes { expect start_form(code) == ["Drain", "Light", "Grill"] }
     go_to("03-01 09:10")
     reply(codes[0], "Grill", :faulty, "Smells of gas")
@@ -191,20 +179,16 @@ fn cottage_with_mended_drain(
   ada_at: Str = "10:00",
 ) -> (Cottage, Text) {
   cottage = cottage_with(["Drain", "Light", "Grill", "Tap", "Door"])
-  ada = add_stay(cottage.host, cottage.id, leaving("Ada", ada_day, ada_at)).code
-  ben = add_stay(cottage.host, cottage.id, leaving("Ben", "2027-03-02", "08:00")).code
+  ada = cottage.book("Ada", ada_day, ada_at)
+  ben = cottage.book("Ben", "2027-03-02", "08:00")
   go_to("03-01 18:00")
   for code in [copy ada, copy ben] { expect start_form(code) == ["Drain", "Light", "Grill"] }
   go_to("03-02 07:00")
   reply(ben, "Drain", :faulty)
   wait(20s)  // for Ben's mail
   go_to("03-02 12:00")
-  repair(cottage, "Drain")
+  cottage.repair("Drain")
   (cottage, ada)
-}
-
-fn cleo_at(cottage: Cottage) -> Text {
-  add_stay(cottage.host, cottage.id, leaving("Cleo", "2027-03-03")).code
 }
 
 test "a report from a guest who had left doesn't undo a repair, and the hosts are told so"
@@ -231,7 +215,7 @@ test "a report from a guest who had left doesn't undo a repair, and the hosts ar
     ]
 
     go_to("03-02 14:00")
-    expect start_form(cleo_at(cottage)) == ["Drain", "Light", "Grill"]
+    expect start_form(cottage.book("Cleo", "2027-03-03")) == ["Drain", "Light", "Grill"]
   })
 }
 
@@ -239,7 +223,7 @@ test "nor does it bring back a fault that has cleared, and its guest isn't told 
     with scenarios, test_tabs {
   play(() => {
     (cottage, ada) = cottage_with_mended_drain()
-    cleo = cleo_at(cottage)
+    cleo = cottage.book("Cleo", "2027-03-03")
     go_to("03-02 14:00")
     _ = start_form(cleo)
     reply(cleo, "Drain", :fine)
@@ -264,7 +248,7 @@ test "a guest who checks out after a repair still undoes it, though they started
     go_to("03-02 13:00")
     since = checkpoint()
     reply(ada, "Drain", :faulty)
-    expect fault_in(cottage, "Drain").latest.guest_name == "Ada"
+    expect cottage.fault("Drain").latest.guest_name == "Ada"
 
     expect becomes_true(20s, () => since.outgoing_calls("MAIL").size == 1)
     mail = last_as_reply(since.outgoing_calls("MAIL ann@example.com"))
@@ -273,14 +257,14 @@ test "a guest who checks out after a repair still undoes it, though they started
     expect tab.texts(css(".timeline p"))[0] == "Ada found it faulty"
 
     go_to("03-02 14:00")
-    expect start_form(cleo_at(cottage)) == ["Light", "Grill", "Tap"]
+    expect start_form(cottage.book("Cleo", "2027-03-03")) == ["Light", "Grill", "Tap"]
   })
 }
 
 test "a repaired thing's notice has room above the card below it" with scenarios, test_tabs {
   play(() => {
     cottage = cottage_with_broken_lamp()
-    repair(cottage, "Lamp")
+    cottage.repair("Lamp")
     tab = cottage.host.open_tab("/houses/{cottage.id}/things/{cottage.thing("Lamp").id}")
     (notice, card) = (tab.bounding_box(css(".alert")), tab.bounding_box(css(".facts")))
     expect card.y - (notice.y + notice.height) >= 15.0

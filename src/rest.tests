@@ -2,16 +2,13 @@ import calls { Edit }
 import test_tabs { css }
 import server/scenarios
 import ../share/thing_details { ThingDetails, Verdict }
-import ./checkout { Cottage, cottage_with, reply, start_form }
-import ./houses { set_time_zone }
 import ./main { go_to, play }
-import ./overview
-import ./repairs { repair }
-import ./stays { add_stay }
 import ./thing { Condition }
 import ./things
 import ./scenes/accounts { signed_in }
-import ./scenes/samples { leaving, on_day, thing_with }
+import ./scenes/cottage { Cottage, cottage_with }
+import ./scenes/guest { reply, start_form }
+import ./scenes/samples { on_day, thing_with }
 
 // The newest was given on day 10, and each of the others a day before the last.
 fn given(verdicts: [Verdict]) -> List<Answer> {
@@ -38,12 +35,12 @@ test "a rest takes three answers in a row and no open fault, and ends 720 hours 
 
 // A guest starts on this day of 2027, and gives these answers in the order asked. This returns
 // their questions, having checked that the host's preview showed the same.
-fn visit(cottage: Cottage, day: Str, verdicts: [Verdict], at: Str = "10:00") -> List<Text> {
+fn ask_on(cottage: Cottage, day: Str, verdicts: [Verdict], at: Str = "10:00") -> List<Text> {
   go_to("{day} {at}")
-  preview = cottage.host.send(Server.overview.summary(cottage.id)).up_next
-  code = add_stay(cottage.host, cottage.id, leaving("Guest", "2027-{day}")).code
+  preview = cottage.preview()
+  code = cottage.book("Guest", "2027-{day}")
   asked = start_form(code)
-  expect preview.map(it => Text(it.thing.details.name)) == asked
+  expect preview == asked
   for i, verdict in verdicts { reply(code, asked[i], verdict) }
   asked
 }
@@ -55,7 +52,7 @@ fn rests_until(cottage: Cottage, name: Str) -> Text? {
 fn cottage_with_three_resting() -> Cottage {
   cottage = cottage_with(["Fireplace", "Sauna", "Kayak", "Drain", "Light"])
   for day in ["03-02", "03-03", "03-04"] {
-    expect visit(cottage, day, [:unused; 3]) == ["Fireplace", "Sauna", "Kayak"]
+    expect ask_on(cottage, day, [:unused; 3]) == ["Fireplace", "Sauna", "Kayak"]
   }
 
   cottage
@@ -64,27 +61,27 @@ fn cottage_with_three_resting() -> Cottage {
 test "things that three guests didn't use make way, until their rests end" with scenarios {
   play(() => {
     var cottage = cottage_with_three_resting()
-    expect visit(cottage, "03-05", [:fine, :fine, :unused]) == ["Drain", "Light", "Fireplace"]
+    expect ask_on(cottage, "03-05", [:fine, :fine, :unused]) == ["Drain", "Light", "Fireplace"]
     expect rests_until(cottage, "Fireplace") == "2027-04-04"
     go_to("04-03 09:00")
     cottage.host = signed_in("ann")  // A session lasts 30 days.
 
     // It's the start that counts, though this guest checks out after two rests have ended.
-    expect visit(cottage, "04-03", [], at: "09:59") == ["Drain", "Light", "Sauna"]
-    expect visit(cottage, "04-03", [:unused], at: "12:00") == ["Sauna", "Kayak", "Drain"]
+    expect ask_on(cottage, "04-03", [], at: "09:59") == ["Drain", "Light", "Sauna"]
+    expect ask_on(cottage, "04-03", [:unused], at: "12:00") == ["Sauna", "Kayak", "Drain"]
     expect rests_until(cottage, "Sauna") == "2027-05-03" and rests_until(cottage, "Kayak") is none
-    expect visit(cottage, "04-03", [], at: "12:01") == ["Kayak", "Drain", "Light"]
+    expect ask_on(cottage, "04-03", [], at: "12:01") == ["Kayak", "Drain", "Light"]
   })
 }
 
 test "a repaired thing goes first however many guests didn't use it" with scenarios {
   play(() => {
     cottage = cottage_with_three_resting()
-    expect visit(cottage, "03-05", [:fine, :fine, :faulty]) == ["Drain", "Light", "Fireplace"]
+    expect ask_on(cottage, "03-05", [:fine, :fine, :faulty]) == ["Drain", "Light", "Fireplace"]
     go_to("03-06 09:00")
-    repair(cottage, "Fireplace")
+    cottage.repair("Fireplace")
     for day in ["03-07", "03-08", "03-09", "03-10"] {
-      expect visit(cottage, day, [:unused])[0] == "Fireplace"
+      expect ask_on(cottage, day, [:unused])[0] == "Fireplace"
       expect rests_until(cottage, "Fireplace") is none
     }
   })
@@ -96,14 +93,14 @@ test "answers count in the order that they were given, and one that's out of dat
     cottage = cottage_with(["Sauna", "Drain"])
     ada = cottage.next_guest("Ada")
     _ = start_form(ada)
-    _ = visit(cottage, "03-01", [:faulty])
+    _ = ask_on(cottage, "03-01", [:faulty])
     go_to("03-01 12:00")
-    repair(cottage, "Sauna")
-    expect visit(cottage, "03-02", [:fine, :fine]) == ["Sauna", "Drain"]
-    for at in ["10:01", "10:02", "10:03"] { _ = visit(cottage, "03-02", [:unused], at: at) }
-    expect visit(cottage, "03-03", []) == ["Drain", "Sauna"]
+    cottage.repair("Sauna")
+    expect ask_on(cottage, "03-02", [:fine, :fine]) == ["Sauna", "Drain"]
+    for at in ["10:01", "10:02", "10:03"] { _ = ask_on(cottage, "03-02", [:unused], at: at) }
+    expect ask_on(cottage, "03-03", []) == ["Drain", "Sauna"]
     reply(ada, "Sauna", :faulty)
-    expect visit(cottage, "03-03", [], at: "10:01") == ["Sauna", "Drain"]
+    expect ask_on(cottage, "03-03", [], at: "10:01") == ["Sauna", "Drain"]
   })
 }
 
@@ -131,12 +128,12 @@ test "a thing's screen has its rest by the house's calendar, through an edit and
     with scenarios, test_tabs {
   play(() => {
     cottage = cottage_with(["Sauna"])
-    _ = visit(cottage, "03-01", [:fine])
-    for day in ["03-02", "03-03", "03-04"] { _ = visit(cottage, day, [:unused], at: "09:00") }
+    _ = ask_on(cottage, "03-01", [:fine])
+    for day in ["03-02", "03-03", "03-04"] { _ = ask_on(cottage, day, [:unused], at: "09:00") }
     sauna = cottage.thing("Sauna")
     daily = Edit.of(sauna.details, ThingDetails { ..sauna.details, every_days: 1 })
     _ = cottage.host.send(Server.things.update(cottage.id, sauna.id, daily))
-    set_time_zone(cottage.host, cottage.id, "Pacific/Honolulu")
+    cottage.set_time_zone("Pacific/Honolulu")
 
     tab = cottage.host.open_tab("/houses/{cottage.id}/things/{sauna.id}")
     shown = css(".thing-heading .badge, .next-look, .resting")

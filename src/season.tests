@@ -4,14 +4,15 @@ import calls { Edit, Seen }
 import time
 import server/scenarios { anonymous }
 import ../share/thing_details { Note, ThingDetails, Verdict }
-import ./checkout { Cottage, cottage_with, reply, start_form }
+import ./checkout
 import ./history
 import ./main { move_clock_to, play, restart }
 import ./overview
-import ./repairs { repair }
-import ./stays { add_stay }
-import ./things { add_thing }
+import ./stays
+import ./things
 import ./scenes/accounts { signed_in }
+import ./scenes/cottage { Cottage, cottage_with }
+import ./scenes/guest { reply, start_form }
 import ./scenes/samples { leaving }
 
 // This picks one of a list, and wraps around.
@@ -242,7 +243,7 @@ fn Season.pick_thing(self, nth: Int) -> Int? {
 fn Season.add(edit self, every_days: Interval) {
   @advance()
   name = "Thing of minute {@now}"
-  id = add_thing(@cottage.host, @cottage.id, name, every_days)
+  id = @cottage.add_thing(name, every_days)
   @things.push(ModelThing { id, name, every_days, listed: @now })
 }
 
@@ -298,7 +299,7 @@ fn Season.was_asked(self, thing_id: Str) -> Bool {
 fn Season.repair_first_fault(edit self) {
   i = @things.find_where(is_waiting_for_repair) else return
   @advance()
-  repair(@cottage, @things[i].name)
+  @cottage.repair(@things[i].name)
   (@things[i].repaired, @things[i].is_paused) = (@now, false)
   @things[i].history.insert(0, ModelEvent { at: @now, who: "ann", verdict: none })
 }
@@ -310,8 +311,7 @@ fn Season.replace_link(edit self, i: Int) {
   @cottage.host.send(Server.stays.replace_link(@cottage.id, guest.stay_id))
   expect anonymous().send(Server.checkout.page(guest.code)) fails e and e.kind is :not_found
 
-  stays = @cottage.host.send(Server.stays.current(@cottage.id)).stays
-    + @cottage.host.send(Server.stays.past(@cottage.id, none)).stays
+  stays = @cottage.all_stays()
   @guests[i].code = stays.first_where(it => it.id == guest.stay_id)?.code else panic("it's listed")
 }
 
@@ -322,7 +322,7 @@ fn Season.start_guest(edit self, has_left: Bool) {
   (today, hour) = (@now / day, if has_left { 8 } else { 18 })
   (name, leaves) = ("Guest of minute {@now}", today * day + hour * 60)
   details = leaving(name, "{time.date(march_first() + 24h * today)}", "{hour.zero_pad(2)}:00")
-  stay = add_stay(@cottage.host, @cottage.id, details)
+  stay = @cottage.add_stay(details)
 
   in_use = @things.filter(thing => not thing.is_paused)
   to_recheck = in_use.filter(thing => thing.repaired is some(at) and at < leaves)
@@ -410,7 +410,7 @@ fn apply(edit thing: ModelThing, guest: ModelGuest, verdict: Verdict, now: Int) 
 
 fn Season.compare_list(edit self) {
   @advance()
-  shown = @cottage.host.send(Server.things.list(@cottage.id))
+  shown = @cottage.things()
   expect shown.map(it => (Text(it.details.name), Int(it.details.every_days), it.is_paused))
     == @things.map(it => (it.name, it.every_days, it.is_paused))
   expect shown.map(it => it.is_flagged) == @things.map(it => it.flagged is not none)
@@ -432,7 +432,7 @@ fn Season.compare_list(edit self) {
   expect tally.repaired == standings.count(it => it == "repaired")
   expect tally.faulty == standings.count(it => it == "faulty")
 
-  faults = @cottage.host.send(Server.repairs.needed(@cottage.id))
+  faults = @cottage.faults()
   broken = @things.filter(is_waiting_for_repair).sorted_by(it => open_reports(it)[0].at)
   expect faults.map(it => it.thing_name) == broken.map(it => it.name)
   for i, fault in faults {

@@ -1,14 +1,9 @@
 import test_tabs { css }
-import server/scenarios { TestClient }
+import server/scenarios
 import ../share/thing_details { Days }
-import ./houses { add_house }
 import ./main { play }
-import ./scenes/accounts { joined }
+import ./scenes/cottage { add_house, cottage_with }
 import ./scenes/samples { on_day, thing_with }
-
-pub fn add_thing(host: TestClient, house_id: Str, name: Str, every_days: Days = 30) -> Text {
-  host.send(Server.things.add(house_id, ThingDetails { name, every_days }))
-}
 
 test "a thing is overdue from the moment that it's due, and part of a day counts as one left" {
   thing = Candidate {
@@ -27,8 +22,8 @@ test "a thing is overdue from the moment that it's due, and part of a day counts
 
 test "a host lists a thing, after being told what's wrong with it" with scenarios, test_tabs {
   play(() => {
-    ann = joined("ann")
-    tab = ann.open_tab("/houses/{add_house(ann)}")
+    cottage = cottage_with([])
+    tab = cottage.host.open_tab("/houses/{cottage.id}")
     tab.click("Add a thing")
     tab.type("Thing", "Porch light")
     tab.type("Days between looks", "0")
@@ -43,9 +38,8 @@ test "a host lists a thing, after being told what's wrong with it" with scenario
 
 test "a host edits a thing, pauses it, resumes it and deletes it" with scenarios, test_tabs {
   play(() => {
-    ann = joined("ann")
-    house_id = add_house(ann)
-    tab = ann.open_tab("/houses/{house_id}/things/{add_thing(ann, house_id, "Kettle")}")
+    cottage = cottage_with([])
+    tab = cottage.host.open_tab("/houses/{cottage.id}/things/{cottage.add_thing("Kettle")}")
     tab.click("Edit")
     tab.type("Thing", "Toaster")
     tab.type("Days between looks", "45")
@@ -67,41 +61,38 @@ test "a host edits a thing, pauses it, resumes it and deletes it" with scenarios
 
 test "an edit or a deletion from an out-of-date screen is refused" with scenarios {
   play(() => {
-    ann = joined("ann")
-    house_id = add_house(ann)
-    id = add_thing(ann, house_id, "Kettle")
-    seen = ann.send(Server.things.one(house_id, id)).details
-    _ = ann.send(Server.things.update(house_id, id, Edit.of(seen, ThingDetails {
+    cottage = cottage_with([])
+    id = cottage.add_thing("Kettle")
+    seen = cottage.host.send(Server.things.one(cottage.id, id)).details
+    _ = cottage.host.send(Server.things.update(cottage.id, id, Edit.of(seen, ThingDetails {
       ..seen,
       name: "Oven",
     })))
 
     late_edit = Edit.of(seen, ThingDetails { ..seen, every_days: 7 })
-    expect ann.send(Server.things.update(house_id, id, late_edit)) fails e
+    expect cottage.host.send(Server.things.update(cottage.id, id, late_edit)) fails e
       and e.message.contains("changed")
-    expect ann.send(Server.things.delete(house_id, id, Seen.of(seen))) fails e
+    expect cottage.host.send(Server.things.delete(cottage.id, id, Seen.of(seen))) fails e
       and e.message.contains("changed")
-    expect ann.send(Server.things.one(house_id, id)).details.name == "Oven"
+    expect cottage.host.send(Server.things.one(cottage.id, id)).details.name == "Oven"
   })
 }
 
 test "a full list takes no more, and another house's doesn't count" with scenarios {
   play(() => {
-    ann = joined("ann")
-    (full, other) = (add_house(ann), add_house(ann))
-    for number in 1..=300 { _ = add_thing(ann, full, "Lamp {number}") }
-    expect add_thing(ann, full, "One more") fails e
-      and e.message == "A house can have up to 300 things."
-    _ = add_thing(ann, other, "One more")
+    full = cottage_with([])
+    other = add_house(full.host)
+    for number in 1..=300 { _ = full.add_thing("Lamp {number}") }
+    expect full.add_thing("One more") fails e and e.message == "A house can have up to 300 things."
+    _ = other.add_thing("One more")
   })
 }
 
 test "an idea is listed with one click, and isn't offered again" with scenarios, test_tabs {
   play(() => {
-    ann = joined("ann")
-    house_id = add_house(ann)
-    _ = add_thing(ann, house_id, "porch light")
-    tab = ann.open_tab("/houses/{house_id}")
+    cottage = cottage_with([])
+    _ = cottage.add_thing("porch light")
+    tab = cottage.host.open_tab("/houses/{cottage.id}")
     tab.click("Add Shower drain")
     expect tab.texts(css("tbody a")) == ["porch light", "Shower drain"]
     offered = tab.texts(css(".ideas button"))

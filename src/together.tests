@@ -5,16 +5,15 @@ import test_tabs { css, open_tab }
 import server/scenarios { anonymous, becomes_true, power_loss, start, wait }
 import server/two_worlds
 import ../share/thing_details { ThingDetails, Verdict }
-import ./checkout { Cottage, cottage_with, reply, start_form }
-import ./cohosts { add_cohost }
-import ./flag { flagged, set_flagged }
+import ./checkout
 import ./history
-import ./houses { set_time_zone }
 import ./main { go_to, in_2027, play }
-import ./repairs { repair }
-import ./stays { add_stay }
+import ./repairs
+import ./stays
 import ./things
 import ./scenes/accounts { joined }
+import ./scenes/cottage { Cottage, cottage_with }
+import ./scenes/guest { reply, start_form }
 import ./scenes/samples { leaving }
 
 fn deeds(cottage: Cottage, name: Str) -> List<history.Deed> {
@@ -44,11 +43,11 @@ test "two hosts' repairs and an earlier guest's fine, all at once, leave one rep
     with scenarios {
   play(() => {
     cottage = cottage_with(["Lamp"])
-    (rui, _) = add_cohost(cottage, "rui")
+    (rui, _) = cottage.add_cohost("rui")
     (maya, noor) = (cottage.next_guest("Maya"), cottage.next_guest("Noor"))
     for code in [copy maya, copy noor] { _ = start_form(code) }
     reply(maya, "Lamp", :faulty)
-    fault = copy cottage.host.send(Server.repairs.needed(cottage.id))[0]
+    fault = cottage.fault("Lamp")
     recording = Server.repairs.record(cottage.id, Seen.of(fault), "")
     simulate(only: [], () => {
       (by_ann, by_rui, _) = tasks.all(
@@ -73,7 +72,7 @@ test "an earlier guest's report, sent as a repair is recorded, is read first or 
     reply(maya, "Lamp", :faulty)
     go_to("03-01 12:00")
     lamp_id = copy cottage.thing("Lamp").id
-    fault = copy cottage.host.send(Server.repairs.needed(cottage.id))[0]
+    fault = cottage.fault("Lamp")
     recording = Server.repairs.record(cottage.id, Seen.of(fault), "")
     simulate(only: [], () => {
       (status, _) = tasks.all(
@@ -99,7 +98,7 @@ test "a thing that's deleted as a guest starts is either gone or asked about" wi
         tasks.all(() => start_form(code), () => cottage.host.post_call(deleting).status())
       expect (asked.join(" "), status) is ("Drain", 200) | ("Drain Lamp", 400)
       for name in asked { reply(code, name, :fine) }
-      expect cottage.host.send(Server.things.list(cottage.id)).map(it => it.details.name) == asked
+      expect cottage.things().map(it => it.details.name) == asked
     })
   })
 }
@@ -108,16 +107,16 @@ test "two hosts who flag as a guest starts leave one flag, and the guest gets a 
     with scenarios {
   play(() => {
     cottage = cottage_with(["Drain", "Lamp", "Fridge", "Tap", "Sauna"])
-    ((rui, _), code) = (add_cohost(cottage, "rui"), cottage.next_guest("Maya"))
+    ((rui, _), code) = (cottage.add_cohost("rui"), cottage.next_guest("Maya"))
     simulate(only: [], () => {
       (asked, _, _) = tasks.all(
         () => start_form(code),
-        () => set_flagged(cottage, "Tap"),
-        () => set_flagged(Cottage { host: rui, id: cottage.id }, "Sauna"),
+        () => cottage.set_flagged("Tap"),
+        () => cottage.as_host(rui).set_flagged("Sauna"),
       )
 
       expect asked.join(" ") is "Drain Lamp Fridge" | "Tap Drain Lamp" | "Sauna Drain Lamp"
-      expect flagged(cottage).join(" ") is "Tap" | "Sauna"
+      expect cottage.flagged().join(" ") is "Tap" | "Sauna"
     })
   })
 }
@@ -127,14 +126,14 @@ test "a thing that's flagged as it's reported faulty is left without the flag" w
     cottage = cottage_with(["Lamp", "Tap"])
     (code, lamp_id) = (cottage.next_guest("Maya"), copy cottage.thing("Lamp").id)
     _ = start_form(code)
-    set_flagged(cottage, "Tap")
+    cottage.set_flagged("Tap")
     simulate(only: [], () => {
       (status, _) = tasks.all(
         () => cottage.host.post_call(Server.things.set_flagged(cottage.id, lamp_id, true)).status(),
         () => anonymous().send(Server.checkout.answer(code, lamp_id, :faulty, "")),
       )
 
-      expect (status, flagged(cottage).join(" ")) is (200, "") | (400, "Tap")
+      expect (status, cottage.flagged().join(" ")) is (200, "") | (400, "Tap")
     })
   })
 }
@@ -142,7 +141,7 @@ test "a thing that's flagged as it's reported faulty is left without the flag" w
 test "a link that's replaced as it's used either answers first or saves nothing" with scenarios {
   play(() => {
     cottage = cottage_with(["Lamp"])
-    maya = add_stay(cottage.host, cottage.id, leaving("Maya"))
+    maya = cottage.add_stay(leaving("Maya"))
     _ = start_form(maya.code)
     answering = Server.checkout.answer(maya.code, cottage.thing("Lamp").id, :fine, "")
     simulate(only: [], () => {
@@ -169,11 +168,11 @@ test "a guest who starts as the time zone is corrected keeps the checkout that t
           expect start_form(code) == ["Lamp"]
           anonymous().send(reading).opens_at
         },
-        () => set_time_zone(cottage.host, cottage.id, "Europe/Berlin"),
+        () => cottage.set_time_zone("Europe/Berlin"),
       )
 
       expect anonymous().send(reading).opens_at == opened_at
-      shown = cottage.host.send(Server.stays.current(cottage.id)).stays[0].details.time.hour
+      shown = cottage.current_stays()[0].details.time.hour
       expect [(in_2027("02-28 11:00"), 12), (in_2027("02-28 10:00"), 11)].has(
         (opened_at, Int(shown))
       )
@@ -206,7 +205,7 @@ test "a guest who reloads halfway through a note can still send it" with scenari
     phone.type("What's wrong with it? (optional)", "It flickers")
     phone.reload()
     phone.click("Send answer for Lamp")
-    expect cottage.host.send(Server.repairs.needed(cottage.id))[0].latest.note == "It flickers"
+    expect cottage.faults()[0].latest.note == "It flickers"
   })
 }
 
@@ -239,7 +238,7 @@ test "a guest's page gives no sign of another guest, a fault or a repair" with s
     reply(maya, "Drain", :fine)
     reply(maya, "Lamp", :faulty, "It flickers")
     expect anonymous().post_call(reading).body == before
-    repair(cottage, "Lamp", "New bulb")
+    cottage.repair("Lamp", "New bulb")
     expect anonymous().post_call(reading).body == before
   })
 }
