@@ -1,11 +1,11 @@
 import server/scenarios { set_peer }
-import ./guest_mail { is_mail, new_post }
 import ./main { in_2027, play, restart }
 import ./scenes/accounts { joined }
-import ./scenes/cottage { add_house }
+import ./scenes/cottage { add_house, cottage_with }
 import ./scenes/guest { reply, start_form }
+import ./scenes/inbox { is_mail, new_inbox, recipients }
 import ./scenes/picky_relay { Relay, RelayStep, new_relay, play_with_relay }
-import ./scenes/samples { many_bookings }
+import ./scenes/samples { four_things, many_bookings }
 
 test "the 101st mail waits until midnight, and holds up nobody else's" with scenarios {
   set_time_limit(2m)
@@ -13,19 +13,20 @@ test "the 101st mail waits until midnight, and holds up nobody else's" with scen
     bo = joined("bo")
     hut = add_house(bo)
     _ = hut.add_thing("Stove")
-    var post = new_post()
-    expect post.cottage.paste(many_bookings(101)) == :done(added: 101, skipped: 0)
-    expect post.mail_within(2m).size == 100
-    expect post.cottage.stay("guest101").mail == :due(in_2027("03-02 00:00"))
+    cottage = cottage_with(four_things)
+    var inbox = new_inbox()
+    expect cottage.paste(many_bookings(101)) == :done(added: 101, skipped: 0)
+    expect inbox.mail_within(2m).size == 100
+    expect cottage.stay("guest101").mail == :due(in_2027("03-02 00:00"))
     restart()
 
     _ = hut.paste(many_bookings(1, "other"))
-    code = post.cottage.next_guest("Maya")
+    code = cottage.next_guest("Maya")
     reply(code, start_form(code)[0], :faulty)
-    expect post.mail_within(2m).map(it => it.header("to"))
+    expect inbox.mail_within(2m).map(it => it.header("to"))
       == ["ann@example.com", "other1@example.com"]
-    expect post.mail_by("03-01 23:59").is_empty()
-    expect post.mail_by("03-02 00:00").map(it => it.header("to")) == ["guest101@example.com"]
+    expect inbox.mail_by("03-01 23:59").is_empty()
+    expect inbox.mail_by("03-02 00:00").map(it => it.header("to")) == ["guest101@example.com"]
   })
 }
 
@@ -33,20 +34,21 @@ test "an owner's houses share the limit, which mail that didn't go doesn't use u
   set_time_limit(2m)
   trouble = each(scenarios.PeerResponse.down, :status(450))
   play(() => {
-    var post = new_post()
-    ann = copy post.cottage.host
+    cottage = cottage_with(four_things)
+    var inbox = new_inbox()
+    ann = copy cottage.host
     hut = add_house(ann)
     _ = hut.add_thing("Stove")
     (rui, _) = hut.add_cohost("rui")
     set_peer("smtp", trouble)
-    _ = post.cottage.paste(many_bookings(60))
+    _ = cottage.paste(many_bookings(60))
     _ = hut.as_host(rui).paste(many_bookings(60, "other"))
-    _ = post.mail_within(30m)
+    _ = inbox.mail_within(30m)
     set_peer("smtp", :ok)
-    sent = post.mail_within(7m) + post.mail_within(8m)
+    sent = inbox.mail_within(7m) + inbox.mail_within(8m)
     expect sent.size == 100 and Set.of(sent.map(it => it.header("to"))).size == 100
-    expect post.mail_by("03-01 23:59").is_empty()
-    expect post.mail_within(2m).size == 20
+    expect inbox.mail_by("03-01 23:59").is_empty()
+    expect inbox.mail_within(2m).size == 20
   })
 }
 
@@ -63,11 +65,12 @@ test "100 guests whose mail is put off don't keep another's waiting"
     with scenarios, Relay = new_relay() {
   set_time_limit(2m)
   play_with_relay(() => {
-    var post = new_post()
+    cottage = cottage_with(four_things)
+    var inbox = new_inbox()
     Relay.refuse("@lost.example", :recipient, unknown_domain)
-    _ = post.cottage.paste(stuck_bookings(100))
-    code = post.cottage.book("Maya", has_address: true)
-    expect post.mail_within(14m) is [sent] and is_mail(sent, :link, code)
+    _ = cottage.paste(stuck_bookings(100))
+    code = cottage.book("Maya", has_address: true)
+    expect inbox.mail_within(14m) is [sent] and is_mail(sent, :link, code)
   })
 }
 
@@ -75,14 +78,15 @@ test "one who is put off leaves room for 100 others, and then waits for the next
     with scenarios, Relay = new_relay() {
   set_time_limit(2m)
   play_with_relay(() => {
-    var post = new_post()
+    cottage = cottage_with(four_things)
+    var inbox = new_inbox()
     Relay.refuse("@lost.example", :recipient, unknown_domain)
-    _ = post.cottage.paste("{stuck_bookings(1)}\n{many_bookings(100)}")
-    expect Set.of(post.mail_within(14m).map(it => it.header("to"))).size == 100
-    expect post.mail_within(45m).is_empty()
+    _ = cottage.paste("{stuck_bookings(1)}\n{many_bookings(100)}")
+    expect Set.of(inbox.mail_within(14m).map(it => it.header("to"))).size == 100
+    expect inbox.mail_within(45m).is_empty()
     Relay.accept_all()
-    expect post.mail_within(1h).is_empty() and post.mail_by("03-01 23:59").is_empty()
-    expect post.mail_within(2m).map(it => it.header("to")) == ["stuck0@lost.example"]
+    expect inbox.mail_within(1h).is_empty() and inbox.mail_by("03-01 23:59").is_empty()
+    expect inbox.mail_within(2m).map(it => it.header("to")) == ["stuck0@lost.example"]
   })
 }
 
@@ -90,18 +94,19 @@ test "after trouble with the sender, what has been due longest still goes first"
     with scenarios, Relay = new_relay() {
   set_time_limit(2m)
   play_with_relay(() => {
-    var post = new_post()
+    cottage = cottage_with(four_things)
+    var inbox = new_inbox()
     Relay.refuse("", :recipient, "550 5.1.8 Sender address rejected")
-    _ = post.cottage.paste("{many_bookings(20)}\n{stuck_bookings(100)}")
-    expect post.mail_within(7m).is_empty()
+    _ = cottage.paste("{many_bookings(20)}\n{stuck_bookings(100)}")
+    expect inbox.mail_within(7m).is_empty()
     restart()
     Relay.accept_all()
-    sent = addresses(post.mail_within(8m))
+    sent = recipients(inbox.mail_within(8m))
     expect sent.size == 100 and sent.all(it => it.ends_with("@lost.example"))
 
     // Nor do those who are left over lose their place to the next day's guests.
-    _ = post.cottage.paste(many_bookings(100, "next", "2027-03-02"))
-    next_day = addresses(post.mail_by("03-02 00:00") + post.mail_within(2m))
+    _ = cottage.paste(many_bookings(100, "next", "2027-03-02"))
+    next_day = recipients(inbox.mail_by("03-02 00:00") + inbox.mail_within(2m))
     expect next_day.size == 100 and next_day.count(it => it.starts_with("guest")) == 20
   })
 }
@@ -149,24 +154,21 @@ test "so does the last of it, behind a long line" with scenarios, Relay = new_re
 
 fn play_crowd(room: Int, stuck: Int, good: Int, step: RelayStep, delay: Delay) {
   play_with_relay(() => {
-    var post = new_post()
-    _ = post.cottage.paste(many_bookings(100 - room, "early"))
-    expect post.mail_within(2m).size == 100 - room
+    cottage = cottage_with(four_things)
+    var inbox = new_inbox()
+    _ = cottage.paste(many_bookings(100 - room, "early"))
+    expect inbox.mail_within(2m).size == 100 - room
 
     Relay.refuse("@lost.example", step, delay.reply)
-    _ = post.cottage.paste(stuck_bookings(stuck))
-    _ = post.cottage.paste(many_bookings(good))
+    _ = cottage.paste(stuck_bookings(stuck))
+    _ = cottage.paste(many_bookings(good))
     to_good = min(room, good)
-    expect addresses(post.mail_within(7m) + post.mail_within(8m))
+    expect recipients(inbox.mail_within(7m) + inbox.mail_within(8m))
       == List.filled_by(to_good, i => "guest{i + 1}@example.com").sorted()
 
     Relay.accept_all()
-    later = addresses(post.mail_within(7m) + post.mail_within(8m))
+    later = recipients(inbox.mail_within(7m) + inbox.mail_within(8m))
     expect later.size == min(room - to_good, stuck) and Set.of(later).size == later.size
     expect later.all(it => it.ends_with("@lost.example"))
   })
-}
-
-fn addresses(sent: [scenarios.OutgoingCall]) -> List<Text> {
-  sent.map(it => it.header("to")).sorted()
 }

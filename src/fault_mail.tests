@@ -3,11 +3,12 @@ import server/scenarios {
   start, wait,
 }
 import ./cohosts
-import ./guest_mail { Post, new_post }
 import ./main { play, restart }
-import ./scenes/cottage { cottage_with }
+import ./scenes/cottage { Cottage, cottage_with }
 import ./scenes/guest { reply, start_form }
+import ./scenes/inbox { new_inbox, recipients }
 import ./scenes/picky_relay { Relay, RelayStep, new_relay, play_with_relay }
+import ./scenes/samples { four_things }
 
 test "each host is mailed about a fault, and about no other answer" with scenarios {
   play(() => {
@@ -51,32 +52,33 @@ test "a notice outlasts an outage and a restart, but not its host's removal" wit
 
 // ## Trouble that lasts
 
-fn report_drain(post: Post, guests: Int = 1) {
-  codes = List.filled_by(guests, _ => post.cottage.next_guest("Maya"))
+fn report_drain(cottage: Cottage, guests: Int = 1) {
+  codes = List.filled_by(guests, _ => cottage.next_guest("Maya"))
   for code in codes { _ = start_form(code) }
   for code in codes { reply(code, "Drain", :faulty) }
 }
 
-fn recipients(sent: [OutgoingCall]) -> List<Text> {
+fn hosts_told(sent: [OutgoingCall]) -> List<Text> {
   expect sent.all(it => it.header("subject").starts_with("Fault at Dune Cottage"))
-  sent.map(it => it.header("to")).sorted()
+  recipients(sent)
 }
 
 test "a notice outlasts an outage of 74 hours, but not one of 15 days" with scenarios {
   set_time_limit(2m)
   outage = each(74h, 360h)
   play(() => {
-    var post = new_post()
+    cottage = cottage_with(four_things)
+    var inbox = new_inbox()
     set_peer("smtp", :down)
-    report_drain(post)
+    report_drain(cottage)
     wait(24h)
     restart()
     wait(outage - 24h)
     set_peer("smtp", :ok, optional: true)
-    expect recipients(post.mail_within(1h)).join(" ")
+    expect hosts_told(inbox.mail_within(1h)).join(" ")
       == if outage == 74h { "ann@example.com" } else { "" }
-    expect post.mail_within(24h).is_empty()
-    expect post.cottage.faults() is [fault] and fault.thing_name == "Drain"
+    expect inbox.mail_within(24h).is_empty()
+    expect cottage.faults() is [fault] and fault.thing_name == "Drain"
   })
 }
 
@@ -84,27 +86,29 @@ test "a full mailbox delays that host's notice, and no other's"
     with scenarios, Relay = new_relay() {
   set_time_limit(2m)
   play_with_relay(() => {
-    var post = new_post()
-    _ = post.cottage.add_cohost("rui")
-    _ = post.mail_within(5s)  // Rui's code to join
+    cottage = cottage_with(four_things)
+    var inbox = new_inbox()
+    _ = cottage.add_cohost("rui")
+    _ = inbox.mail_within(5s)  // Rui's code to join
     Relay.refuse("ann@example.com", :recipient, "552 5.2.2 Mailbox full")
-    report_drain(post)
-    expect recipients(post.mail_within(15m)) == ["rui@example.com"]
-    expect post.mail_within(48h).is_empty()
+    report_drain(cottage)
+    expect hosts_told(inbox.mail_within(15m)) == ["rui@example.com"]
+    expect inbox.mail_within(48h).is_empty()
     Relay.accept_all()
-    expect recipients(post.mail_within(1h)) == ["ann@example.com"]
-    expect post.mail_within(24h).is_empty()
+    expect hosts_told(inbox.mail_within(1h)) == ["ann@example.com"]
+    expect inbox.mail_within(24h).is_empty()
   })
 }
 
 test "a notice ends if its host's address doesn't exist" with scenarios, Relay = new_relay() {
   play_with_relay(() => {
-    var post = new_post()
+    cottage = cottage_with(four_things)
+    var inbox = new_inbox()
     Relay.refuse("ann@example.com", :recipient, "550 5.1.1 No such user")
-    report_drain(post)
-    expect post.mail_within(1m).is_empty() and post.since.was_logged("550 5.1.1")
+    report_drain(cottage)
+    expect inbox.mail_within(1m).is_empty() and inbox.since.was_logged("550 5.1.1")
     Relay.accept_all()
-    expect post.mail_within(1h).is_empty()
+    expect inbox.mail_within(1h).is_empty()
   })
 }
 
@@ -149,9 +153,10 @@ test "that holds for a backlog, in the last hour of those days"
 // The trouble lasts for half an hour plus `longer`. Once the relay has an address, it's only Ann's.
 fn play_trouble(trouble: Trouble, longer: Duration, reports: Int, restarts: Bool) {
   play_with_relay(() => {
-    var post = new_post()
-    _ = post.cottage.add_cohost("rui")
-    _ = post.mail_within(5s)  // Rui's code to join
+    cottage = cottage_with(four_things)
+    var inbox = new_inbox()
+    _ = cottage.add_cohost("rui")
+    _ = inbox.mail_within(5s)  // Rui's code to join
     match trouble {
       :outage => set_peer("smtp", :down)
       :silence => Relay.refuse("ann@example.com", :recipient, "")
@@ -159,19 +164,19 @@ fn play_trouble(trouble: Trouble, longer: Duration, reports: Int, restarts: Bool
       :refusal(step, refusal) => Relay.refuse("ann@example.com", step, refusal.reply)
     }
 
-    report_drain(post, reports)
+    report_drain(cottage, reports)
     (for_ann, for_rui) =
       (List.filled(reports, Text("ann@example.com")), List.filled(reports, Text("rui@example.com")))
     stops_all = trouble is :outage | :refusal(:sender, _)
-    expect recipients(post.mail_within(15m)) == if stops_all { [] } else { for_rui }
+    expect hosts_told(inbox.mail_within(15m)) == if stops_all { [] } else { for_rui }
 
     move_clock(longer)
     if restarts { restart() }
-    expect post.mail_within(15m).is_empty()
+    expect inbox.mail_within(15m).is_empty()
     set_peer("smtp", :ok, optional: true)
     Relay.accept_all()
     held_up = if stops_all { for_ann + for_rui } else { for_ann }
-    expect recipients(post.mail_within(1h)) == if longer < 24h * 14 { held_up } else { [] }
-    expect not post.since.places_reached("ann@").has(:log)
+    expect hosts_told(inbox.mail_within(1h)) == if longer < 24h * 14 { held_up } else { [] }
+    expect not inbox.since.places_reached("ann@").has(:log)
   })
 }

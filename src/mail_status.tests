@@ -1,62 +1,57 @@
-import test_tabs { css }
+import test_tabs
 import server/scenarios { anonymous }
 import ./checkout
-import ./guest_mail { Post, new_post }
 import ./main { play }
+import ./scenes/cottage { cottage_with }
 import ./scenes/guest { reply, start_form }
+import ./scenes/inbox { new_inbox }
 import ./scenes/picky_relay { Relay, new_relay, play_with_relay }
-import ./scenes/samples { leaving }
-
-fn shown(post: Post) -> Text {
-  tab = post.cottage.host.open_tab("/houses/{post.cottage.id}/guests")
-  text = tab.texts(css(".mail-status")).join(" | ")
-  tab.close()
-  text
-}
+import ./scenes/samples { four_things, leaving }
 
 test "the Guests screen follows a guest's mail, by the clock at the house"
     with scenarios, test_tabs {
   play(() => {
-    var post = new_post()
-    post.cottage.set_time_zone("Asia/Tokyo")
-    _ = post.cottage.add_stay(leaving("Maya", "2027-03-10"))
-    expect shown(post) == "No address"
-    _ = post.cottage.set_address("Maya", "maya@example.com")
-    expect shown(post) == "Mail due Mar 9, 2027, 11:00 AM"
-    _ = post.mail_by("03-09 02:05")
-    expect shown(post) == "Link mailed Mar 9, 2027, 11:05 AM"
-    _ = post.cottage.replace_link("Maya")
-    expect shown(post) == "Mail due now"
-    for later in ["03-09 03:00", "03-11 02:00"] { _ = post.mail_by(later) }
-    expect shown(post) == "Reminder mailed Mar 11, 2027, 11:00 AM"
+    cottage = cottage_with(four_things, time_zone: "Asia/Tokyo")
+    var inbox = new_inbox()
+    _ = cottage.add_stay(leaving("Maya", "2027-03-10"))
+    expect cottage.mail_shown() == "No address"
+    _ = cottage.set_address("Maya", "maya@example.com")
+    expect cottage.mail_shown() == "Mail due Mar 9, 2027, 11:00 AM"
+    _ = inbox.mail_by("03-09 02:05")
+    expect cottage.mail_shown() == "Link mailed Mar 9, 2027, 11:05 AM"
+    _ = cottage.replace_link("Maya")
+    expect cottage.mail_shown() == "Mail due now"
+    for later in ["03-09 03:00", "03-11 02:00"] { _ = inbox.mail_by(later) }
+    expect cottage.mail_shown() == "Reminder mailed Mar 11, 2027, 11:00 AM"
 
-    _ = post.mail_by("03-14 00:00")
-    _ = post.cottage.replace_link("Maya")
-    expect shown(post) == "Reminder mailed Mar 11, 2027, 11:00 AM"
-    _ = post.cottage.set_address("Maya", "other@example.com")
-    expect shown(post) == "Closed without mail"
+    _ = inbox.mail_by("03-14 00:00")
+    _ = cottage.replace_link("Maya")
+    expect cottage.mail_shown() == "Reminder mailed Mar 11, 2027, 11:00 AM"
+    _ = cottage.set_address("Maya", "other@example.com")
+    expect cottage.mail_shown() == "Closed without mail"
   })
 }
 
 test "the Guests screen says why a guest isn't mailed"
     with scenarios, test_tabs, Relay = new_relay() {
   play_with_relay(() => {
-    var post = new_post()
-    post.cottage.set_paused(["Drain", "Light", "Grill", "Tap"], true)
-    codes = ["Maya", "Noor", "Olu"].map(name => post.cottage.book(name, has_address: true))
+    cottage = cottage_with(four_things)
+    var inbox = new_inbox()
+    cottage.set_paused(four_things, true)
+    codes = ["Maya", "Noor", "Olu"].map(name => cottage.book(name, has_address: true))
     anonymous().send(Server.checkout.stop_mail(codes[0]))
     for address in ["other@example.com", "MAYA@example.com"] {
-      _ = post.cottage.set_address("Maya", address)
+      _ = cottage.set_address("Maya", address)
     }
 
     held = "Mail due once a thing is in use"
-    expect shown(post) == "Mail stopped by the guest | {held} | {held}"
+    expect cottage.mail_shown() == "Mail stopped by the guest | {held} | {held}"
 
     Relay.refuse("", :recipient, "550 5.1.1 No such user")
-    post.cottage.set_paused(["Drain"], false)
+    cottage.set_paused(["Drain"], false)
     reply(codes[1], start_form(codes[1])[0], :fine)
-    _ = post.mail_by("03-01 09:01")
-    expect shown(post)
+    _ = inbox.mail_by("03-01 09:01")
+    expect cottage.mail_shown()
       == "Mail stopped by the guest | Finished without mail | Mail refused. Check the address."
   })
 }

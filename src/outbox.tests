@@ -2,9 +2,11 @@
 // with a plain reading of NOTES.md that shares no code with the app.
 import server/scenarios { anonymous }
 import ./checkout
-import ./guest_mail { Post, is_mail, new_post }
 import ./main { in_2027, move_clock_to, play, restart }
+import ./scenes/cottage { Cottage, cottage_with }
 import ./scenes/guest { reply, start_form }
+import ./scenes/inbox { Inbox, is_mail, new_inbox }
+import ./scenes/samples { four_things }
 
 type Mailbox = maya | mya
 
@@ -26,7 +28,8 @@ const day = 24 * 60
 const leaves = day + 11 * 60
 
 type Story {
-  post: Post,
+  cottage: Cottage,
+  inbox: Inbox,
   code: Text,
   now: Int,
   address: Mailbox? = :maya,
@@ -55,12 +58,9 @@ test "so is one whose address and link keep changing" with scenarios {
 
 fn play_story(steps: [Step]) {
   play(() => {
-    post = new_post()
-    var story = Story {
-      code: post.cottage.book("Maya", "2027-03-02", has_address: true),
-      post,
-      now: 9 * 60,
-    }
+    (cottage, inbox) = (cottage_with(four_things), new_inbox())
+    code = cottage.book("Maya", "2027-03-02", has_address: true)
+    var story = Story { cottage, inbox, code, now: 9 * 60 }
 
     for step in steps {
       story.take_step(step)
@@ -75,10 +75,10 @@ fn Story.take_step(edit self, step: Step) {
     :day_passes => @now += day
     :host_sets_address(mailbox) => @readdress(mailbox)
     :host_clears_address => @readdress(none)
-    :host_replaces_link => (@code, @link_mailed) = (@post.cottage.replace_link("Maya"), none)
+    :host_replaces_link => (@code, @link_mailed) = (@cottage.replace_link("Maya"), none)
     :host_toggles_pause => {
       @is_paused = not @is_paused
-      @post.cottage.set_paused(["Drain", "Light", "Grill", "Tap"], @is_paused)
+      @cottage.set_paused(four_things, @is_paused)
     }
     :guest_answers_one => if @can_answer() {
       reply(@code, start_form(@code)[@answered], :fine)
@@ -96,7 +96,7 @@ fn Story.readdress(edit self, address: Mailbox?) {
   if @address is not none and address != @address { @link_mailed = none }
   @address = address
   typed: Text = "{address?.name else ""}@example.com"
-  @code = @post.cottage.set_address("Maya", if address is none { none } else { typed })
+  @code = @cottage.set_address("Maya", if address is none { none } else { typed })
 }
 
 fn Story.can_answer(self) -> Bool {
@@ -106,7 +106,7 @@ fn Story.can_answer(self) -> Bool {
 fn Story.compare_mail(edit self) {
   @now += 1
   move_clock_to(in_2027("03-01 00:00") + 1m * @now)
-  sent = @post.mail_within(5s)
+  sent = @inbox.mail_within(5s)
   if @address is some(mailbox) and not @stopped.has(mailbox) and @can_answer() {
     if @link_mailed is none {
       expect sent is [only] and is_mail(only, :link, @code, mailbox.name)

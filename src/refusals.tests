@@ -1,8 +1,10 @@
 // What becomes of a guest's mail when the relay refuses it.
 import server/scenarios
-import ./guest_mail { is_mail, new_post }
 import ./main { restart }
+import ./scenes/cottage { cottage_with }
+import ./scenes/inbox { is_mail, new_inbox }
 import ./scenes/picky_relay { Relay, RelayStep, new_relay, play_with_relay }
+import ./scenes/samples { four_things }
 
 with Relay = new_relay()
 
@@ -14,20 +16,21 @@ test "a relay that refuses the sender for half an hour only delays guests' mail"
     "554 5.7.1 Relay access denied",
   )
   play_with_relay(() => {
-    var post = new_post()
+    cottage = cottage_with(four_things)
+    var inbox = new_inbox()
     Relay.refuse("", :recipient, refusal)
     (maya, noor) = (
-      post.cottage.book("Maya", at: "14:00", has_address: true),
-      post.cottage.book("Noor", at: "14:00", has_address: true),
+      cottage.book("Maya", at: "14:00", has_address: true),
+      cottage.book("Noor", at: "14:00", has_address: true),
     )
     for _ in 0..6 {
-      expect post.mail_within(5m).is_empty()
-      for name in ["Maya", "Noor"] { expect post.cottage.stay(name).mail == :due_now }
+      expect inbox.mail_within(5m).is_empty()
+      for name in ["Maya", "Noor"] { expect cottage.stay(name).mail == :due_now }
     }
 
-    expect post.since.was_logged(refusal.first_bytes(9))
+    expect inbox.since.was_logged(refusal.first_bytes(9))
     Relay.accept_all()
-    sent = post.mail_within(7m) + post.mail_within(8m)
+    sent = inbox.mail_within(7m) + inbox.mail_within(8m)
     expect sent.size == 2
       and sent.any(it => is_mail(it, :link, maya))
       and sent.any(it => is_mail(it, :link, noor, "noor"))
@@ -36,18 +39,19 @@ test "a relay that refuses the sender for half an hour only delays guests' mail"
 
 test "one that refuses a guest's address ends that guest's mail, and no other's" with scenarios {
   play_with_relay(() => {
-    var post = new_post()
+    cottage = cottage_with(four_things)
+    var inbox = new_inbox()
     Relay.refuse("maya@example.com", :recipient, "550 5.1.1 No such user")
     (_, noor) = (
-      post.cottage.book("Maya", at: "14:00", has_address: true),
-      post.cottage.book("Noor", at: "14:00", has_address: true),
+      cottage.book("Maya", at: "14:00", has_address: true),
+      cottage.book("Noor", at: "14:00", has_address: true),
     )
-    expect post.mail_within(15m) is [sent] and is_mail(sent, :link, noor, "noor")
-    expect post.mail_by("03-01 09:30").is_empty()
+    expect inbox.mail_within(15m) is [sent] and is_mail(sent, :link, noor, "noor")
+    expect inbox.mail_by("03-01 09:30").is_empty()
     Relay.accept_all()
     restart()
-    expect post.mail_within(1h).is_empty() and Relay.tries("maya@example.com") == 1
-    expect post.cottage.stay("Maya").mail == :refused
+    expect inbox.mail_within(1h).is_empty() and Relay.tries("maya@example.com") == 1
+    expect cottage.stay("Maya").mail == :refused
   })
 }
 
@@ -105,26 +109,27 @@ test "so do the usual ones, at every step" with scenarios {
 
 fn play_refusal(step: RelayStep, code: Int, complaint: Complaint) {
   play_with_relay(() => {
-    var post = new_post()
-    link = post.cottage.book("Maya", has_address: true)
+    cottage = cottage_with(four_things)
+    var inbox = new_inbox()
+    link = cottage.book("Maya", has_address: true)
 
     // A relay may quote anything that it was sent.
     Relay.refuse("", step, "{code} {complaint.status()} <maya@example.com>: no /checkout/{link}")
-    expect post.mail_within(2m).is_empty()
-    status = post.cottage.stay("Maya").mail
+    expect inbox.mail_within(2m).is_empty()
+    status = cottage.stay("Maya").mail
     Relay.accept_all()
-    sent = post.mail_within(15m)
+    sent = inbox.mail_within(15m)
 
     // Until it's given the recipient, a relay can have nothing against them.
     if complaint is :no_such_user | :no_such_domain | :mailbox_full and step is not :sender {
       expect status == :refused and sent.is_empty()
     } else {
       expect status == :due_now and sent is [only] and is_mail(only, :link, link)
-      expect post.since.was_logged(
+      expect inbox.since.was_logged(
         if complaint is :no_status { " {code}" } else { "{code} {complaint.status()}" }
       )
     }
 
-    for secret in [link, "maya@"] { expect not post.since.places_reached(secret).has(:log) }
+    for secret in [link, "maya@"] { expect not inbox.since.places_reached(secret).has(:log) }
   })
 }

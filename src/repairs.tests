@@ -4,7 +4,7 @@ import ./main { go_to, in_2027, play }
 import ./scenes/accounts { joined }
 import ./scenes/cottage { Cottage, cottage_with }
 import ./scenes/guest { reply, start_form }
-import ./scenes/samples { leaving }
+import ./scenes/samples { four_things, leaving }
 
 // Maya has just reported the lamp, and checks out in two hours.
 fn cottage_with_broken_lamp() -> Cottage {
@@ -135,7 +135,7 @@ test "a thing that was paused while it was broken goes to the next guest once it
 test "a fault shows every report since its last repair, the newest first"
     with scenarios, test_tabs {
   play(() => {
-    cottage = cottage_with(["Drain", "Light", "Grill", "Tap"])
+    cottage = cottage_with(four_things)
     guests = [leaving("Ola"), leaving("Pia"), leaving("Rui"), leaving("Sam", at: "18:00")]
     codes = guests.map(guest => cottage.add_stay(guest).code)
     for code in codes { expect start_form(code) == ["Drain", "Light", "Grill"] }

@@ -1,5 +1,6 @@
 // A house, and all that its host does and sees there. Things and guests go by their names.
 import calls { Edit, Seen }
+import test_tabs { css }
 import server/scenarios { TestClient }
 import ../../share/house_details { HouseDetails }
 import ../../share/stay_details { StayDetails }
@@ -129,6 +130,14 @@ pub fn Cottage.all_stays(self) -> List<ListedStay> {
 
 pub fn Cottage.stay(self, name: Str) -> ListedStay {
   @all_stays().first_where(it => it.details.guest_name == name) else panic("they aren't listed")
+}
+
+// What the Guests screen says about each guest's mail. The test needs `with test_tabs`.
+pub fn Cottage.mail_shown(self) -> Text {
+  tab = @host.open_tab("/houses/{@id}/guests")
+  text = tab.texts(css(".mail-status")).join(" | ")
+  tab.close()
+  text
 }
 
 // Returns the guest's code afterward.

@@ -11,6 +11,9 @@ pub fn house_named(name: Str, time_zone: Str = "UTC") -> HouseDetails {
   HouseDetails { name, time_zone, usual_checkout }
 }
 
+// A list that's one longer than a guest's form.
+pub const four_things: [Str] = ["Drain", "Light", "Grill", "Tap"]
+
 pub fn on_day(number: Int) -> Moment { Moment.epoch() + 24h * number }
 
 // A thing that was listed on day 0.
