@@ -1,7 +1,4 @@
-import server/scenarios {
-  OutgoingCall, becomes_true, checkpoint, consistently, kill, last_as_reply, move_clock, set_peer,
-  start, wait,
-}
+import server/scenarios { OutgoingCall, becomes_true, checkpoint, consistently, kill, last_as_reply, move_clock, set_peer, start, wait }
 import ./cohosts
 import ./main { play, restart }
 import ./scenes/cottage { Cottage, cottage_with }

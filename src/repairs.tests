@@ -1,6 +1,11 @@
+import calls { Edit }
 import test_tabs { css, open_tab }
 import server/scenarios { becomes_true, checkpoint, last_as_reply, move_clock, wait }
+import ../share/thing_details { ThingDetails }
+import ./history
 import ./main { go_to, in_2027, play }
+import ./stays
+import ./things
 import ./scenes/accounts { joined }
 import ./scenes/cottage { Cottage, cottage_with }
 import ./scenes/guest { reply, start_form }
@@ -167,6 +172,78 @@ test "a fault shows every report since its last repair, the newest first"
     tab.reload()
     expect tab.texts(css(".fault q, .fault small")) is ["Won't light", by_whom]
       and by_whom.starts_with("Reported by Sam")
+  })
+}
+
+test "a report that comes while the dialog is open is shown, and stops the first press"
+    with scenarios, test_tabs {
+  play(() => {
+    cottage = cottage_with(four_things)
+    [ola, pia, rui] =
+      ["Ola", "Pia", "Rui"].map(name => cottage.book(name)) else panic("there are three")
+    for code in [copy ola, copy pia, copy rui] { _ = start_form(code) }
+    reply(ola, "Grill", :faulty, "Smells of gas")
+    reply(pia, "Grill", :faulty)
+    tab = cottage.host.open_tab("/houses/{cottage.id}")
+    tab.click("Record a repair of Grill")
+    tab.type("What was done (optional)", "New hose")
+
+    reply(rui, "Grill", :faulty, "Won't light")
+    wait(5s)
+    expect tab.texts(css("dialog q, dialog small")).map(it => Text(it.cut(',').0))
+      == ["Won't light", "Reported by Rui", "Reported by Pia", "Smells of gas", "Reported by Ola"]
+    tab.click("Mark as repaired")
+    expect cottage.thing("Grill").standing is :faulty and tab.count(css("dialog [role=alert]")) == 1
+
+    tab.click("Mark as repaired")
+    grill = cottage.thing("Grill")
+    latest = copy cottage.host.send(Server.history.of_thing(cottage.id, grill.id)).events[0]
+    expect grill.standing is :repaired and latest.deed is :repaired and latest.note == "New hose"
+  })
+}
+
+test "a repair is refused if the thing or its latest report has been edited, but not an older one"
+    with scenarios {
+  edited = each("pause", "Lamp", "Noor", "Maya")
+  play(() => {
+    cottage = cottage_with(["Lamp"])
+    codes = ["Maya", "Noor"].map(name => cottage.book(name))
+    for code in codes { _ = start_form(code) }
+    for code in codes { reply(code, "Lamp", :faulty) }
+    recording = Server.repairs.record(cottage.id, Seen.of(cottage.fault("Lamp")), "")
+    if edited == "pause" {
+      cottage.set_paused(["Lamp"], true)
+    } else if edited == "Lamp" {
+      lamp = cottage.thing("Lamp")
+      change = Edit.of(lamp.details, ThingDetails { ..lamp.details, name: "Porch light" })
+      _ = cottage.host.send(Server.things.update(cottage.id, lamp.id, change))
+    } else {
+      guest = cottage.stay(edited)
+      _ = cottage.host.send(
+        Server.stays.update(cottage.id, guest.id, Edit.of(guest.details, leaving("Zoe")))
+      )
+    }
+
+    expect cottage.host.post_call(recording).contains("read it again") == (edited != "Maya")
+    expect cottage.faults().is_empty() == (edited == "Maya")
+  })
+}
+
+test "the report that marked a thing comes first, even if the server's clock was put back"
+    with scenarios {
+  play(() => {
+    cottage = cottage_with(["Lamp"])
+    codes = ["Maya", "Noor", "Olu"].map(name => cottage.book(name))
+    for code in codes { _ = start_form(code) }
+    reply(codes[0], "Lamp", :faulty)
+    go_to("03-01 10:00")
+    cottage.repair("Lamp")
+    go_to("03-01 10:30")
+    reply(codes[1], "Lamp", :faulty)
+    go_to(each("03-01 10:15", "03-01 09:30"))
+    reply(codes[2], "Lamp", :faulty)
+    fault = cottage.fault("Lamp")
+    expect ([fault.latest] + fault.earlier).map(it => it.guest_name) == ["Olu", "Noor"]
   })
 }
 

@@ -8,7 +8,7 @@ import ./things
 import ./scenes/accounts { signed_in }
 import ./scenes/cottage { Cottage, cottage_with }
 import ./scenes/guest { reply, start_form }
-import ./scenes/samples { on_day, thing_with }
+import ./scenes/samples { four_things, on_day, thing_with }
 
 // The newest was given on day 10, and each of the others a day before the last.
 fn given(verdicts: [Verdict]) -> List<Answer> {
@@ -142,5 +142,55 @@ test "a thing's screen has its rest by the house's calendar, through an edit and
     expect not tab.screen().contains("Resting")
     tab.click("Resume")
     expect tab.texts(shown) == ["Overdue", "1 day overdue", "Resting until Apr 2, 2027"]
+  })
+}
+
+fn three_skip(cottage: Cottage, name: Str) {
+  for guest in ["Ada", "Bea", "Cy"] {
+    code = cottage.book(guest)
+    _ = start_form(code)
+    reply(code, name, :unused)
+  }
+}
+
+const preview_lines = ".up-next li a, .up-next li small"
+const unused_hint = "The last three guests didn't use it. Pause it"
+
+test "the preview says that a repaired thing wasn't used, though it isn't resting"
+    with scenarios, test_tabs {
+  play(() => {
+    cottage = cottage_with(four_things)
+    ola = cottage.book("Ola")
+    _ = start_form(ola)
+    reply(ola, "Grill", :faulty)
+    cottage.repair("Grill")
+    three_skip(cottage, "Grill")
+
+    tab = cottage.host.open_tab("/houses/{cottage.id}")
+    expect tab.texts(css(preview_lines)) == [
+      "Grill", "To check the repair", unused_hint,
+      "Drain", "Never confirmed",
+      "Light", "Never confirmed",
+    ]
+
+    expect not tab.screen().contains("Resting")
+  })
+}
+
+test "it says so of a thing whose rest has ended, too" with scenarios, test_tabs {
+  play(() => {
+    cottage = cottage_with(four_things)
+    three_skip(cottage, "Drain")
+    expect cottage.preview() == ["Light", "Grill", "Tap"]
+
+    go_to("04-01 09:00")
+    tab = signed_in("ann").open_tab("/houses/{cottage.id}")
+    expect tab.texts(css(preview_lines)) == [
+      "Drain", "Never confirmed", unused_hint,
+      "Light", "Never confirmed",
+      "Grill", "Never confirmed",
+    ]
+
+    expect not tab.screen().contains("Resting")
   })
 }
