@@ -1,4 +1,7 @@
-import server/scenarios { OutgoingCall, becomes_true, checkpoint, consistently, kill, last_as_reply, move_clock, set_peer, start, wait }
+import server/scenarios {
+  OutgoingCall, becomes_true, checkpoint, consistently, kill, last_as_reply, move_clock, set_peer,
+  start, wait,
+}
 import ./cohosts
 import ./main { play, restart }
 import ./scenes/cottage { Cottage, cottage_with }
@@ -98,14 +101,27 @@ test "a full mailbox delays that host's notice, and no other's"
 }
 
 test "a notice ends if its host's address doesn't exist" with scenarios, Relay = new_relay() {
+  status = each("5.1.1", "5.1.3", "5.1.6", "5.1.10")
   play_with_relay(() => {
     cottage = cottage_with(four_things)
     var inbox = new_inbox()
-    Relay.refuse("ann@example.com", :recipient, "550 5.1.1 No such user")
+    Relay.refuse("ann@example.com", :recipient, "550 {status} No such user")
     report_drain(cottage)
-    expect inbox.mail_within(1m).is_empty() and inbox.since.was_logged("550 5.1.1")
+    expect inbox.mail_within(1m).is_empty() and inbox.since.was_logged("550 {status}")
     Relay.accept_all()
     expect inbox.mail_within(1h).is_empty()
+  })
+}
+
+test "but not if it's ambiguous" with scenarios, Relay = new_relay() {
+  play_with_relay(() => {
+    cottage = cottage_with(four_things)
+    var inbox = new_inbox()
+    Relay.refuse("ann@example.com", :recipient, "550 5.1.4 Ambiguous address")
+    report_drain(cottage)
+    expect inbox.mail_within(1m).is_empty() and inbox.since.was_logged("550 5.1.4")
+    Relay.accept_all()
+    expect hosts_told(inbox.mail_within(1h)) == ["ann@example.com"]
   })
 }
 

@@ -1,10 +1,12 @@
-// What becomes of a guest's mail when the relay refuses it.
-import server/scenarios
-import ./main { restart }
+// What becomes of a guest's mail when the relay refuses it or puts it off.
+import test_tabs
+import server/scenarios { anonymous }
+import ./checkout
+import ./main { go_to, in_2027, restart, scene_time }
 import ./scenes/cottage { cottage_with }
-import ./scenes/inbox { is_mail, new_inbox }
+import ./scenes/inbox { is_mail, new_inbox, recipients }
 import ./scenes/picky_relay { Relay, RelayStep, new_relay, play_with_relay }
-import ./scenes/samples { four_things }
+import ./scenes/samples { four_things, leaving }
 
 with Relay = new_relay()
 
@@ -52,6 +54,83 @@ test "one that refuses a guest's address ends that guest's mail, and no other's"
     restart()
     expect inbox.mail_within(1h).is_empty() and Relay.tries("maya@example.com") == 1
     expect cottage.stay("Maya").mail == :refused
+  })
+}
+
+test "so does each of the rarer codes that blame an address" with scenarios, test_tabs {
+  status = each("5.1.3", "5.1.4", "5.1.6", "5.1.10", "5.2.1")
+  play_with_relay(() => {
+    cottage = cottage_with(four_things)
+    var inbox = new_inbox()
+    Relay.refuse("maya@example.com", :recipient, "550 {status} Rejected")
+    _ = cottage.book("Maya", has_address: true)
+    expect inbox.mail_within(2m).is_empty()
+    Relay.accept_all()
+    expect inbox.mail_within(1h).is_empty()
+    expect cottage.mail_shown() == "Mail refused. Check the address."
+  })
+}
+
+// ## Mail that's put off
+
+const later = "450 4.2.0 Try again later"
+
+test "a corrected address doesn't wait for the old one's next try" with scenarios {
+  play_with_relay(() => {
+    cottage = cottage_with(four_things)
+    var inbox = new_inbox()
+    Relay.refuse("", :recipient, later)
+    _ = cottage.add_stay(leaving("Maya", address: "mya@example.com"))
+    expect inbox.mail_by("03-01 09:01").is_empty() and Relay.tries("mya@example.com") == 1
+
+    Relay.accept_all()
+    code = cottage.set_address("Maya", "maya@example.com")
+    expect inbox.mail_within(in_2027("03-01 09:03") - scene_time()) is [sent]
+      and is_mail(sent, :link, code)
+    expect inbox.mail_within(1h).is_empty()
+  })
+}
+
+test "a reminder that's put off leaves its card at the link's mail, and then goes once"
+    with scenarios, test_tabs {
+  set_time_limit(2m)
+  play_with_relay(() => {
+    cottage = cottage_with(four_things)
+    var inbox = new_inbox()
+    code = cottage.book("Maya", has_address: true)
+    expect inbox.mail_by("03-01 09:01") is [first] and is_mail(first, :link, code)
+
+    Relay.refuse("", :recipient, later)
+    go_to("03-02 11:00")
+    for _ in 0..3 {
+      expect inbox.mail_within(10m).is_empty() and cottage.mail_shown().starts_with("Link mailed")
+    }
+
+    expect Relay.tries("maya@example.com") > 1
+    Relay.accept_all()
+    expect inbox.mail_within(in_2027("03-02 11:45") - scene_time()) is [second]
+      and is_mail(second, :reminder, code)
+    expect cottage.mail_shown().starts_with("Reminder mailed")
+    expect inbox.mail_within(1h).is_empty() and inbox.mail_by("03-03 12:00").is_empty()
+  })
+}
+
+test "mail that was put off never goes to a guest who is then removed, or stops it" with scenarios {
+  play_with_relay(() => {
+    cottage = cottage_with(four_things)
+    var inbox = new_inbox()
+    Relay.refuse("", :recipient, later)
+    [_, noor, olu] = ["Maya", "Noor", "Olu"].map(name => cottage.book(name, has_address: true))
+      else panic("there are three")
+    expect inbox.mail_by("03-01 09:01").is_empty()
+    expect ["maya", "noor", "olu"].all(name => Relay.tries("{name}@example.com") == 1)
+
+    cottage.remove_stay("Maya")
+    anonymous().send(Server.checkout.stop_mail(noor))
+    Relay.accept_all()
+    expect inbox.mail_within(15m) is [sent] and is_mail(sent, :link, olu, "olu")
+    expect inbox.mail_within(1h).is_empty()
+    expect recipients(inbox.mail_by("03-02 12:00")) == ["olu@example.com"]  // the reminder
   })
 }
 
