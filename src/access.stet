@@ -8,7 +8,8 @@ import server/private_rows
 import server/store
 import ../share/house_details { HouseDetails }
 import ../share/stay_details { GuestName }
-import ./queue { Candidate, Entry }
+import ./answers
+import ./queue { Candidate }
 import ./state { House, Invitation, State }
 import ./stay { AddressHash, Answer, Guest, LinkHash, Stay }
 import ./thing { Repair, Thing }
@@ -41,10 +42,16 @@ pub fn hosted_houses(db: State, user: User) -> List<Host> {
   (owned + cohosted).map(id => host(db, user, id))
 }
 
-pub fn Host.things(self, db: State) -> List<Entry> { db.things_at(@house_id) }
+// Each comes with its id.
+pub fn Host.things(self, db: State) -> List<(Text, Thing)> { db.things_at(@house_id) }
+
+// This is for when their turns don't matter, since a Candidate takes a look at its thing's answers.
+pub fn Host.things_in_use(self, db: State) -> List<Thing> {
+  db.things.all().under(@house_id).values().filter(thing => not thing.is_paused)
+}
 
 pub fn Host.candidates(self, db: State, now: Moment) -> List<Candidate> {
-  db.candidates_at(@house_id, now)
+  queue.candidates_at(db, @house_id, now)
 }
 
 pub fn Host.thing(self, db: State, id: Str) -> Thing {
@@ -52,7 +59,7 @@ pub fn Host.thing(self, db: State, id: Str) -> Thing {
 }
 
 pub fn Host.candidate(self, db: State, id: Str, now: Moment) -> Candidate {
-  db.candidate(@house_id, id, @thing(db, id), now)
+  queue.candidate_of(db, @house_id, id, @thing(db, id), now)
 }
 
 pub fn Host.stay(self, db: State, id: Str) -> Stay {
@@ -74,7 +81,7 @@ pub fn Host.answer(self, db: State, thing_id: Str, stay_id: Str) -> Answer? {
 
 // Each comes with its stay's id, the newest first.
 pub fn Host.latest_answers(self, db: State, thing_id: Str, limit: Int) -> List<(Text, Answer)> {
-  db.latest_answers(@house_id, thing_id, limit).map(((key, answer)) => (key.2, answer))
+  answers.latest(db, @house_id, thing_id, limit).map(((key, answer)) => (key.2, answer))
 }
 
 pub fn Host.latest_repairs(self, db: State, thing_id: Str, limit: Int) -> List<Repair> {
@@ -103,7 +110,7 @@ pub fn Host.reports_since_repair(self, db: State, thing_id: Str) -> List<(Text, 
   }
 
   repaired_at = @latest_repairs(db, thing_id, 1).first()?.at
-  rows = db.latest_answers(@house_id, thing_id, Int.max_value())
+  rows = answers.latest(db, @house_id, thing_id, Int.max_value())
   reports = rows.filter(((_, answer)) => {
     was_repaired = repaired_at is some(at) and answer.at < at
     answer.verdict is :faulty and not answer.is_out_of_date and not was_repaired

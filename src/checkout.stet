@@ -5,6 +5,7 @@ import ../share/stay_details { GuestName }
 import ../share/thing_details { Note, Verdict }
 import ./access { Visit }
 import ./fault_mail
+import ./queue
 import ./state { State }
 import ./stay { Answer, Form, Question }
 import ./thing { Report }
@@ -107,7 +108,7 @@ export mutation start(edit db: State, edit tx: Tx, code: Text) by anyone {
   visit.check_may_answer(db, tx.user_id, tx.now)
   if visit.stay.form is not none { return }
 
-  questions = db.questions_for(visit.house_id, visit.stay.leaves_at, tx.now)
+  questions = queue.questions_for(db, visit.house_id, visit.stay.leaves_at, tx.now)
   if questions.is_empty() {
     fail calls.invalid("Your host has nothing to ask just now. Thanks for looking in!")
   }

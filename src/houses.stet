@@ -16,7 +16,7 @@ export query list(user: User, db: State, now: Now) -> List<ListedHouse> {
   access.hosted_houses(db, user).map(host => ListedHouse {
     id: host.house_id,
     name: host.house.details.name,
-    tally: overview.tally(host.things(db), now),
+    tally: overview.tally(host.things_in_use(db), now),
   })
 }
 

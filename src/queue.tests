@@ -9,14 +9,15 @@ fn asked(
   rests: [Int?] = [],
   flagged: Int? = none,
 ) -> List<Text> {
-  entries = List.filled_by(things.size, i => Candidate {
+  candidates = List.filled_by(things.size, i => Candidate {
     id: "{i}",
     thing: things[i],
-    rests_until: if rests.is_empty() { none } else { rests[i].map(on_day) },
     is_flagged: flagged == i,
+    is_often_unused: false,
+    rests_until: if rests.is_empty() { none } else { rests[i].map(on_day) },
   })
 
-  next_up(entries, on_day(leaves)).map(entry => entry.id)
+  next_up(candidates, on_day(leaves)).map(candidate => candidate.id)
 }
 
 test "the earliest due dates are asked, and not the oldest looks or the shortest intervals" {

@@ -55,18 +55,18 @@ export query needed(user: User, db: State, house_id: Text) -> List<Fault> {
   }
 
   host = access.host(db, user, house_id)
-  entries = host.things(db)
+  listed = host.things(db)
   var faults = List<Fault>()
-  for done, entry in entries {
-    invariant every listed in entries[..done] {
+  for done, (thing_id, thing) in listed {
+    invariant every (id, _) in listed[..done] {
       every stay_id: Text {
-        if access.unrepaired(db, house_id, listed.id, stay_id) is some(answer) {
-          any fault in faults { fault.thing_id == listed.id and fault.shows(stay_id, answer) }
+        if access.unrepaired(db, house_id, id, stay_id) is some(answer) {
+          any fault in faults { fault.thing_id == id and fault.shows(stay_id, answer) }
         }
       }
     }
 
-    if fault_of(db, host, entry.id, entry.thing) is some(fault) { faults.push(fault) }
+    if fault_of(db, host, thing_id, thing) is some(fault) { faults.push(fault) }
   }
 
   faults.sorted_by(fault => fault.latest.at)

@@ -2,6 +2,7 @@
 // change with the State after it, and `State.rules` names and enforces them.
 import ../share/thing_details { ThingDetails }
 import ./house_time
+import ./queue
 import ./state { State }
 import ./stay { LinkHash, Stay }
 import ./thing { Thing }
@@ -101,7 +102,7 @@ pub fn forms_start_fairly(before: State, after: State, user_id: Str, now: Moment
     started.phase(now) is :open
       and not before.is_host(user_id, key.0)
       and form.started_at == now
-      and form.questions == before.questions_for(key.0, started.leaves_at, now)
+      and form.questions == queue.questions_for(before, key.0, started.leaves_at, now)
   })
 }
 
@@ -263,7 +264,7 @@ pub fn repairs_reach_guests(before: State, after: State) -> Bool {
   after.repairs.all_changes(before.repairs, (key, _, new_repair) => {
     (house_id, thing_id, _) = key
     repair = new_repair else return true
-    questions = after.questions_for(house_id, repair.at + 1ms, repair.at)
+    questions = queue.questions_for(after, house_id, repair.at + 1ms, repair.at)
     is_full_of_repairs = questions.size == 3 and questions.all(question => {
       after.things.get((house_id, question.thing_id))?.condition is some(:repaired(_))
     })

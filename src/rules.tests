@@ -35,7 +35,7 @@ fn started_stay(
   leaves_at: Moment = on_day(10),
   code: Str? = "noor",
 ) -> Stay {
-  questions = db.questions_for("dune", leaves_at, started_at)
+  questions = queue.questions_for(db, "dune", leaves_at, started_at)
   Stay { leaves_at, form: Form { started_at, questions, link: code.map(it => sha256.sha256(it)) } }
 }
 

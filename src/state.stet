@@ -12,10 +12,8 @@ import ./indexes {
   ThingIndexes,
 }
 import ./mailing { Mailing }
-import ./queue { Candidate, Entry }
-import ./rest
 import ./rules
-import ./stay { AddressHash, Answer, Guest, LinkHash, Question, Stay }
+import ./stay { AddressHash, Answer, Guest, LinkHash, Stay }
 import ./thing { Repair, Thing }
 
 pub type UserName = Text
@@ -75,18 +73,18 @@ pub fn State.host_ids(self, house_id: Str) -> List<Text> {
   [house.owner_id] + @cohosts.all().under(house_id).map(row => row.key().1)
 }
 
-// These are in the order that they were listed.
-pub fn State.things_at(self, house_id: Str) -> List<Entry> {
-  claim every entry in result { @things.row((house_id, entry.id)) == entry.thing }
+// These are in the order that they were listed. Each comes with its id.
+pub fn State.things_at(self, house_id: Str) -> List<(Text, Thing)> {
+  claim every (id, thing) in result { @things.row((house_id, id)) == thing }
   claim every id: Text {
-    if @things.row((house_id, id)) is some(thing) { result.has(Entry { id, thing }) }
+    if @things.row((house_id, id)) is some(thing) { result.has((id, thing)) }
   }
 
   claim every later in 0..result.size {
-    every earlier in 0..later { result[earlier].id < result[later].id }
+    every earlier in 0..later { result[earlier].0 < result[later].0 }
   }
 
-  @things.all().under(house_id).to_list().map(((key, thing)) => Entry { id: key.1, thing })
+  @things.all().under(house_id).to_list().map(((key, thing)) => (key.1, thing))
 }
 
 pub fn State.is_flagged(self, house_id: Str, thing_id: Str) -> Bool {
@@ -99,166 +97,6 @@ pub fn State.is_flagged(self, house_id: Str, thing_id: Str) -> Bool {
 // A flag that's on another thing stays there.
 pub fn State.unflag(edit self, house_id: Str, thing_id: Str) {
   if @is_flagged(house_id, thing_id) { @flags.remove(house_id) }
-}
-
-// Each comes with its key, the newest first.
-pub fn State.latest_answers(
-  self,
-  house_id: Str,
-  thing_id: Str,
-  limit: Int,
-) -> List<((Text, Text, Text), Answer)> {
-  claim every (key, answer) in result {
-    key.0 == house_id and key.1 == thing_id and @answers.row(key) == answer
-  }
-
-  claim every later in 0..result.size {
-    every earlier in 0..later { result[earlier].1.at >= result[later].1.at }
-  }
-
-  // An answer is only left out if the list is full of those that are as recent.
-  claim every stay_id: Text {
-    if @answers.row((house_id, thing_id, stay_id)) is some(other)
-        and not result.any(it => it.0 == (house_id, thing_id, stay_id)) {
-      result.size >= limit and every (_, answer) in result { answer.at >= other.at }
-    }
-  }
-
-  by_time = @answers.all_by(it => it.time).under((house_id, thing_id))
-  by_time.reversed().limit(limit).to_list()
-}
-
-pub fn State.candidate(self, house_id: Str, id: Str, thing: Thing, now: Moment) -> Candidate {
-  claim result.id == id and result.thing == thing
-  claim result.is_flagged == @is_flagged(house_id, id)
-
-  // Whatever makes a rest, none hides a fault or a repair, or lasts more than 30 days after the
-  // thing's last answer, which said that it wasn't used.
-  claim if result.rests_until is some(end) {
-    thing.condition is :sound
-      and now < end
-      and (every stay_id: Text {
-        if @answers.row((house_id, id, stay_id)) is some(answer) { answer.at + 720h <= end }
-      })
-      and any key: (Text, Text, Text) {
-        key.0 == house_id
-          and key.1 == id
-          and @answers.row(key) is some(last)
-          and last.verdict is :unused
-          and last.at + 720h == end
-      }
-  }
-
-  latest = @latest_answers(house_id, id, rest.unused_streak).map(((_, answer)) => answer)
-  rests_until = rest.end_of_rest(thing, latest, now)
-  Candidate { id, thing, rests_until, is_flagged: @is_flagged(house_id, id) }
-}
-
-pub fn State.candidates_at(self, house_id: Str, now: Moment) -> List<Candidate> {
-  claim every entry in result {
-    @things.row((house_id, entry.id)) is some(thing)
-      and entry == @candidate(house_id, entry.id, thing, now)
-  }
-
-  claim every id: Text {
-    if @things.row((house_id, id)) is some(thing) {
-      result.has(@candidate(house_id, id, thing, now))
-    }
-  }
-
-  claim every later in 0..result.size {
-    every earlier in 0..later { result[earlier].id < result[later].id }
-  }
-
-  @things_at(house_id).map(entry => @candidate(house_id, entry.id, entry.thing, now))
-}
-
-// These are for a guest who starts now.
-pub fn State.questions_for(self, house_id: Str, leaves_at: Moment, now: Moment) -> List<Question> {
-  // Each question is about a thing that's in use at this house, in the host's words.
-  claim every question in result {
-    @things.row((house_id, question.thing_id)) is some(thing)
-      and not thing.is_paused
-      and (question.name, question.room, question.hint)
-        == (thing.details.name, thing.details.room, thing.details.hint)
-  }
-
-  // They're in order, so no thing comes twice.
-  claim result.size <= 3
-  claim every later in 0..result.size {
-    every earlier in 0..later {
-      @is_ahead(house_id, result[earlier].thing_id, result[later].thing_id, leaves_at, now)
-    }
-  }
-
-  // A thing that's in use is only left out if three others are ahead of it.
-  claim every id: Text {
-    if @things.row((house_id, id))?.is_paused == false and not result.any(it => it.thing_id == id) {
-      result.size == 3
-        and every asked in result { @is_ahead(house_id, asked.thing_id, id, leaves_at, now) }
-    }
-  }
-
-  // Whatever `is_ahead` says, a repair that this guest could check only waits for other repairs.
-  claim every id: Text {
-    if @things.row((house_id, id)) is some(thing)
-        and not thing.is_paused
-        and thing.condition is :repaired(at)
-        and at < leaves_at {
-      result.size > 0
-        and (result.any(it => it.thing_id == id) or every asked in result {
-          @things.row((house_id, asked.thing_id))?.condition is some(:repaired(_))
-        })
-    }
-  }
-
-  // Nor does anything but a repair come before one, even if it's flagged.
-  claim every later in 0..result.size {
-    every earlier in 0..later {
-      if @things.row((house_id, result[later].thing_id))?.condition is some(:repaired(at))
-          and at < leaves_at {
-        @things.row((house_id, result[earlier].thing_id))?.condition is some(:repaired(_))
-      }
-    }
-  }
-
-  // A flagged thing only waits for the repairs that this guest could check.
-  claim every id: Text {
-    if @is_flagged(house_id, id)
-        and @things.row((house_id, id)) is some(thing)
-        and thing.condition is :sound
-        and not thing.is_paused {
-      (result.size == 3 or result.any(it => it.thing_id == id)) and every i in 0..result.size {
-        (any earlier in 0..=i { result[earlier].thing_id == id })
-          or (@things.row((house_id, result[i].thing_id))?.condition is some(:repaired(at))
-            and at < leaves_at)
-      }
-    }
-  }
-
-  queue.next_up(@candidates_at(house_id, now), leaves_at).map(entry => Question {
-    thing_id: entry.id,
-    name: entry.thing.details.name,
-    room: entry.thing.details.room,
-    hint: entry.thing.details.hint,
-  })
-}
-
-spec fn State.is_ahead(
-  self,
-  house_id: Str,
-  id: Str,
-  other_id: Str,
-  leaves_at: Moment,
-  now: Moment,
-) -> Bool {
-  thing = @things.row((house_id, id)) else return false
-  other = @things.row((house_id, other_id)) else return false
-  queue.is_ahead(
-    @candidate(house_id, id, thing, now),
-    @candidate(house_id, other_id, other, now),
-    leaves_at,
-  )
 }
 
 pub spec fn State.has_things_in_use(self, house_id: Str) -> Bool {

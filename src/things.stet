@@ -34,7 +34,7 @@ pub data ListedThing {
 pub ListedThing is fields.Fields
 
 pub fn listed(candidate: Candidate, house_zone: Zone, now: Moment) -> ListedThing {
-  Candidate { id, thing, rests_until, is_flagged } = candidate
+  Candidate { id, thing, is_flagged, rests_until, .. } = candidate
   ListedThing {
     id,
     details: thing.details,
@@ -89,7 +89,7 @@ export query list(user: User, db: State, now: Now, house_id: Text) -> List<Liste
         and sent.is_flagged == db.is_flagged(house_id, sent.id)
         and (sent.rests_until is not none)
           == (not thing.is_paused
-            and db.candidate(house_id, sent.id, thing, now).rests_until is not none)
+            and queue.candidate_of(db, house_id, sent.id, thing, now).rests_until is not none)
     }
   }
 

@@ -6,16 +6,17 @@ import ./scenes/cottage { add_house, cottage_with }
 import ./scenes/samples { on_day, thing_with }
 
 test "a thing is overdue from the moment that it's due, and part of a day counts as one left" {
-  thing = Candidate {
+  candidate = Candidate {
     id: "",
     thing: thing_with(every_days: 30, confirmed: 10),
-    rests_until: none,
     is_flagged: false,
+    is_often_unused: false,
+    rests_until: none,
   }
 
   moments = [on_day(10), on_day(40) - 1ms, on_day(40), on_day(41) - 1ms, on_day(41)]
   expect moments
-      .map(now => listed(thing, Zone.new_utc(), now))
+      .map(now => listed(candidate, Zone.new_utc(), now))
       .map(it => (it.standing, it.days_left))
     == [(:confirmed, 30), (:confirmed, 1), (:overdue, 0), (:overdue, 0), (:overdue, -1)]
 }

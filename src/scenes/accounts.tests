@@ -1,6 +1,8 @@
 // People with accounts. Each one's address is their name at example.com.
 import test_tabs { BrowserTab }
-import server/scenarios { Checkpoint, Reply, TestClient, anonymous, as_user, becomes_true, checkpoint, last_as_reply }
+import server/scenarios {
+  Checkpoint, Reply, TestClient, anonymous, as_user, becomes_true, checkpoint, last_as_reply,
+}
 import ../account
 
 // `Server.FILE.NAME(…)` makes the call that the page would. A client's `send` sends it and returns
