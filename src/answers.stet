@@ -1,6 +1,47 @@
-// The answers that guests have given.
+// Saves guests' answers, with all that follows from each, and reads them back.
+import ../share/thing_details { Note, Verdict }
+import ./access { Visit }
 import ./state { State }
-import ./stay { Answer }
+import ./stay { Answer, Form }
+import ./thing { TimedAnswer }
+
+// The caller has checked that this guest may answer about this thing.
+pub fn save(
+  edit db: State,
+  visit: Visit,
+  form: Form,
+  thing_id: Str,
+  verdict: Verdict,
+  note: Note,
+  now: Moment,
+) {
+  is_out_of_date =
+    verdict is :faulty and db.was_repaired_since(visit.house_id, thing_id, visit.stay.leaves_at)
+  answer = Answer { verdict, note, at: now, link: visit.link, is_out_of_date }
+  db.answers.insert((visit.house_id, thing_id, visit.stay_id), answer)
+  update_thing(edit db, visit.house_id, thing_id, TimedAnswer {
+    stay_id: visit.stay_id,
+    verdict,
+    started_at: form.started_at,
+    leaves_at: visit.stay.leaves_at,
+    answered_at: now,
+    is_out_of_date,
+  })
+}
+
+// Its flag may come off too.
+fn update_thing(edit db: State, house_id: Str, thing_id: Str, answer: TimedAnswer) {
+  was = db.things.get((house_id, thing_id)) else panic("a thing that was asked about is kept")
+  var thing = copy was
+  thing.hear(answer)
+  if db.flags.get(house_id) is some(flag)
+      and flag.thing_id == thing_id
+      and flag.comes_off(was, thing) {
+    db.flags.remove(house_id)
+  }
+
+  db.things.put((house_id, thing_id), thing)
+}
 
 // A thing's answers, the newest first. Each comes with its key.
 pub fn latest(

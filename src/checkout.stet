@@ -4,11 +4,11 @@ import server/backend { Now, Tx, User }
 import ../share/stay_details { GuestName }
 import ../share/thing_details { Note, Verdict }
 import ./access { Visit }
+import ./answers
 import ./fault_mail
 import ./queue
 import ./state { State }
-import ./stay { Answer, Form, Question }
-import ./thing { Report }
+import ./stay { Form, Question }
 
 pub data GuestQuestion {
   key thing_id: Text,
@@ -155,37 +155,22 @@ export mutation answer(
 
   visit = access.visit(db, code)
   visit.check_may_answer(db, tx.user_id, tx.now)
+  form = form_awaiting(db, visit, thing_id)
+  answers.save(edit db, visit, form, thing_id, verdict, note, tx.now)
+  if verdict is :faulty {
+    fault_mail.tell_hosts(db, edit tx, visit.house_id, thing_id, visit.stay_id)
+  }
+}
+
+// Fails unless the guest has been asked about this thing, and hasn't answered.
+fn form_awaiting(db: State, visit: Visit, thing_id: Str) -> Form {
   form = visit.stay.form else fail calls.invalid("Start your form first.")
   if not form.asks_about(thing_id) { fail calls.not_found("That isn't one of your questions.") }
   if visit.own_answer(db, thing_id) is not none {
     fail calls.invalid("That has already been answered with your link.")
   }
 
-  is_out_of_date =
-    verdict is :faulty and db.was_repaired_since(visit.house_id, thing_id, visit.stay.leaves_at)
-  given = Answer { verdict, note, at: tx.now, link: visit.link, is_out_of_date }
-  db.answers.insert((visit.house_id, thing_id, visit.stay_id), given)
-  was = db.things.get((visit.house_id, thing_id)) else panic("a thing that was asked about is kept")
-  var thing = copy was
-  thing.hear(Report {
-    stay_id: visit.stay_id,
-    verdict,
-    started_at: form.started_at,
-    leaves_at: visit.stay.leaves_at,
-    answered_at: tx.now,
-    is_out_of_date,
-  })
-
-  if db.flags.get(visit.house_id) is some(flag)
-      and flag.thing_id == thing_id
-      and flag.comes_off(was, thing) {
-    db.flags.remove(visit.house_id)
-  }
-
-  db.things.put((visit.house_id, thing_id), thing)
-  if verdict is :faulty {
-    fault_mail.tell_hosts(db, edit tx, visit.house_id, thing_id, visit.stay_id)
-  }
+  form
 }
 
 export mutation stop_mail(edit db: State, code: Text) by anyone {

@@ -28,7 +28,7 @@ pub fn Thing.due_at(self) -> Moment {
 }
 
 // A guest's answer, with the times that decide what it counts for.
-pub data Report {
+pub data TimedAnswer {
   stay_id: Text,
   verdict: Verdict,
   started_at: Moment,
@@ -37,14 +37,14 @@ pub data Report {
   is_out_of_date: Bool,
 }
 
-pub fn Thing.hear(edit self, report: Report) {
+pub fn Thing.hear(edit self, answer: TimedAnswer) {
   spec is_later_guest = old @condition is :repaired(repaired_at)
-    and report.started_at > repaired_at
-    and report.leaves_at > repaired_at
-  spec confirms = report.verdict is :fine and (old @condition is :sound or is_later_guest)
+    and answer.started_at > repaired_at
+    and answer.leaves_at > repaired_at
+  spec confirms = answer.verdict is :fine and (old @condition is :sound or is_later_guest)
 
-  claim if report.verdict is :faulty and not report.is_out_of_date {
-    self == Thing { ..old self, condition: :faulty(report.stay_id) }
+  claim if answer.verdict is :faulty and not answer.is_out_of_date {
+    self == Thing { ..old self, condition: :faulty(answer.stay_id) }
   } else if confirms {
     self == Thing { ..old self, condition: :sound, confirmed_at: @confirmed_at }
   } else {
@@ -54,28 +54,28 @@ pub fn Thing.hear(edit self, report: Report) {
   // The host is never told that a thing was seen after its guest had gone, or that a newer look is
   // an older one.
   claim if confirms {
-    spec seen_at = min(report.answered_at, report.leaves_at)
+    spec seen_at = min(answer.answered_at, answer.leaves_at)
     @confirmed_at == max(seen_at, old @confirmed_at else seen_at)
   }
 
-  match report.verdict {
-    :faulty => if not report.is_out_of_date { @condition = :faulty(report.stay_id) }
-    :fine => if @can_be_confirmed_by(report) { @confirm(report) }
+  match answer.verdict {
+    :faulty => if not answer.is_out_of_date { @condition = :faulty(answer.stay_id) }
+    :fine => if @can_be_confirmed_by(answer) { @confirm(answer) }
     :unused => {}
   }
 }
 
-fn Thing.can_be_confirmed_by(self, report: Report) -> Bool {
+fn Thing.can_be_confirmed_by(self, answer: TimedAnswer) -> Bool {
   match @condition {
     :sound => true
     :faulty(_) => false
-    :repaired(at) => at < min(report.started_at, report.leaves_at)
+    :repaired(at) => at < min(answer.started_at, answer.leaves_at)
   }
 }
 
-fn Thing.confirm(edit self, report: Report) {
+fn Thing.confirm(edit self, answer: TimedAnswer) {
   // A guest may answer days after they've left.
-  seen_at = min(report.answered_at, report.leaves_at)
+  seen_at = min(answer.answered_at, answer.leaves_at)
   @confirmed_at = max(seen_at, @confirmed_at else seen_at)
   @condition = :sound
 }

@@ -8,7 +8,7 @@ fn after_hearing(
   answered: Int,
   is_out_of_date: Bool = false,
 ) -> Thing {
-  thing.hear(Report {
+  thing.hear(TimedAnswer {
     stay_id: "stay",
     verdict,
     started_at: on_day(started),
