@@ -94,41 +94,6 @@ pub fn Host.latest_repairs(self, db: State, thing_id: Str, limit: Int) -> List<R
   db.repairs.all().under((@house_id, thing_id)).reversed().limit(limit).values()
 }
 
-// The answers of "faulty" since a thing's last repair, apart from those that were out of date. Each
-// comes with its stay's id, the newest first.
-pub fn Host.reports_since_repair(self, db: State, thing_id: Str) -> List<(Text, Answer)> {
-  claim every (stay_id, answer) in result {
-    db.answers.row((@house_id, thing_id, stay_id)) == answer
-      and answer.verdict is :faulty
-      and not answer.is_out_of_date
-  }
-
-  claim every stay_id: Text {
-    if unrepaired(db, @house_id, thing_id, stay_id) is some(answer) {
-      result.has((stay_id, answer))
-    }
-  }
-
-  repaired_at = @latest_repairs(db, thing_id, 1).first()?.at
-  rows = answers.latest(db, @house_id, thing_id, Int.max_value())
-  reports = rows.filter(((_, answer)) => {
-    was_repaired = repaired_at is some(at) and answer.at < at
-    answer.verdict is :faulty and not answer.is_out_of_date and not was_repaired
-  })
-
-  reports.map(((key, answer)) => (key.2, answer))
-}
-
-// This stay's report of a fault, unless it was out of date or a repair has come after it.
-pub spec fn unrepaired(db: State, house_id: Str, thing_id: Str, stay_id: Str) -> Answer? {
-  answer = try db.answers.row((house_id, thing_id, stay_id))
-  is_open = db.things.row((house_id, thing_id))?.condition is some(:faulty(_)) and every id: Text {
-    if db.repairs.row((house_id, thing_id, id)) is some(repair) { repair.at <= answer.at }
-  }
-
-  if is_open and answer.verdict is :faulty and not answer.is_out_of_date { answer } else { none }
-}
-
 // The stays whose forms haven't closed, the soonest first.
 pub fn Host.current_stay_ids(self, db: State, now: Moment) -> List<Text> {
   by_checkout = db.stays.all_by(it => it.checkout).under(@house_id)

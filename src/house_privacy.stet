@@ -1,6 +1,7 @@
 // Proves that someone who doesn't host a house is told nothing about it. Nothing calls this code.
 import calls { Edit, Seen }
 import server/backend { Now, Tx, User }
+import ../share/fault { FaultSummary }
 import ../share/house_details { HouseDetails }
 import ../share/stay_details { StayDetails }
 import ../share/thing_details { Note, ThingDetails }
@@ -9,7 +10,7 @@ import ./guest_privacy { outcome }
 import ./history
 import ./houses
 import ./overview
-import ./repairs { Fault }
+import ./repairs
 import ./state { State }
 import ./stays
 import ./things
@@ -28,7 +29,7 @@ pub type HouseCall =
   | set_flagged(id: Text, is_flagged: Bool)
   | delete_thing(id: Text, seen: Seen<ThingDetails>)
   | repairs_needed
-  | record_repair(seen: Seen<Fault>, note: Note)
+  | record_repair(seen: Seen<FaultSummary>, note: Note)
   | current_stays
   | past_stays(before: Text?)
   | add_stay(StayDetails)

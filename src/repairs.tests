@@ -53,8 +53,8 @@ test "a repair stays first until it's tried, and is undone if it's still faulty"
     omar = cottage.next_guest("Omar")
     expect start_form(omar)[0] == "Lamp"
     reply(omar, "Lamp", :faulty, "Still flickers")
-    expect cottage.fault("Lamp").latest.guest_name == "Omar"
-    expect cottage.fault("Lamp").latest.note == "Still flickers"
+    expect cottage.fault("Lamp").reports[0].guest_name == "Omar"
+    expect cottage.fault("Lamp").reports[0].note == "Still flickers"
   })
 }
 
@@ -97,7 +97,7 @@ test "a guest who left before a repair isn't given it first, and can't clear it"
 test "a repair is refused for a stranger, for an old report and a second time" with scenarios {
   play(() => {
     cottage = cottage_with_broken_lamp()
-    recording = Server.repairs.record(cottage.id, Seen.of(cottage.fault("Lamp")), "")
+    recording = Server.repairs.record(cottage.id, Seen.of(cottage.fault("Lamp").summary()), "")
     expect joined("bo").send(recording) fails e and e.kind is :not_found
     cottage.host.send(recording)
     expect cottage.host.send(recording) fails e and e.message.contains("isn't waiting for a repair")
@@ -210,7 +210,7 @@ test "a repair is refused if the thing or its latest report has been edited, but
     codes = ["Maya", "Noor"].map(name => cottage.book(name))
     for code in codes { _ = start_form(code) }
     for code in codes { reply(code, "Lamp", :faulty) }
-    recording = Server.repairs.record(cottage.id, Seen.of(cottage.fault("Lamp")), "")
+    recording = Server.repairs.record(cottage.id, Seen.of(cottage.fault("Lamp").summary()), "")
     if edited == "pause" {
       cottage.set_paused(["Lamp"], true)
     } else if edited == "Lamp" {
@@ -242,8 +242,7 @@ test "the report that marked a thing comes first, even if the server's clock was
     reply(codes[1], "Lamp", :faulty)
     go_to(each("03-01 10:15", "03-01 09:30"))
     reply(codes[2], "Lamp", :faulty)
-    fault = cottage.fault("Lamp")
-    expect ([fault.latest] + fault.earlier).map(it => it.guest_name) == ["Olu", "Noor"]
+    expect cottage.fault("Lamp").reports.map(it => it.guest_name) == ["Olu", "Noor"]
   })
 }
 
@@ -325,7 +324,7 @@ test "a guest who checks out after a repair still undoes it, though they started
     go_to("03-02 13:00")
     since = checkpoint()
     reply(ada, "Drain", :faulty)
-    expect cottage.fault("Drain").latest.guest_name == "Ada"
+    expect cottage.fault("Drain").reports[0].guest_name == "Ada"
 
     expect becomes_true(20s, () => since.outgoing_calls("MAIL").size == 1)
     mail = last_as_reply(since.outgoing_calls("MAIL ann@example.com"))

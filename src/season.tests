@@ -436,7 +436,7 @@ fn Season.compare_list(edit self) {
   broken = @things.filter(is_waiting_for_repair).sorted_by(it => open_reports(it)[0].at)
   expect faults.map(it => it.thing_name) == broken.map(it => it.name)
   for i, fault in faults {
-    expect ([fault.latest] + fault.earlier).map(it => (minute_of(it.at), it.guest_name, it.note))
+    expect fault.reports.map(it => (minute_of(it.at), it.guest_name, it.note))
       == open_reports(broken[i]).map(it => (it.at, it.who, Text(note_by(it.who))))
   }
 }

@@ -48,7 +48,7 @@ test "two hosts' repairs and an earlier guest's fine, all at once, leave one rep
     for code in [copy maya, copy noor] { _ = start_form(code) }
     reply(maya, "Lamp", :faulty)
     fault = cottage.fault("Lamp")
-    recording = Server.repairs.record(cottage.id, Seen.of(fault), "")
+    recording = Server.repairs.record(cottage.id, Seen.of(fault.summary()), "")
     simulate(only: [], () => {
       (by_ann, by_rui, _) = tasks.all(
         () => cottage.host.post_call(recording).status(),
@@ -73,7 +73,7 @@ test "an earlier guest's report, sent as a repair is recorded, is read first or 
     go_to("03-01 12:00")
     lamp_id = copy cottage.thing("Lamp").id
     fault = cottage.fault("Lamp")
-    recording = Server.repairs.record(cottage.id, Seen.of(fault), "")
+    recording = Server.repairs.record(cottage.id, Seen.of(fault.summary()), "")
     simulate(only: [], () => {
       (status, _) = tasks.all(
         () => cottage.host.post_call(recording).status(),
@@ -205,7 +205,7 @@ test "a guest who reloads halfway through a note can still send it" with scenari
     phone.type("What's wrong with it? (optional)", "It flickers")
     phone.reload()
     phone.click("Send answer for Lamp")
-    expect cottage.faults()[0].latest.note == "It flickers"
+    expect cottage.faults()[0].reports[0].note == "It flickers"
   })
 }
 

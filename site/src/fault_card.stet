@@ -4,17 +4,18 @@ import icons { Icon }
 import widgets/dialog
 import widgets/relative_time { RelativeTime }
 import widgets/toasts
-import ../../src/repairs { Fault }
+import ../../share/fault { Fault, Report }
+import ../../src/repairs
 
 pub view FaultCard(house_id: Text, fault: Fault) {
-  live decision = calls.deciding_on(Fault { ..fault, earlier: [] })
+  live decision = calls.deciding_on(fault.summary())
   var is_recording = false
 
   <li class="card fault">
     <Icon name={icons.triangle_alert}/>
     <div>
       <h3><a href="/houses/{house_id}/things/{fault.thing_id}">{fault.thing_name}</a></h3>
-      <Reports fault={fault}/>
+      <ReportList reports={fault.reports}/>
     </div>
     <button aria-label="Record a repair of {fault.thing_name}" on.click={@is_recording = true}>
       <Icon name={icons.wrench}/>
@@ -35,7 +36,7 @@ pub view FaultCard(house_id: Text, fault: Fault) {
               "The next guest is asked about it first. The fault clears if they find it fine."
             </p>
           </hgroup>
-          <div class="message"><Reports fault={fault}/></div>
+          <div class="message"><ReportList reports={fault.reports}/></div>
           <div><label>"What was done (optional)" <textarea name="note"></textarea></label></div>
           <footer>
             <button type="button" on.click={@is_recording = false}>"Cancel"</button>
@@ -47,9 +48,9 @@ pub view FaultCard(house_id: Text, fault: Fault) {
   </li>
 }
 
-view Reports(fault: Fault) {
+view ReportList(reports: [Report]) {
   <ol class="reports">
-    for report in [fault.latest] + fault.earlier {
+    for report in reports {
       <li>
         if not report.note.is_blank() { <p><q>{report.note}</q></p> }
         <small class="muted">

@@ -2,13 +2,14 @@
 import calls { Edit, Seen }
 import test_tabs { css }
 import server/scenarios { TestClient }
+import ../../share/fault { Fault }
 import ../../share/house_details { HouseDetails }
 import ../../share/stay_details { StayDetails }
 import ../../share/thing_details { Days, Note, ThingDetails }
 import ../cohosts
 import ../houses
 import ../overview
-import ../repairs { Fault }
+import ../repairs
 import ../stays { ListedStay, Pasted }
 import ../things { ListedThing }
 import ./accounts { joined }
@@ -90,7 +91,7 @@ pub fn Cottage.fault(self, name: Str) -> Fault {
 }
 
 pub fn Cottage.repair(self, name: Str, note: Note = "") {
-  @host.send(Server.repairs.record(@id, Seen.of(@fault(name)), note))
+  @host.send(Server.repairs.record(@id, Seen.of(@fault(name).summary()), note))
 }
 
 // ## Stays
