@@ -7,6 +7,7 @@ import server/mail
 import server/saved_state { Tx }
 import ./mail_fate
 import ./mail_settings { Mailer }
+import ./sending
 import ./state { database, State }
 
 const keep_trying_for = 24h * 14
@@ -30,16 +31,14 @@ pub fn tell_hosts(db: State, edit tx: Tx, house_id: Str, thing_id: Str, stay_id:
   }
 }
 
-// Runs until the server stops. `account_mail.send_links` logs what's wrong with the settings.
-pub fn send_notices() {
-  mailer = mail_settings.mailer() catch _ { return }
-  site_url = mail_settings.site_url() catch _ { return }
-  options = jobs.Options { give_up: :not_ever, try_timeout: mail_fate.try_timeout }
-  Notices {}.run_calls(database, :one_peer, job => send(mailer, site_url, job), options: options)
+// Runs until the server stops.
+pub fn send_notices(mailer: Mailer) {
+  options = jobs.Options { give_up: :not_ever, try_timeout: sending.try_timeout }
+  Notices {}.run_calls(database, :one_peer, job => send(mailer, job), options: options)
 }
 
 // If this fails, it's called again later, until it gives up itself.
-fn send(mailer: Mailer, site_url: Href, job: jobs.Job<Notice>) {
+fn send(mailer: Mailer, job: jobs.Job<Notice>) {
   if Clock.now() >= job.added_at + keep_trying_for {
     fail jobs.give_up(error.other("a fault's mail has waited too long"))
   }
@@ -50,18 +49,12 @@ fn send(mailer: Mailer, site_url: Href, job: jobs.Job<Notice>) {
   address = smtp.Address.parse_international(member.name)
     else fail jobs.give_up(error.other("a host's address can't be mailed"))
 
-  (subject, text) = compose(database.state(), site_url, notice)
-  message = smtp.Mail {
-    sender: smtp.Mailbox { name: "Three Questions", address: mailer.sender },
-    to: [smtp.Mailbox { name: "", address }],
-    subject,
-    text,
-  }
-
-  match mail_fate.fate_of(mail.send(mailer.relay, message, mail_fate.send_options)) {
+  (subject, text) = compose(database.state(), mailer.site_url, notice)
+  message = sending.envelope(mailer, address, subject, text)
+  match sending.settle(mail.send(mailer.relay, message, sending.send_options)) {
     :sent => {}
     :no_such_address => fail jobs.give_up(error.other("a host's address doesn't exist"))
-    :mailbox_unusable | :put_off => fail jobs.again_in(mail_fate.retry_after)
+    :mailbox_unusable | :try_again => fail jobs.again_in(mail_fate.retry_after)
   }
 }
 

@@ -11,6 +11,7 @@ import server/saved_state { Tx }
 import ./mail_fate { Fate }
 import ./mail_settings { Mailer }
 import ./outbox { Letter }
+import ./sending
 import ./state { database, State }
 
 // A job has only ids, so that each try goes by the stay as it is by then.
@@ -52,33 +53,25 @@ fn queue_owed(edit db: State, edit tx: Tx) {
   }
 }
 
-// Runs until the server stops. `account_mail.send_links` logs what's wrong with the settings.
-pub fn send_queued() {
-  mailer = mail_settings.mailer() catch _ { return }
-  site_url = mail_settings.site_url() catch _ { return }
-  options = jobs.Options { try_timeout: mail_fate.try_timeout }
-  Deliveries {}.run(
-    database,
-    :one_peer,
-    job => send(mailer, site_url, job.value),
-    save,
-    options: options,
-  )
+// Runs until the server stops.
+pub fn send_queued(mailer: Mailer) {
+  options = jobs.Options { try_timeout: sending.try_timeout }
+  Deliveries {}.run(database, :one_peer, job => send(mailer, job.value), save, options: options)
 }
 
 data Outcome { letter: Letter, fate: Fate }
 data Withdrawn {}
 
 // Returns none if there's nothing to send just now. If this fails, it's called again later.
-fn send(mailer: Mailer, site_url: Href, delivery: Delivery) -> Outcome? {
+fn send(mailer: Mailer, delivery: Delivery) -> Outcome? {
   key = (delivery.house_id, delivery.stay_id)
   letter = try outbox.owed(database.state(), key, Clock.now())
   if not outbox.has_room(database.state(), key.0, Clock.now()) { return none }
-  message = compose(mailer.sender, site_url, letter)
+  message = compose(mailer, letter)
 
   // A relay can be slow, so this looks at the stay again just before the mail's last line.
   var cleared_at: Moment? = none
-  sent = mail.send_with(mailer.relay, message, mail_fate.send_options, _ => {
+  sent = mail.send_with(mailer.relay, message, sending.send_options, _ => {
     cleared_at = database.change(no_caller(), (db, tx) => {
       now: Moment = tx.now
       if outbox.clear_to_send(edit db, key, letter, now) { some(now) } else { none }
@@ -93,13 +86,13 @@ fn send(mailer: Mailer, site_url: Href, delivery: Delivery) -> Outcome? {
     database.change(no_caller(), (db, _) => outbox.give_back(edit db, key.0, at))
   }
 
-  Outcome { letter, fate: mail_fate.fate_of(sent) }
+  Outcome { letter, fate: sending.settle(sent) }
 }
 
 fn save(edit db: State, edit tx: Tx, delivery: Delivery, outcome: Outcome?) {
   Outcome { letter, fate } = outcome else return
   key = (delivery.house_id, delivery.stay_id)
-  if fate is :put_off {
+  if fate is :try_again {
     outbox.put_off(edit db, key, letter, next_round(tx.now))
   } else {
     outbox.record(edit db, key, letter, was_refused: fate is not :sent, tx.now)
@@ -116,11 +109,11 @@ fn next_round(now: Moment) -> Moment {
   now + period - Duration.from_ms(now.ms().floor_mod(period.ms()))
 }
 
-fn compose(sender: smtp.Address, site_url: Href, letter: Letter) -> smtp.Mail {
+fn compose(mailer: Mailer, letter: Letter) -> smtp.Mail {
   address = smtp.Address.parse("{letter.address}") else panic("every Email can be sent to")
   house_zone =
     tzdata.load(letter.time_zone) else panic("a house is only saved with a known time zone")
-  link: Href = "{site_url}/checkout/{letter.code}"
+  link: Href = "{mailer.site_url}/checkout/{letter.code}"
   (subject, request) = match letter.kind {
     :link => ("Three quick questions", "Could you answer three quick questions about the house?")
     :reminder => (
@@ -141,10 +134,5 @@ fn compose(sender: smtp.Address, site_url: Href, letter: Letter) -> smtp.Mail {
     If this isn't for you, or you'd like no more mail about this stay, open the link and press "Stop emailing me".
     """
 
-  smtp.Mail {
-    sender: smtp.Mailbox { name: "Three Questions", address: sender },
-    to: [smtp.Mailbox { name: "", address }],
-    subject: "{subject} about {letter.house_name}",
-    text,
-  }
+  sending.envelope(mailer, address, "{subject} about {letter.house_name}", text)
 }

@@ -12,6 +12,7 @@ import ./houses
 import ./overview
 import ./repairs
 import ./reset
+import ./sending
 import ./state { database }
 import ./stays
 import ./things
@@ -35,12 +36,18 @@ pub fn add(edit router: backend.Router) {
   stays.add_routes(edit router)
   things.add_routes(edit router)
   backend.add_sign_out(edit router, database)
-  router.background(() => account_mail.send_codes(database))
-  router.background(() => account_mail.send_links(database))
-  router.background(() => fault_mail.send_notices())
+  add_mail(edit router)
+}
+
+// Each of these runs on only one core.
+fn add_mail(edit router: backend.Router) {
+  router.background(() => sending.warn_of_settings())
+  router.background(() => sending.run(mailer => account_mail.send_codes(database, mailer)))
+  router.background(() => sending.run(mailer => account_mail.send_links(database, mailer)))
+  router.background(() => sending.run(fault_mail.send_notices))
   router.background(() => guest_mail.watch_stays())
   router.background(() => guest_mail.refill_queue())
-  router.background(() => guest_mail.send_queued())
+  router.background(() => sending.run(guest_mail.send_queued))
 }
 
 // Says who sent each request.
