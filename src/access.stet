@@ -193,7 +193,7 @@ pub fn visit(db: State, code: Str) -> Visit {
     if opens(db, code, key) { succeeds and (result.house_id, result.stay_id) == key }
   }
 
-  link = sha256.sha256(code)
+  link = stay.link_hash(code)
   (key, stored) = db.guests.find(it => it.link, link) else fail wrong_link()
   guest = stored.read(private_rows.read_as(key.0)) else fail wrong_link()
   if guest.code != code { fail wrong_link() }

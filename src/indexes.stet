@@ -1,9 +1,8 @@
 // The ways to find the store's rows other than by their keys.
-import sha256
 import server/private_rows { Private }
 import server/store
 import ./state { House, Invitation }
-import ./stay { Answer, Guest, Stay }
+import ./stay { Answer, Guest, Stay, link_hash }
 import ./thing { Thing }
 
 pub data HouseIndexes { owner: store.Index<Text> }
@@ -58,7 +57,7 @@ pub data GuestIndexes { link: store.Index<[u8; 32]> }
 
 pub GuestIndexes is store.Indexes<(Text, Text), Private<Guest>> {
   fn add_keys(edit self, _key: (Text, Text), guest: Private<Guest>) {
-    @link.add_unique(sha256.sha256(guest.read_for_index(@link).code))
+    @link.add_unique(link_hash(guest.read_for_index(@link).code))
   }
 }
 

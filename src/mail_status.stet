@@ -1,10 +1,9 @@
 // What a house's hosts are told about each guest's mail.
-import sha256
 import time
 import ./mailing { Attempt }
 import ./outbox
 import ./state { State }
-import ./stay { Guest, Stay, address_hash }
+import ./stay { Guest, Stay, address_hash, link_hash }
 
 pub type MailStatus =
   | no_address
@@ -34,7 +33,7 @@ pub fn status_of(
   // An earlier link's mail only matters once the current one is sure not to be sent.
   if db.mailing(key).last is some(last)
       and last.address == address
-      and (is_closed or has_finished or last.link == sha256.sha256(guest.code)) {
+      and (is_closed or has_finished or last.link == link_hash(guest.code)) {
     return outcome_of(last)
   }
 

@@ -7,7 +7,7 @@ import ./access
 import ./allowance { Allowance, daily_limit, used_on }
 import ./mailing { Attempt, Kind, Retry }
 import ./state { State }
-import ./stay { Stay, address_hash }
+import ./stay { Stay, address_hash, link_hash }
 
 // This is all that a guest's mail is made from.
 pub data Letter {
@@ -45,7 +45,7 @@ pub fn owed(db: State, key: (Text, Text), now: Moment) -> Letter? {
     return none
   }
 
-  (kind, due_at) = try db.mailing(key).next(sha256.sha256(guest.code), saved.leaves_at)
+  (kind, due_at) = try db.mailing(key).next(link_hash(guest.code), saved.leaves_at)
   if now < due_at or not has_questions_left(db, key, saved) { return none }
   house = db.houses.get(key.0)?.details else panic("a house is never removed")
   Letter {
@@ -72,6 +72,7 @@ spec fn is_waiting(db: State, key: (Text, Text), now: Moment) -> Bool {
     }
 }
 
+// This spells out the link's hash, so that it shares no mistake with `link_hash`.
 spec fn kind_due(db: State, key: (Text, Text), now: Moment) -> Kind? {
   (saved, guest) = (try db.stays.row(key), try access.saved_guest(db, key))
   mailed = db.mailings.row(key) else return :link
@@ -124,7 +125,7 @@ pub fn owed_stays(db: State, now: Moment) -> List<(Text, Text)> {
 fn turn_at(db: State, key: (Text, Text), letter: Letter, now: Moment) -> Moment {
   today = time.date(now).start_of_day()
   retry = db.mailing(key).retry else return today
-  if retry.link == sha256.sha256(letter.code) { max(retry.at, today) } else { today }
+  if retry.link == link_hash(letter.code) { max(retry.at, today) } else { today }
 }
 
 // Counts a letter toward the day's limit. Returns false if it's no longer owed, or there's no room.
@@ -175,7 +176,7 @@ pub fn record(edit db: State, key: (Text, Text), letter: Letter, was_refused: Bo
   var mailed = db.mailing(key)
   mailed.record(Attempt {
     kind: letter.kind,
-    link: sha256.sha256(letter.code),
+    link: link_hash(letter.code),
     address: address_hash(letter.address),
     at: now,
     was_refused,
@@ -194,6 +195,6 @@ pub fn put_off(edit db: State, key: (Text, Text), letter: Letter, until: Moment)
 
   if not db.stays.has(key) { return }
   var mailed = db.mailing(key)
-  mailed.retry = Retry { link: sha256.sha256(letter.code), at: until }
+  mailed.retry = Retry { link: link_hash(letter.code), at: until }
   db.mailings.put(key, mailed)
 }

@@ -10,6 +10,8 @@ pub data Stay { leaves_at: Moment, form: Form? = none }
 // each form and answer, for the rule to check. It's none in those that were saved before that rule.
 pub type LinkHash = [u8; 32]
 
+pub fn link_hash(code: Str) -> LinkHash { sha256.sha256(code) }
+
 pub data Form { started_at: Moment, questions: List<Question>, link: LinkHash? = none }
 
 // This has its own copy of the wording, which stays the same if the host rewords the thing.
