@@ -5,8 +5,8 @@ import smtp
 import server/jobs
 import server/mail
 import server/saved_state { Tx }
-import ./mail_fate
 import ./mail_settings { Mailer }
+import ./retries
 import ./sending
 import ./state { database, State }
 
@@ -54,7 +54,7 @@ fn send(mailer: Mailer, job: jobs.Job<Notice>) {
   match sending.settle(mail.send(mailer.relay, message, sending.send_options)) {
     :sent => {}
     :no_such_address => fail jobs.give_up(error.other("a host's address doesn't exist"))
-    :mailbox_unusable | :try_again => fail jobs.again_in(mail_fate.retry_after)
+    :mailbox_unusable | :try_again => fail jobs.again_in(retries.period)
   }
 }
 

@@ -4,9 +4,6 @@ import server/mail
 // `try_again` is for a mail that's put off, and for any refusal that doesn't blame its address.
 pub type Fate = sent | no_such_address | mailbox_unusable | try_again
 
-// How long a mail that was put off may wait for its next try.
-pub const retry_after = 5m
-
 // Returns none if the trouble came before this mail did, as when the relay is down.
 pub fn of_refusal(receipt: mail.Receipt) -> Fate? {
   has_seen_address = receipt.stage is :recipients | :data | :body | :end_of_data

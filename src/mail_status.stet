@@ -1,5 +1,5 @@
 // What a house's hosts are told about each guest's mail.
-import time
+import ./allowance
 import ./mailing { Attempt }
 import ./outbox
 import ./state { State }
@@ -40,8 +40,7 @@ pub fn status_of(
   if is_closed { return :closed_unmailed }
   if has_finished { return :finished_unmailed }
   if saved.phase(now) is :open and not has_questions { return :nothing_to_ask }
-  room_at = if outbox.has_room(db, key.0, now) { now } else { time.date(now).start_of_day() + 24h }
-  due_at = max(saved.leaves_at - stay.opens_before, room_at)
+  due_at = max(saved.leaves_at - stay.opens_before, allowance.next_room_at(db, key.0, now))
   if now < due_at { :due(due_at) } else { :due_now }
 }
 
