@@ -1,14 +1,116 @@
-// Reads the bookings that a host has pasted, one to a line.
+// Adds the bookings that a host has pasted, one to a line.
 import calls
 import email { Email }
 import time
 import unicode
+import server/backend { Tx, User }
 import ../share/stay_details { GuestName, StayDetails, max_pasted }
+import ./access { Host }
+import ./house_time
+import ./state { State }
+import ./stays
+
+pub data BadLine { key number: Int, text: Text, reason: Text }
+pub type Pasted = done(added: Int, skipped: Int) | refused(List<BadLine>)
+
+export mutation paste(
+  user: User,
+  edit db: State,
+  edit tx: Tx,
+  house_id: Text,
+  text: Text,
+) -> Pasted {
+  claim only_adds_stays(old db, db, house_id)
+  claim if succeeds and result is :done(added, _) {
+    db.stays.size() == (old db).stays.size() + added
+  } else {
+    identical(db, old db)
+  }
+
+  host = access.host(db, user, house_id)
+  lines = lines_of(text)
+  (good, bad) = check_lines(host, new_lines(db, host, lines), tx.now)
+  if not bad.is_empty() { return :refused(bad) }
+  for done, (details, leaves_at) in good {
+    invariant only_adds_stays(old db, db, house_id)
+    invariant db.stays.size() == (old db).stays.size() + done
+
+    _ = stays.save_new(edit db, edit tx, house_id, details, leaves_at)
+  }
+
+  :done(added: good.size, skipped: lines.size - good.size)
+}
+
+// Every stay that there was is as it was. Each new one is at this house, and hasn't started.
+spec fn only_adds_stays(before: State, after: State, house_id: Str) -> Bool {
+  identical(after, State { ..before, stays: after.stays, guests: after.guests })
+    and every key: (Text, Text) {
+      (identical(after.stays.row(key), before.stays.row(key))
+          and identical(after.guests.row(key), before.guests.row(key)))
+        or (key.0 == house_id
+          and before.stays.row(key) is none
+          and before.guests.row(key) is none
+          and after.stays.row(key) is some(added)
+          and added.form is none
+          and after.guests.row(key)?.owner == house_id)
+    }
+}
+
+// Leaves out each line that repeats an earlier one, or a stay at the house.
+fn new_lines(db: State, host: Host, lines: [Line]) -> List<Line> {
+  var known = booked_near(db, host, lines.filter_map(line => line.identity()?.day))
+  var kept = List<Line>()
+  for line in lines {
+    if line.identity() is some(identity) and not known.add(identity) { continue }
+    kept.push(line)
+  }
+
+  kept
+}
+
+// This has every stay on these days, since no house's clock is a whole day from UTC.
+fn booked_near(db: State, host: Host, days: [time.Date]) -> Set<Identity> {
+  house_zone = house_time.zone_of(host.house.details)
+  var booked = Set<Identity>()
+  for day in Set.of(days) {
+    for id in host.stay_ids_leaving(db, day.start_of_day() - 24h, day.start_of_day() + 48h) {
+      wall = house_zone.to_local(host.stay(db, id).leaves_at)
+      booked.add(identity_of(host.guest(db, id).name, wall.date))
+    }
+  }
+
+  booked
+}
+
+// Each good line comes with the moment of its checkout.
+fn check_lines(
+  host: Host,
+  lines: [Line],
+  now: Moment,
+) -> (List<(StayDetails, Moment)>, List<BadLine>) {
+  var good = List<(StayDetails, Moment)>(), bad = List<BadLine>()
+  for line in lines {
+    {
+      details = line.details(host.house.details.usual_checkout)
+      good.push((details, stays.checked_checkout(host, details, now)))
+    } catch refusal {
+      bad.push(BadLine {
+        number: line.number,
+        text: line.fields.join(", "),
+        reason: refusal.message,
+      })
+    }
+  }
+
+  (good, bad)
+}
+
+// ## Reading the lines
 
 // A line that isn't blank. Its fields have been trimmed.
-pub data Line { number: Int, fields: List<Text> }
+data Line { number: Int, fields: List<Text> }
 
-pub fn lines_of(text: Str) -> List<Line> {
+fn lines_of(text: Str) -> List<Line> {
   var lines = List<Line>()
   for i, line in text.lines() {
     if unicode.trim(line).is_empty() { continue }
@@ -28,17 +130,17 @@ pub fn lines_of(text: Str) -> List<Line> {
 fn Line.field(self, position: Int) -> Text { @fields.get(position) else "" }
 
 // Two bookings are the same if this is.
-pub data Identity { name_key: Text, day: time.Date }
+data Identity { name_key: Text, day: time.Date }
 
-pub fn identity_of(name: Str, day: time.Date) -> Identity {
+fn identity_of(name: Str, day: time.Date) -> Identity {
   Identity { name_key: unicode.name_key(name), day }
 }
 
 // A line has one even if the rest of it is malformed.
-pub fn Line.identity(self) -> Identity? { identity_of(@field(0), try time.Date.parse(@field(1))) }
+fn Line.identity(self) -> Identity? { identity_of(@field(0), try time.Date.parse(@field(1))) }
 
 // Fails with the first thing that's wrong with the line.
-pub fn Line.details(self, usual_time: time.TimeOfDay) -> StayDetails {
+fn Line.details(self, usual_time: time.TimeOfDay) -> StayDetails {
   guest_name =
     GuestName.of(@field(0)) else fail calls.invalid("Begin with a name of up to 80 characters.")
   day = time.Date.parse(@field(1))

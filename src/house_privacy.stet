@@ -5,6 +5,7 @@ import ../share/fault { FaultSummary }
 import ../share/house_details { HouseDetails }
 import ../share/stay_details { StayDetails }
 import ../share/thing_details { Note, ThingDetails }
+import ./bookings
 import ./cohosts
 import ./guest_privacy { outcome }
 import ./history
@@ -61,7 +62,7 @@ fn make_call(user: User, edit db: State, edit tx: Tx, now: Now, house_id: Text, 
     :current_stays => _ = stays.current(user, db, now, house_id)
     :past_stays(before) => _ = stays.past(user, db, now, house_id, before)
     :add_stay(details) => _ = stays.add(user, edit db, edit tx, house_id, details)
-    :paste_stays(text) => _ = stays.paste(user, edit db, edit tx, house_id, text)
+    :paste_stays(text) => _ = bookings.paste(user, edit db, edit tx, house_id, text)
     :update_stay(id, change) => _ = stays.update(user, edit db, now, house_id, id, change)
     :replace_link(id) => stays.replace_link(user, edit db, house_id, id)
     :remove_stay(id, seen) => stays.remove(user, edit db, house_id, id, seen)

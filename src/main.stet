@@ -13,6 +13,7 @@ import server/http
 import server/private_rows
 import server/saved_state
 import ./access
+import ./bookings
 import ./checkout
 import ./cohosts
 import ./guest_mail
@@ -48,7 +49,8 @@ claim never uses access.host except [
   houses.list, houses.details, houses.update, overview.summary, history.of_thing,
   things.list, things.one, things.add, things.update, things.set_paused, things.set_flagged,
   things.delete, repairs.needed, repairs.record,
-  stays.current, stays.past, stays.add, stays.paste, stays.update, stays.replace_link, stays.remove,
+  stays.current, stays.past, stays.add, stays.update, stays.replace_link, stays.remove,
+  bookings.paste,
   cohosts.team, cohosts.invite, cohosts.withdraw, cohosts.remove,
 ]
 

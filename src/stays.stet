@@ -7,7 +7,6 @@ import server/private_rows { Private }
 import ../share/stay_details { StayDetails }
 import ../share/thing_details { Verdict }
 import ./access { Host }
-import ./bookings { Line }
 import ./house_time
 import ./mail_status
 import ./state { State }
@@ -89,7 +88,7 @@ export mutation add(
   save_new(edit db, edit tx, house_id, details, leaves_at)
 }
 
-fn save_new(
+pub fn save_new(
   edit db: State,
   edit tx: Tx,
   house_id: Str,
@@ -101,101 +100,6 @@ fn save_new(
   guest = Guest { name: details.guest_name, code: access.new_code(), address: details.address }
   db.guests.insert((house_id, id), Private(house_id, guest))
   id
-}
-
-pub data BadLine { key number: Int, text: Text, reason: Text }
-pub type Pasted = done(added: Int, skipped: Int) | refused(List<BadLine>)
-
-export mutation paste(
-  user: User,
-  edit db: State,
-  edit tx: Tx,
-  house_id: Text,
-  text: Text,
-) -> Pasted {
-  claim only_adds_stays(old db, db, house_id)
-  claim if succeeds and result is :done(added, _) {
-    db.stays.size() == (old db).stays.size() + added
-  } else {
-    identical(db, old db)
-  }
-
-  host = access.host(db, user, house_id)
-  lines = bookings.lines_of(text)
-  (good, bad) = check_lines(host, new_lines(db, host, lines), tx.now)
-  if not bad.is_empty() { return :refused(bad) }
-  for done, (details, leaves_at) in good {
-    invariant only_adds_stays(old db, db, house_id)
-    invariant db.stays.size() == (old db).stays.size() + done
-
-    _ = save_new(edit db, edit tx, house_id, details, leaves_at)
-  }
-
-  :done(added: good.size, skipped: lines.size - good.size)
-}
-
-// Every stay that there was is as it was. Each new one is at this house, and hasn't started.
-spec fn only_adds_stays(before: State, after: State, house_id: Str) -> Bool {
-  identical(after, State { ..before, stays: after.stays, guests: after.guests })
-    and every key: (Text, Text) {
-      (identical(after.stays.row(key), before.stays.row(key))
-          and identical(after.guests.row(key), before.guests.row(key)))
-        or (key.0 == house_id
-          and before.stays.row(key) is none
-          and before.guests.row(key) is none
-          and after.stays.row(key) is some(added)
-          and added.form is none
-          and after.guests.row(key)?.owner == house_id)
-    }
-}
-
-// Leaves out each line that repeats an earlier one, or a stay at the house.
-fn new_lines(db: State, host: Host, lines: [Line]) -> List<Line> {
-  var known = booked_near(db, host, lines.filter_map(line => line.identity()?.day))
-  var kept = List<Line>()
-  for line in lines {
-    if line.identity() is some(identity) and not known.add(identity) { continue }
-    kept.push(line)
-  }
-
-  kept
-}
-
-// This has every stay on these days, since no house's clock is a whole day from UTC.
-fn booked_near(db: State, host: Host, days: [time.Date]) -> Set<bookings.Identity> {
-  house_zone = house_time.zone_of(host.house.details)
-  var booked = Set<bookings.Identity>()
-  for day in Set.of(days) {
-    for id in host.stay_ids_leaving(db, day.start_of_day() - 24h, day.start_of_day() + 48h) {
-      wall = house_zone.to_local(host.stay(db, id).leaves_at)
-      booked.add(bookings.identity_of(host.guest(db, id).name, wall.date))
-    }
-  }
-
-  booked
-}
-
-// Each good line comes with the moment of its checkout.
-fn check_lines(
-  host: Host,
-  lines: [Line],
-  now: Moment,
-) -> (List<(StayDetails, Moment)>, List<BadLine>) {
-  var good = List<(StayDetails, Moment)>(), bad = List<BadLine>()
-  for line in lines {
-    {
-      details = line.details(host.house.details.usual_checkout)
-      good.push((details, checked_checkout(host, details, now)))
-    } catch refusal {
-      bad.push(BadLine {
-        number: line.number,
-        text: line.fields.join(", "),
-        reason: refusal.message,
-      })
-    }
-  }
-
-  (good, bad)
 }
 
 export mutation update(
@@ -267,7 +171,8 @@ export mutation remove(
   _ = db.stops.remove_range(:under((house_id, id)))
 }
 
-fn checked_checkout(host: Host, details: StayDetails, now: Moment) -> Moment {
+// Returns the moment of this checkout, or fails if a host may not enter it.
+pub fn checked_checkout(host: Host, details: StayDetails, now: Moment) -> Moment {
   wall = LocalTime { date: details.day, time: details.time }
   house_zone = house_time.zone_of(host.house.details)
   leaves_at = house_time.moment_at(house_zone, wall)

@@ -1,7 +1,7 @@
 // The dialog for pasting many bookings at once.
 import widgets/dialog
 import ../../share/stay_details { max_pasted }
-import ../../src/stays { BadLine }
+import ../../src/bookings { BadLine }
 
 // `on.add` is given a sentence that says how it went.
 pub view PasteDialog(house_id: Text, on.add: Text, on.close) {
@@ -12,7 +12,7 @@ pub view PasteDialog(house_id: Text, on.add: Text, on.close) {
       key={house_id}
       on.submit={
         @bad_lines = []
-        match await Server.stays.paste(house_id, form) {
+        match await Server.bookings.paste(house_id, form) {
           :done(added, skipped) =>
             await on.add("{added.with_noun("booking", "bookings")} added, {skipped} skipped.")
           :refused(lines) => @bad_lines = lines

@@ -6,11 +6,12 @@ import ../../share/fault { Fault }
 import ../../share/house_details { HouseDetails }
 import ../../share/stay_details { StayDetails }
 import ../../share/thing_details { Days, Note, ThingDetails }
+import ../bookings { Pasted }
 import ../cohosts
 import ../houses
 import ../overview
 import ../repairs
-import ../stays { ListedStay, Pasted }
+import ../stays { ListedStay }
 import ../things { ListedThing }
 import ./accounts { joined }
 import ./samples { as_email, house_named, leaving }
@@ -118,7 +119,7 @@ pub fn Cottage.next_guest(self, name: Str) -> Text {
   @book(name, "{@host.send(Server.stays.current(@id)).next_day}")
 }
 
-pub fn Cottage.paste(self, text: Str) -> Pasted { @host.send(Server.stays.paste(@id, text)) }
+pub fn Cottage.paste(self, text: Str) -> Pasted { @host.send(Server.bookings.paste(@id, text)) }
 
 pub fn Cottage.current_stays(self) -> List<ListedStay> {
   @host.send(Server.stays.current(@id)).stays
