@@ -1,11 +1,14 @@
 // The rules that every change to the saved data has to follow. Each compares the State before a
-// change with the State after it, and `State.rules` names and enforces them.
+// change with the State after it, and `State.rules` names and enforces them. That and rules.tests
+// have them in the same order as this file.
 import ../share/thing_details { ThingDetails }
 import ./house_time
 import ./queue
 import ./state { State }
 import ./stay { LinkHash, Stay }
 import ./thing { Thing }
+
+// ## What hosts may change
 
 pub fn names_are_own(before: State, after: State, user_id: Str) -> Bool {
   after.names.all_changes(before.names, (id, _, _) => id == user_id)
@@ -78,21 +81,7 @@ pub fn new_zones_keep_checkouts(before: State, after: State, now: Moment) -> Boo
   })
 }
 
-// Without this, a removed guest's link would still be found, or a house's Guests screen would
-// panic.
-pub fn stays_have_guests(before: State, after: State) -> Bool {
-  after.stays.all_changes(before.stays, (key, _, _) => stays_paired(before, after, key))
-    and after.guests.all_changes(before.guests, (key, _, _) => stays_paired(before, after, key))
-}
-
-// A proof starts from any rows at all, including a pair that was already broken.
-fn stays_paired(before: State, after: State, key: (Text, Text)) -> Bool {
-  is_paired(after, key) or not is_paired(before, key)
-}
-
-fn is_paired(db: State, key: (Text, Text)) -> Bool {
-  if db.stays.has(key) { db.guests.get(key)?.owner == key.0 } else { not db.guests.has(key) }
-}
+// ## Guests' forms and links
 
 pub fn forms_start_fairly(before: State, after: State, user_id: Str, now: Moment) -> Bool {
   after.stays.all_changes(before.stays, (key, old_stay, new_stay) => {
@@ -141,21 +130,7 @@ fn is_link_of(db: State, link: LinkHash?, stay_key: (Text, Text)) -> Bool {
   db.guests.find(it => it.link, hash) is some((key, _)) and key == stay_key
 }
 
-pub fn stops_are_kept(before: State, after: State) -> Bool {
-  after.stops.all_changes(before.stops, (key, _, link) => {
-    if link is none { return not after.stays.has((key.0, key.1)) }
-    is_link_of(before, link, (key.0, key.1))
-  })
-}
-
-// Otherwise the stay could get a second one.
-pub fn reminders_are_remembered(before: State, after: State) -> Bool {
-  after.mailings.all_changes(before.mailings, (key, old_mailing, new_mailing) => {
-    old_mailing?.was_reminded != true
-      or new_mailing?.was_reminded == true
-      or not after.stays.has(key)
-  })
-}
+// ## Faults and repairs
 
 pub fn answers_are_heard(before: State, after: State) -> Bool {
   after.answers.all_changes(before.answers, (key, _, new_answer) => {
@@ -170,50 +145,6 @@ pub fn answers_are_heard(before: State, after: State) -> Bool {
       :faulty | :unused => before.things.get((house_id, thing_id)) == thing
       :fine => true
     }
-  })
-}
-
-// This says all that fine does, without calling `Thing.hear`.
-pub fn fine_confirms_things(before: State, after: State) -> Bool {
-  after.answers.all_changes(before.answers, (key, _, new_answer) => {
-    answer = new_answer else return true
-    if answer.verdict is not :fine { return true }
-    (house_id, thing_id, stay_id) = key
-    was = before.things.get((house_id, thing_id)) else return false
-    stay = before.stays.get((house_id, stay_id)) else return false
-    counts = was.condition is :sound or (was.condition is :repaired(at) and came_after(stay, at))
-    seen_at = min(answer.at, stay.leaves_at)
-    confirmed_at = max(seen_at, was.confirmed_at else seen_at)
-    expected = if counts { Thing { ..was, condition: :sound, confirmed_at } } else { was }
-    after.things.get((house_id, thing_id)) == expected
-  })
-}
-
-pub fn only_fine_moves_dates(before: State, after: State) -> Bool {
-  after.things.all_changes(before.things, (key, old_thing, new_thing) => {
-    thing = new_thing else return true
-    thing.confirmed_at == old_thing?.confirmed_at or is_found_fine(before, after, key, _ => true)
-  })
-}
-
-// What would mislead a host, whatever the rule above allows: a date when nobody was there to look,
-// a newer look that's lost, or a fresh date on something broken.
-pub fn dates_are_honest(before: State, after: State, now: Moment) -> Bool {
-  after.things.all_changes(before.things, (key, old_thing, new_thing) => {
-    thing = new_thing else return true
-    if thing.confirmed_at == old_thing?.confirmed_at { return true }
-    date = thing.confirmed_at else return false
-    date <= now
-      and date >= (old_thing?.confirmed_at else date)
-      and thing.condition is :sound
-      and is_found_fine(before, after, key, stay => date <= stay.leaves_at)
-  })
-}
-
-// A thing that nobody has confirmed is due from this date, so moving it would put off its turn.
-pub fn listing_dates_are_kept(before: State, after: State, now: Moment) -> Bool {
-  after.things.all_changes(before.things, (_, old_thing, new_thing) => {
-    new_thing is none or new_thing?.listed_at == (old_thing?.listed_at else now)
   })
 }
 
@@ -289,12 +220,97 @@ fn came_after(stay: Stay, repaired_at: Moment) -> Bool {
   stay.leaves_at > repaired_at and stay.form is some(form) and form.started_at > repaired_at
 }
 
+// ## Dates
+
+pub fn only_fine_moves_dates(before: State, after: State) -> Bool {
+  after.things.all_changes(before.things, (key, old_thing, new_thing) => {
+    thing = new_thing else return true
+    thing.confirmed_at == old_thing?.confirmed_at or is_found_fine(before, after, key, _ => true)
+  })
+}
+
+// What would mislead a host, whatever the rule above allows: a date when nobody was there to look,
+// a newer look that's lost, or a fresh date on something broken.
+pub fn dates_are_honest(before: State, after: State, now: Moment) -> Bool {
+  after.things.all_changes(before.things, (key, old_thing, new_thing) => {
+    thing = new_thing else return true
+    if thing.confirmed_at == old_thing?.confirmed_at { return true }
+    date = thing.confirmed_at else return false
+    date <= now
+      and date >= (old_thing?.confirmed_at else date)
+      and thing.condition is :sound
+      and is_found_fine(before, after, key, stay => date <= stay.leaves_at)
+  })
+}
+
+// This says all that fine does, without calling `Thing.hear`.
+pub fn fine_confirms_things(before: State, after: State) -> Bool {
+  after.answers.all_changes(before.answers, (key, _, new_answer) => {
+    answer = new_answer else return true
+    if answer.verdict is not :fine { return true }
+    (house_id, thing_id, stay_id) = key
+    was = before.things.get((house_id, thing_id)) else return false
+    stay = before.stays.get((house_id, stay_id)) else return false
+    counts = was.condition is :sound or (was.condition is :repaired(at) and came_after(stay, at))
+    seen_at = min(answer.at, stay.leaves_at)
+    confirmed_at = max(seen_at, was.confirmed_at else seen_at)
+    expected = if counts { Thing { ..was, condition: :sound, confirmed_at } } else { was }
+    after.things.get((house_id, thing_id)) == expected
+  })
+}
+
+// Whether this change saves an answer of fine about a thing, from a stay that `counts`.
+fn is_found_fine(
+  before: State,
+  after: State,
+  thing_key: (Text, Text),
+  counts: fn(Stay) -> Bool,
+) -> Bool {
+  nobody_did = after.answers.all_changes(before.answers, (key, _, new_answer) => {
+    (house_id, thing_id, stay_id) = key
+    if (house_id, thing_id) != thing_key or new_answer?.verdict != :fine { return true }
+    stay = before.stays.get((house_id, stay_id)) else return true
+    not counts(stay)
+  })
+
+  not nobody_did
+}
+
+// ## Things on the list
+
+// A thing that nobody has confirmed is due from this date, so moving it would put off its turn.
+pub fn listing_dates_are_kept(before: State, after: State, now: Moment) -> Bool {
+  after.things.all_changes(before.things, (_, old_thing, new_thing) => {
+    new_thing is none or new_thing?.listed_at == (old_thing?.listed_at else now)
+  })
+}
+
 pub fn asked_things_are_kept(before: State, after: State) -> Bool {
   after.things.all_changes(
     before.things,
     (key, _, thing) => thing is not none or not after.was_asked_about(key.1),
   )
 }
+
+// ## Mail to guests
+
+pub fn stops_are_kept(before: State, after: State) -> Bool {
+  after.stops.all_changes(before.stops, (key, _, link) => {
+    if link is none { return not after.stays.has((key.0, key.1)) }
+    is_link_of(before, link, (key.0, key.1))
+  })
+}
+
+// Otherwise the stay could get a second one.
+pub fn reminders_are_remembered(before: State, after: State) -> Bool {
+  after.mailings.all_changes(before.mailings, (key, old_mailing, new_mailing) => {
+    old_mailing?.was_reminded != true
+      or new_mailing?.was_reminded == true
+      or not after.stays.has(key)
+  })
+}
+
+// ## The flag
 
 // Flagging a thing again can't renew its flag, which decides whose look takes that off.
 pub fn hosts_set_flags(before: State, after: State, user_id: Str, now: Moment) -> Bool {
@@ -325,6 +341,24 @@ fn is_confirmed_after(before: State, after: State, key: (Text, Text), moment: Mo
   date > moment and before.things.get(key)?.confirmed_at != date
 }
 
+// ## Invariants, which a new release also checks as it starts
+
+// Without this, a removed guest's link would still be found, or a house's Guests screen would
+// panic.
+pub fn stays_have_guests(before: State, after: State) -> Bool {
+  after.stays.all_changes(before.stays, (key, _, _) => stays_paired(before, after, key))
+    and after.guests.all_changes(before.guests, (key, _, _) => stays_paired(before, after, key))
+}
+
+// A proof starts from any rows at all, including a pair that was already broken.
+fn stays_paired(before: State, after: State, key: (Text, Text)) -> Bool {
+  is_paired(after, key) or not is_paired(before, key)
+}
+
+fn is_paired(db: State, key: (Text, Text)) -> Bool {
+  if db.stays.has(key) { db.guests.get(key)?.owner == key.0 } else { not db.guests.has(key) }
+}
+
 pub fn flagged_things_are_sound(before: State, after: State) -> Bool {
   after.flags.all_changes(before.flags, (house_id, _, _) => is_flag_sound(after, house_id))
     and after.things.all_changes(before.things, (key, _, _) => {
@@ -337,21 +371,4 @@ fn is_flag_sound(db: State, house_id: Str) -> Bool {
   flag = db.flags.get(house_id) else return true
   thing = db.things.get((house_id, flag.thing_id)) else return false
   thing.condition is :sound and not thing.is_paused
-}
-
-// Whether this change saves an answer of fine about a thing, from a stay that `counts`.
-fn is_found_fine(
-  before: State,
-  after: State,
-  thing_key: (Text, Text),
-  counts: fn(Stay) -> Bool,
-) -> Bool {
-  nobody_did = after.answers.all_changes(before.answers, (key, _, new_answer) => {
-    (house_id, thing_id, stay_id) = key
-    if (house_id, thing_id) != thing_key or new_answer?.verdict != :fine { return true }
-    stay = before.stays.get((house_id, stay_id)) else return true
-    not counts(stay)
-  })
-
-  not nobody_did
 }

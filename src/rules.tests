@@ -27,6 +27,12 @@ fn sample_state() -> State {
   sample
 }
 
+fn with_drain(condition: Condition, confirmed: Int? = none) -> State {
+  var sample = sample_state()
+  sample.things.put(drain, thing_with(confirmed: confirmed, condition: condition))
+  sample
+}
+
 fn guest_with(code: Str) -> Private<Guest> { Private("dune", Guest { name: "Guest", code }) }
 
 fn started_stay(
@@ -58,7 +64,8 @@ fn force_answer(
   db.things.put(drain, outcome)
 }
 
-// Returns the name of the first rule that this edit breaks, or "" if it's allowed.
+// Returns the name of the first rule that this edit breaks, or "" if it's allowed. Many edits break
+// several, so these tests depend on the order in `State.rules`.
 fn broken_by(
   user_id: Str,
   before: State = sample_state(),
@@ -70,6 +77,8 @@ fn broken_by(
   saved_state.run_rules(before, after, edit tx)
   if tx.broken_rule is some(rule) { "{rule.text()}" } else { "" }
 }
+
+// ## What hosts may change
 
 test "people set only their own names" {
   expect broken_by("ann", db => db.names.put("ann", "Ann")) == ""
@@ -167,21 +176,7 @@ fn force_tokyo(edit db: State, noor_leaves_at: Moment) {
   db.stays.put(noor, Stay { leaves_at: noor_leaves_at })
 }
 
-test "each stay has its guest, who is private to its house" {
-  rule = "each stay has its guest, who is private to its house"
-  (eve, stay): ((Text, Text), Stay) = (("dune", "eve"), Stay { leaves_at: on_day(5) })
-  expect broken_by("ann", db => {
-    db.stays.put(eve, stay)
-    db.guests.put(eve, guest_with(code: "eve"))
-  }) == ""
-
-  expect broken_by("ann", db => db.stays.put(eve, stay)) == rule
-  expect broken_by("ann", db => db.guests.put(eve, guest_with(code: "eve"))) == rule
-  expect broken_by("ann", db => db.stays.remove(noor)) == rule
-  expect broken_by("ann", db => db.guests.remove(noor)) == rule
-  misfiled = Private("hut", Guest { name: "Noor", code: "noor" })
-  expect broken_by("ann", db => db.guests.put(noor, misfiled)) == rule
-}
+// ## Guests' forms and links
 
 test "a guest starts while their form is open, and gets what's next in line" {
   rule = "a guest starts while their form is open, and gets what's next in line"
@@ -303,6 +298,8 @@ test "a form is only started or answered by its guest's current link" {
   }
 }
 
+// ## Faults and repairs
+
 test "faulty marks a thing unless it's out of date, and didn't use it changes nothing" {
   rule = "faulty marks a thing unless it's out of date, and didn't use it changes nothing"
   marked = thing_with(condition: :faulty("maya"))
@@ -328,70 +325,33 @@ test "an answer is saved as out of date just when it is, and then leaves the thi
   }) == if is_right { "" } else { rule }
 }
 
-test "only an answer of fine refreshes a thing's date" {
-  rule = "only an answer of fine refreshes a thing's date"
-  fresh = thing_with(confirmed: 10)
-  expect broken_by("", db => force_answer(edit db, :fine, fresh)) == ""
-  expect broken_by("ann", db => db.things.put(("dune", each("drain", "lamp")), fresh)) == rule
-  expect broken_by("", db => force_answer(edit db, :faulty, Thing {
-    ..fresh,
-    condition: :faulty("maya"),
-  })) == rule
+test "only a guest's answer marks a thing as faulty" {
+  marked = thing_with(condition: :faulty("maya"))
+  expect broken_by(each("ann", ""), db => db.things.put(drain, marked))
+    == "only a guest's answer marks a thing as faulty"
+}
 
+test "an old report can't undo a repair" {
+  (marked, repaired) =
+    (thing_with(condition: :faulty("maya")), thing_with(condition: :repaired(on_day(10))))
   var before = sample_state()
-  before.things.put(("dune", "lamp"), thing_with())
-  expect broken_by("", before, db => {
-    force_answer(edit db, :fine, fresh)
-    db.things.put(("dune", "lamp"), fresh)
-  }) == rule
+  force_answer(edit before, :faulty, repaired)
+  expect broken_by(each("ann", ""), before, db => db.things.put(drain, marked))
+    == "only a guest's answer marks a thing as faulty"
 }
 
-fn with_drain(condition: Condition, confirmed: Int? = none) -> State {
-  var sample = sample_state()
-  sample.things.put(drain, thing_with(confirmed: confirmed, condition: condition))
-  sample
-}
-
-// Returns the rule that's broken if Maya answers fine on this day, leaving the drain as `outcome`.
-fn broken_by_fine(before: State, day: Int, outcome: Thing) -> Text {
-  broken_by("", before, on_day(day), db => force_answer(edit db, :fine, outcome, at: on_day(day)))
-}
-
-test "a date never moves back, past now or its guest's checkout, or while there's a fault" {
-  rule = "a date never moves back, past now or its guest's checkout, or while there's a fault"
-  expect broken_by_fine(sample_state(), 9, thing_with(confirmed: 10)) == rule
-  expect broken_by_fine(sample_state(), 12, thing_with(confirmed: each(11, 12))) == rule
-
-  newer = with_drain(:sound, confirmed: 11)
-  expect broken_by_fine(newer, 12, each(thing_with(confirmed: 10), thing_with())) == rule
-
-  condition = each(Condition.faulty("eve"), Condition.repaired(on_day(8)))
-  expect broken_by_fine(with_drain(condition), 10, thing_with(confirmed: 10, condition: condition))
-    == rule
-}
-
-test "fine confirms a sound thing, or a repair for a later guest, and does nothing else" {
-  rule = "fine confirms a sound thing, or a repair for a later guest, and does nothing else"
-  for before in [sample_state(), with_drain(:repaired(on_day(8)))] {
-    expect broken_by_fine(before, 9, thing_with(confirmed: 9)) == ""
-    expect broken_by_fine(before, 12, thing_with(confirmed: 10)) == ""
-    expect broken_by_fine(before, 10, thing_with(confirmed: 9)) == rule
-    expect broken_by_fine(before, 10, thing_with()) == rule
-    expect broken_by_fine(before, 10, before.things.get(drain) else panic("it's listed")) == rule
+test "a guest who had left before a repair can't undo it" {
+  conditions = [Condition.repaired(on_day(10)), :sound, :faulty("eve")]
+  marked = thing_with(condition: :faulty("maya"))
+  for day in [9, 10, 11] {
+    var before = with_drain(each(conditions))
+    force_repair_row(edit before, day: day)
+    force_repair_row(edit before, id: "2", day: 1)
+    force_repair_row(edit before, thing_id: "lamp", day: 11)
+    var after = copy before
+    force_answer(edit after, :faulty, marked)
+    expect repairs_outlast_earlier_guests(before, after) == (day == 9)
   }
-
-  expect broken_by_fine(with_drain(:sound, confirmed: 11), 12, thing_with(confirmed: 11)) == ""
-  for condition in [Condition.faulty("eve"), Condition.repaired(on_day(9))] {
-    expect broken_by_fine(with_drain(condition), 10, thing_with(condition: condition)) == ""
-  }
-}
-
-test "a thing keeps the date when it was listed" {
-  rule = "a thing keeps the date when it was listed"
-  listed_today = Thing { ..thing_with(), listed_at: on_day(10) }
-  expect broken_by("ann", db => db.things.put(("dune", "lamp"), listed_today)) == ""
-  expect broken_by("ann", db => db.things.put(("dune", "lamp"), thing_with())) == rule
-  expect broken_by("ann", db => db.things.put(drain, listed_today)) == rule
 }
 
 fn force_repair(edit db: State, host_id: Str, at: Moment = on_day(10)) {
@@ -467,33 +427,68 @@ test "a fault clears only after a repair, when a later guest finds it fine" {
   }
 }
 
-test "only a guest's answer marks a thing as faulty" {
-  marked = thing_with(condition: :faulty("maya"))
-  expect broken_by(each("ann", ""), db => db.things.put(drain, marked))
-    == "only a guest's answer marks a thing as faulty"
-}
+// ## Dates
 
-test "an old report can't undo a repair" {
-  (marked, repaired) =
-    (thing_with(condition: :faulty("maya")), thing_with(condition: :repaired(on_day(10))))
+test "only an answer of fine refreshes a thing's date" {
+  rule = "only an answer of fine refreshes a thing's date"
+  fresh = thing_with(confirmed: 10)
+  expect broken_by("", db => force_answer(edit db, :fine, fresh)) == ""
+  expect broken_by("ann", db => db.things.put(("dune", each("drain", "lamp")), fresh)) == rule
+  expect broken_by("", db => force_answer(edit db, :faulty, Thing {
+    ..fresh,
+    condition: :faulty("maya"),
+  })) == rule
+
   var before = sample_state()
-  force_answer(edit before, :faulty, repaired)
-  expect broken_by(each("ann", ""), before, db => db.things.put(drain, marked))
-    == "only a guest's answer marks a thing as faulty"
+  before.things.put(("dune", "lamp"), thing_with())
+  expect broken_by("", before, db => {
+    force_answer(edit db, :fine, fresh)
+    db.things.put(("dune", "lamp"), fresh)
+  }) == rule
 }
 
-test "a guest who had left before a repair can't undo it" {
-  conditions = [Condition.repaired(on_day(10)), :sound, :faulty("eve")]
-  marked = thing_with(condition: :faulty("maya"))
-  for day in [9, 10, 11] {
-    var before = with_drain(each(conditions))
-    force_repair_row(edit before, day: day)
-    force_repair_row(edit before, id: "2", day: 1)
-    force_repair_row(edit before, thing_id: "lamp", day: 11)
-    var after = copy before
-    force_answer(edit after, :faulty, marked)
-    expect repairs_outlast_earlier_guests(before, after) == (day == 9)
+// Returns the rule that's broken if Maya answers fine on this day, leaving the drain as `outcome`.
+fn broken_by_fine(before: State, day: Int, outcome: Thing) -> Text {
+  broken_by("", before, on_day(day), db => force_answer(edit db, :fine, outcome, at: on_day(day)))
+}
+
+test "a date never moves back, past now or its guest's checkout, or while there's a fault" {
+  rule = "a date never moves back, past now or its guest's checkout, or while there's a fault"
+  expect broken_by_fine(sample_state(), 9, thing_with(confirmed: 10)) == rule
+  expect broken_by_fine(sample_state(), 12, thing_with(confirmed: each(11, 12))) == rule
+
+  newer = with_drain(:sound, confirmed: 11)
+  expect broken_by_fine(newer, 12, each(thing_with(confirmed: 10), thing_with())) == rule
+
+  condition = each(Condition.faulty("eve"), Condition.repaired(on_day(8)))
+  expect broken_by_fine(with_drain(condition), 10, thing_with(confirmed: 10, condition: condition))
+    == rule
+}
+
+test "fine confirms a sound thing, or a repair for a later guest, and does nothing else" {
+  rule = "fine confirms a sound thing, or a repair for a later guest, and does nothing else"
+  for before in [sample_state(), with_drain(:repaired(on_day(8)))] {
+    expect broken_by_fine(before, 9, thing_with(confirmed: 9)) == ""
+    expect broken_by_fine(before, 12, thing_with(confirmed: 10)) == ""
+    expect broken_by_fine(before, 10, thing_with(confirmed: 9)) == rule
+    expect broken_by_fine(before, 10, thing_with()) == rule
+    expect broken_by_fine(before, 10, before.things.get(drain) else panic("it's listed")) == rule
   }
+
+  expect broken_by_fine(with_drain(:sound, confirmed: 11), 12, thing_with(confirmed: 11)) == ""
+  for condition in [Condition.faulty("eve"), Condition.repaired(on_day(9))] {
+    expect broken_by_fine(with_drain(condition), 10, thing_with(condition: condition)) == ""
+  }
+}
+
+// ## Things on the list
+
+test "a thing keeps the date when it was listed" {
+  rule = "a thing keeps the date when it was listed"
+  listed_today = Thing { ..thing_with(), listed_at: on_day(10) }
+  expect broken_by("ann", db => db.things.put(("dune", "lamp"), listed_today)) == ""
+  expect broken_by("ann", db => db.things.put(("dune", "lamp"), thing_with())) == rule
+  expect broken_by("ann", db => db.things.put(drain, listed_today)) == rule
 }
 
 test "a thing that a guest was asked about is kept" {
@@ -503,6 +498,8 @@ test "a thing that a guest was asked about is kept" {
   expect broken_by("ann", before, db => db.things.remove(drain))
     == "a thing that a guest was asked about is kept"
 }
+
+// ## Mail to guests
 
 test "only a guest's current link stops their mail, and that lasts as long as their stay" {
   rule = "only a guest's current link stops their mail, and that lasts as long as their stay"
@@ -528,6 +525,8 @@ test "a stay's reminder is never forgotten" {
   expect broken_by(each("", "ann"), before, db => db.mailings.put(noor, Mailing {})) == rule
   expect broken_by(each("", "ann"), before, db => db.mailings.remove(noor)) == rule
 }
+
+// ## The flag
 
 fn flag_on(thing_id: Str, day: Int = 10) -> Flag { Flag { thing_id, at: on_day(day) } }
 
@@ -569,6 +568,24 @@ test "a later date takes a flag off, and otherwise only a fault or a host does" 
 
   expect broken_by_fine(with_flagged_drain(9), 10, thing_with(confirmed: 10)) == rule
   expect broken_by_fine(with_flagged_drain(10), 10, thing_with(confirmed: 10)) == ""
+}
+
+// ## Invariants, which a new release also checks as it starts
+
+test "each stay has its guest, who is private to its house" {
+  rule = "each stay has its guest, who is private to its house"
+  (eve, stay): ((Text, Text), Stay) = (("dune", "eve"), Stay { leaves_at: on_day(5) })
+  expect broken_by("ann", db => {
+    db.stays.put(eve, stay)
+    db.guests.put(eve, guest_with(code: "eve"))
+  }) == ""
+
+  expect broken_by("ann", db => db.stays.put(eve, stay)) == rule
+  expect broken_by("ann", db => db.guests.put(eve, guest_with(code: "eve"))) == rule
+  expect broken_by("ann", db => db.stays.remove(noor)) == rule
+  expect broken_by("ann", db => db.guests.remove(noor)) == rule
+  misfiled = Private("hut", Guest { name: "Noor", code: "noor" })
+  expect broken_by("ann", db => db.guests.put(noor, misfiled)) == rule
 }
 
 test "a flagged thing is on the list, in use and has no open fault" {

@@ -164,6 +164,8 @@ pub State is saved_state.Stored {
       repairs: _,
     } = after
 
+    // What hosts may change
+
     own_name = tx.keeps_rule(
       "people set only their own names",
       rules.names_are_own(before, after, tx.user_id),
@@ -200,6 +202,8 @@ pub State is saved_state.Stored {
     )
     proved require same_hours
 
+    // Guests' forms and links
+
     fair_start = tx.keeps_rule(
       "a guest starts while their form is open, and gets what's next in line",
       rules.forms_start_fairly(before, after, tx.user_id, tx.now),
@@ -222,17 +226,13 @@ pub State is saved_state.Stored {
     )
     proved require own_links
 
+    // Faults and repairs
+
     heard = tx.keeps_rule(
       "faulty marks a thing unless it's out of date, and didn't use it changes nothing",
       rules.answers_are_heard(before, after),
     )
     proved require heard
-
-    true_dates = tx.keeps_rule(
-      "only an answer of fine refreshes a thing's date",
-      rules.only_fine_moves_dates(before, after),
-    )
-    proved require true_dates
 
     reported = tx.keeps_rule(
       "only a guest's answer marks a thing as faulty",
@@ -264,6 +264,14 @@ pub State is saved_state.Stored {
     )
     proved require open_faults
 
+    // Dates
+
+    true_dates = tx.keeps_rule(
+      "only an answer of fine refreshes a thing's date",
+      rules.only_fine_moves_dates(before, after),
+    )
+    proved require true_dates
+
     honest_dates = tx.keeps_rule(
       "a date never moves back, past now or its guest's checkout, or while there's a fault",
       rules.dates_are_honest(before, after, tx.now),
@@ -275,6 +283,8 @@ pub State is saved_state.Stored {
       rules.fine_confirms_things(before, after),
     )
     proved require confirmed
+
+    // Things on the list
 
     same_listing = tx.keeps_rule(
       "a thing keeps the date when it was listed",
@@ -288,6 +298,8 @@ pub State is saved_state.Stored {
     )
     proved require still_listed
 
+    // Mail to guests
+
     still_stopped = tx.keeps_rule(
       "only a guest's current link stops their mail, and that lasts as long as their stay",
       rules.stops_are_kept(before, after),
@@ -299,6 +311,8 @@ pub State is saved_state.Stored {
       rules.reminders_are_remembered(before, after),
     )
     proved require still_reminded
+
+    // The flag
 
     own_flag = tx.keeps_rule(
       "only its hosts flag a house's things, and a flag keeps its time",
