@@ -1,5 +1,5 @@
 // Plays one guest's stay at random through the real server, and compares their mail at each step
-// with a plain reading of NOTES.md that shares no code with the app.
+// with a plain reading of NOTES.md and README.md that shares no code with the app.
 import server/scenarios { anonymous }
 import ./checkout
 import ./main { in_2027, move_clock_to, play, restart }

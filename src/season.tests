@@ -1,5 +1,5 @@
 // Plays a random season at one house through the real server, and compares it at each step with a
-// plain reading of NOTES.md that shares no code with the app.
+// plain reading of NOTES.md and README.md that shares no code with the app.
 import calls { Edit, Seen }
 import time
 import server/scenarios { anonymous }
