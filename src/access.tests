@@ -6,10 +6,12 @@ import server/request_search
 import server/scenarios { TestClient, anonymous, move_clock }
 import ../share/stay_details { StayDetails }
 import ./account
+import ../share/thing_details { ThingDetails }
 import ./checkout
 import ./cohosts
 import ./main { play, scene_time }
 import ./stays
+import ./things
 import ./scenes/accounts { joined, signed_in }
 import ./scenes/cottage { Cottage, add_house, cottage_with }
 import ./scenes/guest { reply, start_form }
@@ -34,11 +36,11 @@ test "each route keeps hosts apart" with scenarios {
 }
 
 // This sends thousands of made-up requests, and fails if one breaks a rule, panics or gets a 500.
-// A search takes half a minute and the rules are proved too, so it has one seed. It doesn't get as
+// A search takes half a minute and the rules are proved too, so it has few seeds. It seldom gets as
 // far as saving an answer or a repair, which season.tests does.
 test "no request breaks a rule" with scenarios {
   set_time_limit(5m)
-  request_search.run(play, 1, set_up_host)
+  request_search.run(play, each(1, 2, 3), set_up_host)
 }
 
 // The proofs say that a link opens only its own stay, which is no use if it can be guessed.
@@ -72,6 +74,10 @@ fn set_up_host(name: Str) -> Customer {
   for thing in ["kettle", "drain"] { _ = cottage.add_thing("{name}'s {thing}") }
   add_stays(cottage, name)
   for thing in ["lamp", "mistake"] { _ = cottage.add_thing("{name}'s {thing}") }
+  mistake = cottage.thing("{name}'s mistake")
+  weekly = Edit.of(mistake.details, ThingDetails { ..mistake.details, every_days: 7 })
+  _ = host.send(Server.things.update(cottage.id, mistake.id, weekly))
+  cottage.set_paused(["{name}'s mistake"], true)
   cottage.delete_thing("{name}'s mistake")
   cottage.set_flagged("{name}'s lamp")
   _ = host.send(Server.cohosts.invite(cottage.id))
@@ -110,5 +116,6 @@ fn add_stays(cottage: Cottage, name: Str) {
   _ = cottage.host.send(
     Server.stays.update(cottage.id, canceled.id, Edit.of(canceled.details, canceled.details))
   )
+  _ = cottage.replace_link("{name}'s canceled guest")
   cottage.remove_stay("{name}'s canceled guest")
 }
